@@ -1,0 +1,19 @@
+# Notes
+
+## Open questions about the spec
+- **Who may help?** The spec says "colleagues", and nothing about accounts. Anyone who can reach
+  the server may join, and then sees every posted reference and question. Two accounts count as two
+  helpers, so the server belongs on a network that only colleagues can reach.
+- **Does an arrow that was checked and not found stay in the outline?** It does, once, as
+  unconfirmed, in a last section of its own. Nothing that a helper entered goes missing silently.
+- **Which is "the box she asked about"?** Any box that she has asked about by name, the latest
+  first, and after those any box whose label is in her posted question.
+
+## What must always hold
+1. I hear every arrow exactly once in the outline, even when the diagram has cycles.
+2. Anything that only one helper has seen is read to me as unconfirmed.
+3. Disputes that touch the box I asked about are handed out before the others.
+4. My two descriptions are independent. They come from two people, neither of them me, and neither
+   can see the other's work first.
+5. I get an outline as soon as one helper has described the diagram.
+6. Work that a helper has handed in is never lost or changed, unless I delete the diagram.
