@@ -1,0 +1,71 @@
+// These tests run the real server on a simulated network, disk and clock.
+import json
+import server/access_test { Customer }
+import server/request_search
+import server/scenarios { Reply, TestClient, anonymous, as_user, day, kill, start, wait }
+
+fn with_server(scenario: fn()) { scenarios.run(main, scenario) }
+
+fn sign_up(name: Str) -> TestClient {
+  as_user(name).with_login(anonymous().post("/join", "name={name}&password={name}+password", :form))
+}
+
+fn log_in(name: Str) -> TestClient {
+  as_user(name)
+    .with_login(anonymous().post("/login", "name={name}&password={name}+password", :form))
+}
+
+fn post(asker: TestClient, urgency: Str = "soon", question: Str = "How does it work?") -> Reply {
+  body = json.object().put("reference", "wiki page of {asker.name}").put("question", question)
+  asker.post("/diagrams", body.put("urgency", urgency).finish())
+}
+
+test "a diagram is posted with its question and urgency" with scenarios {
+  with_server(() => {
+    ann = sign_up("ann")
+    posted = post(ann, "urgent", "What writes to the ledger?")
+    expect posted.status() == 201 and posted.text_at("urgency") == "urgent"
+    expect posted.text_at("question") == "What writes to the ledger?"
+
+    expect post(ann, "yesterday").status() == 400
+    expect post(ann, question: " ").status() == 400
+    expect post(anonymous()).status() == 401
+  })
+}
+
+test "a diagram is saved once for each idempotency key, across a crash" with scenarios {
+  with_server(() => {
+    ann = sign_up("ann").with_header("idempotency-key", "k")
+    id = post(ann).text_at("id")
+    kill()
+    start([])
+    expect post(ann).text_at("id") == id
+  })
+}
+
+fn set_up_customer(name: Str) -> Customer {
+  (asker, spare) = (sign_up(name), log_in(name))
+  _ = post(asker)
+  Customer { people: [asker], leavers: [(spare, spare.new_request("POST", "/logout", ""))] }
+}
+
+// This finds each route by itself, and fails if one asker can see or change another's data.
+test "each route keeps askers apart" with scenarios {
+  set_time_limit(5m)
+  access_test.run(with_server, set_up_customer)
+}
+
+// This sends thousands of generated requests, and fails if one breaks a rule in state.stet, causes
+// a panic or gets a 500.
+test "no sequence of requests breaks a rule" (seed: request_search.Seed) with scenarios {
+  request_search.run(with_server, seed, set_up_customer)
+}
+
+test "an old session needs the password to delete the account" with scenarios {
+  with_server(() => {
+    ann = sign_up("ann")
+    wait(day)
+    expect ann.delete("/me").status() == 403
+    expect ann.call("DELETE", "/me", `{"password":"ann password"}`).status() == 204
+  })
+}

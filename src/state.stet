@@ -1,0 +1,56 @@
+// The stored data, and the rules that it follows. Rows are kept in memory, and each change is
+// synced to a log on disk before its response is sent.
+import server/saved_state { Tx }
+import server/store
+import ./diagram { Diagram }
+
+const max_diagrams_per_asker = 500
+
+pub data DiagramIndexes { asker: store.Index<Text> }
+
+pub DiagramIndexes is store.Indexes<Text, Diagram> {
+  fn add_keys(edit self, _id: Text, diagram: Diagram) { @asker.add(diagram.asker) }
+}
+
+pub type State {
+  // Every member may read these, since any of them may help.
+  pub diagrams: store.Table<Text, Diagram, store.InMemory, DiagramIndexes> = store.Table(),
+}
+
+pub State is store.Tables
+
+pub const database = saved_state.Database<State>.new()
+
+pub fn State.remove_diagram(edit self, id: Str) {
+  State { diagrams: _ } = self  // A new table won't compile until it's listed here.
+  @diagrams.remove(id)
+}
+
+// Deletes a removed member's diagrams. The library calls it as that member.
+pub fn State.remove_member(edit self, edit tx: Tx, _member_id: Str) {
+  for id in @diagrams.all_with_key(it => it.asker, tx.user_id).keys() { @remove_diagram(id) }
+}
+
+pub State is saved_state.Stored {
+  keeps_members = true
+
+  // This runs after every change, whichever route made it. If a rule is broken, nothing is saved.
+  fn rules(before: State, after: State, edit tx: Tx) {
+    State { diagrams } = after  // A new table won't compile until it's listed here.
+
+    is_askers_own = diagrams.all_changes(before.diagrams, (_, was, now) => match (was, now) {
+      (some(earlier), some(later)) => earlier.asker == later.asker
+      (some(diagram), none) | (none, some(diagram)) => diagram.asker == tx.user_id
+      (none, none) => true
+    })
+
+    tx.guard_rule("only its asker posts or deletes a diagram", is_askers_own)
+
+    within_quota = diagrams.count_by(it => it.asker, tx.user_id) <= max_diagrams_per_asker
+    tx.guard_rule(
+      "a member has at most 500 diagrams",
+      within_quota,
+      message: "You have 500 diagrams. Delete one first.",
+    )
+  }
+}
