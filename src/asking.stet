@@ -2,25 +2,19 @@
 import json { Json }
 import server/http { Created, Reply, Request, Response, SignedIn }
 import server/verbs { Verbs }
+import ./access
 import ./diagram { Diagram, Inquiry, Reference, Urgency }
 import ./state { database }
+import ./views { DiagramPage, DiagramView, PageWanted, view }
 
-pub fn add_routes(edit router: http.Router<Text>) { router.write("POST /diagrams", post) }
+pub fn add_routes(edit router: http.Router<Text>) {
+  router.write("POST /diagrams", post)
+  router.read("GET /diagrams", list)
+  router.read("GET /diagrams/:id", show)
+  router.write("DELETE /diagrams/:id", delete)
+}
 
 data NewDiagram is Json { reference: Reference, question: Inquiry, urgency: Urgency }
-
-data DiagramView is Json {
-  id: Text,
-  reference: Text,
-  question: Text,
-  urgency: Urgency,
-  posted_at: Moment,
-}
-
-fn view(id: Str, diagram: Diagram) -> DiagramView {
-  Diagram { reference, question, urgency, posted_at, .. } = diagram
-  DiagramView { id, reference, question, urgency, posted_at }
-}
 
 fn post(caller: SignedIn<Text>, request: Request, new: NewDiagram) -> Response {
   database.write(request, caller, (state, tx) => {
@@ -29,5 +23,26 @@ fn post(caller: SignedIn<Text>, request: Request, new: NewDiagram) -> Response {
     id = tx.new_id()
     state.diagrams.insert(id, diagram)
     Created(view(id, diagram)).respond()
+  })
+}
+
+// The caller's own diagrams, newest first.
+fn list(caller: SignedIn<Text>, request: Request, wanted: PageWanted) -> DiagramPage {
+  database.read(request, state => {
+    rows = state.diagrams.all_with_key(it => it.asker, caller.id).reversed()
+    page = rows.page(wanted.from, wanted.limit, (id, diagram) => view(id, diagram))
+    DiagramPage { diagrams: page.items, next: page.next }
+  })
+}
+
+fn show(_: SignedIn<Text>, request: Request, id: Str) -> DiagramView {
+  database.read(request, state => view(id, access.posted_diagram(state, id)))
+}
+
+fn delete(caller: SignedIn<Text>, request: Request, id: Str) -> Response {
+  database.write(request, caller, (state, tx) => {
+    _ = access.own_diagram(state, tx.user_id, id)
+    state.remove_diagram(id)
+    http.empty(204)
   })
 }

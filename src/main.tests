@@ -43,6 +43,23 @@ test "a diagram is saved once for each idempotency key, across a crash" with sce
   })
 }
 
+test "an asker lists her diagrams, newest first, and only she can delete one" with scenarios {
+  with_server(() => {
+    (ann, bo) = (sign_up("ann"), sign_up("bo"))
+    older = post(ann).text_at("id")
+    newer = post(ann).text_at("id")
+    first_page = ann.get("/diagrams?limit=1")
+    expect first_page.text_at("diagrams.0.id") == newer
+    expect ann.get("/diagrams?from={first_page.text_at("next")}").text_at("diagrams.0.id") == older
+    expect bo.get("/diagrams").int_at("diagrams.size") == 0
+
+    expect bo.delete("/diagrams/{older}").status() == 403
+    expect bo.get("/diagrams/{older}").status() == 200
+    expect ann.delete("/diagrams/{older}").status() == 204
+    expect ann.get("/diagrams/{older}").status() == 404
+  })
+}
+
 fn set_up_customer(name: Str) -> Customer {
   (asker, spare) = (sign_up(name), log_in(name))
   _ = post(asker)
@@ -52,7 +69,7 @@ fn set_up_customer(name: Str) -> Customer {
 // This finds each route by itself, and fails if one asker can see or change another's data.
 test "each route keeps askers apart" with scenarios {
   set_time_limit(5m)
-  access_test.run(with_server, set_up_customer)
+  access_test.run(with_server, set_up_customer, [:shared("GET /diagrams/:id")])
 }
 
 // This sends thousands of generated requests, and fails if one breaks a rule in state.stet, causes

@@ -1,0 +1,19 @@
+// Who may do what. Handlers find a diagram through these functions, and don't test the caller
+// themselves.
+import error
+import ./diagram { Diagram }
+import ./state { State }
+
+// Any member may see what was posted, since any of them may help.
+pub fn posted_diagram(state: State, id: Str) -> Diagram { error.found(state.diagrams.get(id)) }
+
+pub fn own_diagram(state: State, user_id: Str, id: Str) -> Diagram {
+  claim if succeeds { result.asker == user_id }
+
+  diagram = posted_diagram(state, id)
+  if diagram.asker != user_id {
+    fail error.forbidden("Only the person who posted this diagram can do that.", code: "not_yours")
+  }
+
+  diagram
+}
