@@ -17,3 +17,7 @@
    can see the other's work first.
 5. I get an outline as soon as one helper has described the diagram.
 6. Work that a helper has handed in is never lost or changed, unless I delete the diagram.
+
+## Other rules
+- A claim that has lapsed is still good until another helper needs its place, and then the oldest
+  one goes. A helper may renew a claim any number of times.

@@ -17,3 +17,23 @@ pub fn own_diagram(state: State, user_id: Str, id: Str) -> Diagram {
 
   diagram
 }
+
+pub fn diagram_to_help_with(state: State, user_id: Str, id: Str) -> Diagram {
+  claim if succeeds { result.asker != user_id }
+
+  diagram = posted_diagram(state, id)
+  if diagram.asker == user_id {
+    fail error.forbidden("You can't help with your own diagram.", code: "own_diagram")
+  }
+
+  diagram
+}
+
+pub fn claimed_diagram(state: State, user_id: Str, id: Str) -> Diagram {
+  diagram = diagram_to_help_with(state, user_id, id)
+  if not diagram.is_claimed_by(user_id) {
+    fail error.conflict("You don't have a claim on this diagram.", code: "not_claimed")
+  }
+
+  diagram
+}

@@ -1,12 +1,27 @@
-// A posted diagram: what its asker wants to know, and how soon.
+// A posted diagram: what its asker wants to know, how soon, and who is describing it.
 import json { Json }
 
 // Where a helper finds the picture: a link, or words such as "slide 4 of the March review".
 pub type Reference = Text where not it.is_blank() and it.size <= 2_000, "must have 1 to 2,000 bytes"
 pub type Inquiry = Text where not it.is_blank() and it.size <= 4_000, "must have 1 to 4,000 bytes"
 
-pub type Urgency = urgent | soon | whenever
+// The queue lists the lowest rank first.
+pub table Urgency | rank: Int {
+  urgent          | 0
+  soon            | 1
+  whenever        | 2
+}
+
 pub Urgency is Json
+
+pub const descriptions_wanted = 2
+const claim_lasts = 1h
+
+// Work that's set aside for one helper. Once it has lapsed, someone else may take the work, but
+// until they do it's still this helper's, so that being slow doesn't waste what they've done.
+pub data Hold { helper: Text, until: Moment }
+
+pub fn Hold.has_lapsed(self, now: Moment) -> Bool { now >= @until }
 
 pub data Diagram {
   asker: Text,
@@ -14,4 +29,41 @@ pub data Diagram {
   question: Inquiry,
   urgency: Urgency,
   posted_at: Moment,
+  claims: List<Hold> = [],
+  describers: List<Text> = [],  // in the order that they handed in their descriptions
+}
+
+pub type ClaimRefusal = already_described | fully_claimed
+
+pub fn Diagram.is_claimed_by(self, helper: Str) -> Bool {
+  @claims.any(held => held.helper == helper)
+}
+
+pub fn Diagram.claim_refusal(self, helper: Str, now: Moment) -> ClaimRefusal? {
+  if @describers.has(helper) { return :already_described }
+  rivals = @claims.count(held => held.helper != helper and not held.has_lapsed(now))
+  if @describers.size + rivals >= descriptions_wanted { :fully_claimed } else { none }
+}
+
+// Claims the diagram, or renews the helper's claim, and returns when that lapses.
+pub fn Diagram.add_claim(edit self, helper: Str, now: Moment) -> Moment {
+  if @claim_refusal(helper, now) is some(refusal) { fail refusal }
+  @drop_claim(helper)
+  if @describers.size + @claims.size >= descriptions_wanted {
+    oldest = @claims.find_min_by(held => held.until) else panic("a lapsed claim fills the place")
+    _ = @claims.remove(oldest)
+  }
+
+  until = now + claim_lasts
+  @claims.push(Hold { helper, until })
+  until
+}
+
+pub fn Diagram.drop_claim(edit self, helper: Str) { @claims.retain(held => held.helper != helper) }
+
+// Whether anyone could help with it, now or once a claim lapses.
+pub fn Diagram.needs_help(self) -> Bool { @describers.size < descriptions_wanted }
+
+pub fn Diagram.has_work_for(self, helper: Str, now: Moment) -> Bool {
+  helper != @asker and @claim_refusal(helper, now) is none
 }

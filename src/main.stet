@@ -11,11 +11,13 @@ import server/members
 import server/saved_state
 import ./accounts
 import ./asking
+import ./describing
 import ./state { database }
 
 fn add_routes(edit router: http.Router<Text>) {
   accounts.add_routes(edit router)
   asking.add_routes(edit router)
+  describing.add_routes(edit router)
   router.health("/healthz", () => true)
 }
 

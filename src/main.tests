@@ -1,5 +1,6 @@
 // These tests run the real server on a simulated network, disk and clock.
 import json
+import tasks
 import server/access_test { Customer }
 import server/request_search
 import server/scenarios { Reply, TestClient, anonymous, as_user, day, kill, start, wait }
@@ -60,6 +61,54 @@ test "an asker lists her diagrams, newest first, and only she can delete one" wi
   })
 }
 
+fn claim_status(helper: TestClient, id: Str) -> Int {
+  helper.post("/diagrams/{id}/claim", "").status()
+}
+
+fn queue_of(helper: TestClient) -> List<Text> {
+  queue = helper.get("/queue")
+  List.filled_by(queue.int_at("diagrams.size"), i => queue.text_at("diagrams.{i}.id"))
+}
+
+test "the queue has the most urgent diagram first, and then the oldest" with scenarios {
+  with_server(() => {
+    (ann, bo) = (sign_up("ann"), sign_up("bo"))
+    ids = ["whenever", "soon", "urgent", "soon"].map(urgency => post(ann, urgency).text_at("id"))
+    expect queue_of(bo) == [ids[2], ids[1], ids[3], ids[0]]
+    expect queue_of(ann).is_empty()
+  })
+}
+
+test "two helpers can claim a diagram, until one gives it up or lets it lapse" with scenarios {
+  with_server(() => {
+    (ann, bo, cy, di) = (sign_up("ann"), sign_up("bo"), sign_up("cy"), sign_up("di"))
+    id = post(ann).text_at("id")
+    expect claim_status(ann, id) == 403
+    expect claim_status(bo, id) == 200 and claim_status(cy, id) == 200
+    expect claim_status(di, id) == 409 and queue_of(di).is_empty()
+
+    expect di.delete("/diagrams/{id}/claim").status() == 409
+    expect cy.delete("/diagrams/{id}/claim").status() == 204
+    expect claim_status(di, id) == 200
+
+    // Bo renews his claim, and Di doesn't.
+    wait(59m)
+    expect claim_status(bo, id) == 200 and claim_status(cy, id) == 409
+    wait(2m)
+    expect queue_of(cy) == [id] and claim_status(cy, id) == 200
+    expect claim_status(di, id) == 409
+  })
+}
+
+test "when three helpers claim a diagram at once, two get it" with scenarios {
+  with_server(() => {
+    id = post(sign_up("ann")).text_at("id")
+    helpers = ["bo", "cy", "di"].map(name => sign_up(name))
+    statuses = simulate(only: [], () => tasks.map_index(3, i => claim_status(helpers[i], id)))
+    expect statuses.sorted() == [200, 200, 409]
+  })
+}
+
 fn set_up_customer(name: Str) -> Customer {
   (asker, spare) = (sign_up(name), log_in(name))
   _ = post(asker)
@@ -69,7 +118,11 @@ fn set_up_customer(name: Str) -> Customer {
 // This finds each route by itself, and fails if one asker can see or change another's data.
 test "each route keeps askers apart" with scenarios {
   set_time_limit(5m)
-  access_test.run(with_server, set_up_customer, [:shared("GET /diagrams/:id")])
+  access_test.run(with_server, set_up_customer, [
+    :shared("GET /diagrams/:id"),
+    :shared("GET /queue"),
+    :shared("/diagrams/:id/claim"),
+  ])
 }
 
 // This sends thousands of generated requests, and fails if one breaks a rule in state.stet, causes

@@ -2,14 +2,17 @@
 // synced to a log on disk before its response is sent.
 import server/saved_state { Tx }
 import server/store
-import ./diagram { Diagram }
+import ./diagram { Diagram, descriptions_wanted }
 
 const max_diagrams_per_asker = 500
 
-pub data DiagramIndexes { asker: store.Index<Text> }
+pub data DiagramIndexes { asker: store.Index<Text>, queue: store.Index<Int> }
 
 pub DiagramIndexes is store.Indexes<Text, Diagram> {
-  fn add_keys(edit self, _id: Text, diagram: Diagram) { @asker.add(diagram.asker) }
+  fn add_keys(edit self, _id: Text, diagram: Diagram) {
+    @asker.add(diagram.asker)
+    if diagram.needs_help() { @queue.add(diagram.urgency.rank) }
+  }
 }
 
 pub type State {
@@ -45,6 +48,19 @@ pub State is saved_state.Stored {
     })
 
     tx.guard_rule("only its asker posts or deletes a diagram", is_askers_own)
+
+    has_two_helpers = diagrams.all_changes(before.diagrams, (_, _, now) => {
+      diagram = now else return true
+      helpers = diagram.describers + diagram.claims.map(held => held.helper)
+      helpers.size <= descriptions_wanted
+        and Set.of(helpers).size == helpers.size
+        and not helpers.has(diagram.asker)
+    })
+
+    tx.guard_rule(
+      "at most two people describe a diagram, and neither is its asker",
+      has_two_helpers,
+    )
 
     within_quota = diagrams.count_by(it => it.asker, tx.user_id) <= max_diagrams_per_asker
     tx.guard_rule(

@@ -1,6 +1,8 @@
 // These tests break each rule in `State.rules` on purpose. The routes never do, so nothing else
 // would notice if a rule were weakened or removed.
 
+import ./diagram { Hold }
+
 // Returns whether the rules let `user_id` make this edit, starting from a State in which Ann has
 // posted the diagram "d".
 fn is_allowed(user_id: Str, make_edit: fn(edit State)) -> Bool {
@@ -27,6 +29,20 @@ test "only its asker posts or deletes a diagram" {
   expect not is_allowed("bo", state => state.remove_diagram("d"))
   expect not is_allowed("bo", state => post(edit state, "ann", "e"))
   expect not is_allowed("bo", state => post(edit state, "bo", "d"))
+}
+
+fn set_helpers(edit state: State, describers: [Str], claimants: [Str] = []) {
+  _ = state.diagrams.update("d", diagram => {
+    diagram.describers = describers.map(helper => "{helper}")
+    diagram.claims = claimants.map(helper => Hold { helper, until: Moment.epoch() })
+  })
+}
+
+test "at most two people describe a diagram, and neither is its asker" {
+  expect is_allowed("bo", state => set_helpers(edit state, [], ["bo", "cy"]))
+  expect not is_allowed("bo", state => set_helpers(edit state, [], ["bo", "cy", "di"]))
+  expect not is_allowed("bo", state => set_helpers(edit state, ["bo"], ["bo"]))
+  expect not is_allowed("ann", state => set_helpers(edit state, [], ["ann"]))
 }
 
 test "a member has at most 500 diagrams" {
