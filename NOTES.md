@@ -21,3 +21,5 @@
 ## Other rules
 - A claim that has lapsed is still good until another helper needs its place, and then the oldest
   one goes. A helper may renew a claim any number of times.
+- A description is final once it's handed in. If its helper deletes their account, it stays with
+  the diagram.

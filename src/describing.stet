@@ -1,9 +1,11 @@
 // The routes for a helper who finds a diagram and describes it.
 import error
 import json { Json }
-import server/http { Request, Response, SignedIn }
+import server/http { Created, Reply, Request, Response, SignedIn }
+import server/private_rows { Private }
 import server/verbs { Verbs }
 import ./access
+import ./description { Transcript }
 import ./diagram { ClaimRefusal }
 import ./state { database }
 import ./views { DiagramPage, PageWanted, view }
@@ -12,6 +14,9 @@ pub fn add_routes(edit router: http.Router<Text>) {
   router.read("GET /queue", queue)
   router.write("POST /diagrams/:id/claim", add_claim)
   router.write("DELETE /diagrams/:id/claim", drop_claim)
+  router.with(http.Options { max_body: 2 << 20 }, group => {
+    group.write("POST /diagrams/:id/description", describe)
+  })
 }
 
 // The diagrams that the caller can help with: the most urgent first, and then the oldest.
@@ -51,5 +56,17 @@ fn drop_claim(caller: SignedIn<Text>, request: Request, id: Str) -> Response {
     diagram.drop_claim(tx.user_id)
     state.diagrams.put(id, diagram)
     http.empty(204)
+  })
+}
+
+// The reply says nothing about the other description, which the helper mustn't learn from.
+fn describe(caller: SignedIn<Text>, request: Request, id: Str, transcript: Transcript) -> Response {
+  description = transcript.to_description()
+  database.write(request, caller, (state, tx) => {
+    var diagram = access.claimed_diagram(state, tx.user_id, id)
+    place = diagram.add_describer(tx.user_id)
+    state.descriptions.insert((id, place), Private(diagram.asker, description))
+    state.diagrams.put(id, diagram)
+    Created(view(id, diagram)).respond()
   })
 }

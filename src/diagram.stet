@@ -61,6 +61,15 @@ pub fn Diagram.add_claim(edit self, helper: Str, now: Moment) -> Moment {
 
 pub fn Diagram.drop_claim(edit self, helper: Str) { @claims.retain(held => held.helper != helper) }
 
+// Turns the helper's claim into a place among the describers, and returns which.
+pub fn Diagram.add_describer(edit self, helper: Str) -> Size {
+  require @is_claimed_by(helper)
+
+  @drop_claim(helper)
+  @describers.push(helper)
+  @describers.size - 1
+}
+
 // Whether anyone could help with it, now or once a claim lapses.
 pub fn Diagram.needs_help(self) -> Bool { @describers.size < descriptions_wanted }
 

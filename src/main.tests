@@ -109,10 +109,59 @@ test "when three helpers claim a diagram at once, two get it" with scenarios {
   })
 }
 
+const shop = """
+  \{"boxes": [\{"label": "Web"}, \{"label": "API"}, \{"label": "Cache"}, \{"label": "Ledger"}],
+   "arrows": [\{"from": "Web", "to": "API", "label": "calls"}, \{"from": "API", "to": "Cache"},
+              \{"from": "API", "to": "Ledger", "label": "writes"}]}
+  """
+
+fn hand_in(helper: TestClient, id: Str, transcript: Str) -> Reply {
+  helper.post("/diagrams/{id}/description", transcript)
+}
+
+fn describe(helper: TestClient, id: Str, transcript: Str) {
+  expect claim_status(helper, id) == 200
+  expect hand_in(helper, id, transcript).status() == 201
+}
+
+test "a helper who has claimed a diagram describes it once" with scenarios {
+  with_server(() => {
+    (ann, bo, cy, di) = (sign_up("ann"), sign_up("bo"), sign_up("cy"), sign_up("di"))
+    id = post(ann).text_at("id")
+    expect hand_in(bo, id, shop).text_at("error") == "not_claimed"
+
+    // A mistake doesn't cost him his claim.
+    expect claim_status(bo, id) == 200
+    refused = hand_in(bo, id, shop.replace(`"to": "Cache"`, `"to": "Cash"`))
+    expect refused.status() == 400 and refused.text_at("field") == "arrows[1].to"
+    expect hand_in(bo, id, shop).int_at("descriptions") == 1
+    expect hand_in(bo, id, shop).status() == 409 and claim_status(bo, id) == 409
+    expect queue_of(bo).is_empty() and queue_of(cy) == [id]
+
+    describe(cy, id, shop)
+    expect claim_status(di, id) == 409 and queue_of(di).is_empty()
+  })
+}
+
+test "a late description is taken, unless its claim has gone to someone else" with scenarios {
+  with_server(() => {
+    (ann, bo, cy, di) = (sign_up("ann"), sign_up("bo"), sign_up("cy"), sign_up("di"))
+    id = post(ann).text_at("id")
+    for helper in [bo, cy, di] {
+      expect claim_status(helper, id) == 200
+      wait(2h)
+    }
+
+    expect hand_in(bo, id, shop).status() == 409
+    expect hand_in(cy, id, shop).status() == 201 and hand_in(di, id, shop).status() == 201
+  })
+}
+
 fn set_up_customer(name: Str) -> Customer {
   (asker, spare) = (sign_up(name), log_in(name))
-  _ = post(asker)
-  Customer { people: [asker], leavers: [(spare, spare.new_request("POST", "/logout", ""))] }
+  helper = sign_up("{name}-helper")
+  describe(helper, post(asker).text_at("id"), shop.replace("Web", name))
+  Customer { people: [asker, helper], leavers: [(spare, spare.new_request("POST", "/logout", ""))] }
 }
 
 // This finds each route by itself, and fails if one asker can see or change another's data.

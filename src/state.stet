@@ -1,7 +1,9 @@
 // The stored data, and the rules that it follows. Rows are kept in memory, and each change is
 // synced to a log on disk before its response is sent.
+import server/private_rows { Private }
 import server/saved_state { Tx }
 import server/store
+import ./description { Description }
 import ./diagram { Diagram, descriptions_wanted }
 
 const max_diagrams_per_asker = 500
@@ -18,6 +20,9 @@ pub DiagramIndexes is store.Indexes<Text, Diagram> {
 pub type State {
   // Every member may read these, since any of them may help.
   pub diagrams: store.Table<Text, Diagram, store.InMemory, DiagramIndexes> = store.Table(),
+
+  // By diagram and place among its describers. They belong to the diagram's asker.
+  pub descriptions: store.Table<(Text, Int), Private<Description>> = store.Table(),
 }
 
 pub State is store.Tables
@@ -25,8 +30,10 @@ pub State is store.Tables
 pub const database = saved_state.Database<State>.new()
 
 pub fn State.remove_diagram(edit self, id: Str) {
-  State { diagrams: _ } = self  // A new table won't compile until it's listed here.
+  // A new table won't compile until it's listed here.
+  State { diagrams: _, descriptions: _ } = self
   @diagrams.remove(id)
+  _ = @descriptions.remove_range(:under(id))
 }
 
 // Deletes a removed member's diagrams. The library calls it as that member.
@@ -39,7 +46,7 @@ pub State is saved_state.Stored {
 
   // This runs after every change, whichever route made it. If a rule is broken, nothing is saved.
   fn rules(before: State, after: State, edit tx: Tx) {
-    State { diagrams } = after  // A new table won't compile until it's listed here.
+    State { diagrams, descriptions } = after  // A new table won't compile until it's listed here.
 
     is_askers_own = diagrams.all_changes(before.diagrams, (_, was, now) => match (was, now) {
       (some(earlier), some(later)) => earlier.asker == later.asker
@@ -61,6 +68,20 @@ pub State is saved_state.Stored {
       "at most two people describe a diagram, and neither is its asker",
       has_two_helpers,
     )
+
+    is_own_work = descriptions.all_changes(before.descriptions, ((id, place), was, now) => {
+      stored = now else return not diagrams.has(id)
+      diagram = diagrams.get(id) else return false
+      was is none and stored.owner == diagram.asker and diagram.describers.get(place) == tx.user_id
+    })
+
+    tx.guard_rule("a description comes from its describer, and is then kept as it is", is_own_work)
+
+    is_complete = diagrams.all_changes(before.diagrams, (id, _, now) => {
+      descriptions.count_under(id) == (now?.describers.size else 0)
+    })
+
+    tx.guard_rule("a diagram has one description for each describer", is_complete)
 
     within_quota = diagrams.count_by(it => it.asker, tx.user_id) <= max_diagrams_per_asker
     tx.guard_rule(

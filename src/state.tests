@@ -1,13 +1,22 @@
 // These tests break each rule in `State.rules` on purpose. The routes never do, so nothing else
 // would notice if a rule were weakened or removed.
 
+import ./description { Node }
 import ./diagram { Hold }
 
 // Returns whether the rules let `user_id` make this edit, starting from a State in which Ann has
 // posted the diagram "d".
 fn is_allowed(user_id: Str, make_edit: fn(edit State)) -> Bool {
-  var before = State {}
-  post(edit before, "ann", "d")
+  is_allowed_from(with_diagram(), user_id, make_edit)
+}
+
+fn with_diagram() -> State {
+  var state = State {}
+  post(edit state, "ann", "d")
+  state
+}
+
+fn is_allowed_from(before: State, user_id: Str, make_edit: fn(edit State)) -> Bool {
   var after = copy before, tx = saved_state.fake_tx(user_id, Moment.epoch())
   make_edit(edit after)
   saved_state.run_rules(before, after, edit tx)
@@ -43,6 +52,28 @@ test "at most two people describe a diagram, and neither is its asker" {
   expect not is_allowed("bo", state => set_helpers(edit state, [], ["bo", "cy", "di"]))
   expect not is_allowed("bo", state => set_helpers(edit state, ["bo"], ["bo"]))
   expect not is_allowed("ann", state => set_helpers(edit state, [], ["ann"]))
+}
+
+fn describe(edit state: State, helper: Str, label: Str = "API", owner: Str = "ann") {
+  set_helpers(edit state, [helper])
+  description = Description { nodes: [Node { kind: :box, label }], links: [] }
+  state.descriptions.put(("d", 0), Private(owner, description))
+}
+
+test "a description comes from its describer, and belongs to the asker" {
+  expect is_allowed("bo", state => describe(edit state, "bo"))
+  expect not is_allowed("cy", state => describe(edit state, "bo"))
+  expect not is_allowed("bo", state => describe(edit state, "bo", owner: "bo"))
+  expect not is_allowed("bo", state => set_helpers(edit state, ["bo"]))
+}
+
+test "a description is kept as it is, and goes with its diagram" {
+  var before = with_diagram()
+  describe(edit before, "bo")
+  expect not is_allowed_from(before, "bo", state => describe(edit state, "bo", "Cache"))
+  expect not is_allowed_from(before, "bo", state => state.descriptions.remove(("d", 0)))
+  expect not is_allowed_from(before, "ann", state => state.diagrams.remove("d"))
+  expect is_allowed_from(before, "ann", state => state.remove_diagram("d"))
 }
 
 test "a member has at most 500 diagrams" {

@@ -10,11 +10,12 @@ pub data DiagramView is Json {
   question: Text,
   urgency: Urgency,
   posted_at: Moment,
+  descriptions: Int,
 }
 
 pub fn view(id: Str, diagram: Diagram) -> DiagramView {
-  Diagram { reference, question, urgency, posted_at, .. } = diagram
-  DiagramView { id, reference, question, urgency, posted_at }
+  Diagram { reference, question, urgency, posted_at, describers, .. } = diagram
+  DiagramView { id, reference, question, urgency, posted_at, descriptions: describers.size }
 }
 
 pub type PageSize = Int where 1 <= it <= 200
