@@ -24,3 +24,26 @@ pub fn key(label: Str) -> Text { unicode.name_key(one_line(label)) }
 
 expect one_line(" Order\r\n\tservice ") == "Order service"
 expect key("CAFÉ  API") == key("café api") and key("cafe") != key("café")
+
+const longest_slip = 2
+
+// Whether two keys look like one label with a slip of the keyboard: they agree apart from one short
+// run of characters, and agree on more than they differ.
+pub fn is_near(a: [Char], b: [Char]) -> Bool {
+  shorter = min(a.size, b.size)
+  var start = 0, end = 0
+  while start < shorter and a[start] == b[start] { start += 1 }
+  while start + end < shorter and a[a.size - 1 - end] == b[b.size - 1 - end] { end += 1 }
+  slip = max(a.size, b.size) - start - end
+  slip <= longest_slip and slip < start + end
+}
+
+test "a label with one slip is near, and another label isn't" {
+  for (a, b) in [("redis", "reddis"), ("gateway", "gatewya"), ("auth api", "auth-api")] {
+    expect is_near(a.char_list(), b.char_list()) and is_near(b.char_list(), a.char_list())
+  }
+
+  for (a, b) in [("db", "ui"), ("a", "b"), ("api", "api gateway"), ("reader", "writer")] {
+    expect not is_near(a.char_list(), b.char_list())
+  }
+}

@@ -1,0 +1,62 @@
+import ./description { Link, Node }
+import ./sketch { shuffled, sketch }
+
+// For each node of the first sketch, its partner's position in the second, or -1.
+fn partners(first: Str, second: Str) -> List<Int> {
+  match_nodes(sketch(first), sketch(second)).of_first.map(partner => Int(partner else -1))
+}
+
+test "boxes are matched by label, whatever its case, their order or their arrows" {
+  expect partners("Web > API; API > DB", "db > Web; api") == [1, 2, 0]
+}
+
+test "boxes with one label are told apart by their neighbors" {
+  first = "Worker#1 > Mail; Worker#2 > SMS"
+  expect partners(first, "Worker#1 > SMS; Worker#2 > Mail") == [2, 3, 0, 1]
+  expect partners(first, "Worker > SMS; Mail") == [-1, 2, 0, 1]
+}
+
+test "boxes with one label are told apart by their arrows' labels, or their groups" {
+  expect partners("Q > W#1: mail; Q > W#2: sms", "Q > W#1: sms; Q > W#2: mail") == [0, 2, 1]
+  expect partners("W#1 in East; W#2 in West", "W#1 in West; W#2 in East") == [2, 3, 0, 1]
+}
+
+test "a misspelled box is matched if any of its neighbors agree" {
+  expect partners("API > Redis: get; Redis > Disk", "Reddis > API; Disk") == [1, 0, 2]
+  expect partners("Redis", "Reddis") == [0]
+  expect partners("API > Store 1; Cron", "API; Cron > Store 2") == [0, -1, 1]
+}
+
+test "a box with quite another label is matched only if most of its neighbors agree" {
+  expect partners("API > DB: SQL; DB > Disk", "API > Postgres: SQL; Postgres > Disk") == [0, 1, 2]
+  expect partners("API > DB: SQL", "API > Mailer: sends") == [0, -1]
+  expect partners("DB", "Mailer") == [-1]
+}
+
+test "a box isn't matched with a group, or with another label while its own is free" {
+  expect partners("API; Cloud", "API in Cloud") == [0, -1]
+  expect partners("Q > W#1; W#2 > Log", "Q > X; W#1; W#2; Log") == [0, 2, 3, 4]
+}
+
+type Letter = a | b
+data Branch { parent: u8, box: Letter, arrow: Letter, points_up: Bool }
+
+test "a tree with repeated labels is lined up with itself in any order" (
+  branches: List<Branch>,
+  seed: u32,
+) {
+  var tree = sketch("a")
+  for branch in branches.first_items(40) {
+    (parent, child) = (branch.parent % tree.nodes.size, tree.nodes.size)
+    (from, to) = if branch.points_up { (child, parent) } else { (parent, child) }
+    tree.nodes.push(Node { kind: :box, label: branch.box.name })
+    tree.links.push(Link { kind: :arrow, from, to, label: branch.arrow.name })
+  }
+
+  other = shuffled(tree, seed)
+  found = match_nodes(tree, other).of_first.map(partner => partner else panic("it has no partner"))
+  for at, node in tree.nodes { expect other.nodes[found[at]] == node }
+  for link in tree.links {
+    expect other.links.has(Link { ..link, from: found[link.from], to: found[link.to] })
+  }
+}
