@@ -1,6 +1,9 @@
 // Short ways for tests to write a description.
 import random
 import ./description { Description, Link, Node }
+import ./matching
+import ./merge { Testimony }
+import ./verdict { Answer, Choice, Describers }
 
 // Reads parts such as "API > DB: reads; Cache; API in Cloud". "Worker#2" is a second box that's
 // labeled Worker. Nodes are numbered in the order that they first appear.
@@ -45,4 +48,37 @@ pub fn shuffled(description: Description, seed: u32) -> Description {
 
   rng.shuffle(edit links)
   Description { nodes: order.map(at => description.nodes[at]), links }
+}
+
+// Bo has written the first sketch, and Cy the second, if there is one.
+pub fn sketched(first: Str, second: Str? = none) -> Testimony {
+  testimony_of(sketch(first), second.map(text => sketch(text)))
+}
+
+pub fn testimony_of(first: Description, second: Description?) -> Testimony {
+  other = second else Description { nodes: [], links: [] }
+  Testimony {
+    first,
+    second: other,
+    describers: Describers { first: "bo", second: if second is none { none } else { "cy" } },
+    node_pairing: matching.match_nodes(first, other),
+    answers: Map(),
+  }
+}
+
+// The ids of the open questions, with those about nodes first.
+pub fn open_ids(testimony: Testimony) -> List<Text> {
+  merged = testimony.merge()
+  merged.nodes.filter_map(node => node.question) + merged.links.filter_map(link => link.question)
+}
+
+// Di, who is a third helper, answers the first open question with each choice in turn.
+pub fn answered(take testimony: Testimony, choices: [Choice]) -> Testimony {
+  var later = testimony
+  for choice in choices {
+    id = open_ids(later)[0]
+    later.answers.get_or_insert(id, []).push(Answer { helper: "di", choice })
+  }
+
+  later
 }

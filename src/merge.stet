@@ -1,0 +1,230 @@
+// Combines the descriptions and the answers into one diagram, whose every part says how sure it is.
+import ./description { Description, Link, LinkKind, Node }
+import ./labels
+import ./pairing { Pair, Pairing, Side }
+import ./verdict { Answer, Describers, Verdict, has_witness, verdict }
+
+// All that helpers have said about one diagram. `second` is empty until it's handed in.
+pub data Testimony {
+  first: Description,
+  second: Description,
+  describers: Describers,
+  node_pairing: Pairing,
+  answers: Map<Text, List<Answer>>,  // by question id
+}
+
+pub type Standing =
+  | confirmed
+  | seen_once
+  | read_differently
+  | misread_by_both  // Both saw something here, and a check found neither reading right.
+  | ruled_out
+  | on_unconfirmed_node  // Two helpers saw this link, but one of its ends is in doubt.
+
+// One node or link of the combined diagram.
+pub data Item<T> {
+  source: Pair,
+  reading: T,
+  rival: T? = none,  // the other describer's reading if it differs, even once it has lost
+  standing: Standing,
+  question: Text? = none,  // the id of its question, while that's open
+}
+
+// The other reading, if it hasn't lost.
+pub fn Item.live_rival<T: Copy>(self) -> T? {
+  if @standing is :read_differently | :misread_by_both { @rival } else { none }
+}
+
+// A link's ends are positions in `nodes`.
+pub data Merged { nodes: List<Item<Node>>, links: List<Item<Link>>, has_two_descriptions: Bool }
+
+pub fn Testimony.merge(self) -> Merged {
+  // Each link that either helper entered is in exactly one item.
+  claim every i in 0..@first.links.size { count_from(result.links, :first, i) == 1 }
+  claim every j in 0..@second.links.size { count_from(result.links, :second, j) == 1 }
+
+  nodes = @items_of(@node_pairing, @first.nodes, @second.nodes, is_same_node, (pair, _) => {
+    "node-{pair_id(pair)}"
+  })
+
+  ours = moved_links(@first, :first, nodes)
+  theirs = moved_links(@second, :second, nodes)
+
+  // The id names the link's ends, so that it's asked about afresh if an end proves to be two boxes.
+  var links = @items_of(pair_links(ours, theirs), ours, theirs, is_same_link, (pair, link) => {
+    "link-{pair_id(pair)}-{pair_id(nodes[link.from].source)}-{pair_id(nodes[link.to].source)}"
+  })
+
+  links = links.map(link => limited_by_ends(link, nodes))
+  Merged { nodes, links, has_two_descriptions: @describers.second is not none }
+}
+
+// How many of the items stand for the one at this position of that side's description.
+pub spec fn count_from<T>(items: [Item<T>], side: Side, at: Size) -> Int {
+  items.count(item => item.source.at(side) == some(at))
+}
+
+fn is_same_node(a: Node, b: Node) -> Bool { labels.key(a.label) == labels.key(b.label) }
+
+fn is_same_link(a: Link, b: Link) -> Bool {
+  a.from == b.from and a.to == b.to and labels.key(a.label) == labels.key(b.label)
+}
+
+fn pair_id(pair: Pair) -> Text {
+  match pair {
+    :only_first(i) => "a{i}"
+    :only_second(j) => "b{j}"
+    :both(i, j) => "a{i}b{j}"
+  }
+}
+
+// The description's links, with their ends as positions among the combined nodes.
+fn moved_links(description: Description, side: Side, nodes: [Item<Node>]) -> List<Link> {
+  claim result.size == description.links.size
+
+  var positions = Map<Size, Size>()
+  for position, node in nodes {
+    if node.source.at(side) is some(own) { positions[own] = position }
+  }
+
+  description.links.map(link => {
+    from = positions.get(link.from) else panic("every node is in an item")
+    to = positions.get(link.to) else panic("every node is in an item")
+    Link { ..link, from, to }
+  })
+}
+
+// Pairs links between the same two nodes: first those that agree, then those that differ in just
+// their direction or their label, and last those that differ in both.
+fn pair_links(ours: [Link], theirs: [Link]) -> Pairing {
+  claim result.of_first.size == ours.size and result.of_second.size == theirs.size
+
+  var pairing = Pairing(ours.size, theirs.size)
+  for (by_direction, by_label) in [(true, true), (false, true), (true, false), (false, false)] {
+    pairing.join_by_key(
+      ours.map(link => link_key(link, by_direction, by_label)),
+      theirs.map(link => link_key(link, by_direction, by_label)),
+    )
+  }
+
+  pairing
+}
+
+fn link_key(link: Link, by_direction: Bool, by_label: Bool) -> (LinkKind, Size, Size, Text) {
+  is_turned = not by_direction and link.from > link.to
+  (from, to) = if is_turned { (link.to, link.from) } else { (link.from, link.to) }
+  (link.kind, from, to, if by_label { labels.key(link.label) } else { "" })
+}
+
+// A link is no surer than the nodes that it joins.
+fn limited_by_ends(link: Item<Link>, nodes: [Item<Node>]) -> Item<Link> {
+  claim result.source == link.source
+  claim if result.standing is :confirmed { link.standing is :confirmed }
+
+  ends = [nodes[link.reading.from].standing, nodes[link.reading.to].standing]
+  if ends.has(:ruled_out) { return Item { ..link, standing: :ruled_out, question: none } }
+  if link.standing is :confirmed and ends != [:confirmed, :confirmed] {
+    return Item { ..link, standing: :on_unconfirmed_node }
+  }
+
+  link
+}
+
+fn Testimony.items_of<T: Copy + Owned>(
+  self,
+  pairing: Pairing,
+  first: [T],
+  second: [T],
+  is_same: pure fn(T, T) -> Bool,
+  question_id: pure fn(Pair, T) -> Text,
+) -> List<Item<T>> {
+  claim every i in 0..pairing.of_first.size { count_from(result, :first, i) == 1 }
+  claim every j in 0..pairing.of_second.size { count_from(result, :second, j) == 1 }
+
+  pairs = pairing.pairs()
+  var items = List<Item<T>>()
+  for done, pair in pairs {
+    invariant every side: Side, at: Size {
+      count_from(items, side, at) == pairs[..done].count(each => each.at(side) == some(at))
+    }
+
+    items.append(@items_for(pair, first, second, is_same, question_id))
+  }
+
+  items
+}
+
+fn Testimony.items_for<T: Copy + Owned>(
+  self,
+  pair: Pair,
+  first: [T],
+  second: [T],
+  is_same: pure fn(T, T) -> Bool,
+  question_id: pure fn(Pair, T) -> Text,
+) -> List<Item<T>> {
+  claim every side: Side, at: Size {
+    count_from(result, side, at) == Int(pair.at(side) == some(at))
+  }
+
+  match pair {
+    :only_first(i) => [@lone_item(:first, pair, first[i], question_id(pair, first[i]))]
+    :only_second(j) => [@lone_item(:second, pair, second[j], question_id(pair, second[j]))]
+    :both(i, j) if is_same(first[i], second[j]) => [
+      Item { source: pair, reading: first[i], standing: :confirmed },
+    ]
+    :both(i, j) => @rival_items(i, j, first[i], second[j], question_id(pair, first[i]))
+  }
+}
+
+fn Testimony.answers_to(self, question: Str) -> List<Answer> { @answers.get(question) else [] }
+
+// Something that only one describer entered.
+fn Testimony.lone_item<T: Copy + Owned>(
+  self,
+  side: Side,
+  source: Pair,
+  reading: T,
+  question: Text,
+) -> Item<T> {
+  // It's confirmed only once a second helper has seen it.
+  claim if result.standing is :confirmed { has_witness(side, @describers, @answers_to(question)) }
+
+  match verdict(side, @describers, @answers_to(question)) {
+    :seen => Item { source, reading, standing: :confirmed }
+    :not_seen => Item { source, reading, standing: :ruled_out }
+    :undecided if @describers.second is none => Item { source, reading, standing: :seen_once }
+    :undecided => Item { source, reading, standing: :seen_once, question }
+  }
+}
+
+// Something that the describers read differently. It's one item, unless both readings are there.
+fn Testimony.rival_items<T: Copy + Owned>(
+  self,
+  i: Size,
+  j: Size,
+  ours: T,
+  theirs: T,
+  question: Text,
+) -> List<Item<T>> {
+  // A reading is confirmed only once a second helper has seen that reading.
+  claim every item in result {
+    if item.standing is :confirmed {
+      (identical(item.reading, ours) and has_witness(:first, @describers, @answers_to(question)))
+        or (identical(item.reading, theirs)
+          and has_witness(:second, @describers, @answers_to(question)))
+    }
+  }
+
+  answers = @answers_to(question)
+  as_ours = Item { source: :both(i, j), reading: ours, rival: theirs, standing: :confirmed }
+  match (verdict(:first, @describers, answers), verdict(:second, @describers, answers)) {
+    (:undecided, _) | (_, :undecided) => [Item { ..as_ours, standing: :read_differently, question }]
+    (:not_seen, :not_seen) => [Item { ..as_ours, standing: :misread_by_both }]
+    (:seen, :not_seen) => [as_ours]
+    (:not_seen, :seen) => [Item { ..as_ours, reading: theirs, rival: ours }]
+    (:seen, :seen) => [
+      Item { source: :only_first(i), reading: ours, standing: :confirmed },
+      Item { source: :only_second(j), reading: theirs, standing: :confirmed },
+    ]
+  }
+}
