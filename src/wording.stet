@@ -1,0 +1,62 @@
+// The sentences that stand for nodes and links. They're written to be heard: each one makes sense
+// alone, says first if it's unconfirmed, and uses no symbols.
+import ./description { Link, Node }
+import ./labels
+import ./merge { Item, Merged, Standing }
+
+// What each node is called, as in `"API"`, `"Worker" number 2` or `group "Cloud"`.
+pub fn node_names(merged: Merged) -> List<Text> {
+  keys = merged.nodes.map(node => (node.reading.kind, labels.key(node.reading.label)))
+  List.filled_by(keys.size, at => {
+    var name = label_of(merged.nodes[at])
+    if keys.count(key => key == keys[at]) > 1 {
+      name.add(" number {keys[..at].count(key => key == keys[at]) + 1}")
+    }
+
+    if keys[at].0 is :group { "group {name}" } else { name }
+  })
+}
+
+// A node's label in quotes, along with the other describer's if that's still in dispute.
+pub fn label_of(node: Item<Node>) -> Text {
+  own = "\"{node.reading.label}\""
+  if node.live_rival() is some(rival) { "{own} (or \"{rival.label}\")" } else { own }
+}
+
+pub fn node_sentence(node: Item<Node>, name: Str) -> Text {
+  claim if node.standing is not :confirmed { result.starts_with("Unconfirmed: ") }
+
+  qualified(node.standing, if node.reading.kind is :box { "Box {name}." } else { "The {name}." })
+}
+
+pub fn link_sentence(link: Item<Link>, names: [Text]) -> Text {
+  claim if link.standing is not :confirmed { result.starts_with("Unconfirmed: ") }
+
+  opening = if link.reading.kind is :arrow { "Arrow " } else { "" }
+  var statement = "{opening}{link_phrase(link.reading, names)}."
+  if link.live_rival() is some(rival) {
+    statement.add(" The other helper has it as: {link_phrase(rival, names)}.")
+  }
+
+  qualified(link.standing, statement)
+}
+
+// As in `from "API" to "DB", labeled "writes"`, or `"API" is inside group "Cloud"`.
+pub fn link_phrase(link: Link, names: [Text]) -> Text {
+  if link.kind is :inside { return "{names[link.from]} is inside {names[link.to]}" }
+  to = if link.to == link.from { "itself" } else { names[link.to] }
+  label = if link.label.is_empty() { "with no label" } else { "labeled \"{link.label}\"" }
+  "from {names[link.from]} to {to}, {label}"
+}
+
+fn qualified(standing: Standing, statement: Str) -> Text {
+  claim if standing is not :confirmed { result.starts_with("Unconfirmed: ") }
+
+  if standing is :confirmed { statement } else { "Unconfirmed: " + statement + remark(standing) }
+}
+
+table remark(standing: Standing) -> Str {
+  :confirmed or :seen_once or :read_differently or :ruled_out => ""
+  :misread_by_both     => " A check found neither reading right."
+  :on_unconfirmed_node => " One of its ends is in doubt."
+}
