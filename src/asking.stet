@@ -4,6 +4,8 @@ import server/http { Created, Reply, Request, Response, SignedIn }
 import server/verbs { Verbs }
 import ./access
 import ./diagram { Diagram, Inquiry, Reference, Urgency }
+import ./labels { one_line }
+import ./outline { outline }
 import ./state { database }
 import ./views { DiagramPage, DiagramView, PageWanted, view }
 
@@ -12,6 +14,7 @@ pub fn add_routes(edit router: http.Router<Text>) {
   router.read("GET /diagrams", list)
   router.read("GET /diagrams/:id", show)
   router.write("DELETE /diagrams/:id", delete)
+  router.read("GET /diagrams/:id/outline", show_outline)
 }
 
 data NewDiagram is Json { reference: Reference, question: Inquiry, urgency: Urgency }
@@ -45,4 +48,14 @@ fn delete(caller: SignedIn<Text>, request: Request, id: Str) -> Response {
     state.remove_diagram(id)
     http.empty(204)
   })
+}
+
+fn show_outline(caller: SignedIn<Text>, request: Request, id: Str) -> Response {
+  text = database.read(request, state => {
+    diagram = access.own_diagram(state, caller.id, id)
+    title = "Diagram: {one_line(diagram.reference)}\nYour question: {one_line(diagram.question)}\n"
+    title + outline(access.testimony(state, caller.id, id).merge())
+  })
+
+  http.text(200, text)
 }

@@ -6,8 +6,10 @@ import server/private_rows { Private }
 import server/verbs { Verbs }
 import ./access
 import ./description { Transcript }
-import ./diagram { ClaimRefusal }
-import ./state { database }
+import ./diagram { ClaimRefusal, descriptions_wanted }
+import ./matching
+import ./review { Review }
+import ./state { State, database }
 import ./views { DiagramPage, PageWanted, view }
 
 pub fn add_routes(edit router: http.Router<Text>) {
@@ -67,6 +69,12 @@ fn describe(caller: SignedIn<Text>, request: Request, id: Str, transcript: Trans
     place = diagram.add_describer(tx.user_id)
     state.descriptions.insert((id, place), Private(diagram.asker, description))
     state.diagrams.put(id, diagram)
+    if diagram.describers.size == descriptions_wanted { compare(edit state, tx.user_id, id) }
     Created(view(id, diagram)).respond()
   })
+}
+
+fn compare(edit state: State, user_id: Str, id: Str) {
+  [first, second] = access.descriptions(state, user_id, id) else panic("both descriptions are in")
+  state.reviews.insert(id, Review { node_pairing: matching.match_nodes(first, second) })
 }

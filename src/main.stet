@@ -8,11 +8,16 @@ import server/auth
 import server/config
 import server/http
 import server/members
+import server/private_rows
 import server/saved_state
+import ./access
 import ./accounts
 import ./asking
 import ./describing
 import ./state { database }
+
+// No route can read a stored description except on the terms of `access.descriptions`.
+claim never uses private_rows.read_as except [access.descriptions]
 
 fn add_routes(edit router: http.Router<Text>) {
   accounts.add_routes(edit router)

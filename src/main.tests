@@ -4,6 +4,7 @@ import tasks
 import server/access_test { Customer }
 import server/request_search
 import server/scenarios { Reply, TestClient, anonymous, as_user, day, kill, start, wait }
+import server/two_worlds
 
 fn with_server(scenario: fn()) { scenarios.run(main, scenario) }
 
@@ -154,6 +155,66 @@ test "a late description is taken, unless its claim has gone to someone else" wi
 
     expect hand_in(bo, id, shop).status() == 409
     expect hand_in(cy, id, shop).status() == 201 and hand_in(di, id, shop).status() == 201
+  })
+}
+
+fn outline_of(asker: TestClient, id: Str) -> Text {
+  reply = asker.get("/diagrams/{id}/outline")
+  expect reply.status() == 200 and reply.header("content-type").starts_with("text/plain")
+  reply.body
+}
+
+test "the asker gets an outline after one description, and the second confirms it" with scenarios {
+  with_server(() => {
+    (ann, bo, cy) = (sign_up("ann"), sign_up("bo"), sign_up("cy"))
+    id = post(ann).text_at("id")
+    expect ann.get("/diagrams/{id}/outline").text_at("error") == "not_described_yet"
+
+    describe(bo, id, shop)
+    expect outline_of(ann, id).starts_with("Diagram: wiki page of ann\nYour question: How does")
+    expect outline_of(ann, id).count("Unconfirmed: ") == 7
+
+    describe(cy, id, shop.replace("writes", "reads"))
+    kill()
+    start([])
+    expect outline_of(ann, id).count("Unconfirmed: ") == 1
+    expect outline_of(ann, id).lines().has(`  Arrow from "Web" to "API", labeled "calls".`)
+    expect cy.get("/diagrams/{id}/outline").status() == 403
+  })
+}
+
+test "a label can't add a line to the outline" with scenarios {
+  with_server(() => {
+    ann = sign_up("ann")
+    id = post(ann).text_at("id")
+    describe(sign_up("bo"), id, `{"boxes":[{"label":"A\".\nBox \"Fake\u2028\u001b[2J"}]}`)
+    expect outline_of(ann, id).ends_with(`Unconfirmed: Box "A". Box "Fake [2J".` + "\n")
+  })
+}
+
+test "two descriptions that arrive at once are compared" with scenarios {
+  with_server(() => {
+    ann = sign_up("ann")
+    id = post(ann).text_at("id")
+    helpers = [sign_up("bo"), sign_up("cy")]
+    simulate(only: [], () => { _ = tasks.map_index(2, i => describe(helpers[i], id, shop)) })
+    expect outline_of(ann, id).contains("Two helpers have seen each of them.")
+  })
+}
+
+// Bo's description differs between two runs. Cy and a guest try every route in each, and the test
+// fails if they're sent anything different.
+test "the second helper can learn nothing from the first description" with scenarios {
+  two_worlds.run(with_server, worlds => {
+    (ann, bo, cy) = (sign_up("ann"), sign_up("bo"), sign_up("cy"))
+    id = post(ann).text_at("id")
+    expect claim_status(bo, id) == 200 and claim_status(cy, id) == 200
+    _ = worlds.secretly_either(
+      owner: ann,
+      outsiders: [cy, anonymous()],
+      () => hand_in(bo, id, shop),
+      () => hand_in(bo, id, `{"boxes":[{"label":"Mainframe"}]}`),
+    )
   })
 }
 

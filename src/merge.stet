@@ -13,6 +13,16 @@ pub data Testimony {
   answers: Map<Text, List<Answer>>,  // by question id
 }
 
+pub fn sole_testimony(describer: Str, first: Description) -> Testimony {
+  Testimony {
+    first,
+    second: Description { nodes: [], links: [] },
+    describers: Describers { first: describer, second: none },
+    node_pairing: Pairing(first.nodes.size, 0),
+    answers: Map(),
+  }
+}
+
 pub type Standing =
   | confirmed
   | seen_once

@@ -52,16 +52,16 @@ pub fn shuffled(description: Description, seed: u32) -> Description {
 
 // Bo has written the first sketch, and Cy the second, if there is one.
 pub fn sketched(first: Str, second: Str? = none) -> Testimony {
-  testimony_of(sketch(first), second.map(text => sketch(text)))
+  if second is some(text) { return testimony_of(sketch(first), sketch(text)) }
+  merge.sole_testimony("bo", sketch(first))
 }
 
-pub fn testimony_of(first: Description, second: Description?) -> Testimony {
-  other = second else Description { nodes: [], links: [] }
+pub fn testimony_of(first: Description, second: Description) -> Testimony {
   Testimony {
     first,
-    second: other,
-    describers: Describers { first: "bo", second: if second is none { none } else { "cy" } },
-    node_pairing: matching.match_nodes(first, other),
+    second,
+    describers: Describers { first: "bo", second: "cy" },
+    node_pairing: matching.match_nodes(first, second),
     answers: Map(),
   }
 }

@@ -5,6 +5,7 @@ import server/saved_state { Tx }
 import server/store
 import ./description { Description }
 import ./diagram { Diagram, descriptions_wanted }
+import ./review { Review }
 
 const max_diagrams_per_asker = 500
 
@@ -23,6 +24,9 @@ pub type State {
 
   // By diagram and place among its describers. They belong to the diagram's asker.
   pub descriptions: store.Table<(Text, Int), Private<Description>> = store.Table(),
+
+  // By diagram, once it has both descriptions. They hold no labels.
+  pub reviews: store.Table<Text, Review> = store.Table(),
 }
 
 pub State is store.Tables
@@ -31,9 +35,15 @@ pub const database = saved_state.Database<State>.new()
 
 pub fn State.remove_diagram(edit self, id: Str) {
   // A new table won't compile until it's listed here.
-  State { diagrams: _, descriptions: _ } = self
+  State { diagrams: _, descriptions: _, reviews: _ } = self
   @diagrams.remove(id)
   _ = @descriptions.remove_range(:under(id))
+  @reviews.remove(id)
+}
+
+// Only for a diagram that has both descriptions.
+pub fn State.review(self, id: Str) -> Review {
+  @reviews.get(id) else panic("a diagram with two descriptions has a review")
 }
 
 // Deletes a removed member's diagrams. The library calls it as that member.
@@ -46,7 +56,8 @@ pub State is saved_state.Stored {
 
   // This runs after every change, whichever route made it. If a rule is broken, nothing is saved.
   fn rules(before: State, after: State, edit tx: Tx) {
-    State { diagrams, descriptions } = after  // A new table won't compile until it's listed here.
+    // A new table won't compile until it's listed here.
+    State { diagrams, descriptions, reviews } = after
 
     is_askers_own = diagrams.all_changes(before.diagrams, (_, was, now) => match (was, now) {
       (some(earlier), some(later)) => earlier.asker == later.asker
@@ -78,10 +89,11 @@ pub State is saved_state.Stored {
     tx.guard_rule("a description comes from its describer, and is then kept as it is", is_own_work)
 
     is_complete = diagrams.all_changes(before.diagrams, (id, _, now) => {
-      descriptions.count_under(id) == (now?.describers.size else 0)
+      count = now?.describers.size else 0
+      descriptions.count_under(id) == count and reviews.has(id) == (count == descriptions_wanted)
     })
 
-    tx.guard_rule("a diagram has one description for each describer", is_complete)
+    tx.guard_rule("a diagram has a description for each describer, and then a review", is_complete)
 
     within_quota = diagrams.count_by(it => it.asker, tx.user_id) <= max_diagrams_per_asker
     tx.guard_rule(
