@@ -29,3 +29,5 @@
   finds just one of the labels, both helpers' arrows count as arrows of that box.
 - An arrow is unconfirmed while either of its ends is, and is ruled out if either of them is.
 - Where one helper has a box and the other a group, those are two things, and each is asked about.
+- Asking about a label describes every box and group that has it. An arrow to a group isn't an arrow
+  to its members, so the answer names the box's group, which she can ask about in turn.

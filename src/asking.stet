@@ -1,9 +1,12 @@
 // The routes for someone who needs a diagram described.
+import error
 import json { Json }
 import server/http { Created, Reply, Request, Response, SignedIn }
 import server/verbs { Verbs }
 import ./access
+import ./description { Label }
 import ./diagram { Diagram, Inquiry, Reference, Urgency }
+import ./explore { Direction, explore }
 import ./labels { one_line }
 import ./outline { outline }
 import ./state { database }
@@ -15,6 +18,7 @@ pub fn add_routes(edit router: http.Router<Text>) {
   router.read("GET /diagrams/:id", show)
   router.write("DELETE /diagrams/:id", delete)
   router.read("GET /diagrams/:id/outline", show_outline)
+  router.write("POST /diagrams/:id/ask", ask)
 }
 
 data NewDiagram is Json { reference: Reference, question: Inquiry, urgency: Urgency }
@@ -58,4 +62,19 @@ fn show_outline(caller: SignedIn<Text>, request: Request, id: Str) -> Response {
   })
 
   http.text(200, text)
+}
+
+data Asked is Json { box: Label, direction: Direction? = none }
+
+// This is a write because it also moves that box's disputes to the front.
+fn ask(caller: SignedIn<Text>, request: Request, id: Str, asked: Asked) -> Response {
+  directions: List<Direction> = if asked.direction is some(one) { [one] } else { [:to, :from] }
+  database.write(request, caller, (state, tx) => {
+    var diagram = access.own_diagram(state, tx.user_id, id)
+    text = explore(access.testimony(state, tx.user_id, id).merge(), asked.box, directions)
+      else fail error.new(404, "No box or group has that label.", code: "no_such_box")
+    diagram.note_interest(labels.key(asked.box))
+    state.diagrams.put(id, diagram)
+    http.text(200, text)
+  })
 }

@@ -31,6 +31,15 @@ pub data Diagram {
   posted_at: Moment,
   claims: List<Hold> = [],
   describers: List<Text> = [],  // in the order that they handed in their descriptions
+
+  // The keys of the labels that she has asked about, the latest first. They come from the
+  // descriptions, so helpers aren't shown them.
+  asked_about: List<Text> = [],
+}
+
+pub fn Diagram.note_interest(edit self, label_key: Str) {
+  @asked_about.retain(key => key != label_key)
+  @asked_about.insert(0, label_key)
 }
 
 pub type ClaimRefusal = already_described | fully_claimed

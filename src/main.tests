@@ -183,6 +183,27 @@ test "the asker gets an outline after one description, and the second confirms i
   })
 }
 
+fn ask(asker: TestClient, id: Str, box: Str) -> Reply {
+  asker.post("/diagrams/{id}/ask", json.object().put("box", box).finish())
+}
+
+test "the asker can ask what leads to or from a box" with scenarios {
+  with_server(() => {
+    (ann, bo) = (sign_up("ann"), sign_up("bo"))
+    id = post(ann).text_at("id")
+    expect ask(ann, id, "API").text_at("error") == "not_described_yet"
+
+    describe(bo, id, shop)
+    both_ways = ask(ann, id, "api").body
+    expect both_ways.contains("1 arrow leads to it") and both_ways.contains("2 arrows lead from it")
+    one_way = ann.post("/diagrams/{id}/ask", `{"box":"API","direction":"from"}`).body
+    expect not one_way.contains("Web") and one_way.contains("Ledger")
+
+    expect ask(ann, id, "Mainframe").text_at("error") == "no_such_box"
+    expect ask(bo, id, "API").status() == 403
+  })
+}
+
 test "a label can't add a line to the outline" with scenarios {
   with_server(() => {
     ann = sign_up("ann")
@@ -221,7 +242,9 @@ test "the second helper can learn nothing from the first description" with scena
 fn set_up_customer(name: Str) -> Customer {
   (asker, spare) = (sign_up(name), log_in(name))
   helper = sign_up("{name}-helper")
-  describe(helper, post(asker).text_at("id"), shop.replace("Web", name))
+  id = post(asker).text_at("id")
+  describe(helper, id, shop.replace("Web", name))
+  _ = ask(asker, id, name)
   Customer { people: [asker, helper], leavers: [(spare, spare.new_request("POST", "/logout", ""))] }
 }
 

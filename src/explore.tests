@@ -1,0 +1,47 @@
+import ./sketch { answered, sketched }
+
+test "a box's arrows are listed both ways, with what lies beyond them" {
+  agreed = "User > Web; Web > API: calls; API > DB; DB > API: rows; API in Cloud"
+  merged = sketched("{agreed}; Cron > Web", "{agreed}; Cron").merge()
+  expect explore(merged, " api", Direction.all) == """
+    Box "API".
+      "API" is inside group "Cloud".
+    2 arrows lead to it:
+      Arrow from "Web" to "API", labeled "calls".
+      Arrow from "DB" to "API", labeled "rows".
+    Farther back: "User".
+    Unconfirmed: Farther back: "Cron".
+    1 arrow leads from it:
+      Arrow from "API" to "DB", with no label.
+
+    """
+
+  expect explore(merged, "User", [:to]) == "Box \"User\".\nNo arrows lead to it.\n"
+  expect explore(merged, "Queue", Direction.all) is none
+}
+
+fn answer_for(merged: Merged, label: Str, direction: Direction) -> Text {
+  explore(merged, label, [direction]) else panic("there's no such box")
+}
+
+test "an arrow whose direction is in dispute leads both ways, until that's settled" {
+  both = sketched("A > B", "B > A")
+  expect answer_for(both.merge(), "A", each(Direction.all)).contains("  Unconfirmed: Arrow from")
+  expect answer_for(answered(both, [:second]).merge(), "A", :from).contains("No arrows lead from")
+}
+
+test "every box with the label is described" {
+  merged = sketched("W#1 > Mail; W#2 > SMS").merge()
+  expect answer_for(merged, "W", :from).count("1 arrow leads from it") == 2
+}
+
+test "a box can be asked for by a label that lost" {
+  merged = answered(sketched("A > Reddis", "A > Redis"), [:second]).merge()
+  expect answer_for(merged, "Reddis", :to).starts_with(`Box "Redis".`)
+}
+
+test "what's ruled out leads nowhere" {
+  merged = answered(sketched("Ghost > A", "A"), [:no]).merge()
+  expect answer_for(merged, "A", :to).contains("No arrows lead to it.")
+  expect answer_for(merged, "Ghost", :from).ends_with("It wasn't found when it was checked.\n")
+}
