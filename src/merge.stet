@@ -48,6 +48,9 @@ pub fn Item.live_rival<T: Copy>(self) -> T? {
 // A link's ends are positions in `nodes`.
 pub data Merged { nodes: List<Item<Node>>, links: List<Item<Link>>, has_two_descriptions: Bool }
 
+// A position in the combined diagram's nodes or links.
+pub type Entry = node(Size) | link(Size)
+
 pub fn Testimony.merge(self) -> Merged {
   // Each link that either helper entered is in exactly one item.
   claim every i in 0..@first.links.size { count_from(result.links, :first, i) == 1 }
@@ -74,10 +77,12 @@ pub spec fn count_from<T>(items: [Item<T>], side: Side, at: Size) -> Int {
   items.count(item => item.source.at(side) == some(at))
 }
 
-fn is_same_node(a: Node, b: Node) -> Bool { labels.key(a.label) == labels.key(b.label) }
+pub fn is_same_node(a: Node, b: Node) -> Bool {
+  a.kind == b.kind and labels.key(a.label) == labels.key(b.label)
+}
 
-fn is_same_link(a: Link, b: Link) -> Bool {
-  a.from == b.from and a.to == b.to and labels.key(a.label) == labels.key(b.label)
+pub fn is_same_link(a: Link, b: Link) -> Bool {
+  (a.kind, a.from, a.to) == (b.kind, b.from, b.to) and labels.key(a.label) == labels.key(b.label)
 }
 
 fn pair_id(pair: Pair) -> Text {

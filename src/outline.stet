@@ -3,7 +3,7 @@
 // The outline doesn't follow arrows, which is how cycles would repeat or drop them. It lists every
 // item once, and only sorts that list by the flow.
 import ./description { link_graph }
-import ./merge { Merged }
+import ./merge { Entry, Merged }
 import ./wording { link_sentence, node_names, node_sentence }
 
 pub table Section | heading: Str {
@@ -11,9 +11,6 @@ pub table Section | heading: Str {
   boxes           | "Boxes, each with the arrows that leave it:"
   ruled_out       | "Entered by one helper, but not found when it was checked:"
 }
-
-// A position in the combined diagram's nodes or links.
-pub type Entry = node(Size) | link(Size)
 
 pub data Line { entry: Entry, section: Section, text: Text }
 

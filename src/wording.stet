@@ -18,7 +18,7 @@ pub fn node_names(merged: Merged) -> List<Text> {
 }
 
 // A node's label in quotes, along with the other describer's if that's still in dispute.
-pub fn label_of(node: Item<Node>) -> Text {
+fn label_of(node: Item<Node>) -> Text {
   own = "\"{node.reading.label}\""
   if node.live_rival() is some(rival) { "{own} (or \"{rival.label}\")" } else { own }
 }

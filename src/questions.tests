@@ -1,0 +1,49 @@
+import ./sketch { sketched }
+
+fn questions(first: Str, second: Str) -> List<Question> {
+  merged = sketched(first, second).merge()
+  open_disputes(merged).map(dispute => question_for(dispute, merged))
+}
+
+fn answers_for(question: Question) -> List<Choice> { question.options.map(option => option.answer) }
+
+test "what only one helper entered gets a question of yes or no" {
+  asked = questions("A > B: x; A in G", "A; B; C > A; B in G")
+  expect asked.map(question => question.text) == [
+    `Does the diagram show a box labeled "C"?`,
+    `Does the diagram show an arrow from "A" to "B", labeled "x"?`,
+    `Does the diagram show "A" directly inside group "G"?`,
+    `Does the diagram show an arrow from "C" to "A", with no label?`,
+    `Does the diagram show "B" directly inside group "G"?`,
+  ]
+
+  expect asked.all(question => answers_for(question) == [:yes, :no, :unsure])
+  expect asked[0].hints == [`A helper saw an arrow from "C" to "A", with no label.`]
+}
+
+test "what they read differently gets a choice, with the first helper's reading first" {
+  asked = questions("A > Redis; A > B: x", "A > Reddis; B > A: x")
+  expect asked.size == 2
+  expect asked[0].text == `Does the diagram show a box labeled "Redis", or a box labeled "Reddis"?`
+  expect answers_for(asked[1]) == [:first, :second, :both, :neither, :unsure]
+  expect asked[1].options[0].means == `Only an arrow from "A" to "B", labeled "x".`
+  expect asked[1].options[1].means == `Only an arrow from "B" to "A", labeled "x".`
+}
+
+test "a question says which of several boxes with one label it means" {
+  asked = questions("W#1 > Mail; W#2 > SMS; W#2 > Log", "W#1 > Mail; W#2 > SMS; Log")
+  expect asked[0].text
+    == `Does the diagram show an arrow from "W" number 2 to "Log", with no label?`
+  expect asked[0].hints == [
+    `Helpers entered 2 with this label. This one is "W" number 2.`,
+    `A helper saw an arrow from "W" number 2 to "SMS", with no label.`,
+  ]
+}
+
+test "a question about a repeated arrow says that it's a repeat" {
+  expect questions("A > B", "A > B; A > B")[0].hints == ["That would make 2 such arrows."]
+}
+
+test "descriptions that agree raise no questions" {
+  expect questions("A > B; B > A; A in G", "a in g; b > a; a > b").is_empty()
+}
