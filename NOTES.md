@@ -31,3 +31,6 @@
 - Where one helper has a box and the other a group, those are two things, and each is asked about.
 - Asking about a label describes every box and group that has it. An arrow to a group isn't an arrow
   to its members, so the answer names the box's group, which she can ask about in turn.
+- A helper has one question at a time for each diagram. If it lapses, they can still answer it until
+  someone else takes it. Nobody is asked the same question twice, even after "unsure".
+- An answer of "neither" ends the question, and both readings stay in the outline as unconfirmed.

@@ -74,7 +74,7 @@ pub fn testimony(state: State, user_id: Str, id: Str) -> Testimony {
         second,
         describers: Describers { first: describers[0], second: describers[1] },
         node_pairing: review.node_pairing,
-        answers: Map(),
+        answers: review.answers,
       }
     }
   }

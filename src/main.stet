@@ -13,6 +13,7 @@ import server/saved_state
 import ./access
 import ./accounts
 import ./asking
+import ./checking
 import ./describing
 import ./state { database }
 
@@ -23,6 +24,7 @@ fn add_routes(edit router: http.Router<Text>) {
   accounts.add_routes(edit router)
   asking.add_routes(edit router)
   describing.add_routes(edit router)
+  checking.add_routes(edit router)
   router.health("/healthz", () => true)
 }
 

@@ -223,29 +223,156 @@ test "two descriptions that arrive at once are compared" with scenarios {
   })
 }
 
+// Ann's diagram, which Bo and Cy have described. They differ on the arrows to Cache and to Ledger.
+data Disputed { id: Text, ann: TestClient, bo: TestClient, cy: TestClient }
+
+fn disputed(question: Str = "How does it work?") -> Disputed {
+  (ann, bo, cy) = (sign_up("ann"), sign_up("bo"), sign_up("cy"))
+  id = post(ann, question: question).text_at("id")
+  describe(bo, id, shop)
+  describe(cy, id, other_shop())
+  Disputed { id, ann, bo, cy }
+}
+
+fn other_shop() -> Text {
+  shop.replace("writes", "reads").replace(`{"from": "API", "to": "Cache"},`, "")
+}
+
+fn next_question(helper: TestClient, id: Str) -> Reply {
+  helper.post("/diagrams/{id}/next-question", "")
+}
+
+fn answer(helper: TestClient, id: Str, handed: Reply, choice: Str) -> Reply {
+  body = json.object().put("question", handed.text_at("question.id")).put("answer", choice)
+  helper.post("/diagrams/{id}/answers", body.finish())
+}
+
+fn answer_next(helper: TestClient, id: Str, choice: Str) {
+  expect answer(helper, id, next_question(helper, id), choice).status() == 204
+}
+
+test "a third helper's answers settle the differences" with scenarios {
+  with_server(() => {
+    Disputed { id, ann, .. } = disputed()
+    di = sign_up("di")
+    expect next_question(ann, id).status() == 403
+
+    handed = next_question(di, id)
+    expect handed.text_at("question.text").contains(`from "API" to "Cache"`)
+    expect answer(di, id, handed, "both").text_at("field") == "answer"
+    expect answer(di, id, handed, "yes").status() == 204
+    expect answer(di, id, handed, "no").text_at("error") == "not_held"
+    answer_next(di, id, "second")
+    expect next_question(di, id).status() == 204
+
+    text = outline_of(ann, id)
+    expect text.contains("3 arrows. Two helpers have seen each of them.")
+    expect text.contains("reads") and not text.contains("writes")
+  })
+}
+
+test "a describer can't confirm their own arrow, but the other one can" with scenarios {
+  with_server(() => {
+    Disputed { id, ann, bo, cy } = disputed()
+    answer_next(bo, id, "yes")
+    answer_next(bo, id, "first")
+    expect next_question(bo, id).status() == 204
+    expect outline_of(ann, id).count("Unconfirmed: ") == 2
+
+    answer_next(cy, id, "yes")
+    answer_next(cy, id, "unsure")
+    expect outline_of(ann, id).count("Unconfirmed: ") == 1
+  })
+}
+
+test "a question is with one helper, until it lapses and another takes it" with scenarios {
+  with_server(() => {
+    Disputed { id, bo, cy, .. } = disputed()
+    di = sign_up("di")
+    (for_bo, for_cy) = (next_question(bo, id), next_question(cy, id))
+    expect next_question(bo, id).text_at("question.id") == for_bo.text_at("question.id")
+    expect next_question(di, id).status() == 204
+    expect answer(di, id, for_bo, "yes").status() == 409
+
+    wait(11m)
+    expect next_question(di, id).text_at("question.id") == for_bo.text_at("question.id")
+    expect answer(bo, id, for_bo, "no").status() == 409
+    expect answer(cy, id, for_cy, "first").status() == 204
+  })
+}
+
+test "helpers who ask at once get different questions" with scenarios {
+  with_server(() => {
+    Disputed { id, bo, cy, .. } = disputed()
+    helpers = [bo, cy, sign_up("di")]
+    replies = simulate(only: [], () => tasks.map_index(3, i => next_question(helpers[i], id)))
+    ids = replies.filter(reply => reply.status() == 200).map(reply => reply.text_at("question.id"))
+    expect ids.size == 2 and ids[0] != ids[1]
+  })
+}
+
+test "a question about an arrow is withdrawn when its box is ruled out" with scenarios {
+  with_server(() => {
+    (ann, bo, cy) = (sign_up("ann"), sign_up("bo"), sign_up("cy"))
+    id = post(ann).text_at("id")
+    describe(bo, id, `{"boxes":[{"label":"A"},{"label":"B"}],"arrows":[{"from":"A","to":"B"}]}`)
+    expect next_question(cy, id).text_at("error") == "not_compared_yet"
+    describe(cy, id, `{"boxes":[{"label":"A"}]}`)
+
+    (about_box, about_arrow) = (next_question(bo, id), next_question(cy, id))
+    expect answer(bo, id, about_box, "no").status() == 204
+    expect answer(cy, id, about_arrow, "yes").text_at("error") == "not_needed"
+  })
+}
+
 // Bo's description differs between two runs. Cy and a guest try every route in each, and the test
 // fails if they're sent anything different.
 test "the second helper can learn nothing from the first description" with scenarios {
-  two_worlds.run(with_server, worlds => {
-    (ann, bo, cy) = (sign_up("ann"), sign_up("bo"), sign_up("cy"))
-    id = post(ann).text_at("id")
-    expect claim_status(bo, id) == 200 and claim_status(cy, id) == 200
-    _ = worlds.secretly_either(
-      owner: ann,
-      outsiders: [cy, anonymous()],
-      () => hand_in(bo, id, shop),
-      () => hand_in(bo, id, `{"boxes":[{"label":"Mainframe"}]}`),
-    )
-  })
+  two_worlds.run(
+    with_server,
+    worlds => {
+      (ann, bo, cy) = (sign_up("ann"), sign_up("bo"), sign_up("cy"))
+      id = post(ann).text_at("id")
+      expect claim_status(bo, id) == 200 and claim_status(cy, id) == 200
+      _ = worlds.secretly_either(
+        owner: ann,
+        outsiders: [cy, anonymous()],
+        () => hand_in(bo, id, shop),
+        () => hand_in(bo, id, `{"boxes":[{"label":"Mainframe"}]}`),
+      )
+
+      // Questions are meant to show Cy the differences once he has handed in his own description,
+      // which he does in the writes that follow the scene. So he asks for one here instead.
+      expect next_question(cy, id).text_at("error") == "not_compared_yet"
+      guess = cy.post("/diagrams/{id}/answers", `{"question":"node-a3","answer":"yes"}`)
+      expect guess.text_at("error") == "not_compared_yet"
+    },
+    except: ["POST /diagrams/:id/next-question"],
+  )
 }
 
 fn set_up_customer(name: Str) -> Customer {
   (asker, spare) = (sign_up(name), log_in(name))
-  helper = sign_up("{name}-helper")
+  (helper, second) = (sign_up("{name}-helper"), sign_up("{name}-second"))
+
+  // The second helper misreads each arrow and adds two boxes, so there's every kind of question.
+  arrows =
+    ["1", "2", "3", "4", "5"].map(n => `{"from":"A","to":"B","label":"x` + n + `"}`).join(",")
+  transcript = `{"boxes":[{"label":"A"},{"label":"B"}],"arrows":[` + arrows + "]}"
   id = post(asker).text_at("id")
-  describe(helper, id, shop.replace("Web", name))
-  _ = ask(asker, id, name)
-  Customer { people: [asker, helper], leavers: [(spare, spare.new_request("POST", "/logout", ""))] }
+  describe(helper, id, transcript.replace("B", name))
+  _ = ask(asker, id, "A")
+  misread = transcript.replace(`"x`, `"y`).replace(`"B"}]`, `"B"},{"label":"C"},{"label":"D"}]`)
+  describe(second, id, misread.replace("B", name))
+  for choice in ["yes", "no", "first", "second", "both", "neither"] {
+    answer_next(helper, id, choice)
+  }
+
+  _ = next_question(second, id)
+  Customer {
+    people: [asker, helper, second],
+    leavers: [(spare, spare.new_request("POST", "/logout", ""))],
+  }
 }
 
 // This finds each route by itself, and fails if one asker can see or change another's data.
@@ -255,12 +382,14 @@ test "each route keeps askers apart" with scenarios {
     :shared("GET /diagrams/:id"),
     :shared("GET /queue"),
     :shared("/diagrams/:id/claim"),
+    :shared("POST /diagrams/:id/next-question"),
   ])
 }
 
 // This sends thousands of generated requests, and fails if one breaks a rule in state.stet, causes
 // a panic or gets a 500.
 test "no sequence of requests breaks a rule" (seed: request_search.Seed) with scenarios {
+  set_time_limit(5m)
   request_search.run(with_server, seed, set_up_customer)
 }
 

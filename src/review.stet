@@ -1,6 +1,64 @@
-// What's known about the differences between a diagram's two descriptions.
+// The questions about a diagram's two descriptions: who has each one, and what was answered.
+import ./diagram { Hold }
 import ./pairing { Pairing }
+import ./verdict { Answer }
 
-// The nodes are matched once, when the second description comes in. The pairing is stored because
-// finding it is the costly part, and so that a later release can't change what was asked about.
-pub data Review { node_pairing: Pairing }
+const question_lasts = 10m
+
+pub data Review {
+  // The nodes are matched once, when the second description comes in. The pairing is stored because
+  // finding it is the costly part, and so that a later release can't change what was asked about.
+  node_pairing: Pairing,
+
+  // Both are by question id. Answers are in the order that they were given.
+  answers: Map<Text, List<Answer>> = Map(),
+  holds: Map<Text, Hold> = Map(),
+}
+
+pub fn Review.answerers(self, question: Str) -> List<Text> {
+  answers = @answers.get(question) else return []
+  answers.map(answer => answer.helper)
+}
+
+// A question is with one helper at a time, and nobody answers it twice.
+pub fn Review.is_available(self, question: Str, helper: Str, now: Moment) -> Bool {
+  if @answerers(question).has(helper) { return false }
+  hold = @holds.get(question) else return true
+  hold.helper == helper or hold.has_lapsed(now)
+}
+
+// Gives the helper this question in place of any that they had, and returns when that lapses.
+pub fn Review.hand_out(edit self, question: Str, helper: Str, now: Moment) -> Moment {
+  require @is_available(question, helper, now)
+
+  until = now + question_lasts
+  @holds.retain((_, hold) => hold.helper != helper)
+  @holds[question] = Hold { helper, until }
+  until
+}
+
+pub fn Review.is_held_by(self, question: Str, helper: Str) -> Bool {
+  @holds.get(question) is some(hold) and hold.helper == helper
+}
+
+pub fn Review.add_answer(edit self, question: Str, answer: Answer) {
+  require @is_held_by(question, answer.helper)
+
+  _ = @holds.swap_remove(question)
+  @answers.get_or_insert(question, []).push(answer)
+}
+
+// Whether this review has every answer that `earlier` had, and any others are first answers by
+// this helper.
+pub fn Review.only_adds_answers_by(self, earlier: Review, helper: Str) -> Bool {
+  @node_pairing == earlier.node_pairing
+    and earlier.answers.all((question, _) => @answers.has(question))
+    and @answers.all((question, answers) => {
+      kept: List<Answer> = earlier.answers.get(question) else []
+      added = answers.last() else return kept.is_empty()
+      answers == kept
+        or (answers == kept + [added]
+          and added.helper == helper
+          and not earlier.answerers(question).has(helper))
+    })
+}

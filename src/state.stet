@@ -95,6 +95,15 @@ pub State is saved_state.Stored {
 
     tx.guard_rule("a diagram has a description for each describer, and then a review", is_complete)
 
+    is_own_answer = reviews.all_changes(before.reviews, (id, was, now) => {
+      review = now else return not diagrams.has(id)
+      diagram = diagrams.get(id) else return false
+      earlier = was else return review.answers.is_empty()
+      diagram.asker != tx.user_id and review.only_adds_answers_by(earlier, tx.user_id)
+    })
+
+    tx.guard_rule("a helper answers once, as themselves, and the answer is kept", is_own_answer)
+
     within_quota = diagrams.count_by(it => it.asker, tx.user_id) <= max_diagrams_per_asker
     tx.guard_rule(
       "a member has at most 500 diagrams",

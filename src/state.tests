@@ -3,6 +3,8 @@
 
 import ./description { Node }
 import ./diagram { Hold }
+import ./pairing { Pairing }
+import ./verdict { Answer }
 
 // Returns whether the rules let `user_id` make this edit, starting from a State in which Ann has
 // posted the diagram "d".
@@ -74,6 +76,23 @@ test "a description is kept as it is, and goes with its diagram" {
   expect not is_allowed_from(before, "bo", state => state.descriptions.remove(("d", 0)))
   expect not is_allowed_from(before, "ann", state => state.diagrams.remove("d"))
   expect is_allowed_from(before, "ann", state => state.remove_diagram("d"))
+}
+
+fn set_answers(edit state: State, helpers: [Str]) {
+  var review = Review { node_pairing: Pairing(1, 1) }
+  review.answers["q"] = helpers.map(helper => Answer { helper, choice: :yes })
+  state.reviews.put("d", review)
+}
+
+test "a helper answers once, as themselves, and the answer is kept" {
+  var before = with_diagram()
+  set_answers(edit before, ["di"])
+  expect is_allowed_from(before, "ed", state => set_answers(edit state, ["di", "ed"]))
+  expect not is_allowed_from(before, "di", state => set_answers(edit state, ["di", "ed"]))
+  expect not is_allowed_from(before, "di", state => set_answers(edit state, ["di", "di"]))
+  expect not is_allowed_from(before, "ann", state => set_answers(edit state, ["di", "ann"]))
+  expect not is_allowed_from(before, "ed", state => set_answers(edit state, ["ed"]))
+  expect not is_allowed_from(before, "di", state => state.reviews.remove("d"))
 }
 
 test "a member has at most 500 diagrams" {

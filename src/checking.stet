@@ -1,0 +1,55 @@
+// The routes for a helper who answers questions about the differences between two descriptions.
+import error
+import json { Json }
+import server/http { Request, Response, SignedIn }
+import server/verbs { Verbs }
+import ./access
+import ./questions { Question, open_disputes, question_for }
+import ./state { database }
+import ./verdict { Answer, Choice }
+
+pub fn add_routes(edit router: http.Router<Text>) {
+  router.write("POST /diagrams/:id/next-question", next_question)
+  router.write("POST /diagrams/:id/answers", add_answer)
+}
+
+data HandedOut is Json { question: Question, until: Moment }
+
+// Responds with 204 if there's nothing for this helper to answer just now.
+fn next_question(caller: SignedIn<Text>, request: Request, id: Str) -> Response {
+  database.write(request, caller, (state, tx) => {
+    _ = access.diagram_to_help_with(state, tx.user_id, id)
+    merged = access.testimony(state, tx.user_id, id).merge()
+    var review = state.review(id)
+    available = open_disputes(merged).filter(it => review.is_available(it.id, tx.user_id, tx.now))
+    dispute = available.first() else return http.empty(204)
+    until = review.hand_out(dispute.id, tx.user_id, tx.now)
+    state.reviews.put(id, review)
+    http.json_of(200, HandedOut { question: question_for(dispute, merged), until })
+  })
+}
+
+data NewAnswer is Json { question: Text, answer: Choice }
+
+fn add_answer(caller: SignedIn<Text>, request: Request, id: Str, new: NewAnswer) -> Response {
+  database.write(request, caller, (state, tx) => {
+    _ = access.diagram_to_help_with(state, tx.user_id, id)
+    merged = access.testimony(state, tx.user_id, id).merge()
+    var review = state.review(id)
+    if not review.is_held_by(new.question, tx.user_id) {
+      fail error.conflict("That question isn't with you. Ask for the next one.", code: "not_held")
+    }
+
+    // Another answer may have ruled out or split a box that this question was about.
+    disputes = open_disputes(merged)
+    dispute = disputes.first_where(it => it.id == new.question)
+      else fail error.conflict("That question no longer needs an answer.", code: "not_needed")
+    if not question_for(dispute, merged).options.any(option => option.answer == new.answer) {
+      fail error.with_field(error.bad_request("isn't one of this question's options"), "answer")
+    }
+
+    review.add_answer(dispute.id, Answer { helper: tx.user_id, choice: new.answer })
+    state.reviews.put(id, review)
+    http.empty(204)
+  })
+}
