@@ -4,8 +4,10 @@ import json { Json }
 import server/http { Request, Response, SignedIn }
 import server/verbs { Verbs }
 import ./access
+import ./priority { most_pressing, nodes_of_interest }
 import ./questions { Question, open_disputes, question_for }
-import ./state { database }
+import ./review { Review }
+import ./state { State, database }
 import ./verdict { Answer, Choice }
 
 pub fn add_routes(edit router: http.Router<Text>) {
@@ -18,11 +20,12 @@ data HandedOut is Json { question: Question, until: Moment }
 // Responds with 204 if there's nothing for this helper to answer just now.
 fn next_question(caller: SignedIn<Text>, request: Request, id: Str) -> Response {
   database.write(request, caller, (state, tx) => {
-    _ = access.diagram_to_help_with(state, tx.user_id, id)
+    diagram = access.diagram_to_help_with(state, tx.user_id, id)
     merged = access.testimony(state, tx.user_id, id).merge()
     var review = state.review(id)
     available = open_disputes(merged).filter(it => review.is_available(it.id, tx.user_id, tx.now))
-    dispute = available.first() else return http.empty(204)
+    interests = nodes_of_interest(merged, diagram.asked_about, diagram.question)
+    dispute = most_pressing(available, merged, interests) else return http.empty(204)
     until = review.hand_out(dispute.id, tx.user_id, tx.now)
     state.reviews.put(id, review)
     http.json_of(200, HandedOut { question: question_for(dispute, merged), until })
@@ -49,7 +52,16 @@ fn add_answer(caller: SignedIn<Text>, request: Request, id: Str, new: NewAnswer)
     }
 
     review.add_answer(dispute.id, Answer { helper: tx.user_id, choice: new.answer })
-    state.reviews.put(id, review)
+    save_review(edit state, tx.user_id, id, review)
     http.empty(204)
   })
+}
+
+// Saves a review that's new or has a new answer, and brings its diagram's backlog up to date.
+pub fn save_review(edit state: State, user_id: Str, id: Str, review: Review) {
+  state.reviews.put(id, review)
+  open = open_disputes(access.testimony(state, user_id, id).merge())
+  var diagram = access.posted_diagram(state, id)
+  diagram.backlog = review.backlog(open.map(dispute => dispute.id))
+  state.diagrams.put(id, diagram)
 }

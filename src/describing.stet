@@ -5,6 +5,7 @@ import server/http { Created, Reply, Request, Response, SignedIn }
 import server/private_rows { Private }
 import server/verbs { Verbs }
 import ./access
+import ./checking
 import ./description { Transcript }
 import ./diagram { ClaimRefusal, descriptions_wanted }
 import ./matching
@@ -61,7 +62,6 @@ fn drop_claim(caller: SignedIn<Text>, request: Request, id: Str) -> Response {
   })
 }
 
-// The reply says nothing about the other description, which the helper mustn't learn from.
 fn describe(caller: SignedIn<Text>, request: Request, id: Str, transcript: Transcript) -> Response {
   description = transcript.to_description()
   database.write(request, caller, (state, tx) => {
@@ -70,11 +70,12 @@ fn describe(caller: SignedIn<Text>, request: Request, id: Str, transcript: Trans
     state.descriptions.insert((id, place), Private(diagram.asker, description))
     state.diagrams.put(id, diagram)
     if diagram.describers.size == descriptions_wanted { compare(edit state, tx.user_id, id) }
-    Created(view(id, diagram)).respond()
+    Created(view(id, access.posted_diagram(state, id))).respond()
   })
 }
 
 fn compare(edit state: State, user_id: Str, id: Str) {
   [first, second] = access.descriptions(state, user_id, id) else panic("both descriptions are in")
-  state.reviews.insert(id, Review { node_pairing: matching.match_nodes(first, second) })
+  review = Review { node_pairing: matching.match_nodes(first, second) }
+  checking.save_review(edit state, user_id, id, review)
 }

@@ -14,6 +14,8 @@ pub type LinkKind = arrow | inside
 // group. The label is "" if there's none.
 pub data Link { kind: LinkKind, from: Size, to: Size, label: Text = "" }
 
+pub fn Link.joins(self, node: Size) -> Bool { @from == node or @to == node }
+
 pub data Description { nodes: List<Node>, links: List<Link> }
 
 pub type Label = Text where it.char_count() <= 200, "must have at most 200 characters"

@@ -35,7 +35,12 @@ pub data Diagram {
   // The keys of the labels that she has asked about, the latest first. They come from the
   // descriptions, so helpers aren't shown them.
   asked_about: List<Text> = [],
+
+  backlog: Backlog = Backlog {},
 }
+
+// A summary of a diagram's open questions, so that listing the queue doesn't have to work them out.
+pub data Backlog { open: Size = 0, answered_all: List<Text> = [] }
 
 pub fn Diagram.note_interest(edit self, label_key: Str) {
   @asked_about.retain(key => key != label_key)
@@ -80,8 +85,11 @@ pub fn Diagram.add_describer(edit self, helper: Str) -> Size {
 }
 
 // Whether anyone could help with it, now or once a claim lapses.
-pub fn Diagram.needs_help(self) -> Bool { @describers.size < descriptions_wanted }
+pub fn Diagram.needs_help(self) -> Bool {
+  @describers.size < descriptions_wanted or @backlog.open > 0
+}
 
 pub fn Diagram.has_work_for(self, helper: Str, now: Moment) -> Bool {
-  helper != @asker and @claim_refusal(helper, now) is none
+  has_questions = @backlog.open > 0 and not @backlog.answered_all.has(helper)
+  helper != @asker and (has_questions or @claim_refusal(helper, now) is none)
 }

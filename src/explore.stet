@@ -1,8 +1,8 @@
 // Answers the question of what leads to or from a box.
 import json { Json }
-import ./description { Link, Node, link_graph }
+import ./description { Link, link_graph }
 import ./labels
-import ./merge { Item, Merged }
+import ./merge { Item, Merged, label_keys }
 import ./wording { link_sentence, node_names, node_sentence }
 
 pub table Direction | farther: Str {
@@ -11,14 +11,6 @@ pub table Direction | farther: Str {
 }
 
 pub Direction is Json
-
-// The keys that a node can be asked for by. A reading that lost still works, since she may have
-// heard it in an earlier outline.
-pub fn label_keys(node: Item<Node>) -> List<Text> {
-  var keys: List<Text> = [labels.key(node.reading.label)]
-  if node.rival is some(rival) { keys.push(labels.key(rival.label)) }
-  keys
-}
 
 // Describes each box or group that has this label, or returns none if there isn't one.
 pub fn explore(merged: Merged, label: Str, directions: [Direction]) -> Text? {
@@ -36,8 +28,7 @@ fn surroundings(merged: Merged, at: Size, directions: [Direction], names: [Text]
   var text = node_sentence(node, names[at]) + "\n"
   if node.standing is :ruled_out { return text + "It wasn't found when it was checked.\n" }
   for link in merged.links {
-    is_its_own = link.reading.from == at or link.reading.to == at
-    if link.reading.kind is :inside and link.standing is not :ruled_out and is_its_own {
+    if link.reading.kind is :inside and link.standing is not :ruled_out and link.reading.joins(at) {
       text.add("  {link_sentence(link, names)}\n")
     }
   }
@@ -60,7 +51,10 @@ fn arrows_text(merged: Merged, at: Size, direction: Direction, names: [Text]) ->
   for sentence in sentences { text.add("  {sentence}\n") }
 
   // A box that's only reached by way of an unconfirmed arrow is itself said to be unconfirmed.
+  // allow(slow-guard): there's only one start to check.
   is_sure = link_graph(names.size, sure_steps).reached([at])
+
+  // allow(slow-guard): the same.
   farther = link_graph(names.size, all_steps).reachable([at]).filter(other => {
     other != at and not all_steps.any(step => step.from == at and step.to == other)
   })

@@ -25,6 +25,24 @@ pub fn key(label: Str) -> Text { unicode.name_key(one_line(label)) }
 expect one_line(" Order\r\n\tservice ") == "Order service"
 expect key("CAFÉ  API") == key("café api") and key("cafe") != key("café")
 
+// The text's words in lower case, without punctuation, and with a space on both sides of each.
+pub fn spaced_words(text: Str) -> Text {
+  var plain = ""
+  for char in key(text).chars {
+    plain.push_char(if unicode.is_letter(char) or char.is_digit() { char } else { ' ' })
+  }
+
+  " {one_line(plain)} "
+}
+
+// Whether the label is among these `spaced_words`, as whole words.
+pub fn mentions(words: Str, label: Str) -> Bool {
+  wanted = spaced_words(label)
+  not wanted.is_blank() and words.contains(wanted)
+}
+
+expect mentions(spaced_words("Who calls auth-api?"), "Auth API") and not mentions("  ", "?")
+
 const longest_slip = 2
 
 // Whether two keys look like one label with a slip of the keyboard: they agree apart from one short

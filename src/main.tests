@@ -285,6 +285,40 @@ test "a describer can't confirm their own arrow, but the other one can" with sce
   })
 }
 
+test "a diagram stays in the queue of each helper who has a question left to answer"
+    with scenarios {
+  with_server(() => {
+    Disputed { id, ann, bo, cy } = disputed()
+    expect queue_of(bo) == [id] and queue_of(ann).is_empty()
+    expect ann.get("/diagrams/{id}").int_at("open_questions") == 2
+
+    answer_next(bo, id, "unsure")
+    expect queue_of(bo) == [id]
+    answer_next(bo, id, "unsure")
+    expect queue_of(bo).is_empty() and queue_of(cy) == [id]
+
+    answer_next(cy, id, "yes")
+    answer_next(cy, id, "first")
+    expect queue_of(sign_up("di")).is_empty()
+    expect ann.get("/diagrams/{id}").int_at("open_questions") == 0
+  })
+}
+
+fn next_is_about(helper: TestClient, id: Str, label: Str) -> Bool {
+  next_question(helper, id).text_at("question.text").contains(label)
+}
+
+test "disputes that touch the box she asked about are handed out first" with scenarios {
+  with_server(() => {
+    Disputed { id, ann, bo, cy } = disputed("What writes to the ledger?")
+    expect next_is_about(bo, id, "Ledger")
+
+    // Bo is moved to the new box's question, which frees his old one.
+    expect ask(ann, id, "Cache").status() == 200
+    expect next_is_about(bo, id, "Cache") and next_is_about(cy, id, "Ledger")
+  })
+}
+
 test "a question is with one helper, until it lapses and another takes it" with scenarios {
   with_server(() => {
     Disputed { id, bo, cy, .. } = disputed()
@@ -341,13 +375,12 @@ test "the second helper can learn nothing from the first description" with scena
         () => hand_in(bo, id, `{"boxes":[{"label":"Mainframe"}]}`),
       )
 
-      // Questions are meant to show Cy the differences once he has handed in his own description,
-      // which he does in the writes that follow the scene. So he asks for one here instead.
       expect next_question(cy, id).text_at("error") == "not_compared_yet"
       guess = cy.post("/diagrams/{id}/answers", `{"question":"node-a3","answer":"yes"}`)
       expect guess.text_at("error") == "not_compared_yet"
     },
-    except: ["POST /diagrams/:id/next-question"],
+    // Once Cy has handed in his own description, he is meant to hear of the differences.
+    except: ["POST /diagrams/:id/description"],
   )
 }
 
@@ -364,7 +397,7 @@ fn set_up_customer(name: Str) -> Customer {
   _ = ask(asker, id, "A")
   misread = transcript.replace(`"x`, `"y`).replace(`"B"}]`, `"B"},{"label":"C"},{"label":"D"}]`)
   describe(second, id, misread.replace("B", name))
-  for choice in ["yes", "no", "first", "second", "both", "neither"] {
+  for choice in ["first", "second", "both", "neither", "unsure", "yes", "no"] {
     answer_next(helper, id, choice)
   }
 

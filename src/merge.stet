@@ -45,6 +45,14 @@ pub fn Item.live_rival<T: Copy>(self) -> T? {
   if @standing is :read_differently | :misread_by_both { @rival } else { none }
 }
 
+// The keys that a node can be asked for by. A reading that lost still works, since she may have
+// heard it in an earlier outline.
+pub fn label_keys(node: Item<Node>) -> List<Text> {
+  var keys: List<Text> = [labels.key(node.reading.label)]
+  if node.rival is some(rival) { keys.push(labels.key(rival.label)) }
+  keys
+}
+
 // A link's ends are positions in `nodes`.
 pub data Merged { nodes: List<Item<Node>>, links: List<Item<Link>>, has_two_descriptions: Bool }
 

@@ -94,8 +94,7 @@ fn whereabouts(merged: Merged, at: Size, asked: Size?, names: [Text]) -> List<Te
   }
 
   for position, link in merged.links {
-    is_its_own = link.reading.from == at or link.reading.to == at
-    if is_its_own and is_standing(link) and asked != position { own_links.push(link) }
+    if link.reading.joins(at) and is_standing(link) and asked != position { own_links.push(link) }
   }
 
   own_links.sort_by(link => link.standing is not :confirmed)

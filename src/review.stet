@@ -1,5 +1,5 @@
 // The questions about a diagram's two descriptions: who has each one, and what was answered.
-import ./diagram { Hold }
+import ./diagram { Backlog, Hold }
 import ./pairing { Pairing }
 import ./verdict { Answer }
 
@@ -18,6 +18,15 @@ pub data Review {
 pub fn Review.answerers(self, question: Str) -> List<Text> {
   answers = @answers.get(question) else return []
   answers.map(answer => answer.helper)
+}
+
+pub fn Review.backlog(self, open_questions: [Text]) -> Backlog {
+  first = open_questions.first() else return Backlog {}
+  answered_all = @answerers(first).filter(helper => {
+    open_questions.all(question => @answerers(question).has(helper))
+  })
+
+  Backlog { open: open_questions.size, answered_all }
 }
 
 // A question is with one helper at a time, and nobody answers it twice.

@@ -11,11 +11,20 @@ pub data DiagramView is Json {
   urgency: Urgency,
   posted_at: Moment,
   descriptions: Int,
+  open_questions: Int,
 }
 
 pub fn view(id: Str, diagram: Diagram) -> DiagramView {
-  Diagram { reference, question, urgency, posted_at, describers, .. } = diagram
-  DiagramView { id, reference, question, urgency, posted_at, descriptions: describers.size }
+  Diagram { reference, question, urgency, posted_at, describers, backlog, .. } = diagram
+  DiagramView {
+    id,
+    reference,
+    question,
+    urgency,
+    posted_at,
+    descriptions: describers.size,
+    open_questions: backlog.open,
+  }
 }
 
 pub type PageSize = Int where 1 <= it <= 200

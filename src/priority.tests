@@ -1,0 +1,47 @@
+import ./questions { open_disputes }
+import ./sketch { sketched }
+
+// What the disputes are about, in the order that they'd be handed out.
+fn order_for(asked_about: [Str], question: Str = "Why?") -> List<Text> {
+  merged = sketched(
+    "Ghost; Web > API: calls; API > Cache: gets; Mail > SMTP: sends; Log > Disk: appends",
+    "Web; API; Cache; Mail; SMTP; Log > Disc: appends",
+  ).merge()
+
+  interests = nodes_of_interest(merged, asked_about.map(label => labels.key(label)), question)
+  var left = open_disputes(merged), order = List<Text>()
+  while most_pressing(left, merged, interests) is some(next) {
+    order.push(match next.about {
+      :node(at) => merged.nodes[at].reading.label
+      :link(at) => merged.links[at].reading.label
+    })
+
+    left.retain(dispute => dispute != next)
+  }
+
+  order
+}
+
+test "with no box asked about, boxes come before the arrows that rest on them" {
+  expect order_for([]) == ["Ghost", "Disk", "calls", "gets", "sends"]
+}
+
+test "arrows to and from the box that she asked about come first" {
+  expect order_for(["API"]) == ["calls", "gets", "Ghost", "Disk", "sends"]
+  expect order_for(["SMTP"]) == ["sends", "Ghost", "Disk", "calls", "gets"]
+}
+
+test "the latest box that she asked about comes first, and a box in her question after those" {
+  expect order_for(["Mail", "Cache"], "What does the web call?")[..3] == ["sends", "gets", "calls"]
+}
+
+test "a label in her question counts only as whole words" {
+  expect order_for([], "Who fills the CACHE?")[0] == "gets"
+  expect order_for([], "Is the email cached?") == order_for([])
+}
+
+test "a box is found by either of its readings, and a neighbor's dispute comes after its own" {
+  expect order_for([each("Disk", "Disc"), "Mail"])[..2] == ["Disk", "sends"]
+  expect order_for(["Log", "Mail"])[..2] == ["sends", "Disk"]
+  expect order_for(["Log"])[..2] == ["Disk", "Ghost"]
+}
