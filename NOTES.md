@@ -24,9 +24,9 @@
 - A description is final once it's handed in. If its helper deletes their account, it stays with
   the diagram.
 - Only the asker reads the outline. Helpers see what was posted, and the questions that they're given.
-- Boxes with different labels are proposed as one if a label is a slip of two characters or less and
-  a neighbor agrees, or if more than two thirds of their ties to neighbors agree. If a check then
-  finds just one of the labels, both helpers' arrows count as arrows of that box.
+- Boxes with different labels are proposed as one if a label is a slip of two characters or less, or
+  if more than two thirds of their ties to neighbors agree. If a check then finds just one of the
+  labels, both helpers' arrows count as arrows of that box.
 - An arrow is unconfirmed while either of its ends is, and is ruled out if either of them is.
 - Where one helper has a box and the other a group, those are two things, and each is asked about.
 - Asking about a label describes every box and group that has it. An arrow to a group isn't an arrow

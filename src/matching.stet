@@ -171,7 +171,5 @@ fn Matcher.could_be_same(self, i: Size, j: Size) -> Bool {
 
   // Neither may take a partner with another label while there's one with its own.
   if a.kind != b.kind or @free_names[a.name].1 > 0 or @free_names[b.name].0 > 0 { return false }
-  tie_count = max(a.ties.size, b.ties.size)
-  if evidence.is_near { return evidence.shared_ties > 0 or tie_count == 0 }
-  3 * evidence.shared_ties > 2 * tie_count
+  evidence.is_near or 3 * evidence.shared_ties > 2 * max(a.ties.size, b.ties.size)
 }

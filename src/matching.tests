@@ -21,10 +21,12 @@ test "boxes with one label are told apart by their arrows' labels, or their grou
   expect partners("W#1 in East; W#2 in West", "W#1 in West; W#2 in East") == [2, 3, 0, 1]
 }
 
-test "a misspelled box is matched if any of its neighbors agree" {
+test "a misspelled box is matched even if its arrows differ, and its neighbors break a tie" {
   expect partners("API > Redis: get; Redis > Disk", "Reddis > API; Disk") == [1, 0, 2]
   expect partners("Redis", "Reddis") == [0]
-  expect partners("API > Store 1; Cron", "API; Cron > Store 2") == [0, -1, 1]
+  expect partners("Mailbox > Mailbox: x", "Malbox > Malbox: y") == [0]
+  expect partners("API; Billing", "API > Biling") == [0, 1]
+  expect partners("API > Store 1; Cron > Store 2", "API; Cron > Store 3") == [0, -1, 1, 2]
 }
 
 test "a box with quite another label is matched only if most of its neighbors agree" {
