@@ -2,6 +2,7 @@
 import error
 import json { Json }
 import server/http { Created, Reply, Request, Response, SignedIn }
+import server/updates
 import server/verbs { Verbs }
 import ./access
 import ./description { Label }
@@ -17,7 +18,7 @@ pub fn add_routes(edit router: http.Router<Text>) {
   router.read("GET /diagrams", list)
   router.read("GET /diagrams/:id", show)
   router.write("DELETE /diagrams/:id", delete)
-  router.read("GET /diagrams/:id/outline", show_outline)
+  router.stream("GET /diagrams/:id/outline", show_outline)
   router.write("POST /diagrams/:id/ask", ask)
 }
 
@@ -54,14 +55,30 @@ fn delete(caller: SignedIn<Text>, request: Request, id: Str) -> Response {
   })
 }
 
-fn show_outline(caller: SignedIn<Text>, request: Request, id: Str) -> Response {
+data Patience is http.Query { wait: Bool = false }
+
+// With `?wait=true`, a request for an outline that doesn't exist yet is answered the moment it
+// does, or refused as usual after 25 seconds.
+fn show_outline(
+  caller: SignedIn<Text>,
+  edit out: http.Stream,
+  request: Request,
+  id: Str,
+  patience: Patience,
+) {
+  if patience.wait {
+    _ = updates.long_poll(request, caller.id, updates.PollOptions {}, edit out, () => {
+      not access.own_diagram(database.state(), caller.id, id).describers.is_empty()
+    })
+  }
+
   text = database.read(request, state => {
     diagram = access.own_diagram(state, caller.id, id)
     title = "Diagram: {one_line(diagram.reference)}\nYour question: {one_line(diagram.question)}\n"
     title + outline(access.testimony(state, caller.id, id).merge())
   })
 
-  http.text(200, text)
+  out.send(http.text(200, text))
 }
 
 data Asked is Json { box: Label, direction: Direction? = none }

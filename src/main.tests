@@ -183,6 +183,26 @@ test "the asker gets an outline after one description, and the second confirms i
   })
 }
 
+test "an asker who waits gets the outline the moment there is one" with scenarios {
+  with_server(() => {
+    (ann, bo) = (sign_up("ann"), sign_up("bo"))
+    id = post(ann).text_at("id")
+    path = "/diagrams/{id}/outline?wait=true"
+    expect bo.get(path).status() == 403
+    expect ann.get(path).text_at("error") == "not_described_yet"
+
+    expect claim_status(bo, id) == 200
+    began = Clock.monotonic()
+    replies = tasks.map_index(2, i => {
+      if i == 0 { return ann.get(path) }
+      wait(5s)
+      hand_in(bo, id, shop)
+    })
+
+    expect replies[0].body.contains("It has 4 boxes") and Clock.monotonic() - began < 6s
+  })
+}
+
 fn ask(asker: TestClient, id: Str, box: Str) -> Reply {
   asker.post("/diagrams/{id}/ask", json.object().put("box", box).finish())
 }
