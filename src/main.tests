@@ -379,6 +379,60 @@ test "a question about an arrow is withdrawn when its box is ruled out" with sce
   })
 }
 
+// These two run many times, each with a different fault inside `simulate`: a crash, a power loss, a
+// full disk or a failed sync, at each write and sync in turn.
+test "whatever fails, an acknowledged description is kept, and a retry doesn't add another"
+    with scenarios {
+  with_server(() => {
+    ann = sign_up("ann")
+    id = post(ann).text_at("id")
+    helpers = ["bo", "cy"].map(name => sign_up(name))
+    for helper in helpers { expect claim_status(helper, id) == 200 }
+    keyed = helpers.map(helper => helper.with_header("idempotency-key", "k"))
+    replies = simulate(() => tasks.map_index(2, i => hand_in(keyed[i], id, shop)))
+
+    acknowledged = replies.count(reply => reply.end is :status(201))
+    expect ann.get("/diagrams/{id}").int_at("descriptions") >= acknowledged
+    for helper in keyed { expect hand_in(helper, id, shop).status() == 201 }
+    expect outline_of(ann, id).contains("3 arrows. Two helpers have seen each of them.")
+  })
+}
+
+test "whatever fails, answers that arrive at once are all kept if they're acknowledged"
+    with scenarios {
+  with_server(() => {
+    Disputed { id, ann, cy, .. } = disputed()
+    helpers = [cy, sign_up("di")]
+    handed = helpers.map(helper => next_question(helper, id))
+    keyed = helpers.map(helper => helper.with_header("idempotency-key", "k"))
+    choices = ["yes", "first"]
+    replies = simulate(() => tasks.map_index(2, i => answer(keyed[i], id, handed[i], choices[i])))
+
+    open = ann.get("/diagrams/{id}").int_at("open_questions")
+    expect open <= 2 - replies.count(reply => reply.end is :status(204))
+    expect outline_of(ann, id).count("Unconfirmed: ") == open
+    for i in 0..2 {
+      expect answer(keyed[i], id, handed[i], choices[i]).status() == 204
+    }
+
+    expect outline_of(ann, id).contains("3 arrows. Two helpers have seen each of them.")
+  })
+}
+
+test "a helper's work outlasts their account, and an asker's diagrams don't" with scenarios {
+  with_server(() => {
+    Disputed { id, ann, bo, cy } = disputed()
+    earlier = outline_of(ann, id)
+    expect bo.delete("/me").status() == 204
+    wait(1m)
+    expect outline_of(ann, id) == earlier
+
+    expect ann.delete("/me").status() == 204
+    wait(1m)
+    expect queue_of(cy).is_empty() and next_question(cy, id).status() == 404
+  })
+}
+
 // Bo's description differs between two runs. Cy and a guest try every route in each, and the test
 // fails if they're sent anything different.
 test "the second helper can learn nothing from the first description" with scenarios {
