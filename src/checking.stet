@@ -26,6 +26,8 @@ fn next_question(caller: SignedIn<Text>, request: Request, id: Str) -> Response 
     available = open_disputes(merged).filter(it => review.is_available(it.id, tx.user_id, tx.now))
     interests = nodes_of_interest(merged, diagram.asked_about, diagram.question)
     dispute = most_pressing(available, merged, interests) else return http.empty(204)
+
+    // allow(slow-guard): it only looks through the answers to one question.
     until = review.hand_out(dispute.id, tx.user_id, tx.now)
     state.reviews.put(id, review)
     http.json_of(200, HandedOut { question: question_for(dispute, merged), until })

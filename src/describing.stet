@@ -66,6 +66,8 @@ fn describe(caller: SignedIn<Text>, request: Request, id: Str, transcript: Trans
   description = transcript.to_description()
   database.write(request, caller, (state, tx) => {
     var diagram = access.claimed_diagram(state, tx.user_id, id)
+
+    // allow(slow-guard): a diagram has at most two claims.
     place = diagram.add_describer(tx.user_id)
     state.descriptions.insert((id, place), Private(diagram.asker, description))
     state.diagrams.put(id, diagram)

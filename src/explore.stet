@@ -12,18 +12,25 @@ pub table Direction | farther: Str {
 
 pub Direction is Json
 
-// Describes each box or group that has this label, or returns none if there isn't one.
+// Describes the boxes and groups that have this label, or returns none if there aren't any. Several
+// are described together, so that no arrow is repeated for each of them.
 pub fn explore(merged: Merged, label: Str, directions: [Direction]) -> Text? {
   (key, names) = (labels.key(label), node_names(merged))
-  var parts = List<Text>()
+  var text = "", found = List<Int>()
   for at, node in merged.nodes {
-    if label_keys(node).has(key) { parts.push(surroundings(merged, at, directions, names)) }
+    if not label_keys(node).has(key) { continue }
+    text.add(introduction(merged, at, names))
+    if node.standing is not :ruled_out { found.push(at) }
   }
 
-  if parts.is_empty() { none } else { parts.join("\n") }
+  if text.is_empty() { return none }
+  if found.is_empty() { return text }
+  for direction in directions { text.add(arrows_text(merged, found, direction, names)) }
+  text
 }
 
-fn surroundings(merged: Merged, at: Size, directions: [Direction], names: [Text]) -> Text {
+// The node itself, with its group and its members.
+fn introduction(merged: Merged, at: Size, names: [Text]) -> Text {
   node = merged.nodes[at]
   var text = node_sentence(node, names[at]) + "\n"
   if node.standing is :ruled_out { return text + "It wasn't found when it was checked.\n" }
@@ -33,40 +40,48 @@ fn surroundings(merged: Merged, at: Size, directions: [Direction], names: [Text]
     }
   }
 
-  for direction in directions { text.add(arrows_text(merged, at, direction, names)) }
   text
 }
 
-fn arrows_text(merged: Merged, at: Size, direction: Direction, names: [Text]) -> Text {
+fn arrows_text(merged: Merged, starts: [Int], direction: Direction, names: [Text]) -> Text {
   var sentences = List<Text>(), all_steps = List<Link>(), sure_steps = List<Link>()
+  var mentioned = Set.of(starts)
   for link in merged.links {
     steps = steps_of(link, direction)
-    if steps.any(step => step.from == at) { sentences.push(link_sentence(link, names)) }
+    if steps.first_where(step => starts.has(step.from)) is some(step) {
+      sentences.push(link_sentence(link, names))
+      mentioned.add(step.to)
+    }
+
     all_steps.extend(steps)
     if link.standing is :confirmed { sure_steps.extend(steps) }
   }
 
-  if sentences.is_empty() { return "No arrows lead {direction.name} it.\n" }
-  var text = "{sentences.size.with_noun("arrow leads", "arrows lead")} {direction.name} it:\n"
+  way = "{direction.name} {if starts.size == 1 { "it" } else { "them" }}"
+  if sentences.is_empty() { return "No arrows lead {way}.\n" }
+  var text = "{sentences.size.with_noun("arrow leads", "arrows lead")} {way}:\n"
   for sentence in sentences { text.add("  {sentence}\n") }
 
   // A box that's only reached by way of an unconfirmed arrow is itself said to be unconfirmed.
-  // allow(slow-guard): there's only one start to check.
-  is_sure = link_graph(names.size, sure_steps).reached([at])
+  is_reached = reached(names.size, all_steps, starts)
+  is_sure = reached(names.size, sure_steps, starts)
+  var sure = List<Text>(), unsure = List<Text>()
+  for at, name in names {
+    if not is_reached[at] or mentioned.has(at) { continue }
+    if is_sure[at] { sure.push(name) } else { unsure.push(name) }
+  }
 
-  // allow(slow-guard): the same.
-  farther = link_graph(names.size, all_steps).reachable([at]).filter(other => {
-    other != at and not all_steps.any(step => step.from == at and step.to == other)
-  })
-
-  for (prefix, wanted) in [("", true), ("Unconfirmed: ", false)] {
-    listed = farther.filter(other => is_sure[other] == wanted).map(other => names[other])
-    if not listed.is_empty() {
-      text.add("{prefix}{direction.farther}: {listed.join(", ")}.\n")
-    }
+  if not sure.is_empty() { text.add("{direction.farther}: {sure.join(", ")}.\n") }
+  if not unsure.is_empty() {
+    text.add("Unconfirmed: {direction.farther}: {unsure.join(", ")}.\n")
   }
 
   text
+}
+
+fn reached(node_count: Size, steps: [Link], starts: [Int]) -> List<Bool> {
+  // allow(slow-guard): it looks at each start once, as the search itself does.
+  link_graph(node_count, steps).reached(starts)
 }
 
 // The steps that an arrow allows someone who is walking away from a box in this direction. One

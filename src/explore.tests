@@ -30,9 +30,17 @@ test "an arrow whose direction is in dispute leads both ways, until that's settl
   expect answer_for(answered(both, [:second]).merge(), "A", :from).contains("No arrows lead from")
 }
 
-test "every box with the label is described" {
-  merged = sketched("W#1 > Mail; W#2 > SMS").merge()
-  expect answer_for(merged, "W", :from).count("1 arrow leads from it") == 2
+test "boxes with one label are described together" {
+  diagram = "W#1 > Mail; W#2 > Mail; Mail > Log"
+  expect answer_for(sketched(diagram, diagram).merge(), "W", :from) == """
+    Box "W" number 1.
+    Box "W" number 2.
+    2 arrows lead from them:
+      Arrow from "W" number 1 to "Mail", with no label.
+      Arrow from "W" number 2 to "Mail", with no label.
+    Farther on: "Log".
+
+    """
 }
 
 test "a box can be asked for by a label that lost" {

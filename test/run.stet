@@ -1,4 +1,5 @@
 // A check of the built server, for what a simulation can't show: real sockets and files, and speed.
+// It takes the largest descriptions through every route, in the shapes that cost the most to match.
 // It runs in an empty folder, with the program's path in PROGRAM and its address in URL.
 import exec
 import json { Json }
@@ -9,6 +10,43 @@ import web
 data Login is Json { name: Text, password: Text }
 data Joined is Json { token: Text }
 data Posted is Json { id: Text }
+data Shape is Json { id: Text, label: Text, group: Text? }
+data Arrow is Json { from: Text, to: Text, label: Text }
+data Transcript is Json { boxes: List<Shape>, groups: List<Shape>, arrows: List<Arrow> }
+
+const box_count = 200
+const group_count = 50
+const arrow_count = 600
+
+type Layout = chain_of_namesakes | near_misses | two_hubs
+
+// A label of 200 characters, most of them four bytes long, that differs only in the middle.
+fn long_label(middle: Int) -> Text { "𐐀".repeat(98) + middle.zero_pad(4) + "𐐀".repeat(98) }
+
+// `helper` is 0 or 1. The two descriptions differ in at least one arrow.
+fn largest(layout: Layout, helper: Int) -> Transcript {
+  groups = List.filled_by(group_count, at => {
+    Shape { id: "g{at}", label: long_label(0), group: if at > 0 { "g{at - 1}" } else { none } }
+  })
+
+  boxes = List.filled_by(box_count, at => {
+    label = long_label(if layout is :near_misses { 2 * at + helper } else { 0 })
+    Shape { id: "b{at}", label, group: "g{group_count - 1}" }
+  })
+
+  arrows = List.filled_by(arrow_count, at => {
+    (from, to, label) = match layout {
+      :chain_of_namesakes => (at % 199, at % 199 + 1, at / 199 + helper * Int(at == 599))
+      :near_misses =>
+        (at % box_count, (at * (7 + helper) + at / box_count) % box_count, at + helper)
+      :two_hubs => (0, 1, at + helper * arrow_count)
+    }
+
+    Arrow { from: "b{from}", to: "b{to}", label: long_label(label) }
+  })
+
+  Transcript { boxes, groups, arrows }
+}
 
 // Starts the server, and waits until it says that it's ready.
 fn start() -> exec.Child {
@@ -19,13 +57,63 @@ fn start() -> exec.Child {
   server
 }
 
-fn main() {
+fn join(name: Str) -> web.Client {
   url = settings.url("URL") else panic("URL isn't set")
-  var api = web.Client { site: web.site(url) }, server = start()
-  login = Login { name: "ann", password: "a long password" }
-  token = api.post_json<Joined>("/join", json.encode(login)).token
-  api.auth = web.bearer_from_secret(copy token, url)
-  _ = api.post_json<Posted>("/diagrams", `{"reference":"wiki","question":"Why?","urgency":"soon"}`)
+  var client = web.Client { site: web.site(url) }
+  login = Login { name, password: "a long password" }
+  client.auth =
+    web.bearer_from_secret(client.post_json<Joined>("/join", json.encode(login)).token, url)
+  client
+}
+
+fn timed<E>(what: Str, call: fn() -> web.Response fails E) -> Text {
+  began = Clock.monotonic()
+  response = call()
+  Console.print("{what}: {(Clock.monotonic() - began).ms()} ms")
+  response.text()
+}
+
+fn outline_of(asker: web.Client, id: Str) -> Text {
+  timed("outline", () => asker.get("/diagrams/{id}/outline"))
+}
+
+// Returns the diagram's id.
+fn go_through(layout: Layout, asker: web.Client, helpers: [web.Client]) -> Text {
+  Console.print(layout.name)
+  body = json.object().put("reference", "r".repeat(2_000)).put("question", "q ".repeat(2_000))
+  id = asker.post_json<Posted>("/diagrams", body.put("urgency", "soon").finish()).id
+  for place, helper in helpers {
+    _ = helper.post("/diagrams/{id}/claim", :empty)
+    transcript = json.encode(largest(layout, place))
+    _ = timed("describe", () => helper.post("/diagrams/{id}/description", :json(transcript)))
+    arrows = outline_of(asker, id).count("Arrow from")
+    if arrows < arrow_count or (place == 0 and arrows > arrow_count) { panic("arrows are amiss") }
+  }
+
+  asked = json.object().put("box", long_label(0)).finish()
+  _ = timed("ask", () => asker.post("/diagrams/{id}/ask", :json(asked)))
+  handed = timed("next question", () => helpers[0].post("/diagrams/{id}/next-question", :empty))
+  question = json.parse(handed).at("question").at("id").text()
+  answer = json.object().put("question", question).put("answer", "unsure").finish()
+  _ = timed("answer", () => helpers[0].post("/diagrams/{id}/answers", :json(answer)))
+  id
+}
+
+fn main() {
+  var server = start(), outlines = Map<Text, Text>()
+  asker = join("ann")
+  helpers = [join("bo"), join("cy")]
+  for layout in Layout.all {
+    id = go_through(layout, asker, helpers)
+    outlines[id] = outline_of(asker, id)
+  }
+
+  // It's all really on the disk.
+  _ = exec.stop(server, :kill, 0s)
+  server = start()
+  for id, outline in outlines {
+    if outline_of(asker, id) != outline { panic("an outline has changed") }
+  }
 
   // On Windows, :term is a kill.
   stopped = exec.stop(server, :term, 10s)
