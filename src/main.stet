@@ -22,9 +22,14 @@ claim never uses private_rows.read_as except [access.descriptions]
 
 fn add_routes(edit router: http.Router<Text>) {
   accounts.add_routes(edit router)
-  asking.add_routes(edit router)
-  describing.add_routes(edit router)
-  checking.add_routes(edit router)
+
+  // The largest descriptions take about 150 ms to combine, which is too near the usual 250 ms.
+  router.with(http.Options { cpu: 1s }, group => {
+    asking.add_routes(edit group)
+    describing.add_routes(edit group)
+    checking.add_routes(edit group)
+  })
+
   router.health("/healthz", () => true)
 }
 

@@ -63,11 +63,12 @@ fn profiles(
       [(link.from, :outward, link.to), (link.to, :inward, link.from)]
     }
 
+    label = labels.key(link.label)
     for (node, direction, neighbor) in ends {
       for manner in [
         Manner.joined(link.kind),
         Manner.directed(link.kind, direction),
-        Manner.labeled(link.kind, direction, labels.key(link.label)),
+        Manner.labeled(link.kind, direction, label),
       ] {
         found[node].ties.push_unique(Tie { manner: manners.of(manner), neighbor })
       }

@@ -122,11 +122,14 @@ fn moved_links(description: Description, side: Side, nodes: [Item<Node>]) -> Lis
 fn pair_links(ours: [Link], theirs: [Link]) -> Pairing {
   claim result.of_first.size == ours.size and result.of_second.size == theirs.size
 
+  // Making a label's key is the costly part of a merge, so it's done once for all four passes.
+  our_keyed = ours.map(link => Link { ..link, label: labels.key(link.label) })
+  their_keyed = theirs.map(link => Link { ..link, label: labels.key(link.label) })
   var pairing = Pairing(ours.size, theirs.size)
   for (by_direction, by_label) in [(true, true), (false, true), (true, false), (false, false)] {
     pairing.join_by_key(
-      ours.map(link => link_key(link, by_direction, by_label)),
-      theirs.map(link => link_key(link, by_direction, by_label)),
+      our_keyed.map(link => link_key(link, by_direction, by_label)),
+      their_keyed.map(link => link_key(link, by_direction, by_label)),
     )
   }
 
@@ -136,7 +139,7 @@ fn pair_links(ours: [Link], theirs: [Link]) -> Pairing {
 fn link_key(link: Link, by_direction: Bool, by_label: Bool) -> (LinkKind, Size, Size, Text) {
   is_turned = not by_direction and link.from > link.to
   (from, to) = if is_turned { (link.to, link.from) } else { (link.from, link.to) }
-  (link.kind, from, to, if by_label { labels.key(link.label) } else { "" })
+  (link.kind, from, to, if by_label { link.label } else { "" })
 }
 
 // A link is no surer than the nodes that it joins.
