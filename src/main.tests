@@ -476,6 +476,11 @@ fn set_up_customer(name: Str) -> Customer {
   }
 
   _ = next_question(second, id)
+
+  // This one is left claimed, so that a generated description can succeed.
+  claimed = post(asker).text_at("id")
+  for each_helper in [helper, second] { expect claim_status(each_helper, claimed) == 200 }
+  expect second.delete("/diagrams/{claimed}/claim").status() == 204
   Customer {
     people: [asker, helper, second],
     leavers: [(spare, spare.new_request("POST", "/logout", ""))],
