@@ -1,70 +1,35 @@
-// Tests the whole path from two descriptions to the outline's text, against a diagram whose truth
-// is known. The expectations come from what each helper did, and share no code with the program.
-import ./description { Description, Link, Node }
-import ./merge { Entry, Merged, Testimony }
+// Tests the whole path from two transcripts to the outline's text, against a diagram whose truth is
+// known. The expectations come from what each helper did, and share no code with the program.
+import ./drawing { Drawing, Fact, Handling, Slip, TrueArrow, is_confirmed, told_by, true_label }
+import ./merge { Testimony }
 import ./outline { outline }
 import ./questions { open_disputes, question_for }
-import ./sketch { shuffled, testimony_of }
 import ./verdict { Answer, Choice }
-
-// With few boxes, most diagrams have cycles, arrows from a box to itself, and parallel arrows.
-table Place | right: Str | misspelled: Str {
-  gateway   | "Gateway"  | "Gatewya"
-  billing   | "Billing"  | "Biling"
-  storage   | "Storage"  | "Storgae"
-  mailbox   | "Mailbox"  | "Malbox"
-}
-
-// What a helper does with an arrow.
-type Handling = copies | misses | reverses | relabels
-
-data TrueArrow { from: Place, to: Place, bo: Handling, cy: Handling }
-
-// Each true arrow has its own label, so its lines can be found.
-fn true_label(at: Size) -> Text { "<{at}>" }
-
-fn entered(arrows: [TrueArrow], is_bo: Bool, misspelled: [Place]) -> Description {
-  nodes = Place.all.map(place => {
-    Node { kind: :box, label: if misspelled.has(place) { place.misspelled } else { place.right } }
-  })
-
-  var links = List<Link>()
-  for at, arrow in arrows {
-    link = Link { kind: :arrow, from: Int(arrow.from), to: Int(arrow.to), label: true_label(at) }
-    match if is_bo { arrow.bo } else { arrow.cy } {
-      :copies => links.push(link)
-      :misses => {}
-      :reverses => links.push(Link { ..link, from: link.to, to: link.from })
-      :relabels => links.push(Link { ..link, label: "<{at} by {if is_bo { "bo" } else { "cy" }}>" })
-    }
-  }
-
-  Description { nodes, links }
-}
-
-// Cy enters things in another order, and misspells some of the boxes.
-fn described(arrows: [TrueArrow], misspelled: [Place], seed: u32) -> Testimony {
-  testimony_of(entered(arrows, true, []), shuffled(entered(arrows, false, misspelled), seed))
-}
 
 fn lines_with(text: Str, label: Str) -> List<Str> {
   text.lines().filter(line => line.contains(label))
 }
 
-fn is_confirmed(line: Str) -> Bool { not line.trim().starts_with("Unconfirmed") }
+fn lines_about(text: Str, fact: Fact) -> List<Str> {
+  text.lines().filter(line => told_by(line).has(fact))
+}
+
+fn confirmed_facts(text: Str) -> List<Fact> {
+  text.lines().filter(line => is_confirmed(line)).flat_map(line => told_by(line))
+}
 
 // Reversing an arrow from a box to itself changes nothing.
-fn TrueArrow.effect(self, handling: Handling) -> Handling {
-  if handling is :reverses and @from == @to { :copies } else { handling }
+fn effect(arrow: TrueArrow, handling: Handling) -> Handling {
+  if handling is :reverses and arrow.from == arrow.to { :copies } else { handling }
 }
 
 test "each arrow is on one line, which is confirmed just if both helpers entered it alike" (
   arrows: List<TrueArrow>,
   seed: u32,
 ) {
-  text = outline(described(arrows, [], seed).merge())
+  text = outline(Drawing { arrows }.described(seed).merge())
   for at, arrow in arrows {
-    (bo, cy) = (arrow.effect(arrow.bo), arrow.effect(arrow.cy))
+    (bo, cy) = (effect(arrow, arrow.bo), effect(arrow, arrow.cy))
     found = lines_with(text, true_label(at))
     has_its_label = bo is :copies | :reverses or cy is :copies | :reverses
     expect found.size == Int(has_its_label)
@@ -78,12 +43,89 @@ test "each arrow is on one line, which is confirmed just if both helpers entered
   }
 }
 
-// Di looks at the real diagram, and knows nothing but the words of the question.
-fn true_choice(question: Str, arrows: [TrueArrow]) -> Choice {
-  var plain: Text = question
-  for place in Place.all { plain = plain.replace(" (or \"{place.misspelled}\")", "") }
-  shown = plain.split_text(", or ").map(thing => is_really_there(thing, arrows))
-  match shown {
+test "so is each box, group and membership, whatever the helpers miss, misspell or invent" (
+  drawing: Drawing,
+  seed: u32,
+) {
+  (bo, cy) = (drawing.facts(:bo), drawing.facts(:cy))
+  text = outline(drawing.described(seed).merge())
+  for fact in bo + cy {
+    found = lines_about(text, fact)
+    expect found.size == 1 and is_confirmed(found[0]) == (bo.has(fact) and cy.has(fact))
+  }
+
+  for line in lines_with(text, "\"") { expect told_by(line).any(fact => (bo + cy).has(fact)) }
+}
+
+test "one description is told in full, and none of it is confirmed" (drawing: Drawing) {
+  text = outline(merge.sole_testimony("bo", drawing.transcript(:bo).to_description()).merge())
+  told = text.lines().flat_map(line => told_by(line))
+  expect told.size == drawing.facts(:bo).size and drawing.facts(:bo).all(fact => told.has(fact))
+  expect confirmed_facts(text).is_empty()
+}
+
+type Helper = bo | cy | di | ed
+
+// A describer who insists goes by their own description. Anyone else looks at the real diagram.
+type Manner = looks | insists | cant_tell
+data Turn { helper: Helper, manner: Manner, pick: u8 }
+
+type Checking {
+  truth: List<Fact>,
+  testimony: Testimony,
+  entered: Map<Helper, List<Fact>>,
+  seen: Map<Helper, List<Fact>>,  // what each helper has entered, or said that they see
+}
+
+fn Checking.new(drawing: Drawing, seed: u32) -> Checking {
+  (truth, testimony) = (drawing.facts(:truth), drawing.described(seed))
+  var entered = Map.of(Helper.all, helper => (helper, List<Fact>()))
+  entered[:bo] = as_matched(drawing.facts(:bo), truth, testimony)
+  entered[:cy] = as_matched(drawing.facts(:cy), truth, testimony)
+  Checking { truth, testimony, entered, seen: entered }
+}
+
+// If two labels are offered as one shape and only one is real, the links of both are that shape's.
+fn as_matched(facts: [Fact], truth: [Fact], testimony: Testimony) -> List<Fact> {
+  var links = facts.filter(fact => fact is :inside(_, _) | :arrow(_, _, _))
+  for line in outline(testimony.merge()).lines() {
+    [ours, theirs] = told_by(line) else continue
+    if truth.has(ours) == truth.has(theirs) { continue }
+    (wrong, right) = if truth.has(ours) { (theirs, ours) } else { (ours, theirs) }
+    if (wrong, right) is (:box(was), :box(now)) | (:group(was), :group(now)) {
+      links.extend(links.map(link => link.renamed(was, now)))
+    }
+  }
+
+  facts + links
+}
+
+// The helper answers one of the open questions that they haven't had, knowing only its words.
+// Returns false if there's none.
+fn Checking.take_turn(edit self, turn: Turn) -> Bool {
+  merged = @testimony.merge()
+  disputes = open_disputes(merged).filter(dispute => {
+    not (@testimony.answers.get(dispute.id) else []).any(
+      answer => answer.helper == turn.helper.name
+    )
+  })
+
+  if disputes.is_empty() { return false }
+  question = question_for(disputes[turn.pick % disputes.size], merged)
+  is_insisting = turn.manner is :insists and turn.helper is :bo | :cy
+  view = if is_insisting { @entered[turn.helper] } else { @truth }
+  found = question.text.split_text(", or ").map(it => told_by(it).filter(fact => view.has(fact)))
+  choice = if turn.manner is :cant_tell { :unsure } else { choice_for(found) }
+  expect question.options.any(option => option.answer == choice)
+  if choice is not :unsure { @seen[turn.helper].extend(found.flatten()) }
+  @testimony.answers.get_or_insert(question.id, [])
+    .push(Answer { helper: turn.helper.name, choice })
+  true
+}
+
+// `found` has what the helper sees of each thing that the question offers.
+fn choice_for(found: [List<Fact>]) -> Choice {
+  match found.map(facts => not facts.is_empty()) {
     [true] => :yes
     [false] => :no
     [true, true] => :both
@@ -93,43 +135,48 @@ fn true_choice(question: Str, arrows: [TrueArrow]) -> Choice {
   }
 }
 
-fn is_really_there(thing: Str, arrows: [TrueArrow]) -> Bool {
-  if Place.all.any(place => thing.contains("a box labeled \"{place.right}\"")) { return true }
-  for at, arrow in arrows {
-    if thing.contains(true_phrase(at, arrow)) { return true }
-  }
+fn Checking.text(self) -> Text { outline(@testimony.merge()) }
 
-  false
+test "whoever answers, in whatever order, two helpers have seen all that's confirmed" (
+  drawing: Drawing,
+  turns: List<Turn>,
+  seed: u32,
+) {
+  var checking = Checking(drawing, seed)
+  for turn in turns {
+    if not checking.take_turn(turn) { continue }
+    for fact in confirmed_facts(checking.text()) {
+      expect checking.seen.count((_, facts) => facts.has(fact)) >= 2
+    }
+  }
 }
 
-fn true_phrase(at: Size, arrow: TrueArrow) -> Text {
-  to = if arrow.to == arrow.from { "itself" } else { "\"{arrow.to.right}\"" }
-  "from \"{arrow.from.right}\" to {to}, labeled \"{true_label(at)}\""
+test "describers who insist on what they entered change nothing" (drawing: Drawing, seed: u32) {
+  var checking = Checking(drawing, seed)
+  before = checking.text()
+  for helper in [Helper.bo, :cy] {
+    while checking.take_turn(Turn { helper, manner: :insists, pick: 0 }) {}
+  }
+
+  expect checking.text() == before
 }
 
 test "truthful answers end the questions, and confirm only what's true" (
-  all_arrows: List<TrueArrow>,
-  misspelled: List<Place>,
+  drawing: Drawing,
+  turns: List<Turn>,
   seed: u32,
 ) {
-  // If both helpers make the same mistake, nothing could tell.
-  arrows = all_arrows.filter(arrow => not (arrow.bo is :reverses and arrow.cy is :reverses))
-  var testimony = described(arrows, misspelled, seed), asked = Set<Text>()
-  loop {
-    merged = testimony.merge()
-    disputes = open_disputes(merged)
-    question = question_for(disputes.first() else break, merged)
-    expect asked.add(question.id)
-    choice = true_choice(question.text, arrows)
-    testimony.answers[question.id] = [Answer { helper: "di", choice }]
-  }
+  var checking = Checking(drawing, seed)
 
-  confirmed = outline(testimony.merge()).lines().filter(line => is_confirmed(line)).join("\n")
-  for line in lines_with(confirmed, "Arrow ") { expect is_really_there(line, arrows) }
-  for place in Place.all { expect confirmed.contains("Box \"{place.right}\".") }
-  for at, arrow in arrows {
-    if arrow.effect(arrow.bo) is :copies or arrow.effect(arrow.cy) is :copies {
-      expect lines_with(confirmed, true_phrase(at, arrow)).size == 1
-    }
+  // If both helpers make the same mistake, nothing could tell.
+  agreed = checking.entered[:bo].filter(fact => checking.entered[:cy].has(fact))
+  for turn in turns.filter(turn => turn.helper is not :di) { _ = checking.take_turn(turn) }
+  while checking.take_turn(Turn { helper: :di, manner: :looks, pick: 0 }) {}
+  expect open_disputes(checking.testimony.merge()).is_empty()
+
+  (truth, confirmed) = (checking.truth, confirmed_facts(checking.text()))
+  for fact in confirmed { expect truth.has(fact) or agreed.has(fact) }
+  for fact in drawing.facts(:bo) + drawing.facts(:cy) {
+    if truth.has(fact) { expect confirmed.count(other => other == fact) == 1 }
   }
 }
