@@ -33,7 +33,7 @@ pub fn question_for(dispute: Dispute, merged: Merged) -> Question {
       node = merged.nodes[at]
       kind = node.reading.kind.name
       rival = node.rival.map(other => "a {kind} labeled \"{other.label}\"")
-      ("a {kind} labeled \"{node.reading.label}\"", rival, whereabouts(merged, at, none, names))
+      ("a {kind} labeled \"{node.reading.label}\"", rival, node_hints(merged, at, names))
     }
     :link(at) => {
       link = merged.links[at]
@@ -63,17 +63,56 @@ fn link_thing(link: Link, names: [Text]) -> Text {
   "{names[link.from]} directly inside {names[link.to]}"
 }
 
+fn node_hints(merged: Merged, at: Size, names: [Text]) -> List<Text> {
+  var hints = whereabouts(merged, at, none, names)
+  rival = merged.nodes[at].rival else return hints
+  if merged.nodes.count(node => may_be(node, rival, is_same_node)) > 1 {
+    hints.push(
+      "Helpers entered another {rival.kind.name} labeled \"{rival.label}\". This isn't that one."
+    )
+  }
+
+  hints
+}
+
 fn link_hints(merged: Merged, at: Size, names: [Text]) -> List<Text> {
   link = merged.links[at].reading
   var hints = List<Text>()
-  twins =
-    merged.links[..at].count(other => is_standing(other) and is_same_link(other.reading, link))
-  if twins > 0 { hints.push("That would make {twins + 1} such arrows.") }
+  if merged.links[at].rival is some(rival) {
+    for reading in [link, rival] {
+      count = count_with(merged, at, reading)
+      phrase = link_phrase(reading, names)
+      if count > 1 {
+        hints.push("An arrow {phrase}, would make {count} such arrows.")
+      }
+    }
+  } else {
+    count = count_with(merged, at, link)
+    if count > 1 { hints.push("That would make {count} such arrows.") }
+  }
+
   for end in Set.of([link.from, link.to]) {
     if namesakes(merged, end) > 1 { hints.append(whereabouts(merged, end, at, names)) }
   }
 
   hints
+}
+
+// How many arrows like this reading there would be, if the link at this position were one. Of two
+// open questions only the later counts the other, so that one arrow in the picture confirms one.
+fn count_with(merged: Merged, at: Size, reading: Link) -> Int {
+  earlier = merged.links[..at].count(other => may_be(other, reading, is_same_link))
+  later = merged.links[at + 1..].count(other => {
+    other.question is none and may_be(other, reading, is_same_link)
+  })
+
+  earlier + later + 1
+}
+
+// Whether this is one of the item's readings, and no check has gone against it.
+fn may_be<T: Copy>(item: Item<T>, reading: T, is_same: fn(T, T) -> Bool) -> Bool {
+  if item.standing is :ruled_out | :misread_by_both { return false }
+  is_same(item.reading, reading) or (item.live_rival() is some(rival) and is_same(rival, reading))
 }
 
 fn is_standing(link: Item<Link>) -> Bool { link.standing is not :ruled_out }

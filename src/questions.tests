@@ -1,4 +1,4 @@
-import ./sketch { sketched }
+import ./sketch { answered, sketched }
 
 fn questions(first: Str, second: Str) -> List<Question> {
   merged = sketched(first, second).merge()
@@ -46,4 +46,35 @@ test "a question about a repeated arrow says that it's a repeat" {
 
 test "descriptions that agree raise no questions" {
   expect questions("A > B; B > A; A in G", "a in g; b > a; a > b").is_empty()
+}
+
+// Without the hint, someone who sees one "x" and one "y" would answer "both", and so confirm a
+// second "x" that only one helper saw.
+test "so does a question whose other reading would be a repeat" {
+  (first, second) = each(
+    ("A > B: x; A > B: y", "A > B: x; A > B: x"),
+    ("A > B: y; A > B: x", "A > B: x; A > B: x"),
+    ("A > B: x; A > B: x", "A > B: x; A > B: y"),
+  )
+
+  expect questions(first, second).map(question => question.hints)
+    == [[`An arrow from "A" to "B", labeled "x", would make 2 such arrows.`]]
+}
+
+test "an arrow is a repeat of a reading that's still in dispute, or that won" {
+  both = sketched("A > B: y", "A > B: x; A > B: x")
+  expect last_hints(both) == ["That would make 2 such arrows."]
+  expect last_hints(answered(both, [each(:second, :both)])) == ["That would make 2 such arrows."]
+  expect last_hints(answered(both, [each(:first, :neither)])).is_empty()
+}
+
+fn last_hints(testimony: merge.Testimony) -> List<Text> {
+  merged = testimony.merge()
+  question_for(open_disputes(merged).last() else panic("nothing is open"), merged).hints
+}
+
+test "a question says if a box's other reading is also the label of another box" {
+  asked = questions("W > Mail; Cron > SMS", "W#1 > Mail; W#2 > SMS")
+  expect asked[0].text == `Does the diagram show a box labeled "Cron", or a box labeled "W"?`
+  expect asked[0].hints.has(`Helpers entered another box labeled "W". This isn't that one.`)
 }
