@@ -63,6 +63,20 @@ pub fn descriptions(state: State, user_id: Str, id: Str) -> List<Description> {
 
 // All that helpers have said about the diagram, on the same terms as `descriptions`.
 pub fn testimony(state: State, user_id: Str, id: Str) -> Testimony {
+  // It has the diagram's own describers and answers, and until there are two describers, it has no
+  // second description and no answers.
+  claim if succeeds {
+    state.diagrams.row(id) is some(diagram)
+      and diagram.describers.get(0) == result.describers.first
+      and if result.describers.second is some(helper) {
+        diagram.describers.get(1) == helper
+          and state.reviews.row(id) is some(review)
+          and identical(result.answers, review.answers)
+      } else {
+        result.is_sole()
+      }
+  }
+
   describers = posted_diagram(state, id).describers
   match descriptions(state, user_id, id) {
     [] => fail error.conflict("Nobody has described it yet.", code: "not_described_yet")

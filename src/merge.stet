@@ -1,4 +1,6 @@
 // Combines the descriptions and the answers into one diagram, whose every part says how sure it is.
+part merge_terms
+
 import ./description { Description, Link, LinkKind, Node }
 import ./labels
 import ./pairing { Pair, Pairing, Side }
@@ -14,6 +16,8 @@ pub data Testimony {
 }
 
 pub fn sole_testimony(describer: Str, first: Description) -> Testimony {
+  claim result.is_sole() and result.first == first
+
   Testimony {
     first,
     second: Description { nodes: [], links: [] },
@@ -37,7 +41,8 @@ pub data Item<T> {
   reading: T,
   rival: T? = none,  // the other describer's reading if it differs, even once it has lost
   standing: Standing,
-  question: Text? = none,  // the id of its question, while that's open
+  question: Text,         // the id that answers about it are kept under
+  is_open: Bool = false,  // whether that question still needs an answer
 }
 
 // The other reading, if it hasn't lost.
@@ -54,7 +59,18 @@ pub fn label_keys(node: Item<Node>) -> List<Text> {
 }
 
 // A link's ends are positions in `nodes`.
-pub data Merged { nodes: List<Item<Node>>, links: List<Item<Link>>, has_two_descriptions: Bool }
+pub type Merged {
+  pub readonly nodes: List<Item<Node>>,
+  pub readonly links: List<Item<Link>>,
+  pub readonly has_two_descriptions: Bool,
+}
+  // A link is confirmed only if both of its ends are.
+  claim every link in @links { is_no_surer_than_ends(link, @nodes) }
+
+  // Two readings of a link are of one kind, and are between the same two nodes.
+  claim every link in @links {
+    if link.rival is some(rival) { are_parallel(link.reading, rival) }
+  }
 
 // A position in the combined diagram's nodes or links.
 pub type Entry = node(Size) | link(Size)
@@ -63,6 +79,41 @@ pub fn Testimony.merge(self) -> Merged {
   // Each link that either helper entered is in exactly one item.
   claim every i in 0..@first.links.size { count_from(result.links, :first, i) == 1 }
   claim every j in 0..@second.links.size { count_from(result.links, :second, j) == 1 }
+
+  // That item has the link as they entered it, as its reading or its rival, and no other reading.
+  claim every link in result.links { @is_as_entered(link, result.nodes) }
+
+  // A confirmed box, group, membership or arrow was entered alike by both helpers, or else was
+  // entered by one, and someone else has answered that they see it.
+  claim every node in result.nodes {
+    if node.standing is :confirmed {
+      @is_seen_by_two(
+        node.question,
+        @entered_node(:first, node.source, node.reading),
+        @entered_node(:second, node.source, node.reading),
+      )
+    }
+  }
+
+  claim every link in result.links {
+    if link.standing is :confirmed {
+      @is_seen_by_two(
+        link.question,
+        @entered_link(:first, link.source, link.reading, result.nodes),
+        @entered_link(:second, link.source, link.reading, result.nodes),
+      )
+    }
+  }
+
+  // A single description confirms nothing.
+  claim if @is_sole() {
+    result.nodes.all(node => node.standing is not :confirmed)
+      and result.links.all(link => link.standing is not :confirmed)
+  }
+
+  // Once there are two descriptions, each difference is an open question until it's decided.
+  claim every node in result.nodes { @asks_if_undecided(node) }
+  claim every link in result.links { @asks_if_undecided(link) }
 
   nodes = @items_of(@node_pairing, @first.nodes, @second.nodes, is_same_node, (pair, _) => {
     "node-{pair_id(pair)}"
@@ -78,11 +129,6 @@ pub fn Testimony.merge(self) -> Merged {
 
   links = links.map(link => limited_by_ends(link, nodes))
   Merged { nodes, links, has_two_descriptions: @describers.second is not none }
-}
-
-// How many of the items stand for the one at this position of that side's description.
-pub spec fn count_from<T>(items: [Item<T>], side: Side, at: Size) -> Int {
-  items.count(item => item.source.at(side) == some(at))
 }
 
 pub fn is_same_node(a: Node, b: Node) -> Bool {
@@ -104,9 +150,18 @@ fn pair_id(pair: Pair) -> Text {
 // The description's links, with their ends as positions among the combined nodes.
 fn moved_links(description: Description, side: Side, nodes: [Item<Node>]) -> List<Link> {
   claim result.size == description.links.size
+  claim every at, link in result {
+    own = description.links[at]
+    link.kind == own.kind
+      and link.label == own.label
+      and stands_for(nodes, link.from, side, own.from)
+      and stands_for(nodes, link.to, side, own.to)
+  }
 
   var positions = Map<Size, Size>()
   for position, node in nodes {
+    invariant every own, found in positions { stands_for(nodes, found, side, own) }
+
     if node.source.at(side) is some(own) { positions[own] = position }
   }
 
@@ -121,12 +176,20 @@ fn moved_links(description: Description, side: Side, nodes: [Item<Node>]) -> Lis
 // their direction or their label, and last those that differ in both.
 fn pair_links(ours: [Link], theirs: [Link]) -> Pairing {
   claim result.of_first.size == ours.size and result.of_second.size == theirs.size
+  claim every i, partner in result.of_first {
+    if partner is some(j) { are_parallel(ours[i], theirs[j]) }
+  }
 
   // Making a label's key is the costly part of a merge, so it's done once for all four passes.
   our_keyed = ours.map(link => Link { ..link, label: labels.key(link.label) })
   their_keyed = theirs.map(link => Link { ..link, label: labels.key(link.label) })
   var pairing = Pairing(ours.size, theirs.size)
   for (by_direction, by_label) in [(true, true), (false, true), (true, false), (false, false)] {
+    invariant pairing.of_first.size == ours.size and pairing.of_second.size == theirs.size
+    invariant every i, partner in pairing.of_first {
+      if partner is some(j) { are_parallel(ours[i], theirs[j]) }
+    }
+
     pairing.join_by_key(
       our_keyed.map(link => link_key(link, by_direction, by_label)),
       their_keyed.map(link => link_key(link, by_direction, by_label)),
@@ -144,11 +207,12 @@ fn link_key(link: Link, by_direction: Bool, by_label: Bool) -> (LinkKind, Size, 
 
 // A link is no surer than the nodes that it joins.
 fn limited_by_ends(link: Item<Link>, nodes: [Item<Node>]) -> Item<Link> {
-  claim result.source == link.source
+  claim result == Item { ..link, standing: result.standing, is_open: result.is_open }
   claim if result.standing is :confirmed { link.standing is :confirmed }
+  claim is_no_surer_than_ends(result, nodes)
 
   ends = [nodes[link.reading.from].standing, nodes[link.reading.to].standing]
-  if ends.has(:ruled_out) { return Item { ..link, standing: :ruled_out, question: none } }
+  if ends.has(:ruled_out) { return Item { ..link, standing: :ruled_out, is_open: false } }
   if link.standing is :confirmed and ends != [:confirmed, :confirmed] {
     return Item { ..link, standing: :on_unconfirmed_node }
   }
@@ -166,6 +230,9 @@ fn Testimony.items_of<T: Copy + Owned>(
 ) -> List<Item<T>> {
   claim every i in 0..pairing.of_first.size { count_from(result, :first, i) == 1 }
   claim every j in 0..pairing.of_second.size { count_from(result, :second, j) == 1 }
+  claim every item in result { pairing.allows(item.source) }
+  claim every item in result { @is_sound(item, first, second, is_same) }
+  claim every item in result { @asks_if_undecided(item) }
 
   pairs = pairing.pairs()
   var items = List<Item<T>>()
@@ -192,11 +259,20 @@ fn Testimony.items_for<T: Copy + Owned>(
     count_from(result, side, at) == Int(pair.at(side) == some(at))
   }
 
+  claim every item in result { item.source == pair or item.source is not :both(_, _) }
+  claim every item in result { @is_sound(item, first, second, is_same) }
+  claim every item in result { @asks_if_undecided(item) }
+
   match pair {
     :only_first(i) => [@lone_item(:first, pair, first[i], question_id(pair, first[i]))]
     :only_second(j) => [@lone_item(:second, pair, second[j], question_id(pair, second[j]))]
     :both(i, j) if is_same(first[i], second[j]) => [
-      Item { source: pair, reading: first[i], standing: :confirmed },
+      Item {
+        source: pair,
+        reading: first[i],
+        standing: :confirmed,
+        question: question_id(pair, first[i]),
+      },
     ]
     :both(i, j) => @rival_items(i, j, first[i], second[j], question_id(pair, first[i]))
   }
@@ -216,10 +292,15 @@ fn Testimony.lone_item<T: Copy + Owned>(
   claim if result.standing is :confirmed { has_witness(side, @describers, @answers_to(question)) }
 
   match verdict(side, @describers, @answers_to(question)) {
-    :seen => Item { source, reading, standing: :confirmed }
-    :not_seen => Item { source, reading, standing: :ruled_out }
-    :undecided if @describers.second is none => Item { source, reading, standing: :seen_once }
-    :undecided => Item { source, reading, standing: :seen_once, question }
+    :seen => Item { source, reading, standing: :confirmed, question }
+    :not_seen => Item { source, reading, standing: :ruled_out, question }
+    :undecided => Item {
+      source,
+      reading,
+      standing: :seen_once,
+      question,
+      is_open: @describers.second is not none,
+    }
   }
 }
 
@@ -242,15 +323,24 @@ fn Testimony.rival_items<T: Copy + Owned>(
   }
 
   answers = @answers_to(question)
-  as_ours = Item { source: :both(i, j), reading: ours, rival: theirs, standing: :confirmed }
+  as_ours = Item {
+    source: :both(i, j),
+    reading: ours,
+    rival: theirs,
+    standing: :confirmed,
+    question,
+  }
+
   match (verdict(:first, @describers, answers), verdict(:second, @describers, answers)) {
-    (:undecided, _) | (_, :undecided) => [Item { ..as_ours, standing: :read_differently, question }]
+    (:undecided, _) | (_, :undecided) => [
+      Item { ..as_ours, standing: :read_differently, is_open: true },
+    ]
     (:not_seen, :not_seen) => [Item { ..as_ours, standing: :misread_by_both }]
     (:seen, :not_seen) => [as_ours]
     (:not_seen, :seen) => [Item { ..as_ours, reading: theirs, rival: ours }]
     (:seen, :seen) => [
-      Item { source: :only_first(i), reading: ours, standing: :confirmed },
-      Item { source: :only_second(j), reading: theirs, standing: :confirmed },
+      Item { source: :only_first(i), reading: ours, standing: :confirmed, question },
+      Item { source: :only_second(j), reading: theirs, standing: :confirmed, question },
     ]
   }
 }

@@ -70,3 +70,14 @@ test "the arrows of a box that's ruled out go with it, and aren't asked about" {
   expect doubts(checked) == ["Ghost: ruled_out", "A>Ghost: ruled_out", "Ghost>A: ruled_out"]
   expect open_ids(checked).is_empty()
 }
+
+// An answer is kept under its question's id, so two questions with one id would confirm each other.
+test "no two parts of a large diagram have the same question" {
+  (ours, theirs) = (
+    List.filled_by(120, at => "N{at} > N{at + 1}"),
+    List.filled_by(120, at => "N{at + 5} > N{at + 5 + at % 3}"),
+  )
+  merged = sketched(ours.join(";"), theirs.reversed().join(";")).merge()
+  ids = merged.nodes.map(node => node.question) + merged.links.map(link => link.question)
+  expect Set.of(ids).size == ids.size
+}

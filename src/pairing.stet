@@ -47,6 +47,7 @@ pub fn Pairing.pairs(self) -> List<Pair> {
   // Each item of each description is in exactly one pair.
   claim every i in 0..@of_first.size { result.count(pair => pair.at(:first) == some(i)) == 1 }
   claim every j in 0..@of_second.size { result.count(pair => pair.at(:second) == some(j)) == 1 }
+  claim every pair in result { @allows(pair) }
 
   var pairs = List<Pair>()
   for i, partner in @of_first {
@@ -60,20 +61,38 @@ pub fn Pairing.pairs(self) -> List<Pair> {
   pairs
 }
 
+// If the pair has two items, they're partners.
+pub spec fn Pairing.allows(self, pair: Pair) -> Bool {
+  if pair is :both(i, j) { i < @of_first.size and @of_first[i] == some(j) } else { true }
+}
+
 // Pairs the free items that have equal keys, the earliest with the earliest.
 pub fn Pairing.join_by_key<K: Key + Copy + Owned>(edit self, first: [K], second: [K]) {
   require first.size == @of_first.size, second.size == @of_second.size
   claim @of_first.size == old @of_first.size and @of_second.size == old @of_second.size
+  claim every i, partner in @of_first {
+    if partner is some(j) { (old @of_first)[i] == partner or first[i] == second[j] }
+  }
 
   var waiting = Map<K, List<Size>>()
   for j, key in reverse second {
+    invariant are_filed_by_key(waiting, second)
+
     if @of_second[j] is none { waiting.get_or_insert(key, []).push(j) }
   }
 
   for i, key in first {
+    invariant are_filed_by_key(waiting, second)
+
     if @of_first[i] is not none { continue }
     edit candidates = waiting.get(key) else continue
     @join(i, candidates.pop() else continue)
+  }
+}
+
+spec fn are_filed_by_key<K: Key + Copy + Owned>(waiting: Map<K, List<Size>>, keys: [K]) -> Bool {
+  every key, positions in waiting {
+    every at in positions { at < keys.size and keys[at] == key }
   }
 }
 

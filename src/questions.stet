@@ -11,11 +11,15 @@ pub data Dispute { id: Text, about: Entry }
 pub fn open_disputes(merged: Merged) -> List<Dispute> {
   var disputes = List<Dispute>()
   for at, node in merged.nodes {
-    if node.question is some(id) { disputes.push(Dispute { id, about: :node(at) }) }
+    if node.is_open {
+      disputes.push(Dispute { id: node.question, about: :node(at) })
+    }
   }
 
   for at, link in merged.links {
-    if link.question is some(id) { disputes.push(Dispute { id, about: :link(at) }) }
+    if link.is_open {
+      disputes.push(Dispute { id: link.question, about: :link(at) })
+    }
   }
 
   disputes
@@ -103,7 +107,7 @@ fn link_hints(merged: Merged, at: Size, names: [Text]) -> List<Text> {
 fn count_with(merged: Merged, at: Size, reading: Link) -> Int {
   earlier = merged.links[..at].count(other => may_be(other, reading, is_same_link))
   later = merged.links[at + 1..].count(other => {
-    other.question is none and may_be(other, reading, is_same_link)
+    not other.is_open and may_be(other, reading, is_same_link)
   })
 
   earlier + later + 1

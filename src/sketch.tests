@@ -69,7 +69,8 @@ pub fn testimony_of(first: Description, second: Description) -> Testimony {
 // The ids of the open questions, with those about nodes first.
 pub fn open_ids(testimony: Testimony) -> List<Text> {
   merged = testimony.merge()
-  merged.nodes.filter_map(node => node.question) + merged.links.filter_map(link => link.question)
+  merged.nodes.filter(node => node.is_open).map(node => node.question)
+    + merged.links.filter(link => link.is_open).map(link => link.question)
 }
 
 // Di, who is a third helper, answers the first open question with each choice in turn.
