@@ -37,9 +37,24 @@ pub data Transcript is Json {
 
 // Fails with a 400 that names the field at fault.
 pub fn Transcript.to_description(self) -> Description {
+  // Each arrow that the helper entered becomes one link, with its own label and ends.
+  claim if succeeds {
+    arrows = result.links.filter(link => link.kind is :arrow)
+    arrows.size == @arrows.size and every at, link in arrows { @is_arrow(at, link) }
+  }
+
+  // Each box and group becomes the node at its own position, with its own label.
+  claim if succeeds {
+    result.nodes.size == @boxes.size + @groups.size
+      and every at, node in result.nodes { @is_shape(at, node) }
+  }
+
   shapes = @boxes + @groups
   var nodes = List<Node>(), positions = Map<Text, Size>()
   for at, shape in shapes {
+    invariant nodes.size == at and every i, node in nodes { @is_shape(i, node) }
+    invariant every key, position in positions { @has_key(position, key) }
+
     label = labels.one_line(shape.label)
     if label.is_empty() { fail invalid("{@path_of(at)}.label", "can't be blank") }
     id = labels.key(shape.id else shape.label)
@@ -64,13 +79,36 @@ pub fn Transcript.to_description(self) -> Description {
     fail invalid("groups", "can't be inside themselves")
   }
 
+  var arrows = List<Link>()
   for at, arrow in @arrows {
+    invariant arrows.size == at and every i, link in arrows { @is_arrow(i, link) }
+
     from = find_shape(positions, arrow.from, "arrows[{at}].from")
     to = find_shape(positions, arrow.to, "arrows[{at}].to")
-    links.push(Link { kind: :arrow, from, to, label: labels.one_line(arrow.label) })
+    arrows.push(Link { kind: :arrow, from, to, label: labels.one_line(arrow.label) })
   }
 
-  Description { nodes, links }
+  prove links.filter(link => link.kind is :arrow) == []
+  prove arrows.filter(link => link.kind is :arrow) == arrows
+  Description { nodes, links: links + arrows }
+}
+
+spec fn Transcript.is_shape(self, at: Int, node: Node) -> Bool {
+  (@boxes + @groups).get(at) is some(shape)
+    and node.label == labels.one_line(shape.label)
+    and (node.kind is :box) == (at < @boxes.size)
+}
+
+spec fn Transcript.is_arrow(self, at: Int, link: Link) -> Bool {
+  @arrows.get(at) is some(arrow)
+    and link.kind is :arrow
+    and link.label == labels.one_line(arrow.label)
+    and @has_key(link.from, labels.key(arrow.from))
+    and @has_key(link.to, labels.key(arrow.to))
+}
+
+spec fn Transcript.has_key(self, at: Size, key: Text) -> Bool {
+  (@boxes + @groups).get(at) is some(shape) and labels.key(shape.id else shape.label) == key
 }
 
 fn Transcript.path_of(self, at: Size) -> Text {
@@ -78,6 +116,8 @@ fn Transcript.path_of(self, at: Size) -> Text {
 }
 
 fn find_shape(positions: Map<Text, Size>, id: Str, field: Str) -> Size {
+  claim if succeeds { positions.get(labels.key(id)) == result }
+
   positions.get(labels.key(id)) else fail invalid(field, "isn't the id of any box or group")
 }
 

@@ -4,6 +4,8 @@ import unicode
 // Joins the words of `text` with single spaces. Control characters count as spaces, so nothing that
 // a helper types can start a line of the outline, or steer the terminal that shows it.
 pub fn one_line(text: Str) -> Text {
+  claim not result.has('\n')
+
   var line = "", is_after_gap = false
   for char in text.chars {
     if char.is_space() or char.is_unsafe_to_print() {
