@@ -10,7 +10,7 @@ import ./diagram { Diagram, Inquiry, Reference, Urgency }
 import ./explore { Direction, explore }
 import ./labels { one_line }
 import ./outline { outline }
-import ./state { database }
+import ./state { State, database }
 import ./views { DiagramPage, DiagramView, PageWanted, view }
 
 pub fn add_routes(edit router: http.Router<Text>) {
@@ -72,13 +72,24 @@ fn show_outline(
     })
   }
 
-  text = database.read(request, state => {
-    diagram = access.own_diagram(state, caller.id, id)
-    title = "Diagram: {one_line(diagram.reference)}\nYour question: {one_line(diagram.question)}\n"
-    title + outline(access.testimony(state, caller.id, id).merge())
-  })
+  out.send(database.read(request, state => outline_reply(state, caller.id, id)))
+}
 
-  out.send(http.text(200, text))
+fn outline_reply(state: State, user_id: Str, id: Str) -> Response {
+  // The reply ends with the whole outline of this diagram's testimony.
+  claim before http.text(_, body) {
+    last access.testimony(_, _, which) returned testimony
+      and which == id
+      and last outline(merged) returned text
+      and merged == testimony.merge()
+      and body.ends_with(text)
+  }
+
+  claim if succeeds { last http.text returned reply and identical(reply, result) }
+
+  diagram = access.own_diagram(state, user_id, id)
+  title = "Diagram: {one_line(diagram.reference)}\nYour question: {one_line(diagram.question)}\n"
+  http.text(200, title + outline(access.testimony(state, user_id, id).merge()))
 }
 
 data Asked is Json { box: Label, direction: Direction? = none }

@@ -3,8 +3,9 @@
 // The outline doesn't follow arrows, which is how cycles would repeat or drop them. It lists every
 // item once, and only sorts that list by the flow.
 import ./description { link_graph }
-import ./merge { Entry, Merged }
-import ./wording { link_sentence, node_names, node_sentence }
+import ./merge { Entry, Merged, Standing }
+import ./rows { Row, is_text_of, to_text }
+import ./wording { counted, link_sentence, names_nothing, node_names, node_sentence, tells_of }
 
 pub table Section | heading: Str {
   groups          | "Groups, each with what's inside it:"
@@ -15,15 +16,53 @@ pub table Section | heading: Str {
 pub data Line { entry: Entry, section: Section, text: Text }
 
 pub fn outline(merged: Merged) -> Text {
-  var text = summary(merged), section: Section? = none
-  for line in lines(merged) {
-    if section != line.section { text.add("\n{line.section.heading}\n") }
+  claim is_text_of(result, outline_rows(merged))
+
+  to_text(outline_rows(merged))
+}
+
+// The lines of the text. The summary, the headings and the blank lines have no topic.
+fn outline_rows(merged: Merged) -> List<Row<Entry?>> {
+  // Every link and every node has exactly one line of the text.
+  claim every at in 0..merged.links.size { count_about(result, :link(at)) == 1 }
+  claim every at in 0..merged.nodes.size { count_about(result, :node(at)) == 1 }
+
+  // That line has its own ends and label, and says first if it's unconfirmed. No other line names
+  // anything.
+  claim every row in result { is_true_row(row, merged, node_names(merged)) }
+
+  var rows: List<Row<Entry?>> = [Row { topic: none, text: summary(merged) }]
+  var section: Section? = none
+  all_lines = lines(merged)
+  for done, line in all_lines {
+    invariant every entry: Entry {
+      count_about(rows, entry) == count_of(all_lines[..done], entry)
+    }
+
+    invariant every row in rows { is_true_row(row, merged, node_names(merged)) }
+
+    if section != line.section {
+      rows.push(Row { topic: none, text: "" })
+      rows.push(Row { topic: none, text: line.section.heading })
+    }
+
     section = line.section
-    is_indented = line.entry is :link(_) and line.section is not :ruled_out
-    text.add("{if is_indented { "  " } else { "" }}{line.text}\n")
+    rows.push(Row { topic: line.entry, text: line.text })
   }
 
-  text
+  rows
+}
+
+spec fn count_about(rows: [Row<Entry?>], entry: Entry) -> Int {
+  rows.count(row => row.topic == some(entry))
+}
+
+spec fn is_true_row(row: Row<Entry?>, merged: Merged, names: [Text]) -> Bool {
+  if row.topic is some(entry) {
+    tells_of(row.text, entry, merged, names)
+  } else {
+    names_nothing(row.text)
+  }
 }
 
 pub fn lines(merged: Merged) -> List<Line> {
@@ -31,8 +70,7 @@ pub fn lines(merged: Merged) -> List<Line> {
   claim every at in 0..merged.links.size { count_of(result, :link(at)) == 1 }
   claim every at in 0..merged.nodes.size { count_of(result, :node(at)) == 1 }
 
-  // A line about anything that isn't confirmed begins by saying so.
-  claim every line in result { is_honest(line, merged) }
+  claim every line in result { tells_of(line.text, line.entry, merged, node_names(merged)) }
 
   (names, ranks) = (node_names(merged), flow_ranks(merged))
   var all_lines = List<Line>()
@@ -57,24 +95,15 @@ spec fn count_of(all_lines: [Line], entry: Entry) -> Int {
   all_lines.count(line => line.entry == entry)
 }
 
-spec fn is_honest(line: Line, merged: Merged) -> Bool {
-  is_confirmed = match line.entry {
-    :node(at) => merged.nodes.get(at)?.standing is some(:confirmed)
-    :link(at) => merged.links.get(at)?.standing is some(:confirmed)
-  }
-
-  is_confirmed or line.text.starts_with("Unconfirmed: ")
-}
-
 fn node_line(merged: Merged, at: Size, names: [Text]) -> Line {
-  claim result.entry == :node(at) and is_honest(result, merged)
+  claim result.entry == :node(at) and tells_of(result.text, :node(at), merged, names)
 
   node = merged.nodes[at]
   Line { entry: :node(at), section: section_of(merged, at), text: node_sentence(node, names[at]) }
 }
 
 fn link_line(merged: Merged, at: Size, names: [Text], ranks: [Size]) -> Line {
-  claim result.entry == :link(at) and is_honest(result, merged)
+  claim result.entry == :link(at) and tells_of(result.text, :link(at), merged, names)
 
   item = merged.links[at]
   (from, to) = (item.reading.from, item.reading.to)
@@ -86,7 +115,8 @@ fn link_line(merged: Merged, at: Size, names: [Text], ranks: [Size]) -> Line {
 
   leads_back = section is :boxes and section_of(merged, to) is :boxes and ranks[to] < ranks[from]
   remark = if leads_back { " It leads back to an earlier box." } else { "" }
-  Line { entry: :link(at), section, text: link_sentence(item, names) + remark }
+  indent = if section is :ruled_out { "" } else { "  " }
+  Line { entry: :link(at), section, text: indent + link_sentence(item, names) + remark }
 }
 
 fn section_of(merged: Merged, at: Size) -> Section {
@@ -131,21 +161,38 @@ fn flow_ranks(merged: Merged) -> List<Size> {
 }
 
 fn summary(merged: Merged) -> Text {
+  claim names_nothing(result)
+
   nodes = merged.nodes.filter(node => node.standing is not :ruled_out)
   links = merged.links.filter(link => link.standing is not :ruled_out)
-  boxes = nodes.count(node => node.reading.kind is :box).with_noun("box", "boxes")
-  groups = nodes.count(node => node.reading.kind is :group).with_noun("group", "groups")
-  arrows = links.count(link => link.reading.kind is :arrow).with_noun("arrow", "arrows")
-  doubts = nodes.count(node => node.standing is not :confirmed)
-    + links.count(link => link.standing is not :confirmed)
+  boxes = counted(nodes.count(node => node.reading.kind is :box), "box", "boxes")
+  groups = counted(nodes.count(node => node.reading.kind is :group), "group", "groups")
+  arrows = counted(links.count(link => link.reading.kind is :arrow), "arrow", "arrows")
+  status = progress(merged)
+  prove names_nothing(boxes) and names_nothing(groups) and names_nothing(arrows)
+  prove names_nothing("It has " + boxes + ", " + groups)
+  "It has {boxes}, {groups} and {arrows}. {status}"
+}
 
-  status = if not merged.has_two_descriptions {
-    "Only one helper has described it so far, so all of it is unconfirmed."
-  } else if doubts == 0 {
-    "Two helpers have seen each of them."
-  } else {
-    "Two helpers have described it, and {doubts.with_noun("detail is", "details are")} unconfirmed."
+const all_confirmed = "Two helpers have seen each of them."
+
+fn progress(merged: Merged) -> Text {
+  claim names_nothing(result)
+
+  // She isn't told that it's all confirmed while anything is in doubt.
+  claim if result == all_confirmed {
+    merged.nodes.all(node => node.standing is :confirmed | :ruled_out)
+      and merged.links.all(link => link.standing is :confirmed | :ruled_out)
   }
 
-  "It has {boxes}, {groups} and {arrows}. {status}\n"
+  if not merged.has_two_descriptions {
+    return "Only one helper has described it so far, so all of it is unconfirmed."
+  }
+
+  doubts = merged.nodes.count(node => is_in_doubt(node.standing))
+    + merged.links.count(link => is_in_doubt(link.standing))
+  if doubts == 0 { return all_confirmed }
+  "Two helpers have described it, and {counted(doubts, "detail is", "details are")} unconfirmed."
 }
+
+fn is_in_doubt(standing: Standing) -> Bool { standing is not :confirmed | :ruled_out }

@@ -53,3 +53,25 @@ test "an outline gives both readings of a dispute, and sets apart what's ruled o
 
     """
 }
+
+table Name | label: Str {
+  worker   | "Worker"
+  shouted  | "WORKER"
+  queue    | "Queue"
+}
+
+data Namesake { name: Name, is_group: Bool }
+
+// The claims say that a name has its node's label, and leave its number to this test.
+test "no two boxes or groups are called the same, however many share a label" (
+  shapes: List<Namesake>,
+) {
+  nodes = shapes.map(shape => description.Node {
+    kind: if shape.is_group { :group } else { :box },
+    label: shape.name.label,
+  })
+
+  names =
+    node_names(merge.sole_testimony("bo", description.Description { nodes, links: [] }).merge())
+  expect Set.of(names.map(name => name.lower_ascii())).size == shapes.size
+}

@@ -1,11 +1,16 @@
 // The sentences that stand for nodes and links. They're written to be heard: each one makes sense
 // alone, says first if it's unconfirmed, and uses no symbols.
+part wording_terms
+
 import ./description { Link, Node }
 import ./labels
-import ./merge { Item, Merged, Standing }
+import ./merge { Entry, Item, Merged, Standing }
 
 // What each node is called, as in `"API"`, `"Worker" number 2` or `group "Cloud"`.
 pub fn node_names(merged: Merged) -> List<Text> {
+  claim result.size == merged.nodes.size
+  claim every at, name in result { is_name_of(name, merged.nodes[at]) }
+
   keys = merged.nodes.map(node => (node.reading.kind, labels.key(node.reading.label)))
   List.filled_by(keys.size, at => {
     var name = label_of(merged.nodes[at])
@@ -25,12 +30,14 @@ fn label_of(node: Item<Node>) -> Text {
 
 pub fn node_sentence(node: Item<Node>, name: Str) -> Text {
   claim if node.standing is not :confirmed { result.starts_with("Unconfirmed: ") }
+  claim opens_with(result, node_words(node, name))
 
   qualified(node.standing, if node.reading.kind is :box { "Box {name}." } else { "The {name}." })
 }
 
 pub fn link_sentence(link: Item<Link>, names: [Text]) -> Text {
   claim if link.standing is not :confirmed { result.starts_with("Unconfirmed: ") }
+  claim opens_with(result, link_words(link, names))
 
   opening = if link.reading.kind is :arrow { "Arrow " } else { "" }
   var statement = "{opening}{link_phrase(link.reading, names)}."
@@ -43,14 +50,25 @@ pub fn link_sentence(link: Item<Link>, names: [Text]) -> Text {
 
 // As in `from "API" to "DB", labeled "writes"`, or `"API" is inside group "Cloud"`.
 pub fn link_phrase(link: Link, names: [Text]) -> Text {
+  claim result == reading_words(link, names)
+
   if link.kind is :inside { return "{names[link.from]} is inside {names[link.to]}" }
   to = if link.to == link.from { "itself" } else { names[link.to] }
   label = if link.label.is_empty() { "with no label" } else { "labeled \"{link.label}\"" }
   "from {names[link.from]} to {to}, {label}"
 }
 
+// As in "1 box" or "2 boxes".
+pub fn counted(count: Int, singular: Str, plural: Str) -> Text {
+  claim if names_nothing(singular) and names_nothing(plural) { names_nothing(result) }
+
+  prove not decimal_with_commas(count).has('"')
+  count.with_noun(singular, plural)
+}
+
 fn qualified(standing: Standing, statement: Str) -> Text {
   claim if standing is not :confirmed { result.starts_with("Unconfirmed: ") }
+  claim opens_with(result, warning(standing) + statement)
 
   if standing is :confirmed { statement } else { "Unconfirmed: " + statement + remark(standing) }
 }

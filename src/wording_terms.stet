@@ -1,0 +1,70 @@
+// What a line has to say, for the claims about the outline and about what leads to or from a box.
+// It's written apart from the code that it judges.
+part of wording
+
+// The line is about this node or link: it says first if that's unconfirmed, gives each of its
+// readings, and names nothing else.
+pub spec fn tells_of(line: [u8], entry: Entry, merged: Merged, names: [Text]) -> Bool {
+  match entry {
+    :node(at) =>
+      merged.nodes.get(at) is some(node) and says(line, node_words(node, name_at(names, at)))
+    :link(at) => merged.links.get(at) is some(link) and says(line, link_words(link, names))
+  }
+}
+
+pub spec fn says(line: [u8], words: [u8]) -> Bool {
+  opens_with(line, words) or (line.starts_with("  ") and opens_with(line[2..], words))
+}
+
+pub spec fn opens_with(line: [u8], words: [u8]) -> Bool {
+  words.size <= line.size and line[..words.size] == words and names_nothing(line[words.size..])
+}
+
+// Every name and label is in quotes.
+pub spec fn names_nothing(text: [u8]) -> Bool { not text.has('"') }
+
+pub spec fn node_words(node: Item<Node>, name: [u8]) -> [u8] {
+  warning(node.standing) + (if node.reading.kind is :box { "Box " } else { "The " }) + name + "."
+}
+
+pub spec fn link_words(link: Item<Link>, names: [Text]) -> [u8] {
+  opening = if link.reading.kind is :arrow { "Arrow " } else { "" }
+  own = warning(link.standing) + opening + reading_words(link.reading, names) + "."
+  if link.rival is some(rival) and link.standing is :read_differently | :misread_by_both {
+    own + " The other helper has it as: " + reading_words(rival, names) + "."
+  } else {
+    own
+  }
+}
+
+spec fn warning(standing: Standing) -> [u8] {
+  if standing is :confirmed { "" } else { "Unconfirmed: " }
+}
+
+spec fn reading_words(link: Link, names: [Text]) -> [u8] {
+  (from, to) = (name_at(names, link.from), name_at(names, link.to))
+  if link.kind is :inside { return from + " is inside " + to }
+  ends = "from " + from + " to " + if link.from == link.to { "itself" } else { to }
+  if link.label.is_empty() {
+    ends + ", with no label"
+  } else {
+    ends + ", labeled " + quoted(link.label)
+  }
+}
+
+pub spec fn name_at(names: [Text], at: Int) -> [u8] {
+  if 0 <= at < names.size { names[at].bytes } else { "" }
+}
+
+// The name has the node's own label, and the other reading if that's still in dispute. What follows
+// is just a number.
+spec fn is_name_of(name: [u8], node: Item<Node>) -> Bool {
+  own = (if node.reading.kind is :group { "group " } else { "" }) + quoted(node.reading.label)
+  if node.rival is some(rival) and node.standing is :read_differently | :misread_by_both {
+    opens_with(name, own + " (or " + quoted(rival.label) + ")")
+  } else {
+    opens_with(name, own)
+  }
+}
+
+spec fn quoted(label: [u8]) -> [u8] { "\"" + label + "\"" }
