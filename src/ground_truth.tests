@@ -1,6 +1,7 @@
 // Tests the whole path from two transcripts to the outline's text, against a diagram whose truth is
 // known. The expectations come from what each helper did, and share no code with the program.
-import ./drawing { Drawing, Fact, Handling, Slip, TrueArrow, is_confirmed, told_by, true_label }
+import ./drawing { Drawing, Fact, Handling, Shape, TrueArrow, is_confirmed, told_by, true_label }
+import ./explore { Direction, explore }
 import ./merge { Testimony }
 import ./outline { outline }
 import ./questions { open_disputes, question_for }
@@ -178,5 +179,71 @@ test "truthful answers end the questions, and confirm only what's true" (
   for fact in confirmed { expect truth.has(fact) or agreed.has(fact) }
   for fact in drawing.facts(:bo) + drawing.facts(:cy) {
     if truth.has(fact) { expect confirmed.count(other => other == fact) == 1 }
+  }
+}
+
+// The outline's lines about what hasn't been ruled out, as an answer about a box would word them.
+fn standing_lines(text: Str) -> List<Text> {
+  lines_with(text.cut_text("Entered by one helper").0, "\"")
+    .map(line => { line.trim().replace(" It leads back to an earlier box.", "") })
+}
+
+// The labels that these lines' arrows lead to from `labels`, going in this direction.
+fn next_labels(lines: [Text], labels: Set<Text>, direction: Direction) -> Set<Text> {
+  var next = Set<Text>()
+  for fact in lines.flat_map(line => told_by(line)) {
+    :arrow(from, to, _) = fact else continue
+    (near, far) = if direction is :from { (from, to) } else { (to, from) }
+    if labels.has(near) { next.add(far) }
+  }
+
+  next
+}
+
+fn all_reached(lines: [Text], starts: Set<Text>, direction: Direction) -> Set<Text> {
+  var reached = copy starts
+  for _ in Shape.all { reached.add_all(next_labels(lines, reached, direction)) }
+  reached
+}
+
+fn labels_in(lines: [Str]) -> Set<Text> {
+  var labels = Set<Text>()
+  for line in lines {
+    for at, piece in line.split('"').list() {
+      if at % 2 == 1 { labels.add(piece) }
+    }
+  }
+
+  labels
+}
+
+// The tests above show that the outline is right, so this one works out each answer from its text.
+test "what leads to or from each box agrees with the outline" (
+  drawing: Drawing,
+  turns: List<Turn>,
+  seed: u32,
+) {
+  var checking = Checking(drawing, seed)
+  for turn in turns.first_items(6) { _ = checking.take_turn(turn) }
+  merged = checking.testimony.merge()
+  lines = standing_lines(outline(merged))
+  for own_line in lines.filter(line => told_by(line)[0] is :box(_) | :group(_)) {
+    starts = labels_in([own_line])
+    for direction in Direction.all {
+      text = explore(merged, starts.keys()[seed % starts.size], [direction]) else ""
+      told = lines_with(text, "\"").map(line => "{line.trim()}")
+      arrows = lines.filter(line => not next_labels([line], starts, direction).is_empty())
+      memberships = lines_with(lines.join("\n"), " is inside ")
+        .filter(line => labels_in([line]).has_any(starts))
+        .map(line => "{line}")
+      expect told.filter(line => not line.contains("Farther")).sorted()
+        == ([own_line] + memberships + arrows).sorted()
+
+      near = starts.union(next_labels(lines, starts, direction))
+      sure = all_reached(lines.filter(line => is_confirmed(line)), starts, direction)
+      farther = lines_with(text, "Farther")
+      expect labels_in(farther) == all_reached(lines, starts, direction).difference(near)
+      expect labels_in(farther.filter(line => is_confirmed(line))) == sure.difference(near)
+    }
   }
 }
