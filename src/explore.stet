@@ -1,9 +1,15 @@
 // Answers the question of what leads to or from a box.
+part explore_terms
+
+import graph
 import json { Json }
-import ./description { Link, link_graph }
+import ./description { Link }
 import ./labels
-import ./merge { Item, Merged, label_keys }
-import ./wording { link_sentence, node_names, node_sentence }
+import ./merge { Item, Merged, is_called, label_keys }
+import ./rows { Row, is_text_of, to_text }
+import ./wording {
+  counted, link_sentence, name_at, names_nothing, node_names, node_sentence, tells_of,
+}
 
 pub table Direction | farther: Str {
   to                | "Farther back"
@@ -12,84 +18,311 @@ pub table Direction | farther: Str {
 
 pub Direction is Json
 
+// What a line of the answer is about. The numbers are positions in the combined diagram.
+type Topic =
+  | node(Size)
+  | membership(Size)
+  | arrow(Direction, Size)
+  | farther(Direction, List<Size>)
+  | nothing
+
 // Describes the boxes and groups that have this label, or returns none if there aren't any. Several
 // are described together, so that no arrow is repeated for each of them.
 pub fn explore(merged: Merged, label: Str, directions: [Direction]) -> Text? {
-  (key, names) = (labels.key(label), node_names(merged))
-  var text = "", found = List<Int>()
-  for at, node in merged.nodes {
-    if not label_keys(node).has(key) { continue }
-    text.add(introduction(merged, at, names))
-    if node.standing is not :ruled_out { found.push(at) }
+  claim (result is none) == not merged.nodes.any(node => is_called(node, labels.key(label)))
+  claim if result is some(text) {
+    is_text_of(text, answer_rows(merged, labels.key(label), directions))
   }
 
-  if text.is_empty() { return none }
-  if found.is_empty() { return text }
-  for direction in directions { text.add(arrows_text(merged, found, direction, names)) }
-  text
+  key = labels.key(label)
+  if not merged.nodes.any(node => label_keys(node).has(key)) { return none }
+  to_text(answer_rows(merged, key, directions))
+}
+
+fn answer_rows(merged: Merged, key: Text, directions: [Direction]) -> List<Row<Topic>> {
+  // Each time that a direction is asked for, every arrow that leads that way has exactly one line,
+  // and no other arrow has any.
+  claim every direction: Direction {
+    every at, link in merged.links {
+      count_about(result, :arrow(direction, at))
+        == if leads_from_any(link, starts_for(merged, key), direction) {
+          directions.count(asked => asked == direction)
+        } else {
+          0
+        }
+    }
+  }
+
+  // A line has its own ends and label, and says first if it's unconfirmed. So does a list of boxes
+  // farther on, unless confirmed arrows lead all the way to each. No other line names anything.
+  claim every row in result {
+    is_true_row(row, merged, starts_for(merged, key), node_names(merged))
+  }
+
+  // Every box that can be reached is either at the end of one of those arrows, or listed as
+  // farther.
+  claim every direction in directions {
+    misses_no_box(result, merged, starts_for(merged, key), direction)
+  }
+
+  (names, starts) = (node_names(merged), starts_for(merged, key))
+  var rows = List<Row<Topic>>()
+  for at, node in merged.nodes {
+    invariant every row in rows { is_true_introduction(row, merged, names) }
+
+    if label_keys(node).has(key) { rows.append(introduction(merged, at, names)) }
+  }
+
+  if starts.is_empty() { return rows }
+  for done, direction in directions {
+    invariant every way: Direction {
+      every at, link in merged.links {
+        count_about(rows, :arrow(way, at))
+          == if leads_from_any(link, starts, way) {
+            directions[..done].count(asked => asked == way)
+          } else {
+            0
+          }
+      }
+    }
+
+    invariant every row in rows { is_true_row(row, merged, starts, names) }
+    invariant every way: Direction {
+      misses_no_box(rows, merged, starts, way)
+        or (not directions[..done].has(way) and every at: Size { not is_listed(at, rows, way) })
+    }
+
+    rows.append(arrow_rows(merged, starts, direction, names))
+    rows.append(farther_rows(merged, starts, direction, names))
+  }
+
+  rows
+}
+
+// The positions of the nodes that have this key, apart from any that were ruled out.
+fn starts_for(merged: Merged, key: Text) -> List<Size> {
+  claim every at: Size {
+    result.has(at)
+      == (merged.nodes.get(at) is some(node)
+        and is_called(node, key)
+        and node.standing is not :ruled_out)
+  }
+
+  var starts = List<Size>()
+  for at, node in merged.nodes {
+    if label_keys(node).has(key) and node.standing is not :ruled_out { starts.push(at) }
+  }
+
+  starts
 }
 
 // The node itself, with its group and its members.
-fn introduction(merged: Merged, at: Size, names: [Text]) -> Text {
+fn introduction(merged: Merged, at: Size, names: [Text]) -> List<Row<Topic>> {
+  claim every row in result { is_true_introduction(row, merged, names) }
+
   node = merged.nodes[at]
-  var text = node_sentence(node, names[at]) + "\n"
-  if node.standing is :ruled_out { return text + "It wasn't found when it was checked.\n" }
-  for link in merged.links {
+  var rows: List<Row<Topic>> = [Row { topic: :node(at), text: node_sentence(node, names[at]) }]
+  if node.standing is :ruled_out {
+    rows.push(Row { topic: :nothing, text: "It wasn't found when it was checked." })
+    return rows
+  }
+
+  for position, link in merged.links {
     if link.reading.kind is :inside and link.standing is not :ruled_out and link.reading.joins(at) {
-      text.add("  {link_sentence(link, names)}\n")
+      rows.push(Row { topic: :membership(position), text: "  " + link_sentence(link, names) })
     }
   }
 
-  text
+  rows
 }
 
-fn arrows_text(merged: Merged, starts: [Int], direction: Direction, names: [Text]) -> Text {
-  var sentences = List<Text>(), all_steps = List<Link>(), sure_steps = List<Link>()
-  var mentioned = Set.of(starts)
-  for link in merged.links {
-    steps = steps_of(link, direction)
-    if steps.first_where(step => starts.has(step.from)) is some(step) {
-      sentences.push(link_sentence(link, names))
-      mentioned.add(step.to)
+// A heading, and the arrows that lead to or from the starts themselves.
+fn arrow_rows(
+  merged: Merged,
+  starts: [Size],
+  direction: Direction,
+  names: [Text],
+) -> List<Row<Topic>> {
+  claim every way: Direction {
+    every at, link in merged.links {
+      count_about(result, :arrow(way, at))
+        == Int(way == direction and leads_from_any(link, starts, way))
+    }
+  }
+
+  claim every row in result {
+    row.topic is not :farther(_, _) and is_true_row(row, merged, starts, names)
+  }
+
+  var rows = List<Row<Topic>>()
+  for at, link in merged.links {
+    invariant every way: Direction, i: Size {
+      count_about(rows, :arrow(way, i))
+        == Int(way == direction and i < at and leads_from_any(merged.links[i], starts, way))
     }
 
-    all_steps.extend(steps)
-    if link.standing is :confirmed { sure_steps.extend(steps) }
+    invariant every row in rows {
+      row.topic is not :farther(_, _) and is_true_row(row, merged, starts, names)
+    }
+
+    if steps_of(link, direction).any(step => starts.has(step.near)) {
+      rows.push(Row { topic: :arrow(direction, at), text: "  " + link_sentence(link, names) })
+    }
   }
 
-  way = "{direction.name} {if starts.size == 1 { "it" } else { "them" }}"
-  if sentences.is_empty() { return "No arrows lead {way}.\n" }
-  var text = "{sentences.size.with_noun("arrow leads", "arrows lead")} {way}:\n"
-  for sentence in sentences { text.add("  {sentence}\n") }
-
-  // A box that's only reached by way of an unconfirmed arrow is itself said to be unconfirmed.
-  is_reached = reached(names.size, all_steps, starts)
-  is_sure = reached(names.size, sure_steps, starts)
-  var sure = List<Text>(), unsure = List<Text>()
-  for at, name in names {
-    if not is_reached[at] or mentioned.has(at) { continue }
-    if is_sure[at] { sure.push(name) } else { unsure.push(name) }
+  heading: Row<Topic> = Row {
+    topic: :nothing,
+    text: arrows_heading(rows.size, direction, starts.size),
   }
 
-  if not sure.is_empty() { text.add("{direction.farther}: {sure.join(", ")}.\n") }
+  [heading] + rows
+}
+
+fn arrows_heading(arrow_count: Size, direction: Direction, start_count: Size) -> Text {
+  claim names_nothing(result)
+
+  way = "{direction.name} {if start_count == 1 { "it" } else { "them" }}"
+  if arrow_count == 0 { return "No arrows lead {way}." }
+  "{counted(arrow_count, "arrow leads", "arrows lead")} {way}:"
+}
+
+// The boxes beyond those arrows. One that's only reached by way of an unconfirmed arrow is itself
+// said to be unconfirmed.
+fn farther_rows(
+  merged: Merged,
+  starts: [Size],
+  direction: Direction,
+  names: [Text],
+) -> List<Row<Topic>> {
+  claim every row in result {
+    row.topic is :farther(way, _) and way == direction and is_true_row(row, merged, starts, names)
+  }
+
+  claim misses_no_box(result, merged, starts, direction)
+
+  (sure, unsure) = farther_boxes(merged, starts, direction)
+  spec listed = sure + unsure
+  var rows = List<Row<Topic>>()
+  if not sure.is_empty() {
+    rows.push(Row { topic: :farther(direction, sure), text: farther_text(sure, direction, names) })
+  }
+
   if not unsure.is_empty() {
-    text.add("Unconfirmed: {direction.farther}: {unsure.join(", ")}.\n")
+    text = "Unconfirmed: " + farther_text(unsure, direction, names)
+    rows.push(Row { topic: :farther(direction, unsure), text })
   }
 
-  text
+  prove every at: Size { is_listed(at, rows, direction) == listed.has(at) }
+  rows
 }
 
-fn reached(node_count: Size, steps: [Link], starts: [Int]) -> List<Bool> {
-  // allow(slow-guard): it looks at each start once, as the search itself does.
-  link_graph(node_count, steps).reached(starts)
+fn farther_text(boxes: [Size], direction: Direction, names: [Text]) -> Text {
+  claim result == farther_words(boxes, direction, names)
+
+  "{direction.farther}: {boxes.map(at => names[at]).join(", ")}."
 }
+
+// Returns those that confirmed arrows lead to, and then the rest.
+fn farther_boxes(merged: Merged, starts: [Size], direction: Direction) -> (List<Size>, List<Size>) {
+  claim are_sure(result.0, merged, starts, direction)
+  claim every near: Size, far: Size {
+    if may_lead(merged, direction, near, far)
+        and (is_near(near, merged, starts, direction) or result.0.has(near) or result.1.has(near)) {
+      is_near(far, merged, starts, direction) or result.0.has(far) or result.1.has(far)
+    }
+  }
+
+  (steps, sure_steps) = all_steps(merged, direction)
+  is_next = one_step_from(starts, steps)
+  (all, trail) =
+    (reached(merged.nodes.size, steps, starts), reached(merged.nodes.size, sure_steps, starts))
+  prove is_sure_trail(trail, merged, starts, direction)
+  var sure = List<Size>(), unsure = List<Size>()
+  for at in 0..merged.nodes.size {
+    invariant every i in sure { trail.has(i) and not starts.has(i) }
+    invariant every i: Size {
+      (sure.has(i) or unsure.has(i))
+        == (i < at and all.has(i) and not starts.has(i) and not is_next.has(i))
+    }
+
+    if not all.has(at) or starts.has(at) or is_next.has(at) { continue }
+    if trail.has(at) { sure.push(at) } else { unsure.push(at) }
+  }
+
+  prove every at in sure {
+    trail.has(at) and merged.nodes.get(at)?.standing is some(:confirmed)
+  }
+
+  (sure, unsure)
+}
+
+// Returns the steps of every arrow, and then those of just the confirmed ones.
+fn all_steps(merged: Merged, direction: Direction) -> (List<Step>, List<Step>) {
+  claim every step: Step {
+    result.0.has(step) == may_lead(merged, direction, step.near, step.far)
+  }
+
+  claim every step in result.1 { surely_leads(merged, direction, step.near, step.far) }
+
+  var steps = List<Step>(), sure_steps = List<Step>()
+  for link in merged.links {
+    own = steps_of(link, direction)
+    steps.extend(own)
+    if link.standing is :confirmed { sure_steps.extend(own) }
+  }
+
+  (steps, sure_steps)
+}
+
+fn one_step_from(starts: [Size], steps: [Step]) -> Set<Size> {
+  claim every at: Size {
+    result.has(at) == any step in steps { step.far == at and starts.has(step.near) }
+  }
+
+  var next = Set<Size>()
+  for step in steps {
+    if starts.has(step.near) { next.add(step.far) }
+  }
+
+  next
+}
+
+// The starts and all that the steps lead to from them, nearest first.
+fn reached(node_count: Size, steps: [Step], starts: [Size]) -> List<Size> {
+  claim every start in starts { result.has(start) }
+  claim every step in steps {
+    if result.has(step.near) { result.has(step.far) }
+  }
+
+  claim every i, at in result {
+    starts.has(at) or any j in 0..i { steps.has(Step { near: result[j], far: at }) }
+  }
+
+  edges: List<(Int, Int)> = steps.map(step => (step.near, step.far))
+  flow = graph.Graph.from_edges(node_count, edges) else panic("a link joins two of the nodes")
+
+  // allow(slow-guard): it looks at each start once, as the search itself does.
+  flow.reachable(starts.map(at => Int(at))).map(at => Size(at))
+}
+
+data Step { near: Size, far: Size }
 
 // The steps that an arrow allows someone who is walking away from a box in this direction. One
 // whose own direction is in dispute can be walked both ways.
-fn steps_of(link: Item<Link>, direction: Direction) -> List<Link> {
+fn steps_of(link: Item<Link>, direction: Direction) -> List<Step> {
+  claim every step: Step {
+    result.has(step) == leads(link, direction, step.near, step.far)
+  }
+
   if link.reading.kind is not :arrow or link.standing is :ruled_out { return [] }
-  var readings: List<Link> = [link.reading]
-  if link.live_rival() is some(rival) { readings.push(rival) }
-  if direction is :from { return readings }
-  readings.map(arrow => Link { ..arrow, from: arrow.to, to: arrow.from })
+  var steps: List<Step> = [step_along(link.reading, direction)]
+  if link.live_rival() is some(rival) { steps.push(step_along(rival, direction)) }
+  steps
+}
+
+fn step_along(arrow: Link, direction: Direction) -> Step {
+  match direction {
+    :from => Step { near: arrow.from, far: arrow.to }
+    :to => Step { near: arrow.to, far: arrow.from }
+  }
 }

@@ -53,6 +53,8 @@ pub fn Item.live_rival<T: Copy>(self) -> T? {
 // The keys that a node can be asked for by. A reading that lost still works, since she may have
 // heard it in an earlier outline.
 pub fn label_keys(node: Item<Node>) -> List<Text> {
+  claim every key: Text { result.has(key) == is_called(node, key) }
+
   var keys: List<Text> = [labels.key(node.reading.label)]
   if node.rival is some(rival) { keys.push(labels.key(rival.label)) }
   keys

@@ -108,3 +108,9 @@ spec fn Testimony.is_sound<T: Copy + Owned>(
       }
   }
 }
+
+// This is the key of either describer's label for the node.
+pub spec fn is_called(node: Item<Node>, key: [u8]) -> Bool {
+  labels.key(node.reading.label) == key
+    or (node.rival is some(rival) and labels.key(rival.label) == key)
+}

@@ -1,0 +1,101 @@
+// The terms that the claims in explore.stet use. They're written apart from the code that they
+// judge.
+part of explore
+
+// Someone who is walking in this direction can follow the link from `near` to `far`: it's an arrow
+// that hasn't been ruled out, and a reading that hasn't lost goes that way.
+spec fn leads(link: Item<Link>, direction: Direction, near: Size, far: Size) -> Bool {
+  (from, to) = if direction is :from { (near, far) } else { (far, near) }
+  is_disputed = link.standing is :read_differently | :misread_by_both
+  link.reading.kind is :arrow
+    and link.standing is not :ruled_out
+    and ((link.reading.from == from and link.reading.to == to)
+      or (is_disputed and link.rival is some(rival) and rival.from == from and rival.to == to))
+}
+
+spec fn leads_from_any(link: Item<Link>, starts: [Size], direction: Direction) -> Bool {
+  any start in starts {
+    any far: Size { leads(link, direction, start, far) }
+  }
+}
+
+spec fn count_about(rows: [Row<Topic>], topic: Topic) -> Int {
+  rows.count(row => row.topic == topic)
+}
+
+spec fn is_true_row(row: Row<Topic>, merged: Merged, starts: [Size], names: [Text]) -> Bool {
+  match row.topic {
+    :node(_) | :membership(_) | :nothing => is_true_introduction(row, merged, names)
+    :arrow(_, at) => tells_of(row.text, :link(at), merged, names)
+    :farther(direction, boxes) => {
+      words = farther_words(boxes, direction, names)
+      row.text == "Unconfirmed: " + words
+        or (row.text == words and are_sure(boxes, merged, starts, direction))
+    }
+  }
+}
+
+spec fn is_true_introduction(row: Row<Topic>, merged: Merged, names: [Text]) -> Bool {
+  match row.topic {
+    :node(at) => tells_of(row.text, :node(at), merged, names)
+    :membership(at) => tells_of(row.text, :link(at), merged, names)
+    :nothing => names_nothing(row.text)
+    :arrow(_, _) | :farther(_, _) => false
+  }
+}
+
+spec fn farther_words(boxes: [Size], direction: Direction, names: [Text]) -> [u8] {
+  direction.farther + ": " + boxes.map(at => name_at(names, at)).join(", ") + "."
+}
+
+// Each of the boxes is confirmed, and confirmed arrows lead all the way to it from a start.
+spec fn are_sure(boxes: [Size], merged: Merged, starts: [Size], direction: Direction) -> Bool {
+  any trail: List<Size> {
+    is_sure_trail(trail, merged, starts, direction) and every at in boxes {
+      trail.has(at) and merged.nodes.get(at)?.standing is some(:confirmed)
+    }
+  }
+}
+
+// Each node of the trail is a start, or a confirmed arrow leads to it from an earlier one.
+spec fn is_sure_trail(trail: [Size], merged: Merged, starts: [Size], direction: Direction) -> Bool {
+  every i, at in trail {
+    starts.has(at) or any j in 0..i { surely_leads(merged, direction, trail[j], at) }
+  }
+}
+
+spec fn surely_leads(merged: Merged, direction: Direction, near: Size, far: Size) -> Bool {
+  any link in merged.links {
+    link.standing is :confirmed and leads(link, direction, near, far)
+  }
+}
+
+spec fn may_lead(merged: Merged, direction: Direction, near: Size, far: Size) -> Bool {
+  any link in merged.links { leads(link, direction, near, far) }
+}
+
+// Wherever an arrow leads on from a box that the rows tell of, they tell of that box too.
+spec fn misses_no_box(
+  rows: [Row<Topic>],
+  merged: Merged,
+  starts: [Size],
+  direction: Direction,
+) -> Bool {
+  every near: Size, far: Size {
+    if may_lead(merged, direction, near, far)
+        and (is_near(near, merged, starts, direction) or is_listed(near, rows, direction)) {
+      is_near(far, merged, starts, direction) or is_listed(far, rows, direction)
+    }
+  }
+}
+
+// It's a start, or the far end of an arrow that has its own line.
+spec fn is_near(at: Size, merged: Merged, starts: [Size], direction: Direction) -> Bool {
+  starts.has(at) or any start in starts { may_lead(merged, direction, start, at) }
+}
+
+spec fn is_listed(at: Size, rows: [Row<Topic>], direction: Direction) -> Bool {
+  any row in rows {
+    row.topic is :farther(way, boxes) and way == direction and boxes.has(at)
+  }
+}
