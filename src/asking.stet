@@ -98,11 +98,36 @@ data Asked is Json { box: Label, direction: Direction? = none }
 fn ask(caller: SignedIn<Text>, request: Request, id: Str, asked: Asked) -> Response {
   directions: List<Direction> = if asked.direction is some(one) { [one] } else { [:to, :from] }
   database.write(request, caller, (state, tx) => {
-    var diagram = access.own_diagram(state, tx.user_id, id)
-    text = explore(access.testimony(state, tx.user_id, id).merge(), asked.box, directions)
-      else fail error.new(404, "No box or group has that label.", code: "no_such_box")
-    diagram.note_interest(labels.key(asked.box))
-    state.diagrams.put(id, diagram)
-    http.text(200, text)
+    http.text(200, answer_about(edit state, tx.user_id, id, asked.box, directions))
   })
+}
+
+fn answer_about(
+  edit state: State,
+  user_id: Str,
+  id: Str,
+  box: Str,
+  directions: [Direction],
+) -> Text {
+  // The answer is about that box in this diagram's testimony.
+  claim if succeeds {
+    last access.testimony(_, _, which) returned testimony
+      and which == id
+      and explore(testimony.merge(), box, directions) == some(result)
+  }
+
+  // The box becomes the latest that she has asked about, and the earlier ones stay.
+  claim if succeeds {
+    (old state).diagrams.row(id) is some(was)
+      and state.diagrams.row(id) is some(now)
+      and now.asked_about.first() == some(labels.key(box))
+      and was.asked_about.all(key => now.asked_about.has(key))
+  }
+
+  var diagram = access.own_diagram(state, user_id, id)
+  text = explore(access.testimony(state, user_id, id).merge(), box, directions)
+    else fail error.new(404, "No box or group has that label.", code: "no_such_box")
+  diagram.note_interest(labels.key(box))
+  state.diagrams.put(id, diagram)
+  text
 }

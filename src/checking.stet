@@ -4,7 +4,7 @@ import json { Json }
 import server/http { Request, Response, SignedIn }
 import server/verbs { Verbs }
 import ./access
-import ./priority { most_pressing, nodes_of_interest }
+import ./priority { next_dispute }
 import ./questions { Question, open_disputes, question_for }
 import ./review { Review }
 import ./state { State, database }
@@ -15,23 +15,44 @@ pub fn add_routes(edit router: http.Router<Text>) {
   router.write("POST /diagrams/:id/answers", add_answer)
 }
 
-data HandedOut is Json { question: Question, until: Moment }
+pub data HandedOut is Json { question: Question, until: Moment }
 
 // Responds with 204 if there's nothing for this helper to answer just now.
 fn next_question(caller: SignedIn<Text>, request: Request, id: Str) -> Response {
   database.write(request, caller, (state, tx) => {
-    diagram = access.diagram_to_help_with(state, tx.user_id, id)
-    merged = access.testimony(state, tx.user_id, id).merge()
-    var review = state.review(id)
-    available = open_disputes(merged).filter(it => review.is_available(it.id, tx.user_id, tx.now))
-    interests = nodes_of_interest(merged, diagram.asked_about, diagram.question)
-    dispute = most_pressing(available, merged, interests) else return http.empty(204)
-
-    // allow(slow-guard): it only looks through the answers to one question.
-    until = review.hand_out(dispute.id, tx.user_id, tx.now)
-    state.reviews.put(id, review)
-    http.json_of(200, HandedOut { question: question_for(dispute, merged), until })
+    handed = give_question(edit state, tx.user_id, id, tx.now) else return http.empty(204)
+    http.json_of(200, handed)
   })
+}
+
+pub fn give_question(edit state: State, helper: Str, id: Str, now: Moment) -> HandedOut? {
+  // The choice is made from what's stored for this diagram, and for this helper.
+  claim before next_dispute(diagram, merged, review, whom, when) {
+    (old state).diagrams.row(id) is some(stored)
+      and stored == diagram
+      and (old state).reviews.row(id) is some(kept)
+      and identical(kept, review)
+      and last access.testimony(_, _, which) returned testimony
+      and which == id
+      and merged == testimony.merge()
+      and whom == helper
+      and when == now
+  }
+
+  // They're given the question that was chosen.
+  claim if succeeds {
+    last next_dispute returned chosen and chosen?.id == result?.question.id
+  }
+
+  diagram = access.diagram_to_help_with(state, helper, id)
+  merged = access.testimony(state, helper, id).merge()
+  var review = state.review(id)
+  dispute = try next_dispute(diagram, merged, review, helper, now)
+
+  // allow(slow-guard): it only looks through the answers to one question.
+  until = review.hand_out(dispute.id, helper, now)
+  state.reviews.put(id, review)
+  HandedOut { question: question_for(dispute, merged), until }
 }
 
 data NewAnswer is Json { question: Text, answer: Choice }

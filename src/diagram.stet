@@ -43,6 +43,9 @@ pub data Diagram {
 pub data Backlog { open: Size = 0, answered_all: List<Text> = [] }
 
 pub fn Diagram.note_interest(edit self, label_key: Str) {
+  claim @asked_about.first() is some(latest) and latest == label_key
+  claim every key in old @asked_about { @asked_about.has(key) }
+
   @asked_about.retain(key => key != label_key)
   @asked_about.insert(0, label_key)
 }

@@ -15,10 +15,14 @@ import ./accounts
 import ./asking
 import ./checking
 import ./describing
+import ./review
 import ./state { database }
 
 // No route can read a stored description except on the terms of `access.descriptions`.
 claim never uses private_rows.read_as except [access.descriptions]
+
+// Nor can one hand out a question except in the order that `give_question` does.
+claim never uses review.Review.hand_out except [checking.give_question]
 
 fn add_routes(edit router: http.Router<Text>) {
   accounts.add_routes(edit router)

@@ -1,22 +1,123 @@
 // Which dispute is handed out next.
-import ./labels
-import ./merge { Entry, Merged, label_keys }
-import ./questions { Dispute }
+part priority_terms
 
-// The positions of the nodes that she has asked about: those that she asked for by name, the latest
-// first, and then those whose labels are in her posted question.
-pub fn nodes_of_interest(merged: Merged, asked_about: [Text], question: Str) -> List<Size> {
-  keys = merged.nodes.map(node => label_keys(node))
-  var found = List<Size>()
-  for asked in asked_about {
-    for at, own_keys in keys {
-      if own_keys.has(asked) { found.push_unique(at) }
+import ./description { Node }
+import ./diagram { Diagram }
+import ./labels
+import ./merge { Entry, Item, Merged, is_called, label_keys }
+import ./questions { Dispute, is_open_dispute, open_disputes }
+import ./review { Review }
+
+// The dispute to give this helper now, if there's one that they could answer.
+pub fn next_dispute(
+  diagram: Diagram,
+  merged: Merged,
+  review: Review,
+  helper: Str,
+  now: Moment,
+) -> Dispute? {
+  // It's open and free for them, and there's none only if nothing is.
+  claim if result is some(chosen) { could_be_given(chosen, merged, review, helper, now) }
+  claim every other: Dispute {
+    if could_be_given(other, merged, review, helper, now) { result is not none }
+  }
+
+  // If they could be given one that touches a box that she asked about, they get such a one.
+  claim every other: Dispute {
+    if could_be_given(other, merged, review, helper, now)
+        and touches_her_box(other, merged, diagram) {
+      result is some(chosen) and touches_her_box(chosen, merged, diagram)
     }
   }
 
-  question_words = labels.spaced_words(question)
-  for at, own_keys in keys {
-    if own_keys.any(key => labels.mentions(question_words, key)) { found.push_unique(at) }
+  // The same goes for the label that she asked about last, ahead of her other boxes.
+  claim every other: Dispute {
+    if could_be_given(other, merged, review, helper, now)
+        and touches_latest(other, merged, diagram) {
+      result is some(chosen) and touches_latest(chosen, merged, diagram)
+    }
+  }
+
+  available = open_disputes(merged).filter(it => review.is_available(it.id, helper, now))
+  interests = nodes_of_interest(merged, diagram.asked_about, diagram.question)
+  most_pressing(available, merged, interests)
+}
+
+// The positions of the nodes that she has asked about: those that she asked for by name, the latest
+// first, and then those whose labels are in her posted question.
+fn nodes_of_interest(merged: Merged, asked_about: [Text], question: Text) -> List<Size> {
+  claim every at: Size {
+    result.has(at) == (merged.nodes.get(at) is some(node) and is_hers(node, asked_about, question))
+  }
+
+  // Those with the label that she asked for last come before all the others.
+  claim every i, at in result {
+    every j in 0..i {
+      if is_latest(at, merged, asked_about) { is_latest(result[j], merged, asked_about) }
+    }
+  }
+
+  keys = merged.nodes.map(node => label_keys(node))
+  named = asked_by_name(keys, asked_about)
+  prove every at: Size {
+    named.has(at)
+      == (merged.nodes.get(at) is some(node) and asked_about.any(key => is_called(node, key)))
+  }
+
+  prove every at: Size {
+    is_latest(at, merged, asked_about) == has_first_key(at, keys, asked_about)
+  }
+
+  named + in_question(merged, question).filter(at => not named.has(at))
+}
+
+// `keys` has the keys of each node.
+fn asked_by_name(keys: [List<Text>], asked_about: [Text]) -> List<Size> {
+  claim every at: Size {
+    result.has(at) == (at < keys.size and asked_about.any(key => keys[at].has(key)))
+  }
+
+  claim are_latest_first(result, keys, asked_about)
+
+  var found = List<Size>()
+  for done, asked in asked_about {
+    invariant every at: Size {
+      found.has(at) == (at < keys.size and asked_about[..done].any(key => keys[at].has(key)))
+    }
+
+    invariant are_latest_first(found, keys, asked_about)
+
+    for next, own_keys in keys {
+      invariant every at: Size {
+        found.has(at)
+          == (at < keys.size
+            and (asked_about[..done].any(key => keys[at].has(key))
+              or (at < next and keys[at].has(asked))))
+      }
+
+      invariant are_latest_first(found, keys, asked_about)
+
+      if own_keys.has(asked) { found.push_unique(next) }
+    }
+  }
+
+  found
+}
+
+fn in_question(merged: Merged, question: Text) -> List<Size> {
+  claim every at: Size {
+    result.has(at) == (merged.nodes.get(at) is some(node) and is_mentioned(node, question))
+  }
+
+  words = labels.spaced_words(question)
+  var found = List<Size>()
+  for at, node in merged.nodes {
+    invariant every i: Size {
+      found.has(i) == (i < at and is_mentioned(merged.nodes[i], question))
+    }
+
+    is_rival_there = node.rival is some(rival) and labels.mentions(words, rival.label)
+    if labels.mentions(words, node.reading.label) or is_rival_there { found.push(at) }
   }
 
   found
@@ -24,14 +125,17 @@ pub fn nodes_of_interest(merged: Merged, asked_about: [Text], question: Str) -> 
 
 // Disputes that touch a node of interest come first. Next are those about its neighbors, which keep
 // its arrows unconfirmed. Ties go to the earliest in the list.
-pub fn most_pressing(disputes: [Dispute], merged: Merged, interests: [Size]) -> Dispute? {
+fn most_pressing(disputes: [Dispute], merged: Merged, interests: [Size]) -> Dispute? {
   claim (result is none) == disputes.is_empty()
   claim if result is some(chosen) { disputes.has(chosen) }
 
-  // No dispute that touches a box that she asked about is passed over for one that doesn't.
-  claim if result is some(chosen) {
+  // It touches the earliest of her boxes that any of them touches.
+  claim every i, node in interests {
     every passed in disputes {
-      if concerns_her(passed, merged, interests) { concerns_her(chosen, merged, interests) }
+      if is_about(passed.about, node, merged) {
+        result is some(chosen)
+          and any j in 0..i + 1 { is_about(chosen.about, interests[j], merged) }
+      }
     }
   }
 
@@ -48,17 +152,6 @@ pub fn most_pressing(disputes: [Dispute], merged: Merged, interests: [Size]) -> 
   }
 
   if disputes.first() is some(earliest) { earliest } else { none }
-}
-
-// The dispute is about a node of interest, or about a link that starts or ends at one.
-spec fn concerns_her(dispute: Dispute, merged: Merged, interests: [Size]) -> Bool {
-  any node in interests {
-    match dispute.about {
-      :node(at) => at == node
-      :link(at) => merged.links.get(at) is some(link)
-        and (link.reading.from == node or link.reading.to == node)
-    }
-  }
 }
 
 fn touches(about: Entry, node: Size, merged: Merged) -> Bool {

@@ -9,6 +9,8 @@ import ./wording { link_phrase, node_names }
 pub data Dispute { id: Text, about: Entry }
 
 pub fn open_disputes(merged: Merged) -> List<Dispute> {
+  claim every dispute: Dispute { result.has(dispute) == is_open_dispute(dispute, merged) }
+
   var disputes = List<Dispute>()
   for at, node in merged.nodes {
     if node.is_open {
@@ -25,12 +27,21 @@ pub fn open_disputes(merged: Merged) -> List<Dispute> {
   disputes
 }
 
+pub spec fn is_open_dispute(dispute: Dispute, merged: Merged) -> Bool {
+  match dispute.about {
+    :node(at) => merged.nodes.get(at) is some(node) and node.is_open and node.question == dispute.id
+    :link(at) => merged.links.get(at) is some(link) and link.is_open and link.question == dispute.id
+  }
+}
+
 pub data Option is Json { answer: Choice, means: Text }
 
 // The hints help to find a box in the picture, where its label alone may not.
 pub data Question is Json { id: Text, text: Text, hints: List<Text>, options: List<Option> }
 
 pub fn question_for(dispute: Dispute, merged: Merged) -> Question {
+  claim result.id == dispute.id
+
   names = node_names(merged)
   (thing, rival, hints) = match dispute.about {
     :node(at) => {
