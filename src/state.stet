@@ -80,6 +80,24 @@ pub State is saved_state.Stored {
       has_two_helpers,
     )
 
+    // Who may be a second witness depends on this list, and on its order.
+    are_describers_kept = diagrams.all_changes(before.diagrams, (_, was, now) => {
+      later = now else return true
+      earlier = was else return later.describers.is_empty()
+      later.describers == earlier.describers
+        or later.describers == earlier.describers + [tx.user_id]
+    })
+
+    tx.guard_rule("a describer adds only themselves, and keeps their place", are_describers_kept)
+
+    is_her_interest = diagrams.all_changes(before.diagrams, (_, was, now) => {
+      (some(earlier), some(later)) = (was, now) else return true
+      later.asker == tx.user_id
+        or (later.question == earlier.question and later.asked_about == earlier.asked_about)
+    })
+
+    tx.guard_rule("only its asker changes what she has asked about a diagram", is_her_interest)
+
     is_own_work = descriptions.all_changes(before.descriptions, ((id, place), was, now) => {
       stored = now else return not diagrams.has(id)
       diagram = diagrams.get(id) else return false

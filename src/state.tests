@@ -78,6 +78,53 @@ test "a description is kept as it is, and goes with its diagram" {
   expect is_allowed_from(before, "ann", state => state.remove_diagram("d"))
 }
 
+// Bo and Cy have both described it.
+fn with_review() -> State {
+  var state = with_diagram()
+  describe(edit state, "bo")
+  add_second(edit state, ["bo", "cy"])
+  state.reviews.put("d", Review { node_pairing: Pairing(1, 1) })
+  state
+}
+
+fn add_second(edit state: State, describers: [Str]) {
+  set_helpers(edit state, describers)
+  state.descriptions.put(("d", 1), Private("ann", Description { nodes: [], links: [] }))
+}
+
+test "a describer keeps their place, so they can't become a witness to their own work" {
+  expect not is_allowed_from(with_review(), "bo", state => set_helpers(edit state, ["di", "cy"]))
+  expect not is_allowed_from(with_review(), "bo", state => set_helpers(edit state, ["cy", "bo"]))
+}
+
+test "the second description is someone else's, and comes with a review whose matching is kept" {
+  var before = with_diagram()
+  describe(edit before, "bo")
+  (helper, has_review) = (each("bo", "cy", "ann"), each(true, false))
+  is_saved = is_allowed_from(before, helper, state => {
+    add_second(edit state, ["bo", helper])
+    if has_review {
+      state.reviews.put("d", Review { node_pairing: Pairing(1, 1) })
+    }
+  })
+
+  expect is_saved == (helper == "cy" and has_review)
+  expect not is_allowed_from(with_review(), "cy", state => {
+    _ = state.reviews.update("d", review => review.node_pairing.join(0, 0))
+  })
+}
+
+test "only its asker changes what she has asked about a diagram" {
+  user = each("ann", "bo")
+  expect (user == "ann") == is_allowed(user, state => {
+    _ = state.diagrams.update("d", diagram => diagram.note_interest("api"))
+  })
+
+  expect (user == "ann") == is_allowed(user, state => {
+    _ = state.diagrams.update("d", diagram => diagram.question = "How?")
+  })
+}
+
 fn set_answers(edit state: State, helpers: [Str]) {
   var review = Review { node_pairing: Pairing(1, 1) }
   review.answers["q"] = helpers.map(helper => Answer { helper, choice: :yes })
