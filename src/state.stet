@@ -55,6 +55,7 @@ pub State is saved_state.Stored {
   keeps_members = true
 
   // This runs after every change, whichever route made it. If a rule is broken, nothing is saved.
+  // Those that use `keeps_rule` are also proved for every route.
   fn rules(before: State, after: State, edit tx: Tx) {
     // A new table won't compile until it's listed here.
     State { diagrams, descriptions, reviews } = after
@@ -65,7 +66,8 @@ pub State is saved_state.Stored {
       (none, none) => true
     })
 
-    tx.guard_rule("only its asker posts or deletes a diagram", is_askers_own)
+    keeps_owner = tx.keeps_rule("only its asker posts or deletes a diagram", is_askers_own)
+    proved require keeps_owner
 
     has_two_helpers = diagrams.all_changes(before.diagrams, (_, _, now) => {
       diagram = now else return true
@@ -88,7 +90,9 @@ pub State is saved_state.Stored {
         or later.describers == earlier.describers + [tx.user_id]
     })
 
-    tx.guard_rule("a describer adds only themselves, and keeps their place", are_describers_kept)
+    keeps_describers =
+      tx.keeps_rule("a describer adds only themselves, and keeps their place", are_describers_kept)
+    proved require keeps_describers
 
     is_her_interest = diagrams.all_changes(before.diagrams, (_, was, now) => {
       (some(earlier), some(later)) = (was, now) else return true
@@ -96,7 +100,9 @@ pub State is saved_state.Stored {
         or (later.question == earlier.question and later.asked_about == earlier.asked_about)
     })
 
-    tx.guard_rule("only its asker changes what she has asked about a diagram", is_her_interest)
+    keeps_interest =
+      tx.keeps_rule("only its asker changes what she has asked about a diagram", is_her_interest)
+    proved require keeps_interest
 
     is_own_work = descriptions.all_changes(before.descriptions, ((id, place), was, now) => {
       stored = now else return not diagrams.has(id)
@@ -104,7 +110,11 @@ pub State is saved_state.Stored {
       was is none and stored.owner == diagram.asker and diagram.describers.get(place) == tx.user_id
     })
 
-    tx.guard_rule("a description comes from its describer, and is then kept as it is", is_own_work)
+    keeps_work = tx.keeps_rule(
+      "a description comes from its describer, and is then kept as it is",
+      is_own_work,
+    )
+    proved require keeps_work
 
     is_complete = diagrams.all_changes(before.diagrams, (id, _, now) => {
       count = now?.describers.size else 0
