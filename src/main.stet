@@ -15,6 +15,7 @@ import ./accounts
 import ./asking
 import ./checking
 import ./describing
+import ./independence
 import ./review
 import ./state { database }
 

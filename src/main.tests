@@ -433,8 +433,19 @@ test "a helper's work outlasts their account, and an asker's diagrams don't" wit
   })
 }
 
-// Bo's description differs between two runs. Cy and a guest try every route in each, and the test
-// fails if they're sent anything different.
+fn describe_and_ask(
+  helper: TestClient,
+  asker: TestClient,
+  id: Str,
+  transcript: Str,
+  box: Str,
+) -> Reply {
+  expect hand_in(helper, id, transcript).status() == 201
+  ask(asker, id, box)
+}
+
+// Bo's description differs between two runs, and so does the box in it that Ann asks about. Cy and
+// a guest try every route in each, and the test fails if they're sent anything different.
 test "the second helper can learn nothing from the first description" with scenarios {
   two_worlds.run(
     with_server,
@@ -445,8 +456,8 @@ test "the second helper can learn nothing from the first description" with scena
       _ = worlds.secretly_either(
         owner: ann,
         outsiders: [cy, anonymous()],
-        () => hand_in(bo, id, shop),
-        () => hand_in(bo, id, `{"boxes":[{"label":"Mainframe"}]}`),
+        () => describe_and_ask(bo, ann, id, shop, "Ledger"),
+        () => describe_and_ask(bo, ann, id, `{"boxes":[{"label":"Mainframe"}]}`, "Mainframe"),
       )
 
       expect next_question(cy, id).text_at("error") == "not_compared_yet"
