@@ -5,6 +5,7 @@ import server/access_test { Customer }
 import server/request_search
 import server/scenarios { Reply, TestClient, anonymous, as_user, day, kill, start, wait }
 import server/two_worlds
+import ./drawing { Drawing, Shape }
 
 fn with_server(scenario: fn()) { scenarios.run(main, scenario) }
 
@@ -336,6 +337,57 @@ test "disputes that touch the box she asked about are handed out first" with sce
     // Bo is moved to the new box's question, which frees his old one.
     expect ask(ann, id, "Cache").status() == 200
     expect next_is_about(bo, id, "Cache") and next_is_about(cy, id, "Ledger")
+  })
+}
+
+type SmallDrawing = Drawing where it.arrows.size <= 12
+data Guess { helper: u8, option: u8 }
+type Guesses = List<Guess> where it.size <= 8
+
+// Takes each question that the helper can be given, without settling any, and returns their words.
+fn all_questions(helper: TestClient, id: Str) -> List<Text> {
+  var texts = List<Text>()
+  loop {
+    handed = next_question(helper, id)
+    if handed.status() == 204 { return texts }
+    texts.push(handed.text_at("question.text"))
+    expect answer(helper, id, handed, "unsure").status() == 204
+  }
+}
+
+test "on a drawn diagram, the queue keeps up with the answers, and her box's questions come first" (
+  drawing: SmallDrawing,
+  guesses: Guesses,
+  shape: Shape,
+) with scenarios {
+  set_time_limit(120s)
+  with_server(() => {
+    (ann, di) = (sign_up("ann"), sign_up("di"))
+    helpers = ["bo", "cy", "ed"].map(name => sign_up(name))
+    id = post(ann).text_at("id")
+    describe(helpers[0], id, json.encode(drawing.transcript(:bo)))
+    describe(helpers[1], id, json.encode(drawing.transcript(:cy)))
+    for guess in guesses {
+      helper = helpers[guess.helper % 3]
+      is_queued = queue_of(helper) == [id]
+      handed = next_question(helper, id)
+      expect handed.status() == if is_queued { 200 } else { 204 }
+      if not is_queued { continue }
+      option = guess.option % handed.int_at("question.options.size")
+      choice = handed.text_at("question.options.{option}.answer")
+      expect answer(helper, id, handed, choice).status() == 204
+    }
+
+    // She has asked about another box before this one.
+    _ = ask(ann, id, "Gateway")
+    asked = ask(ann, id, shape.right)
+    questions = all_questions(di, id)
+    expect ann.get("/diagrams/{id}").int_at("open_questions") == questions.size
+    expect queue_of(di).is_empty()
+    if asked.status() == 200 {
+      name = "\"{asked.body.split('"').list()[1]}\""
+      expect questions.map(text => not text.contains(name)).is_sorted()
+    }
   })
 }
 
