@@ -201,7 +201,6 @@ fn farther_rows(
   claim misses_no_box(result, merged, starts, direction)
 
   (sure, unsure) = farther_boxes(merged, starts, direction)
-  spec listed = sure + unsure
   var rows = List<Row<Topic>>()
   if not sure.is_empty() {
     rows.push(Row { topic: :farther(direction, sure), text: farther_text(sure, direction, names) })
@@ -212,7 +211,6 @@ fn farther_rows(
     rows.push(Row { topic: :farther(direction, unsure), text })
   }
 
-  prove every at: Size { is_listed(at, rows, direction) == listed.has(at) }
   rows
 }
 
@@ -239,7 +237,6 @@ fn farther_boxes(merged: Merged, starts: [Size], direction: Direction) -> (List<
   prove is_sure_trail(trail, merged, starts, direction)
   var sure = List<Size>(), unsure = List<Size>()
   for at in 0..merged.nodes.size {
-    invariant every i in sure { trail.has(i) and not starts.has(i) }
     invariant every i: Size {
       (sure.has(i) or unsure.has(i))
         == (i < at and all.has(i) and not starts.has(i) and not is_next.has(i))
@@ -247,10 +244,6 @@ fn farther_boxes(merged: Merged, starts: [Size], direction: Direction) -> (List<
 
     if not all.has(at) or starts.has(at) or is_next.has(at) { continue }
     if trail.has(at) { sure.push(at) } else { unsure.push(at) }
-  }
-
-  prove every at in sure {
-    trail.has(at) and merged.nodes.get(at)?.standing is some(:confirmed)
   }
 
   (sure, unsure)

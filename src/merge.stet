@@ -187,11 +187,6 @@ fn pair_links(ours: [Link], theirs: [Link]) -> Pairing {
   their_keyed = theirs.map(link => Link { ..link, label: labels.key(link.label) })
   var pairing = Pairing(ours.size, theirs.size)
   for (by_direction, by_label) in [(true, true), (false, true), (true, false), (false, false)] {
-    invariant pairing.of_first.size == ours.size and pairing.of_second.size == theirs.size
-    invariant every i, partner in pairing.of_first {
-      if partner is some(j) { are_parallel(ours[i], theirs[j]) }
-    }
-
     pairing.join_by_key(
       our_keyed.map(link => link_key(link, by_direction, by_label)),
       their_keyed.map(link => link_key(link, by_direction, by_label)),

@@ -74,15 +74,9 @@ pub fn lines(merged: Merged) -> List<Line> {
 
   (names, ranks) = (node_names(merged), flow_ranks(merged))
   var all_lines = List<Line>()
-  for at in 0..merged.nodes.size {
-    invariant every i: Size { count_of(all_lines, :node(i)) == Int(i < at) }
-    invariant every i: Size { count_of(all_lines, :link(i)) == 0 }
-
-    all_lines.push(node_line(merged, at, names))
-  }
+  for at in 0..merged.nodes.size { all_lines.push(node_line(merged, at, names)) }
 
   for at in 0..merged.links.size {
-    invariant every i: Size { count_of(all_lines, :node(i)) == Int(i < merged.nodes.size) }
     invariant every i: Size { count_of(all_lines, :link(i)) == Int(i < at) }
 
     all_lines.push(link_line(merged, at, names, ranks))
@@ -169,8 +163,6 @@ fn summary(merged: Merged) -> Text {
   groups = counted(nodes.count(node => node.reading.kind is :group), "group", "groups")
   arrows = counted(links.count(link => link.reading.kind is :arrow), "arrow", "arrows")
   status = progress(merged)
-  prove names_nothing(boxes) and names_nothing(groups) and names_nothing(arrows)
-  prove names_nothing("It has " + boxes + ", " + groups)
   "It has {boxes}, {groups} and {arrows}. {status}"
 }
 

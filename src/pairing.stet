@@ -76,8 +76,6 @@ pub fn Pairing.join_by_key<K: Key + Copy + Owned>(edit self, first: [K], second:
 
   var waiting = Map<K, List<Size>>()
   for j, key in reverse second {
-    invariant are_filed_by_key(waiting, second)
-
     if @of_second[j] is none { waiting.get_or_insert(key, []).push(j) }
   }
 

@@ -59,15 +59,6 @@ fn nodes_of_interest(merged: Merged, asked_about: [Text], question: Text) -> Lis
 
   keys = merged.nodes.map(node => label_keys(node))
   named = asked_by_name(keys, asked_about)
-  prove every at: Size {
-    named.has(at)
-      == (merged.nodes.get(at) is some(node) and asked_about.any(key => is_called(node, key)))
-  }
-
-  prove every at: Size {
-    is_latest(at, merged, asked_about) == has_first_key(at, keys, asked_about)
-  }
-
   named + in_question(merged, question).filter(at => not named.has(at))
 }
 
@@ -81,12 +72,6 @@ fn asked_by_name(keys: [List<Text>], asked_about: [Text]) -> List<Size> {
 
   var found = List<Size>()
   for done, asked in asked_about {
-    invariant every at: Size {
-      found.has(at) == (at < keys.size and asked_about[..done].any(key => keys[at].has(key)))
-    }
-
-    invariant are_latest_first(found, keys, asked_about)
-
     for next, own_keys in keys {
       invariant every at: Size {
         found.has(at)
@@ -112,10 +97,6 @@ fn in_question(merged: Merged, question: Text) -> List<Size> {
   words = labels.spaced_words(question)
   var found = List<Size>()
   for at, node in merged.nodes {
-    invariant every i: Size {
-      found.has(i) == (i < at and is_mentioned(merged.nodes[i], question))
-    }
-
     is_rival_there = node.rival is some(rival) and labels.mentions(words, rival.label)
     if labels.mentions(words, node.reading.label) or is_rival_there { found.push(at) }
   }

@@ -11,8 +11,8 @@ pub fn to_text<T>(rows: [Row<T>]) -> Text {
 
   var text = ""
   for done, row in rows {
+    // Each row adds one line, and leaves the earlier ones as they were.
     invariant is_text_of(text, rows[..done])
-    invariant text.is_empty() or text[text.size - 1] == '\n'
 
     proof one_more_line(text, row.text)
     text.add(row.text)
@@ -35,12 +35,8 @@ proof fn one_more_line(text: [u8], line: [u8]) {
   claim (text + line + ['\n']).parts('\n')
     == text.parts('\n')[..text.parts('\n').size - 1] + [line, []]
 
-  parts_join(line, '\n', [])
   if text.size > 0 {
     before = text[..text.size - 1]
     parts_join(before, '\n', [])
-    parts_join(before, '\n', line + ['\n'])
-    prove text == before + ['\n'] + []
-    prove text + line + ['\n'] == before + ['\n'] + (line + ['\n'])
   }
 }

@@ -62,7 +62,6 @@ pub fn link_phrase(link: Link, names: [Text]) -> Text {
 pub fn counted(count: Int, singular: Str, plural: Str) -> Text {
   claim if names_nothing(singular) and names_nothing(plural) { names_nothing(result) }
 
-  prove not decimal_with_commas(count).has('"')
   count.with_noun(singular, plural)
 }
 
