@@ -27,6 +27,15 @@ pub fn key(label: Str) -> Text { unicode.name_key(one_line(label)) }
 expect one_line(" Order\r\n\tservice ") == "Order service"
 expect key("CAFÉ  API") == key("café api") and key("cafe") != key("café")
 
+// The claims take this function's word for what two helpers entered alike.
+test "labels that mean different things have different keys" {
+  different = [
+    "C", "C++", "C#", "v1.0", "v10", "v1 0", "1", "-1", "l", "I", "0", "O", "→", "←", "🔒", "🔓",
+    "?", "",
+  ]
+  expect Set.of(different.map(label => key(label))).size == different.size
+}
+
 // The text's words in lower case, without punctuation, and with a space on both sides of each.
 pub fn spaced_words(text: Str) -> Text {
   var plain = ""

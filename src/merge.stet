@@ -82,8 +82,9 @@ pub fn Testimony.merge(self) -> Merged {
   claim every i in 0..@first.links.size { count_from(result.links, :first, i) == 1 }
   claim every j in 0..@second.links.size { count_from(result.links, :second, j) == 1 }
 
-  // That item has the link as they entered it, as its reading or its rival, and no other reading.
-  claim every link in result.links { @is_as_entered(link, result.nodes) }
+  // An item has what each of them entered, as its reading or its rival, and no other reading.
+  claim every node in result.nodes { @is_node_as_entered(node) }
+  claim every link in result.links { @is_link_as_entered(link, result.nodes) }
 
   // A confirmed box, group, membership or arrow was entered alike by both helpers, or else was
   // entered by one, and someone else has answered that they see it.
@@ -105,6 +106,13 @@ pub fn Testimony.merge(self) -> Merged {
         @entered_link(:second, link.source, link.reading, result.nodes),
       )
     }
+  }
+
+  // Nothing is ruled out, and no reading is dropped, until someone has answered that they don't see
+  // it, or don't see one of its ends.
+  claim every node in result.nodes { @is_kept_unless_denied(node) }
+  claim every link in result.links {
+    @is_kept_unless_denied(link) or has_end_ruled_out(link.reading, result.nodes)
   }
 
   // A single description confirms nothing.
@@ -229,7 +237,7 @@ fn Testimony.items_of<T: Copy + Owned>(
   claim every j in 0..pairing.of_second.size { count_from(result, :second, j) == 1 }
   claim every item in result { pairing.allows(item.source) }
   claim every item in result { @is_sound(item, first, second, is_same) }
-  claim every item in result { @asks_if_undecided(item) }
+  claim every item in result { @asks_if_undecided(item) and @is_kept_unless_denied(item) }
 
   pairs = pairing.pairs()
   var items = List<Item<T>>()
@@ -258,7 +266,7 @@ fn Testimony.items_for<T: Copy + Owned>(
 
   claim every item in result { item.source == pair or item.source is not :both(_, _) }
   claim every item in result { @is_sound(item, first, second, is_same) }
-  claim every item in result { @asks_if_undecided(item) }
+  claim every item in result { @asks_if_undecided(item) and @is_kept_unless_denied(item) }
 
   match pair {
     :only_first(i) => [@lone_item(:first, pair, first[i], question_id(pair, first[i]))]

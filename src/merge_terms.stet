@@ -23,7 +23,32 @@ spec fn Testimony.asks_if_undecided<T>(self, item: Item<T>) -> Bool {
   @describers.second is none or item.is_open == (item.standing is :seen_once | :read_differently)
 }
 
-spec fn Testimony.is_as_entered(self, link: Item<Link>, nodes: [Item<Node>]) -> Bool {
+spec fn Testimony.is_kept_unless_denied<T>(self, item: Item<T>) -> Bool {
+  has_lost_rival =
+    item.rival is not none and item.standing is not :read_differently | :misread_by_both
+  answers = @answers.get(item.question) else []
+  (item.standing is not :ruled_out and not has_lost_rival)
+    or answers.any(answer => answer.choice is :no | :first | :second | :neither)
+}
+
+spec fn has_end_ruled_out(link: Link, nodes: [Item<Node>]) -> Bool {
+  nodes.get(link.from)?.standing is some(:ruled_out)
+    or nodes.get(link.to)?.standing is some(:ruled_out)
+}
+
+spec fn Testimony.is_node_as_entered(self, node: Item<Node>) -> Bool {
+  by_first = @entered_node(:first, node.source, node.reading)
+  by_second = @entered_node(:second, node.source, node.reading)
+  if node.rival is some(rival) {
+    (by_first and @entered_node(:second, node.source, rival))
+      or (by_second and @entered_node(:first, node.source, rival))
+  } else {
+    by_first == (node.source.at(:first) is not none)
+      and by_second == (node.source.at(:second) is not none)
+  }
+}
+
+spec fn Testimony.is_link_as_entered(self, link: Item<Link>, nodes: [Item<Node>]) -> Bool {
   by_first = @entered_link(:first, link.source, link.reading, nodes)
   by_second = @entered_link(:second, link.source, link.reading, nodes)
   if link.rival is some(rival) {
