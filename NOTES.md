@@ -5,13 +5,20 @@
   the server may join, and then sees every posted reference and question. Two accounts count as two
   helpers, so the server belongs on a network that only colleagues can reach.
 - **Does an arrow that was checked and not found stay in the outline?** It does, once, as
-  unconfirmed, in a last section of its own. Nothing that a helper entered goes missing silently.
+  unconfirmed, in a last section of its own. It's left out of the answer about what leads to or from
+  a box. Where two readings of one arrow were checked, the one that lost is left out of both.
+- **Have two helpers seen an arrow if they gave its box different labels?** They have, if the two
+  boxes were proposed as one and a check finds just one label. So if one helper made up a box that
+  has the same arrows as a real one that they missed, those arrows are confirmed with no question.
 - **Which is "the box she asked about"?** Any box that she has asked about by name, the latest
-  first, and after those any box whose label is in her posted question.
+  first, and after those any box whose label is in her posted question. Asking for a box that isn't
+  in the outline yet is refused, and doesn't count.
 
 ## What must always hold
 1. I hear every arrow exactly once in the outline, even when the diagram has cycles.
-2. Anything that only one helper has seen is read to me as unconfirmed.
+   An answer about a box leaves out no arrow that leads to or from it, unless a check ruled it out.
+2. Anything that only one helper has seen is read to me as unconfirmed. So is a box farther on that
+   only an unconfirmed arrow leads to.
 3. Disputes that touch the box I asked about are handed out before the others.
 4. My two descriptions are independent. They come from two people, neither of them me, and neither
    can see the other's work first.

@@ -107,24 +107,72 @@ For helpers:
   when one describer comes round to the other's view, or a third helper decides.
 
 ## What's proved, and what isn't
-Proved:
-- Each arrow that either helper entered is counted in exactly one arrow of the combined diagram, and
-  each of those gets exactly one line, cycles or not. That a line has the right words, and joining
-  the lines into the outline, are only tested.
-- A difference is never settled as confirmed until a helper other than its author has answered that
-  they see that reading. A line of the outline about anything that isn't confirmed begins with
-  "Unconfirmed". Telling what the descriptions differ on, and carrying each verdict to its line, are
-  only tested.
-- Of the disputes that a helper could be given, none that touches a box she asked about is passed
-  over for one that doesn't. Finding those boxes and disputes is only tested.
-- Until both descriptions are in, no route can read a stored description for anyone but the asker.
+The proofs are about requests that finish, and take the word of Stet's libraries, such as the store.
 
-Checked on every change to the data:
-- At most two people describe a diagram, and neither is its asker.
-- Descriptions and answers are saved under their own helper's name, and are never changed or removed
-  except along with the diagram. Only its asker deletes that.
+**Every arrow once.** Proved:
+- Each arrow of a transcript is read with its own ends and label, and is in exactly one arrow of the
+  combined diagram. Two helpers' arrows count as one only if they join the same two boxes.
+- Each arrow, box, group and membership of the combined diagram has exactly one line in the outline's
+  text, cycles or not. An arrow's line gives its own ends, direction and label, and both readings
+  while they're in dispute. No other line has a quoted name, and the reply ends with that whole text.
+- Nothing is ruled out, and no reading is dropped, until someone has answered that they don't see it
+  or one of its ends.
 
-Only tested: matching by labels and neighbors, what leads to or from a box, the queue, claims and
-their lapsing, getting the outline after one description, and surviving crashes and disk faults.
+Only tested: that a description is stored and read back as it was entered, the order of the lines and
+their sections, the summary's counts, and the numbers that tell apart boxes with one label.
+
+**Unconfirmed until two have seen it.** Proved:
+- A confirmed box, group, membership or arrow was entered alike by both helpers, or else someone
+  other than its author has answered yes to its question. A confirmed arrow or membership has
+  confirmed ends. A single description confirms nothing.
+- The line about anything else begins with "Unconfirmed", in the outline and in an answer about a
+  box. The summary says that two helpers have seen everything only if all that stands is confirmed.
+
+Only tested: that what two helpers have seen does get confirmed, which labels are alike, and that each
+question has its own id and the right words and hints.
+
+**What leads to or from a box.** Proved:
+- Each arrow that leads the way she asked has exactly one line for that direction, unless it was
+  ruled out. One whose direction is in dispute counts both ways.
+- Every box that those arrows lead on to is named. A list of boxes farther on begins with
+  "Unconfirmed" unless each is confirmed, and confirmed arrows lead all the way to it.
+
+Only tested: that the box's own line and its memberships are there, the headings and their counts,
+and that a box in an unconfirmed list can be reached at all.
+
+**Her box's disputes first.** Proved:
+- With two descriptions, everything that's still undecided is an open question, and a helper is
+  given one whenever there's one that they haven't answered and nobody else holds.
+- If any of those touches a box that she has asked about, the helper gets one that does. The box that
+  she asked for last comes before her others. Asking about a box records it, and no route hands out a
+  question in another way.
+
+Only tested: whether a label is in her posted question, and the order of the rest.
+
+**Independent descriptions.** Proved:
+- Until both are in, the one function that can read a stored description refuses anyone but the
+  asker, in words that don't depend on it. The labels that she has asked about make no difference to
+  how a diagram is shown, or to who may help with it.
+
+These trust each route to pass the real caller. That no whole reply to the second helper depends on
+the first description is only tested.
+
+**Work is kept.** Proved for every route, and also checked on every change:
+- A description is saved under its own helper's name, and is never changed, or removed except along
+  with its diagram. Describers keep their places.
+- Only its asker posts or deletes a diagram, or changes what she has asked about it.
+
+Checked as the server runs, and not proved:
+- At most two people describe a diagram, and neither is its asker. A diagram has a description for
+  each of them, and then a review.
+- A helper answers a question once, as themselves, and the answer is kept. A member has at most 500
+  diagrams.
+- No line of an outline or an answer has a line break inside it.
+
+**The rest** is only tested: matching by labels and neighbors, the queue, claims and their lapsing,
+getting the outline after one description, and surviving crashes and disk faults. Many of the tests
+draw diagrams with groups and cycles, whose helpers miss, misspell and invent things and then answer
+in any order.
+
 Matching is a best guess. A box that the helpers labeled quite differently, and gave different arrows,
 is listed and asked about as two boxes. A mistake that both helpers make alike is confirmed.
