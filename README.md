@@ -112,24 +112,25 @@ The proofs are about requests that finish, and take the word of Stet's libraries
 **Every arrow once.** Proved:
 - Each arrow of a transcript is read with its own ends and label, and is in exactly one arrow of the
   combined diagram. Two helpers' arrows count as one only if they join the same two boxes.
-- Each arrow, box, group and membership of the combined diagram has exactly one line in the outline's
-  text, cycles or not. An arrow's line gives its own ends, direction and label, and both readings
-  while they're in dispute. No other line has a quoted name, and the reply ends with that whole text.
+- Each arrow, box, group and membership of the combined diagram has exactly one line in the
+  outline's text, cycles or not. An arrow's line gives its own ends, direction and label, and both
+  readings while they're in dispute. No other line has a quoted name, and the reply ends with that
+  whole text.
 - Nothing is ruled out, and no reading is dropped, until someone has answered that they don't see it
   or one of its ends.
 
-Only tested: that a description is stored and read back as it was entered, the order of the lines and
-their sections, the summary's counts, and the numbers that tell apart boxes with one label.
+Only tested: that a description is stored and read back as it was entered, the order of the lines
+and their sections, the summary, and the numbers that tell apart boxes with one label.
 
 **Unconfirmed until two have seen it.** Proved:
 - A confirmed box, group, membership or arrow was entered alike by both helpers, or else someone
-  other than its author has answered yes to its question. A confirmed arrow or membership has
-  confirmed ends. A single description confirms nothing.
+  other than its author has answered that they see it. A confirmed arrow or membership has confirmed
+  ends. A single description confirms nothing.
 - The line about anything else begins with "Unconfirmed", in the outline and in an answer about a
-  box. The summary says that two helpers have seen everything only if all that stands is confirmed.
+  box.
 
-Only tested: that what two helpers have seen does get confirmed, which labels are alike, and that each
-question has its own id and the right words and hints.
+Only tested: that what two helpers have seen does get confirmed, which labels are alike, and that
+each question has its own id and the right words and hints.
 
 **What leads to or from a box.** Proved:
 - Each arrow that leads the way she asked has exactly one line for that direction, unless it was
@@ -143,9 +144,9 @@ and that a box in an unconfirmed list can be reached at all.
 **Her box's disputes first.** Proved:
 - With two descriptions, everything that's still undecided is an open question, and a helper is
   given one whenever there's one that they haven't answered and nobody else holds.
-- If any of those touches a box that she has asked about, the helper gets one that does. The box that
-  she asked for last comes before her others. Asking about a box records it, and no route hands out a
-  question in another way.
+- If any of those touches a box that she has asked about, the helper gets one that does. The box
+  that she asked for last comes before her others. Asking about a box records it, and no route hands
+  out a question in another way.
 
 Only tested: whether a label is in her posted question, and the order of the rest.
 
@@ -174,5 +175,5 @@ getting the outline after one description, and surviving crashes and disk faults
 draw diagrams with groups and cycles, whose helpers miss, misspell and invent things and then answer
 in any order.
 
-Matching is a best guess. A box that the helpers labeled quite differently, and gave different arrows,
-is listed and asked about as two boxes. A mistake that both helpers make alike is confirmed.
+Matching is a best guess. A box that the helpers labeled quite differently, and gave different
+arrows, is listed and asked about as two boxes. A mistake that both helpers make alike is confirmed.
