@@ -1,5 +1,5 @@
 import ./description { Link, Node }
-import ./sketch { shuffled, sketch }
+import ./sketch { open_ids, shuffled, sketch, sketched }
 
 // For each node of the first sketch, its partner's position in the second, or -1.
 fn partners(first: Str, second: Str) -> List<Int> {
@@ -38,6 +38,26 @@ test "a box with quite another label is matched only if most of its neighbors ag
 test "a box isn't matched with a group, or with another label while its own is free" {
   expect partners("API; Cloud", "API in Cloud") == [0, -1]
   expect partners("Q > W#1; W#2 > Log", "Q > X; W#1; W#2; Log") == [0, 2, 3, 4]
+}
+
+const two_stacks = "LB > Web#1; Web#1 > App#1; App#1 > DB#1; DB#1 > Backup; "
+  + "LB > Web#2; Web#2 > App#2; App#2 > DB#2; DB#2 > Backup"
+
+test "copies of one stack aren't crossed, whichever of their boxes are entered first" {
+  (first, second) = ("Web#1; Web#2; DB#1; DB#2; ", "Web#1; Web#2; DB#2; DB#1; ")
+  expect open_ids(sketched(first + two_stacks, second + two_stacks)).is_empty()
+
+  missed_one = two_stacks.replace("LB > Web#2; ", "")
+  expect open_ids(sketched(first + two_stacks, second + missed_one)).size == 1
+}
+
+test "boxes with one label are told apart by how many arrows they have to a neighbor" {
+  expect partners("W#1 > Q; W#1 > Q; W#2 > Q", "W#1 > Q; W#2 > Q; W#2 > Q") == [2, 1, 0]
+}
+
+test "a ring of boxes with one label isn't laid over a ring of another size" {
+  (three, four) = ("N#1 > N#2; N#2 > N#3; N#3 > N#1", "N#4 > N#5; N#5 > N#6; N#6 > N#7; N#7 > N#4")
+  expect open_ids(sketched("{three}; {four}", "{four}; {three}")).is_empty()
 }
 
 type Letter = a | b
