@@ -1,5 +1,5 @@
-import ./description { Link, Node }
-import ./sketch { open_ids, shuffled, sketch, sketched }
+import ./description { Description, Link, Node }
+import ./sketch { open_ids, shuffled, sketch, sketched, testimony_of }
 
 // For each node of the first sketch, its partner's position in the second, or -1.
 fn partners(first: Str, second: Str) -> List<Int> {
@@ -81,4 +81,46 @@ test "a tree with repeated labels is lined up with itself in any order" (
   for link in tree.links {
     expect other.links.has(Link { ..link, from: found[link.from], to: found[link.to] })
   }
+}
+
+// An architecture is a few parts, each drawn several times over. An arrow of a part joins its own
+// boxes, one of the next copy (so that the copies form a ring), or a box that they all share.
+type Slot = Size where it < 4
+type End = own(Slot) | next_copy(Slot) | hub(Letter)
+data PartArrow { near: Slot, far: End, label: Letter, points_out: Bool }
+type Copies = Size where 1 <= it <= 4
+data Part { boxes: [Letter; 4], arrows: List<PartArrow>, copies: Copies }
+
+fn architecture(parts: [Part]) -> Description {
+  var nodes = Letter.all.map(letter => Node { kind: :box, label: "hub {letter}" })
+  var links = List<Link>()
+  for part in parts {
+    start = nodes.size
+    for turn in 0..part.copies {
+      nodes.extend(part.boxes.map(letter => Node { kind: :box, label: letter.name }))
+      for arrow in part.arrows.first_items(8) {
+        near = start + 4 * turn + arrow.near
+        far = match arrow.far {
+          :own(slot) => start + 4 * turn + slot
+          :next_copy(slot) => start + 4 * ((turn + 1) % part.copies) + slot
+          :hub(letter) => Int(letter)
+        }
+
+        (from, to) = if arrow.points_out { (near, far) } else { (far, near) }
+        links.push(Link { kind: :arrow, from, to, label: arrow.label.name })
+      }
+    }
+  }
+
+  Description { nodes, links }
+}
+
+test "two helpers who agree have each arrow once, confirmed, however much of it repeats" (
+  parts: List<Part>,
+  seed: u32,
+) {
+  drawn = architecture(parts.first_items(3))
+  merged = testimony_of(shuffled(drawn, seed), shuffled(drawn, ~seed)).merge()
+  expect merged.links.size == drawn.links.size
+  expect merged.links.all(link => link.standing is :confirmed)
 }
