@@ -2,7 +2,10 @@
 //
 // Pairing two nodes whose labels differ is only a proposal. It confirms nothing by itself, since
 // the difference becomes a question.
-import ./description { Description, LinkKind, NodeKind }
+part coloring
+
+import graph
+import ./description { Description, Link, LinkKind, NodeKind }
 import ./labels
 import ./pairing { Pairing }
 
@@ -21,7 +24,12 @@ pub fn match_nodes(first: Description, second: Description) -> Pairing {
   }
 
   // Each new pair is evidence about its neighbors, so go one at a time, the likeliest first.
-  while matcher.likeliest() is some((i, j)) { matcher.join(i, j) }
+  matcher.compare_surroundings()
+  while matcher.likeliest() is some(pair) {
+    (i, j) = matcher.best_of(matcher.contenders(pair))
+    matcher.join(i, j)
+  }
+
   matcher.pairing
 }
 
@@ -37,7 +45,10 @@ type Direction = outward | inward | to_itself
 
 // How a node is tied to a neighbor. Each link makes a tie of each kind, so a link that the helpers
 // read a little differently is still some evidence.
-type Manner = joined(LinkKind) | directed(LinkKind, Direction) | labeled(LinkKind, Direction, Text)
+type Manner =
+  | joined(LinkKind)
+  | directed(LinkKind, Direction)
+  | labeled(LinkKind, Direction, Text, Int)  // The Int counts the links so far that are just alike.
 
 data Tie { manner: Size, neighbor: Size }
 
@@ -56,6 +67,7 @@ fn profiles(
     found.push(Profile { kind: node.kind, name, spelling: key.char_list(), ties: [] })
   }
 
+  var repeats = Map<Link, Int>()
   for link in description.links {
     ends: List<(Size, Direction, Size)> = if link.from == link.to {
       [(link.from, :to_itself, link.to)]
@@ -64,11 +76,13 @@ fn profiles(
     }
 
     label = labels.key(link.label)
+    edit count = repeats.get_or_insert(Link { ..link, label }, 0)
+    count += 1
     for (node, direction, neighbor) in ends {
       for manner in [
         Manner.joined(link.kind),
         Manner.directed(link.kind, direction),
-        Manner.labeled(link.kind, direction, label),
+        Manner.labeled(link.kind, direction, label, count),
       ] {
         found[node].ties.push_unique(Tie { manner: manners.of(manner), neighbor })
       }
@@ -98,43 +112,31 @@ fn Matcher.new(ours: [Profile], theirs: [Profile], name_count: Size) -> Matcher 
   for profile in ours { free_names[profile.name].0 += 1 }
   for profile in theirs { free_names[profile.name].1 += 1 }
 
-  var evidence =
+  evidence =
     ours.map(a => theirs.map(b => { Evidence { is_near: labels.is_near(a.spelling, b.spelling) } }))
 
-  compare_surroundings(ours, theirs, edit evidence)
   Matcher { ours, theirs, pairing: Pairing(ours.size, theirs.size), evidence, free_names }
 }
 
-// Sets `alike_within` by color refinement. A node's color starts as its name, and each round adds
-// its neighbors' colors, until a round tells no more nodes apart. This is what lines up a chain of
-// boxes that all have one label.
-fn compare_surroundings(ours: [Profile], theirs: [Profile], edit evidence: List<List<Evidence>>) {
-  var our_colors = ours.map(it => it.name), their_colors = theirs.map(it => it.name)
-  var color_count = 0
-  loop {
-    for i, our_color in our_colors {
-      for j, their_color in their_colors {
-        if our_color == their_color { evidence[i][j].alike_within += 1 }
-      }
+// The free nodes that have the same name, two by two.
+fn Matcher.namesakes(self) -> List<(Size, Size)> {
+  var pairs = List<(Size, Size)>()
+  for i, a in @ours {
+    for j, b in @theirs {
+      if a.name == b.name and @pairing.are_free(i, j) { pairs.push((i, j)) }
     }
-
-    var palette = Numbering<(Size, List<(Size, Size)>)> {}
-    our_colors = refined(ours, our_colors, edit palette)
-    their_colors = refined(theirs, their_colors, edit palette)
-    if palette.numbers.size == color_count { return }
-    color_count = palette.numbers.size
   }
+
+  pairs
 }
 
-fn refined(
-  nodes: [Profile],
-  colors: [Size],
-  edit palette: Numbering<(Size, List<(Size, Size)>)>,
-) -> List<Size> {
-  List.filled_by(nodes.size, at => {
-    around = nodes[at].ties.map(tie => (tie.manner, colors[tie.neighbor]))
-    palette.of((colors[at], around.sorted()))
-  })
+// This is what lines up a chain of boxes that all have one label.
+fn Matcher.compare_surroundings(edit self) {
+  pairs = @namesakes()
+  for at, rounds in Colorings(@ours, @theirs, @pairing).rounds_alike(pairs) {
+    (i, j) = pairs[at]
+    @evidence[i][j].alike_within = rounds
+  }
 }
 
 fn Matcher.join(edit self, i: Size, j: Size) {
@@ -164,6 +166,30 @@ fn Matcher.likeliest(self) -> (Size, Size)? {
   }
 
   best
+}
+
+// The pair, and any pair of namesakes that wants one of its nodes and shares as many ties.
+fn Matcher.contenders(self, pair: (Size, Size)) -> List<(Size, Size)> {
+  shared_ties = @evidence[pair.0][pair.1].shared_ties
+  [pair] + @namesakes().filter(((i, j)) => {
+    (i == pair.0) != (j == pair.1) and @evidence[i][j].shared_ties == shared_ties
+  })
+}
+
+// The pairs so far may settle a tie from farther off, as when they say which copy of a repeated
+// part is which.
+fn Matcher.best_of(self, contenders: [(Size, Size)]) -> (Size, Size) {
+  if contenders is [only] { return only }
+  colorings = Colorings(@ours, @theirs, @pairing)
+  rounds = colorings.rounds_alike(contenders)
+  best = rounds.find_max_by(it => it) else panic("there's a contender")
+  i = contenders[best].0
+  var tied = List<Size>()
+  for at, (other, j) in contenders {
+    if other == i and rounds[at] == rounds[best] { tied.push(j) }
+  }
+
+  (i, colorings.exact_fit(i, tied) else tied[0])
 }
 
 fn Matcher.could_be_same(self, i: Size, j: Size) -> Bool {

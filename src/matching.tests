@@ -60,6 +60,19 @@ test "a ring of boxes with one label isn't laid over a ring of another size" {
   expect open_ids(sketched("{three}; {four}", "{four}; {three}")).is_empty()
 }
 
+test "nor is a ring whose arrows go both ways round it" (seed: u32) {
+  six = "N#1 > N#2; N#1 > N#3; N#3 > N#5; N#4 > N#5; N#4 > N#6; N#6 > N#2"
+  nine = "N#a > N#b; N#a > N#c; N#c > N#e; N#d > N#e; N#d > N#f; N#f > N#h; N#g > N#h; N#g > N#i"
+  diagram = sketch("{six}; {nine}; N#i > N#b")
+  expect open_ids(testimony_of(diagram, shuffled(diagram, seed))).is_empty()
+}
+
+test "boxes that all have the same arrows needn't be interchangeable" (seed: u32) {
+  diagram =
+    sketch("N#1 > N#2; N#2 > N#3; N#3 > N#4; N#4 > N#1; M#1 > N#1; M#1 > N#2; M#2 > N#3; M#2 > N#4")
+  expect open_ids(testimony_of(diagram, shuffled(diagram, seed))).is_empty()
+}
+
 type Letter = a | b
 data Branch { parent: u8, box: Letter, arrow: Letter, points_up: Bool }
 

@@ -18,7 +18,7 @@ const box_count = 200
 const group_count = 50
 const arrow_count = 600
 
-type Layout = chain_of_namesakes | near_misses | two_hubs
+type Layout = chain_of_namesakes | ladder_of_namesakes | near_misses | two_hubs
 
 // A label of 200 characters, most of them four bytes long, that differs only in the middle.
 fn long_label(middle: Int) -> Text { "𐐀".repeat(98) + middle.zero_pad(4) + "𐐀".repeat(98) }
@@ -37,6 +37,10 @@ fn largest(layout: Layout, helper: Int) -> Transcript {
   arrows = List.filled_by(arrow_count, at => {
     (from, to, label) = match layout {
       :chain_of_namesakes => (at % 199, at % 199 + 1, at / 199 + helper * Int(at == 599))
+      :ladder_of_namesakes => {
+        rung = 2 * (at / 4 % 99)
+        (rung + at % 2, rung + 2 + at / 2 % 2, at / 396 + helper * Int(at == 599))
+      }
       :near_misses =>
         (at % box_count, (at * (7 + helper) + at / box_count) % box_count, at + helper)
       :two_hubs => (0, 1, at + helper * arrow_count)
