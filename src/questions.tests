@@ -78,3 +78,8 @@ test "a question says if a box's other reading is also the label of another box"
   expect asked[0].text == `Does the diagram show a box labeled "Cron", or a box labeled "W"?`
   expect asked[0].hints.has(`Helpers entered another box labeled "W". This isn't that one.`)
 }
+
+test "a question about a box that would be a second with its label doesn't just ask for one" {
+  expect questions("W#1; W#2 > Q", "W > Q").map(question => question.text)
+    == [`Does the diagram show a box labeled "W" (besides 1 other like it)?`]
+}
