@@ -1,11 +1,14 @@
 // Tests the whole path from two transcripts to the outline's text, against a diagram whose truth is
 // known. The expectations come from what each helper did, and share no code with the program.
+import random
 import ./drawing { Drawing, Fact, Handling, Shape, TrueArrow, is_confirmed, told_by, true_label }
 import ./explore { Direction, explore }
 import ./merge { Testimony }
 import ./outline { outline }
 import ./questions { open_disputes, question_for }
+import ./sketch { shuffled, sketch, testimony_of }
 import ./verdict { Answer, Choice }
+import ./description
 
 fn lines_with(text: Str, label: Str) -> List<Str> {
   text.lines().filter(line => line.contains(label))
@@ -179,6 +182,50 @@ test "truthful answers end the questions, and confirm only what's true" (
   for fact in confirmed { expect truth.has(fact) or agreed.has(fact) }
   for fact in drawing.facts(:bo) + drawing.facts(:cy) {
     if truth.has(fact) { expect confirmed.count(other => other == fact) == 1 }
+  }
+}
+
+// Things that can be in a diagram several times over, and that are easily taken for each other.
+table Thing | sketched: Str   | fact: Fact {
+  worker    | "Worker#"       | :box("Worker")
+  walker    | "Walker#"       | :box("Walker")
+  reads     | "A > B: reads"  | :arrow("A", "B", "reads")
+  writes    | "A > B: writes" | :arrow("A", "B", "writes")
+}
+
+fn entered(things: [Thing], seed: u32) -> description.Description {
+  var text = "A; B"
+  for at, thing in things { text.add("; " + thing.sketched.replace("#", "#{at}")) }
+  shuffled(sketch(text), seed)
+}
+
+// What the phrase names, if the picture has one, besides any others that the phrase sets aside.
+fn found_in(picture: [Thing], phrase: Str) -> List<Fact> {
+  aside = phrase.cut_text("(besides ").1?.cut(' ').0.to_int() else 0
+  told_by(phrase).filter(fact => picture.count(thing => thing.fact == fact) > aside)
+}
+
+test "true answers to the words of each question confirm as many alike as there are" (
+  picture: List<Thing>,
+  bo: List<Thing>,
+  cy: List<Thing>,
+  seed: u32,
+) {
+  var testimony = testimony_of(entered(bo, seed), entered(cy, ~seed)), rng = random.new(seed)
+  while rng.choice(open_disputes(testimony.merge())) is some(dispute) {
+    question = question_for(dispute, testimony.merge())
+    choice = choice_for(question.text.split_text(", or ").map(phrase => found_in(picture, phrase)))
+    testimony.answers[question.id] = [Answer { helper: "di", choice }]
+  }
+
+  confirmed = confirmed_facts(outline(testimony.merge()))
+  for thing in Thing.all {
+    [real, by_bo, by_cy] =
+      [picture, bo, cy].map(things => things.count(it => it == thing)) else panic("there are three")
+
+    // If both helpers enter too many, nothing could tell. Nor can it if both enter too few.
+    expect confirmed.count(fact => fact == thing.fact)
+      == real.clamp(min(by_bo, by_cy), max(by_bo, by_cy))
   }
 }
 
