@@ -40,8 +40,8 @@
   to its members, so the answer names the box's group, which she can ask about in turn.
 - A helper has one question at a time for each diagram. If it lapses, they can still answer it until
   someone else takes it. Nobody is asked the same question twice, even after "unsure".
-- A question says if either of its readings would repeat an arrow, so that one arrow in the picture
-  doesn't confirm two.
+- If a reading would repeat a box, a group or an arrow, the question says "besides 1 other like it",
+  so that one thing in the picture doesn't confirm two.
 - An answer of "neither" ends the question, and both readings stay in the outline as unconfirmed.
 - A dispute touches a box if it's about the box, an arrow to or from it, or its
   being in a group. Disputes about its neighbors come next, and then the rest, boxes before arrows.

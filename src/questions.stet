@@ -1,6 +1,6 @@
 // Turns each open difference into a small question that a helper can answer at a glance.
 import json { Json }
-import ./description { Link }
+import ./description { Link, Node }
 import ./merge { Entry, Item, Merged, is_same_link, is_same_node }
 import ./verdict { Choice }
 import ./wording { link_phrase, node_names }
@@ -45,15 +45,12 @@ pub fn question_for(dispute: Dispute, merged: Merged) -> Question {
   names = node_names(merged)
   (thing, rival, hints) = match dispute.about {
     :node(at) => {
-      node = merged.nodes[at]
-      kind = node.reading.kind.name
-      rival = node.rival.map(other => "a {kind} labeled \"{other.label}\"")
-      ("a {kind} labeled \"{node.reading.label}\"", rival, node_hints(merged, at, names))
+      (own, other) = phrases(merged.nodes, at, is_same_node, node_thing)
+      (own, other, whereabouts(merged, at, none, names))
     }
     :link(at) => {
-      link = merged.links[at]
-      rival = link.rival.map(other => link_thing(other, names))
-      (link_thing(link.reading, names), rival, link_hints(merged, at, names))
+      (own, other) = phrases(merged.links, at, is_same_link, link => link_thing(link, names))
+      (own, other, link_hints(merged, at, names))
     }
   }
 
@@ -73,61 +70,52 @@ pub fn question_for(dispute: Dispute, merged: Merged) -> Question {
   Question { id: dispute.id, text: "Does the diagram show {thing}{alternative}?", hints, options }
 }
 
+fn node_thing(node: Node) -> Text { "a {node.kind.name} labeled \"{node.label}\"" }
+
 fn link_thing(link: Link, names: [Text]) -> Text {
   if link.kind is :arrow { return "an arrow {link_phrase(link, names)}" }
   "{names[link.from]} directly inside {names[link.to]}"
 }
 
-fn node_hints(merged: Merged, at: Size, names: [Text]) -> List<Text> {
-  var hints = whereabouts(merged, at, none, names)
-  rival = merged.nodes[at].rival else return hints
-  if merged.nodes.count(node => may_be(node, rival, is_same_node)) > 1 {
-    hints.push(
-      "Helpers entered another {rival.kind.name} labeled \"{rival.label}\". This isn't that one."
-    )
-  }
-
-  hints
+// The words for each reading of the item at this position. They set aside any others like it, so
+// that one thing in the picture doesn't confirm two.
+fn phrases<T: Copy>(
+  items: [Item<T>],
+  at: Size,
+  is_same: fn(T, T) -> Bool,
+  words: fn(T) -> Text,
+) -> (Text, Text?) {
+  item = items[at]
+  own = words(item.reading) + aside(others_like(item.reading, items, at, is_same))
+  (own, item.rival.map(rival => words(rival) + aside(others_like(rival, items, at, is_same))))
 }
 
-fn link_hints(merged: Merged, at: Size, names: [Text]) -> List<Text> {
-  link = merged.links[at].reading
-  var hints = List<Text>()
-  if merged.links[at].rival is some(rival) {
-    for reading in [link, rival] {
-      count = count_with(merged, at, reading)
-      phrase = link_phrase(reading, names)
-      if count > 1 {
-        hints.push("An arrow {phrase}, would make {count} such arrows.")
-      }
-    }
-  } else {
-    count = count_with(merged, at, link)
-    if count > 1 { hints.push("That would make {count} such arrows.") }
-  }
-
-  for end in Set.of([link.from, link.to]) {
-    if namesakes(merged, end) > 1 { hints.append(whereabouts(merged, end, at, names)) }
-  }
-
-  hints
+fn aside(count: Int) -> Text {
+  if count == 0 { "" } else { " (besides {count.with_noun("other", "others")} like it)" }
 }
 
-// How many arrows like this reading there would be, if the link at this position were one. Of two
-// open questions only the later counts the other, so that one arrow in the picture confirms one.
-fn count_with(merged: Merged, at: Size, reading: Link) -> Int {
-  earlier = merged.links[..at].count(other => may_be(other, reading, is_same_link))
-  later = merged.links[at + 1..].count(other => {
-    not other.is_open and may_be(other, reading, is_same_link)
-  })
-
-  earlier + later + 1
+// How many items may have this reading, apart from the one at this position. Of two open questions
+// only the later counts the other, so that one thing in the picture does confirm one.
+fn others_like<T: Copy>(reading: T, items: [Item<T>], at: Size, is_same: fn(T, T) -> Bool) -> Int {
+  earlier = items[..at].count(other => may_be(other, reading, is_same))
+  later = items[at + 1..].count(other => not other.is_open and may_be(other, reading, is_same))
+  earlier + later
 }
 
 // Whether this is one of the item's readings, and no check has gone against it.
 fn may_be<T: Copy>(item: Item<T>, reading: T, is_same: fn(T, T) -> Bool) -> Bool {
   if item.standing is :ruled_out | :misread_by_both { return false }
   is_same(item.reading, reading) or (item.live_rival() is some(rival) and is_same(rival, reading))
+}
+
+fn link_hints(merged: Merged, at: Size, names: [Text]) -> List<Text> {
+  link = merged.links[at].reading
+  var hints = List<Text>()
+  for end in Set.of([link.from, link.to]) {
+    if namesakes(merged, end) > 1 { hints.append(whereabouts(merged, end, at, names)) }
+  }
+
+  hints
 }
 
 fn is_standing(link: Item<Link>) -> Bool { link.standing is not :ruled_out }

@@ -41,14 +41,15 @@ test "a question says which of several boxes with one label it means" {
 }
 
 test "a question about a repeated arrow says that it's a repeat" {
-  expect questions("A > B", "A > B; A > B")[0].hints == ["That would make 2 such arrows."]
+  expect questions("A > B", "A > B; A > B")[0].text
+    == `Does the diagram show an arrow from "A" to "B", with no label (besides 1 other like it)?`
 }
 
 test "descriptions that agree raise no questions" {
   expect questions("A > B; B > A; A in G", "a in g; b > a; a > b").is_empty()
 }
 
-// Without the hint, someone who sees one "x" and one "y" would answer "both", and so confirm a
+// Without that, someone who sees one "x" and one "y" would answer "both", and so confirm a
 // second "x" that only one helper saw.
 test "so does a question whose other reading would be a repeat" {
   (first, second) = each(
@@ -57,26 +58,30 @@ test "so does a question whose other reading would be a repeat" {
     ("A > B: x; A > B: x", "A > B: x; A > B: y"),
   )
 
-  expect questions(first, second).map(question => question.hints)
-    == [[`An arrow from "A" to "B", labeled "x", would make 2 such arrows.`]]
+  [question] = questions(first, second) else panic("there isn't just one")
+  expect question.text.count("besides") == 1
+  expect question.options
+    .map(option => option.means)
+    .has(`Only an arrow from "A" to "B", labeled "x" (besides 1 other like it).`)
 }
 
 test "an arrow is a repeat of a reading that's still in dispute, or that won" {
   both = sketched("A > B: y", "A > B: x; A > B: x")
-  expect last_hints(both) == ["That would make 2 such arrows."]
-  expect last_hints(answered(both, [each(:second, :both)])) == ["That would make 2 such arrows."]
-  expect last_hints(answered(both, [each(:first, :neither)])).is_empty()
+  start = `Does the diagram show an arrow from "A" to "B", labeled "x"`
+  expect last_text(both) == "{start} (besides 1 other like it)?"
+  expect last_text(answered(both, [each(:second, :both)])) == "{start} (besides 1 other like it)?"
+  expect last_text(answered(both, [each(:first, :neither)])) == "{start}?"
 }
 
-fn last_hints(testimony: merge.Testimony) -> List<Text> {
+fn last_text(testimony: merge.Testimony) -> Text {
   merged = testimony.merge()
-  question_for(open_disputes(merged).last() else panic("nothing is open"), merged).hints
+  question_for(open_disputes(merged).last() else panic("nothing is open"), merged).text
 }
 
 test "a question says if a box's other reading is also the label of another box" {
   asked = questions("W > Mail; Cron > SMS", "W#1 > Mail; W#2 > SMS")
-  expect asked[0].text == `Does the diagram show a box labeled "Cron", or a box labeled "W"?`
-  expect asked[0].hints.has(`Helpers entered another box labeled "W". This isn't that one.`)
+  expect asked[0].text
+    == `Does the diagram show a box labeled "Cron", or a box labeled "W" (besides 1 other like it)?`
 }
 
 test "a question about a box that would be a second with its label doesn't just ask for one" {
