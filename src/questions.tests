@@ -88,3 +88,10 @@ test "a question about a box that would be a second with its label doesn't just 
   expect questions("W#1; W#2 > Q", "W > Q").map(question => question.text)
     == [`Does the diagram show a box labeled "W" (besides 1 other like it)?`]
 }
+
+test "the hints tell a box from its namesake, however many arrows the two have in common" {
+  common = "LB > W#1; LB > W#2; W#1 > DB; W#2 > DB; W#1 > Cache; W#2 > Cache; W#1 > Mail; W#2 > SMS"
+  asked = questions("{common}; W#1 > Log", "{common}; W#2 > Log")
+  expect asked[0].hints.has(`A helper saw an arrow from "W" number 1 to "Mail", with no label.`)
+  expect asked[1].hints.has(`A helper saw an arrow from "W" number 2 to "SMS", with no label.`)
+}
