@@ -95,3 +95,22 @@ test "the hints tell a box from its namesake, however many arrows the two have i
   expect asked[0].hints.has(`A helper saw an arrow from "W" number 1 to "Mail", with no label.`)
   expect asked[1].hints.has(`A helper saw an arrow from "W" number 2 to "SMS", with no label.`)
 }
+
+type Neighbor = cache | db | mail | queue | sms | store
+
+test "the hints fit no namesake of the box, unless that has all of the box's arrows" (
+  workers: [[Bool; 6]; 4],
+) {
+  targets = workers.map(has => Neighbor.all.filter(neighbor => has[Int(neighbor)]))
+  var common = "W#0; W#1; W#2; W#3; Log"
+  for at, neighbors in targets {
+    for neighbor in neighbors { common.add("; W#{at} > {neighbor}") }
+  }
+
+  [question] = questions("{common}; W#0 > Log", common) else panic("they differ in one arrow")
+  hinted = Neighbor.all.filter(neighbor => question.hints.any(it => it.contains("\"{neighbor}\"")))
+  expect hinted.all(neighbor => targets[0].has(neighbor))
+  for other in targets[1..] {
+    expect hinted.all(it => other.has(it)) == targets[0].all(it => other.has(it))
+  }
+}
