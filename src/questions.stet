@@ -1,6 +1,6 @@
 // Turns each open difference into a small question that a helper can answer at a glance.
 import json { Json }
-import ./description { Link, Node }
+import ./description { Link, LinkKind, Node }
 import ./merge { Entry, Item, Merged, is_same_link, is_same_node }
 import ./verdict { Choice }
 import ./wording { link_phrase, node_names }
@@ -112,37 +112,74 @@ fn link_hints(merged: Merged, at: Size, names: [Text]) -> List<Text> {
   link = merged.links[at].reading
   var hints = List<Text>()
   for end in Set.of([link.from, link.to]) {
-    if namesakes(merged, end) > 1 { hints.append(whereabouts(merged, end, at, names)) }
+    if not namesakes(merged, end).is_empty() { hints.append(whereabouts(merged, end, at, names)) }
   }
 
   hints
 }
 
-fn is_standing(link: Item<Link>) -> Bool { link.standing is not :ruled_out }
+// The other nodes that have this one's kind and label.
+fn namesakes(merged: Merged, at: Size) -> List<Size> {
+  var found = List<Size>()
+  for other, node in merged.nodes {
+    if other != at and is_same_node(node.reading, merged.nodes[at].reading) { found.push(other) }
+  }
 
-// How many nodes have this one's kind and label, counting itself.
-fn namesakes(merged: Merged, at: Size) -> Int {
-  merged.nodes.count(other => is_same_node(other.reading, merged.nodes[at].reading))
+  found
 }
 
 const links_in_a_hint = 3
 
-// Where a node is, by a few of its links, apart from the one that's being asked about.
+// Where a node is, by a few of its links, apart from the one that's being asked about. Each is
+// chosen to tell it from the namesakes that the earlier ones would fit too.
 fn whereabouts(merged: Merged, at: Size, asked: Size?, names: [Text]) -> List<Text> {
-  var hints = List<Text>(), own_links = List<Item<Link>>()
-  count = namesakes(merged, at)
-  if count > 1 {
-    hints.push("Helpers entered {count} with this label. This one is {names[at]}.")
+  var hints = List<Text>(), lookalikes = namesakes(merged, at)
+  if not lookalikes.is_empty() {
+    hints.push("Helpers entered {lookalikes.size + 1} with this label. This one is {names[at]}.")
   }
 
-  for position, link in merged.links {
-    if link.reading.joins(at) and is_standing(link) and asked != position { own_links.push(link) }
-  }
+  var clues = clues_to(merged, at, asked)
+  for _ in 0..links_in_a_hint {
+    best = clues.find_min_by(clue => {
+      left = lookalikes.count(other => clue.fits.has(other))
+      (left == lookalikes.size, not clue.is_confirmed, left)
+    }) else break
 
-  own_links.sort_by(link => link.standing is not :confirmed)
-  for link in own_links.first_items(links_in_a_hint) {
-    hints.push("A helper saw {link_thing(link.reading, names)}.")
+    clue = clues.remove(best)
+    lookalikes.retain(other => clue.fits.has(other))
+    hints.push("A helper saw {link_thing(clue.link, names)}.")
   }
 
   hints
+}
+
+// One of a node's links, and all the nodes that have a link that looks the same.
+data Clue { link: Link, is_confirmed: Bool, fits: Set<Size> }
+
+fn clues_to(merged: Merged, at: Size, asked: Size?) -> List<Clue> {
+  var having = Map<Look, Set<Size>>()
+  for link in merged.links {
+    if link.standing is :ruled_out { continue }
+    for end in [link.reading.from, link.reading.to] {
+      having.get_or_insert(look(merged, link.reading, end), Set()).add(end)
+    }
+  }
+
+  var clues = List<Clue>()
+  for position, link in merged.links {
+    if link.standing is :ruled_out or not link.reading.joins(at) or asked == position { continue }
+    fits = having.get(look(merged, link.reading, at)) else panic("it was added above")
+    clues.push(Clue { link: link.reading, is_confirmed: link.standing is :confirmed, fits })
+  }
+
+  clues
+}
+
+// What a helper sees of a link from one of its ends.
+data Look { kind: LinkKind, label: Text, is_outward: Bool, far_label: Text }
+
+fn look(merged: Merged, link: Link, end: Size) -> Look {
+  is_outward = link.from == end
+  far = merged.nodes[if is_outward { link.to } else { link.from }]
+  Look { kind: link.kind, label: link.label, is_outward, far_label: far.reading.label }
 }
