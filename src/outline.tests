@@ -54,6 +54,11 @@ test "an outline gives both readings of a dispute, and sets apart what's ruled o
     """
 }
 
+test "an arrow is heard once though one helper has its end as a box, and the other as a group" {
+  both = sketched("Web > Cloud; API", "Web > Cloud; API in Cloud")
+  expect outline(both.merge()).count("Arrow from") == 1
+}
+
 table Name | label: Str {
   worker   | "Worker"
   shouted  | "WORKER"
