@@ -151,7 +151,7 @@ pub fn told_by(line: Str) -> List<Fact> {
   pieces = line.split('"').list()
   var names = List<List<Text>>()
   for at in 1..pieces.size by 2 {
-    if pieces[at - 1] != " (or " { names.push([]) }
+    if not pieces[at - 1].starts_with(" (or ") { names.push([]) }
     names[names.size - 1].push(pieces[at])
   }
 

@@ -61,6 +61,39 @@ test "so is each box, group and membership, whatever the helpers miss, misspell 
   for line in lines_with(text, "\"") { expect told_by(line).any(fact => (bo + cy).has(fact)) }
 }
 
+test "so is each arrow, whichever boxes a helper takes for groups, or groups for boxes" (
+  drawing: Drawing,
+  mistaken: List<Shape>,
+  is_first: Bool,
+  seed: u32,
+) {
+  right = drawing.transcript(:truth).to_description()
+  var wrong = shuffled(right, seed)
+  for edit node in wrong.nodes {
+    if mistaken.any(shape => shape.right == node.label) {
+      node.kind = if node.kind is :box { :group } else { :box }
+    }
+  }
+
+  wrong.links =
+    wrong.links.filter(link => link.kind is :arrow or wrong.nodes[link.to].kind is :group)
+  var testimony = if is_first { testimony_of(wrong, right) } else { testimony_of(right, wrong) }
+  truth = drawing.facts(:truth)
+  for fact in truth.filter(fact => fact is :arrow(_, _, _)) {
+    expect lines_about(outline(testimony.merge()), fact).size == 1
+  }
+
+  // True answers then leave just what's there.
+  while open_disputes(testimony.merge()).first() is some(dispute) {
+    phrases = question_for(dispute, testimony.merge()).text.split_text(", or ")
+    choice = choice_for(phrases.map(it => told_by(it).filter(fact => truth.has(fact))))
+    testimony.answers[dispute.id] = [Answer { helper: "di", choice }]
+  }
+
+  confirmed = confirmed_facts(outline(testimony.merge()))
+  expect confirmed.size == truth.size and truth.all(fact => confirmed.has(fact))
+}
+
 test "one description is told in full, and none of it is confirmed" (drawing: Drawing) {
   text = outline(merge.sole_testimony("bo", drawing.transcript(:bo).to_description()).merge())
   told = text.lines().flat_map(line => told_by(line))
