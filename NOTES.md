@@ -35,7 +35,7 @@
   if more than two thirds of their ties to neighbors agree. If a check then finds just one of the
   labels, both helpers' arrows count as arrows of that box.
 - An arrow is unconfirmed while either of its ends is, and is ruled out if either of them is.
-- Where one helper has a box and the other a group, those are two things, and each is asked about.
+- A box and a group with the same label are proposed as one, if neither has a partner of its own kind.
 - Asking about a label describes every box and group that has it. An arrow to a group isn't an arrow
   to its members, so the answer names the box's group, which she can ask about in turn.
 - A helper has one question at a time for each diagram. If it lapses, they can still answer it until

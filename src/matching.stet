@@ -1,7 +1,7 @@
 // Works out which boxes and groups of two descriptions are the same, by their labels and neighbors.
 //
-// Pairing two nodes whose labels differ is only a proposal. It confirms nothing by itself, since
-// the difference becomes a question.
+// Pairing two nodes whose labels or kinds differ is only a proposal. It confirms nothing by itself,
+// since the difference becomes a question.
 part coloring
 
 import graph
@@ -196,7 +196,8 @@ fn Matcher.could_be_same(self, i: Size, j: Size) -> Bool {
   (a, b, evidence) = (@ours[i], @theirs[j], @evidence[i][j])
   if a.name == b.name { return true }
 
-  // Neither may take a partner with another label while there's one with its own.
-  if a.kind != b.kind or @free_names[a.name].1 > 0 or @free_names[b.name].0 > 0 { return false }
+  // Neither may take a partner with another name while there's one with its own.
+  if @free_names[a.name].1 > 0 or @free_names[b.name].0 > 0 { return false }
+  if a.kind != b.kind { return a.spelling == b.spelling }
   evidence.is_near or 3 * evidence.shared_ties > 2 * max(a.ties.size, b.ties.size)
 }

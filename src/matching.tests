@@ -35,8 +35,13 @@ test "a box with quite another label is matched only if most of its neighbors ag
   expect partners("DB", "Mailer") == [-1]
 }
 
-test "a box isn't matched with a group, or with another label while its own is free" {
-  expect partners("API; Cloud", "API in Cloud") == [0, -1]
+test "a box is matched with a group only if that has its label, and no box does" {
+  expect partners("API; Cloud", "API in Cloud") == [0, 1]
+  expect partners("API; Clouds", "API in Cloud") == [0, -1]
+  expect partners("API; Cloud", "API in Cloud#1; Cloud#2") == [0, 2]
+}
+
+test "a box isn't matched with another label while its own is free" {
   expect partners("Q > W#1; W#2 > Log", "Q > X; W#1; W#2; Log") == [0, 2, 3, 4]
 }
 

@@ -57,6 +57,10 @@ test "an outline gives both readings of a dispute, and sets apart what's ruled o
 test "an arrow is heard once though one helper has its end as a box, and the other as a group" {
   both = sketched("Web > Cloud; API", "Web > Cloud; API in Cloud")
   expect outline(both.merge()).count("Arrow from") == 1
+  expect outline(both.merge()).lines().has(`Unconfirmed: Box "Cloud" (or group "Cloud").`)
+  expect outline(answered(both, [:second]).merge())
+    .lines()
+    .has(`  Arrow from "Web" to group "Cloud", with no label.`)
 }
 
 table Name | label: Str {

@@ -22,10 +22,12 @@ pub fn node_names(merged: Merged) -> List<Text> {
   })
 }
 
-// A node's label in quotes, along with the other describer's if that's still in dispute.
+// A node's label in quotes, along with the other describer's reading if that's still in dispute.
 fn label_of(node: Item<Node>) -> Text {
   own = "\"{node.reading.label}\""
-  if node.live_rival() is some(rival) { "{own} (or \"{rival.label}\")" } else { own }
+  rival = node.live_rival() else return own
+  kind = if rival.kind == node.reading.kind { "" } else { "{rival.kind.name} " }
+  "{own} (or {kind}\"{rival.label}\")"
 }
 
 pub fn node_sentence(node: Item<Node>, name: Str) -> Text {

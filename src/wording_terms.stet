@@ -61,7 +61,13 @@ pub spec fn name_at(names: [Text], at: Int) -> [u8] {
 spec fn is_name_of(name: [u8], node: Item<Node>) -> Bool {
   own = (if node.reading.kind is :group { "group " } else { "" }) + quoted(node.reading.label)
   if node.rival is some(rival) and node.standing is :read_differently | :misread_by_both {
-    opens_with(name, own + " (or " + quoted(rival.label) + ")")
+    opening = match (node.reading.kind, rival.kind) {
+      (:box, :group) => " (or group "
+      (:group, :box) => " (or box "
+      else => " (or "
+    }
+
+    opens_with(name, own + opening + quoted(rival.label) + ")")
   } else {
     opens_with(name, own)
   }
