@@ -45,3 +45,24 @@ test "a box is found by either of its readings, and a neighbor's dispute comes a
   expect order_for(["Log", "Mail"])[..2] == ["sends", "Disk"]
   expect order_for(["Log"])[..2] == ["Disk", "Ghost"]
 }
+
+// The box that the first dispute's arrow leads to, where each of these boxes has a disputed arrow.
+fn first_for(boxes: [Text], question: Str) -> Text {
+  arrows = boxes.map(box => "Source > {box}")
+  merged = sketched(arrows.join(";"), "Source;" + boxes.join(";")).merge()
+  interests = nodes_of_interest(merged, [], question)
+  first = most_pressing(open_disputes(merged), merged, interests) else panic("nothing is open")
+  :link(at) = first.about else panic("only arrows are in dispute")
+  boxes[at]
+}
+
+test "a box whose label is just a part of the one in her question isn't hers" {
+  expect first_for(["API", "Gateway", "API Gateway"], "What calls the API Gateway?")
+    == "API Gateway"
+  expect first_for(["Log", "API", "API Gateway"], "Does the API Gateway call the API?") == "API"
+}
+
+test "her box is found in a question that has no spaces between its words" {
+  expect first_for(["Log", "Ledger"], "Ledgerに書き込むのは何ですか？") == "Ledger"
+  expect first_for(["日志", "账本"], "什么写入账本？") == "账本"
+}
