@@ -66,3 +66,32 @@ test "her box is found in a question that has no spaces between its words" {
   expect first_for(["Log", "Ledger"], "Ledgerに書き込むのは何ですか？") == "Ledger"
   expect first_for(["日志", "账本"], "什么写入账本？") == "账本"
 }
+
+table Word | text: Str {
+  order    | "Order"
+  orders   | "orders"
+  api      | "API"
+  ledger   | "账本"
+  cache    | "キャッシュ"
+  server   | "서버"
+}
+
+table Language | before: Str          | after: Str {
+  english      | "What leads to the " | ", and why?"
+  chinese      | "什么指向"           | "呢？"
+  japanese     | "なぜ"               | "に書くの？"
+  korean       | "누가 "              | "에 쓰나요?"
+  thai         | "อะไรเรียก"           | "บ้าง"
+}
+
+type Words = List<Word> where 1 <= it.size <= 3
+
+test "the one box that her question names comes first, whatever the others are called" (
+  others: List<Words>,
+  hers: Words,
+  language: Language,
+) {
+  boxes = Set.of((others + [hers]).map(words => words.map(word => word.text).join(" "))).keys()
+  label = hers.map(word => word.text).join(" ")
+  expect first_for(boxes, "{language.before}{label}{language.after}") == label
+}
