@@ -43,5 +43,7 @@
 - If a reading would repeat a box, a group or an arrow, the question says "besides 1 other like it",
   so that one thing in the picture doesn't confirm two.
 - An answer of "neither" ends the question, and both readings stay in the outline as unconfirmed.
+- A label is in her posted question if its words are, in any case and with any punctuation, and not
+  just as part of a longer label. So "a" names a box labeled A, and "C++" names one labeled C.
 - A dispute touches a box if it's about the box, an arrow to or from it, or its
   being in a group. Disputes about its neighbors come next, and then the rest, boxes before arrows.

@@ -36,23 +36,53 @@ test "labels that mean different things have different keys" {
   expect Set.of(different.map(label => key(label))).size == different.size
 }
 
-// The text's words in lower case, without punctuation, and with a space on both sides of each.
-pub fn spaced_words(text: Str) -> Text {
+// The text's words in lower case, without punctuation, and with a space on both sides of each. In a
+// script that doesn't set its words apart, each letter counts as one.
+fn spaced_words(text: Str) -> Text {
   var plain = ""
   for char in key(text).chars {
-    plain.push_char(if unicode.is_letter(char) or char.is_digit() { char } else { ' ' })
+    if not unicode.is_letter(char) and not char.is_digit() {
+      plain.push(' ')
+    } else if is_unspaced(unicode.script(char)) {
+      plain.add(" {char} ")
+    } else {
+      plain.push_char(char)
+    }
   }
 
   " {one_line(plain)} "
 }
 
-// Whether the label is among these `spaced_words`, as whole words.
-pub fn mentions(words: Str, label: Str) -> Bool {
-  wanted = spaced_words(label)
-  not wanted.is_blank() and words.contains(wanted)
+// Korean has spaces, but none between a noun and its particle.
+fn is_unspaced(script: unicode.Script) -> Bool {
+  script is :han | :hiragana | :katakana | :hangul | :thai | :lao | :khmer | :myanmar
 }
 
-expect mentions(spaced_words("Who calls auth-api?"), "Auth API") and not mentions("  ", "?")
+// Those of the labels that the text has as whole words, and not just as part of a longer label.
+pub fn mentioned(text: Str, labels: [Text]) -> List<Text> {
+  words = spaced_words(text)
+  phrases = labels.map(label => spaced_words(label))
+  longest_first = phrases.filter(phrase => not phrase.is_blank()).sorted_by(phrase => -phrase.size)
+  var found = Set<Text>(), covered = 0
+  for start, byte in words.bytes {
+    if byte != ' ' { continue }
+    longest = longest_first.first_where(phrase => words[start..].starts_with(phrase)) else continue
+    if start + longest.size > covered {
+      found.add(longest)
+      covered = start + longest.size
+    }
+  }
+
+  var named = List<Text>()
+  for at, label in labels {
+    if found.has(phrases[at]) { named.push(label) }
+  }
+
+  named
+}
+
+expect mentioned("Who calls auth-api?", ["API", "Auth API", "?"]) == ["Auth API"]
+expect mentioned("?", ["?"]).is_empty()
 
 const longest_slip = 2
 

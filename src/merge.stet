@@ -74,6 +74,15 @@ pub type Merged {
     if link.rival is some(rival) { are_parallel(link.reading, rival) }
   }
 
+// Every key that some node can be asked for by.
+pub fn Merged.all_keys(self) -> List<Text> {
+  claim every key: Text { result.has(key) == @nodes.any(node => is_called(node, key)) }
+
+  var keys = List<Text>()
+  for node in @nodes { keys.extend(label_keys(node)) }
+  keys
+}
+
 // A position in the combined diagram's nodes or links.
 pub type Entry = node(Size) | link(Size)
 

@@ -47,7 +47,8 @@ pub fn next_dispute(
 // first, and then those whose labels are in her posted question.
 fn nodes_of_interest(merged: Merged, asked_about: [Text], question: Text) -> List<Size> {
   claim every at: Size {
-    result.has(at) == (merged.nodes.get(at) is some(node) and is_hers(node, asked_about, question))
+    result.has(at)
+      == (merged.nodes.get(at) is some(node) and is_hers(node, merged, asked_about, question))
   }
 
   // Those with the label that she asked for last come before all the others.
@@ -58,8 +59,7 @@ fn nodes_of_interest(merged: Merged, asked_about: [Text], question: Text) -> Lis
   }
 
   keys = merged.nodes.map(node => label_keys(node))
-  named = asked_by_name(keys, asked_about)
-  named + in_question(merged, question).filter(at => not named.has(at))
+  asked_by_name(keys, asked_about + labels.mentioned(question, merged.all_keys()))
 }
 
 // `keys` has the keys of each node.
@@ -84,21 +84,6 @@ fn asked_by_name(keys: [List<Text>], asked_about: [Text]) -> List<Size> {
 
       if own_keys.has(asked) { found.push_unique(next) }
     }
-  }
-
-  found
-}
-
-fn in_question(merged: Merged, question: Text) -> List<Size> {
-  claim every at: Size {
-    result.has(at) == (merged.nodes.get(at) is some(node) and is_mentioned(node, question))
-  }
-
-  words = labels.spaced_words(question)
-  var found = List<Size>()
-  for at, node in merged.nodes {
-    is_rival_there = node.rival is some(rival) and labels.mentions(words, rival.label)
-    if labels.mentions(words, node.reading.label) or is_rival_there { found.push(at) }
   }
 
   found

@@ -21,7 +21,7 @@ spec fn could_be_given(
 spec fn touches_her_box(dispute: Dispute, merged: Merged, diagram: Diagram) -> Bool {
   any at in 0..merged.nodes.size {
     is_about(dispute.about, at, merged)
-      and is_hers(merged.nodes[at], diagram.asked_about, diagram.question)
+      and is_hers(merged.nodes[at], merged, diagram.asked_about, diagram.question)
   }
 }
 
@@ -41,14 +41,9 @@ spec fn is_about(entry: Entry, node: Int, merged: Merged) -> Bool {
 }
 
 // She has asked for it by either describer's label, or has one of those in her posted question.
-spec fn is_hers(node: Item<Node>, asked_about: [Text], question: Text) -> Bool {
-  asked_about.any(key => is_called(node, key)) or is_mentioned(node, question)
-}
-
-spec fn is_mentioned(node: Item<Node>, question: Text) -> Bool {
-  words = labels.spaced_words(question)
-  labels.mentions(words, node.reading.label)
-    or (node.rival is some(rival) and labels.mentions(words, rival.label))
+spec fn is_hers(node: Item<Node>, merged: Merged, asked_about: [Text], question: Text) -> Bool {
+  asked_about.any(key => is_called(node, key))
+    or labels.mentioned(question, merged.all_keys()).any(key => is_called(node, key))
 }
 
 spec fn is_latest(at: Int, merged: Merged, asked_about: [Text]) -> Bool {
