@@ -48,6 +48,16 @@ test "a box can be asked for by a label that lost" {
   expect answer_for(merged, "Reddis", :to).starts_with(`Box "Redis".`)
 }
 
+test "a label that lost doesn't bring its box into the answer about another" {
+  both = sketched("W > Mail; Cron > SMS", "W#1 > Mail; W#2 > SMS")
+  expect answer_for(answered(both, [:first]).merge(), "W", :from) == """
+    Box "W".
+    1 arrow leads from it:
+      Arrow from "W" to "Mail", with no label.
+
+    """
+}
+
 test "what's ruled out leads nowhere" {
   merged = answered(sketched("Ghost > A", "A"), [:no]).merge()
   expect answer_for(merged, "A", :to).contains("No arrows lead to it.")

@@ -1,5 +1,5 @@
 import ./questions { open_disputes }
-import ./sketch { sketched }
+import ./sketch { answered, sketched }
 
 // What the disputes are about, in the order that they'd be handed out.
 fn order_for(asked_about: [Str], question: Str = "Why?") -> List<Text> {
@@ -44,6 +44,12 @@ test "a box is found by either of its readings, and a neighbor's dispute comes a
   expect order_for([each("Disk", "Disc"), "Mail"])[..2] == ["Disk", "sends"]
   expect order_for(["Log", "Mail"])[..2] == ["sends", "Disk"]
   expect order_for(["Log"])[..2] == ["Disk", "Ghost"]
+}
+
+test "a label that lost doesn't put its box ahead of the one that has the label" {
+  both = sketched("Cron > SMS; W > Mail", "W#1 > SMS; W#2 > Mail")
+  merged = answered(both, [:first]).merge()
+  expect nodes_of_interest(merged, ["w"], "Why?").map(at => merged.nodes[at].reading.label) == ["W"]
 }
 
 // The box that the first dispute's arrow leads to, where each of these boxes has a disputed arrow.
