@@ -5,7 +5,7 @@ import graph
 import json { Json }
 import ./description { Link }
 import ./labels
-import ./merge { Item, Merged, is_called, label_keys }
+import ./merge { Item, Merged, has_label, is_called, label_keys }
 import ./rows { Row, is_text_of, to_text }
 import ./wording {
   counted, link_sentence, name_at, names_nothing, node_names, node_sentence, tells_of,
@@ -106,6 +106,13 @@ fn starts_for(merged: Merged, key: Text) -> List<Size> {
       == (merged.nodes.get(at) is some(node)
         and is_called(node, key)
         and node.standing is not :ruled_out)
+  }
+
+  // If one of them has that label in the outline, they all do.
+  claim every a in result {
+    every b in result {
+      has_label(merged.nodes[a], key) == has_label(merged.nodes[b], key)
+    }
   }
 
   var starts = List<Size>()

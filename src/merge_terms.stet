@@ -134,6 +134,14 @@ spec fn Testimony.is_sound<T: Copy + Owned>(
   }
 }
 
+// The node has this label in the outline, as a reading that hasn't lost.
+pub spec fn has_label(node: Item<Node>, key: [u8]) -> Bool {
+  labels.key(node.reading.label) == key
+    or (node.standing is :read_differently | :misread_by_both
+      and node.rival is some(rival)
+      and labels.key(rival.label) == key)
+}
+
 // This is the key of either describer's label for the node.
 pub spec fn is_called(node: Item<Node>, key: [u8]) -> Bool {
   labels.key(node.reading.label) == key
