@@ -38,6 +38,7 @@
 - A box and a group with the same label are proposed as one, if neither has a partner of its own kind.
 - Asking about a label describes every box and group that has it. An arrow to a group isn't an arrow
   to its members, so the answer names the box's group, which she can ask about in turn.
+- A label that a check corrected still finds its box, unless another box or group has that label.
 - A helper has one question at a time for each diagram. If it lapses, they can still answer it until
   someone else takes it. Nobody is asked the same question twice, even after "unsure".
 - If a reading would repeat a box, a group or an arrow, the question says "besides 1 other like it",

@@ -5,7 +5,7 @@ import graph
 import json { Json }
 import ./description { Link }
 import ./labels
-import ./merge { Item, Merged, has_label, is_called, label_keys }
+import ./merge { Item, Merged, has_label, is_called }
 import ./rows { Row, is_text_of, to_text }
 import ./wording {
   counted, link_sentence, name_at, names_nothing, node_names, node_sentence, tells_of,
@@ -29,13 +29,13 @@ type Topic =
 // Describes the boxes and groups that have this label, or returns none if there aren't any. Several
 // are described together, so that no arrow is repeated for each of them.
 pub fn explore(merged: Merged, label: Str, directions: [Direction]) -> Text? {
-  claim (result is none) == not merged.nodes.any(node => is_called(node, labels.key(label)))
+  claim (result is none) == not merged.nodes.any(node => is_called(node, labels.key(label), merged))
   claim if result is some(text) {
     is_text_of(text, answer_rows(merged, labels.key(label), directions))
   }
 
   key = labels.key(label)
-  if not merged.nodes.any(node => label_keys(node).has(key)) { return none }
+  if not merged.all_keys().has(key) { return none }
   to_text(answer_rows(merged, key, directions))
 }
 
@@ -67,10 +67,10 @@ fn answer_rows(merged: Merged, key: Text, directions: [Direction]) -> List<Row<T
 
   (names, starts) = (node_names(merged), starts_for(merged, key))
   var rows = List<Row<Topic>>()
-  for at, node in merged.nodes {
+  for at, keys in merged.label_keys() {
     invariant every row in rows { is_true_introduction(row, merged, names) }
 
-    if label_keys(node).has(key) { rows.append(introduction(merged, at, names)) }
+    if keys.has(key) { rows.append(introduction(merged, at, names)) }
   }
 
   if starts.is_empty() { return rows }
@@ -104,7 +104,7 @@ fn starts_for(merged: Merged, key: Text) -> List<Size> {
   claim every at: Size {
     result.has(at)
       == (merged.nodes.get(at) is some(node)
-        and is_called(node, key)
+        and is_called(node, key, merged)
         and node.standing is not :ruled_out)
   }
 
@@ -116,8 +116,8 @@ fn starts_for(merged: Merged, key: Text) -> List<Size> {
   }
 
   var starts = List<Size>()
-  for at, node in merged.nodes {
-    if label_keys(node).has(key) and node.standing is not :ruled_out { starts.push(at) }
+  for at, keys in merged.label_keys() {
+    if keys.has(key) and merged.nodes[at].standing is not :ruled_out { starts.push(at) }
   }
 
   starts

@@ -50,13 +50,12 @@ pub fn Item.live_rival<T: Copy>(self) -> T? {
   if @standing is :read_differently | :misread_by_both { @rival } else { none }
 }
 
-// The keys that a node can be asked for by. A reading that lost still works, since she may have
-// heard it in an earlier outline.
-pub fn label_keys(node: Item<Node>) -> List<Text> {
-  claim every key: Text { result.has(key) == is_called(node, key) }
+// The keys of the readings that haven't lost.
+fn live_keys(node: Item<Node>) -> List<Text> {
+  claim every key: Text { result.has(key) == has_label(node, key) }
 
   var keys: List<Text> = [labels.key(node.reading.label)]
-  if node.rival is some(rival) { keys.push(labels.key(rival.label)) }
+  if node.live_rival() is some(rival) { keys.push(labels.key(rival.label)) }
   keys
 }
 
@@ -74,13 +73,43 @@ pub type Merged {
     if link.rival is some(rival) { are_parallel(link.reading, rival) }
   }
 
-// Every key that some node can be asked for by.
-pub fn Merged.all_keys(self) -> List<Text> {
-  claim every key: Text { result.has(key) == @nodes.any(node => is_called(node, key)) }
+// The keys that each node can be asked for by. A reading that lost still works, since she may have
+// heard it in an earlier outline, unless it's the label of another node.
+pub fn Merged.label_keys(self) -> List<List<Text>> {
+  claim result.size == @nodes.size
+  claim every at, node in @nodes {
+    every key: Text { result[at].has(key) == is_called(node, key, self) }
+  }
+
+  in_use = @keys_in_use()
+  @nodes.map(node => {
+    var keys = live_keys(node)
+    if node.rival is some(rival) and not in_use.has(labels.key(rival.label)) {
+      keys.push(labels.key(rival.label))
+    }
+
+    keys
+  })
+}
+
+fn Merged.keys_in_use(self) -> List<Text> {
+  claim every key: Text { result.has(key) == is_in_use(key, self) }
 
   var keys = List<Text>()
-  for node in @nodes { keys.extend(label_keys(node)) }
+  for node in @nodes {
+    if node.standing is not :ruled_out { keys.extend(live_keys(node)) }
+  }
+
   keys
+}
+
+// Every key that some node can be asked for by.
+pub fn Merged.all_keys(self) -> List<Text> {
+  claim every key: Text {
+    result.has(key) == @nodes.any(node => is_called(node, key, self))
+  }
+
+  @label_keys().flatten()
 }
 
 // A position in the combined diagram's nodes or links.

@@ -142,8 +142,12 @@ pub spec fn has_label(node: Item<Node>, key: [u8]) -> Bool {
       and labels.key(rival.label) == key)
 }
 
-// This is the key of either describer's label for the node.
-pub spec fn is_called(node: Item<Node>, key: [u8]) -> Bool {
-  labels.key(node.reading.label) == key
-    or (node.rival is some(rival) and labels.key(rival.label) == key)
+// The node has this label, or had it until a check, and no node that still stands has it.
+pub spec fn is_called(node: Item<Node>, key: [u8], merged: Merged) -> Bool {
+  has_label(node, key)
+    or (node.rival is some(rival) and labels.key(rival.label) == key and not is_in_use(key, merged))
+}
+
+spec fn is_in_use(key: [u8], merged: Merged) -> Bool {
+  merged.nodes.any(node => node.standing is not :ruled_out and has_label(node, key))
 }

@@ -4,7 +4,7 @@ part priority_terms
 import ./description { Node }
 import ./diagram { Diagram }
 import ./labels
-import ./merge { Entry, Item, Merged, is_called, label_keys }
+import ./merge { Entry, Item, Merged, is_called }
 import ./questions { Dispute, is_open_dispute, open_disputes }
 import ./review { Review }
 
@@ -58,8 +58,7 @@ fn nodes_of_interest(merged: Merged, asked_about: [Text], question: Text) -> Lis
     }
   }
 
-  keys = merged.nodes.map(node => label_keys(node))
-  asked_by_name(keys, asked_about + labels.mentioned(question, merged.all_keys()))
+  asked_by_name(merged.label_keys(), asked_about + labels.mentioned(question, merged.all_keys()))
 }
 
 // `keys` has the keys of each node.

@@ -42,12 +42,14 @@ spec fn is_about(entry: Entry, node: Int, merged: Merged) -> Bool {
 
 // She has asked for it by either describer's label, or has one of those in her posted question.
 spec fn is_hers(node: Item<Node>, merged: Merged, asked_about: [Text], question: Text) -> Bool {
-  asked_about.any(key => is_called(node, key))
-    or labels.mentioned(question, merged.all_keys()).any(key => is_called(node, key))
+  asked_about.any(key => is_called(node, key, merged))
+    or labels.mentioned(question, merged.all_keys()).any(key => is_called(node, key, merged))
 }
 
 spec fn is_latest(at: Int, merged: Merged, asked_about: [Text]) -> Bool {
-  asked_about.first() is some(key) and merged.nodes.get(at) is some(node) and is_called(node, key)
+  asked_about.first() is some(key)
+    and merged.nodes.get(at) is some(node)
+    and is_called(node, key, merged)
 }
 
 spec fn are_latest_first(found: [Size], keys: [List<Text>], asked_about: [Text]) -> Bool {
