@@ -81,26 +81,22 @@ pub fn Merged.label_keys(self) -> List<List<Text>> {
     every key: Text { result[at].has(key) == is_called(node, key, self) }
   }
 
-  in_use = @keys_in_use()
-  @nodes.map(node => {
-    var keys = live_keys(node)
-    if node.rival is some(rival) and not in_use.has(labels.key(rival.label)) {
-      keys.push(labels.key(rival.label))
-    }
+  live = @nodes.map(node => live_keys(node))
+  var in_use = List<Text>()
+  for at, node in @nodes {
+    if node.standing is not :ruled_out { in_use.extend(live[at]) }
+  }
 
+  prove every key: Text { in_use.has(key) == is_in_use(key, self) }
+  List.filled_by(@nodes.size, at => {
+    var keys = live[at]
+    if lost_key(@nodes[at]) is some(key) and not in_use.has(key) { keys.push(key) }
     keys
   })
 }
 
-fn Merged.keys_in_use(self) -> List<Text> {
-  claim every key: Text { result.has(key) == is_in_use(key, self) }
-
-  var keys = List<Text>()
-  for node in @nodes {
-    if node.standing is not :ruled_out { keys.extend(live_keys(node)) }
-  }
-
-  keys
+fn lost_key(node: Item<Node>) -> Text? {
+  if node.live_rival() is none { node.rival.map(rival => labels.key(rival.label)) } else { none }
 }
 
 // Every key that some node can be asked for by.
