@@ -3,16 +3,24 @@
 ## Open questions about the spec
 - **Who may help?** The spec says "colleagues", and nothing about accounts. Anyone who can reach
   the server may join, and then sees every posted reference and question. Two accounts count as two
-  helpers, so the server belongs on a network that only colleagues can reach.
+  helpers, even if a describer has just left and joined again, so the server belongs on a network
+  that only colleagues can reach.
 - **Does an arrow that was checked and not found stay in the outline?** It does, once, as
   unconfirmed, in a last section of its own. It's left out of the answer about what leads to or from
   a box. Where two readings of one arrow were checked, the one that lost is left out of both.
+- **May a helper correct a label?** They can't. If one describer misspells a box and the other misses
+  it, the true answer to its question is no, and its arrows are ruled out with it, though they're
+  real. She is then told that no arrow leads there. A "yes, but it's labeled…" answer would mend that.
+- **Can she ask about just one of the boxes that share a label?** She can't. "App" describes them all,
+  with one list of the boxes farther on, and "App number 2" is refused.
 - **Have two helpers seen an arrow if they gave its box different labels?** They have, if the two
   boxes were proposed as one and a check finds just one label. So if one helper made up a box that
   has the same arrows as a real one that they missed, those arrows are confirmed with no question.
 - **Which is "the box she asked about"?** Any box that she has asked about by name, the latest
   first, and after those any box whose label is in her posted question. Asking for a box that isn't
   in the outline yet is refused, and doesn't count.
+- **Do characters that can't be seen count in a label?** They do, since some scripts need them. So a
+  label pasted with a zero-width space gets a question whose two readings look the same.
 
 ## What must always hold
 1. I hear every arrow exactly once in the outline, even when the diagram has cycles.
@@ -27,7 +35,7 @@
 
 ## Other rules
 - A claim that has lapsed is still good until another helper needs its place, and then the oldest
-  one goes. A helper may renew a claim any number of times.
+  one goes. A helper may renew a claim any number of times, and it outlasts their account.
 - A description is final once it's handed in. If its helper deletes their account, it stays with
   the diagram.
 - Only the asker reads the outline. Helpers see what was posted, and the questions that they're given.
@@ -39,6 +47,7 @@
 - Asking about a label describes every box and group that has it. An arrow to a group isn't an arrow
   to its members, so the answer names the box's group, which she can ask about in turn.
 - A label that a check corrected still finds its box, unless another box or group has that label.
+- A very long answer about a box isn't kept, so a retry with its idempotency key gets 409.
 - A helper has one question at a time for each diagram. If it lapses, they can still answer it until
   someone else takes it. Nobody is asked the same question twice, even after "unsure".
 - If a reading would repeat a box, a group or an arrow, the question says "besides 1 other like it",

@@ -101,8 +101,8 @@ For helpers:
 - `POST /diagrams/:id/description` takes up to 200 `boxes`, 50 `groups` and 600 `arrows`, with labels
   of up to 200 characters. Boxes that share a label each need an `id`, which arrows then use. A group
   can be in a group, and an arrow can lead to one. Enter a two-headed arrow as two.
-- `POST /diagrams/:id/next-question` hands out a question for ten minutes, with its `options`, or
-  responds with 204 if there's none for the caller just now.
+- `POST /diagrams/:id/next-question` hands out a question for ten minutes, with its `options` and
+  some `hints` on where to look, or responds with 204 if there's none for the caller just now.
 - `POST /diagrams/:id/answers` takes the `question`'s id and an `answer`. A difference is settled
   when one describer comes round to the other's view, or a third helper decides.
 
@@ -111,7 +111,7 @@ The proofs are about requests that finish, and take the word of Stet's libraries
 
 **Every arrow once.** Proved:
 - Each arrow of a transcript is read with its own ends and label, and is in exactly one arrow of the
-  combined diagram. Two helpers' arrows count as one only if they join the same two boxes.
+  combined diagram. Two helpers' arrows count as one only if their ends were matched.
 - Each arrow, box, group and membership of the combined diagram has exactly one line in the
   outline's text, cycles or not. An arrow's line gives its own ends, direction and label, and both
   readings while they're in dispute. No other line has a quoted name, and the reply ends with that
@@ -119,8 +119,9 @@ The proofs are about requests that finish, and take the word of Stet's libraries
 - Nothing is ruled out, and no reading is dropped, until someone has answered that they don't see it
   or one of its ends.
 
-Only tested: that a description is stored and read back as it was entered, the order of the lines
-and their sections, the summary, and the numbers that tell apart boxes with one label.
+Only tested: that an arrow which both helpers entered is recognized as one, since that rests on
+matching their boxes. Also that a description is stored and read back as it was entered, the order
+of the lines and their sections, the summary, and the numbers that tell apart boxes with one label.
 
 **Unconfirmed until two have seen it.** Proved:
 - A confirmed box, group, membership or arrow was entered alike by both helpers, or else someone
@@ -130,9 +131,11 @@ and their sections, the summary, and the numbers that tell apart boxes with one 
   box.
 
 Only tested: that what two helpers have seen does get confirmed, which labels are alike, and that
-each question has its own id and the right words and hints.
+each question has its own id, and words and hints that mean just the one thing.
 
 **What leads to or from a box.** Proved:
+- The arrows are those of the boxes and groups that have her label. A label that a check corrected
+  counts only if nothing else has it.
 - Each arrow that leads the way she asked has exactly one line for that direction, unless it was
   ruled out. One whose direction is in dispute counts both ways.
 - Every box that those arrows lead on to is named. A list of boxes farther on begins with
@@ -145,8 +148,8 @@ and that a box in an unconfirmed list can be reached at all.
 - With two descriptions, everything that's still undecided is an open question, and a helper is
   given one whenever there's one that they haven't answered and nobody else holds.
 - If any of those touches a box that she has asked about, the helper gets one that does. The box
-  that she asked for last comes before her others. Asking about a box records it, and no route hands
-  out a question in another way.
+  that she asked for last comes before her others. Asking about a box records it, and no other route
+  calls the step that hands a question out.
 
 Only tested: whether a label is in her posted question, and the order of the rest.
 
@@ -172,8 +175,9 @@ Checked as the server runs, and not proved:
 
 **The rest** is only tested: matching by labels and neighbors, the queue, claims and their lapsing,
 getting the outline after one description, and surviving crashes and disk faults. Many of the tests
-draw diagrams with groups and cycles, whose helpers miss, misspell and invent things and then answer
-in any order.
+draw diagrams with groups, cycles and repeated parts, whose helpers miss, misspell and invent things
+and then answer in any order.
 
 Matching is a best guess. A box that the helpers labeled quite differently, and gave different
-arrows, is listed and asked about as two boxes. A mistake that both helpers make alike is confirmed.
+arrows, is listed and asked about as two boxes, each with its own arrows. Boxes that share a label
+can be crossed where the descriptions differ. A mistake that both helpers make alike is confirmed.
