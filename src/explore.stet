@@ -241,6 +241,8 @@ fn farther_boxes(merged: Merged, starts: [Size], direction: Direction) -> (List<
   is_next = one_step_from(starts, steps)
   (all, trail) =
     (reached(merged.nodes.size, steps, starts), reached(merged.nodes.size, sure_steps, starts))
+
+  // This is the trail that `are_sure` asks for.
   prove is_sure_trail(trail, merged, starts, direction)
   var sure = List<Size>(), unsure = List<Size>()
   for at in 0..merged.nodes.size {

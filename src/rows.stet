@@ -34,9 +34,4 @@ proof fn one_more_line(text: [u8], line: [u8]) {
   require text.is_empty() or text[text.size - 1] == '\n', not line.has('\n')
   claim (text + line + ['\n']).parts('\n')
     == text.parts('\n')[..text.parts('\n').size - 1] + [line, []]
-
-  if text.size > 0 {
-    before = text[..text.size - 1]
-    parts_join(before, '\n', [])
-  }
 }
