@@ -1,24 +1,8 @@
 # Notes
 
 ## Open questions about the spec
-- **Who may help?** The spec says "colleagues", and nothing about accounts. Anyone who can reach
-  the server may join, and then sees every posted reference and question. Two accounts count as two
-  helpers, even if a describer has just left and joined again, so the server belongs on a network
-  that only colleagues can reach.
-- **Does an arrow that was checked and not found stay in the outline?** It does, once, as
-  unconfirmed, in a last section of its own. It's left out of the answer about what leads to or from
-  a box. Where two readings of one arrow were checked, the one that lost is left out of both.
-- **May a helper correct a label?** They can't. If one describer misspells a box and the other misses
-  it, the true answer to its question is no, and its arrows are ruled out with it, though they're
-  real. She is then told that no arrow leads there. A "yes, but it's labeled…" answer would mend that.
 - **Can she ask about just one of the boxes that share a label?** She can't. "App" describes them all,
   with one list of the boxes farther on, and "App number 2" is refused.
-- **Have two helpers seen an arrow if they gave its box different labels?** They have, if the two
-  boxes were proposed as one and a check finds just one label. So if one helper made up a box that
-  has the same arrows as a real one that they missed, those arrows are confirmed with no question.
-- **Which is "the box she asked about"?** Any box that she has asked about by name, the latest
-  first, and after those any box whose label is in her posted question. Asking for a box that isn't
-  in the outline yet is refused, and doesn't count.
 - **Do characters that can't be seen count in a label?** They do, since some scripts need them. So a
   label pasted with a zero-width space gets a question whose two readings look the same.
 
@@ -34,14 +18,23 @@
 6. Work that a helper has handed in is never lost or changed, unless I delete the diagram.
 
 ## Other rules
+- Anyone who can reach the server may join, and then sees every posted reference and question. Two
+  accounts are two helpers, even if a describer has just left and joined again.
+- An arrow that was checked and not found stays once in the outline, as unconfirmed, in its last
+  section. Where two readings of one arrow were checked, the one that lost is left out.
+- Two helpers have seen an arrow if a check finds that their two labels were one box. So if one made
+  up a box with the same arrows as a real one that they missed, those are confirmed with no question.
+- Her boxes are those that she has asked for by name, the latest first, and then those whose labels
+  are in her posted question. A refused request doesn't count.
+- Helpers can't correct a label. If one describer misspells a box and the other misses it, the true
+  answer to its question is no, and its arrows are ruled out with it.
 - A claim that has lapsed is still good until another helper needs its place, and then the oldest
   one goes. A helper may renew a claim any number of times, and it outlasts their account.
 - A description is final once it's handed in. If its helper deletes their account, it stays with
   the diagram.
 - Only the asker reads the outline. Helpers see what was posted, and the questions that they're given.
 - Boxes with different labels are proposed as one if a label is a slip of two characters or less, or
-  if more than two thirds of their ties to neighbors agree. If a check then finds just one of the
-  labels, both helpers' arrows count as arrows of that box.
+  if more than two thirds of their ties to neighbors agree.
 - An arrow is unconfirmed while either of its ends is, and is ruled out if either of them is.
 - A box and a group with the same label are proposed as one, if neither has a partner of its own kind.
 - Asking about a label describes every box and group that has it. An arrow to a group isn't an arrow
