@@ -63,3 +63,38 @@ test "what's ruled out leads nowhere" {
   expect answer_for(merged, "A", :to).contains("No arrows lead to it.")
   expect answer_for(merged, "Ghost", :from).ends_with("It wasn't found when it was checked.\n")
 }
+
+test "an arrow to a box that wasn't found is still told of" {
+  both = sketched("Web > API: calls; API > Legder: writes", "Web > API: calls")
+  merged = answered(both, [:no]).merge()
+  leading_to = """
+    Box "API".
+    1 arrow leads to it:
+      Arrow from "Web" to "API", labeled "calls".
+
+    """
+
+  expect explore(merged, "API", Direction.all) == leading_to + """
+    No arrows were found leading from it.
+    Entered by one helper, but not found when it was checked:
+      Unconfirmed: Arrow from "API" to "Legder", labeled "writes".
+
+    """
+
+  expect answer_for(merged, "API", :to) == leading_to
+  about_web = explore(merged, "Web", Direction.all) else ""
+  expect about_web.contains("No arrows lead to it.") and not about_web.contains("Legder")
+}
+
+test "an arrow that wasn't found comes last, isn't counted, and leads no farther" {
+  agreed = each("A > B; B > C; D", "A > B; B > C; D > E")
+  expect answer_for(answered(sketched("{agreed}; A > D", agreed), [:no]).merge(), "A", :from) == """
+    Box "A".
+    1 arrow leads from it:
+      Arrow from "A" to "B", with no label.
+    Farther on: "C".
+    Entered by one helper, but not found when it was checked:
+      Unconfirmed: Arrow from "A" to "D", with no label.
+
+    """
+}
