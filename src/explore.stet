@@ -65,6 +65,13 @@ fn answer_rows(merged: Merged, key: Text, directions: [Direction]) -> List<Row<T
     misses_no_box(result, merged, starts_for(merged, key), direction)
   }
 
+  // She isn't told that no arrow leads a way while the outline has one that does, in any section.
+  claim every row in result {
+    every direction: Direction {
+      if denies_arrows(row.text, direction) { has_no_arrows(merged, key, direction) }
+    }
+  }
+
   (names, starts) = (node_names(merged), starts_for(merged, key))
   var rows = List<Row<Topic>>()
   for at, keys in merged.label_keys() {

@@ -19,6 +19,26 @@ spec fn leads_from_any(link: Item<Link>, starts: [Size], direction: Direction) -
   }
 }
 
+spec fn denies_arrows(line: [u8], direction: Direction) -> Bool {
+  line.starts_with(if direction is :from { "No arrows lead from" } else { "No arrows lead to" })
+}
+
+// Whatever its standing, no arrow leads this way from any node that has this key.
+spec fn has_no_arrows(merged: Merged, key: Text, direction: Direction) -> Bool {
+  every link in merged.links {
+    every at, node in merged.nodes {
+      if is_called(node, key, merged) {
+        not is_near_end(at, link.reading, direction)
+          and not (link.live_rival() is some(rival) and is_near_end(at, rival, direction))
+      }
+    }
+  }
+}
+
+spec fn is_near_end(at: Int, link: Link, direction: Direction) -> Bool {
+  link.kind is :arrow and at == if direction is :from { link.from } else { link.to }
+}
+
 spec fn count_about(rows: [Row<Topic>], topic: Topic) -> Int {
   rows.count(row => row.topic == topic)
 }
