@@ -1,6 +1,9 @@
 # Notes
 
 ## Open questions about the spec
+- **What if she asks for "App", and only one of two Apps was found?** The answer gives the unfound
+  arrows of both, so that "No arrows lead from it" never follows a box that has one. It's only when
+  none of the boxes was found that the answer gives no arrows.
 - **Can she ask about just one of the boxes that share a label?** She can't. "App" describes them all,
   with one list of the boxes farther on, and "App number 2" is refused.
 - **Do characters that can't be seen count in a label?** They do, since some scripts need them. So a
@@ -8,7 +11,8 @@
 
 ## What must always hold
 1. I hear every arrow exactly once in the outline, even when the diagram has cycles.
-   An answer about a box leaves out no arrow that leads to or from it, unless a check ruled it out.
+   An answer about a box that stands leaves out no arrow that leads to or from it. I'm never told
+   that none does while the outline has one that does, even in its last section.
 2. Anything that only one helper has seen is read to me as unconfirmed. So is a box farther on that
    only an unconfirmed arrow leads to.
 3. Disputes that touch the box I asked about are handed out before the others.
@@ -39,6 +43,9 @@
 - A box and a group with the same label are proposed as one, if neither has a partner of its own kind.
 - Asking about a label describes every box and group that has it. An arrow to a group isn't an arrow
   to its members, so the answer names the box's group, which she can ask about in turn.
+- In each direction, an answer ends with any arrows from the outline's last section, under the same
+  heading. They aren't counted, and no box is reached through them. If there are no others, it says
+  "No arrows were found leading from it."
 - A label that a check corrected still finds its box, unless another box or group has that label.
 - A very long answer about a box isn't kept, so a retry with its idempotency key gets 409.
 - A helper has one question at a time for each diagram. If it lapses, they can still answer it until

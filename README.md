@@ -136,13 +136,16 @@ each question has its own id, and words and hints that mean just the one thing.
 **What leads to or from a box.** Proved:
 - The arrows are those of the boxes and groups that have her label. A label that a check corrected
   counts only if nothing else has it.
-- Each arrow that leads the way she asked has exactly one line for that direction, unless it was
-  ruled out. One whose direction is in dispute counts both ways.
-- Every box that those arrows lead on to is named. A list of boxes farther on begins with
+- Each arrow that leads the way she asked has exactly one line for that direction. One whose
+  direction is in dispute counts both ways. One that was ruled out has its line too, unless every
+  box that she asked about was ruled out.
+- No line begins "No arrows lead to" or "No arrows lead from" while any arrow does, even one that
+  was ruled out.
+- Every box that the standing arrows lead on to is named. A list of boxes farther on begins with
   "Unconfirmed" unless each is confirmed, and confirmed arrows lead all the way to it.
 
-Only tested: that the box's own line and its memberships are there, the headings and their counts,
-and that a box in an unconfirmed list can be reached at all.
+Only tested: that the box's own line and its memberships are there, the order of the lines, the
+other headings and their counts, and that a box in an unconfirmed list can be reached at all.
 
 **Her box's disputes first.** Proved:
 - With two descriptions, everything that's still undecided is an open question, and a helper is

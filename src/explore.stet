@@ -6,6 +6,7 @@ import json { Json }
 import ./description { Link }
 import ./labels
 import ./merge { Item, Merged, has_label, is_called }
+import ./outline { Section }
 import ./rows { Row, is_text_of, to_text }
 import ./wording {
   counted, link_sentence, name_at, names_nothing, node_names, node_sentence, tells_of,
@@ -24,6 +25,7 @@ type Topic =
   | membership(Size)
   | arrow(Direction, Size)
   | farther(Direction, List<Size>)
+  | unfound(Direction, Size)  // an arrow that was ruled out
   | nothing
 
 // Describes the boxes and groups that have this label, or returns none if there aren't any. Several
@@ -53,6 +55,19 @@ fn answer_rows(merged: Merged, key: Text, directions: [Direction]) -> List<Row<T
     }
   }
 
+  // So does each arrow that was ruled out, unless all that she asked about was ruled out too.
+  claim every direction: Direction {
+    every at, link in merged.links {
+      count_about(result, :unfound(direction, at))
+        == if not starts_for(merged, key).is_empty()
+            and is_unfound(link, nodes_for(merged, key), direction) {
+              directions.count(asked => asked == direction)
+            } else {
+              0
+            }
+    }
+  }
+
   // A line has its own ends and label, and says first if it's unconfirmed. So does a list of boxes
   // farther on, unless confirmed arrows lead all the way to each. No other line names anything.
   claim every row in result {
@@ -72,12 +87,13 @@ fn answer_rows(merged: Merged, key: Text, directions: [Direction]) -> List<Row<T
     }
   }
 
-  (names, starts) = (node_names(merged), starts_for(merged, key))
+  (names, nodes, starts) = (node_names(merged), nodes_for(merged, key), starts_for(merged, key))
   var rows = List<Row<Topic>>()
-  for at, keys in merged.label_keys() {
+  for at in nodes {
     invariant every row in rows { is_true_introduction(row, merged, names) }
+    invariant denies_nothing(rows)
 
-    if keys.has(key) { rows.append(introduction(merged, at, names)) }
+    rows.append(introduction(merged, at, names))
   }
 
   if starts.is_empty() { return rows }
@@ -93,20 +109,96 @@ fn answer_rows(merged: Merged, key: Text, directions: [Direction]) -> List<Row<T
       }
     }
 
+    invariant every way: Direction {
+      every at, link in merged.links {
+        count_about(rows, :unfound(way, at))
+          == if is_unfound(link, nodes, way) {
+            directions[..done].count(asked => asked == way)
+          } else {
+            0
+          }
+      }
+    }
+
     invariant every row in rows { is_true_row(row, merged, starts, names) }
+    invariant every row in rows {
+      every way: Direction {
+        if denies_arrows(row.text, way) { has_no_arrows(merged, key, way) }
+      }
+    }
+
     invariant every way: Direction {
       misses_no_box(rows, merged, starts, way)
         or (not directions[..done].has(way) and every at: Size { not is_listed(at, rows, way) })
     }
 
-    rows.append(arrow_rows(merged, starts, direction, names))
-    rows.append(farther_rows(merged, starts, direction, names))
+    proof none_either_way(merged, key, nodes, starts, :to)
+    proof none_either_way(merged, key, nodes, starts, :from)
+    rows.append(direction_rows(merged, nodes, starts, direction, names))
   }
 
   rows
 }
 
-// The positions of the nodes that have this key, apart from any that were ruled out.
+// The part of the answer for one direction. `starts` are those of `nodes` that weren't ruled out.
+fn direction_rows(
+  merged: Merged,
+  nodes: [Size],
+  starts: [Size],
+  direction: Direction,
+  names: [Text],
+) -> List<Row<Topic>> {
+  claim every way: Direction {
+    every at, link in merged.links {
+      count_about(result, :arrow(way, at))
+        == Int(way == direction and leads_from_any(link, starts, way))
+    }
+  }
+
+  claim every way: Direction {
+    every at, link in merged.links {
+      count_about(result, :unfound(way, at))
+        == Int(way == direction and is_unfound(link, nodes, way))
+    }
+  }
+
+  claim every row in result { is_true_row(row, merged, starts, names) }
+  claim every row in result {
+    if row.topic is :farther(way, _) { way == direction }
+  }
+
+  claim misses_no_box(result, merged, starts, direction)
+  claim every row in result {
+    every way: Direction {
+      if denies_arrows(row.text, way) {
+        every link in merged.links {
+          not leads_from_any(link, starts, way) and not is_unfound(link, nodes, way)
+        }
+      }
+    }
+  }
+
+  unfound = unfound_rows(merged, nodes, direction, names)
+  arrow_rows(merged, starts, direction, names, has_unfound: not unfound.is_empty())
+    + farther_rows(merged, starts, direction, names)
+    + unfound
+}
+
+// The positions of the nodes that have this key.
+fn nodes_for(merged: Merged, key: Text) -> List<Size> {
+  claim every at: Size {
+    result.has(at) == (merged.nodes.get(at) is some(node) and is_called(node, key, merged))
+  }
+
+  var nodes = List<Size>()
+  for at, keys in merged.label_keys() {
+    if keys.has(key) { nodes.push(at) }
+  }
+
+  nodes
+}
+
+// The same, apart from any that were ruled out.
 fn starts_for(merged: Merged, key: Text) -> List<Size> {
   claim every at: Size {
     result.has(at)
@@ -122,17 +214,13 @@ fn starts_for(merged: Merged, key: Text) -> List<Size> {
     }
   }
 
-  var starts = List<Size>()
-  for at, keys in merged.label_keys() {
-    if keys.has(key) and merged.nodes[at].standing is not :ruled_out { starts.push(at) }
-  }
-
-  starts
+  nodes_for(merged, key).filter(at => merged.nodes[at].standing is not :ruled_out)
 }
 
 // The node itself, with its group and its members.
 fn introduction(merged: Merged, at: Size, names: [Text]) -> List<Row<Topic>> {
   claim every row in result { is_true_introduction(row, merged, names) }
+  claim denies_nothing(result)
 
   node = merged.nodes[at]
   var rows: List<Row<Topic>> = [Row { topic: :node(at), text: node_sentence(node, names[at]) }]
@@ -156,6 +244,7 @@ fn arrow_rows(
   starts: [Size],
   direction: Direction,
   names: [Text],
+  has_unfound: Bool,
 ) -> List<Row<Topic>> {
   claim every way: Direction {
     every at, link in merged.links {
@@ -165,7 +254,17 @@ fn arrow_rows(
   }
 
   claim every row in result {
-    row.topic is not :farther(_, _) and is_true_row(row, merged, starts, names)
+    row.topic is :arrow(_, _) | :nothing and is_true_row(row, merged, starts, names)
+  }
+
+  claim every row in result {
+    every way: Direction {
+      if denies_arrows(row.text, way) {
+        way == direction
+          and not has_unfound
+          and every link in merged.links { not leads_from_any(link, starts, way) }
+      }
+    }
   }
 
   var rows = List<Row<Topic>>()
@@ -176,8 +275,10 @@ fn arrow_rows(
     }
 
     invariant every row in rows {
-      row.topic is not :farther(_, _) and is_true_row(row, merged, starts, names)
+      row.topic is :arrow(_, _) and is_true_row(row, merged, starts, names)
     }
+
+    invariant denies_nothing(rows)
 
     if steps_of(link, direction).any(step => starts.has(step.near)) {
       rows.push(Row { topic: :arrow(direction, at), text: "  " + link_sentence(link, names) })
@@ -186,18 +287,79 @@ fn arrow_rows(
 
   heading: Row<Topic> = Row {
     topic: :nothing,
-    text: arrows_heading(rows.size, direction, starts.size),
+    text: arrows_heading(rows.size, direction, starts.size, has_unfound),
   }
 
   [heading] + rows
 }
 
-fn arrows_heading(arrow_count: Size, direction: Direction, start_count: Size) -> Text {
+fn arrows_heading(
+  arrow_count: Size,
+  direction: Direction,
+  start_count: Size,
+  has_unfound: Bool,
+) -> Text {
   claim names_nothing(result)
+  claim every way: Direction {
+    if denies_arrows(result, way) { way == direction and arrow_count == 0 and not has_unfound }
+  }
 
   way = "{direction.name} {if start_count == 1 { "it" } else { "them" }}"
-  if arrow_count == 0 { return "No arrows lead {way}." }
-  "{counted(arrow_count, "arrow leads", "arrows lead")} {way}:"
+  if arrow_count > 0 {
+    return "{counted(arrow_count, "arrow leads", "arrows lead")} {way}:"
+  }
+
+  heading = if has_unfound {
+    "No arrows were found leading {way}."
+  } else {
+    "No arrows lead {way}."
+  }
+
+  prove if has_unfound { heading[10] == 'w' }
+  prove every other: Direction {
+    if denies_arrows(heading, other) { heading[10] == 'l' }
+  }
+
+  heading
+}
+
+// The arrows of the outline's last section that lead to or from these nodes, under its heading. If
+// there are none, there's no heading either.
+fn unfound_rows(
+  merged: Merged,
+  nodes: [Size],
+  direction: Direction,
+  names: [Text],
+) -> List<Row<Topic>> {
+  claim every way: Direction {
+    every at, link in merged.links {
+      count_about(result, :unfound(way, at))
+        == Int(way == direction and is_unfound(link, nodes, way))
+    }
+  }
+
+  claim every row in result { is_true_unfound(row, merged, names) }
+  claim denies_nothing(result)
+
+  var rows = List<Row<Topic>>()
+  for at, link in merged.links {
+    invariant every way: Direction, i: Size {
+      count_about(rows, :unfound(way, i))
+        == Int(way == direction and i < at and is_unfound(merged.links[i], nodes, way))
+    }
+
+    invariant every row in rows { is_true_unfound(row, merged, names) }
+    invariant denies_nothing(rows)
+
+    if link.reading.kind is not :arrow or link.standing is not :ruled_out { continue }
+    if nodes.has(step_along(link.reading, direction).near) {
+      rows.push(Row { topic: :unfound(direction, at), text: "  " + link_sentence(link, names) })
+    }
+  }
+
+  if rows.is_empty() { return rows }
+  heading: Row<Topic> = Row { topic: :nothing, text: Section.ruled_out.heading }
+  [heading] + rows
 }
 
 // The boxes beyond those arrows. One that's only reached by way of an unconfirmed arrow is itself
@@ -213,6 +375,7 @@ fn farther_rows(
   }
 
   claim misses_no_box(result, merged, starts, direction)
+  claim denies_nothing(result)
 
   (sure, unsure) = farther_boxes(merged, starts, direction)
   var rows = List<Row<Topic>>()

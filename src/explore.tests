@@ -60,7 +60,7 @@ test "a label that lost doesn't bring its box into the answer about another" {
 
 test "what's ruled out leads nowhere" {
   merged = answered(sketched("Ghost > A", "A"), [:no]).merge()
-  expect answer_for(merged, "A", :to).contains("No arrows lead to it.")
+  expect answer_for(merged, "A", :to).contains("No arrows were found leading to it.")
   expect answer_for(merged, "Ghost", :from).ends_with("It wasn't found when it was checked.\n")
 }
 
@@ -95,6 +95,34 @@ test "an arrow that wasn't found comes last, isn't counted, and leads no farther
     Farther on: "C".
     Entered by one helper, but not found when it was checked:
       Unconfirmed: Arrow from "A" to "D", with no label.
+
+    """
+}
+
+test "boxes that are described together have an unfound arrow between them once each way" {
+  merged = answered(sketched("W#1 > W#2", "W#1; W#2"), [:no]).merge()
+  expect explore(merged, "W", Direction.all) == """
+    Box "W" number 1.
+    Box "W" number 2.
+    No arrows were found leading to them.
+    Entered by one helper, but not found when it was checked:
+      Unconfirmed: Arrow from "W" number 1 to "W" number 2, with no label.
+    No arrows were found leading from them.
+    Entered by one helper, but not found when it was checked:
+      Unconfirmed: Arrow from "W" number 1 to "W" number 2, with no label.
+
+    """
+}
+
+test "the arrows of a namesake that wasn't found aren't denied either" {
+  merged = answered(sketched("A > W#1; W#2 > B", "A > W; B"), [:no]).merge()
+  expect answer_for(merged, "W", :from) == """
+    Box "W" number 1.
+    Unconfirmed: Box "W" number 2.
+    It wasn't found when it was checked.
+    No arrows were found leading from it.
+    Entered by one helper, but not found when it was checked:
+      Unconfirmed: Arrow from "W" number 2 to "B", with no label.
 
     """
 }

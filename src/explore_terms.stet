@@ -19,8 +19,22 @@ spec fn leads_from_any(link: Item<Link>, starts: [Size], direction: Direction) -
   }
 }
 
+// It's an arrow that was ruled out, and that was entered as leading this way from one of the nodes.
+spec fn is_unfound(link: Item<Link>, nodes: [Size], direction: Direction) -> Bool {
+  link.standing is :ruled_out and any at in nodes { is_near_end(at, link.reading, direction) }
+}
+
+spec fn denies_nothing(rows: [Row<Topic>]) -> Bool {
+  every row in rows {
+    not denies_arrows(row.text, :to) and not denies_arrows(row.text, :from)
+  }
+}
+
 spec fn denies_arrows(line: [u8], direction: Direction) -> Bool {
-  line.starts_with(if direction is :from { "No arrows lead from" } else { "No arrows lead to" })
+  match direction {
+    :from => line.starts_with("No arrows lead from")
+    :to => line.starts_with("No arrows lead to")
+  }
 }
 
 // Whatever its standing, no arrow leads this way from any node that has this key.
@@ -30,6 +44,35 @@ spec fn has_no_arrows(merged: Merged, key: Text, direction: Direction) -> Bool {
       if is_called(node, key, merged) {
         not is_near_end(at, link.reading, direction)
           and not (link.live_rival() is some(rival) and is_near_end(at, rival, direction))
+      }
+    }
+  }
+}
+
+// An arrow that touches one of the nodes is either followed, or told of as not found.
+proof fn none_either_way(
+  merged: Merged,
+  key: Text,
+  nodes: [Size],
+  starts: [Size],
+  direction: Direction,
+) {
+  require every at, node in merged.nodes {
+    if is_called(node, key, merged) {
+      nodes.has(at) and (node.standing is :ruled_out or starts.has(at))
+    }
+  }
+
+  claim has_no_arrows(merged, key, direction) or any link in merged.links {
+    leads_from_any(link, starts, direction) or is_unfound(link, nodes, direction)
+  }
+
+  prove every link in merged.links {
+    every at in starts {
+      if link.standing is not :ruled_out
+          and (is_near_end(at, link.reading, direction)
+            or (link.live_rival() is some(rival) and is_near_end(at, rival, direction))) {
+        leads(link, direction, at, link.reading.from) or leads(link, direction, at, link.reading.to)
       }
     }
   }
@@ -46,7 +89,7 @@ spec fn count_about(rows: [Row<Topic>], topic: Topic) -> Int {
 spec fn is_true_row(row: Row<Topic>, merged: Merged, starts: [Size], names: [Text]) -> Bool {
   match row.topic {
     :node(_) | :membership(_) | :nothing => is_true_introduction(row, merged, names)
-    :arrow(_, at) => tells_of(row.text, :link(at), merged, names)
+    :arrow(_, at) | :unfound(_, at) => tells_of(row.text, :link(at), merged, names)
     :farther(direction, boxes) => {
       words = farther_words(boxes, direction, names)
       row.text == "Unconfirmed: " + words
@@ -60,7 +103,15 @@ spec fn is_true_introduction(row: Row<Topic>, merged: Merged, names: [Text]) -> 
     :node(at) => tells_of(row.text, :node(at), merged, names)
     :membership(at) => tells_of(row.text, :link(at), merged, names)
     :nothing => names_nothing(row.text)
-    :arrow(_, _) | :farther(_, _) => false
+    :arrow(_, _) | :farther(_, _) | :unfound(_, _) => false
+  }
+}
+
+spec fn is_true_unfound(row: Row<Topic>, merged: Merged, names: [Text]) -> Bool {
+  match row.topic {
+    :unfound(_, at) => tells_of(row.text, :link(at), merged, names)
+    :nothing => names_nothing(row.text)
+    else => false
   }
 }
 

@@ -307,12 +307,15 @@ test "what leads to or from each box agrees with the outline" (
   for turn in turns.first_items(6) { _ = checking.take_turn(turn) }
   merged = checking.testimony.merge()
   lines = standing_lines(outline(merged))
+  last_section = lines_with(outline(merged).cut_text("Entered by one helper").1 else "", "\"")
+    .map(line => "{line}")
   for own_line in lines.filter(line => told_by(line)[0] is :box(_) | :group(_)) {
     starts = labels_in([own_line])
     for direction in Direction.all {
       text = explore(merged, starts.keys()[seed % starts.size], [direction]) else ""
       told = lines_with(text, "\"").map(line => "{line.trim()}")
-      arrows = lines.filter(line => not next_labels([line], starts, direction).is_empty())
+      arrows =
+        (lines + last_section).filter(line => not next_labels([line], starts, direction).is_empty())
       memberships = lines_with(lines.join("\n"), " is inside ")
         .filter(line => labels_in([line]).has_any(starts))
         .map(line => "{line}")

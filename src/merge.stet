@@ -65,7 +65,7 @@ pub type Merged {
   pub readonly links: List<Item<Link>>,
   pub readonly has_two_descriptions: Bool,
 }
-  // A link is confirmed only if both of its ends are.
+  // A link is confirmed only if both of its ends are, and is ruled out if either is.
   claim every link in @links { is_no_surer_than_ends(link, @nodes) }
 
   // Two readings of a link are of one kind, and are between the same two nodes.

@@ -10,6 +10,8 @@ pub spec fn is_no_surer_than_ends(link: Item<Link>, nodes: [Item<Node>]) -> Bool
     and nodes.get(link.reading.to) is some(to)
     and (link.standing is not :confirmed
       or (from.standing is :confirmed and to.standing is :confirmed))
+    and (link.standing is :ruled_out
+      or (from.standing is not :ruled_out and to.standing is not :ruled_out))
 }
 
 pub spec fn Testimony.is_sole(self) -> Bool {
