@@ -6,6 +6,7 @@ import server/request_search
 import server/scenarios { Reply, TestClient, anonymous, as_user, day, kill, start, wait }
 import server/two_worlds
 import ./drawing { Drawing, Shape }
+import ./sketch { transcript_of }
 
 fn with_server(scenario: fn()) { scenarios.run(main, scenario) }
 
@@ -337,6 +338,67 @@ test "disputes that touch the box she asked about are handed out first" with sce
     // Bo is moved to the new box's question, which frees his old one.
     expect ask(ann, id, "Cache").status() == 200
     expect next_is_about(bo, id, "Cache") and next_is_about(cy, id, "Ledger")
+  })
+}
+
+const two_stacks =
+  "EU > App#1; App#1 > Orders; Orders > Backup; US > App#2; App#2 > Reports; Reports > Archive"
+
+// Ann's diagram, which Bo and then Cy describe with these sketches.
+fn sketched_by_two(first: Str, second: Str) -> Disputed {
+  (ann, bo, cy) = (sign_up("ann"), sign_up("bo"), sign_up("cy"))
+  id = post(ann).text_at("id")
+  describe(bo, id, transcript_of(first))
+  describe(cy, id, transcript_of(second))
+  Disputed { id, ann, bo, cy }
+}
+
+test "she can ask about a box by the number that the outline gives it" with scenarios {
+  with_server(() => {
+    Disputed { id, ann, .. } = sketched_by_two(two_stacks, two_stacks)
+    for name in ["app number 2", `"App" number 2`, " \" APP\"  Number\t2 "] {
+      body = json.object().put("box", name).put("direction", "from").finish()
+      expect ann.post("/diagrams/{id}/ask", body).body == """
+        Box "App" number 2.
+        1 arrow leads from it:
+          Arrow from "App" number 2 to "Reports", with no label.
+        Farther on: "Archive".
+
+        """
+    }
+
+    for name in ["App number 3", "App number 0", "App number 02", "Orders number 1", `"App"`] {
+      refused = ask(ann, id, name)
+      expect refused.status() == 404 and refused.text_at("error") == "no_such_box"
+    }
+
+    expect ask(ann, id, "App").body.starts_with("Box \"App\" number 1.\nBox \"App\" number 2.\n")
+  })
+}
+
+test "a numbered box's disputes come before its namesake's, even after a restart" with scenarios {
+  (number, other, far_end) = each((1, 2, "EU"), (2, 1, "US"))
+  with_server(() => {
+    Disputed { id, ann, .. } = sketched_by_two(two_stacks, "{two_stacks}; App#1 > EU; App#2 > US")
+    for name in ["App number {other}", "App", "App number {number}"] {
+      expect ask(ann, id, name).status() == 200
+    }
+
+    expect ask(ann, id, "App number 3").status() == 404
+    kill()
+    start([])
+    expect next_is_about(sign_up("di"), id, "to \"{far_end}\"")
+  })
+}
+
+test "a label that reads like a numbered name wins" with scenarios {
+  with_server(() => {
+    ann = sign_up("ann")
+    id = post(ann).text_at("id")
+    describe(sign_up("bo"), id, transcript_of("App#1; App#2; App number 2"))
+    no_arrows = "\nNo arrows lead to it.\nNo arrows lead from it.\n"
+    expect ask(ann, id, "App number 2").body == `Unconfirmed: Box "App number 2".` + no_arrows
+    expect ask(ann, id, `"App" number 2`).body == `Unconfirmed: Box "App" number 2.` + no_arrows
   })
 }
 

@@ -1,6 +1,7 @@
 // Short ways for tests to write a description.
+import json
 import random
-import ./description { Description, Link, Node }
+import ./description { ArrowEntry, Description, Link, Node, ShapeEntry, Transcript }
 import ./matching
 import ./merge { Testimony }
 import ./verdict { Answer, Choice, Describers }
@@ -34,6 +35,14 @@ fn position(edit ids: List<Text>, id: Str) -> Size {
   name: Text = id.trim()
   ids.push_unique(name)
   ids.find(name) else panic("it was just added")
+}
+
+// A sketch that has no groups, as a helper would send it.
+pub fn transcript_of(text: Str) -> Text {
+  Description { nodes, links } = sketch(text)
+  boxes = List.filled_by(nodes.size, at => ShapeEntry { label: nodes[at].label, id: "{at}" })
+  arrows = links.map(link => ArrowEntry { from: "{link.from}", to: "{link.to}", label: link.label })
+  json.encode(Transcript { boxes, arrows })
 }
 
 // The same diagram, as entered in another order.
