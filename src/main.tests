@@ -6,6 +6,7 @@ import server/request_search
 import server/scenarios { Reply, TestClient, anonymous, as_user, day, kill, start, wait }
 import server/two_worlds
 import ./drawing { Drawing, Shape }
+import ./namesakes { name_in, sketch_by }
 import ./sketch { transcript_of }
 
 fn with_server(scenario: fn()) { scenarios.run(main, scenario) }
@@ -406,14 +407,14 @@ type SmallDrawing = Drawing where it.arrows.size <= 12
 data Guess { helper: u8, option: u8 }
 type Guesses = List<Guess> where it.size <= 8
 
-// Takes each question that the helper can be given, without settling any, and returns their words.
-fn all_questions(helper: TestClient, id: Str) -> List<Text> {
-  var texts = List<Text>()
+// Takes each question that the helper can be given, without settling any.
+fn all_questions(helper: TestClient, id: Str) -> List<Reply> {
+  var questions = List<Reply>()
   loop {
     handed = next_question(helper, id)
-    if handed.status() == 204 { return texts }
-    texts.push(handed.text_at("question.text"))
+    if handed.status() == 204 { return questions }
     expect answer(helper, id, handed, "unsure").status() == 204
+    questions.push(handed)
   }
 }
 
@@ -443,13 +444,40 @@ test "on a drawn diagram, the queue keeps up with the answers, and her box's que
     // She has asked about another box before this one.
     _ = ask(ann, id, "Gateway")
     asked = ask(ann, id, shape.right)
-    questions = all_questions(di, id)
+    questions = all_questions(di, id).map(handed => handed.text_at("question.text"))
     expect ann.get("/diagrams/{id}").int_at("open_questions") == questions.size
     expect queue_of(di).is_empty()
     if asked.status() == 200 {
       name = "\"{asked.body.split('"').list()[1]}\""
       expect questions.map(text => not text.contains(name)).is_sorted()
     }
+  })
+}
+
+type FewArrows = List<namesakes.Arrow> where it.size <= 10
+
+// A question about an arrow names its ends, and one about a numbered box has its name in a hint.
+fn touches(handed: Reply, name: Str) -> Bool {
+  text = handed.text_at("question.text")
+  if text.contains("an arrow") { text.contains(name) } else { handed.contains("one is {name}.") }
+}
+
+test "on a drawn diagram, the questions about any box that she asks for by number come first" (
+  arrows: FewArrows,
+  pick: u8,
+) with scenarios {
+  set_time_limit(120s)
+  with_server(() => {
+    Disputed { id, ann, bo, .. } = sketched_by_two(sketch_by(:bo, arrows), sketch_by(:cy, arrows))
+    text = outline_of(ann, id)
+    names = text.lines().filter_map(line => name_in(line)).filter(name => name.contains(" number "))
+    if names.is_empty() { return }
+
+    name = names[pick % names.size]
+    label = name.split('"').list()[1]
+    expect ask(ann, id, label).status() == 200
+    expect ask(ann, id, "{label} number {name.cut_last(' ').1 else ""}").status() == 200
+    expect all_questions(bo, id).map(handed => not touches(handed, name)).is_sorted()
   })
 }
 

@@ -7,24 +7,24 @@ import ./questions { open_disputes, question_for }
 import ./sketch { answered, sketched }
 
 // "Apps" is near enough to "App" to be offered as another reading of it.
-table Box | id: Str {
-  app1    | "App#1"
-  app2    | "App#2"
-  app3    | "App#3"
-  apps    | "Apps"
-  db1     | "DB#1"
-  db2     | "DB#2"
+pub table Box | id: Str {
+  app1        | "App#1"
+  app2        | "App#2"
+  app3        | "App#3"
+  apps        | "Apps"
+  db1         | "DB#1"
+  db2         | "DB#2"
 }
 
-type EnteredBy = bo | cy | both
-data Arrow { from: Box, to: Box, by: EnteredBy }
+pub type EnteredBy = bo | cy | both
+pub data Arrow { from: Box, to: Box, by: EnteredBy }
 
 // Each of `picks` chooses among the options of the first open question.
-data Picture { arrows: List<Arrow>, picks: List<u8> }
+data Picture { arrows: List<Arrow>, groups: List<Box>, picks: List<u8> }
 
-fn Picture.sketch(self, helper: EnteredBy) -> Text {
+pub fn sketch_by(helper: EnteredBy, arrows: [Arrow]) -> Text {
   var text = "Title"
-  for arrow in @arrows {
+  for arrow in arrows {
     if arrow.by == helper or arrow.by is :both { text.add("; {arrow.from.id} > {arrow.to.id}") }
   }
 
@@ -32,7 +32,8 @@ fn Picture.sketch(self, helper: EnteredBy) -> Text {
 }
 
 fn Picture.checked(self) -> Testimony {
-  var testimony = sketched(@sketch(:bo), @sketch(:cy))
+  groups = @groups.first_items(2).map(group => "; Title in {group.id}").join("")
+  var testimony = sketched(sketch_by(:bo, @arrows) + groups, sketch_by(:cy, @arrows) + groups)
   for pick in @picks {
     merged = testimony.merge()
     dispute = open_disputes(merged).first() else break
@@ -76,6 +77,52 @@ test "an answer ends with the arrows of the outline's last section, and never de
       }
 
       expect found.contains("\n{heading} {direction.name} ")
+    }
+  }
+}
+
+// The name in a line about a box or a group, as in `"App" (or "Apps") number 2`.
+pub fn name_in(line: Str) -> Str? {
+  sentence = line.trim_prefix("Unconfirmed: ").cut('.').0
+  sentence.strip_prefix("Box ") else sentence.strip_prefix("The ")
+}
+
+fn names_in(text: Str) -> List<Str> { text.lines().filter_map(line => name_in(line)) }
+
+fn arrows_in(text: Str) -> List<Text> {
+  lines = text.lines().filter(line => line.contains("Arrow from"))
+  lines.map(line => line.trim().replace(" It leads back to an earlier box.", ""))
+}
+
+// The arrows have no labels, so if one has two readings, they differ in its direction.
+fn may_lead(arrow: Str, direction: Direction, names: [Str]) -> Bool {
+  Direction.all.any(way => {
+    (way == direction or arrow.contains("The other helper"))
+      and names.any(name => end_of(arrow, way) == name)
+  })
+}
+
+test "a label and a number find just what the outline calls so, and that one's arrows" (
+  picture: Picture,
+) {
+  merged = picture.checked().merge()
+  text = outline(merged)
+  standing = names_in(text.cut_text(last_heading).0)
+  for label in ["App", "Apps", "DB"] {
+    for number in 0..=5 {
+      names = names_in(text).filter(name => {
+        name.split('"').get(1) == label and name.ends_with(" number {number}")
+      })
+
+      for (typed, direction) in [(label, Direction.to), ("\"{label}\"", :from)] {
+        answer = explore(merged, "{typed} number {number}", [direction])
+        expect (answer is none) == names.is_empty()
+        expect names_in(answer else "").sorted() == names.sorted()
+
+        is_found = names.any(name => standing.has(name))
+        arrows = arrows_in(text).filter(arrow => is_found and may_lead(arrow, direction, names))
+        expect arrows_in(answer else "").sorted() == arrows.sorted()
+      }
     }
   }
 }
