@@ -4,8 +4,6 @@
 - **What if she asks for "App", and only one of two Apps was found?** The answer gives the unfound
   arrows of both, so that "No arrows lead from it" never follows a box that has one. It's only when
   none of the boxes was found that the answer gives no arrows.
-- **Can she ask about just one of the boxes that share a label?** She can't. "App" describes them all,
-  with one list of the boxes farther on, and "App number 2" is refused.
 - **Do characters that can't be seen count in a label?** They do, since some scripts need them. So a
   label pasted with a zero-width space gets a question whose two readings look the same.
 
@@ -16,6 +14,7 @@
 2. Anything that only one helper has seen is read to me as unconfirmed. So is a box farther on that
    only an unconfirmed arrow leads to.
 3. Disputes that touch the box I asked about are handed out before the others.
+   I can ask about a numbered box alone, and its disputes are then handed out first.
 4. My two descriptions are independent. They come from two people, neither of them me, and neither
    can see the other's work first.
 5. I get an outline as soon as one helper has described the diagram.
@@ -43,10 +42,15 @@
 - A box and a group with the same label are proposed as one, if neither has a partner of its own kind.
 - Asking about a label describes every box and group that has it. An arrow to a group isn't an arrow
   to its members, so the answer names the box's group, which she can ask about in turn.
+- `App number 2` or `"App" number 2` describes just the box, or the box and the group, that the
+  outline now calls so. The number goes with a disputed label's first reading, and one that the
+  outline doesn't give is refused. If what she typed is itself a label in the outline, that wins.
+- A box that she asked for by number stays hers if its number or its label later changes.
 - In each direction, an answer ends with any arrows from the outline's last section, under the same
   heading. They aren't counted, and no box is reached through them. If there are no others, it says
   "No arrows were found leading from it."
-- A label that a check corrected still finds its box, unless another box or group has that label.
+- A label that a check corrected still finds its box, unless another box or group has that label,
+  or is called so by its number.
 - A very long answer about a box isn't kept, so a retry with its idempotency key gets 409.
 - A helper has one question at a time for each diagram. If it lapses, they can still answer it until
   someone else takes it. Nobody is asked the same question twice, even after "unsure".

@@ -92,8 +92,9 @@ For the asker:
   `DELETE /diagrams/:id` deletes it.
 - `GET /diagrams/:id/outline` is the outline, or 409 until there's a description. With `?wait=true`
   it waits up to 25 seconds for one.
-- `POST /diagrams/:id/ask` takes a `box`, and optionally a `direction` of `to` or `from`. It also
-  moves that box's disputes to the front.
+- `POST /diagrams/:id/ask` takes a `box`, and optionally a `direction` of `to` or `from`. The box is
+  a label, or a name such as `App number 2` for one of several that share a label. It also moves
+  that box's disputes to the front.
 
 For helpers:
 - `GET /queue` lists the diagrams that need the caller, the most urgent first and then the oldest.
@@ -134,8 +135,8 @@ Only tested: that what two helpers have seen does get confirmed, which labels ar
 each question has its own id, and words and hints that mean just the one thing.
 
 **What leads to or from a box.** Proved:
-- The arrows are those of the boxes and groups that have her label. A label that a check corrected
-  counts only if nothing else has it.
+- If she types a label that's in the outline, the arrows are those of the boxes and groups that have
+  it. A label that a check corrected counts only if nothing else has it.
 - Each arrow that leads the way she asked has exactly one line for that direction. One whose
   direction is in dispute counts both ways. One that was ruled out has its line too, unless every
   box that she asked about was ruled out.
@@ -144,21 +145,22 @@ each question has its own id, and words and hints that mean just the one thing.
 - Every box that the standing arrows lead on to is named. A list of boxes farther on begins with
   "Unconfirmed" unless each is confirmed, and confirmed arrows lead all the way to it.
 
-Only tested: that the box's own line and its memberships are there, the order of the lines, the
-other headings and their counts, and that a box in an unconfirmed list can be reached at all.
+Only tested: which box a numbered name stands for, and that any other name is refused. Also that
+the box's own line and its memberships are there, the order of the lines, the other headings and
+their counts, and that a box in an unconfirmed list can be reached at all.
 
 **Her box's disputes first.** Proved:
 - With two descriptions, everything that's still undecided is an open question, and a helper is
   given one whenever there's one that they haven't answered and nobody else holds.
 - If any of those touches a box that she has asked about, the helper gets one that does. The box
-  that she asked for last comes before her others. Asking about a box records it, and no other route
-  calls the step that hands a question out.
+  that she asked for last, by label or by number, comes before her others. Asking records the box
+  that the answer was about, and no other route calls the step that hands a question out.
 
 Only tested: whether a label is in her posted question, and the order of the rest.
 
 **Independent descriptions.** Proved:
 - Until both are in, the one function that can read a stored description refuses anyone but the
-  asker, in words that don't depend on it. The labels that she has asked about make no difference to
+  asker, in words that don't depend on it. The boxes that she has asked about make no difference to
   how a diagram is shown, or to who may help with it.
 
 These trust each route to pass the real caller. That no whole reply to the second helper depends on

@@ -5,12 +5,12 @@ import server/http { Created, Reply, Request, Response, SignedIn }
 import server/updates
 import server/verbs { Verbs }
 import ./access
-import ./description { Label }
 import ./diagram { Diagram, Inquiry, Reference, Urgency }
 import ./explore { Direction, explore }
 import ./labels { one_line }
 import ./outline { outline }
 import ./state { State, database }
+import ./subject { Name, find_subject }
 import ./views { DiagramPage, DiagramView, PageWanted, view }
 
 pub fn add_routes(edit router: http.Router<Text>) {
@@ -92,7 +92,7 @@ fn outline_reply(state: State, user_id: Str, id: Str) -> Response {
   http.text(200, title + outline(access.testimony(state, user_id, id).merge()))
 }
 
-data Asked is Json { box: Label, direction: Direction? = none }
+data Asked is Json { box: Name, direction: Direction? = none }
 
 // This is a write because it also moves that box's disputes to the front.
 fn ask(caller: SignedIn<Text>, request: Request, id: Str, asked: Asked) -> Response {
@@ -109,25 +109,28 @@ fn answer_about(
   box: Str,
   directions: [Direction],
 ) -> Text {
-  // The answer is about that box in this diagram's testimony.
+  // The answer is about what that name stands for in this diagram's testimony.
   claim if succeeds {
     last access.testimony(_, _, which) returned testimony
       and which == id
-      and explore(testimony.merge(), box, directions) == some(result)
+      and find_subject(testimony.merge(), box) is some(subject)
+      and explore(testimony.merge(), subject, directions) == result
   }
 
-  // The box becomes the latest that she has asked about, and the earlier ones stay.
+  // That becomes the latest that she has asked about, and the earlier ones stay.
   claim if succeeds {
     (old state).diagrams.row(id) is some(was)
       and state.diagrams.row(id) is some(now)
-      and now.asked_about.first() == some(labels.key(box))
-      and was.asked_about.all(key => now.asked_about.has(key))
+      and last find_subject returned some(subject)
+      and now.asked_about.first() == some(subject)
+      and was.asked_about.all(earlier => now.asked_about.has(earlier))
   }
 
   var diagram = access.own_diagram(state, user_id, id)
-  text = explore(access.testimony(state, user_id, id).merge(), box, directions)
+  merged = access.testimony(state, user_id, id).merge()
+  subject = find_subject(merged, box)
     else fail error.new(404, "No box or group has that label.", code: "no_such_box")
-  diagram.note_interest(labels.key(box))
+  diagram.note_interest(subject)
   state.diagrams.put(id, diagram)
-  text
+  explore(merged, subject, directions)
 }

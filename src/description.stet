@@ -18,7 +18,8 @@ pub fn Link.joins(self, node: Size) -> Bool { @from == node or @to == node }
 
 pub data Description { nodes: List<Node>, links: List<Link> }
 
-pub type Label = Text where it.char_count() <= 200, "must have at most 200 characters"
+pub const longest_label = 200
+pub type Label = Text where it.char_count() <= longest_label, "must have at most 200 characters"
 
 // A box or a group, as a helper enters it. Arrows and members refer to it by its `id`, which is its
 // label unless one is given.

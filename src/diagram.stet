@@ -1,5 +1,7 @@
 // A posted diagram: what its asker wants to know, how soon, and who is describing it.
 import json { Json }
+import server/store
+import ./subject { Subject }
 
 // Where a helper finds the picture: a link, or words such as "slide 4 of the March review".
 pub type Reference = Text where not it.is_blank() and it.size <= 2_000, "must have 1 to 2,000 bytes"
@@ -32,22 +34,54 @@ pub data Diagram {
   claims: List<Hold> = [],
   describers: List<Text> = [],  // in the order that they handed in their descriptions
 
-  // The keys of the labels that she has asked about, the latest first. They come from the
-  // descriptions, so helpers aren't shown them.
-  asked_about: List<Text> = [],
+  // What she has asked about, the latest first. It comes from the descriptions, so helpers aren't
+  // shown it.
+  asked_about: List<Subject> = [],
 
   backlog: Backlog = Backlog {},
 }
 
+pub Diagram is store.Row {
+  version = 2
+  fn upgrade(take old: DiagramV1) -> Diagram {
+    Diagram {
+      asker: old.asker,
+      reference: old.reference,
+      question: old.question,
+      urgency: old.urgency,
+      posted_at: old.posted_at,
+      claims: old.claims,
+      describers: old.describers,
+      asked_about: old.asked_about.map(key => Subject.labeled(key)),
+      backlog: old.backlog,
+    }
+  }
+}
+
+// A diagram as it was stored when she could only ask by label.
+data DiagramV1 {
+  asker: Text,
+  reference: Reference,
+  question: Inquiry,
+  urgency: Urgency,
+  posted_at: Moment,
+  claims: List<Hold> = [],
+  describers: List<Text> = [],
+  asked_about: List<Text> = [],
+  backlog: Backlog = Backlog {},
+}
+
+pub DiagramV1 is store.Row
+
 // A summary of a diagram's open questions, so that listing the queue doesn't have to work them out.
 pub data Backlog { open: Size = 0, answered_all: List<Text> = [] }
 
-pub fn Diagram.note_interest(edit self, label_key: Str) {
-  claim @asked_about.first() is some(latest) and latest == label_key
-  claim every key in old @asked_about { @asked_about.has(key) }
+pub fn Diagram.note_interest(edit self, subject: Subject) {
+  claim @asked_about.first() == some(subject)
+  claim every earlier in old @asked_about { @asked_about.has(earlier) }
 
-  @asked_about.retain(key => key != label_key)
-  @asked_about.insert(0, label_key)
+  @asked_about.retain(earlier => earlier != subject)
+  @asked_about.insert(0, subject)
 }
 
 pub type ClaimRefusal = already_described | fully_claimed

@@ -4,10 +4,10 @@ part explore_terms
 import graph
 import json { Json }
 import ./description { Link }
-import ./labels
-import ./merge { Item, Merged, has_label, is_called }
+import ./merge { Item, Merged, has_label }
 import ./outline { Section }
 import ./rows { Row, is_text_of, to_text }
+import ./subject { Subject, is_meant, nodes_meant }
 import ./wording {
   counted, link_sentence, name_at, names_nothing, node_names, node_sentence, tells_of,
 }
@@ -28,26 +28,21 @@ type Topic =
   | unfound(Direction, Size)  // an arrow that was ruled out
   | nothing
 
-// Describes the boxes and groups that have this label, or returns none if there aren't any. Several
-// are described together, so that no arrow is repeated for each of them.
-pub fn explore(merged: Merged, label: Str, directions: [Direction]) -> Text? {
-  claim (result is none) == not merged.nodes.any(node => is_called(node, labels.key(label), merged))
-  claim if result is some(text) {
-    is_text_of(text, answer_rows(merged, labels.key(label), directions))
-  }
+// Describes the boxes and groups that she means. Several are described together, so that no arrow
+// is repeated for each of them.
+pub fn explore(merged: Merged, subject: Subject, directions: [Direction]) -> Text {
+  claim is_text_of(result, answer_rows(merged, subject, directions))
 
-  key = labels.key(label)
-  if not merged.all_keys().has(key) { return none }
-  to_text(answer_rows(merged, key, directions))
+  to_text(answer_rows(merged, subject, directions))
 }
 
-fn answer_rows(merged: Merged, key: Text, directions: [Direction]) -> List<Row<Topic>> {
+fn answer_rows(merged: Merged, subject: Subject, directions: [Direction]) -> List<Row<Topic>> {
   // Each time that a direction is asked for, every arrow that leads that way has exactly one line,
   // and no other arrow has any.
   claim every direction: Direction {
     every at, link in merged.links {
       count_about(result, :arrow(direction, at))
-        == if leads_from_any(link, starts_for(merged, key), direction) {
+        == if leads_from_any(link, starts_for(merged, subject), direction) {
           directions.count(asked => asked == direction)
         } else {
           0
@@ -59,8 +54,8 @@ fn answer_rows(merged: Merged, key: Text, directions: [Direction]) -> List<Row<T
   claim every direction: Direction {
     every at, link in merged.links {
       count_about(result, :unfound(direction, at))
-        == if not starts_for(merged, key).is_empty()
-            and is_unfound(link, nodes_for(merged, key), direction) {
+        == if not starts_for(merged, subject).is_empty()
+            and is_unfound(link, nodes_meant(merged, [subject]), direction) {
               directions.count(asked => asked == direction)
             } else {
               0
@@ -71,23 +66,24 @@ fn answer_rows(merged: Merged, key: Text, directions: [Direction]) -> List<Row<T
   // A line has its own ends and label, and says first if it's unconfirmed. So does a list of boxes
   // farther on, unless confirmed arrows lead all the way to each. No other line names anything.
   claim every row in result {
-    is_true_row(row, merged, starts_for(merged, key), node_names(merged))
+    is_true_row(row, merged, starts_for(merged, subject), node_names(merged))
   }
 
   // Every box that can be reached is either at the end of one of those arrows, or listed as
   // farther.
   claim every direction in directions {
-    misses_no_box(result, merged, starts_for(merged, key), direction)
+    misses_no_box(result, merged, starts_for(merged, subject), direction)
   }
 
   // She isn't told that no arrow leads a way while the outline has one that does, in any section.
   claim every row in result {
     every direction: Direction {
-      if denies_arrows(row.text, direction) { has_no_arrows(merged, key, direction) }
+      if denies_arrows(row.text, direction) { has_no_arrows(merged, subject, direction) }
     }
   }
 
-  (names, nodes, starts) = (node_names(merged), nodes_for(merged, key), starts_for(merged, key))
+  (names, nodes, starts) =
+    (node_names(merged), nodes_meant(merged, [subject]), starts_for(merged, subject))
   var rows = List<Row<Topic>>()
   for at in nodes {
     invariant every row in rows { is_true_introduction(row, merged, names) }
@@ -123,7 +119,7 @@ fn answer_rows(merged: Merged, key: Text, directions: [Direction]) -> List<Row<T
     invariant every row in rows { is_true_row(row, merged, starts, names) }
     invariant every row in rows {
       every way: Direction {
-        if denies_arrows(row.text, way) { has_no_arrows(merged, key, way) }
+        if denies_arrows(row.text, way) { has_no_arrows(merged, subject, way) }
       }
     }
 
@@ -132,8 +128,8 @@ fn answer_rows(merged: Merged, key: Text, directions: [Direction]) -> List<Row<T
         or (not directions[..done].has(way) and every at: Size { not is_listed(at, rows, way) })
     }
 
-    proof none_either_way(merged, key, nodes, starts, :to)
-    proof none_either_way(merged, key, nodes, starts, :from)
+    proof none_either_way(merged, subject, nodes, starts, :to)
+    proof none_either_way(merged, subject, nodes, starts, :from)
     rows.append(direction_rows(merged, nodes, starts, direction, names))
   }
 
@@ -184,37 +180,25 @@ fn direction_rows(
     + unfound
 }
 
-// The positions of the nodes that have this key.
-fn nodes_for(merged: Merged, key: Text) -> List<Size> {
-  claim every at: Size {
-    result.has(at) == (merged.nodes.get(at) is some(node) and is_called(node, key, merged))
-  }
-
-  var nodes = List<Size>()
-  for at, keys in merged.label_keys() {
-    if keys.has(key) { nodes.push(at) }
-  }
-
-  nodes
-}
-
-// The same, apart from any that were ruled out.
-fn starts_for(merged: Merged, key: Text) -> List<Size> {
+// The positions of the nodes that she means, apart from any that were ruled out.
+fn starts_for(merged: Merged, subject: Subject) -> List<Size> {
   claim every at: Size {
     result.has(at)
       == (merged.nodes.get(at) is some(node)
-        and is_called(node, key, merged)
+        and is_meant(node, subject, merged)
         and node.standing is not :ruled_out)
   }
 
-  // If one of them has that label in the outline, they all do.
-  claim every a in result {
-    every b in result {
-      has_label(merged.nodes[a], key) == has_label(merged.nodes[b], key)
+  // If she asked by label, and one of them has it in the outline, they all do.
+  claim if subject is :labeled(key) {
+    every a in result {
+      every b in result {
+        has_label(merged.nodes[a], key) == has_label(merged.nodes[b], key)
+      }
     }
   }
 
-  nodes_for(merged, key).filter(at => merged.nodes[at].standing is not :ruled_out)
+  nodes_meant(merged, [subject]).filter(at => merged.nodes[at].standing is not :ruled_out)
 }
 
 // The node itself, with its group and its members.

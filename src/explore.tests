@@ -1,9 +1,9 @@
-import ./sketch { answered, sketched }
+import ./sketch { answered, asked, sketched }
 
 test "a box's arrows are listed both ways, with what lies beyond them" {
   agreed = "User > Web; Web > API: calls; API > DB; DB > API: rows; API in Cloud"
   merged = sketched("{agreed}; Cron > Web", "{agreed}; Cron").merge()
-  expect explore(merged, " api", Direction.all) == """
+  expect asked(merged, " api", Direction.all) == """
     Box "API".
       "API" is inside group "Cloud".
     2 arrows lead to it:
@@ -16,12 +16,12 @@ test "a box's arrows are listed both ways, with what lies beyond them" {
 
     """
 
-  expect explore(merged, "User", [:to]) == "Box \"User\".\nNo arrows lead to it.\n"
-  expect explore(merged, "Queue", Direction.all) is none
+  expect asked(merged, "User", [:to]) == "Box \"User\".\nNo arrows lead to it.\n"
+  expect asked(merged, "Queue", Direction.all) is none
 }
 
 fn answer_for(merged: Merged, label: Str, direction: Direction) -> Text {
-  explore(merged, label, [direction]) else panic("there's no such box")
+  asked(merged, label, [direction]) else panic("there's no such box")
 }
 
 test "an arrow whose direction is in dispute leads both ways, until that's settled" {
@@ -74,7 +74,7 @@ test "an arrow to a box that wasn't found is still told of" {
 
     """
 
-  expect explore(merged, "API", Direction.all) == leading_to + """
+  expect asked(merged, "API", Direction.all) == leading_to + """
     No arrows were found leading from it.
     Entered by one helper, but not found when it was checked:
       Unconfirmed: Arrow from "API" to "Legder", labeled "writes".
@@ -82,7 +82,7 @@ test "an arrow to a box that wasn't found is still told of" {
     """
 
   expect answer_for(merged, "API", :to) == leading_to
-  about_web = explore(merged, "Web", Direction.all) else ""
+  about_web = asked(merged, "Web", Direction.all) else ""
   expect about_web.contains("No arrows lead to it.") and not about_web.contains("Legder")
 }
 
@@ -101,7 +101,7 @@ test "an arrow that wasn't found comes last, isn't counted, and leads no farther
 
 test "boxes that are described together have an unfound arrow between them once each way" {
   merged = answered(sketched("W#1 > W#2", "W#1; W#2"), [:no]).merge()
-  expect explore(merged, "W", Direction.all) == """
+  expect asked(merged, "W", Direction.all) == """
     Box "W" number 1.
     Box "W" number 2.
     No arrows were found leading to them.

@@ -37,11 +37,11 @@ spec fn denies_arrows(line: [u8], direction: Direction) -> Bool {
   }
 }
 
-// Whatever its standing, no arrow leads this way from any node that has this key.
-spec fn has_no_arrows(merged: Merged, key: Text, direction: Direction) -> Bool {
+// Whatever its standing, no arrow leads this way from any node that she means.
+spec fn has_no_arrows(merged: Merged, subject: Subject, direction: Direction) -> Bool {
   every link in merged.links {
     every at, node in merged.nodes {
-      if is_called(node, key, merged) {
+      if is_meant(node, subject, merged) {
         not is_near_end(at, link.reading, direction)
           and not (link.live_rival() is some(rival) and is_near_end(at, rival, direction))
       }
@@ -52,18 +52,18 @@ spec fn has_no_arrows(merged: Merged, key: Text, direction: Direction) -> Bool {
 // An arrow that touches one of the nodes is either followed, or told of as not found.
 proof fn none_either_way(
   merged: Merged,
-  key: Text,
+  subject: Subject,
   nodes: [Size],
   starts: [Size],
   direction: Direction,
 ) {
   require every at, node in merged.nodes {
-    if is_called(node, key, merged) {
+    if is_meant(node, subject, merged) {
       nodes.has(at) and (node.standing is :ruled_out or starts.has(at))
     }
   }
 
-  claim has_no_arrows(merged, key, direction) or any link in merged.links {
+  claim has_no_arrows(merged, subject, direction) or any link in merged.links {
     leads_from_any(link, starts, direction) or is_unfound(link, nodes, direction)
   }
 

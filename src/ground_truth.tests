@@ -2,11 +2,11 @@
 // known. The expectations come from what each helper did, and share no code with the program.
 import random
 import ./drawing { Drawing, Fact, Handling, Shape, TrueArrow, is_confirmed, told_by, true_label }
-import ./explore { Direction, explore }
+import ./explore { Direction }
 import ./merge { Testimony }
 import ./outline { outline }
 import ./questions { open_disputes, question_for }
-import ./sketch { shuffled, sketch, testimony_of }
+import ./sketch { asked, shuffled, sketch, testimony_of }
 import ./verdict { Answer, Choice }
 import ./description
 
@@ -312,7 +312,7 @@ test "what leads to or from each box agrees with the outline" (
   for own_line in lines.filter(line => told_by(line)[0] is :box(_) | :group(_)) {
     starts = labels_in([own_line])
     for direction in Direction.all {
-      text = explore(merged, starts.keys()[seed % starts.size], [direction]) else ""
+      text = asked(merged, starts.keys()[seed % starts.size], [direction]) else ""
       told = lines_with(text, "\"").map(line => "{line.trim()}")
       arrows =
         (lines + last_section).filter(line => not next_labels([line], starts, direction).is_empty())

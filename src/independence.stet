@@ -9,6 +9,7 @@ import ./access
 import ./description { Description }
 import ./diagram { Diagram }
 import ./state { State }
+import ./subject { Subject }
 import ./views { view }
 
 fn refusal(state: State, helper: Str, id: Str) -> error.Error? {
@@ -34,17 +35,17 @@ pub fn refusal_hides_description(
   proof_only(before is not none and identical(before, after))
 }
 
-// Changing the labels makes no difference to how the diagram is shown, or to who may help with it.
+// What she has asked about makes no difference to how the diagram is shown, or to who may help.
 pub fn labels_are_hidden(
   diagram: Diagram,
   id: Str,
   helper: Str,
   now: Moment,
-  labels: List<Text>,
+  asked_about: List<Subject>,
 ) -> Bool {
   claim result
 
-  other = Diagram { ..diagram, asked_about: labels }
+  other = Diagram { ..diagram, asked_about }
   view(id, diagram) == view(id, other)
     and diagram.has_work_for(helper, now) == other.has_work_for(helper, now)
     and diagram.claim_refusal(helper, now) == other.claim_refusal(helper, now)

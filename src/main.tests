@@ -403,6 +403,32 @@ test "a label that reads like a numbered name wins" with scenarios {
   })
 }
 
+test "a box keeps its turn when its number changes" with scenarios {
+  with_server(() => {
+    (ann, bo, cy, di) = (sign_up("ann"), sign_up("bo"), sign_up("cy"), sign_up("di"))
+    id = post(ann).text_at("id")
+    describe(bo, id, transcript_of("Apps > A; App#1 > B; App#2 > C; App#1 > X; App#2 > Y"))
+    describe(cy, id, transcript_of("App#0 > A; App#1 > B; App#2 > C; X; Y"))
+    about_apps = next_question(di, id)
+    expect ask(ann, id, "App number 2").body.contains(`to "Y"`)
+
+    // The box that was read as "Apps" becomes number 1, and hers becomes number 3.
+    expect answer(di, id, about_apps, "second").status() == 204
+    expect next_is_about(di, id, `from "App" number 3 to "Y"`)
+  })
+}
+
+test "the longest label can be asked for with its number" with scenarios {
+  with_server(() => {
+    label = "é".repeat(200)
+    sketch = "{label}#1; {label}#2"
+    Disputed { id, ann, .. } = sketched_by_two(sketch, sketch)
+    expect ask(ann, id, "\"{label}\" number 2").body.starts_with("Box \"{label}\" number 2.\nNo")
+    expect ask(ann, id, "\"{label}\" number 500").status() == 404
+    expect ask(ann, id, "{label}s").text_at("field") == "box"
+  })
+}
+
 type SmallDrawing = Drawing where it.arrows.size <= 12
 data Guess { helper: u8, option: u8 }
 type Guesses = List<Guess> where it.size <= 8

@@ -51,7 +51,7 @@ pub fn Item.live_rival<T: Copy>(self) -> T? {
 }
 
 // The keys of the readings that haven't lost.
-fn live_keys(node: Item<Node>) -> List<Text> {
+pub fn live_keys(node: Item<Node>) -> List<Text> {
   claim every key: Text { result.has(key) == has_label(node, key) }
 
   var keys: List<Text> = [labels.key(node.reading.label)]

@@ -1,10 +1,10 @@
 // Tests answers about a box against the outline's text, on drawn diagrams whose boxes share labels,
 // and whose questions get any answers at all.
-import ./explore { Direction, explore }
+import ./explore { Direction }
 import ./merge { Testimony }
 import ./outline { outline }
 import ./questions { open_disputes, question_for }
-import ./sketch { answered, sketched }
+import ./sketch { answered, asked, sketched }
 
 // "Apps" is near enough to "App" to be offered as another reading of it.
 pub table Box | id: Str {
@@ -63,7 +63,7 @@ test "an answer ends with the arrows of the outline's last section, and never de
       unfound = (last_section else "").lines()
         .filter(line => { (end_of(line, direction) else "").contains("\"{label}\"") })
 
-      answer = explore(merged, label, [direction]) else panic("the outline has that label")
+      answer = asked(merged, label, [direction]) else panic("the outline has that label")
       (found, rest) = answer.cut_text(last_heading)
       told = (rest else "").lines().map(line => line.strip_prefix("  ") else "not indented")
       expect told.sorted() == unfound.sorted()
@@ -115,7 +115,7 @@ test "a label and a number find just what the outline calls so, and that one's a
       })
 
       for (typed, direction) in [(label, Direction.to), ("\"{label}\"", :from)] {
-        answer = explore(merged, "{typed} number {number}", [direction])
+        answer = asked(merged, "{typed} number {number}", [direction])
         expect (answer is none) == names.is_empty()
         expect names_in(answer else "").sorted() == names.sorted()
 

@@ -7,6 +7,7 @@ import ./labels
 import ./merge { Entry, Item, Merged, is_called }
 import ./questions { Dispute, is_open_dispute, open_disputes }
 import ./review { Review }
+import ./subject { Subject, is_meant, is_meant_at, nodes_meant }
 
 // The dispute to give this helper now, if there's one that they could answer.
 pub fn next_dispute(
@@ -30,7 +31,7 @@ pub fn next_dispute(
     }
   }
 
-  // The same goes for the label that she asked about last, ahead of her other boxes.
+  // The same goes for what she asked about last, ahead of her other boxes.
   claim every other: Dispute {
     if could_be_given(other, merged, review, helper, now)
         and touches_latest(other, merged, diagram) {
@@ -45,47 +46,21 @@ pub fn next_dispute(
 
 // The positions of the nodes that she has asked about: those that she asked for by name, the latest
 // first, and then those whose labels are in her posted question.
-fn nodes_of_interest(merged: Merged, asked_about: [Text], question: Text) -> List<Size> {
+fn nodes_of_interest(merged: Merged, asked_about: [Subject], question: Text) -> List<Size> {
   claim every at: Size {
     result.has(at)
       == (merged.nodes.get(at) is some(node) and is_hers(node, merged, asked_about, question))
   }
 
-  // Those with the label that she asked for last come before all the others.
+  // Those that she asked for last come before all the others.
   claim every i, at in result {
     every j in 0..i {
       if is_latest(at, merged, asked_about) { is_latest(result[j], merged, asked_about) }
     }
   }
 
-  asked_by_name(merged.label_keys(), asked_about + labels.mentioned(question, merged.all_keys()))
-}
-
-// `keys` has the keys of each node.
-fn asked_by_name(keys: [List<Text>], asked_about: [Text]) -> List<Size> {
-  claim every at: Size {
-    result.has(at) == (at < keys.size and asked_about.any(key => keys[at].has(key)))
-  }
-
-  claim are_latest_first(result, keys, asked_about)
-
-  var found = List<Size>()
-  for done, asked in asked_about {
-    for next, own_keys in keys {
-      invariant every at: Size {
-        found.has(at)
-          == (at < keys.size
-            and (asked_about[..done].any(key => keys[at].has(key))
-              or (at < next and keys[at].has(asked))))
-      }
-
-      invariant are_latest_first(found, keys, asked_about)
-
-      if own_keys.has(asked) { found.push_unique(next) }
-    }
-  }
-
-  found
+  in_question = labels.mentioned(question, merged.all_keys()).map(key => Subject.labeled(key))
+  nodes_meant(merged, asked_about + in_question)
 }
 
 // Disputes that touch a node of interest come first. Next are those about its neighbors, which keep

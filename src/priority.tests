@@ -8,7 +8,8 @@ fn order_for(asked_about: [Str], question: Str = "Why?") -> List<Text> {
     "Web; API; Cache; Mail; SMTP; Log > Disc: appends",
   ).merge()
 
-  interests = nodes_of_interest(merged, asked_about.map(label => labels.key(label)), question)
+  subjects = asked_about.map(label => Subject.labeled(labels.key(label)))
+  interests = nodes_of_interest(merged, subjects, question)
   var left = open_disputes(merged), order = List<Text>()
   while most_pressing(left, merged, interests) is some(next) {
     order.push(match next.about {
@@ -49,7 +50,9 @@ test "a box is found by either of its readings, and a neighbor's dispute comes a
 test "a label that lost doesn't put its box ahead of the one that has the label" {
   both = sketched("Cron > SMS; W > Mail", "W#1 > SMS; W#2 > Mail")
   merged = answered(both, [:first]).merge()
-  expect nodes_of_interest(merged, ["w"], "Why?").map(at => merged.nodes[at].reading.label) == ["W"]
+  expect nodes_of_interest(merged, [:labeled("w")], "Why?")
+      .map(at => merged.nodes[at].reading.label)
+    == ["W"]
 }
 
 // The box that the first dispute's arrow leads to, where each of these boxes has a disputed arrow.

@@ -40,26 +40,12 @@ spec fn is_about(entry: Entry, node: Int, merged: Merged) -> Bool {
   }
 }
 
-// She has asked for it by either describer's label, or has one of those in her posted question.
-spec fn is_hers(node: Item<Node>, merged: Merged, asked_about: [Text], question: Text) -> Bool {
-  asked_about.any(key => is_called(node, key, merged))
+// She has asked for it by name, or has either describer's label in her posted question.
+spec fn is_hers(node: Item<Node>, merged: Merged, asked_about: [Subject], question: Text) -> Bool {
+  asked_about.any(subject => is_meant(node, subject, merged))
     or labels.mentioned(question, merged.all_keys()).any(key => is_called(node, key, merged))
 }
 
-spec fn is_latest(at: Int, merged: Merged, asked_about: [Text]) -> Bool {
-  asked_about.first() is some(key)
-    and merged.nodes.get(at) is some(node)
-    and is_called(node, key, merged)
-}
-
-spec fn are_latest_first(found: [Size], keys: [List<Text>], asked_about: [Text]) -> Bool {
-  every i, at in found {
-    every j in 0..i {
-      if has_first_key(at, keys, asked_about) { has_first_key(found[j], keys, asked_about) }
-    }
-  }
-}
-
-spec fn has_first_key(at: Size, keys: [List<Text>], asked_about: [Text]) -> Bool {
-  asked_about.size > 0 and at < keys.size and keys[at].has(asked_about[0])
+spec fn is_latest(at: Int, merged: Merged, asked_about: [Subject]) -> Bool {
+  asked_about.first() is some(subject) and is_meant_at(at, subject, merged)
 }

@@ -2,8 +2,10 @@
 import json
 import random
 import ./description { ArrowEntry, Description, Link, Node, ShapeEntry, Transcript }
+import ./explore { Direction, explore }
 import ./matching
-import ./merge { Testimony }
+import ./merge { Merged, Testimony }
+import ./subject { find_subject }
 import ./verdict { Answer, Choice, Describers }
 
 // Reads parts such as "API > DB: reads; Cache; API in Cloud". "Worker#2" is a second box that's
@@ -91,4 +93,9 @@ pub fn answered(take testimony: Testimony, choices: [Choice]) -> Testimony {
   }
 
   later
+}
+
+// The answer that she gets when she asks for this name, unless it's refused.
+pub fn asked(merged: Merged, name: Str, directions: [Direction]) -> Text? {
+  explore(merged, try find_subject(merged, name), directions)
 }

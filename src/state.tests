@@ -117,7 +117,7 @@ test "the second description is someone else's, and comes with a review whose ma
 test "only its asker changes what she has asked about a diagram" {
   user = each("ann", "bo")
   expect (user == "ann") == is_allowed(user, state => {
-    _ = state.diagrams.update("d", diagram => diagram.note_interest("api"))
+    _ = state.diagrams.update("d", diagram => diagram.note_interest(:labeled("api")))
   })
 
   expect (user == "ann") == is_allowed(user, state => {

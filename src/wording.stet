@@ -11,14 +11,23 @@ pub fn node_names(merged: Merged) -> List<Text> {
   claim result.size == merged.nodes.size
   claim every at, name in result { is_name_of(name, merged.nodes[at]) }
 
+  numbers = node_numbers(merged)
+  List.filled_by(merged.nodes.size, at => {
+    node = merged.nodes[at]
+    var name = label_of(node)
+    if numbers[at] is some(number) { name.add(" number {number}") }
+    if node.reading.kind is :group { "group {name}" } else { name }
+  })
+}
+
+// Each node's number among those of its kind that have its first reading, unless it's the only one.
+pub fn node_numbers(merged: Merged) -> List<Int?> {
+  claim result.size == merged.nodes.size
+
   keys = merged.nodes.map(node => (node.reading.kind, labels.key(node.reading.label)))
   List.filled_by(keys.size, at => {
-    var name = label_of(merged.nodes[at])
-    if keys.count(key => key == keys[at]) > 1 {
-      name.add(" number {keys[..at].count(key => key == keys[at]) + 1}")
-    }
-
-    if keys[at].0 is :group { "group {name}" } else { name }
+    if keys.count(key => key == keys[at]) == 1 { return none }
+    some(keys[..at].count(key => key == keys[at]) + 1)
   })
 }
 
