@@ -236,6 +236,35 @@ test "a label can't add a line to the outline" with scenarios {
   })
 }
 
+test "a label that was pasted with an invisible character is the plain one" with scenarios {
+  with_server(() => {
+    (ann, bo, cy) = (sign_up("ann"), sign_up("bo"), sign_up("cy"))
+    id = post(ann).text_at("id")
+    describe(bo, id, transcript_of("API > Ledger\u{200b}: writes"))
+    expect ask(ann, id, "Ledger").status() == 200
+
+    describe(cy, id, transcript_of("API > Ledger: wri\u{ad}tes"))
+    expect outline_of(ann, id).contains("2 boxes, 0 groups and 1 arrow. Two helpers have seen each")
+    expect next_question(sign_up("di"), id).status() == 204
+  })
+}
+
+test "a label of only invisible characters is blank, and a joiner still counts" with scenarios {
+  with_server(() => {
+    (ann, bo, cy) = (sign_up("ann"), sign_up("bo"), sign_up("cy"))
+    id = post(ann).text_at("id")
+    expect claim_status(bo, id) == 200
+    refused = hand_in(bo, id, `{"boxes":[{"label":"\u200b\ufeff"}]}`)
+    expect refused.status() == 400
+    expect refused.body == hand_in(bo, id, `{"boxes":[{"label":" "}]}`).body
+
+    describe(bo, id, transcript_of("API > Ledger: \u{2060}"))
+    expect outline_of(ann, id).contains(`Arrow from "API" to "Ledger", with no label.`)
+    describe(cy, id, transcript_of("API > Led\u{200c}ger"))
+    expect ann.get("/diagrams/{id}").int_at("open_questions") == 1
+  })
+}
+
 test "two descriptions that arrive at once are compared" with scenarios {
   with_server(() => {
     ann = sign_up("ann")
