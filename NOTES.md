@@ -4,8 +4,6 @@
 - **What if she asks for "App", and only one of two Apps was found?** The answer gives the unfound
   arrows of both, so that "No arrows lead from it" never follows a box that has one. It's only when
   none of the boxes was found that the answer gives no arrows.
-- **Do characters that can't be seen count in a label?** They do, since some scripts need them. So a
-  label pasted with a zero-width space gets a question whose two readings look the same.
 
 ## What must always hold
 1. I hear every arrow exactly once in the outline, even when the diagram has cycles.
@@ -36,6 +34,10 @@
 - A description is final once it's handed in. If its helper deletes their account, it stays with
   the diagram.
 - Only the asker reads the outline. Helpers see what was posted, and the questions that they're given.
+- U+200B, U+2060, U+FEFF and U+00AD count for nothing wherever a label is compared or looked up, but
+  it's kept and read out as it was typed. The joiners U+200C and U+200D do count.
+- A label that's blank without those four is refused for a box or a group, and is no label for an
+  arrow. A box that's already stored with one stays.
 - Boxes with different labels are proposed as one if a label is a slip of two characters or less, or
   if more than two thirds of their ties to neighbors agree.
 - An arrow is unconfirmed while either of its ends is, and is ruled out if either of them is.

@@ -11,7 +11,7 @@ pub data Node { kind: NodeKind, label: Text }
 pub type LinkKind = arrow | inside
 
 // `from` and `to` are positions in a list of nodes. An `inside` link leads from a member to its
-// group. The label is "" if there's none.
+// group. The label is blank if there's none.
 pub data Link { kind: LinkKind, from: Size, to: Size, label: Text = "" }
 
 pub fn Link.joins(self, node: Size) -> Bool { @from == node or @to == node }
@@ -57,7 +57,7 @@ pub fn Transcript.to_description(self) -> Description {
     invariant every key, position in positions { @has_key(position, key) }
 
     label = labels.one_line(shape.label)
-    if label.is_empty() { fail invalid("{@path_of(at)}.label", "can't be blank") }
+    if labels.is_blank(label) { fail invalid("{@path_of(at)}.label", "can't be blank") }
     id = labels.key(shape.id else shape.label)
     if positions.has(id) {
       fail invalid(@path_of(at), "needs an id of its own, since another box or group has this one")

@@ -1,6 +1,7 @@
 // A posted diagram: what its asker wants to know, how soon, and who is describing it.
 import json { Json }
 import server/store
+import ./labels
 import ./subject { Subject }
 
 // Where a helper finds the picture: a link, or words such as "slide 4 of the March review".
@@ -52,13 +53,13 @@ pub Diagram is store.Row {
       posted_at: old.posted_at,
       claims: old.claims,
       describers: old.describers,
-      asked_about: old.asked_about.map(key => Subject.labeled(key)),
+      asked_about: old.asked_about.map(key => Subject.labeled(labels.key(key))),
       backlog: old.backlog,
     }
   }
 }
 
-// A diagram as it was stored when she could only ask by label.
+// A diagram as it was stored when she could only ask by label, and keys kept invisible characters.
 data DiagramV1 {
   asker: Text,
   reference: Reference,

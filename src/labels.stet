@@ -8,7 +8,7 @@ pub fn one_line(text: Str) -> Text {
 
   var line = "", is_after_gap = false
   for char in text.chars {
-    if char.is_space() or char.is_unsafe_to_print() {
+    if is_gap(char) {
       is_after_gap = true
       continue
     }
@@ -21,11 +21,33 @@ pub fn one_line(text: Str) -> Text {
   line
 }
 
-// Two labels are the same if they have the same key, which ignores case and spacing.
-pub fn key(label: Str) -> Text { unicode.name_key(one_line(label)) }
+fn is_gap(char: Char) -> Bool { char.is_space() or char.is_unsafe_to_print() }
+
+// These come along with text that's pasted. The joiners U+200C and U+200D aren't among them, since
+// some scripts need those.
+fn is_invisible(char: Char) -> Bool { char is '\u{200b}' | '\u{2060}' | '\u{feff}' | '\u{ad}' }
+
+// The label as it looks.
+pub fn visible(label: Str) -> Text {
+  var shown = ""
+  for char in label.chars {
+    if not is_invisible(char) { shown.push_char(char) }
+  }
+
+  one_line(shown)
+}
+
+pub fn is_blank(label: Str) -> Bool { label.chars.all(char => is_gap(char) or is_invisible(char)) }
+
+// Two labels are the same if they have the same key, which ignores case, spacing and invisible
+// characters.
+pub fn key(label: Str) -> Text { unicode.name_key(visible(label)) }
 
 expect one_line(" Order\r\n\tservice ") == "Order service"
 expect key("CAFÉ  API") == key("café api") and key("cafe") != key("café")
+expect key("\u{feff} cafe\u{ad}\u{301} \u{200b} API") == key("café api")
+expect key("a{each("\u{200c}", "\u{200d}")}b") != key("ab")
+expect is_blank("\u{200b} \u{2060}") and not is_blank(each("\u{200c}", "\u{200d}"))
 
 // The claims take this function's word for what two helpers entered alike.
 test "labels that mean different things have different keys" {

@@ -11,7 +11,7 @@ import ./outline { outline }
 import ./priority { next_dispute }
 import ./questions { open_disputes, question_for }
 import ./review { Review }
-import ./sketch { asked, sketch, testimony_of }
+import ./sketch { asked, sketch, sketched, testimony_of }
 
 const invisibles: List<Text> = ["\u{200b}", "\u{2060}", "\u{feff}", "\u{ad}"]
 
@@ -91,4 +91,10 @@ test "all that's heard is the same, whatever is pasted into labels, names and he
   pasted = testimony_of(paster.paste_labels(bo), paster.paste_labels(cy))
   expect all_heard(pasted, paster.paste(question), names.map(name => paster.paste(name)))
     == all_heard(testimony_of(bo, cy), question, names)
+}
+
+test "a box that was stored with a blank label is still told of" {
+  merged = sketched("\u{200b}#1 > A; \u{feff}#2").merge()
+  expect as_heard(outline(merged)).contains(`Arrow from "" number 1 to "A", with no label.`)
+  expect as_heard(asked(merged, `"" number 1`, [:from]) else "").contains("1 arrow leads from it")
 }

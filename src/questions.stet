@@ -1,6 +1,7 @@
 // Turns each open difference into a small question that a helper can answer at a glance.
 import json { Json }
 import ./description { Link, LinkKind, Node }
+import ./labels
 import ./merge { Entry, Item, Merged, is_same_link, is_same_node }
 import ./verdict { Choice }
 import ./wording { link_phrase, node_names }
@@ -181,5 +182,6 @@ data Look { kind: LinkKind, label: Text, is_outward: Bool, far_label: Text }
 fn look(merged: Merged, link: Link, end: Size) -> Look {
   is_outward = link.from == end
   far = merged.nodes[if is_outward { link.to } else { link.from }]
-  Look { kind: link.kind, label: link.label, is_outward, far_label: far.reading.label }
+  (label, far_label) = (labels.visible(link.label), labels.visible(far.reading.label))
+  Look { kind: link.kind, label, is_outward, far_label }
 }

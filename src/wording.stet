@@ -65,7 +65,7 @@ pub fn link_phrase(link: Link, names: [Text]) -> Text {
 
   if link.kind is :inside { return "{names[link.from]} is inside {names[link.to]}" }
   to = if link.to == link.from { "itself" } else { names[link.to] }
-  label = if link.label.is_empty() { "with no label" } else { "labeled \"{link.label}\"" }
+  label = if labels.is_blank(link.label) { "with no label" } else { "labeled \"{link.label}\"" }
   "from {names[link.from]} to {to}, {label}"
 }
 

@@ -45,7 +45,7 @@ spec fn reading_words(link: Link, names: [Text]) -> [u8] {
   (from, to) = (name_at(names, link.from), name_at(names, link.to))
   if link.kind is :inside { return from + " is inside " + to }
   ends = "from " + from + " to " + if link.from == link.to { "itself" } else { to }
-  if link.label.is_empty() {
+  if labels.is_blank(link.label) {
     ends + ", with no label"
   } else {
     ends + ", labeled " + quoted(link.label)
