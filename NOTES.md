@@ -38,6 +38,8 @@
   it's kept and read out as it was typed. The joiners U+200C and U+200D do count.
 - A label that's blank without those four is refused for a box or a group, and is no label for an
   arrow. A box that's already stored with one stays.
+- Two stored labels that differ only by those four, and were matched, are one label, whatever a check
+  said of them. Any that weren't matched stay two boxes, which are numbered.
 - Boxes with different labels are proposed as one if a label is a slip of two characters or less, or
   if more than two thirds of their ties to neighbors agree.
 - An arrow is unconfirmed while either of its ends is, and is ruled out if either of them is.

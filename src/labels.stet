@@ -27,6 +27,8 @@ fn is_gap(char: Char) -> Bool { char.is_space() or char.is_unsafe_to_print() }
 // some scripts need those.
 fn is_invisible(char: Char) -> Bool { char is '\u{200b}' | '\u{2060}' | '\u{feff}' | '\u{ad}' }
 
+pub fn has_invisible(label: Str) -> Bool { label.chars.any(char => is_invisible(char)) }
+
 // The label as it looks.
 pub fn visible(label: Str) -> Text {
   var shown = ""

@@ -56,6 +56,9 @@ fn main() {
   // Check the settings first, since opening the data may upgrade it, and that can't be undone.
   http_config.validate(host)
   with saved_state.Store = database.open() {
+    // She can read her outlines even if the disk is full, and the next start tries again.
+    checking.correct_backlogs() catch e { Log.line("couldn't correct the queue: {e}") }
+
     // Up to four cores serve requests. They share what's provided above, and each has its own
     // copy of anything that's created inside this call.
     cores.each(config.core_count(port), _ => {
