@@ -29,8 +29,9 @@ fn is_invisible(char: Char) -> Bool { char is '\u{200b}' | '\u{2060}' | '\u{feff
 
 pub fn has_invisible(label: Str) -> Bool { label.chars.any(char => is_invisible(char)) }
 
-// The label as it looks.
+// The label without its invisible characters, or any extra spaces that they leave.
 pub fn visible(label: Str) -> Text {
+  if not has_invisible(label) { return label }
   var shown = ""
   for char in label.chars {
     if not is_invisible(char) { shown.push_char(char) }
@@ -43,7 +44,7 @@ pub fn is_blank(label: Str) -> Bool { label.chars.all(char => is_gap(char) or is
 
 // Two labels are the same if they have the same key, which ignores case, spacing and invisible
 // characters.
-pub fn key(label: Str) -> Text { unicode.name_key(visible(label)) }
+pub fn key(label: Str) -> Text { unicode.name_key(one_line(visible(label))) }
 
 expect one_line(" Order\r\n\tservice ") == "Order service"
 expect key("CAFÉ  API") == key("café api") and key("cafe") != key("café")
