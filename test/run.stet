@@ -96,6 +96,8 @@ fn go_through(layout: Layout, asker: web.Client, helpers: [web.Client]) -> Text 
 
   asked = json.object().put("box", long_label(0)).finish()
   _ = timed("ask", () => asker.post("/diagrams/{id}/ask", :json(asked)))
+  numbered = json.object().put("box", "\"{long_label(0)}\" number {group_count}").finish()
+  _ = timed("ask by number", () => asker.post("/diagrams/{id}/ask", :json(numbered)))
   handed = timed("next question", () => helpers[0].post("/diagrams/{id}/next-question", :empty))
   question = json.parse(handed).at("question").at("id").text()
   answer = json.object().put("question", question).put("answer", "unsure").finish()
