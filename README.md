@@ -11,7 +11,8 @@ come in.
 ## Running it
 Build it with `stet build`, and run `tmp/main`. It listens on `HOST` (127.0.0.1) and `PORT` (8080),
 and keeps its data in the folder `DATA` (data). If it's reached by a host name, list that in
-`HOSTS`. Anyone who can reach it may join, so keep it on your own network.
+`HOSTS`. Anyone who can reach it may join, so keep it on your own network. It opens the data of earlier
+releases, but going back to one takes a backup.
 
 ## A walk through it
 Ann posts a diagram, and Bo and Cy describe it:
@@ -131,8 +132,9 @@ of the lines and their sections, the summary, and the numbers that tell apart bo
 - The line about anything else begins with "Unconfirmed", in the outline and in an answer about a
   box.
 
-Only tested: that what two helpers have seen does get confirmed, which labels are alike, and that
-each question has its own id, and words and hints that mean just the one thing.
+Only tested: that what two helpers have seen does get confirmed, which labels are alike or blank, and
+that each question has its own id, and words and hints that mean just the one thing. So it's only
+tested that invisible characters count for nothing.
 
 **What leads to or from a box.** Proved:
 - If she types a label that's in the outline, the arrows are those of the boxes and groups that have
