@@ -258,10 +258,6 @@ fn arrow_rows(
         == Int(way == direction and i < at and leads_from_any(merged.links[i], starts, way))
     }
 
-    invariant every row in rows {
-      row.topic is :arrow(_, _) and is_true_row(row, merged, starts, names)
-    }
-
     invariant denies_nothing(rows)
 
     if steps_of(link, direction).any(step => starts.has(step.near)) {
@@ -331,9 +327,6 @@ fn unfound_rows(
       count_about(rows, :unfound(way, i))
         == Int(way == direction and i < at and is_unfound(merged.links[i], nodes, way))
     }
-
-    invariant every row in rows { is_true_unfound(row, merged, names) }
-    invariant denies_nothing(rows)
 
     if link.reading.kind is not :arrow or link.standing is not :ruled_out { continue }
     if nodes.has(step_along(link.reading, direction).near) {

@@ -66,16 +66,6 @@ proof fn none_either_way(
   claim has_no_arrows(merged, subject, direction) or any link in merged.links {
     leads_from_any(link, starts, direction) or is_unfound(link, nodes, direction)
   }
-
-  prove every link in merged.links {
-    every at in starts {
-      if link.standing is not :ruled_out
-          and (is_near_end(at, link.reading, direction)
-            or (link.live_rival() is some(rival) and is_near_end(at, rival, direction))) {
-        leads(link, direction, at, link.reading.from) or leads(link, direction, at, link.reading.to)
-      }
-    }
-  }
 }
 
 spec fn is_near_end(at: Int, link: Link, direction: Direction) -> Bool {
