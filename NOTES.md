@@ -1,12 +1,15 @@
 # Notes
 
 ## Open questions about the spec
-- **What if she asks for "App", and only one of two Apps was found?** The answer gives the unfound
-  arrows of both, so that "No arrows lead from it" never follows a box that has one. It's only when
-  none of the boxes was found that the answer gives no arrows.
+- **What if an arrow's correction is still waiting when one of its boxes is corrected or joined?**
+  Two helpers haven't seen that arrow, so it's asked about afresh, of any helper, as the ticket says.
+  The correction stays stored but no longer counts, so a checker has to type it again.
+- **What if an arrow was corrected, and one of its ends then proves to be two boxes?** It's asked
+  about afresh under the label that was entered, since no answer about an arrow outlasts that.
 
 ## What must always hold
-1. I hear every arrow exactly once in the outline, even when the diagram has cycles.
+1. I hear every arrow exactly once in the outline, even when the diagram has cycles, and through
+   corrections and joins.
    An answer about a box that stands leaves out no arrow that leads to or from it. I'm never told
    that none does while the outline has one that does, even in its last section.
 2. Anything that only one helper has seen is read to me as unconfirmed. So is a box farther on that
@@ -17,6 +20,9 @@
    can see the other's work first.
 5. I get an outline as soon as one helper has described the diagram.
 6. Work that a helper has handed in is never lost or changed, unless I delete the diagram.
+   Through corrections and joins, every description and answer stays as it was handed in.
+7. A correction changes no label, and joins no boxes, until a second helper has agreed to it.
+8. Two boxes that one describer entered as two never become one.
 
 ## Other rules
 - Anyone who can reach the server may join, and then sees every posted reference and question. Two
@@ -27,8 +33,6 @@
   up a box with the same arrows as a real one that they missed, those are confirmed with no question.
 - Her boxes are those that she has asked for by name, the latest first, and then those whose labels
   are in her posted question. A refused request doesn't count.
-- Helpers can't correct a label. If one describer misspells a box and the other misses it, the true
-  answer to its question is no, and its arrows are ruled out with it.
 - A claim that has lapsed is still good until another helper needs its place, and then the oldest
   one goes. A helper may renew a claim any number of times, and it outlasts their account.
 - A description is final once it's handed in. If its helper deletes their account, it stays with
@@ -50,6 +54,8 @@
   outline now calls so. The number goes with a disputed label's first reading, and one that the
   outline doesn't give is refused. If what she typed is itself a label in the outline, that wins.
 - A box that she asked for by number stays hers if its number or its label later changes.
+- If she asks for "App", and only one of two Apps was found, the answer gives the unfound arrows of
+  both. It's only when none of the boxes was found that it gives no arrows.
 - In each direction, an answer ends with any arrows from the outline's last section, under the same
   heading. They aren't counted, and no box is reached through them. If there are no others, it says
   "No arrows were found leading from it."
@@ -65,3 +71,24 @@
   just as part of a longer label. So "a" names a box labeled A, and "C++" names one labeled C.
 - A dispute touches a box if it's about the box, an arrow to or from it, or its
   being in a group. Disputes about its neighbors come next, and then the rest, boxes before arrows.
+- `corrected` is offered for a box, a group or an arrow, unless two readings differ in kind or
+  direction. Its label follows a description's rules, and can't compare equal to a reading in that
+  question. No other answer takes a label. A refused answer leaves the question with the helper.
+- A correction's follow-up takes its question's place in the count, the queue and the order. Anyone
+  but the corrector may get it, and the first yes or no decides. After no, the question is open
+  again, as if the corrector had been unsure, and another correction has a follow-up of its own.
+- Until it's decided, the thing's own line ends with the checker's label, even if it's an arrow that
+  has since been ruled out with a box. That label finds the box, along with any others that it finds.
+- A follow-up's "besides" counts every namesake that a yes would leave, whether or not its question
+  is open, apart from those that a check went against.
+- A yes joins two boxes, or two groups, if it leaves just those two with the label, and each describer
+  alone entered one. Boxes that weren't found count, and so does either reading of a disputed one.
+  Nothing else joins boxes, and nothing parts them again. Arrows are never joined by a correction.
+- A joined box has the label as the checker typed it. It's hers if either box was, even if another
+  box has the label that she asked by. If the other box's correction was still waiting, its follow-up
+  is withdrawn, and its label counts as one that lost.
+- When a box is corrected or joined, its arrows and memberships that two helpers have seen stay
+  seen, unless the join gives one a second reading. The rest are asked about afresh, of any helper,
+  even those that were ruled out.
+- An arrow keeps its corrected label through a join. It's one with an arrow that was entered alike,
+  or else with one that has that label.
