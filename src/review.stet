@@ -1,4 +1,5 @@
 // The questions about a diagram's two descriptions: who has each one, and what was answered.
+import ./correction { follow_up_id }
 import ./diagram { Backlog, Hold }
 import ./pairing { Pairing }
 import ./verdict { Answer }
@@ -54,7 +55,14 @@ pub fn Review.add_answer(edit self, question: Str, answer: Answer) {
   require @is_held_by(question, answer.helper)
 
   _ = @holds.swap_remove(question)
-  @answers.get_or_insert(question, []).push(answer)
+  edit given = @answers.get_or_insert(question, [])
+  at = given.size
+  given.push(answer)
+
+  // A correction is also its helper's answer to its own follow-up, so they're never given that.
+  if answer.choice is :corrected {
+    @answers.get_or_insert(follow_up_id(question, at), []).push(answer)
+  }
 }
 
 // Whether this review has every answer that `earlier` had, and any others are first answers by

@@ -4,19 +4,24 @@ import ./pairing { Side }
 
 // `yes` and `no` answer a question about something that only one describer entered. The next four
 // answer one about something that they read differently, and say whose reading is in the diagram.
-pub type Choice = yes | no | first | second | both | neither | unsure
+// `corrected` says that it's there with another label, which is for a follow-up to decide.
+pub type Choice = yes | no | first | second | both | neither | corrected | unsure
 pub Choice is Json
 
 // Whether someone who gives this answer sees that side's reading. It's none if they can't tell.
 pub table sees(choice: Choice, side: Side) -> Bool? {
-  :yes or :both | _       => true
-  :first        | :first  => true
-  :second       | :second => true
-  :unsure       | _       => none
-  _             | _       => false
+  :yes or :both         | _       => true
+  :first                | :first  => true
+  :second               | :second => true
+  :unsure or :corrected | _       => none
+  _                     | _       => false
 }
 
-pub data Answer { helper: Text, choice: Choice }
+pub data Answer {
+  helper: Text,
+  choice: Choice,
+  label: Text = "",  // what they typed, if the choice is `corrected`
+}
 
 // `second` is none while there's only one description.
 pub data Describers { first: Text, second: Text? } where second != some(first)
@@ -70,7 +75,7 @@ fn view_of(helper: Text?, side: Side, answers: [Answer]) -> Bool? {
 }
 
 fn is_tie_break(answer: Answer, describers: Describers) -> Bool {
-  answer.choice is not :unsure
+  answer.choice is not :unsure | :corrected
     and answer.helper != describers.first
     and some(answer.helper) != describers.second
 }

@@ -39,3 +39,10 @@ test "the verdict is the view that two of three helpers hold" {
 
   expect verdict_on(side, [("bo", bo), ("cy", cy), ("di", di)]) == expected
 }
+
+test "a correction counts for no more than being unsure" {
+  (side, corrector, other, choice) =
+    (each(Side.all), each("bo", "cy", "di"), each("bo", "cy", "ed"), each(Choice.all))
+  expect verdict_on(side, [(corrector, :corrected), (other, choice)])
+    == verdict_on(side, [(corrector, :unsure), (other, choice)])
+}
