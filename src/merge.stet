@@ -1,6 +1,7 @@
 // Combines the descriptions and the answers into one diagram, whose every part says how sure it is.
-part merge_terms
+part merge_terms, revising
 
+import ./correction { Correction, correction_of }
 import ./description { Description, Link, LinkKind, Node }
 import ./labels
 import ./pairing { Pair, Pairing, Side }
@@ -35,6 +36,12 @@ pub type Standing =
   | ruled_out
   | on_unconfirmed_node  // Two helpers saw this link, but one of its ends is in doubt.
 
+// What checkers have done to an item's label.
+pub type Revision =
+  | unrevised
+  | proposed(Text)         // One has typed this label, and no second helper has agreed yet.
+  | corrected(List<Text>)  // A node keeps its old labels here, so that they still find it.
+
 // One node or link of the combined diagram.
 pub data Item<T> {
   source: Pair,
@@ -43,6 +50,7 @@ pub data Item<T> {
   standing: Standing,
   question: Text,         // the id that answers about it are kept under
   is_open: Bool = false,  // whether that question still needs an answer
+  revision: Revision = :unrevised,
 }
 
 // The other reading, if it hasn't lost.
@@ -56,6 +64,17 @@ pub fn live_keys(node: Item<Node>) -> List<Text> {
 
   var keys: List<Text> = [labels.key(node.reading.label)]
   if node.live_rival() is some(rival) { keys.push(labels.key(rival.label)) }
+  keys
+}
+
+// Those, and the key of a checker's label that's waiting for a second helper.
+pub fn heard_keys(node: Item<Node>) -> List<Text> {
+  claim every key: Text {
+    result.has(key) == (has_label(node, key) or is_proposed(node, key))
+  }
+
+  var keys = live_keys(node)
+  if node.revision is :proposed(label) { keys.push(labels.key(label)) }
   keys
 }
 
@@ -90,13 +109,19 @@ pub fn Merged.label_keys(self) -> List<List<Text>> {
   prove every key: Text { in_use.has(key) == is_in_use(key, self) }
   List.filled_by(@nodes.size, at => {
     var keys = live[at]
-    if lost_key(@nodes[at]) is some(key) and not in_use.has(key) { keys.push(key) }
-    keys
+    if @nodes[at].revision is :proposed(label) { keys.push(labels.key(label)) }
+    keys + lost_keys(@nodes[at]).filter(key => not in_use.has(key))
   })
 }
 
-fn lost_key(node: Item<Node>) -> Text? {
-  if node.live_rival() is none { node.rival.map(rival => labels.key(rival.label)) } else { none }
+// The keys of a reading that lost, and of the labels that a correction replaced.
+fn lost_keys(node: Item<Node>) -> List<Text> {
+  claim every key: Text { result.has(key) == has_lost(node, key) }
+
+  var keys = List<Text>()
+  if node.revision is :corrected(former) { keys = former.map(label => labels.key(label)) }
+  if node.live_rival() is none and node.rival is some(rival) { keys.push(labels.key(rival.label)) }
+  keys
 }
 
 // Every key that some node can be asked for by.
@@ -161,7 +186,7 @@ pub fn Testimony.merge(self) -> Merged {
 
   nodes = @items_of(@node_pairing, @first.nodes, @second.nodes, is_same_node, (pair, _) => {
     "node-{pair_id(pair)}"
-  })
+  }).map(node => @revised_node(node))
 
   ours = moved_links(@first, :first, nodes)
   theirs = moved_links(@second, :second, nodes)
@@ -171,7 +196,7 @@ pub fn Testimony.merge(self) -> Merged {
     "link-{pair_id(pair)}-{pair_id(nodes[link.from].source)}-{pair_id(nodes[link.to].source)}"
   })
 
-  links = links.map(link => limited_by_ends(link, nodes))
+  links = links.map(link => limited_by_ends(@revised_link(link), nodes))
   Merged { nodes, links, has_two_descriptions: @describers.second is not none }
 }
 
@@ -245,7 +270,7 @@ fn link_key(link: Link, by_direction: Bool, by_label: Bool) -> (LinkKind, Size, 
 }
 
 // A link is no surer than the nodes that it joins.
-fn limited_by_ends(link: Item<Link>, nodes: [Item<Node>]) -> Item<Link> {
+fn limited_by_ends(take link: Item<Link>, nodes: [Item<Node>]) -> Item<Link> {
   claim result == Item { ..link, standing: result.standing, is_open: result.is_open }
   claim if result.standing is :confirmed { link.standing is :confirmed }
   claim is_no_surer_than_ends(result, nodes)

@@ -144,10 +144,23 @@ pub spec fn has_label(node: Item<Node>, key: [u8]) -> Bool {
       and labels.key(rival.label) == key)
 }
 
-// The node has this label, or had it until a check, and no node that still stands has it.
+pub spec fn is_proposed(node: Item<Node>, key: [u8]) -> Bool {
+  node.revision is :proposed(label) and labels.key(label) == key
+}
+
+// The node had this label until a check.
+pub spec fn has_lost(node: Item<Node>, key: [u8]) -> Bool {
+  (node.standing is not :read_differently | :misread_by_both
+      and node.rival is some(rival)
+      and labels.key(rival.label) == key)
+    or (node.revision is :corrected(former) and former.any(label => labels.key(label) == key))
+}
+
+// The node has this label, or a checker says so. Or it has lost it, and no node that stands has it.
 pub spec fn is_called(node: Item<Node>, key: [u8], merged: Merged) -> Bool {
   has_label(node, key)
-    or (node.rival is some(rival) and labels.key(rival.label) == key and not is_in_use(key, merged))
+    or is_proposed(node, key)
+    or (has_lost(node, key) and not is_in_use(key, merged))
 }
 
 spec fn is_in_use(key: [u8], merged: Merged) -> Bool {

@@ -110,7 +110,7 @@ fn link_line(merged: Merged, at: Size, names: [Text], ranks: [Size]) -> Line {
   leads_back = section is :boxes and section_of(merged, to) is :boxes and ranks[to] < ranks[from]
   remark = if leads_back { " It leads back to an earlier box." } else { "" }
   indent = if section is :ruled_out { "" } else { "  " }
-  Line { entry: :link(at), section, text: indent + link_sentence(item, names) + remark }
+  Line { entry: :link(at), section, text: indent + link_sentence(item, names, remark) }
 }
 
 fn section_of(merged: Merged, at: Size) -> Section {

@@ -95,6 +95,27 @@ pub fn answered(take testimony: Testimony, choices: [Choice]) -> Testimony {
   later
 }
 
+// Di corrects the open question at this position to this label.
+pub fn proposed(take testimony: Testimony, label: Str, at: Size = 0) -> Testimony {
+  var later = testimony
+  id = open_ids(later)[at]
+  later.answers.get_or_insert(id, []).push(Answer { helper: "di", choice: :corrected, label })
+  later
+}
+
+// Ed answers the open question at this position.
+pub fn replied(take testimony: Testimony, choice: Choice, at: Size = 0) -> Testimony {
+  var later = testimony
+  id = open_ids(later)[at]
+  later.answers.get_or_insert(id, []).push(Answer { helper: "ed", choice })
+  later
+}
+
+// Di corrects it, and Ed agrees.
+pub fn corrected(take testimony: Testimony, label: Str, at: Size = 0) -> Testimony {
+  replied(proposed(testimony, label, at), :yes, at)
+}
+
 // The answer that she gets when she asks for this name, unless it's refused.
 pub fn asked(merged: Merged, name: Str, directions: [Direction]) -> Text? {
   explore(merged, try find_subject(merged, name), directions)

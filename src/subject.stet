@@ -1,7 +1,7 @@
 // Which boxes and groups she means by the name that she asks for.
 import ./description { Node, longest_label }
 import ./labels
-import ./merge { Item, Merged, has_label, is_called, live_keys }
+import ./merge { Item, Merged, has_label, heard_keys, is_called }
 import ./pairing { Pair, Side }
 import ./wording { node_numbers }
 
@@ -47,7 +47,7 @@ pub fn find_subject(merged: Merged, name: Str) -> Subject? {
 
   key = labels.key(name)
   origins = numbered_as(merged, name)
-  if not origins.is_empty() and not merged.nodes.any(node => live_keys(node).has(key)) {
+  if not origins.is_empty() and not merged.nodes.any(node => heard_keys(node).has(key)) {
     return :numbered(origins)
   }
 

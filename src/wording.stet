@@ -4,7 +4,7 @@ part wording_terms
 
 import ./description { Link, Node }
 import ./labels
-import ./merge { Entry, Item, Merged, Standing }
+import ./merge { Entry, Item, Merged, Revision, Standing }
 
 // What each node is called, as in `"API"`, `"Worker" number 2` or `group "Cloud"`.
 pub fn node_names(merged: Merged) -> List<Text> {
@@ -43,10 +43,12 @@ pub fn node_sentence(node: Item<Node>, name: Str) -> Text {
   claim if node.standing is not :confirmed { result.starts_with("Unconfirmed: ") }
   claim opens_with(result, node_words(node, name))
 
-  qualified(node.standing, if node.reading.kind is :box { "Box {name}." } else { "The {name}." })
+  statement = if node.reading.kind is :box { "Box {name}." } else { "The {name}." }
+  qualified(node.standing, statement) + checkers_reading(node.revision)
 }
 
-pub fn link_sentence(link: Item<Link>, names: [Text]) -> Text {
+// `aside` goes before any label of a checker's, which ends the line.
+pub fn link_sentence(link: Item<Link>, names: [Text], aside: Str = "") -> Text {
   claim if link.standing is not :confirmed { result.starts_with("Unconfirmed: ") }
   claim opens_with(result, link_words(link, names))
 
@@ -56,7 +58,13 @@ pub fn link_sentence(link: Item<Link>, names: [Text]) -> Text {
     statement.add(" The other helper has it as: {link_phrase(rival, names)}.")
   }
 
-  qualified(link.standing, statement)
+  qualified(link.standing, statement) + aside + checkers_reading(link.revision)
+}
+
+fn checkers_reading(revision: Revision) -> Text {
+  :proposed(label) = revision else return ""
+  if labels.is_blank(label) { return " A checker reads it as having no label." }
+  " A checker reads its label as \"{label}\"."
 }
 
 // As in `from "API" to "DB", labeled "writes"`, or `"API" is inside group "Cloud"`.

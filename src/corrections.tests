@@ -1,0 +1,67 @@
+// Tests what she hears as labels are corrected. main.tests takes the same steps through the routes.
+import ./explore { Direction }
+import ./merge { Testimony }
+import ./outline { outline }
+import ./sketch { answered, asked, corrected, open_ids, proposed, replied, sketched }
+
+// The outline's lines that name anything, without their indents.
+fn heard(testimony: Testimony) -> List<Text> {
+  outline(testimony.merge()).lines().filter(line => line.has('"')).map(line => "{line.trim()}")
+}
+
+// The lines about the boxes and groups that this name finds.
+fn found_by(name: Str, testimony: Testimony) -> List<Text> {
+  answer = asked(testimony.merge(), name, []) else return []
+  answer.lines().filter(line => not line.starts_with(" ")).map(line => "{line}")
+}
+
+test "a box keeps its old name until a second helper agrees, and either label finds it" {
+  both = sketched("API > Postgress", "API > Postgrse")
+  waiting = proposed(both, "Postgres")
+  own_line =
+    `Unconfirmed: Box "Postgress" (or "Postgrse"). A checker reads its label as "Postgres".`
+  expect heard(waiting) == heard(both)[..2] + [own_line]
+  name = each("postgres", "Postgress", "Postgrse")
+  expect found_by(name, waiting) == [own_line]
+
+  agreed = replied(waiting, :yes)
+  expect heard(agreed)[1..] == [`Arrow from "API" to "Postgres", with no label.`, `Box "Postgres".`]
+  expect found_by(name, agreed) == [`Box "Postgres".`] and open_ids(agreed).is_empty()
+}
+
+test "after no, nothing is left of a correction" {
+  both = each(sketched("A; Legder", "A"), sketched("A > B: x", "A > B: y"))
+  refused = replied(proposed(both, "Ledger"), :no)
+  expect heard(refused) == heard(both) and open_ids(refused) == open_ids(both)
+  expect found_by("Ledger", refused).is_empty()
+}
+
+test "a group is corrected as a box is" {
+  waiting = proposed(sketched("A in Clod", "A in Cluod"), "Cloud")
+  expect found_by("cloud", waiting)
+    == [`Unconfirmed: The group "Clod" (or "Cluod"). A checker reads its label as "Cloud".`]
+  expect heard(replied(waiting, :yes))[..2]
+    == [`The group "Cloud".`, `"A" is inside group "Cloud".`]
+}
+
+test "a checker's label ends the line, even of an arrow that leads back" {
+  waiting = proposed(sketched("A > B; B > A: x", "A > B"), "y")
+  expect heard(waiting)[3]
+    .ends_with(`labeled "x". It leads back to an earlier box. A checker reads its label as "y".`)
+
+  expect (asked(waiting.merge(), "B", [Direction.from]) else "").contains(
+    `labeled "x". A checker reads its label as "y".` + "\n"
+  )
+}
+
+test "an old label doesn't bring its box into the answer about another that has it" {
+  agreed = corrected(sketched("W#1; W#2", "W"), "V")
+  expect found_by("W", agreed) == [`Box "W".`] and found_by("V", agreed) == [`Box "V".`]
+}
+
+test "a label that's only proposed hides no box that it found before" {
+  lost = answered(sketched("A > Redis; Cache", "A > Reddis"), [:first])
+  label = each("Redis", "Reddis")
+  expect found_by(label, proposed(lost, label))
+    == [`Box "Redis".`, "Unconfirmed: Box \"Cache\". A checker reads its label as \"{label}\"."]
+}

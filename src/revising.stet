@@ -1,0 +1,44 @@
+// What checkers' corrections do to the items of the combined diagram.
+part of merge
+
+// Two readings can be corrected together only if their labels are all that they differ in.
+pub fn can_correct_node(node: Item<Node>) -> Bool {
+  node.is_open and (node.rival?.kind else node.reading.kind) == node.reading.kind
+}
+
+pub fn can_correct_link(link: Item<Link>) -> Bool {
+  link.is_open
+    and link.reading.kind is :arrow
+    and (link.rival?.from else link.reading.from) == link.reading.from
+}
+
+fn Testimony.revised_node(self, take node: Item<Node>) -> Item<Node> {
+  if not can_correct_node(node) { return node }
+  correction = correction_of(node.question, @answers) else return node
+  if correction.agreement is none { return awaiting(node, correction) }
+  reading = Node { ..node.reading, label: correction.label }
+  settled(node, reading, :corrected(all_labels(node)))
+}
+
+fn Testimony.revised_link(self, take link: Item<Link>) -> Item<Link> {
+  if not can_correct_link(link) { return link }
+  correction = correction_of(link.question, @answers) else return link
+  if correction.agreement is none { return awaiting(link, correction) }
+  settled(link, Link { ..link.reading, label: correction.label }, :corrected([]))
+}
+
+// The item stays as it was, and the follow-up takes its question's place.
+fn awaiting<T: Copy + Owned>(take item: Item<T>, correction: Correction) -> Item<T> {
+  Item { ..item, question: correction.follow_up, revision: :proposed(correction.label) }
+}
+
+fn settled<T: Copy + Owned>(item: Item<T>, take reading: T, take revision: Revision) -> Item<T> {
+  Item { source: item.source, reading, standing: :confirmed, question: item.question, revision }
+}
+
+// Every label that the node has had in an outline.
+fn all_labels(node: Item<Node>) -> List<Text> {
+  var all: List<Text> = [node.reading.label]
+  if node.rival is some(rival) { all.push(rival.label) }
+  all
+}
