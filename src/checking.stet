@@ -5,13 +5,15 @@ import server/http { Request, Response, SignedIn }
 import server/rules
 import server/verbs { Verbs }
 import ./access
+import ./answering { answer_to }
+import ./description { Label }
 import ./diagram { Backlog }
 import ./labels
 import ./priority { next_dispute }
 import ./questions { Question, open_disputes, question_for }
 import ./review { Review }
 import ./state { State, database }
-import ./verdict { Answer, Choice }
+import ./verdict { Choice }
 
 pub fn add_routes(edit router: http.Router<Text>) {
   router.write("POST /diagrams/:id/next-question", next_question)
@@ -58,7 +60,7 @@ pub fn give_question(edit state: State, helper: Str, id: Str, now: Moment) -> Ha
   HandedOut { question: question_for(dispute, merged), until }
 }
 
-data NewAnswer is Json { question: Text, answer: Choice }
+data NewAnswer is Json { question: Text, answer: Choice, label: Label? = none }
 
 fn add_answer(caller: SignedIn<Text>, request: Request, id: Str, new: NewAnswer) -> Response {
   database.write(request, caller, (state, tx) => {
@@ -73,11 +75,7 @@ fn add_answer(caller: SignedIn<Text>, request: Request, id: Str, new: NewAnswer)
     disputes = open_disputes(merged)
     dispute = disputes.first_where(it => it.id == new.question)
       else fail error.conflict("That question no longer needs an answer.", code: "not_needed")
-    if not question_for(dispute, merged).options.any(option => option.answer == new.answer) {
-      fail error.with_field(error.bad_request("isn't one of this question's options"), "answer")
-    }
-
-    review.add_answer(dispute.id, Answer { helper: tx.user_id, choice: new.answer })
+    review.add_answer(dispute.id, answer_to(dispute, merged, tx.user_id, new.answer, new.label))
     save_review(edit state, tx.user_id, id, review)
     http.empty(204)
   })

@@ -122,7 +122,7 @@ fn find_shape(positions: Map<Text, Size>, id: Str, field: Str) -> Size {
   positions.get(labels.key(id)) else fail invalid(field, "isn't the id of any box or group")
 }
 
-fn invalid(field: Str, take reason: error.Sentence) -> error.Error {
+pub fn invalid(field: Str, take reason: error.Sentence) -> error.Error {
   error.with_field(error.bad_request(reason), field)
 }
 

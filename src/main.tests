@@ -294,13 +294,18 @@ fn next_question(helper: TestClient, id: Str) -> Reply {
   helper.post("/diagrams/{id}/next-question", "")
 }
 
-fn answer(helper: TestClient, id: Str, handed: Reply, choice: Str) -> Reply {
-  body = json.object().put("question", handed.text_at("question.id")).put("answer", choice)
+fn answer(helper: TestClient, id: Str, handed: Reply, choice: Str, label: Text? = none) -> Reply {
+  var body = json.object().put("question", handed.text_at("question.id")).put("answer", choice)
+  if label is some(typed) { body = body.put("label", typed) }
   helper.post("/diagrams/{id}/answers", body.finish())
 }
 
 fn answer_next(helper: TestClient, id: Str, choice: Str) {
   expect answer(helper, id, next_question(helper, id), choice).status() == 204
+}
+
+fn correct_next(helper: TestClient, id: Str, label: Text) {
+  expect answer(helper, id, next_question(helper, id), "corrected", label).status() == 204
 }
 
 test "a third helper's answers settle the differences" with scenarios {
@@ -485,7 +490,7 @@ test "on a drawn diagram, the queue keeps up with the answers, and her box's que
     id = post(ann).text_at("id")
     describe(helpers[0], id, json.encode(drawing.transcript(:bo)))
     describe(helpers[1], id, json.encode(drawing.transcript(:cy)))
-    for guess in guesses {
+    for at, guess in guesses {
       helper = helpers[guess.helper % 3]
       is_queued = queue_of(helper) == [id]
       handed = next_question(helper, id)
@@ -493,7 +498,8 @@ test "on a drawn diagram, the queue keeps up with the answers, and her box's que
       if not is_queued { continue }
       option = guess.option % handed.int_at("question.options.size")
       choice = handed.text_at("question.options.{option}.answer")
-      expect answer(helper, id, handed, choice).status() == 204
+      label: Text? = if choice == "corrected" { "Label {at}" } else { none }
+      expect answer(helper, id, handed, choice, label).status() == 204
     }
 
     // She has asked about another box before this one.
@@ -573,6 +579,182 @@ test "a question about an arrow is withdrawn when its box is ruled out" with sce
     (about_box, about_arrow) = (next_question(bo, id), next_question(cy, id))
     expect answer(bo, id, about_box, "no").status() == 204
     expect answer(cy, id, about_arrow, "yes").text_at("error") == "not_needed"
+  })
+}
+
+fn options_of(handed: Reply) -> List<Text> {
+  count = handed.int_at("question.options.size")
+  List.filled_by(count, at => handed.text_at("question.options.{at}.answer"))
+}
+
+fn open_count(asker: TestClient, id: Str) -> Int {
+  asker.get("/diagrams/{id}").int_at("open_questions")
+}
+
+// Takes the helper's next question, which has to have this text, and answers it.
+fn answer_about(helper: TestClient, id: Str, text: Str, choice: Str) {
+  handed = next_question(helper, id)
+  expect handed.text_at("question.text") == text
+  expect answer(helper, id, handed, choice).status() == 204
+}
+
+fn misspelled_ledger() -> Disputed {
+  sketched_by_two("Web > API: calls; API > Legder: writes", "Web > API: calls")
+}
+
+const about_ledger = `Is the box entered as "Legder" labeled "Ledger"?`
+
+test "a checker types the right label, and another helper agrees to it" with scenarios {
+  with_server(() => {
+    Disputed { id, ann, cy, .. } = misspelled_ledger()
+    di = sign_up("di")
+    expect options_of(next_question(di, id)) == ["yes", "no", "corrected", "unsure"]
+    correct_next(di, id, "Ledger")
+    expect open_count(ann, id) == 2
+    expect outline_of(ann, id).ends_with("""
+      Box "API".
+        Unconfirmed: Arrow from "API" to "Legder", labeled "writes".
+      Unconfirmed: Box "Legder". A checker reads its label as "Ledger".
+
+      """)
+
+    kill()
+    start([])
+    answer_about(cy, id, about_ledger, "yes")
+    about_arrow = `Does the diagram show an arrow from "API" to "Ledger", labeled "writes"?`
+    answer_about(cy, id, about_arrow, "yes")
+    for name in ["Ledger", "Legder"] {
+      expect ask(ann, id, name).body == """
+        Box "Ledger".
+        1 arrow leads to it:
+          Arrow from "API" to "Ledger", labeled "writes".
+        Farther back: "Web".
+        No arrows lead from it.
+
+        """
+    }
+  })
+}
+
+test "a corrector never gets the follow-up, and after no the question is open again"
+    with scenarios {
+  with_server(() => {
+    Disputed { id, ann, cy, .. } = misspelled_ledger()
+    (di, earlier) = (sign_up("di"), outline_of(ann, id))
+    correct_next(di, id, "Ledger")
+    expect next_is_about(di, id, "an arrow")
+    answer_next(di, id, "unsure")
+    expect next_question(di, id).status() == 204 and queue_of(di).is_empty()
+
+    answer_about(cy, id, about_ledger, "no")
+    expect outline_of(ann, id) == earlier and ask(ann, id, "Ledger").status() == 404
+    expect next_question(di, id).status() == 204 and queue_of(di).is_empty()
+    answer_about(sign_up("eve"), id, `Does the diagram show a box labeled "Legder"?`, "unsure")
+  })
+}
+
+test "a helper who has answered a question can get its follow-up, but only once" with scenarios {
+  with_server(() => {
+    Disputed { id, ann, bo, .. } = sketched_by_two("A; Legder", "A")
+    answer_next(bo, id, "yes")
+    expect queue_of(bo).is_empty()
+    correct_next(sign_up("di"), id, " Ledger\n")
+    expect queue_of(bo) == [id]
+    handed = next_question(bo, id)
+    expect answer(bo, id, handed, "corrected", "Ledgers").text_at("field") == "answer"
+    answer_about(bo, id, about_ledger, "unsure")
+    expect next_question(bo, id).status() == 204 and open_count(ann, id) == 1
+  })
+}
+
+test "a bad correction is refused, and leaves the question with the helper" with scenarios {
+  with_server(() => {
+    Disputed { id, ann, bo, .. } = sketched_by_two("App > Postgress: sql", "App > Postgrse: sql")
+    di = sign_up("di")
+    handed = next_question(di, id)
+    refusals = [
+      answer(di, id, handed, "corrected"),
+      answer(di, id, handed, "corrected", " POSTGRSE "),
+      answer(di, id, handed, "corrected", "postgress"),
+      answer(di, id, handed, "corrected", "\u{200b}"),
+      answer(di, id, handed, "corrected", "é".repeat(201)),
+      answer(di, id, handed, "first", "Postgres"),
+      answer(di, id, handed, "unsure", ""),
+    ]
+
+    for refused in refusals {
+      expect refused.status() == 400 and refused.text_at("field") == "label"
+    }
+
+    expect answer(di, id, handed, "corrected", "Postgres").status() == 204
+    answer_next(bo, id, "yes")
+    expect open_count(ann, id) == 0
+    expect outline_of(ann, id).ends_with("""
+      Box "App".
+        Arrow from "App" to "Postgres", labeled "sql".
+      Box "Postgres".
+
+      """)
+  })
+}
+
+test "a box that's corrected to the label of one that both entered is numbered" with scenarios {
+  with_server(() => {
+    Disputed { id, ann, .. } = sketched_by_two("Web > App; Ap", "Web > App")
+    correct_next(sign_up("di"), id, "App")
+    text = `Is the box entered as "Ap" labeled "App" (besides 1 other like it)?`
+    answer_about(sign_up("eve"), id, text, "yes")
+    expect outline_of(ann, id).ends_with("""
+      Box "Web".
+        Arrow from "Web" to "App" number 1, with no label.
+      Box "App" number 1.
+      Box "App" number 2.
+
+      """)
+  })
+}
+
+test "an arrow's label is corrected, even to none" with scenarios {
+  (label, waiting, agreed) = each(
+    ("reads", `A checker reads its label as "reads".`, `labeled "reads"`),
+    ("", "A checker reads it as having no label.", "with no label"),
+    ("\u{200b}", "A checker reads it as having no label.", "with no label"),
+  )
+
+  with_server(() => {
+    Disputed { id, ann, .. } = sketched_by_two("A > B: reeds", "A > B: raeds")
+    correct_next(sign_up("di"), id, label)
+    readings = `  Unconfirmed: Arrow from "A" to "B", labeled "reeds". `
+      + `The other helper has it as: from "A" to "B", labeled "raeds". `
+    expect outline_of(ann, id).lines().has(readings + waiting)
+    answer_next(sign_up("eve"), id, "yes")
+    expect outline_of(ann, id).lines().has("  Arrow from \"A\" to \"B\", {agreed}.")
+  })
+}
+
+test "an arrow isn't corrected if its direction is in dispute, or to the none that it has"
+    with scenarios {
+  (second, label, field) = each(("B > A: raeds", "reads", "answer"), ("A > B", " ", "label"))
+  with_server(() => {
+    Disputed { id, .. } = sketched_by_two("A > B: reeds", second)
+    di = sign_up("di")
+    handed = next_question(di, id)
+    expect options_of(handed).has("corrected") == (field == "label")
+    refused = answer(di, id, handed, "corrected", label)
+    expect refused.status() == 400 and refused.text_at("field") == field
+  })
+}
+
+test "a checker's label that's in her posted question puts its follow-up first" with scenarios {
+  with_server(() => {
+    (ann, bo, cy, di) = (sign_up("ann"), sign_up("bo"), sign_up("cy"), sign_up("di"))
+    id = post(ann, question: "What writes to the ledger?").text_at("id")
+    describe(bo, id, transcript_of("Web > API; Cache; Legder"))
+    describe(cy, id, transcript_of("Web > API"))
+    answer_about(di, id, `Does the diagram show a box labeled "Cache"?`, "unsure")
+    correct_next(di, id, "Ledger")
+    expect all_questions(sign_up("eve"), id).map(handed => handed.text_at("question.text"))
+      == [about_ledger, `Does the diagram show a box labeled "Cache"?`]
   })
 }
 
@@ -683,6 +865,7 @@ fn set_up_customer(name: Str) -> Customer {
     answer_next(helper, id, choice)
   }
 
+  correct_next(second, id, "z")
   _ = next_question(second, id)
 
   // This one is left claimed, so that a generated description can succeed.

@@ -19,7 +19,7 @@ pub table Box | id: Str {
 pub type EnteredBy = bo | cy | both
 pub data Arrow { from: Box, to: Box, by: EnteredBy }
 
-// Each of `picks` chooses among the options of the first open question.
+// Each of `picks` chooses among the options of the first open question that settle it.
 data Picture { arrows: List<Arrow>, groups: List<Box>, picks: List<u8> }
 
 pub fn sketch_by(helper: EnteredBy, arrows: [Arrow]) -> Text {
@@ -37,7 +37,8 @@ fn Picture.checked(self) -> Testimony {
   for pick in @picks {
     merged = testimony.merge()
     dispute = open_disputes(merged).first() else break
-    options = question_for(dispute, merged).options.filter(option => option.answer is not :unsure)
+    options = question_for(dispute, merged).options
+      .filter(option => option.answer is not :corrected | :unsure)
     testimony = answered(testimony, [options[pick % options.size].answer])
   }
 

@@ -2,9 +2,11 @@
 import json { Json }
 import ./description { Link, LinkKind, Node }
 import ./labels
-import ./merge { Entry, Item, Merged, is_same_link, is_same_node }
+import ./merge {
+  Entry, Item, Merged, can_correct_link, can_correct_node, is_same_link, is_same_node,
+}
 import ./verdict { Choice }
-import ./wording { link_phrase, node_names }
+import ./wording { ends_phrase, link_phrase, node_names }
 
 // A difference that's still open, and the id of its question.
 pub data Dispute { id: Text, about: Entry }
@@ -44,17 +46,44 @@ pub fn question_for(dispute: Dispute, merged: Merged) -> Question {
   claim result.id == dispute.id
 
   names = node_names(merged)
-  (thing, rival, hints) = match dispute.about {
-    :node(at) => {
-      (own, other) = phrases(merged.nodes, at, is_same_node, node_thing)
-      (own, other, whereabouts(merged, at, none, names))
-    }
-    :link(at) => {
-      (own, other) = phrases(merged.links, at, is_same_link, link => link_thing(link, names))
-      (own, other, link_hints(merged, at, names))
-    }
+  (wording, hints) = match dispute.about {
+    :node(at) => (node_wording(merged, at), whereabouts(merged, at, none, names))
+    :link(at) => (link_wording(merged, at, names), link_hints(merged, at, names))
   }
 
+  unsure = Option { answer: :unsure, means: "I can't tell. Ask someone else." }
+  Question { id: dispute.id, text: wording.text, hints, options: wording.options + [unsure] }
+}
+
+// A question's text, and its options apart from `unsure`.
+data Wording { text: Text, options: List<Option> }
+
+fn node_wording(merged: Merged, at: Size) -> Wording {
+  node = merged.nodes[at]
+  if node.revision is :proposed(label) {
+    others = all_others_like(Node { ..node.reading, label }, merged.nodes, at, is_same_node)
+    thing = "the {node.reading.kind.name} {entered_as(node.reading.label, node.rival?.label)}"
+    return follow_up(thing, label, others)
+  }
+
+  (own, other) = phrases(merged.nodes, at, is_same_node, node_thing)
+  difference(own, other, can_correct_node(node))
+}
+
+fn link_wording(merged: Merged, at: Size, names: [Text]) -> Wording {
+  link = merged.links[at]
+  if link.revision is :proposed(label) {
+    others = all_others_like(Link { ..link.reading, label }, merged.links, at, is_same_link)
+    entered = entered_as(link.reading.label, link.rival?.label)
+    return follow_up("the arrow {ends_phrase(link.reading, names)}, {entered},", label, others)
+  }
+
+  (own, other) = phrases(merged.links, at, is_same_link, reading => link_thing(reading, names))
+  difference(own, other, can_correct_link(link))
+}
+
+// Asks about something that only one describer entered, or that they read differently.
+fn difference(thing: Text, rival: Text?, can_correct: Bool) -> Wording {
   var options: List<Option> = if rival is some(other) {
     [
       Option { answer: :first, means: "Only {thing}." },
@@ -66,9 +95,28 @@ pub fn question_for(dispute: Dispute, merged: Merged) -> Question {
     [Option { answer: :yes, means: "It does." }, Option { answer: :no, means: "It doesn't." }]
   }
 
-  options.push(Option { answer: :unsure, means: "I can't tell. Ask someone else." })
+  if can_correct {
+    means = "It's there, with another label. Send that as the `label`."
+    options.push(Option { answer: :corrected, means })
+  }
+
   alternative = if rival is some(other) { ", or {other}" } else { "" }
-  Question { id: dispute.id, text: "Does the diagram show {thing}{alternative}?", hints, options }
+  Wording { text: "Does the diagram show {thing}{alternative}?", options }
+}
+
+// Asks whether a checker's label is right.
+fn follow_up(thing: Str, label: Str, others: Int) -> Wording {
+  labeled = if labels.is_blank(label) { "unlabeled" } else { "labeled \"{label}\"" }
+  Wording {
+    text: "Is {thing} {labeled}{aside(others)}?",
+    options: [Option { answer: :yes, means: "It is." }, Option { answer: :no, means: "It isn't." }],
+  }
+}
+
+fn entered_as(own: Str, rival: Text?) -> Text {
+  start = if labels.is_blank(own) { "entered with no label" } else { "entered as \"{own}\"" }
+  other = rival else return start
+  start + if labels.is_blank(other) { " (or with no label)" } else { " (or \"{other}\")" }
 }
 
 fn node_thing(node: Node) -> Text { "a {node.kind.name} labeled \"{node.label}\"" }
@@ -101,6 +149,17 @@ fn others_like<T: Copy>(reading: T, items: [Item<T>], at: Size, is_same: fn(T, T
   earlier = items[..at].count(other => may_be(other, reading, is_same))
   later = items[at + 1..].count(other => not other.is_open and may_be(other, reading, is_same))
   earlier + later
+}
+
+// The same for a checker's label. No other question counts that, so it counts even the later ones.
+fn all_others_like<T: Copy>(
+  reading: T,
+  items: [Item<T>],
+  at: Size,
+  is_same: fn(T, T) -> Bool,
+) -> Int {
+  items[..at].count(other => may_be(other, reading, is_same))
+    + items[at + 1..].count(other => may_be(other, reading, is_same))
 }
 
 // Whether this is one of the item's readings, and no check has gone against it.

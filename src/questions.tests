@@ -1,4 +1,4 @@
-import ./sketch { answered, sketched }
+import ./sketch { answered, proposed, sketched }
 
 fn questions(first: Str, second: Str) -> List<Question> {
   merged = sketched(first, second).merge()
@@ -17,7 +17,8 @@ test "what only one helper entered gets a question of yes or no" {
     `Does the diagram show "B" directly inside group "G"?`,
   ]
 
-  expect asked.all(question => answers_for(question) == [:yes, :no, :unsure])
+  expect [0, 1, 3].all(at => answers_for(asked[at]) == [:yes, :no, :corrected, :unsure])
+  expect [2, 4].all(at => answers_for(asked[at]) == [:yes, :no, :unsure])
   expect asked[0].hints == [`A helper saw an arrow from "C" to "A", with no label.`]
 }
 
@@ -113,4 +114,54 @@ test "the hints fit no namesake of the box, unless that has all of the box's arr
   for other in targets[1..] {
     expect hinted.all(it => other.has(it)) == targets[0].all(it => other.has(it))
   }
+}
+
+test "two readings can be corrected unless they differ in kind or direction" {
+  (first, second, can_correct) = each(
+    ("A > Redis", "A > Reddis", true),
+    ("A in Cloud", "A in Clod", true),
+    ("A > B: x", "A > B: y", true),
+    ("A > A: x", "A > A: y", true),
+    ("A > B: x", "B > A: y", false),
+    ("A; Cloud", "A in Cloud", false),
+  )
+
+  last: List<Choice> = if can_correct { [:corrected, :unsure] } else { [:unsure] }
+  expect answers_for(questions(first, second)[0]) == [Choice.first, :second, :both, :neither] + last
+}
+
+fn first_question(testimony: merge.Testimony) -> Question {
+  merged = testimony.merge()
+  question_for(open_disputes(merged)[0], merged)
+}
+
+test "a follow-up names the old and new labels, and has its question's hints" {
+  (first, second, label, text) = each(
+    ("A > Legder", "A", "Ledger", `Is the box entered as "Legder" labeled "Ledger"?`),
+    ("A in Clod", "A in Cluod", "C", `Is the group entered as "Clod" (or "Cluod") labeled "C"?`),
+    ("A > B: x", "A; B", "", `Is the arrow from "A" to "B", entered as "x", unlabeled?`),
+    ("A > A", "A", "z", `Is the arrow from "A" to itself, entered with no label, labeled "z"?`),
+    (
+      "A > B: x",
+      "A > B",
+      "z",
+      `Is the arrow from "A" to "B", entered as "x" (or with no label), labeled "z"?`,
+    ),
+  )
+
+  both = sketched(first, second)
+  question = first_question(proposed(both, label))
+  expect question.text == text and answers_for(question) == [:yes, :no, :unsure]
+  expect question.hints == first_question(both).hints
+}
+
+test "a follow-up sets aside each namesake that a yes would leave, even one that's still open" {
+  (first, second) = each(("V; W", "W"), ("A; V; W", "A"), ("A > B: v; A > B: w", "A; B"))
+  expect first_question(proposed(sketched(first, second), "w")).text
+    .ends_with(`labeled "w" (besides 1 other like it)?`)
+}
+
+test "a follow-up doesn't set aside a namesake that wasn't found" {
+  expect first_question(proposed(answered(sketched("A; W; V", "A"), [:no]), "W")).text
+    == `Is the box entered as "V" labeled "W"?`
 }

@@ -72,9 +72,13 @@ pub fn link_phrase(link: Link, names: [Text]) -> Text {
   claim result == reading_words(link, names)
 
   if link.kind is :inside { return "{names[link.from]} is inside {names[link.to]}" }
-  to = if link.to == link.from { "itself" } else { names[link.to] }
   label = if labels.is_blank(link.label) { "with no label" } else { "labeled \"{link.label}\"" }
-  "from {names[link.from]} to {to}, {label}"
+  "{ends_phrase(link, names)}, {label}"
+}
+
+pub fn ends_phrase(arrow: Link, names: [Text]) -> Text {
+  to = if arrow.to == arrow.from { "itself" } else { names[arrow.to] }
+  "from {names[arrow.from]} to {to}"
 }
 
 // As in "1 box" or "2 boxes".

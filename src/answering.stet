@@ -1,0 +1,48 @@
+// Which answers a question takes, and what's kept of them.
+import ./description { Label, invalid }
+import ./labels
+import ./merge { Entry, Merged }
+import ./questions { Dispute, question_for }
+import ./verdict { Answer, Choice }
+
+// Fails with a 400 that names the field at fault.
+pub fn answer_to(
+  dispute: Dispute,
+  merged: Merged,
+  helper: Str,
+  choice: Choice,
+  typed: Label?,
+) -> Answer {
+  if not question_for(dispute, merged).options.any(option => option.answer == choice) {
+    fail invalid("answer", "isn't one of this question's options")
+  }
+
+  if choice is not :corrected {
+    if typed is not none {
+      fail invalid("label", "only goes with the answer `corrected`")
+    }
+
+    return Answer { helper, choice }
+  }
+
+  label = labels.one_line(typed else fail invalid("label", "is needed for a correction"))
+  if dispute.about is :node(_) and labels.is_blank(label) {
+    fail invalid("label", "can't be blank")
+  }
+
+  if offered_labels(dispute.about, merged)
+      .any(offered => labels.key(offered) == labels.key(label)) {
+    fail invalid("label", "is a reading that this question offers already")
+  }
+
+  Answer { helper, choice, label }
+}
+
+fn offered_labels(about: Entry, merged: Merged) -> List<Text> {
+  (own, rival) = match about {
+    :node(at) => (merged.nodes[at].reading.label, merged.nodes[at].rival?.label)
+    :link(at) => (merged.links[at].reading.label, merged.links[at].rival?.label)
+  }
+
+  if rival is some(other) { [own, other] } else { [own] }
+}
