@@ -3,6 +3,7 @@ import ./explore { Direction }
 import ./merge { Testimony }
 import ./outline { outline }
 import ./sketch { answered, asked, corrected, open_ids, proposed, replied, sketched }
+import ./verdict { Choice }
 
 // The outline's lines that name anything, without their indents.
 fn heard(testimony: Testimony) -> List<Text> {
@@ -64,4 +65,62 @@ test "a label that's only proposed hides no box that it found before" {
   label = each("Redis", "Reddis")
   expect found_by(label, proposed(lost, label))
     == [`Box "Redis".`, "Unconfirmed: Box \"Cache\". A checker reads its label as \"{label}\"."]
+}
+
+// The box comes first among the open questions, and then its arrow.
+const box_and_arrow = "A > Legder: x"
+
+test "a corrected box's arrow is asked about afresh, unless two helpers have seen it" {
+  (choice, line) = each(
+    (Choice.yes, `Arrow from "A" to "Ledger", labeled "x".`),
+    (Choice.no, `Unconfirmed: Arrow from "A" to "Ledger", labeled "x".`),
+    (Choice.unsure, `Unconfirmed: Arrow from "A" to "Ledger", labeled "x".`),
+  )
+
+  agreed = corrected(replied(sketched(box_and_arrow, "A"), choice, at: 1), "Ledger")
+  expect heard(agreed) == [`Box "A".`, line, `Box "Ledger".`]
+  expect open_ids(agreed).size == Int(choice is not :yes)
+  expect open_ids(agreed).all(id => not agreed.answers.has(id))
+}
+
+test "so is its membership, and an arrow that was read in two ways" {
+  (first, second, choice, open) = each(
+    ("A in Clod", "A", Choice.yes, 0),
+    ("A in Clod", "A", Choice.no, 1),
+    ("A > Redis: x", "A > Reddis: y", Choice.second, 0),
+    ("A > Redis: x", "A > Reddis: y", Choice.both, 0),
+    ("A > Redis: x", "A > Reddis: y", Choice.neither, 1),
+  )
+
+  agreed = corrected(replied(sketched(first, second), choice, at: 1), "Right")
+  expect open_ids(agreed).size == open
+  expect heard(agreed).count(line => line.starts_with("Unconfirmed")) == open
+}
+
+test "a correction that's waiting or turned down doesn't reopen an arrow" {
+  waiting = proposed(replied(sketched(box_and_arrow, "A"), :no, at: 1), "Ledger")
+  expect open_ids(waiting).size == 1 and open_ids(replied(waiting, :no)).size == 1
+}
+
+test "an arrow that's seen at any time stays seen, as one end and then the other is corrected" {
+  var testimony = sketched("Title; Wbe > Legder", "Title")
+  seen_at = each(0, 1, 2)
+  for at, label in ["Web", "Ledger"] {
+    if at <= seen_at {
+      testimony = replied(testimony, if at == seen_at { :yes } else { :no }, at: 2 - at)
+    }
+
+    testimony = corrected(testimony, label)
+  }
+
+  expect open_ids(testimony).size == Int(seen_at == 2)
+  expect heard(testimony).has(`Arrow from "Web" to "Ledger", with no label.`) == (seen_at < 2)
+}
+
+test "an arrow's own correction outlasts its box's, if it was agreed first" {
+  waiting = proposed(sketched(box_and_arrow, "A"), "y", at: 1)
+  expect heard(corrected(replied(waiting, :yes, at: 1), "Ledger"))[1]
+    == `Arrow from "A" to "Ledger", labeled "y".`
+  expect heard(corrected(waiting, "Ledger"))[1]
+    == `Unconfirmed: Arrow from "A" to "Ledger", labeled "x".`
 }

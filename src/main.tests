@@ -653,6 +653,27 @@ test "a corrector never gets the follow-up, and after no the question is open ag
   })
 }
 
+test "an arrow that was ruled out under the wrong label is asked about afresh" with scenarios {
+  choice = each("no", "yes")
+  with_server(() => {
+    Disputed { id, ann, .. } = misspelled_ledger()
+    di = sign_up("di")
+    expect ask(ann, id, "API").status() == 200
+    expect next_is_about(di, id, "an arrow")
+    answer_next(di, id, choice)
+    correct_next(di, id, "Ledger")
+    answer_about(sign_up("eve"), id, about_ledger, "yes")
+
+    arrow = `Arrow from "API" to "Ledger", labeled "writes".`
+    line = if choice == "yes" { arrow } else { "Unconfirmed: {arrow}" }
+    expect outline_of(ann, id).ends_with("Box \"API\".\n  {line}\nBox \"Ledger\".\n")
+    expect open_count(ann, id) == Int(choice == "no")
+    if choice == "no" {
+      expect queue_of(di) == [id] and next_is_about(di, id, `to "Ledger"`)
+    }
+  })
+}
+
 test "a helper who has answered a question can get its follow-up, but only once" with scenarios {
   with_server(() => {
     Disputed { id, ann, bo, .. } = sketched_by_two("A; Legder", "A")

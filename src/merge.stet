@@ -191,9 +191,9 @@ pub fn Testimony.merge(self) -> Merged {
   ours = moved_links(@first, :first, nodes)
   theirs = moved_links(@second, :second, nodes)
 
-  // The id names the link's ends, so that it's asked about afresh if an end proves to be two boxes.
+  end_ids = nodes.map(node => ids_of(node))
   var links = @items_of(pair_links(ours, theirs), ours, theirs, is_same_link, (pair, link) => {
-    "link-{pair_id(pair)}-{pair_id(nodes[link.from].source)}-{pair_id(nodes[link.to].source)}"
+    @link_question(pair, end_ids[link.from], end_ids[link.to])
   })
 
   links = links.map(link => limited_by_ends(@revised_link(link), nodes))

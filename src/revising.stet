@@ -42,3 +42,35 @@ fn all_labels(node: Item<Node>) -> List<Text> {
   if node.rival is some(rival) { all.push(rival.label) }
   all
 }
+
+// The ids that a node has had, the latest last. It gets a new one when it's corrected.
+fn ids_of(node: Item<Node>) -> List<Text> {
+  id = pair_id(node.source)
+  if node.revision is :corrected(_) { [id, "{id}c"] } else { [id] }
+}
+
+// A question's id names the link's ends, so that it's asked afresh if an end is corrected or proves
+// to be two boxes. But a link that two helpers saw before a correction keeps the id that it had.
+fn Testimony.link_question(self, pair: Pair, from_ids: [Text], to_ids: [Text]) -> Text {
+  var question = ""
+  for from in from_ids {
+    for to in to_ids {
+      question = link_id(pair, from, to)
+      if @has_confirmed(question, pair) { return question }
+    }
+  }
+
+  question
+}
+
+fn link_id(pair: Pair, from: Str, to: Str) -> Text { "link-{pair_id(pair)}-{from}-{to}" }
+
+// Whether the question ended with two helpers having seen one of its readings, or a correction.
+fn Testimony.has_confirmed(self, question: Str, pair: Pair) -> Bool {
+  answers = @answers.get(question) else return false
+  if correction_of(question, @answers)?.agreement is not none { return true }
+  verdicts = Side.all
+    .filter(side => pair.at(side) is not none)
+    .map(side => verdict(side, @describers, answers))
+  verdicts.has(:seen) and not verdicts.has(:undecided)
+}
