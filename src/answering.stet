@@ -22,7 +22,8 @@ pub fn answer_to(
       fail invalid("label", "only goes with the answer `corrected`")
     }
 
-    return Answer { helper, choice }
+    joins = if choice is :yes and dispute.about is :node(at) { merged.partner_of(at) } else { none }
+    return Answer { helper, choice, joins }
   }
 
   label = labels.one_line(typed else fail invalid("label", "is needed for a correction"))

@@ -2,6 +2,7 @@
 import ./explore { Direction }
 import ./merge { Testimony }
 import ./outline { outline }
+import ./pairing { Pairing }
 import ./sketch { answered, asked, corrected, open_ids, proposed, replied, sketched }
 import ./verdict { Choice }
 
@@ -123,4 +124,94 @@ test "an arrow's own correction outlasts its box's, if it was agreed first" {
     == `Arrow from "A" to "Ledger", labeled "y".`
   expect heard(corrected(waiting, "Ledger"))[1]
     == `Unconfirmed: Arrow from "A" to "Ledger", labeled "x".`
+}
+
+test "two boxes are joined once a second helper agrees, whichever was corrected" {
+  both = sketched(
+    "API > DB: SQL; API > Log",
+    "API > Postgres: SQL; Postgres > Log; Postgres > A; A > API",
+  )
+  (at, label) = each((0, "Postgres"), (1, "DB"))
+  waiting = proposed(both, label, at)
+  expect heard(waiting).size == heard(both).size
+
+  joined = replied(waiting, :yes, at)
+  expect heard(joined).filter(line => line.contains("SQL"))
+    == ["Arrow from \"API\" to \"{label}\", labeled \"SQL\"."]
+  expect found_by(each("DB", "Postgres"), joined) == ["Box \"{label}\"."]
+}
+
+test "two boxes that are both wrong are joined by the second yes" {
+  once = corrected(sketched("A; Books", "A; Accounts"), "Ledger")
+  expect found_by("Ledger", once) == [`Box "Ledger".`] and open_ids(once).size == 1
+  twice = corrected(once, "ledger")
+  expect heard(twice) == [`Box "A".`, `Box "ledger".`]
+  expect found_by(each("Books", "Accounts", "Ledger"), twice) == [`Box "ledger".`]
+}
+
+test "a box that wasn't found is joined too, and its arrows are asked about afresh" {
+  joined = corrected(replied(sketched("Ledger > A", "A; Books"), :no), "Ledger")
+  expect heard(joined)
+    == [`Box "Ledger".`, `Unconfirmed: Arrow from "Ledger" to "A", with no label.`, `Box "A".`]
+  expect open_ids(joined).size == 1
+}
+
+test "a join withdraws the other box's follow-up" {
+  joined = corrected(proposed(sketched("A; Ledger", "A; Books"), "Accounts"), "Ledger", at: 1)
+  expect heard(joined) == [`Box "A".`, `Box "Ledger".`] and open_ids(joined).is_empty()
+}
+
+test "one half of a box that proved to be two can be joined" {
+  split = replied(sketched("Redis", "Reddis; Cache"), :both)
+  expect heard(corrected(split, "Redis")) == [`Box "Redis".`, `Box "Reddis".`]
+}
+
+test "in every other case, boxes with one label stay apart" {
+  (both, at) = each(
+    (sketched("A; Books; Ledger", "A"), 0),    // One describer entered them as two.
+    (sketched("Books; Ledger", "Ledger"), 0),  // Both entered the other.
+    (sketched("Books", "Boks; Ledger"), 0),    // Both entered the one that's corrected.
+    (sketched("Books", "Ledger#1; Ledger#2"), 0),
+    (replied(sketched("Books", "Ledger#1; Ledger#2"), :no, at: 2), 0),
+    (sketched("Ledgers > A; Books", "Ledger#1 > A; Ledger#2; A > Ledger#2"), 1),
+    (sketched("A; Books", "A in Ledger"), 0),  // The other is a group.
+  )
+
+  expect corrected(both, "Ledger", at).merge().nodes.size == both.merge().nodes.size
+}
+
+test "a join is for good, and only a yes to that label makes one" {
+  joined = corrected(sketched("Books; Accounts", "Ledger"), "Ledger")
+  expect heard(corrected(joined, "Ledger")) == [`Box "Ledger" number 1.`, `Box "Ledger" number 2.`]
+
+  three = corrected(sketched("Books", "Ledger#1; Ledger#2"), "Ledger")
+  expect corrected(three, "Cache").merge().nodes.size == 3
+}
+
+// Bo's "Books" is Cy's "Ledger". The open questions are about those, and then about their arrows.
+fn books_and_ledger(by_bo: Str, by_cy: Str) -> Testimony {
+  var testimony = sketched("A; Books; {by_bo}", "A; Ledger; {by_cy}")
+  testimony.node_pairing = Pairing(2, 2)
+  testimony.node_pairing.join(0, 0)
+  testimony
+}
+
+test "a joined box's arrows that were entered alike are one, whatever a check said" {
+  checked = replied(books_and_ledger("A > Books: x", "A > Ledger: X"), each(:yes, :no), at: 2)
+  joined = corrected(checked, "Ledger")
+  expect heard(joined) == [`Box "A".`, `Arrow from "A" to "Ledger", labeled "x".`, `Box "Ledger".`]
+  expect open_ids(joined).is_empty()
+}
+
+test "one that two helpers have seen is asked about only if the join gives it a second reading" {
+  (by_cy, open) = each(("A", 0), ("A > Ledger: y", 1), ("Ledger > A: x", 1))
+  seen = replied(books_and_ledger("A > Books: x", by_cy), :yes, at: 2)
+  joined = if each(true, false) {
+    corrected(seen, "Ledger")
+  } else {
+    corrected(seen, "Books", at: 1)
+  }
+
+  expect open_ids(joined).size == open and heard(joined).size == 3
+  expect heard(joined)[1].contains("The other helper has it as") == (open == 1)
 }

@@ -719,6 +719,62 @@ test "a bad correction is refused, and leaves the question with the helper" with
   })
 }
 
+fn in_a_group(box: Str, group: Str) -> Text {
+  transcript = `{"boxes": [{"label": "API"}, {"label": "BOX", "group": "GROUP"}], `
+    + `"groups": [{"label": "GROUP"}], "arrows": [{"from": "API", "to": "BOX", "label": "SQL"}]}`
+  transcript.replace("BOX", box).replace("GROUP", group)
+}
+
+test "corrections join two boxes and two groups, and their arrow is heard once" with scenarios {
+  with_server(() => {
+    (ann, di, eve) = (sign_up("ann"), sign_up("di"), sign_up("eve"))
+    id = post(ann).text_at("id")
+    describe(sign_up("bo"), id, in_a_group("Orders DB", "VPC"))
+    describe(sign_up("cy"), id, in_a_group("Orders DB (Postgres)", "Prod VPC"))
+    expect open_count(ann, id) == 8
+    correct_next(di, id, "Orders DB (Postgres)")
+    correct_next(di, id, "Prod VPC")
+    expect outline_of(ann, id).contains("It has 3 boxes, 2 groups and 2 arrows.")
+
+    about_box = `Is the box entered as "Orders DB" labeled "Orders DB (Postgres)"?`
+    answer_about(eve, id, about_box, "yes")
+    answer_about(eve, id, `Is the group entered as "VPC" labeled "Prod VPC"?`, "yes")
+    kill()
+    start([])
+    expect open_count(ann, id) == 0 and next_question(eve, id).status() == 204
+    expect outline_of(ann, id).ends_with("""
+      It has 2 boxes, 1 group and 1 arrow. Two helpers have seen each of them.
+
+      Groups, each with what's inside it:
+      The group "Prod VPC".
+        "Orders DB (Postgres)" is inside group "Prod VPC".
+
+      Boxes, each with the arrows that leave it:
+      Box "API".
+        Arrow from "API" to "Orders DB (Postgres)", labeled "SQL".
+      Box "Orders DB (Postgres)".
+
+      """)
+  })
+}
+
+test "of two yeses at once that would join the same boxes, one is taken" with scenarios {
+  with_server(() => {
+    Disputed { id, ann, bo, cy } = sketched_by_two("Books", "Ledger")
+    di = sign_up("di")
+    for label in ["Ledger", "Books"] { correct_next(di, id, label) }
+    helpers = [bo, cy]
+    handed = helpers.map(helper => next_question(helper, id))
+    replies =
+      simulate(only: [], () => tasks.map_index(2, i => answer(helpers[i], id, handed[i], "yes")))
+    expect replies.map(reply => reply.status()).sorted() == [204, 409]
+
+    label = if replies[0].status() == 204 { "Ledger" } else { "Books" }
+    expect outline_of(ann, id).ends_with("leave it:\nBox \"{label}\".\n")
+      and open_count(ann, id) == 0
+  })
+}
+
 test "a box that's corrected to the label of one that both entered is numbered" with scenarios {
   with_server(() => {
     Disputed { id, ann, .. } = sketched_by_two("Web > App; Ap", "Web > App")

@@ -1,8 +1,8 @@
 // Combines the descriptions and the answers into one diagram, whose every part says how sure it is.
-part merge_terms, revising
+part joining, merge_terms, revising
 
 import ./correction { Correction, correction_of }
-import ./description { Description, Link, LinkKind, Node }
+import ./description { Description, Link, LinkKind, Node, NodeKind }
 import ./labels
 import ./pairing { Pair, Pairing, Side }
 import ./verdict { Answer, Describers, Verdict, has_witness, verdict }
@@ -41,6 +41,7 @@ pub type Revision =
   | unrevised
   | proposed(Text)         // One has typed this label, and no second helper has agreed yet.
   | corrected(List<Text>)  // A node keeps its old labels here, so that they still find it.
+  | joined(List<Text>)     // This has the old labels of both nodes.
 
 // One node or link of the combined diagram.
 pub data Item<T> {
@@ -56,6 +57,10 @@ pub data Item<T> {
 // The other reading, if it hasn't lost.
 pub fn Item.live_rival<T: Copy>(self) -> T? {
   if @standing is :read_differently | :misread_by_both { @rival } else { none }
+}
+
+pub fn has_reading<T: Copy>(item: Item<T>, reading: T, is_same: fn(T, T) -> Bool) -> Bool {
+  is_same(item.reading, reading) or (item.live_rival() is some(rival) and is_same(rival, reading))
 }
 
 // The keys of the readings that haven't lost.
@@ -119,7 +124,10 @@ fn lost_keys(node: Item<Node>) -> List<Text> {
   claim every key: Text { result.has(key) == has_lost(node, key) }
 
   var keys = List<Text>()
-  if node.revision is :corrected(former) { keys = former.map(label => labels.key(label)) }
+  if node.revision is :corrected(former) | :joined(former) {
+    keys = former.map(label => labels.key(label))
+  }
+
   if node.live_rival() is none and node.rival is some(rival) { keys.push(labels.key(rival.label)) }
   keys
 }
@@ -184,10 +192,11 @@ pub fn Testimony.merge(self) -> Merged {
   claim every node in result.nodes { @asks_if_undecided(node) }
   claim every link in result.links { @asks_if_undecided(link) }
 
-  nodes = @items_of(@node_pairing, @first.nodes, @second.nodes, is_same_node, (pair, _) => {
+  matched = @items_of(@node_pairing, @first.nodes, @second.nodes, is_same_node, (pair, _) => {
     "node-{pair_id(pair)}"
-  }).map(node => @revised_node(node))
+  })
 
+  nodes = @with_joins(matched.map(node => @revised_node(node)))
   ours = moved_links(@first, :first, nodes)
   theirs = moved_links(@second, :second, nodes)
 

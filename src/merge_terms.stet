@@ -153,7 +153,8 @@ pub spec fn has_lost(node: Item<Node>, key: [u8]) -> Bool {
   (node.standing is not :read_differently | :misread_by_both
       and node.rival is some(rival)
       and labels.key(rival.label) == key)
-    or (node.revision is :corrected(former) and former.any(label => labels.key(label) == key))
+    or (node.revision is :corrected(former) | :joined(former)
+      and former.any(label => labels.key(label) == key))
 }
 
 // The node has this label, or a checker says so. Or it has lost it, and no node that stands has it.

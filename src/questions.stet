@@ -3,7 +3,7 @@ import json { Json }
 import ./description { Link, LinkKind, Node }
 import ./labels
 import ./merge {
-  Entry, Item, Merged, can_correct_link, can_correct_node, is_same_link, is_same_node,
+  Entry, Item, Merged, can_correct_link, can_correct_node, has_reading, is_same_link, is_same_node,
 }
 import ./verdict { Choice }
 import ./wording { ends_phrase, link_phrase, node_names }
@@ -63,7 +63,7 @@ fn node_wording(merged: Merged, at: Size) -> Wording {
   if node.revision is :proposed(label) {
     others = all_others_like(Node { ..node.reading, label }, merged.nodes, at, is_same_node)
     thing = "the {node.reading.kind.name} {entered_as(node.reading.label, node.rival?.label)}"
-    return follow_up(thing, label, others)
+    return follow_up(thing, label, if merged.partner_of(at) is none { others } else { 0 })
   }
 
   (own, other) = phrases(merged.nodes, at, is_same_node, node_thing)
@@ -164,8 +164,7 @@ fn all_others_like<T: Copy>(
 
 // Whether this is one of the item's readings, and no check has gone against it.
 fn may_be<T: Copy>(item: Item<T>, reading: T, is_same: fn(T, T) -> Bool) -> Bool {
-  if item.standing is :ruled_out | :misread_by_both { return false }
-  is_same(item.reading, reading) or (item.live_rival() is some(rival) and is_same(rival, reading))
+  item.standing is not :ruled_out | :misread_by_both and has_reading(item, reading, is_same)
 }
 
 fn link_hints(merged: Merged, at: Size, names: [Text]) -> List<Text> {

@@ -40,17 +40,34 @@ fn settled<T: Copy + Owned>(item: Item<T>, take reading: T, take revision: Revis
 fn all_labels(node: Item<Node>) -> List<Text> {
   var all: List<Text> = [node.reading.label]
   if node.rival is some(rival) { all.push(rival.label) }
+  match node.revision {
+    :unrevised => {}
+    :proposed(label) => all.push(label)
+    :corrected(former) | :joined(former) => all.extend(former)
+  }
+
   all
 }
 
-// The ids that a node has had, the latest last. It gets a new one when it's corrected.
+// The ids that a node has had, the latest last. It gets a new one when it's corrected or
+// joined.
 fn ids_of(node: Item<Node>) -> List<Text> {
   id = pair_id(node.source)
-  if node.revision is :corrected(_) { [id, "{id}c"] } else { [id] }
+  match (node.revision, node.source) {
+    (:joined(_), :both(i, j)) => {
+      (ours, theirs) = (pair_id(:only_first(i)), pair_id(:only_second(j)))
+      [ours, corrected_id(ours), theirs, corrected_id(theirs), id]
+    }
+    (:corrected(_), _) => [id, corrected_id(id)]
+    else => [id]
+  }
 }
 
-// A question's id names the link's ends, so that it's asked afresh if an end is corrected or proves
-// to be two boxes. But a link that two helpers saw before a correction keeps the id that it had.
+fn corrected_id(id: Str) -> Text { "{id}c" }
+
+// A question's id names the link's ends, so that it's asked afresh if an end is corrected, is
+// joined or proves to be two boxes. But a link that two helpers saw before a correction or a join
+// keeps the id that it had, unless it has since been paired with another.
 fn Testimony.link_question(self, pair: Pair, from_ids: [Text], to_ids: [Text]) -> Text {
   var question = ""
   for from in from_ids {

@@ -1,10 +1,12 @@
 // Short ways for tests to write a description.
 import json
 import random
-import ./description { ArrowEntry, Description, Link, Node, ShapeEntry, Transcript }
+import ./answering { answer_to }
+import ./description { ArrowEntry, Description, Label, Link, Node, ShapeEntry, Transcript }
 import ./explore { Direction, explore }
 import ./matching
 import ./merge { Merged, Testimony }
+import ./questions { open_disputes }
 import ./subject { find_subject }
 import ./verdict { Answer, Choice, Describers }
 
@@ -96,23 +98,32 @@ pub fn answered(take testimony: Testimony, choices: [Choice]) -> Testimony {
 }
 
 // Di corrects the open question at this position to this label.
-pub fn proposed(take testimony: Testimony, label: Str, at: Size = 0) -> Testimony {
-  var later = testimony
-  id = open_ids(later)[at]
-  later.answers.get_or_insert(id, []).push(Answer { helper: "di", choice: :corrected, label })
-  later
+pub fn proposed(take testimony: Testimony, label: Label, at: Size = 0) -> Testimony {
+  with_answer(testimony, at, "di", :corrected, label)
 }
 
 // Ed answers the open question at this position.
 pub fn replied(take testimony: Testimony, choice: Choice, at: Size = 0) -> Testimony {
+  with_answer(testimony, at, "ed", choice, none)
+}
+
+fn with_answer(
+  take testimony: Testimony,
+  at: Size,
+  helper: Str,
+  choice: Choice,
+  label: Label?,
+) -> Testimony {
   var later = testimony
-  id = open_ids(later)[at]
-  later.answers.get_or_insert(id, []).push(Answer { helper: "ed", choice })
+  merged = later.merge()
+  dispute = open_disputes(merged)[at]
+  later.answers.get_or_insert(dispute.id, [])
+    .push(answer_to(dispute, merged, helper, choice, label))
   later
 }
 
 // Di corrects it, and Ed agrees.
-pub fn corrected(take testimony: Testimony, label: Str, at: Size = 0) -> Testimony {
+pub fn corrected(take testimony: Testimony, label: Label, at: Size = 0) -> Testimony {
   replied(proposed(testimony, label, at), :yes, at)
 }
 

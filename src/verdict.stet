@@ -21,6 +21,8 @@ pub data Answer {
   helper: Text,
   choice: Choice,
   label: Text = "",  // what they typed, if the choice is `corrected`
+  // for a yes to a follow-up, any node of the other description that it joined
+  joins: Size? = none,
 }
 
 // `second` is none while there's only one description.

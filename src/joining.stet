@@ -1,0 +1,61 @@
+// Makes one box or group of two, when a correction shows that each describer entered the same one.
+part of merge
+
+// The node that this one would join if its correction were agreed now, by its position in the other
+// description. The answer that agrees keeps this, so that no later answer can part them.
+pub fn Merged.partner_of(self, at: Size) -> Size? {
+  node = @nodes[at]
+  :proposed(label) = node.revision else return none
+  wanted = Node { ..node.reading, label }
+  var namesakes = List<Size>()
+  for position, other in @nodes {
+    if position != at and has_reading(other, wanted, is_same_node) { namesakes.push(position) }
+  }
+
+  [only] = namesakes else return none
+  match (node.source, @nodes[only].source) {
+    (:only_first(_), :only_second(partner)) | (:only_second(_), :only_first(partner)) => partner
+    else => none
+  }
+}
+
+// Two nodes' positions in their descriptions, and the correction that joined them.
+data Join { first: Size, second: Size, reading: Node, question: Text }
+
+fn Testimony.join_by(self, node: Item<Node>) -> Join? {
+  if node.revision is not :corrected(_) { return none }
+  partner = try correction_of(node.question, @answers)?.agreement?.joins
+  (first, second) = match node.source {
+    :only_first(own) => (own, partner)
+    :only_second(own) => (partner, own)
+    :both(_, _) => panic("a node that both describers entered joins no other")
+  }
+
+  Join { first, second, reading: node.reading, question: node.question }
+}
+
+// A joined node takes the place of the first describer's, as a matched one does.
+fn Testimony.with_joins(self, take apart: List<Item<Node>>) -> List<Item<Node>> {
+  joins = apart.filter_map(node => @join_by(node))
+  var nodes = apart
+  for join in joins {
+    ours = find_lone(nodes, :only_first(join.first), join.reading.kind)
+    theirs = find_lone(nodes, :only_second(join.second), join.reading.kind)
+    nodes[ours] = Item {
+      source: :both(join.first, join.second),
+      reading: join.reading,
+      standing: :confirmed,
+      question: join.question,
+      revision: :joined(all_labels(nodes[ours]) + all_labels(nodes[theirs])),
+    }
+
+    _ = nodes.remove(theirs)
+  }
+
+  nodes
+}
+
+fn find_lone(nodes: [Item<Node>], source: Pair, kind: NodeKind) -> Size {
+  nodes.find_where(node => node.source == source and node.reading.kind == kind)
+    else panic("a node is joined once, to one of its kind that only the other describer entered")
+}
