@@ -90,5 +90,5 @@
 - When a box is corrected or joined, its arrows and memberships that two helpers have seen stay
   seen, unless the join gives one a second reading. The rest are asked about afresh, of any helper,
   even those that were ruled out.
-- An arrow keeps its corrected label through a join. It's one with an arrow that was entered alike,
-  or else with one that has that label.
+- An arrow keeps its corrected label through a join. It's one with an arrow that has that label, or
+  else with one that was entered alike, unless that was corrected to another.

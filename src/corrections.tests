@@ -215,3 +215,44 @@ test "one that two helpers have seen is asked about only if the join gives it a 
   expect open_ids(joined).size == open and heard(joined).size == 3
   expect heard(joined)[1].contains("The other helper has it as") == (open == 1)
 }
+
+fn arrows_heard(testimony: Testimony) -> List<Text> {
+  heard(testimony).filter(line => line.contains("Arrow from"))
+}
+
+fn to_ledger(label: Str) -> Text { "Arrow from \"A\" to \"Ledger\", labeled \"{label}\"." }
+
+test "a corrected arrow is one with an arrow that has its new label, or was entered alike" {
+  other = each("reads", "Reeds")
+  (by_bo, by_cy, at) = each(("reeds", other, 2), (other, "reeds", 3))
+  apart = corrected(books_and_ledger("A > Books: {by_bo}", "A > Ledger: {by_cy}"), "reads", at)
+  joined = corrected(apart, "Ledger")
+  expect arrows_heard(joined) == [to_ledger("reads")] and open_ids(joined).is_empty()
+}
+
+test "its new label counts for more than the one that was entered" {
+  both = books_and_ledger("A > Books: v1; A > Books: v1", "A > Ledger: v1; A > Ledger: v2")
+  joined = corrected(corrected(both, "v2", at: 2), "Ledger")
+  expect arrows_heard(joined) == [to_ledger("v2"), to_ledger("v1")]
+}
+
+test "if the join gives it a second reading, its new label is the first" {
+  apart = corrected(books_and_ledger("A > Books: reeds", "A > Ledger: writes"), "reads", at: 2)
+  joined = corrected(apart, "Ledger")
+  rival = `The other helper has it as: from "A" to "Ledger", labeled "writes".`
+  expect arrows_heard(joined) == ["Unconfirmed: {to_ledger("reads")} {rival}"]
+  expect arrows_heard(replied(joined, :first)) == [to_ledger("reads")]
+  expect arrows_heard(replied(joined, :both)) == [to_ledger("reads"), to_ledger("writes")]
+  expect arrows_heard(corrected(joined, "reeds")) == [to_ledger("reeds")]
+}
+
+test "arrows that were entered alike, and then corrected differently, are asked about" {
+  both = books_and_ledger("A > Books: x", "A > Ledger: x")
+  joined = corrected(corrected(corrected(both, "y", at: 2), "z", at: 2), "Ledger")
+  expect arrows_heard(replied(joined, :second)) == [to_ledger("z")]
+}
+
+test "correcting an arrow joins no arrows, even between boxes that were joined" {
+  joined = corrected(books_and_ledger("A > Books: x; A > Books: y", "A > Ledger: z"), "Ledger")
+  expect arrows_heard(corrected(joined, "z", at: 1)) == [arrows_heard(joined)[0], to_ledger("z")]
+}

@@ -59,3 +59,48 @@ fn find_lone(nodes: [Item<Node>], source: Pair, kind: NodeKind) -> Size {
   nodes.find_where(node => node.source == source and node.reading.kind == kind)
     else panic("a node is joined once, to one of its kind that only the other describer entered")
 }
+
+// One side's links, with any labels that they were corrected to before an end was joined. A later
+// correction doesn't count here, or it could change which links are paired.
+fn Testimony.relabeled(
+  self,
+  take moved: List<Link>,
+  side: Side,
+  nodes: [Item<Node>],
+) -> List<Link> {
+  var links = moved
+  for at in 0..links.size {
+    (from, to) = (nodes[links[at].from], nodes[links[at].to])
+    if @label_before_join(Pair.only(side, at), from, to) is some(label) { links[at].label = label }
+  }
+
+  links
+}
+
+fn Testimony.label_before_join(self, link: Pair, from: Item<Node>, to: Item<Node>) -> Text? {
+  earlier = ids_before_join(from) + ids_before_join(to)
+  if earlier.is_empty() { return none }
+  for from_id in ids_of(from) {
+    for to_id in ids_of(to) {
+      if not earlier.has(from_id) and not earlier.has(to_id) { continue }
+      correction = correction_of(link_id(link, from_id, to_id), @answers) else continue
+      if correction.agreement is not none { return correction.label }
+    }
+  }
+
+  none
+}
+
+// If a link's two readings were entered alike, and just one was corrected before a join, this is
+// that one.
+fn Testimony.correction_for_both(self, link: Item<Link>) -> Link? {
+  (:both(i, j), some(rival)) = (link.source, link.rival) else return none
+  (ours, theirs) = (@first.links[i].label, @second.links[j].label)
+  corrected = match (link.reading.label == ours, rival.label == theirs) {
+    (false, true) => link.reading
+    (true, false) => rival
+    else => return none
+  }
+
+  if labels.key(ours) == labels.key(theirs) { corrected } else { none }
+}

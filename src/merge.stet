@@ -197,11 +197,11 @@ pub fn Testimony.merge(self) -> Merged {
   })
 
   nodes = @with_joins(matched.map(node => @revised_node(node)))
-  ours = moved_links(@first, :first, nodes)
-  theirs = moved_links(@second, :second, nodes)
+  ours = @relabeled(moved_links(@first, :first, nodes), :first, nodes)
+  theirs = @relabeled(moved_links(@second, :second, nodes), :second, nodes)
 
   end_ids = nodes.map(node => ids_of(node))
-  var links = @items_of(pair_links(ours, theirs), ours, theirs, is_same_link, (pair, link) => {
+  var links = @items_of(@pair_links(ours, theirs), ours, theirs, is_same_link, (pair, link) => {
     @link_question(pair, end_ids[link.from], end_ids[link.to])
   })
 
@@ -250,19 +250,25 @@ fn moved_links(description: Description, side: Side, nodes: [Item<Node>]) -> Lis
   })
 }
 
-// Pairs links between the same two nodes: first those that agree, then those that differ in just
-// their direction or their label, and last those that differ in both.
-fn pair_links(ours: [Link], theirs: [Link]) -> Pairing {
+// Pairs links between the same two nodes: first those that agree, or did until a correction, then
+// those that differ in just their direction or their label, and last those that differ in both.
+fn Testimony.pair_links(self, ours: [Link], theirs: [Link]) -> Pairing {
   claim result.of_first.size == ours.size and result.of_second.size == theirs.size
   claim every i, partner in result.of_first {
     if partner is some(j) { are_parallel(ours[i], theirs[j]) }
   }
 
-  // Making a label's key is the costly part of a merge, so it's done once for all four passes.
+  // Making a label's key is the costly part of a merge, so it's done once for all the passes.
   our_keyed = ours.map(link => Link { ..link, label: labels.key(link.label) })
   their_keyed = theirs.map(link => Link { ..link, label: labels.key(link.label) })
   var pairing = Pairing(ours.size, theirs.size)
-  for (by_direction, by_label) in [(true, true), (false, true), (true, false), (false, false)] {
+  pairing.join_by_key(our_keyed, their_keyed)
+  pairing.join_by_key(
+    keyed_as_entered(ours, our_keyed, @first.links),
+    keyed_as_entered(theirs, their_keyed, @second.links),
+  )
+
+  for (by_direction, by_label) in [(false, true), (true, false), (false, false)] {
     pairing.join_by_key(
       our_keyed.map(link => link_key(link, by_direction, by_label)),
       their_keyed.map(link => link_key(link, by_direction, by_label)),
@@ -270,6 +276,16 @@ fn pair_links(ours: [Link], theirs: [Link]) -> Pairing {
   }
 
   pairing
+}
+
+fn keyed_as_entered(links: [Link], keyed: [Link], entered: [Link]) -> List<Link> {
+  List.filled_by(links.size, at => {
+    label = entered[at].label
+    Link {
+      ..keyed[at],
+      label: if label == links[at].label { keyed[at].label } else { labels.key(label) },
+    }
+  })
 }
 
 fn link_key(link: Link, by_direction: Bool, by_label: Bool) -> (LinkKind, Size, Size, Text) {

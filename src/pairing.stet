@@ -6,6 +6,10 @@ pub type Side = first | second
 // One thing in the diagram, by its position in each description that has it.
 pub type Pair = only_first(Size) | only_second(Size) | both(Size, Size)
 
+pub fn Pair.only(side: Side, at: Size) -> Pair {
+  if side is :first { :only_first(at) } else { :only_second(at) }
+}
+
 pub fn Pair.at(self, side: Side) -> Size? {
   match (self, side) {
     (:only_first(at), :first) | (:both(at, _), :first) => at

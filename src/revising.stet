@@ -22,6 +22,7 @@ fn Testimony.revised_node(self, take node: Item<Node>) -> Item<Node> {
 
 fn Testimony.revised_link(self, take link: Item<Link>) -> Item<Link> {
   if not can_correct_link(link) { return link }
+  if @correction_for_both(link) is some(reading) { return settled(link, reading, :corrected([])) }
   correction = correction_of(link.question, @answers) else return link
   if correction.agreement is none { return awaiting(link, correction) }
   settled(link, Link { ..link.reading, label: correction.label }, :corrected([]))
@@ -49,18 +50,16 @@ fn all_labels(node: Item<Node>) -> List<Text> {
   all
 }
 
-// The ids that a node has had, the latest last. It gets a new one when it's corrected or
-// joined.
+// The ids that a node has had, the latest last. It gets a new one when it's corrected or joined.
 fn ids_of(node: Item<Node>) -> List<Text> {
   id = pair_id(node.source)
-  match (node.revision, node.source) {
-    (:joined(_), :both(i, j)) => {
-      (ours, theirs) = (pair_id(:only_first(i)), pair_id(:only_second(j)))
-      [ours, corrected_id(ours), theirs, corrected_id(theirs), id]
-    }
-    (:corrected(_), _) => [id, corrected_id(id)]
-    else => [id]
-  }
+  if node.revision is :corrected(_) { [id, corrected_id(id)] } else { ids_before_join(node) + [id] }
+}
+
+fn ids_before_join(node: Item<Node>) -> List<Text> {
+  (:joined(_), :both(i, j)) = (node.revision, node.source) else return []
+  (ours, theirs) = (pair_id(:only_first(i)), pair_id(:only_second(j)))
+  [ours, corrected_id(ours), theirs, corrected_id(theirs)]
 }
 
 fn corrected_id(id: Str) -> Text { "{id}c" }
