@@ -3,6 +3,7 @@ import ./description { Label, invalid }
 import ./labels
 import ./merge { Entry, Merged }
 import ./questions { Dispute, question_for }
+import ./subject { origin_of }
 import ./verdict { Answer, Choice }
 
 // Fails with a 400 that names the field at fault.
@@ -22,8 +23,8 @@ pub fn answer_to(
       fail invalid("label", "only goes with the answer `corrected`")
     }
 
-    joins = if choice is :yes and dispute.about is :node(at) { merged.partner_of(at) } else { none }
-    return Answer { helper, choice, joins }
+    (_, partner) = joined_by(choice, dispute, merged) else return Answer { helper, choice }
+    return Answer { helper, choice, joins: origin_of(merged.nodes[partner].source).at }
   }
 
   label = labels.one_line(typed else fail invalid("label", "is needed for a correction"))
@@ -37,6 +38,12 @@ pub fn answer_to(
   }
 
   Answer { helper, choice, label }
+}
+
+// The positions of the question's node and its partner, if this answer joins them.
+pub fn joined_by(choice: Choice, dispute: Dispute, merged: Merged) -> (Size, Size)? {
+  (:yes, :node(at)) = (choice, dispute.about) else return none
+  (at, try merged.partner_of(at))
 }
 
 fn offered_labels(about: Entry, merged: Merged) -> List<Text> {

@@ -5,11 +5,11 @@ import server/http { Request, Response, SignedIn }
 import server/rules
 import server/verbs { Verbs }
 import ./access
-import ./answering { answer_to }
+import ./answering { answer_to, joined_by }
 import ./description { Label }
 import ./diagram { Backlog }
 import ./labels
-import ./priority { next_dispute }
+import ./priority { keep_hers, next_dispute }
 import ./questions { Question, open_disputes, question_for }
 import ./review { Review }
 import ./state { State, database }
@@ -64,7 +64,7 @@ data NewAnswer is Json { question: Text, answer: Choice, label: Label? = none }
 
 fn add_answer(caller: SignedIn<Text>, request: Request, id: Str, new: NewAnswer) -> Response {
   database.write(request, caller, (state, tx) => {
-    _ = access.diagram_to_help_with(state, tx.user_id, id)
+    diagram = access.diagram_to_help_with(state, tx.user_id, id)
     merged = access.testimony(state, tx.user_id, id).merge()
     var review = state.review(id)
     if not review.is_held_by(new.question, tx.user_id) {
@@ -76,6 +76,10 @@ fn add_answer(caller: SignedIn<Text>, request: Request, id: Str, new: NewAnswer)
     dispute = disputes.first_where(it => it.id == new.question)
       else fail error.conflict("That question no longer needs an answer.", code: "not_needed")
     review.add_answer(dispute.id, answer_to(dispute, merged, tx.user_id, new.answer, new.label))
+    if joined_by(new.answer, dispute, merged) is some((at, partner)) {
+      keep_hers(edit review.her_joins, diagram, merged, at, partner)
+    }
+
     save_review(edit state, tx.user_id, id, review)
     http.empty(204)
   })

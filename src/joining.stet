@@ -1,8 +1,8 @@
 // Makes one box or group of two, when a correction shows that each describer entered the same one.
 part of merge
 
-// The node that this one would join if its correction were agreed now, by its position in the other
-// description. The answer that agrees keeps this, so that no later answer can part them.
+// The position of the node that this one would join, if its correction were agreed now. The answer
+// that agrees records which it was, so that no later answer can part them.
 pub fn Merged.partner_of(self, at: Size) -> Size? {
   node = @nodes[at]
   :proposed(label) = node.revision else return none
@@ -14,7 +14,7 @@ pub fn Merged.partner_of(self, at: Size) -> Size? {
 
   [only] = namesakes else return none
   match (node.source, @nodes[only].source) {
-    (:only_first(_), :only_second(partner)) | (:only_second(_), :only_first(partner)) => partner
+    (:only_first(_), :only_second(_)) | (:only_second(_), :only_first(_)) => only
     else => none
   }
 }

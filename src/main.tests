@@ -775,6 +775,41 @@ test "of two yeses at once that would join the same boxes, one is taken" with sc
   })
 }
 
+// Only Bo has the second "DB", which is Cy's "Ledger". Di corrects it to that.
+fn about_to_join(question: Str) -> Disputed {
+  (ann, bo, cy, di) = (sign_up("ann"), sign_up("bo"), sign_up("cy"), sign_up("di"))
+  id = post(ann, question: question).text_at("id")
+  describe(bo, id, transcript_of("Web > DB#1; Web > Log; DB#2 > Log: appends"))
+  describe(cy, id, transcript_of("Web > DB; Log; Ledger"))
+  correct_next(di, id, "Ledger")
+  Disputed { id, ann, bo, cy }
+}
+
+const about_db = `Is the box entered as "DB" labeled "Ledger"?`
+
+test "a joined box is hers if either was, even if another has the label that she asked by"
+    with scenarios {
+  (question, name) =
+    each(("Why?", "DB"), ("Why?", "DB number 2"), ("Why?", "Ledger"), ("What's the DB for?", ""))
+  with_server(() => {
+    Disputed { id, ann, cy, .. } = about_to_join(question)
+    if name != "" { expect ask(ann, id, name).status() == 200 }
+    answer_about(cy, id, about_db, "yes")
+    kill()
+    start([])
+    expect next_is_about(cy, id, "appends")
+  })
+}
+
+test "it isn't hers if she only asks for the other box's label after the join" with scenarios {
+  with_server(() => {
+    Disputed { id, ann, cy, .. } = about_to_join("Why?")
+    answer_about(cy, id, about_db, "yes")
+    expect ask(ann, id, "DB").body.starts_with("Box \"DB\".\n1 arrow leads to it:")
+    expect next_is_about(cy, id, `from "Web" to "Log"`)
+  })
+}
+
 test "a box that's corrected to the label of one that both entered is numbered" with scenarios {
   with_server(() => {
     Disputed { id, ann, .. } = sketched_by_two("Web > App; Ap", "Web > App")

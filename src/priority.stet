@@ -6,8 +6,8 @@ import ./diagram { Diagram }
 import ./labels
 import ./merge { Entry, Item, Merged, is_called }
 import ./questions { Dispute, is_open_dispute, open_disputes }
-import ./review { Review }
-import ./subject { Subject, is_meant, is_meant_at, nodes_meant }
+import ./review { HerJoins, Review }
+import ./subject { Subject, is_meant, is_meant_at, nodes_meant, origin_of }
 
 // The dispute to give this helper now, if there's one that they could answer.
 pub fn next_dispute(
@@ -26,8 +26,8 @@ pub fn next_dispute(
   // If they could be given one that touches a box that she asked about, they get such a one.
   claim every other: Dispute {
     if could_be_given(other, merged, review, helper, now)
-        and touches_her_box(other, merged, diagram) {
-      result is some(chosen) and touches_her_box(chosen, merged, diagram)
+        and touches_her_box(other, merged, diagram, review) {
+      result is some(chosen) and touches_her_box(chosen, merged, diagram, review)
     }
   }
 
@@ -40,16 +40,21 @@ pub fn next_dispute(
   }
 
   available = open_disputes(merged).filter(it => review.is_available(it.id, helper, now))
-  interests = nodes_of_interest(merged, diagram.asked_about, diagram.question)
+  interests = nodes_of_interest(merged, diagram.asked_about, diagram.question, review.her_joins)
   most_pressing(available, merged, interests)
 }
 
-// The positions of the nodes that she has asked about: those that she asked for by name, the latest
-// first, and then those whose labels are in her posted question.
-fn nodes_of_interest(merged: Merged, asked_about: [Subject], question: Text) -> List<Size> {
+// The positions of the nodes that she has asked about, in the order of her subjects.
+fn nodes_of_interest(
+  merged: Merged,
+  asked_about: [Subject],
+  question: Text,
+  joins: HerJoins,
+) -> List<Size> {
   claim every at: Size {
     result.has(at)
-      == (merged.nodes.get(at) is some(node) and is_hers(node, merged, asked_about, question))
+      == (merged.nodes.get(at) is some(node)
+        and is_hers(node, merged, asked_about, question, joins))
   }
 
   // Those that she asked for last come before all the others.
@@ -59,8 +64,31 @@ fn nodes_of_interest(merged: Merged, asked_about: [Subject], question: Text) -> 
     }
   }
 
-  in_question = labels.mentioned(question, merged.all_keys()).map(key => Subject.labeled(key))
-  nodes_meant(merged, asked_about + in_question)
+  subjects = her_subjects(merged, asked_about, question)
+  nodes_meant(merged, subjects.flat_map(subject => with_joined(subject, joins)))
+}
+
+// What she has asked for by name, the latest first, and then the labels in her posted question.
+fn her_subjects(merged: Merged, asked_about: [Subject], question: Text) -> List<Subject> {
+  asked_about + labels.mentioned(question, merged.all_keys()).map(key => Subject.labeled(key))
+}
+
+fn with_joined(subject: Subject, joins: HerJoins) -> List<Subject> {
+  if subject is :labeled(key) and joins.get(key) is some(origins) {
+    [subject, :numbered(origins)]
+  } else {
+    [subject]
+  }
+}
+
+// The nodes at these positions are being joined. This records each label by which either is hers.
+pub fn keep_hers(edit joins: HerJoins, diagram: Diagram, merged: Merged, at: Size, partner: Size) {
+  keys = merged.label_keys()
+  for subject in her_subjects(merged, diagram.asked_about, diagram.question) {
+    if subject is :labeled(key) and (keys[at].has(key) or keys[partner].has(key)) {
+      joins.get_or_insert(key, []).push_unique(origin_of(merged.nodes[at].source))
+    }
+  }
 }
 
 // Disputes that touch a node of interest come first. Next are those about its neighbors, which keep

@@ -9,7 +9,7 @@ fn order_for(asked_about: [Str], question: Str = "Why?") -> List<Text> {
   ).merge()
 
   subjects = asked_about.map(label => Subject.labeled(labels.key(label)))
-  interests = nodes_of_interest(merged, subjects, question)
+  interests = nodes_of_interest(merged, subjects, question, Map())
   var left = open_disputes(merged), order = List<Text>()
   while most_pressing(left, merged, interests) is some(next) {
     order.push(match next.about {
@@ -50,7 +50,7 @@ test "a box is found by either of its readings, and a neighbor's dispute comes a
 test "a label that lost doesn't put its box ahead of the one that has the label" {
   both = sketched("Cron > SMS; W > Mail", "W#1 > SMS; W#2 > Mail")
   merged = answered(both, [:first]).merge()
-  expect nodes_of_interest(merged, [:labeled("w")], "Why?")
+  expect nodes_of_interest(merged, [:labeled("w")], "Why?", Map())
       .map(at => merged.nodes[at].reading.label)
     == ["W"]
 }
@@ -59,7 +59,7 @@ test "a label that lost doesn't put its box ahead of the one that has the label"
 fn first_for(boxes: [Text], question: Str) -> Text {
   arrows = boxes.map(box => "Source > {box}")
   merged = sketched(arrows.join(";"), "Source;" + boxes.join(";")).merge()
-  interests = nodes_of_interest(merged, [], question)
+  interests = nodes_of_interest(merged, [], question, Map())
   first = most_pressing(open_disputes(merged), merged, interests) else panic("nothing is open")
   :link(at) = first.about else panic("only arrows are in dispute")
   boxes[at]

@@ -18,10 +18,15 @@ spec fn could_be_given(
       and now < hold.until)
 }
 
-spec fn touches_her_box(dispute: Dispute, merged: Merged, diagram: Diagram) -> Bool {
+spec fn touches_her_box(
+  dispute: Dispute,
+  merged: Merged,
+  diagram: Diagram,
+  review: Review,
+) -> Bool {
   any at in 0..merged.nodes.size {
     is_about(dispute.about, at, merged)
-      and is_hers(merged.nodes[at], merged, diagram.asked_about, diagram.question)
+      and is_hers(merged.nodes[at], merged, diagram.asked_about, diagram.question, review.her_joins)
   }
 }
 
@@ -40,10 +45,25 @@ spec fn is_about(entry: Entry, node: Int, merged: Merged) -> Bool {
   }
 }
 
-// She has asked for it by name, or has either describer's label in her posted question.
-spec fn is_hers(node: Item<Node>, merged: Merged, asked_about: [Subject], question: Text) -> Bool {
-  asked_about.any(subject => is_meant(node, subject, merged))
-    or labels.mentioned(question, merged.all_keys()).any(key => is_called(node, key, merged))
+// She has asked for it by name, or has one of its labels in her posted question.
+spec fn is_hers(
+  node: Item<Node>,
+  merged: Merged,
+  asked_about: [Subject],
+  question: Text,
+  joins: HerJoins,
+) -> Bool {
+  asked_about.any(subject => {
+    is_meant(node, subject, merged) or (subject is :labeled(key) and was_called(node, key, joins))
+  })
+    or labels.mentioned(question, merged.all_keys())
+      .any(key => is_called(node, key, merged) or was_called(node, key, joins))
+}
+
+// It was hers by this label when it was joined.
+spec fn was_called(node: Item<Node>, key: Text, joins: HerJoins) -> Bool {
+  joins.get(key) is some(origins)
+    and any origin in origins { node.source.at(origin.side) == some(origin.at) }
 }
 
 spec fn is_latest(at: Int, merged: Merged, asked_about: [Subject]) -> Bool {

@@ -2,9 +2,14 @@
 import ./correction { follow_up_id }
 import ./diagram { Backlog, Hold }
 import ./pairing { Pairing }
+import ./subject { Origin }
 import ./verdict { Answer }
 
 const question_lasts = 10m
+
+// The nodes that were hers when they were joined, by the key of the label that she had asked about.
+// If another node has that label, it no longer finds them, but they stay hers.
+pub type HerJoins = Map<Text, List<Origin>>
 
 pub data Review {
   // The nodes are matched once, when the second description comes in. The pairing is stored because
@@ -14,6 +19,8 @@ pub data Review {
   // Both are by question id. Answers are in the order that they were given.
   answers: Map<Text, List<Answer>> = Map(),
   holds: Map<Text, Hold> = Map(),
+
+  her_joins: HerJoins = Map(),
 }
 
 pub fn Review.answerers(self, question: Str) -> List<Text> {

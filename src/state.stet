@@ -25,8 +25,7 @@ pub type State {
   // By diagram and place among its describers. They belong to the diagram's asker.
   pub descriptions: store.Table<(Text, Int), Private<Description>> = store.Table(),
 
-  // By diagram, once it has both descriptions. Their only labels are those that checkers
-  // typed, which any helper may be asked about.
+  // By diagram, once it has both descriptions. By then, any helper may hear of their labels.
   pub reviews: store.Table<Text, Review> = store.Table(),
 }
 

@@ -86,7 +86,7 @@ fn origins_of(merged: Merged, key: Str, number: Str) -> List<Origin> {
 }
 
 // The number goes with the first reading, so that's the one to follow if they prove to be two.
-fn origin_of(source: Pair) -> Origin {
+pub fn origin_of(source: Pair) -> Origin {
   match source {
     :only_first(at) | :both(at, _) => Origin { side: :first, at }
     :only_second(at) => Origin { side: :second, at }
