@@ -910,6 +910,21 @@ test "whatever fails, answers that arrive at once are all kept if they're acknow
   })
 }
 
+test "whatever fails, two boxes are joined just if the yes is kept" with scenarios {
+  with_server(() => {
+    Disputed { id, ann, cy, .. } = about_to_join("What's the DB for?")
+    (apart, handed) = (outline_of(ann, id), next_question(cy, id))
+    keyed = cy.with_header("idempotency-key", "k")
+    reply = simulate(() => answer(keyed, id, handed, "yes"))
+
+    is_joined = outline_of(ann, id) != apart
+    expect is_joined or reply.end is not :status(204)
+    expect open_count(ann, id) == if is_joined { 2 } else { 4 }
+    expect answer(keyed, id, handed, "yes").status() == 204
+    expect outline_of(ann, id).contains("It has 4 boxes") and next_is_about(cy, id, "appends")
+  })
+}
+
 test "a helper's work outlasts their account, and an asker's diagrams don't" with scenarios {
   with_server(() => {
     Disputed { id, ann, bo, cy } = disputed()
