@@ -13,15 +13,18 @@ data Posted is Json { id: Text }
 data Shape is Json { id: Text, label: Text, group: Text? }
 data Arrow is Json { from: Text, to: Text, label: Text }
 data Transcript is Json { boxes: List<Shape>, groups: List<Shape>, arrows: List<Arrow> }
+data NewAnswer is Json { question: Text, answer: Text, label: Text? }
 
 const box_count = 200
 const group_count = 50
 const arrow_count = 600
 
-type Layout = chain_of_namesakes | ladder_of_namesakes | near_misses | two_hubs
+type Layout = chain_of_namesakes | ladder_of_namesakes | near_misses | two_hubs | hubs_to_join
 
 // A label of 200 characters, most of them four bytes long, that differs only in the middle.
 fn long_label(middle: Int) -> Text { "𐐀".repeat(98) + middle.zero_pad(4) + "𐐀".repeat(98) }
+
+const checkers_label: Text = "𐐁".repeat(200)
 
 // `helper` is 0 or 1. The two descriptions differ in at least one arrow.
 fn largest(layout: Layout, helper: Int) -> Transcript {
@@ -30,6 +33,14 @@ fn largest(layout: Layout, helper: Int) -> Transcript {
   })
 
   boxes = List.filled_by(box_count, at => {
+    if layout is :hubs_to_join and at == 0 {
+      return Shape {
+        id: "b0",
+        label: if helper == 0 { long_label(0) } else { checkers_label },
+        group: none,
+      }
+    }
+
     label = long_label(if layout is :near_misses { 2 * at + helper } else { 0 })
     Shape { id: "b{at}", label, group: "g{group_count - 1}" }
   })
@@ -44,6 +55,7 @@ fn largest(layout: Layout, helper: Int) -> Transcript {
       :near_misses =>
         (at % box_count, (at * (7 + helper) + at / box_count) % box_count, at + helper)
       :two_hubs => (0, 1, at + helper * arrow_count)
+      :hubs_to_join => (0, 0, at + helper * arrow_count / 2)
     }
 
     Arrow { from: "b{from}", to: "b{to}", label: long_label(label) }
@@ -81,6 +93,13 @@ fn outline_of(asker: web.Client, id: Str) -> Text {
   timed("outline", () => asker.get("/diagrams/{id}/outline"))
 }
 
+fn answer_next(helper: web.Client, id: Str, answer: Str, label: Text? = none) {
+  handed = timed("next question", () => helper.post("/diagrams/{id}/next-question", :empty))
+  question = json.parse(handed).at("question").at("id").text()
+  body = json.encode(NewAnswer { question, answer, label })
+  _ = timed("answer {answer}", () => helper.post("/diagrams/{id}/answers", :json(body)))
+}
+
 // Returns the diagram's id.
 fn go_through(layout: Layout, asker: web.Client, helpers: [web.Client]) -> Text {
   Console.print(layout.name)
@@ -98,10 +117,18 @@ fn go_through(layout: Layout, asker: web.Client, helpers: [web.Client]) -> Text 
   _ = timed("ask", () => asker.post("/diagrams/{id}/ask", :json(asked)))
   numbered = json.object().put("box", "\"{long_label(0)}\" number {group_count}").finish()
   _ = timed("ask by number", () => asker.post("/diagrams/{id}/ask", :json(numbered)))
-  handed = timed("next question", () => helpers[0].post("/diagrams/{id}/next-question", :empty))
-  question = json.parse(handed).at("question").at("id").text()
-  answer = json.object().put("question", question).put("answer", "unsure").finish()
-  _ = timed("answer", () => helpers[0].post("/diagrams/{id}/answers", :json(answer)))
+  answer_next(helpers[1], id, "unsure")
+  answer_next(helpers[0], id, "corrected", checkers_label)
+  answer_next(helpers[1], id, "yes")
+  outline = outline_of(asker, id)
+  if outline.contains("A checker reads") or not outline.contains(checkers_label) {
+    panic("the correction wasn't taken")
+  }
+
+  if layout is :hubs_to_join and outline.count("Arrow from") != arrow_count {
+    panic("the hubs weren't joined")
+  }
+
   id
 }
 
