@@ -263,10 +263,9 @@ fn Testimony.pair_links(self, ours: [Link], theirs: [Link]) -> Pairing {
   their_keyed = theirs.map(link => Link { ..link, label: labels.key(link.label) })
   var pairing = Pairing(ours.size, theirs.size)
   pairing.join_by_key(our_keyed, their_keyed)
-  pairing.join_by_key(
-    keyed_as_entered(ours, our_keyed, @first.links),
-    keyed_as_entered(theirs, their_keyed, @second.links),
-  )
+  if has_new_label(ours, @first) or has_new_label(theirs, @second) {
+    pairing.join_by_key(keyed_as_entered(ours, @first), keyed_as_entered(theirs, @second))
+  }
 
   for (by_direction, by_label) in [(false, true), (true, false), (false, false)] {
     pairing.join_by_key(
@@ -278,14 +277,12 @@ fn Testimony.pair_links(self, ours: [Link], theirs: [Link]) -> Pairing {
   pairing
 }
 
-fn keyed_as_entered(links: [Link], keyed: [Link], entered: [Link]) -> List<Link> {
-  List.filled_by(links.size, at => {
-    label = entered[at].label
-    Link {
-      ..keyed[at],
-      label: if label == links[at].label { keyed[at].label } else { labels.key(label) },
-    }
-  })
+fn has_new_label(links: [Link], entered: Description) -> Bool {
+  any at, link in links { link.label != entered.links[at].label }
+}
+
+fn keyed_as_entered(links: [Link], entered: Description) -> List<Link> {
+  List.filled_by(links.size, at => Link { ..links[at], label: labels.key(entered.links[at].label) })
 }
 
 fn link_key(link: Link, by_direction: Bool, by_label: Bool) -> (LinkKind, Size, Size, Text) {
