@@ -11,7 +11,11 @@ pub data Correction {
 pub fn follow_up_id(question: Str, at: Size) -> Text { "{question}-correction{at}" }
 
 // The question's latest correction, unless that was turned down. `answers` is by question id.
-pub fn correction_of(question: Str, answers: Map<Text, List<Answer>>) -> Correction? {
+pub fn correction_of(question: Text, answers: Map<Text, List<Answer>>) -> Correction? {
+  claim if result is some(found) and found.agreement is not none {
+    is_agreed(question, found.label, answers)
+  }
+
   given = try answers.get(question)
   at = try given.find_last_where(answer => answer.choice is :corrected)
   follow_up = follow_up_id(question, at)
@@ -27,4 +31,14 @@ pub fn correction_of(question: Str, answers: Map<Text, List<Answer>>) -> Correct
   }
 
   correction
+}
+
+// One helper has answered the question with this label, and another has said yes to that.
+pub spec fn is_agreed(question: Text, label: Text, answers: Map<Text, List<Answer>>) -> Bool {
+  answers.get(question) is some(given) and any at, typed in given {
+    typed.choice is :corrected
+      and typed.label == label
+      and answers.get(follow_up_id(question, at)) is some(replies)
+      and any reply in replies { reply.choice is :yes and reply.helper != typed.helper }
+  }
 }

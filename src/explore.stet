@@ -4,7 +4,7 @@ part explore_terms
 import graph
 import json { Json }
 import ./description { Link }
-import ./merge { Item, Merged, has_label }
+import ./merge { Item, Merged, has_label, is_proposed }
 import ./outline { Section }
 import ./rows { Row, is_text_of, to_text }
 import ./subject { Subject, is_meant, nodes_meant }
@@ -189,11 +189,13 @@ fn starts_for(merged: Merged, subject: Subject) -> List<Size> {
         and node.standing is not :ruled_out)
   }
 
-  // If she asked by label, and one of them has it in the outline, they all do.
+  // If she asked by label, and one of them has it in the outline, each has it or a checker says so.
   claim if subject is :labeled(key) {
     every a in result {
       every b in result {
-        has_label(merged.nodes[a], key) == has_label(merged.nodes[b], key)
+        if has_label(merged.nodes[a], key) {
+          has_label(merged.nodes[b], key) or is_proposed(merged.nodes[b], key)
+        }
       }
     }
   }

@@ -36,9 +36,22 @@ fn Testimony.join_by(self, node: Item<Node>) -> Join? {
 
 // A joined node takes the place of the first describer's, as a matched one does.
 fn Testimony.with_joins(self, take apart: List<Item<Node>>) -> List<Item<Node>> {
+  claim every side: Side, at: Size { count_from(result, side, at) == count_from(apart, side, at) }
+  claim if apart.all(node => @is_faithful_node(node)) {
+    result.all(node => @is_faithful_node(node))
+  }
+
   joins = apart.filter_map(node => @join_by(node))
   var nodes = apart
   for join in joins {
+    invariant every side: Side, at: Size {
+      count_from(nodes, side, at) == count_from(old apart, side, at)
+    }
+
+    invariant if (old apart).all(node => @is_faithful_node(node)) {
+      nodes.all(node => @is_faithful_node(node))
+    }
+
     ours = find_lone(nodes, :only_first(join.first), join.reading.kind)
     theirs = find_lone(nodes, :only_second(join.second), join.reading.kind)
     nodes[ours] = Item {
@@ -68,22 +81,37 @@ fn Testimony.relabeled(
   side: Side,
   nodes: [Item<Node>],
 ) -> List<Link> {
+  claim result.size == moved.size
+  claim every at, link in result {
+    link == Link { ..moved[at], label: link.label }
+      and (link.label == moved[at].label or @was_corrected_to(link.label, side, at))
+  }
+
   var links = moved
   for at in 0..links.size {
     (from, to) = (nodes[links[at].from], nodes[links[at].to])
-    if @label_before_join(Pair.only(side, at), from, to) is some(label) { links[at].label = label }
+    if @label_before_join(side, at, from, to) is some(label) { links[at].label = label }
   }
 
   links
 }
 
-fn Testimony.label_before_join(self, link: Pair, from: Item<Node>, to: Item<Node>) -> Text? {
+fn Testimony.label_before_join(
+  self,
+  side: Side,
+  at: Size,
+  from: Item<Node>,
+  to: Item<Node>,
+) -> Text? {
+  claim if result is some(label) { @was_corrected_to(label, side, at) }
+
   earlier = ids_before_join(from) + ids_before_join(to)
   if earlier.is_empty() { return none }
   for from_id in ids_of(from) {
     for to_id in ids_of(to) {
       if not earlier.has(from_id) and not earlier.has(to_id) { continue }
-      correction = correction_of(link_id(link, from_id, to_id), @answers) else continue
+      correction =
+        correction_of(link_id(Pair.only(side, at), from_id, to_id), @answers) else continue
       if correction.agreement is not none { return correction.label }
     }
   }
@@ -92,15 +120,22 @@ fn Testimony.label_before_join(self, link: Pair, from: Item<Node>, to: Item<Node
 }
 
 // If a link's two readings were entered alike, and just one was corrected before a join, this is
-// that one.
-fn Testimony.correction_for_both(self, link: Item<Link>) -> Link? {
-  (:both(i, j), some(rival)) = (link.source, link.rival) else return none
-  (ours, theirs) = (@first.links[i].label, @second.links[j].label)
-  corrected = match (link.reading.label == ours, rival.label == theirs) {
-    (false, true) => link.reading
-    (true, false) => rival
+// its new label.
+fn Testimony.correction_for_both(self, link: Item<Link>, nodes: [Item<Node>]) -> Text? {
+  claim if result is some(label) {
+    link.source is :both(i, j)
+      and (@was_corrected_to(label, :first, i) or @was_corrected_to(label, :second, j))
+  }
+
+  :both(i, j) = link.source else return none
+  (from, to) = (nodes[link.reading.from], nodes[link.reading.to])
+  label = match (
+    @label_before_join(:first, i, from, to),
+    @label_before_join(:second, j, from, to),
+  ) {
+    (some(only), none) | (none, some(only)) => only
     else => return none
   }
 
-  if labels.key(ours) == labels.key(theirs) { corrected } else { none }
+  if labels.key(@first.links[i].label) == labels.key(@second.links[j].label) { label } else { none }
 }

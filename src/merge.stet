@@ -1,7 +1,7 @@
 // Combines the descriptions and the answers into one diagram, whose every part says how sure it is.
 part joining, merge_terms, revising
 
-import ./correction { Correction, correction_of }
+import ./correction { Correction, correction_of, is_agreed }
 import ./description { Description, Link, LinkKind, Node, NodeKind }
 import ./labels
 import ./pairing { Pair, Pairing, Side }
@@ -149,14 +149,27 @@ pub fn Testimony.merge(self) -> Merged {
   claim every i in 0..@first.links.size { count_from(result.links, :first, i) == 1 }
   claim every j in 0..@second.links.size { count_from(result.links, :second, j) == 1 }
 
-  // An item has what each of them entered, as its reading or its rival, and no other reading.
-  claim every node in result.nodes { @is_node_as_entered(node) }
-  claim every link in result.links { @is_link_as_entered(link, result.nodes) }
+  // So is each node. An item has at most one from each side, so two that one helper entered are
+  // never one.
+  claim every i in 0..@node_pairing.of_first.size { count_from(result.nodes, :first, i) == 1 }
+  claim every j in 0..@node_pairing.of_second.size { count_from(result.nodes, :second, j) == 1 }
 
-  // A confirmed box, group, membership or arrow was entered alike by both helpers, or else was
-  // entered by one, and someone else has answered that they see it.
+  // Nodes that weren't matched are one only after two helpers have agreed on a correction.
   claim every node in result.nodes {
-    if node.standing is :confirmed {
+    @node_pairing.allows(node.source) or @is_corrected_node(node)
+  }
+
+  // Until then, an item has what each describer entered, as its reading or its rival, and no other
+  // reading.
+  claim every node in result.nodes { @is_node_as_entered(node) or @is_corrected_node(node) }
+  claim every link in result.links {
+    @is_link_as_entered(link, result.nodes) or @is_corrected_link(link, result.nodes)
+  }
+
+  // A confirmed box, group, membership or arrow has such a correction, or was entered alike by both
+  // helpers, or else was entered by one, and someone else has answered that they see it.
+  claim every node in result.nodes {
+    if node.standing is :confirmed and not @is_corrected_node(node) {
       @is_seen_by_two(
         node.question,
         @entered_node(:first, node.source, node.reading),
@@ -166,7 +179,7 @@ pub fn Testimony.merge(self) -> Merged {
   }
 
   claim every link in result.links {
-    if link.standing is :confirmed {
+    if link.standing is :confirmed and not @is_corrected_link(link, result.nodes) {
       @is_seen_by_two(
         link.question,
         @entered_link(:first, link.source, link.reading, result.nodes),
@@ -192,21 +205,51 @@ pub fn Testimony.merge(self) -> Merged {
   claim every node in result.nodes { @asks_if_undecided(node) }
   claim every link in result.links { @asks_if_undecided(link) }
 
+  nodes = @combined_nodes()
+  links = @combined_links(nodes).map(link => limited_by_ends(link, nodes))
+  Merged { nodes, links, has_two_descriptions: @describers.second is not none }
+}
+
+fn Testimony.combined_nodes(self) -> List<Item<Node>> {
+  claim every i in 0..@node_pairing.of_first.size { count_from(result, :first, i) == 1 }
+  claim every j in 0..@node_pairing.of_second.size { count_from(result, :second, j) == 1 }
+  claim every node in result { @is_faithful_node(node) }
+
   matched = @items_of(@node_pairing, @first.nodes, @second.nodes, is_same_node, (pair, _) => {
     "node-{pair_id(pair)}"
   })
 
-  nodes = @with_joins(matched.map(node => @revised_node(node)))
+  prove every node in matched { @is_faithful_node(node) }
+  revised = matched.map(node => @revised_node(node))
+  prove revised.all(node => @is_faithful_node(node))
+  @with_joins(revised)
+}
+
+fn Testimony.combined_links(self, nodes: [Item<Node>]) -> List<Item<Link>> {
+  claim every i in 0..@first.links.size { count_from(result, :first, i) == 1 }
+  claim every j in 0..@second.links.size { count_from(result, :second, j) == 1 }
+  claim every link in result { @is_faithful_link(link, nodes) }
+
   ours = @relabeled(moved_links(@first, :first, nodes), :first, nodes)
   theirs = @relabeled(moved_links(@second, :second, nodes), :second, nodes)
-
   end_ids = nodes.map(node => ids_of(node))
-  var links = @items_of(@pair_links(ours, theirs), ours, theirs, is_same_link, (pair, link) => {
+  paired = @items_of(@pair_links(ours, theirs), ours, theirs, is_same_link, (pair, link) => {
     @link_question(pair, end_ids[link.from], end_ids[link.to])
   })
 
-  links = links.map(link => limited_by_ends(@revised_link(link), nodes))
-  Merged { nodes, links, has_two_descriptions: @describers.second is not none }
+  prove every link in paired { @is_faithful_link(link, nodes) }
+  var revised = List<Item<Link>>()
+  for done, link in paired {
+    invariant every side: Side, at: Size {
+      count_from(revised, side, at) == count_from(paired[..done], side, at)
+    }
+
+    invariant every each in revised { @is_faithful_link(each, nodes) }
+
+    revised.push(@revised_link(link, nodes))
+  }
+
+  revised
 }
 
 pub fn is_same_node(a: Node, b: Node) -> Bool {
@@ -317,7 +360,10 @@ fn Testimony.items_of<T: Copy + Owned>(
   claim every i in 0..pairing.of_first.size { count_from(result, :first, i) == 1 }
   claim every j in 0..pairing.of_second.size { count_from(result, :second, j) == 1 }
   claim every item in result { pairing.allows(item.source) }
-  claim every item in result { @is_sound(item, first, second, is_same) }
+  claim every item in result {
+    @is_sound(item, first, second, is_same) and item.revision is :unrevised
+  }
+
   claim every item in result { @asks_if_undecided(item) and @is_kept_unless_denied(item) }
 
   pairs = pairing.pairs()
@@ -346,7 +392,10 @@ fn Testimony.items_for<T: Copy + Owned>(
   }
 
   claim every item in result { item.source == pair or item.source is not :both(_, _) }
-  claim every item in result { @is_sound(item, first, second, is_same) }
+  claim every item in result {
+    @is_sound(item, first, second, is_same) and item.revision is :unrevised
+  }
+
   claim every item in result { @asks_if_undecided(item) and @is_kept_unless_denied(item) }
 
   match pair {

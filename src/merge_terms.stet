@@ -22,10 +22,12 @@ pub spec fn Testimony.is_sole(self) -> Bool {
 }
 
 spec fn Testimony.asks_if_undecided<T>(self, item: Item<T>) -> Bool {
-  @describers.second is none or item.is_open == (item.standing is :seen_once | :read_differently)
+  is_undecided = item.standing is :seen_once | :read_differently
+  item.is_open == is_undecided or (is_undecided and @describers.second is none)
 }
 
 spec fn Testimony.is_kept_unless_denied<T>(self, item: Item<T>) -> Bool {
+  if item.standing is :seen_once { return item.rival is none }
   has_lost_rival =
     item.rival is not none and item.standing is not :read_differently | :misread_by_both
   answers = @answers.get(item.question) else []
@@ -83,7 +85,7 @@ spec fn Testimony.entered_node(self, side: Side, source: Pair, node: Node) -> Bo
     and are_alike(own.label, node.label)
 }
 
-// The same for a link, whose ends have to be the nodes that stand for the ends that they entered.
+// The same for a link, whose label may also be one that two helpers have corrected theirs to.
 spec fn Testimony.entered_link(
   self,
   side: Side,
@@ -94,10 +96,58 @@ spec fn Testimony.entered_link(
   own_links = if side is :first { @first.links } else { @second.links }
   source.at(side) is some(at)
     and own_links.get(at) is some(own)
-    and own.kind == link.kind
-    and are_alike(own.label, link.label)
+    and has_its_ends(link, own, side, nodes)
+    and (are_alike(own.label, link.label) or any label: Text {
+      @was_corrected_to(label, side, at) and are_alike(label, link.label)
+    })
+}
+
+// The link is of that kind, and its ends stand for the ends that were entered.
+spec fn has_its_ends(link: Link, own: Link, side: Side, nodes: [Item<Node>]) -> Bool {
+  own.kind == link.kind
     and stands_for(nodes, link.from, side, own.from)
     and stands_for(nodes, link.to, side, own.to)
+}
+
+// Two helpers agreed on this label, in a question about just that side's link at this position.
+spec fn Testimony.was_corrected_to(self, label: Text, side: Side, at: Size) -> Bool {
+  any from: Text, to: Text {
+    is_agreed(link_id(Pair.only(side, at), from, to), label, @answers)
+  }
+}
+
+// Two helpers have agreed on its label, and it's otherwise as it was entered.
+spec fn Testimony.is_corrected_node(self, node: Item<Node>) -> Bool {
+  node.rival is none
+    and is_agreed(node.question, node.reading.label, @answers)
+    and has_its_kind(node, :first, @first)
+    and has_its_kind(node, :second, @second)
+}
+
+spec fn has_its_kind(node: Item<Node>, side: Side, description: Description) -> Bool {
+  at = node.source.at(side) else return true
+  description.nodes.get(at) is some(own) and own.kind == node.reading.kind
+}
+
+// The same for a link. They may have agreed before it was paired with another.
+spec fn Testimony.is_corrected_link(self, link: Item<Link>, nodes: [Item<Node>]) -> Bool {
+  label = link.reading.label
+  link.rival is none
+    and (is_agreed(link.question, label, @answers)
+      or (link.source is :both(i, j)
+        and (@was_corrected_to(label, :first, i) or @was_corrected_to(label, :second, j))))
+    and keeps_ends(link, :first, @first, nodes)
+    and keeps_ends(link, :second, @second, nodes)
+}
+
+spec fn keeps_ends(
+  link: Item<Link>,
+  side: Side,
+  description: Description,
+  nodes: [Item<Node>],
+) -> Bool {
+  at = link.source.at(side) else return true
+  description.links.get(at) is some(own) and has_its_ends(link.reading, own, side, nodes)
 }
 
 spec fn stands_for(nodes: [Item<Node>], position: Size, side: Side, own: Size) -> Bool {
@@ -134,6 +184,32 @@ spec fn Testimony.is_sound<T: Copy + Owned>(
         identical(item.reading, first[i]) and is_same(first[i], second[j])
       }
   }
+}
+
+// All that has to stay true of a node, as others are joined.
+spec fn Testimony.is_faithful_node(self, node: Item<Node>) -> Bool {
+  is_as_matched = node.revision is :unrevised | :proposed(_)
+    and @node_pairing.allows(node.source)
+    and @is_sound(node, @first.nodes, @second.nodes, is_same_node)
+  (is_as_matched or (@is_corrected_node(node) and not node.is_open))
+    and @asks_if_undecided(node)
+    and @is_kept_unless_denied(node)
+}
+
+// The same for a link, apart from what its ends do to its standing.
+spec fn Testimony.is_faithful_link(self, link: Item<Link>, nodes: [Item<Node>]) -> Bool {
+  is_as_paired = @is_link_as_entered(link, nodes)
+    and (link.standing is not :confirmed
+      or @is_seen_by_two(
+        link.question,
+        @entered_link(:first, link.source, link.reading, nodes),
+        @entered_link(:second, link.source, link.reading, nodes),
+      ))
+
+  (is_as_paired or (@is_corrected_link(link, nodes) and not link.is_open))
+    and @asks_if_undecided(link)
+    and @is_kept_unless_denied(link)
+    and if link.rival is some(rival) { are_parallel(link.reading, rival) } else { true }
 }
 
 // The node has this label in the outline, as a reading that hasn't lost.

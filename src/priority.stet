@@ -65,7 +65,12 @@ fn nodes_of_interest(
   }
 
   subjects = her_subjects(merged, asked_about, question)
-  nodes_meant(merged, subjects.flat_map(subject => with_joined(subject, joins)))
+  prove every node in merged.nodes {
+    is_hers(node, merged, asked_about, question, joins)
+      == subjects.any(subject => is_or_was_meant(node, subject, merged, joins))
+  }
+
+  nodes_meant(merged, with_joined(subjects, joins))
 }
 
 // What she has asked for by name, the latest first, and then the labels in her posted question.
@@ -73,12 +78,26 @@ fn her_subjects(merged: Merged, asked_about: [Subject], question: Text) -> List<
   asked_about + labels.mentioned(question, merged.all_keys()).map(key => Subject.labeled(key))
 }
 
-fn with_joined(subject: Subject, joins: HerJoins) -> List<Subject> {
-  if subject is :labeled(key) and joins.get(key) is some(origins) {
-    [subject, :numbered(origins)]
-  } else {
-    [subject]
+fn with_joined(subjects: [Subject], joins: HerJoins) -> List<Subject> {
+  claim if subjects.size > 0 { result.size > 0 and result[0] == subjects[0] }
+  claim every node: Item<Node>, merged: Merged {
+    result.any(subject => is_meant(node, subject, merged))
+      == subjects.any(subject => is_or_was_meant(node, subject, merged, joins))
   }
+
+  var all = List<Subject>()
+  for done, subject in subjects {
+    invariant if done > 0 { all.size > 0 and all[0] == subjects[0] } else { all.size == 0 }
+    invariant every node: Item<Node>, merged: Merged {
+      all.any(each => is_meant(node, each, merged))
+        == subjects[..done].any(each => is_or_was_meant(node, each, merged, joins))
+    }
+
+    all.push(subject)
+    if subject is :labeled(key) and joins.get(key) is some(origins) { all.push(:numbered(origins)) }
+  }
+
+  all
 }
 
 // The nodes at these positions are being joined. This records each label by which either is hers.

@@ -53,11 +53,18 @@ spec fn is_hers(
   question: Text,
   joins: HerJoins,
 ) -> Bool {
-  asked_about.any(subject => {
-    is_meant(node, subject, merged) or (subject is :labeled(key) and was_called(node, key, joins))
-  })
+  asked_about.any(subject => is_or_was_meant(node, subject, merged, joins))
     or labels.mentioned(question, merged.all_keys())
       .any(key => is_called(node, key, merged) or was_called(node, key, joins))
+}
+
+spec fn is_or_was_meant(
+  node: Item<Node>,
+  subject: Subject,
+  merged: Merged,
+  joins: HerJoins,
+) -> Bool {
+  is_meant(node, subject, merged) or (subject is :labeled(key) and was_called(node, key, joins))
 }
 
 // It was hers by this label when it was joined.

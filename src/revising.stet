@@ -13,6 +13,8 @@ pub fn can_correct_link(link: Item<Link>) -> Bool {
 }
 
 fn Testimony.revised_node(self, take node: Item<Node>) -> Item<Node> {
+  claim if @is_faithful_node(node) { @is_faithful_node(result) }
+
   if not can_correct_node(node) { return node }
   correction = correction_of(node.question, @answers) else return node
   if correction.agreement is none { return awaiting(node, correction) }
@@ -20,12 +22,18 @@ fn Testimony.revised_node(self, take node: Item<Node>) -> Item<Node> {
   settled(node, reading, :corrected(all_labels(node)))
 }
 
-fn Testimony.revised_link(self, take link: Item<Link>) -> Item<Link> {
+fn Testimony.revised_link(self, take link: Item<Link>, nodes: [Item<Node>]) -> Item<Link> {
+  claim if @is_faithful_link(link, nodes) { @is_faithful_link(result, nodes) }
+
   if not can_correct_link(link) { return link }
-  if @correction_for_both(link) is some(reading) { return settled(link, reading, :corrected([])) }
+  if @correction_for_both(link, nodes) is some(label) { return corrected_link(link, label) }
   correction = correction_of(link.question, @answers) else return link
   if correction.agreement is none { return awaiting(link, correction) }
-  settled(link, Link { ..link.reading, label: correction.label }, :corrected([]))
+  corrected_link(link, correction.label)
+}
+
+fn corrected_link(link: Item<Link>, label: Text) -> Item<Link> {
+  settled(link, Link { ..link.reading, label }, :corrected([]))
 }
 
 // The item stays as it was, and the follow-up takes its question's place.

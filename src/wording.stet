@@ -41,7 +41,7 @@ fn label_of(node: Item<Node>) -> Text {
 
 pub fn node_sentence(node: Item<Node>, name: Str) -> Text {
   claim if node.standing is not :confirmed { result.starts_with("Unconfirmed: ") }
-  claim opens_with(result, node_words(node, name))
+  claim is_sentence(result, node_words(node, name), node.revision)
 
   statement = if node.reading.kind is :box { "Box {name}." } else { "The {name}." }
   qualified(node.standing, statement) + checkers_reading(node.revision)
@@ -50,7 +50,7 @@ pub fn node_sentence(node: Item<Node>, name: Str) -> Text {
 // `aside` goes before any label of a checker's, which ends the line.
 pub fn link_sentence(link: Item<Link>, names: [Text], aside: Str = "") -> Text {
   claim if link.standing is not :confirmed { result.starts_with("Unconfirmed: ") }
-  claim opens_with(result, link_words(link, names))
+  claim if names_nothing(aside) { is_sentence(result, link_words(link, names), link.revision) }
 
   opening = if link.reading.kind is :arrow { "Arrow " } else { "" }
   var statement = "{opening}{link_phrase(link.reading, names)}."
@@ -62,6 +62,8 @@ pub fn link_sentence(link: Item<Link>, names: [Text], aside: Str = "") -> Text {
 }
 
 fn checkers_reading(revision: Revision) -> Text {
+  claim result == checkers_words(revision)
+
   :proposed(label) = revision else return ""
   if labels.is_blank(label) { return " A checker reads it as having no label." }
   " A checker reads its label as \"{label}\"."

@@ -3,17 +3,33 @@
 part of wording
 
 // The line is about this node or link: it says first if that's unconfirmed, gives each of its
-// readings, and names nothing else.
+// readings, ends with any label that a checker has proposed, and names nothing else.
 pub spec fn tells_of(line: [u8], entry: Entry, merged: Merged, names: [Text]) -> Bool {
   match entry {
-    :node(at) =>
-      merged.nodes.get(at) is some(node) and says(line, node_words(node, name_at(names, at)))
-    :link(at) => merged.links.get(at) is some(link) and says(line, link_words(link, names))
+    :node(at) => merged.nodes.get(at) is some(node)
+      and says(line, node_words(node, name_at(names, at)), node.revision)
+    :link(at) =>
+      merged.links.get(at) is some(link) and says(line, link_words(link, names), link.revision)
   }
 }
 
-pub spec fn says(line: [u8], words: [u8]) -> Bool {
-  opens_with(line, words) or (line.starts_with("  ") and opens_with(line[2..], words))
+pub spec fn says(line: [u8], words: [u8], revision: Revision) -> Bool {
+  is_sentence(line, words, revision)
+    or (line.starts_with("  ") and is_sentence(line[2..], words, revision))
+}
+
+spec fn is_sentence(line: [u8], words: [u8], revision: Revision) -> Bool {
+  ending = checkers_words(revision)
+  line.ends_with(ending) and opens_with(line[..line.size - ending.size], words)
+}
+
+spec fn checkers_words(revision: Revision) -> [u8] {
+  :proposed(label) = revision else return ""
+  if labels.is_blank(label) {
+    " A checker reads it as having no label."
+  } else {
+    " A checker reads its label as " + quoted(label) + "."
+  }
 }
 
 pub spec fn opens_with(line: [u8], words: [u8]) -> Bool {
