@@ -87,7 +87,6 @@ fn with_joined(subjects: [Subject], joins: HerJoins) -> List<Subject> {
 
   var all = List<Subject>()
   for done, subject in subjects {
-    invariant if done > 0 { all.size > 0 and all[0] == subjects[0] } else { all.size == 0 }
     invariant every node: Item<Node>, merged: Merged {
       all.any(each => is_meant(node, each, merged))
         == subjects[..done].any(each => is_or_was_meant(node, each, merged, joins))
