@@ -80,6 +80,46 @@ Farther back: "Web".
   Arrow from "Ledger" to "API", labeled "receipts".
 ```
 
+## Correcting a label
+A checker who sees another label on a box, a group or an arrow can type it. Here Bo misspells a box
+that Cy misses, and Di corrects it:
+
+```sh
+di=$(join di)
+id=$(as $ann /diagrams --json '{"reference": "Slide 5", "question": "Where does it go?",
+  "urgency": "soon"}' | field '["id"]')
+as $bo /diagrams/$id/claim -X POST
+as $bo /diagrams/$id/description --json '{"boxes": [{"label": "API"}, {"label": "Legder"}],
+  "arrows": [{"from": "API", "to": "Legder", "label": "writes"}]}'
+as $cy /diagrams/$id/claim -X POST
+as $cy /diagrams/$id/description --json '{"boxes": [{"label": "API"}]}'
+
+question=$(as $di /diagrams/$id/next-question -X POST | field '["question"]["id"]')
+as $di /diagrams/$id/answers --json '{"question": "'$question'", "answer": "corrected", "label": "Ledger"}'
+as $ann /diagrams/$id/outline
+```
+
+The outline now ends:
+
+```text
+Box "API".
+  Unconfirmed: Arrow from "API" to "Legder", labeled "writes".
+Unconfirmed: Box "Legder". A checker reads its label as "Ledger".
+```
+
+Any helper but Di is then asked `Is the box entered as "Legder" labeled "Ledger"?` After no, the
+original question is open again. After yes, the box is confirmed as "Ledger", and either label finds
+it. Its arrows that two helpers haven't seen are asked about afresh.
+
+If a yes leaves exactly two boxes with the label, and each describer alone entered one, they become
+one box for good, and their arrows are compared. So do two groups.
+
+There are two limits:
+- Only an open question can be corrected. A label that both describers got wrong alike, or that a
+  check has settled, stays as it is.
+- Joining goes by the label alone. If the picture has two boxes with one label, and each describer
+  entered a different one, a correction makes them one.
+
 ## Routes
 `POST /join` and `POST /login` take a `name` and a `password`, and return the `token` that the rest
 need. There are also `POST /logout`, `DELETE /me` and `GET /healthz`. An error is JSON, with an
@@ -106,20 +146,21 @@ For helpers:
 - `POST /diagrams/:id/next-question` hands out a question for ten minutes, with its `options` and
   some `hints` on where to look, or responds with 204 if there's none for the caller just now.
 - `POST /diagrams/:id/answers` takes the `question`'s id and an `answer`. A difference is settled
-  when one describer comes round to the other's view, or a third helper decides.
+  when one describer comes round to the other's view, or a third helper decides. The answer
+  `corrected` also takes a `label`, which has to differ from the question's readings.
 
 ## What's proved, and what isn't
 The proofs are about requests that finish, and take the word of Stet's libraries, such as the store.
 
 **Every arrow once.** Proved:
 - Each arrow of a transcript is read with its own ends and label, and is in exactly one arrow of the
-  combined diagram. Two helpers' arrows count as one only if their ends were matched.
+  combined diagram. Two helpers' arrows count as one only if their ends were matched or joined.
 - Each arrow, box, group and membership of the combined diagram has exactly one line in the
   outline's text, cycles or not. An arrow's line gives its own ends, direction and label, and both
-  readings while they're in dispute. No other line has a quoted name, and the reply ends with that
-  whole text.
-- Nothing is ruled out, and no reading is dropped, until someone has answered that they don't see it
-  or one of its ends.
+  readings while they're in dispute. A line ends with any checker's label that's waiting. No other
+  line has a quoted name, and the reply ends with that whole text.
+- Nothing is ruled out until someone has answered that they don't see it or one of its ends. No
+  reading is dropped until then, or until two helpers have agreed on a correction.
 
 Only tested: that an arrow which both helpers entered is recognized as one, since that rests on
 matching their boxes. Also that a description is stored and read back as it was entered, the order
@@ -127,8 +168,8 @@ of the lines and their sections, the summary, and the numbers that tell apart bo
 
 **Unconfirmed until two have seen it.** Proved:
 - A confirmed box, group, membership or arrow was entered alike by both helpers, or else someone
-  other than its author has answered that they see it. A confirmed arrow or membership has confirmed
-  ends. A single description confirms nothing.
+  other than its author has answered that they see it, or two helpers have agreed on its corrected
+  label. A confirmed arrow or membership has confirmed ends. A single description confirms nothing.
 - The line about anything else begins with "Unconfirmed", in the outline and in an answer about a
   box.
 
@@ -136,9 +177,20 @@ Only tested: that what two helpers have seen does get confirmed, which labels ar
 that each question has its own id, and words and hints that mean just the one thing. So it's only
 tested that invisible characters count for nothing.
 
+**A correction takes two.** Proved:
+- Every label in the combined diagram is one that a describer entered for that thing, or one that a
+  helper typed and a different helper said yes to.
+- Two boxes or groups that weren't matched are one only under such an agreed label.
+- Each box and group of a description is in exactly one of the combined diagram's, and no two of one
+  description are in the same one.
+
+Only tested: that a yes does correct the label and a no undoes it, which boxes a yes joins, that they
+stay joined, which arrows are then asked about afresh, and which corrections are refused.
+
 **What leads to or from a box.** Proved:
 - If she types a label that's in the outline, the arrows are those of the boxes and groups that have
-  it. A label that a check corrected counts only if nothing else has it.
+  it, or that a checker has proposed it for. A label that a check corrected counts only if nothing
+  else has it.
 - Each arrow that leads the way she asked has exactly one line for that direction. One whose
   direction is in dispute counts both ways. One that was ruled out has its line too, unless every
   box that she asked about was ruled out.
@@ -158,7 +210,8 @@ their counts, and that a box in an unconfirmed list can be reached at all.
   that she asked for last, by label or by number, comes before her others. Asking records the box
   that the answer was about, and no other route calls the step that hands a question out.
 
-Only tested: whether a label is in her posted question, and the order of the rest.
+Only tested: whether a label is in her posted question, that a joined box is hers if either was, and
+the order of the rest.
 
 **Independent descriptions.** Proved:
 - Until both are in, the one function that can read a stored description refuses anyone but the
@@ -186,5 +239,6 @@ draw diagrams with groups, cycles and repeated parts, whose helpers miss, misspe
 and then answer in any order.
 
 Matching is a best guess. A box that the helpers labeled quite differently, and gave different
-arrows, is listed and asked about as two boxes, each with its own arrows. Boxes that share a label
-can be crossed where the descriptions differ. A mistake that both helpers make alike is confirmed.
+arrows, is listed and asked about as two boxes, each with its own arrows, until a correction joins
+them. Boxes that share a label can be crossed where the descriptions differ. A mistake that both
+helpers make alike is confirmed.
