@@ -1,11 +1,9 @@
 # Notes
 
 ## Open questions about the spec
-- **What if an arrow's correction is still waiting when one of its boxes is corrected or joined?**
-  Two helpers haven't seen that arrow, so it's asked about afresh, of any helper, as the ticket says.
-  The correction stays stored but no longer counts, so a checker has to type it again.
-- **What if an arrow was corrected, and one of its ends then proves to be two boxes?** It's asked
-  about afresh under the label that was entered, since no answer about an arrow outlasts that.
+- **What if the only way from one box to another is by an arrow that was checked and not found?**
+  The reply is "No route leads that way.", since no box is reached through such an arrow. Rule 1 is
+  taken to be about a box's own arrows, and asking about the box still tells of that one.
 
 ## What must always hold
 1. I hear every arrow exactly once in the outline, even when the diagram has cycles, and through
@@ -13,7 +11,7 @@
    An answer about a box that stands leaves out no arrow that leads to or from it. I'm never told
    that none does while the outline has one that does, even in its last section.
 2. Anything that only one helper has seen is read to me as unconfirmed. So is a box farther on that
-   only an unconfirmed arrow leads to.
+   only an unconfirmed arrow leads to, and a route that takes an unconfirmed arrow.
 3. Disputes that touch the box I asked about are handed out before the others.
    I can ask about a numbered box alone, and its disputes are then handed out first.
 4. My two descriptions are independent. They come from two people, neither of them me, and neither
@@ -23,6 +21,9 @@
    Through corrections and joins, every description and answer stays as it was handed in.
 7. A correction changes no label, and joins no boxes, until a second helper has agreed to it.
 8. Two boxes that one describer entered as two never become one.
+9. A route that I'm given begins and ends where I asked, and each step is an arrow from where the
+   last one ended.
+10. Asking for a route changes nothing in my outline.
 
 ## Other rules
 - Anyone who can reach the server may join, and then sees every posted reference and question. Two
@@ -61,7 +62,12 @@
   "No arrows were found leading from it."
 - A label that a check corrected still finds its box, unless another box or group has that label,
   or is called so by its number.
-- A very long answer about a box isn't kept, so a retry with its idempotency key gets 409.
+- A route begins with "Unconfirmed: " if any of its arrows is, and doesn't say which. It has the
+  fewest steps even if another route is all confirmed. Asking again gives the same one, until a
+  helper's work changes the outline.
+- A route can follow either reading of an arrow that's in dispute, and gives just the label of the
+  first reading that points its way. It doesn't give a checker's label that's waiting.
+- A very long route or answer about a box isn't kept, so a retry with its idempotency key gets 409.
 - A helper has one question at a time for each diagram. If it lapses, they can still answer it until
   someone else takes it. Nobody is asked the same question twice, even after "unsure".
 - If a reading would repeat a box, a group or an arrow, the question says "besides 1 other like it",
@@ -89,6 +95,8 @@
   is withdrawn, and its label counts as one that lost.
 - When a box is corrected or joined, its arrows and memberships that two helpers have seen stay
   seen, unless the join gives one a second reading. The rest are asked about afresh, of any helper,
-  even those that were ruled out.
+  even those that were ruled out. An arrow's correction that was still waiting no longer counts.
+- If one end of a corrected arrow proves to be two boxes, the arrow is asked about afresh, under the
+  label that was entered.
 - An arrow keeps its corrected label through a join. It's one with an arrow that has that label, or
   else with one that was entered alike, unless that was corrected to another.
