@@ -66,7 +66,8 @@
   fewest steps even if another route is all confirmed. Asking again gives the same one, until a
   helper's work changes the outline.
 - A route can follow either reading of an arrow that's in dispute, and gives just the label of the
-  first reading that points its way. It doesn't give a checker's label that's waiting.
+  first reading that points its way. It doesn't give a checker's label that's waiting. An arrow
+  whose direction is in dispute is a way there and back, since a check may find both readings.
 - A very long route or answer about a box isn't kept, so a retry with its idempotency key gets 409.
 - A helper has one question at a time for each diagram. If it lapses, they can still answer it until
   someone else takes it. Nobody is asked the same question twice, even after "unsure".

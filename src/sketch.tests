@@ -7,6 +7,7 @@ import ./explore { Direction, explore }
 import ./matching
 import ./merge { Merged, Testimony }
 import ./questions { open_disputes }
+import ./route { tell_route }
 import ./subject { find_subject }
 import ./verdict { Answer, Choice, Describers }
 
@@ -130,4 +131,10 @@ pub fn corrected(take testimony: Testimony, label: Label, at: Size = 0) -> Testi
 // The answer that she gets when she asks for this name, unless it's refused.
 pub fn asked(merged: Merged, name: Str, directions: [Direction]) -> Text? {
   explore(merged, try find_subject(merged, name), directions)
+}
+
+// The same for a route, without the line break that ends it.
+pub fn routed(merged: Merged, from: Str, to: Str) -> Text? {
+  text = tell_route(merged, try find_subject(merged, from), try find_subject(merged, to))
+  text.strip_suffix("\n") else panic("a reply ends with a line break")
 }

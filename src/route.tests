@@ -1,0 +1,117 @@
+import ./sketch { answered, corrected, proposed, routed, sketched }
+
+const no_route = "No route leads that way."
+
+fn agreed(diagram: Str) -> Merged { sketched(diagram, diagram).merge() }
+
+test "a route follows arrows the way that they point" {
+  merged = agreed("Web > API: calls; API > Ledger")
+  expect routed(merged, "web", "LEDGER")
+    == `"Web" leads to "Ledger" in 2 steps: by "calls" to "API", `
+      + `then by an unlabeled arrow to "Ledger".`
+  expect routed(merged, "Web", "API") == `"Web" leads to "API" in 1 step: by "calls" to "API".`
+  expect routed(merged, each("Ledger", "Web"), "Web") == no_route
+}
+
+test "a route has the fewest steps, and from a box to itself it's the shortest way round" {
+  merged = agreed(
+    "Gateway > Orders: REST; Orders > Kafka: placed; Kafka > Billing: placed; "
+      + "Billing > Kafka: paid; Billing > Gateway: webhook; Gateway > Kafka: audit; "
+      + "Orders > Orders: retry"
+  )
+
+  expect routed(merged, "Gateway", "Billing")
+    == `"Gateway" leads to "Billing" in 2 steps: by "audit" to "Kafka", `
+      + `then by "placed" to "Billing".`
+  expect routed(merged, "Kafka", "Orders")
+    == `"Kafka" leads to "Orders" in 3 steps: by "placed" to "Billing", `
+      + `then by "webhook" to "Gateway", then by "REST" to "Orders".`
+  expect routed(merged, "Kafka", "Kafka")
+    == `"Kafka" leads to "Kafka" in 2 steps: by "placed" to "Billing", then by "paid" to "Kafka".`
+  expect routed(merged, "Orders", "Orders")
+    == `"Orders" leads to "Orders" in 1 step: by "retry" to "Orders".`
+}
+
+test "a shared label stands for any of its boxes, and a number for just one" {
+  merged = agreed("LB > App#1: blue; LB > App#2: green; App#2 > DB: sql")
+  expect routed(merged, "App", "DB") == `"App" number 2 leads to "DB" in 1 step: by "sql" to "DB".`
+  expect routed(merged, "LB", "App number 1")
+    == `"LB" leads to "App" number 1 in 1 step: by "blue" to "App" number 1.`
+  expect routed(merged, "App number 1", "DB") == no_route
+}
+
+test "a route can lead from a box to its namesake, but doesn't jump there" {
+  merged = agreed("Web > App#1; App#2 > App#1: syncs; App#2 > DB")
+  expect routed(merged, "App", "App")
+    == `"App" number 2 leads to "App" number 1 in 1 step: by "syncs" to "App" number 1.`
+  expect routed(merged, "Web", "DB") == no_route
+}
+
+test "a route can start at, pass through or end at a group, but being inside one isn't a step" {
+  merged = agreed("API in Cloud; Web > Cloud: HTTPS; Cloud > Logs: ships")
+  expect routed(merged, "Web", "Logs")
+    == `"Web" leads to "Logs" in 2 steps: by "HTTPS" to group "Cloud", then by "ships" to "Logs".`
+  expect routed(merged, "Cloud", "Logs")
+    == `group "Cloud" leads to "Logs" in 1 step: by "ships" to "Logs".`
+  expect routed(merged, "Web", "Cloud")
+    == `"Web" leads to group "Cloud" in 1 step: by "HTTPS" to group "Cloud".`
+  expect routed(merged, "Web", "API") == no_route and routed(merged, "API", "Logs") == no_route
+}
+
+test "a box is called what the outline calls it, before and after a correction" {
+  both = sketched("App > Postgress: sql", "App > Postgrse: sql")
+  name = `"Postgress" (or "Postgrse")`
+  expect routed(proposed(both, "Postgres").merge(), "App", "Postgres")
+    == "Unconfirmed: \"App\" leads to {name} in 1 step: by \"sql\" to {name}."
+  expect routed(corrected(both, "Postgres").merge(), "App", "Postgrse")
+    == `"App" leads to "Postgres" in 1 step: by "sql" to "Postgres".`
+}
+
+test "a label of only invisible characters is no label" {
+  expect routed(agreed("A > B: \u{200b}"), "A", "B")
+    == `"A" leads to "B" in 1 step: by an unlabeled arrow to "B".`
+}
+
+test "a route is unconfirmed until two helpers have seen each of its arrows" {
+  diagram = "A > B: x; B > C: y"
+  words = `"A" leads to "C" in 2 steps: by "x" to "B", then by "y" to "C".`
+  expect routed(sketched(diagram).merge(), "A", "C") == "Unconfirmed: " + words
+
+  both = sketched(diagram, each("A > B: x; C", "A; B > C: y"))
+  expect routed(both.merge(), "A", "C") == "Unconfirmed: " + words
+  expect routed(answered(both, [:yes]).merge(), "A", "C") == words
+}
+
+test "an unconfirmed shortcut is taken, until it's checked and not found" {
+  both = sketched("A > B: x; B > C: y; A > C: z", "A > B: x; B > C: y")
+  expect routed(both.merge(), "A", "C") == `Unconfirmed: "A" leads to "C" in 1 step: by "z" to "C".`
+  expect routed(both.merge(), "A", "B") == `"A" leads to "B" in 1 step: by "x" to "B".`
+  expect routed(answered(both, [:no]).merge(), "A", "C")
+    == `"A" leads to "C" in 2 steps: by "x" to "B", then by "y" to "C".`
+}
+
+test "no route starts at, passes through or ends at a box that wasn't found" {
+  merged = answered(sketched("A > Ghost; Ghost > B", "A; B"), [:no]).merge()
+  (from, to) = each(("Ghost", "B"), ("A", "B"), ("A", "Ghost"))
+  expect routed(merged, from, to) == no_route
+}
+
+test "an arrow whose direction is in dispute leads each way by that reading's label" {
+  both = sketched("A > B: asks", "B > A: tells")
+  back = `"B" leads to "A" in 1 step: by "tells" to "A".`
+  for merged in [both.merge(), answered(both, [:neither]).merge()] {
+    expect routed(merged, "A", "B") == `Unconfirmed: "A" leads to "B" in 1 step: by "asks" to "B".`
+    expect routed(merged, "B", "A") == "Unconfirmed: " + back
+  }
+
+  settled = answered(both, [:second]).merge()
+  expect routed(settled, "A", "B") == no_route and routed(settled, "B", "A") == back
+}
+
+test "an arrow whose direction is in dispute is a way round, since a check may find both" {
+  both = sketched("A > B: asks", "B > A: tells")
+  words = `"A" leads to "A" in 2 steps: by "asks" to "B", then by "tells" to "A".`
+  expect routed(both.merge(), "A", "A") == "Unconfirmed: " + words
+  expect routed(answered(both, [:both]).merge(), "A", "A") == words
+  expect routed(answered(both, [each(:first, :second)]).merge(), "A", "A") == no_route
+}
