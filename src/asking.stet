@@ -9,6 +9,7 @@ import ./diagram { Diagram, Inquiry, Reference, Urgency }
 import ./explore { Direction, explore }
 import ./labels { one_line }
 import ./outline { outline }
+import ./route { tell_route }
 import ./state { State, database }
 import ./subject { Name, find_subject }
 import ./views { DiagramPage, DiagramView, PageWanted, view }
@@ -20,6 +21,7 @@ pub fn add_routes(edit router: http.Router<Text>) {
   router.write("DELETE /diagrams/:id", delete)
   router.stream("GET /diagrams/:id/outline", show_outline)
   router.write("POST /diagrams/:id/ask", ask)
+  router.write("POST /diagrams/:id/route", ask_route)
 }
 
 data NewDiagram is Json { reference: Reference, question: Inquiry, urgency: Urgency }
@@ -128,9 +130,32 @@ fn answer_about(
 
   var diagram = access.own_diagram(state, user_id, id)
   merged = access.testimony(state, user_id, id).merge()
-  subject = find_subject(merged, box)
-    else fail error.new(404, "No box or group has that label.", code: "no_such_box")
+  subject = find_subject(merged, box) else fail no_such_box()
   diagram.note_interest(subject)
   state.diagrams.put(id, diagram)
   explore(merged, subject, directions)
+}
+
+data RouteEnds is Json { from: Name, to: Name }
+
+// This is a write because it counts as asking about both ends.
+fn ask_route(caller: SignedIn<Text>, request: Request, id: Str, ends: RouteEnds) -> Response {
+  database.write(request, caller, (state, tx) => {
+    http.text(200, answer_route(edit state, tx.user_id, id, ends))
+  })
+}
+
+fn answer_route(edit state: State, user_id: Str, id: Str, ends: RouteEnds) -> Text {
+  var diagram = access.own_diagram(state, user_id, id)
+  merged = access.testimony(state, user_id, id).merge()
+  from = find_subject(merged, ends.from) else fail error.with_field(no_such_box(), "from")
+  to = find_subject(merged, ends.to) else fail error.with_field(no_such_box(), "to")
+  diagram.note_interest(from)
+  diagram.note_interest(to)
+  state.diagrams.put(id, diagram)
+  tell_route(merged, from, to)
+}
+
+fn no_such_box() -> error.Error {
+  error.new(404, "No box or group has that label.", code: "no_such_box")
 }

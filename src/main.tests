@@ -870,6 +870,107 @@ test "a checker's label that's in her posted question puts its follow-up first" 
   })
 }
 
+fn ask_route(asker: TestClient, id: Str, from: Str, to: Str) -> Reply {
+  asker.post("/diagrams/{id}/route", json.object().put("from", from).put("to", to).finish())
+}
+
+// The reply's one line.
+fn route_of(asker: TestClient, id: Str, from: Str, to: Str) -> Text {
+  reply = ask_route(asker, id, from, to)
+  expect reply.status() == 200 and reply.header("content-type").starts_with("text/plain")
+  expect reply.body.ends_with("\n") and reply.body.count("\n") == 1
+  reply.body.trim_suffix("\n")
+}
+
+const web_to_ledger = "Web > API: calls; API > Ledger"
+
+test "she can ask how one box leads to another, and her outline stays as it was" with scenarios {
+  with_server(() => {
+    Disputed { id, ann, .. } = sketched_by_two(web_to_ledger, web_to_ledger)
+    earlier = outline_of(ann, id)
+    expect route_of(ann, id, "web", "LEDGER")
+      == `"Web" leads to "Ledger" in 2 steps: by "calls" to "API", `
+        + `then by an unlabeled arrow to "Ledger".`
+    expect route_of(ann, id, "Ledger", "Web") == "No route leads that way."
+    expect outline_of(ann, id) == earlier
+  })
+}
+
+test "a route is refused as asking about a box is, and says which name is unknown" with scenarios {
+  with_server(() => {
+    (ann, bo, cy) = (sign_up("ann"), sign_up("bo"), sign_up("cy"))
+    id = post(ann).text_at("id")
+    early = ask_route(ann, id, "Web", "Ledger")
+    expect early.status() == 409 and early.body == ask(ann, id, "Web").body
+
+    for helper in [bo, cy] { describe(helper, id, transcript_of(web_to_ledger)) }
+    for (caller, which, status) in [(bo, id, 403), (anonymous(), id, 401), (ann, "other", 404)] {
+      refused = ask_route(caller, which, "Web", "Nowhere")
+      expect refused.status() == status and refused.body == ask(caller, which, "Nowhere").body
+    }
+
+    expect ann.post("/diagrams/{id}/route", `{"from":"Web"}`).status() == 400
+    too_long = ask_route(ann, id, "Web", "é".repeat(201))
+    expect too_long.status() == 400 and too_long.text_at("field") == "to"
+    for (from, to, field) in [("Web", "Nowhere", "to"), ("Nowhere", "Nothing", "from")] {
+      refused = ask_route(ann, id, from, to)
+      expect refused.status() == 404 and refused.text_at("error") == "no_such_box"
+      expect refused.text_at("field") == field
+    }
+  })
+}
+
+test "a route counts as asking about its start and then its end, unless it's refused"
+    with scenarios {
+  // The second has no route, and still counts.
+  (from, to, first, second) = each(("Web", "Ledger", 2, 1), ("Ledger", "Web", 1, 2))
+  with_server(() => {
+    agreed = "{web_to_ledger}; Jobs; Mail"
+    Disputed { id, ann, .. } =
+      sketched_by_two("{agreed}; Jobs > Mail; Web > Jobs; Ledger > Mail", agreed)
+    expect ask_route(ann, id, from, to).status() == 200
+    expect ask_route(ann, id, "Jobs", "Nowhere").status() == 404
+    kill()
+    start([])
+
+    arrows = [`"Jobs" to "Mail"`, `"Web" to "Jobs"`, `"Ledger" to "Mail"`]
+    expect all_questions(sign_up("di"), id).map(handed => handed.text_at("question.text"))
+      == [arrows[first], arrows[second], arrows[0]].map(
+        ends => "Does the diagram show an arrow from {ends}, with no label?"
+      )
+  })
+}
+
+test "a route can go all the way round the largest ring" with scenarios {
+  with_server(() => {
+    ring = List.filled_by(200, at => "Box {at + 1} > Box {(at + 1) % 200 + 1}").join("; ")
+    Disputed { id, ann, .. } = sketched_by_two(ring, ring)
+    steps = List.filled_by(200, at => "by an unlabeled arrow to \"Box {(at + 1) % 200 + 1}\"")
+    expect route_of(ann, id, "Box 1", "Box 1")
+      == `"Box 1" leads to "Box 1" in 200 steps: ` + steps.join(", then ") + "."
+    expect route_of(ann, id, "Box 200", "Box 1")
+      == `"Box 200" leads to "Box 1" in 1 step: by an unlabeled arrow to "Box 1".`
+  })
+}
+
+test "a route that's asked for as a helper answers is from before or after, and both are kept"
+    with scenarios {
+  with_server(() => {
+    Disputed { id, ann, cy, .. } = sketched_by_two("A > B; C > D; E > F", "A; B; C; D; E; F")
+    handed = next_question(cy, id)
+    replies = simulate(only: [], () => tasks.map_index(3, i => match i {
+      0 => answer(cy, id, handed, "yes")
+      1 => ask_route(ann, id, "A", "B")
+      else => ask_route(ann, id, "F", "F")
+    }))
+
+    words = `"A" leads to "B" in 1 step: by an unlabeled arrow to "B".`
+    expect replies[1].body.trim_prefix("Unconfirmed: ") == words + "\n"
+    expect open_count(ann, id) == 2 and next_is_about(cy, id, `from "E" to "F"`)
+    expect route_of(ann, id, "A", "B") == words
+  })
+}
+
 // These two run many times, each with a different fault inside `simulate`: a crash, a power loss, a
 // full disk or a failed sync, at each write and sync in turn.
 test "whatever fails, an acknowledged description is kept, and a retry doesn't add another"
@@ -986,6 +1087,7 @@ fn set_up_customer(name: Str) -> Customer {
   id = post(asker).text_at("id")
   describe(helper, id, transcript.replace("B", name))
   _ = ask(asker, id, "A")
+  _ = ask_route(asker, id, "A", name)
   misread = transcript.replace(`"x`, `"y`).replace(`"B"}]`, `"B"},{"label":"C"},{"label":"D"}]`)
   describe(second, id, misread.replace("B", name))
   for choice in ["first", "second", "both", "neither", "unsure", "yes", "no"] {
