@@ -1,10 +1,11 @@
-// Tests answers about a box against the outline's text, on drawn diagrams whose boxes share labels,
-// and whose questions get any answers at all.
+// Tests routes and answers about a box against the outline's text, on drawn diagrams whose boxes
+// share labels, and whose questions get any answers at all.
+import ./drawing { is_confirmed }
 import ./explore { Direction }
 import ./merge { Testimony }
 import ./outline { outline }
 import ./questions { open_disputes, question_for }
-import ./sketch { answered, asked, sketched }
+import ./sketch { answered, asked, routed, sketched }
 
 // "Apps" is near enough to "App" to be offered as another reading of it.
 pub table Box | id: Str {
@@ -123,6 +124,73 @@ test "a label and a number find just what the outline calls so, and that one's a
         is_found = names.any(name => standing.has(name))
         arrows = arrows_in(text).filter(arrow => is_found and may_lead(arrow, direction, names))
         expect arrows_in(answer else "").sorted() == arrows.sorted()
+      }
+    }
+  }
+}
+
+// Those of the arrows that can be followed from the one name to the other.
+fn arrows_between(arrows: [Text], from: Str, to: Str) -> List<Text> {
+  arrows.filter(arrow => {
+    ends = (end_of(arrow, :from) else "", end_of(arrow, :to) else "")
+    ends == (from, to) or (arrow.contains("The other helper") and ends == (to, from))
+  })
+}
+
+// Tries one step, then two, and so on.
+fn fewest_steps(text: Str, starts: [Str], goals: [Str]) -> Int? {
+  (names, arrows) = (names_in(text), arrows_in(text))
+  var places = copy starts
+  for count in 1..=names.size {
+    places = names.filter(to => places.any(from => not arrows_between(arrows, from, to).is_empty()))
+    if places.any(place => goals.has(place)) { return count }
+  }
+
+  none
+}
+
+// The names that the route passes, from its start to its end, and the words that it begins with.
+fn read_route(route: Str) -> (List<Str>, Str) {
+  (opening, way) = route.trim_prefix("Unconfirmed: ").trim_suffix(".").cut_text(": ")
+  steps = (way else "").split_text(", then ")
+  ends = steps.map(step => step.trim_prefix("by an unlabeled arrow to "))
+  ([opening.cut_text(" leads to ").0] + ends, opening)
+}
+
+test "a route is as short as any by the outline's arrows, and says if it's unconfirmed" (
+  picture: Picture,
+) {
+  merged = picture.checked().merge()
+  standing = outline(merged).cut_text(last_heading).0
+  typed = ["App", "Apps", "DB", "App number 1", "App number 2", "DB number 2"]
+  answers = typed.map(name => asked(merged, name, []))
+  for i, from in typed {
+    for j, to in typed {
+      route = routed(merged, from, to)
+      (some(about_from), some(about_to)) = (answers[i], answers[j]) else {
+        expect route is none
+        continue
+      }
+
+      (starts, goals) = (names_in(about_from), names_in(about_to))
+      count = fewest_steps(standing, starts, goals) else {
+        expect route == "No route leads that way."
+        continue
+      }
+
+      text = route else panic("she can ask about both")
+      (places, opening) = read_route(text)
+      expect places.size == count + 1 and starts.has(places[0]) and goals.has(places[count])
+      expect opening == "{places[0]} leads to {places[count]} in {count.with_noun("step")}"
+
+      // Each step is one of these parallel arrows.
+      taken =
+        List.filled_by(count, at => arrows_between(arrows_in(standing), places[at], places[at + 1]))
+      expect taken.all(arrows => not arrows.is_empty())
+      expect if is_confirmed(text) {
+        taken.all(arrows => arrows.any(arrow => is_confirmed(arrow)))
+      } else {
+        taken.any(arrows => arrows.any(arrow => not is_confirmed(arrow)))
       }
     }
   }
