@@ -93,6 +93,13 @@ fn outline_of(asker: web.Client, id: Str) -> Text {
   timed("outline", () => asker.get("/diagrams/{id}/outline"))
 }
 
+fn route_of(asker: web.Client, id: Str, from: Str, to: Str) -> Text {
+  body = json.object().put("from", from).put("to", to).finish()
+  timed("route", () => asker.post("/diagrams/{id}/route", :json(body)))
+}
+
+fn numbered_name(number: Int) -> Text { "\"{long_label(0)}\" number {number}" }
+
 fn answer_next(helper: web.Client, id: Str, answer: Str, label: Text? = none) {
   handed = timed("next question", () => helper.post("/diagrams/{id}/next-question", :empty))
   question = json.parse(handed).at("question").at("id").text()
@@ -115,8 +122,14 @@ fn go_through(layout: Layout, asker: web.Client, helpers: [web.Client]) -> Text 
 
   asked = json.object().put("box", long_label(0)).finish()
   _ = timed("ask", () => asker.post("/diagrams/{id}/ask", :json(asked)))
-  numbered = json.object().put("box", "\"{long_label(0)}\" number {group_count}").finish()
+  numbered = json.object().put("box", numbered_name(group_count)).finish()
   _ = timed("ask by number", () => asker.post("/diagrams/{id}/ask", :json(numbered)))
+  _ = route_of(asker, id, long_label(0), long_label(0))
+  if layout is :chain_of_namesakes {
+    route = route_of(asker, id, numbered_name(1), numbered_name(box_count))
+    if not route.contains(" in {box_count - 1} steps: ") { panic("the route is amiss") }
+  }
+
   answer_next(helpers[1], id, "unsure")
   answer_next(helpers[0], id, "corrected", checkers_label)
   answer_next(helpers[1], id, "yes")
