@@ -146,6 +146,30 @@ fn ask_route(caller: SignedIn<Text>, request: Request, id: Str, ends: RouteEnds)
 }
 
 fn answer_route(edit state: State, user_id: Str, id: Str, ends: RouteEnds) -> Text {
+  // The route is between what those names stand for in this diagram's testimony. It counts as
+  // asking about the one and then the other, and what she asked about earlier stays.
+  claim if succeeds {
+    last access.testimony(_, _, which) returned testimony
+      and which == id
+      and find_subject(testimony.merge(), ends.from) is some(from)
+      and find_subject(testimony.merge(), ends.to) is some(to)
+      and tell_route(testimony.merge(), from, to) == result
+      and (old state).diagrams.row(id) is some(was)
+      and state.diagrams.row(id) is some(now)
+      and now.asked_about.first() == some(to)
+      and now.asked_about.has(from)
+      and was.asked_about.all(earlier => now.asked_about.has(earlier))
+  }
+
+  // Nothing else changes, so nothing that an outline is made from does.
+  claim identical(state, State { ..old state, diagrams: state.diagrams })
+  claim every any_id: Text {
+    match ((old state).diagrams.row(any_id), state.diagrams.row(any_id)) {
+      (some(was), some(now)) => now == Diagram { ..was, asked_about: now.asked_about }
+      (was, now) => was is none and now is none
+    }
+  }
+
   var diagram = access.own_diagram(state, user_id, id)
   merged = access.testimony(state, user_id, id).merge()
   from = find_subject(merged, ends.from) else fail error.with_field(no_such_box(), "from")

@@ -1,27 +1,53 @@
 // Answers the question of how one box leads to another.
-import ./explore { steps_of }
+part route_terms
+
+import ./description { Link }
+import ./explore { leads, steps_of }
 import ./labels
 import ./merge { Merged }
-import ./subject { Subject, nodes_meant }
-import ./wording { counted, node_names }
+import ./subject { Subject, is_meant_at, nodes_meant }
+import ./wording { counted, name_at, node_names }
 
 // One arrow, followed the way that it points. The numbers are positions in the combined diagram.
 data Step { arrow: Size, from: Size, to: Size }
 
 // One line, with the shortest route from any node that `from` stands for to any that `to` does.
 pub fn tell_route(merged: Merged, from: Subject, to: Subject) -> Text {
+  claim if shortest_route(merged, from, to) is some(route) {
+    result == route_words(route, merged, node_names(merged))
+  } else {
+    result == "No route leads that way.\n"
+  }
+
+  // Unless it begins with a warning, two helpers have seen every arrow and box on the way.
+  claim if shortest_route(merged, from, to) is some(route) {
+    result.starts_with("Unconfirmed: ") or every step in route { is_sure(step, merged) }
+  }
+
   route = shortest_route(merged, from, to) else return "No route leads that way.\n"
   names = node_names(merged)
   is_confirmed = route.all(step => merged.links[step.arrow].standing is :confirmed)
   warning = if is_confirmed { "" } else { "Unconfirmed: " }
   ends = "{names[route[0].from]} leads to {names[route[route.size - 1].to]}"
   way = route.map(step => step_phrase(step, merged, names)).join(", then ")
+  prove every step in route {
+    is_sure(step, merged) == (merged.links[step.arrow].standing is :confirmed)
+  }
+
+  prove is_confirmed == route.all(step => is_sure(step, merged))
+  prove every step in route {
+    step_phrase(step, merged, names) == step_words(step, merged, names)
+  }
+
+  prove way == route.map(step => step_words(step, merged, names)).join(", then ")
   "{warning}{ends} in {counted(route.size, "step", "steps")}: {way}.\n"
 }
 
 // As in `by "calls" to "API"`. If the arrow's direction is in dispute, the label is that of the
 // reading which points this way.
 fn step_phrase(step: Step, merged: Merged, names: [Text]) -> Text {
+  claim if is_step(step, merged) { result == step_words(step, merged, names) }
+
   link = merged.links[step.arrow]
   reading = if link.reading.from == step.from {
     link.reading
@@ -34,13 +60,27 @@ fn step_phrase(step: Step, merged: Merged, names: [Text]) -> Text {
 }
 
 fn shortest_route(merged: Merged, from: Subject, to: Subject) -> List<Step>? {
+  // It begins and ends where she asked, and each step is an arrow from where the last one ended.
+  claim if result is some(route) { is_route(route, merged, from, to) }
+
+  // She gets one whenever there is one, and no other has fewer steps.
+  claim every other: List<Step> {
+    if is_route(other, merged, from, to) { result is some(route) and route.size <= other.size }
+  }
+
   search(all_steps(merged), nodes_meant(merged, [from]), nodes_meant(merged, [to]))
 }
 
 // A route follows the same arrows that lead to the boxes farther on.
 fn all_steps(merged: Merged) -> List<Step> {
+  claim every step: Step { result.has(step) == is_step(step, merged) }
+
   var steps = List<Step>()
   for arrow, link in merged.links {
+    invariant every step: Step {
+      steps.has(step) == (step.arrow < arrow and is_step(step, merged))
+    }
+
     for way in steps_of(link, :from) { steps.push(Step { arrow, from: way.near, to: way.far }) }
   }
 
@@ -50,12 +90,32 @@ fn all_steps(merged: Merged) -> List<Step> {
 // A breadth-first search. It looks for a goal at the end of each step, even one that returns to a
 // node that it has reached, so a route from a start to itself is the shortest way round.
 fn search(steps: [Step], starts: [Size], goals: [Size]) -> List<Step>? {
+  claim if result is some(route) { connects(route, steps, starts, goals) }
+  claim every other: List<Step> {
+    if connects(other, steps, starts, goals) { result is some(route) and route.size <= other.size }
+  }
+
   var routes = Map<Size, List<Step>>()  // by the node where each ends
   for start in starts { routes[start] = [] }
 
   var length = 0
   while routes.any((_, route) => route.size == length) {
-    for step in steps {
+    invariant has_starts(routes, starts)
+    invariant every end, route in routes {
+      route.size <= length and ends_at(end, route, steps, starts)
+    }
+
+    invariant every step in steps { is_taken(step, routes, length, goals) }
+
+    proof none_shorter(routes, length, steps, starts, goals)
+    for done, step in steps {
+      invariant has_starts(routes, starts)
+      invariant every end, route in routes {
+        route.size <= length + 1 and ends_at(end, route, steps, starts)
+      }
+
+      invariant every at, each in steps { is_taken(each, routes, length + Int(at < done), goals) }
+
       route = routes.get(step.from) else continue
       if route.size != length { continue }
       if goals.has(step.to) { return route + [step] }
@@ -65,5 +125,6 @@ fn search(steps: [Step], starts: [Size], goals: [Size]) -> List<Step>? {
     length += 1
   }
 
+  proof none_shorter(routes, length, steps, starts, goals)
   none
 }
