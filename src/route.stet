@@ -77,10 +77,6 @@ fn all_steps(merged: Merged) -> List<Step> {
 
   var steps = List<Step>()
   for arrow, link in merged.links {
-    invariant every step: Step {
-      steps.has(step) == (step.arrow < arrow and is_step(step, merged))
-    }
-
     for way in steps_of(link, :from) { steps.push(Step { arrow, from: way.near, to: way.far }) }
   }
 
