@@ -80,6 +80,26 @@ Farther back: "Web".
   Arrow from "Ledger" to "API", labeled "receipts".
 ```
 
+## How one box leads to another
+She can ask for the route with the fewest steps, where a step is one arrow, followed the way that it
+points:
+
+```sh
+as $ann /diagrams/$id/route --json '{"from": "Web", "to": "Ledger"}'
+```
+
+```text
+"Web" leads to "Ledger" in 2 steps: by "calls" to "API", then by "writes" to "Ledger".
+```
+
+The line begins with "Unconfirmed: " if any of its arrows is. An arrow that was checked and not found
+isn't a step. A route has at least one step, so from a box to itself it's the shortest way round. If
+there's none, the reply is `No route leads that way.`
+
+A route can start at, pass through or end at a group that arrows touch. There's one limit: being
+inside a group isn't a step. So an arrow to "Cloud" gives no route to "API", which is inside it, and
+an arrow from "Cloud" gives none from "API".
+
 ## Correcting a label
 A checker who sees another label on a box, a group or an arrow can type it. Here Bo misspells a box
 that Cy misses, and Di corrects it:
@@ -136,6 +156,9 @@ For the asker:
 - `POST /diagrams/:id/ask` takes a `box`, and optionally a `direction` of `to` or `from`. The box is
   a label, or a name such as `App number 2` for one of several that share a label. It also moves
   that box's disputes to the front.
+- `POST /diagrams/:id/route` takes a `from` and a `to`, each a name like that `box`. If one stands for
+  several boxes, she gets the shortest route from or to any of them. It counts as asking about `from`
+  and then about `to`. The 404 for an unknown name has a `field` that says which.
 
 For helpers:
 - `GET /queue` lists the diagrams that need the caller, the most urgent first and then the oldest.
@@ -202,6 +225,20 @@ stay joined, which arrows are then asked about afresh, and which corrections are
 Only tested: which box a numbered name stands for, and that any other name is refused. Also that
 the box's own line and its memberships are there, the order of the lines, the other headings and
 their counts, and that a box in an unconfirmed list can be reached at all.
+
+**How one box leads to another.** Proved:
+- A route has at least one step. It begins at a box or group that `from` stands for, and ends at one
+  that `to` does. Each step is an arrow that wasn't ruled out, from where the last one ended. One
+  whose direction is in dispute counts both ways.
+- No such route has fewer steps, and she's told that there's none only if there's none.
+- The line gives that route's ends, its number of steps, and each step's own label and end. It begins
+  with "Unconfirmed" unless every arrow, box and group on the way is confirmed.
+- Asking for a route changes no description, no answer, and nothing of a diagram but what she has
+  asked about, so nothing that her outline is made from. Both ends are recorded, with `to` as the
+  latest.
+
+Only tested: which box a numbered name stands for, the refusals and that they record nothing, and
+that the disputes of `from` come next after those of `to`.
 
 **Her box's disputes first.** Proved:
 - With two descriptions, everything that's still undecided is an open question, and a helper is
