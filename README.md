@@ -92,9 +92,12 @@ as $ann /diagrams/$id/route --json '{"from": "Web", "to": "Ledger"}'
 "Web" leads to "Ledger" in 2 steps: by "calls" to "API", then by "writes" to "Ledger".
 ```
 
-The line begins with "Unconfirmed: " if any of its arrows is. An arrow that was checked and not found
-isn't a step. A route has at least one step, so from a box to itself it's the shortest way round. If
-there's none, the reply is `No route leads that way.`
+The line begins with "Unconfirmed: " if any of its arrows is. A route has at least one step, so from
+a box to itself it's the shortest way round. If there's none, the reply is `No route leads that way.`
+
+An arrow that the outline lists as not found isn't a step. One that the helpers read differently is,
+even if a check found neither reading right. It leads whichever way either of them entered it, and
+the step gives just one of their labels.
 
 A route can start at, pass through or end at a group that arrows touch. There's one limit: being
 inside a group isn't a step. So an arrow to "Cloud" gives no route to "API", which is inside it, and
@@ -174,20 +177,27 @@ For helpers:
 
 ## What's proved, and what isn't
 The proofs are about requests that finish, and take the word of Stet's libraries, such as the store.
+They're about what helpers entered, which may not be what the picture shows. It's only tested that a
+request is passed on as it was sent, such as a checker's answer or the direction that she asked for.
+
+Below, the *combined diagram* is what the service makes of the descriptions and the answers so far. A
+*reading* is one describer's version of something. A thing is *ruled out* if the outline lists it as
+"not found when it was checked".
 
 **Every arrow once.** Proved:
-- Each arrow of a transcript is read with its own ends and label, and is in exactly one arrow of the
-  combined diagram. Two helpers' arrows count as one only if their ends were matched or joined.
+- Each arrow that a helper enters is read with its own ends and label, and is in exactly one arrow of
+  the combined diagram. Two helpers' arrows count as one only if their ends were matched or joined.
 - Each arrow, box, group and membership of the combined diagram has exactly one line in the
   outline's text, cycles or not. An arrow's line gives its own ends, direction and label, and both
   readings while they're in dispute. A line ends with any checker's label that's waiting. No other
   line has a quoted name, and the reply ends with that whole text.
-- Nothing is ruled out until someone has answered that they don't see it or one of its ends. No
-  reading is dropped until then, or until two helpers have agreed on a correction.
+- Nothing is ruled out until someone has answered that they don't see a reading of it, or one of its
+  ends. No reading is dropped until then, or until two helpers have agreed on a correction.
 
 Only tested: that an arrow which both helpers entered is recognized as one, since that rests on
-matching their boxes. Also that a description is stored and read back as it was entered, the order
-of the lines and their sections, the summary, and the numbers that tell apart boxes with one label.
+matching their boxes. Also that a description is stored and read back as it was entered, that an
+answer rules out no more than it denies, the order of the lines and their sections, the summary, and
+the numbers that tell apart boxes with one label.
 
 **Unconfirmed until two have seen it.** Proved:
 - A confirmed box, group, membership or arrow was entered alike by both helpers, or else someone
@@ -196,19 +206,20 @@ of the lines and their sections, the summary, and the numbers that tell apart bo
 - The line about anything else begins with "Unconfirmed", in the outline and in an answer about a
   box.
 
-Only tested: that what two helpers have seen does get confirmed, which labels are alike or blank, and
-that each question has its own id, and words and hints that mean just the one thing. So it's only
-tested that invisible characters count for nothing.
+Only tested: that what two helpers have seen does get confirmed, and which labels are alike or blank,
+as when they have invisible characters. Also that each question has its own id, and that its words
+and hints point to the right thing.
 
 **A correction takes two.** Proved:
 - Every label in the combined diagram is one that a describer entered for that thing, or one that a
   helper typed and a different helper said yes to.
 - Two boxes or groups that weren't matched are one only under such an agreed label.
-- Each box and group of a description is in exactly one of the combined diagram's, and no two of one
-  description are in the same one.
+- Each box and group of a description is in the combined diagram exactly once, provided that matching
+  left none out. Two that one describer entered never become one.
 
-Only tested: that a yes does correct the label and a no undoes it, which boxes a yes joins, that they
-stay joined, which arrows are then asked about afresh, and which corrections are refused.
+Only tested: that matching leaves none out, that a yes does correct the label and a no undoes it,
+which boxes a yes joins, that they stay joined, which arrows are then asked about afresh, and which
+corrections are refused.
 
 **What leads to or from a box.** Proved:
 - If she types a label that's in the outline, the arrows are those of the boxes and groups that have
@@ -219,8 +230,8 @@ stay joined, which arrows are then asked about afresh, and which corrections are
   box that she asked about was ruled out.
 - No line begins "No arrows lead to" or "No arrows lead from" while any arrow does, even one that
   was ruled out.
-- Every box that the standing arrows lead on to is named. A list of boxes farther on begins with
-  "Unconfirmed" unless each is confirmed, and confirmed arrows lead all the way to it.
+- Every box that can be reached by arrows that weren't ruled out is named. A list of boxes farther on
+  begins with "Unconfirmed" unless each is confirmed, and confirmed arrows lead all the way to it.
 
 Only tested: which box a numbered name stands for, and that any other name is refused. Also that
 the box's own line and its memberships are there, the order of the lines, the other headings and
@@ -229,26 +240,26 @@ their counts, and that a box in an unconfirmed list can be reached at all.
 **How one box leads to another.** Proved:
 - A route has at least one step. It begins at a box or group that `from` stands for, and ends at one
   that `to` does. Each step is an arrow that wasn't ruled out, from where the last one ended. One
-  whose direction is in dispute counts both ways.
-- No such route has fewer steps, and she's told that there's none only if there's none.
-- The line gives that route's ends, its number of steps, and each step's own label and end. It begins
-  with "Unconfirmed" unless every arrow, box and group on the way is confirmed.
-- Asking for a route changes no description, no answer, and nothing of a diagram but what she has
-  asked about, so nothing that her outline is made from. Both ends are recorded, with `to` as the
-  latest.
+  whose direction is in dispute counts both ways, even after a check found neither way right.
+- No such route has fewer steps, and she's told that there's none only if there's no such route.
+- The line gives that route's ends, its number of steps, and each step's end and label, but only one
+  reading of a disputed arrow. It begins with "Unconfirmed" unless every arrow, box and group on the
+  way is confirmed.
+- Asking for a route changes nothing that her outline is made from. It only records that she asked
+  about both ends, with `to` as the latest.
 
 Only tested: which box a numbered name stands for, the refusals and that they record nothing, and
 that the disputes of `from` come next after those of `to`.
 
 **Her box's disputes first.** Proved:
-- With two descriptions, everything that's still undecided is an open question, and a helper is
+- With two descriptions, each difference that's marked as undecided is an open question. A helper is
   given one whenever there's one that they haven't answered and nobody else holds.
 - If any of those touches a box that she has asked about, the helper gets one that does. The box
   that she asked for last, by label or by number, comes before her others. Asking records the box
   that the answer was about, and no other route calls the step that hands a question out.
 
-Only tested: whether a label is in her posted question, that a joined box is hers if either was, and
-the order of the rest.
+Only tested: that a difference stays undecided until the answers settle it, whether a label is in her
+posted question, that a joined box is hers if either was, and the order of the rest.
 
 **Independent descriptions.** Proved:
 - Until both are in, the one function that can read a stored description refuses anyone but the
@@ -277,5 +288,6 @@ and then answer in any order.
 
 Matching is a best guess. A box that the helpers labeled quite differently, and gave different
 arrows, is listed and asked about as two boxes, each with its own arrows, until a correction joins
-them. Boxes that share a label can be crossed where the descriptions differ. A mistake that both
-helpers make alike is confirmed.
+them. Where the descriptions differ, two boxes that share a label can be mixed up, so that one gets
+the other's arrows. Even a confirmed route through such a box may not be in the picture. A mistake
+that both helpers make alike is confirmed.
