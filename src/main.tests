@@ -971,6 +971,46 @@ test "a route that's asked for as a helper answers is from before or after, and 
   })
 }
 
+const not_found_heading = "Entered by one helper, but not found when it was checked:\n"
+
+fn last_section(asker: TestClient, id: Str) -> Text? {
+  "{try outline_of(asker, id).cut_text(not_found_heading).1}"
+}
+
+test "an arrow that loses to another is listed as not found" with scenarios {
+  with_server(() => {
+    Disputed { id, ann, .. } = sketched_by_two("API > Queue: publishes", "Queue > API: akcs")
+    answer_next(sign_up("di"), id, "first")
+    expect open_count(ann, id) == 0 and outline_of(ann, id).contains("0 groups and 1 arrow.")
+    expect last_section(ann, id)
+      == `Unconfirmed: Arrow from "Queue" to "API", labeled "akcs".` + "\n"
+    expect ask(ann, id, "Queue").body == """
+      Box "Queue".
+      1 arrow leads to it:
+        Arrow from "API" to "Queue", labeled "publishes".
+      No arrows were found leading from it.
+      Entered by one helper, but not found when it was checked:
+        Unconfirmed: Arrow from "Queue" to "API", labeled "akcs".
+
+      """
+  })
+}
+
+test "the loser is left out only if it's a slip that points the same way" with scenarios {
+  (second, listed) = each(
+    ("A > B: raeds", none),
+    ("A > B: deletes", some(`Unconfirmed: Arrow from "A" to "B", labeled "deletes".`)),
+    ("B > A: reads", some(`Unconfirmed: Arrow from "B" to "A", labeled "reads".`)),
+  )
+
+  with_server(() => {
+    Disputed { id, ann, .. } = sketched_by_two("A > B: reads", second)
+    answer_next(sign_up("di"), id, "first")
+    expect last_section(ann, id) == listed.map(line => line + "\n")
+    expect not outline_of(ann, id).contains("raeds")
+  })
+}
+
 // These two run many times, each with a different fault inside `simulate`: a crash, a power loss, a
 // full disk or a failed sync, at each write and sync in turn.
 test "whatever fails, an acknowledged description is kept, and a retry doesn't add another"
