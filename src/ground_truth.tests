@@ -262,6 +262,61 @@ test "true answers to the words of each question confirm as many alike as there 
   }
 }
 
+// Two labels are slips of each other just if they mean the same.
+table Verb | typed: Str | meant: Str {
+  reads    | "reads"    | "reads"
+  raeds    | "RAEDS"    | "reads"
+  acks     | "acks"     | "acks"
+  ack      | "ack"      | "acks"
+  deletes  | "deletes"  | "deletes"
+  v1       | "v1"       | "v1"
+  v2       | "v2"       | "v2"
+}
+
+type End = a | b
+data Stroke { from: End, to: End, verb: Verb }
+type Strokes = List<Stroke> where 1 <= it.size <= 5
+
+fn Stroke.fact(self) -> Fact { :arrow(@from.name, @to.name, @verb.typed) }
+
+fn stroked(strokes: [Stroke]) -> description.Description {
+  sketch("a; b" + strokes.map(it => "; {it.from.name} > {it.to.name}: {it.verb.typed}").join(""))
+}
+
+fn arrows_told(text: Str) -> List<Text> {
+  lines_with(text, "Arrow from").flat_map(line => told_by(line)).map(fact => "{fact}").sorted()
+}
+
+test "when a check chooses between two arrows, the loser is heard once, unless it's a slip" (
+  bo: Strokes,
+  cy: Strokes,
+  seed: u32,
+) {
+  var testimony = testimony_of(stroked(bo), stroked(cy)), rng = random.new(seed)
+  var heard = arrows_told(outline(testimony.merge())), not_found = List<Text>()
+  while rng.choice(open_disputes(testimony.merge())) is some(dispute) {
+    offered = question_for(dispute, testimony.merge()).text.split_text(", or ").map(phrase => {
+      (bo + cy).first_where(it => told_by(phrase) == [it.fact()]) else panic("it was entered")
+    })
+
+    won = rng.below(offered.size)
+    choice: Choice = if offered.size == 1 { :yes } else if won == 0 { :first } else { :second }
+    testimony.answers[dispute.id] = [Answer { helper: "di", choice }]
+    if offered.size == 2 {
+      (winner, loser) = (offered[won], offered[1 - won])
+      if winner.from == loser.from and winner.verb.meant == loser.verb.meant {
+        _ = heard.remove(heard.find("{loser.fact()}") else panic("it was heard"))
+      } else {
+        not_found.push("{loser.fact()}")
+      }
+    }
+
+    text = outline(testimony.merge())
+    expect arrows_told(text) == heard
+    expect arrows_told(text.cut_text("Entered by one helper").1 else "") == not_found.sorted()
+  }
+}
+
 // The outline's lines about what hasn't been ruled out, as an answer about a box would word them.
 fn standing_lines(text: Str) -> List<Text> {
   lines_with(text.cut_text("Entered by one helper").0, "\"")

@@ -195,6 +195,9 @@ pub fn Testimony.merge(self) -> Merged {
     @is_kept_unless_denied(link) or has_end_ruled_out(link.reading, result.nodes)
   }
 
+  // Even then, no reading of an arrow is dropped unless it's a slip of the one that's kept.
+  claim every link in result.links { hides_only_a_slip(link) }
+
   // A single description confirms nothing.
   claim if @is_sole() {
     result.nodes.all(node => node.standing is not :confirmed)

@@ -35,6 +35,20 @@ spec fn Testimony.is_kept_unless_denied<T>(self, item: Item<T>) -> Bool {
     or answers.any(answer => answer.choice is :no | :first | :second | :neither)
 }
 
+// If an arrow has a reading that her outline doesn't give, it points the same way as the one that
+// it does give, and has nearly its label.
+spec fn hides_only_a_slip(link: Item<Link>) -> Bool {
+  lost = link.rival else return true
+  link.reading.kind is not :arrow
+    or link.standing is :read_differently | :misread_by_both
+    or (lost.from == link.reading.from
+      and lost.to == link.reading.to
+      and labels.is_near(
+        labels.key(link.reading.label).char_list(),
+        labels.key(lost.label).char_list(),
+      ))
+}
+
 spec fn has_end_ruled_out(link: Link, nodes: [Item<Node>]) -> Bool {
   nodes.get(link.from)?.standing is some(:ruled_out)
     or nodes.get(link.to)?.standing is some(:ruled_out)
