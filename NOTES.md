@@ -24,12 +24,16 @@
 9. A route that I'm given begins and ends where I asked, and each step is an arrow from where the
    last one ended.
 10. Asking for a route changes nothing in my outline.
+11. When a check chooses between two arrows, I still hear the loser exactly once, unless it was just
+    a slip.
 
 ## Other rules
 - Anyone who can reach the server may join, and then sees every posted reference and question. Two
   accounts are two helpers, even if a describer has just left and joined again.
 - An arrow that was checked and not found stays once in the outline, as unconfirmed, in its last
-  section. Where two readings of one arrow were checked, the one that lost is left out.
+  section. So does one that lost to another, unless it points the same way as the winner, and its
+  label is a slip of the winner's by the rule for boxes. A reading of a box, a group or a membership
+  that lost is left out, and so are those that an agreed correction replaced.
 - Two helpers have seen an arrow if a check finds that their two labels were one box. So if one made
   up a box with the same arrows as a real one that they missed, those are confirmed with no question.
 - Her boxes are those that she has asked for by name, the latest first, and then those whose labels
@@ -96,7 +100,8 @@
   is withdrawn, and its label counts as one that lost.
 - When a box is corrected or joined, its arrows and memberships that two helpers have seen stay
   seen, unless the join gives one a second reading. The rest are asked about afresh, of any helper,
-  even those that were ruled out. An arrow's correction that was still waiting no longer counts.
+  even those that were ruled out, though not one that lost to another arrow. An arrow's correction
+  that was still waiting no longer counts.
 - If one end of a corrected arrow proves to be two boxes, the arrow is asked about afresh, under the
   label that was entered.
 - An arrow keeps its corrected label through a join. It's one with an arrow that has that label, or

@@ -193,11 +193,13 @@ Below, the *combined diagram* is what the service makes of the descriptions and 
   line has a quoted name, and the reply ends with that whole text.
 - Nothing is ruled out until someone has answered that they don't see a reading of it, or one of its
   ends. No reading is dropped until then, or until two helpers have agreed on a correction.
+- An arrow that loses a check to another keeps a line of its own, unless it points the same way as the
+  winner and its label is a slip of the winner's.
 
 Only tested: that an arrow which both helpers entered is recognized as one, since that rests on
 matching their boxes. Also that a description is stored and read back as it was entered, that an
-answer rules out no more than it denies, the order of the lines and their sections, the summary, and
-the numbers that tell apart boxes with one label.
+answer rules out no more than it denies, which labels are slips, the order of the lines and their
+sections, the summary, and the numbers that tell apart boxes with one label.
 
 **Unconfirmed until two have seen it.** Proved:
 - A confirmed box, group, membership or arrow was entered alike by both helpers, or else someone
@@ -289,5 +291,6 @@ and then answer in any order.
 Matching is a best guess. A box that the helpers labeled quite differently, and gave different
 arrows, is listed and asked about as two boxes, each with its own arrows, until a correction joins
 them. Where the descriptions differ, two boxes that share a label can be mixed up, so that one gets
-the other's arrows. Even a confirmed route through such a box may not be in the picture. A mistake
-that both helpers make alike is confirmed.
+the other's arrows. If two different boxes are matched by their neighbors, and a check chooses one,
+the loser's arrows can pass to the winner. Even a confirmed route through such a box may not be in
+the picture. A mistake that both helpers make alike is confirmed.

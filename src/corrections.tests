@@ -85,17 +85,17 @@ test "a corrected box's arrow is asked about afresh, unless two helpers have see
 }
 
 test "so is its membership, and an arrow that was read in two ways" {
-  (first, second, choice, open) = each(
-    ("A in Clod", "A", Choice.yes, 0),
-    ("A in Clod", "A", Choice.no, 1),
-    ("A > Redis: x", "A > Reddis: y", Choice.second, 0),
-    ("A > Redis: x", "A > Reddis: y", Choice.both, 0),
-    ("A > Redis: x", "A > Reddis: y", Choice.neither, 1),
+  (first, second, choice, open, lost) = each(
+    ("A in Clod", "A", Choice.yes, 0, 0),
+    ("A in Clod", "A", Choice.no, 1, 0),
+    ("A > Redis: x", "A > Reddis: y", Choice.second, 0, 1),
+    ("A > Redis: x", "A > Reddis: y", Choice.both, 0, 0),
+    ("A > Redis: x", "A > Reddis: y", Choice.neither, 1, 0),
   )
 
   agreed = corrected(replied(sketched(first, second), choice, at: 1), "Right")
   expect open_ids(agreed).size == open
-  expect heard(agreed).count(line => line.starts_with("Unconfirmed")) == open
+  expect heard(agreed).count(line => line.starts_with("Unconfirmed")) == open + lost
 }
 
 test "a correction that's waiting or turned down doesn't reopen an arrow" {
@@ -241,7 +241,8 @@ test "if the join gives it a second reading, its new label is the first" {
   joined = corrected(apart, "Ledger")
   rival = `The other helper has it as: from "A" to "Ledger", labeled "writes".`
   expect arrows_heard(joined) == ["Unconfirmed: {to_ledger("reads")} {rival}"]
-  expect arrows_heard(replied(joined, :first)) == [to_ledger("reads")]
+  expect arrows_heard(replied(joined, :first))
+    == [to_ledger("reads"), "Unconfirmed: {to_ledger("writes")}"]
   expect arrows_heard(replied(joined, :both)) == [to_ledger("reads"), to_ledger("writes")]
   expect arrows_heard(corrected(joined, "reeds")) == [to_ledger("reeds")]
 }
@@ -249,7 +250,7 @@ test "if the join gives it a second reading, its new label is the first" {
 test "arrows that were entered alike, and then corrected differently, are asked about" {
   both = books_and_ledger("A > Books: x", "A > Ledger: x")
   joined = corrected(corrected(corrected(both, "y", at: 2), "z", at: 2), "Ledger")
-  expect arrows_heard(replied(joined, :second)) == [to_ledger("z")]
+  expect arrows_heard(replied(joined, :second)) == [to_ledger("z"), "Unconfirmed: {to_ledger("y")}"]
 }
 
 test "correcting an arrow joins no arrows, even between boxes that were joined" {

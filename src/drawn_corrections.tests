@@ -58,8 +58,14 @@ fn described(boxes: [Spelled; 3], routes: [Route]) -> Testimony {
   testimony
 }
 
-// Answers by the question's words. A strict checker finds no arrow whose box is mislabeled.
-fn answered_truly(take testimony: Testimony, at: Size, is_strict: Bool) -> Testimony {
+// Answers by the question's words. A strict checker finds no arrow whose box is mislabeled. An
+// arrow that loses to another is added to `losers`, since no suffix is short enough to be a slip.
+fn answered_truly(
+  take testimony: Testimony,
+  at: Size,
+  is_strict: Bool,
+  edit losers: List<Fact>,
+) -> Testimony {
   merged = testimony.merge()
   text = question_for(open_disputes(merged)[at], merged).text
   if text.starts_with("Is the ") { return replied(testimony, :yes, at) }
@@ -85,6 +91,11 @@ fn answered_truly(take testimony: Testimony, at: Size, is_strict: Bool) -> Testi
     else => return proposed(testimony, true_label(readings[0]), at)
   }
 
+  if choice is :first | :second
+      and told_by(text.split_text(", or ")[Int(choice is :first)])[0] is :arrow(from, to, label) {
+    losers.push(:arrow(true_label(from), true_label(to), label))
+  }
+
   replied(testimony, choice, at)
 }
 
@@ -99,14 +110,19 @@ test "true answers in any order leave each box and arrow once, confirmed, with i
     .values()
     .filter(route => route.bo != route.cy or route.bo is some(:right | :own_slip))
 
-  var testimony = described(boxes, routes), rng = random.new(seed)
+  var testimony = described(boxes, routes), rng = random.new(seed), losers = List<Fact>()
   loop {
     open = open_disputes(testimony.merge()).size
     if open == 0 { break }
-    testimony = answered_truly(testimony, rng.below(open), is_strict: rng.below(2) == 0)
+    testimony =
+      answered_truly(testimony, rng.below(open), is_strict: rng.below(2) == 0, edit losers)
   }
 
-  lines = outline(testimony.merge()).lines().filter(line => line.has('"'))
+  (standing, last_section) = outline(testimony.merge()).cut_text("Entered by one helper")
+  not_found = (last_section else "").lines().flat_map(line => told_by(line))
+  expect not_found.size == losers.size and Set.of(not_found) == Set.of(losers)
+
+  lines = standing.lines().filter(line => line.has('"'))
   truth = Place.all.map(place => Fact.box(place.name))
     + routes.map(route => Fact.arrow(route.from.name, route.to.name, "calls"))
   expect lines.size == truth.size and lines.all(line => is_confirmed(line))
@@ -233,7 +249,18 @@ test "whatever is answered, only a second helper's yes corrects or joins, and no
       check_links(before, at, after, review)
     } else if not (review.answers.get(dispute.id) else []).any(given => given.choice is :both) {
       expect after.nodes.map(node => node.source) == before.nodes.map(node => node.source)
-      expect after.links.map(link => link.source) == before.links.map(link => link.source)
+
+      // No label here is a slip of another, so an arrow that wins is parted from the loser.
+      var sources = before.links.map(link => link.source)
+      if choice is :first | :second
+          and dispute.about is :link(at)
+          and sources[at] is :both(i, j)
+          and after.links[at].standing is not :read_differently | :misread_by_both {
+        sources[at] = :only_first(i)
+        sources.insert(at + 1, :only_second(j))
+      }
+
+      expect after.links.map(link => link.source) == sources
     }
 
     entered = (testimony.first.links + testimony.second.links).count(link => link.kind is :arrow)

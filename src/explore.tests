@@ -27,7 +27,13 @@ fn answer_for(merged: Merged, label: Str, direction: Direction) -> Text {
 test "an arrow whose direction is in dispute leads both ways, until that's settled" {
   both = sketched("A > B", "B > A")
   expect answer_for(both.merge(), "A", each(Direction.all)).contains("  Unconfirmed: Arrow from")
-  expect answer_for(answered(both, [:second]).merge(), "A", :from).contains("No arrows lead from")
+  expect answer_for(answered(both, [:second]).merge(), "A", :from) == """
+    Box "A".
+    No arrows were found leading from it.
+    Entered by one helper, but not found when it was checked:
+      Unconfirmed: Arrow from "A" to "B", with no label.
+
+    """
 }
 
 test "boxes with one label are described together" {

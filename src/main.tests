@@ -324,7 +324,9 @@ test "a third helper's answers settle the differences" with scenarios {
 
     text = outline_of(ann, id)
     expect text.contains("3 arrows. Two helpers have seen each of them.")
-    expect text.contains("reads") and not text.contains("writes")
+    (standing, not_found) = text.cut_text(not_found_heading)
+    expect standing.contains("reads") and not standing.contains("writes")
+    expect not_found == `Unconfirmed: Arrow from "API" to "Ledger", labeled "writes".` + "\n"
   })
 }
 
@@ -1042,7 +1044,7 @@ test "whatever fails, answers that arrive at once are all kept if they're acknow
 
     open = ann.get("/diagrams/{id}").int_at("open_questions")
     expect open <= 2 - replies.count(reply => reply.end is :status(204))
-    expect outline_of(ann, id).count("Unconfirmed: ") == open
+    expect outline_of(ann, id).cut_text(not_found_heading).0.count("Unconfirmed: ") == open
     for i in 0..2 {
       expect answer(keyed[i], id, handed[i], choices[i]).status() == 204
     }

@@ -218,9 +218,15 @@ fn Testimony.combined_nodes(self) -> List<Item<Node>> {
   claim every j in 0..@node_pairing.of_second.size { count_from(result, :second, j) == 1 }
   claim every node in result { @is_faithful_node(node) }
 
-  matched = @items_of(@node_pairing, @first.nodes, @second.nodes, is_same_node, (pair, _) => {
-    "node-{pair_id(pair)}"
-  })
+  // When a check chooses between two readings of a node, the winner takes the loser's place.
+  matched = @items_of(
+    @node_pairing,
+    @first.nodes,
+    @second.nodes,
+    is_same_node,
+    can_replace: (_, _) => true,
+    question_id: (pair, _) => "node-{pair_id(pair)}",
+  )
 
   prove every node in matched { @is_faithful_node(node) }
   revised = matched.map(node => @revised_node(node))
@@ -236,9 +242,14 @@ fn Testimony.combined_links(self, nodes: [Item<Node>]) -> List<Item<Link>> {
   ours = @relabeled(moved_links(@first, :first, nodes), :first, nodes)
   theirs = @relabeled(moved_links(@second, :second, nodes), :second, nodes)
   end_ids = nodes.map(node => ids_of(node))
-  paired = @items_of(@pair_links(ours, theirs), ours, theirs, is_same_link, (pair, link) => {
-    @link_question(pair, end_ids[link.from], end_ids[link.to])
-  })
+  paired = @items_of(
+    @pair_links(ours, theirs),
+    ours,
+    theirs,
+    is_same_link,
+    can_replace_link,
+    (pair, link) => @link_question(pair, end_ids[link.from], end_ids[link.to]),
+  )
 
   prove every link in paired { @is_faithful_link(link, nodes) }
   var revised = List<Item<Link>>()
@@ -261,6 +272,14 @@ pub fn is_same_node(a: Node, b: Node) -> Bool {
 
 pub fn is_same_link(a: Link, b: Link) -> Bool {
   (a.kind, a.from, a.to) == (b.kind, b.from, b.to) and labels.key(a.label) == labels.key(b.label)
+}
+
+// An arrow that loses a check may be another one that's really there, so she still hears of it,
+// unless it's just a slip of the winner.
+fn can_replace_link(winner: Link, loser: Link) -> Bool {
+  if winner.kind is :inside { return true }
+  (winner.from, winner.to) == (loser.from, loser.to)
+    and labels.is_near(labels.key(winner.label).char_list(), labels.key(loser.label).char_list())
 }
 
 fn pair_id(pair: Pair) -> Text {
@@ -358,6 +377,7 @@ fn Testimony.items_of<T: Copy + Owned>(
   first: [T],
   second: [T],
   is_same: pure fn(T, T) -> Bool,
+  can_replace: pure fn(T, T) -> Bool,
   question_id: pure fn(Pair, T) -> Text,
 ) -> List<Item<T>> {
   claim every i in 0..pairing.of_first.size { count_from(result, :first, i) == 1 }
@@ -368,6 +388,7 @@ fn Testimony.items_of<T: Copy + Owned>(
   }
 
   claim every item in result { @asks_if_undecided(item) and @is_kept_unless_denied(item) }
+  claim every item in result { replaces_only_if(item, can_replace) }
 
   pairs = pairing.pairs()
   var items = List<Item<T>>()
@@ -376,7 +397,7 @@ fn Testimony.items_of<T: Copy + Owned>(
       count_from(items, side, at) == pairs[..done].count(each => each.at(side) == some(at))
     }
 
-    items.append(@items_for(pair, first, second, is_same, question_id))
+    items.append(@items_for(pair, first, second, is_same, can_replace, question_id))
   }
 
   items
@@ -388,6 +409,7 @@ fn Testimony.items_for<T: Copy + Owned>(
   first: [T],
   second: [T],
   is_same: pure fn(T, T) -> Bool,
+  can_replace: pure fn(T, T) -> Bool,
   question_id: pure fn(Pair, T) -> Text,
 ) -> List<Item<T>> {
   claim every side: Side, at: Size {
@@ -400,6 +422,7 @@ fn Testimony.items_for<T: Copy + Owned>(
   }
 
   claim every item in result { @asks_if_undecided(item) and @is_kept_unless_denied(item) }
+  claim every item in result { replaces_only_if(item, can_replace) }
 
   match pair {
     :only_first(i) => [@lone_item(:first, pair, first[i], question_id(pair, first[i]))]
@@ -412,7 +435,7 @@ fn Testimony.items_for<T: Copy + Owned>(
         question: question_id(pair, first[i]),
       },
     ]
-    :both(i, j) => @rival_items(i, j, first[i], second[j], question_id(pair, first[i]))
+    :both(i, j) => @rival_items(i, j, first[i], second[j], can_replace, question_id(pair, first[i]))
   }
 }
 
@@ -442,13 +465,15 @@ fn Testimony.lone_item<T: Copy + Owned>(
   }
 }
 
-// Something that the describers read differently. It's one item, unless both readings are there.
+// Something that the describers read differently. It's one item, unless both readings are there, or
+// just one is, and `can_replace` says that it can't take the loser's place.
 fn Testimony.rival_items<T: Copy + Owned>(
   self,
   i: Size,
   j: Size,
   ours: T,
   theirs: T,
+  can_replace: pure fn(T, T) -> Bool,
   question: Text,
 ) -> List<Item<T>> {
   // A reading is confirmed only once a second helper has seen that reading.
@@ -474,11 +499,13 @@ fn Testimony.rival_items<T: Copy + Owned>(
       Item { ..as_ours, standing: :read_differently, is_open: true },
     ]
     (:not_seen, :not_seen) => [Item { ..as_ours, standing: :misread_by_both }]
-    (:seen, :not_seen) => [as_ours]
-    (:not_seen, :seen) => [Item { ..as_ours, reading: theirs, rival: ours }]
-    (:seen, :seen) => [
-      Item { source: :only_first(i), reading: ours, standing: :confirmed, question },
-      Item { source: :only_second(j), reading: theirs, standing: :confirmed, question },
+    (:seen, :not_seen) if can_replace(ours, theirs) => [as_ours]
+    (:not_seen, :seen) if can_replace(theirs, ours) => [
+      Item { ..as_ours, reading: theirs, rival: ours },
+    ]
+    (:seen, _) | (_, :seen) => [
+      @lone_item(:first, :only_first(i), ours, question),
+      @lone_item(:second, :only_second(j), theirs, question),
     ]
   }
 }

@@ -30,14 +30,23 @@ test "a second arrow just like the first needs its own witness" {
   expect doubts(sketched("A > B; A > B", "A > B")) == ["A>B: seen_once"]
 }
 
-test "an arrow with another label or direction is one arrow, until both readings are seen" {
+test "an arrow with another label or direction is one arrow, until a reading is seen" {
   (second, reading) = each(("A > B: y", "A>B y"), ("B > A: x", "B>A x"), ("B > A: y", "B>A y"))
   both = sketched("A > B: x", second)
   expect everything(both)[2..] == ["A>B x: read_differently"]
-  expect everything(answered(both, [:first]))[2..] == ["A>B x: confirmed"]
-  expect everything(answered(both, [:second]))[2..] == ["{reading}: confirmed"]
+  expect everything(answered(both, [:first]))[2..] == ["A>B x: confirmed", "{reading}: ruled_out"]
+  expect everything(answered(both, [:second]))[2..] == ["A>B x: ruled_out", "{reading}: confirmed"]
   expect everything(answered(both, [:both]))[2..] == ["A>B x: confirmed", "{reading}: confirmed"]
   expect everything(answered(both, [:neither]))[2..] == ["A>B x: misread_by_both"]
+}
+
+test "a slip of an arrow's label is left out when it loses, and so is a membership" {
+  slip = sketched("A > B: reads", "A > B: Raeds")
+  expect everything(answered(slip, [:first]))[2..] == ["A>B reads: confirmed"]
+  expect everything(answered(slip, [:second]))[2..] == ["A>B Raeds: confirmed"]
+
+  nested = sketched("A in G; B in H; G in H", "A in G; B in H; H in G")
+  expect doubts(nested).size == 1 and doubts(answered(nested, [each(:first, :second)])).is_empty()
 }
 
 test "an arrow that agrees isn't paired with one that only comes earlier" {

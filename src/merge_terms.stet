@@ -49,6 +49,16 @@ spec fn hides_only_a_slip(link: Item<Link>) -> Bool {
       ))
 }
 
+// An item that both describers entered isn't ruled out, and loses a reading only on these terms.
+spec fn replaces_only_if<T: Copy + Owned>(
+  item: Item<T>,
+  can_replace: pure fn(T, T) -> Bool,
+) -> Bool {
+  if item.standing is :ruled_out { return item.source is not :both(_, _) }
+  lost = item.rival else return true
+  item.standing is :read_differently | :misread_by_both or can_replace(item.reading, lost)
+}
+
 spec fn has_end_ruled_out(link: Link, nodes: [Item<Node>]) -> Bool {
   nodes.get(link.from)?.standing is some(:ruled_out)
     or nodes.get(link.to)?.standing is some(:ruled_out)
@@ -208,6 +218,7 @@ spec fn Testimony.is_faithful_node(self, node: Item<Node>) -> Bool {
   (is_as_matched or (@is_corrected_node(node) and not node.is_open))
     and @asks_if_undecided(node)
     and @is_kept_unless_denied(node)
+    and not (node.source is :both(_, _) and node.standing is :ruled_out)
 }
 
 // The same for a link, apart from what its ends do to its standing.
@@ -223,6 +234,7 @@ spec fn Testimony.is_faithful_link(self, link: Item<Link>, nodes: [Item<Node>]) 
   (is_as_paired or (@is_corrected_link(link, nodes) and not link.is_open))
     and @asks_if_undecided(link)
     and @is_kept_unless_denied(link)
+    and hides_only_a_slip(link)
     and if link.rival is some(rival) { are_parallel(link.reading, rival) } else { true }
 }
 
