@@ -1013,6 +1013,41 @@ test "the loser is left out only if it's a slip that points the same way" with s
   })
 }
 
+// The picture has just one, so that's all that a truthful helper sees.
+fn answer_for_one(helper: TestClient, id: Str, handed: Reply) -> Reply {
+  answer(helper, id, handed, if handed.contains("besides") { "no" } else { "yes" })
+}
+
+test "two helpers who hold follow-ups at once confirm one thing once" with scenarios {
+  (by_bo, by_cy, label, line) = each(
+    (
+      "API > DB: SELECT",
+      "API > DB: INSERT; API > DB: SELECT ordres",
+      "SELECT orders",
+      `Arrow from "API" to "DB", labeled "SELECT orders".`,
+    ),
+    ("API; Legder; Ledgr", "API", "Ledger", `Box "Ledger".`),
+  )
+
+  (first, is_restarted) = (each(0, 1), each(false, true))
+  with_server(() => {
+    Disputed { id, ann, .. } = sketched_by_two(by_bo, by_cy)
+    di = sign_up("di")
+    for _ in 0..2 { correct_next(di, id, label) }
+    helpers = [sign_up("eve"), sign_up("fay")]
+    handed = helpers.map(helper => next_question(helper, id))
+    if is_restarted {
+      kill()
+      start([])
+    }
+
+    for at in [first, 1 - first] { _ = answer_for_one(helpers[at], id, handed[at]) }
+    text = outline_of(ann, id)
+    expect text.count(line) == 1 and not text.contains("Unconfirmed: {line}")
+    expect not text.contains(" number ")
+  })
+}
+
 // These two run many times, each with a different fault inside `simulate`: a crash, a power loss, a
 // full disk or a failed sync, at each write and sync in turn.
 test "whatever fails, an acknowledged description is kept, and a retry doesn't add another"
