@@ -64,25 +64,29 @@ data NewAnswer is Json { question: Text, answer: Choice, label: Label? = none }
 
 fn add_answer(caller: SignedIn<Text>, request: Request, id: Str, new: NewAnswer) -> Response {
   database.write(request, caller, (state, tx) => {
-    diagram = access.diagram_to_help_with(state, tx.user_id, id)
-    merged = access.testimony(state, tx.user_id, id).merge()
-    var review = state.review(id)
-    if not review.is_held_by(new.question, tx.user_id) {
-      fail error.conflict("That question isn't with you. Ask for the next one.", code: "not_held")
-    }
-
-    // Another answer may have ruled out or split a box that this question was about.
-    disputes = open_disputes(merged)
-    dispute = disputes.first_where(it => it.id == new.question)
-      else fail error.conflict("That question no longer needs an answer.", code: "not_needed")
-    review.add_answer(dispute.id, answer_to(dispute, merged, tx.user_id, new.answer, new.label))
-    if joined_by(new.answer, dispute, merged) is some((at, partner)) {
-      keep_hers(edit review.her_joins, diagram, merged, at, partner)
-    }
-
-    save_review(edit state, tx.user_id, id, review)
+    take_answer(edit state, tx.user_id, id, new)
     http.empty(204)
   })
+}
+
+fn take_answer(edit state: State, helper: Str, id: Str, new: NewAnswer) {
+  diagram = access.diagram_to_help_with(state, helper, id)
+  merged = access.testimony(state, helper, id).merge()
+  var review = state.review(id)
+  if not review.is_held_by(new.question, helper) {
+    fail error.conflict("That question isn't with you. Ask for the next one.", code: "not_held")
+  }
+
+  // Another answer may have ruled out or split a box that this question was about.
+  disputes = open_disputes(merged)
+  dispute = disputes.first_where(it => it.id == new.question)
+    else fail error.conflict("That question no longer needs an answer.", code: "not_needed")
+  review.add_answer(dispute.id, answer_to(dispute, merged, helper, new.answer, new.label))
+  if joined_by(new.answer, dispute, merged) is some((at, partner)) {
+    keep_hers(edit review.her_joins, diagram, merged, at, partner)
+  }
+
+  save_review(edit state, helper, id, review)
 }
 
 // Saves a review that's new or has a new answer, and brings its diagram's backlog up to date.
