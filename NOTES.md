@@ -1,6 +1,8 @@
 # Notes
 
 ## Open questions about the spec
+- **Should something that an earlier release confirmed twice be asked about again?** It isn't. What
+  was stored doesn't say whether a follow-up had "besides", so it looks just like two real things.
 - **What if the only way from one box to another is by an arrow that was checked and not found?**
   The reply is "No route leads that way.", since no box is reached through such an arrow. Rule 1 is
   taken to be about a box's own arrows, and asking about the box still tells of that one.
@@ -26,6 +28,8 @@
 10. Asking for a route changes nothing in my outline.
 11. When a check chooses between two arrows, I still hear the loser exactly once, unless it was just
     a slip.
+12. Helpers who hold questions at the same time can't confirm one thing twice by answering
+    truthfully.
 
 ## Other rules
 - Anyone who can reach the server may join, and then sees every posted reference and question. Two
@@ -92,6 +96,8 @@
   has since been ruled out with a box. That label finds the box, along with any others that it finds.
 - A follow-up's "besides" counts every namesake that a yes would leave, whether or not its question
   is open, apart from those that a check went against.
+- A yes to a follow-up is refused if its "besides" has grown since it was handed out. One that an
+  earlier release handed out is taken to have had none. The helper can be given it again, reworded.
 - A yes joins two boxes, or two groups, if it leaves just those two with the label, and each describer
   alone entered one. Boxes that weren't found count, and so does either reading of a disputed one.
   Nothing else joins boxes, and nothing parts them again. Arrows are never joined by a correction.

@@ -173,7 +173,9 @@ For helpers:
   some `hints` on where to look, or responds with 204 if there's none for the caller just now.
 - `POST /diagrams/:id/answers` takes the `question`'s id and an `answer`. A difference is settled
   when one describer comes round to the other's view, or a third helper decides. The answer
-  `corrected` also takes a `label`, which has to differ from the question's readings.
+  `corrected` also takes a `label`, which has to differ from the question's readings. A yes to a
+  checker's label gets 409 `outdated` if something else has been given that label since the question
+  was handed out. The helper then asks for the next question, which may be that one in new words.
 
 ## What's proved, and what isn't
 The proofs are about requests that finish, and take the word of Stet's libraries, such as the store.
@@ -209,8 +211,9 @@ sections, the summary, and the numbers that tell apart boxes with one label.
   box.
 
 Only tested: that what two helpers have seen does get confirmed, and which labels are alike or blank,
-as when they have invisible characters. Also that each question has its own id, and that its words
-and hints point to the right thing.
+as when they have invisible characters. Also that each question has its own id, that its words and
+hints point to the right thing, and that true answers don't confirm one thing twice, even when the
+questions are held at once.
 
 **A correction takes two.** Proved:
 - Every label in the combined diagram is one that a describer entered for that thing, or one that a

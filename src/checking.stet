@@ -10,7 +10,7 @@ import ./description { Label }
 import ./diagram { Backlog }
 import ./labels
 import ./priority { keep_hers, next_dispute }
-import ./questions { Question, open_disputes, question_for }
+import ./questions { Question, open_disputes, question_for, set_aside_by_follow_up }
 import ./review { Review }
 import ./state { State, database }
 import ./verdict { Choice }
@@ -53,9 +53,10 @@ pub fn give_question(edit state: State, helper: Str, id: Str, now: Moment) -> Ha
   merged = access.testimony(state, helper, id).merge()
   var review = state.review(id)
   dispute = try next_dispute(diagram, merged, review, helper, now)
+  set_aside = set_aside_by_follow_up(dispute.about, merged)
 
   // allow(slow-guard): it only looks through the answers to one question.
-  until = review.hand_out(dispute.id, helper, now)
+  until = review.hand_out(dispute.id, helper, now, set_aside)
   state.reviews.put(id, review)
   HandedOut { question: question_for(dispute, merged), until }
 }
@@ -81,7 +82,15 @@ fn take_answer(edit state: State, helper: Str, id: Str, new: NewAnswer) {
   disputes = open_disputes(merged)
   dispute = disputes.first_where(it => it.id == new.question)
     else fail error.conflict("That question no longer needs an answer.", code: "not_needed")
-  review.add_answer(dispute.id, answer_to(dispute, merged, helper, new.answer, new.label))
+  answer = answer_to(dispute, merged, helper, new.answer, new.label)
+
+  // Or it may have given this label to something else, which could be all that this helper saw.
+  if answer.choice is :yes
+      and review.is_outdated(dispute.id, set_aside_by_follow_up(dispute.about, merged)) {
+    fail error.conflict("That question has changed. Ask for the next one.", code: "outdated")
+  }
+
+  review.add_answer(dispute.id, answer)
   if joined_by(new.answer, dispute, merged) is some((at, partner)) {
     keep_hers(edit review.her_joins, diagram, merged, at, partner)
   }

@@ -229,7 +229,7 @@ test "whatever is answered, only a second helper's yes corrects or joins, and no
     pool = if dispute.about is :node(_) { box_labels } else { arrow_labels }
     typed: Label? = if choice is :corrected { pool[rng.below(pool.size)] } else { none }
     answer = answer_to(dispute, before, helper, choice, typed) catch _ { continue }
-    _ = review.hand_out(dispute.id, helper, Clock.now())
+    _ = review.hand_out(dispute.id, helper, Clock.now(), set_aside: 0)
     review.add_answer(dispute.id, answer)
     testimony.answers = review.answers
     after = testimony.merge()

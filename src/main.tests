@@ -1048,6 +1048,41 @@ test "two helpers who hold follow-ups at once confirm one thing once" with scena
   })
 }
 
+test "a yes to a follow-up that has gained a namesake is refused, and it's asked anew"
+    with scenarios {
+  with_server(() => {
+    Disputed { id, ann, .. } = sketched_by_two("API; Legder; Ledgr", "API")
+    di = sign_up("di")
+    for _ in 0..2 { correct_next(di, id, "Ledger") }
+    helpers = [sign_up("eve"), sign_up("fay")]
+    handed = helpers.map(helper => next_question(helper, id))
+    replies =
+      simulate(only: [], () => tasks.map_index(2, i => answer(helpers[i], id, handed[i], "yes")))
+    expect replies.map(reply => reply.status()).sorted() == [204, 409]
+
+    // This picture does have two.
+    late = Int(replies[1].status() == 409)
+    expect replies[late].text_at("error") == "outdated"
+    again = next_question(helpers[late], id)
+    expect again.text_at("question.text").ends_with(`"Ledger" (besides 1 other like it)?`)
+    kill()
+    start([])
+    expect answer(helpers[late], id, again, "yes").status() == 204
+    expect outline_of(ann, id).ends_with("Box \"Ledger\" number 1.\nBox \"Ledger\" number 2.\n")
+  })
+}
+
+test "two follow-ups that are held at once can still join their boxes" with scenarios {
+  with_server(() => {
+    Disputed { id, ann, bo, cy } = sketched_by_two("Books", "Accounts")
+    di = sign_up("di")
+    for _ in 0..2 { correct_next(di, id, "Ledger") }
+    held = [bo, cy].map(helper => (helper, next_question(helper, id)))
+    for (helper, handed) in held { expect answer(helper, id, handed, "yes").status() == 204 }
+    expect outline_of(ann, id).ends_with("leave it:\nBox \"Ledger\".\n")
+  })
+}
+
 // These two run many times, each with a different fault inside `simulate`: a crash, a power loss, a
 // full disk or a failed sync, at each write and sync in turn.
 test "whatever fails, an acknowledged description is kept, and a retry doesn't add another"

@@ -61,9 +61,8 @@ data Wording { text: Text, options: List<Option> }
 fn node_wording(merged: Merged, at: Size) -> Wording {
   node = merged.nodes[at]
   if node.revision is :proposed(label) {
-    others = all_others_like(Node { ..node.reading, label }, merged.nodes, at, is_same_node)
     thing = "the {node.reading.kind.name} {entered_as(node.reading.label, node.rival?.label)}"
-    return follow_up(thing, label, if merged.partner_of(at) is none { others } else { 0 })
+    return follow_up(thing, label, set_aside_by_follow_up(:node(at), merged))
   }
 
   (own, other) = phrases(merged.nodes, at, is_same_node, node_thing)
@@ -73,13 +72,30 @@ fn node_wording(merged: Merged, at: Size) -> Wording {
 fn link_wording(merged: Merged, at: Size, names: [Text]) -> Wording {
   link = merged.links[at]
   if link.revision is :proposed(label) {
-    others = all_others_like(Link { ..link.reading, label }, merged.links, at, is_same_link)
+    others = set_aside_by_follow_up(:link(at), merged)
     entered = entered_as(link.reading.label, link.rival?.label)
     return follow_up("the arrow {ends_phrase(link.reading, names)}, {entered},", label, others)
   }
 
   (own, other) = phrases(merged.links, at, is_same_link, reading => link_thing(reading, names))
   difference(own, other, can_correct_link(link))
+}
+
+// How many namesakes the entry's follow-up sets aside, or 0 if it has no follow-up.
+pub fn set_aside_by_follow_up(about: Entry, merged: Merged) -> Int {
+  match about {
+    :node(at) => {
+      node = merged.nodes[at]
+      :proposed(label) = node.revision else return 0
+      if merged.partner_of(at) is not none { return 0 }
+      all_others_like(Node { ..node.reading, label }, merged.nodes, at, is_same_node)
+    }
+    :link(at) => {
+      link = merged.links[at]
+      :proposed(label) = link.revision else return 0
+      all_others_like(Link { ..link.reading, label }, merged.links, at, is_same_link)
+    }
+  }
 }
 
 // Asks about something that only one describer entered, or that they read differently.

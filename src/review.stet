@@ -1,6 +1,6 @@
 // The questions about a diagram's two descriptions: who has each one, and what was answered.
 import ./correction { follow_up_id }
-import ./diagram { Backlog, Hold }
+import ./diagram { Backlog }
 import ./pairing { Pairing }
 import ./subject { Origin }
 import ./verdict { Answer }
@@ -11,6 +11,14 @@ const question_lasts = 10m
 // If another node has that label, it no longer finds them, but they stay hers.
 pub type HerJoins = Map<Text, List<Origin>>
 
+// A question that's with one helper. It's theirs even once it has lapsed, until someone else takes
+// it.
+pub data Handout {
+  helper: Text,
+  until: Moment,
+  set_aside: Int = 0,  // if it's a follow-up, how many namesakes its words set aside
+}
+
 pub data Review {
   // The nodes are matched once, when the second description comes in. The pairing is stored because
   // finding it is the costly part, and so that a later release can't change what was asked about.
@@ -18,7 +26,7 @@ pub data Review {
 
   // Both are by question id. Answers are in the order that they were given.
   answers: Map<Text, List<Answer>> = Map(),
-  holds: Map<Text, Hold> = Map(),
+  holds: Map<Text, Handout> = Map(),
 
   her_joins: HerJoins = Map(),
 }
@@ -41,21 +49,34 @@ pub fn Review.backlog(self, open_questions: [Text]) -> Backlog {
 pub fn Review.is_available(self, question: Str, helper: Str, now: Moment) -> Bool {
   if @answerers(question).has(helper) { return false }
   hold = @holds.get(question) else return true
-  hold.helper == helper or hold.has_lapsed(now)
+  hold.helper == helper or now >= hold.until
 }
 
 // Gives the helper this question in place of any that they had, and returns when that lapses.
-pub fn Review.hand_out(edit self, question: Str, helper: Str, now: Moment) -> Moment {
+pub fn Review.hand_out(
+  edit self,
+  question: Str,
+  helper: Str,
+  now: Moment,
+  set_aside: Int,
+) -> Moment {
   require @is_available(question, helper, now)
 
   until = now + question_lasts
   @holds.retain((_, hold) => hold.helper != helper)
-  @holds[question] = Hold { helper, until }
+  @holds[question] = Handout { helper, until, set_aside }
   until
 }
 
 pub fn Review.is_held_by(self, question: Str, helper: Str) -> Bool {
   @holds.get(question) is some(hold) and hold.helper == helper
+}
+
+// Whether a follow-up that would now set aside this many was handed out with fewer. Other questions
+// needn't be checked: a namesake that turns up while one is held has its own question, which sets
+// the held one aside.
+pub fn Review.is_outdated(self, question: Str, set_aside: Int) -> Bool {
+  @holds.get(question) is some(hold) and hold.set_aside < set_aside
 }
 
 pub fn Review.add_answer(edit self, question: Str, answer: Answer) {
