@@ -986,6 +986,7 @@ test "an arrow that loses to another is listed as not found" with scenarios {
     expect open_count(ann, id) == 0 and outline_of(ann, id).contains("0 groups and 1 arrow.")
     expect last_section(ann, id)
       == `Unconfirmed: Arrow from "Queue" to "API", labeled "akcs".` + "\n"
+    expect route_of(ann, id, "Queue", "API") == failed_route
     expect ask(ann, id, "Queue").body == """
       Box "Queue".
       1 arrow leads to it:
@@ -1080,6 +1081,36 @@ test "two follow-ups that are held at once can still join their boxes" with scen
     held = [bo, cy].map(helper => (helper, next_question(helper, id)))
     for (helper, handed) in held { expect answer(helper, id, handed, "yes").status() == 204 }
     expect outline_of(ann, id).ends_with("leave it:\nBox \"Ledger\".\n")
+  })
+}
+
+const failed_route = "No route was found, except by an arrow that failed its check."
+
+test "a route doesn't take an arrow of which a check found neither reading right" with scenarios {
+  with_server(() => {
+    agreed = "Web > API: calls; API > Ledger: writes"
+    Disputed { id, ann, .. } =
+      sketched_by_two("{agreed}; Web > Ledger: audit", "{agreed}; Ledger > Web: audit")
+    expect route_of(ann, id, "Web", "Ledger")
+      == `Unconfirmed: "Web" leads to "Ledger" in 1 step: by "audit" to "Ledger".`
+
+    answer_next(sign_up("di"), id, "neither")
+    expect route_of(ann, id, "Web", "Ledger")
+      == `"Web" leads to "Ledger" in 2 steps: by "calls" to "API", then by "writes" to "Ledger".`
+    for from in ["Ledger", "Web"] { expect route_of(ann, id, from, "Web") == failed_route }
+    for text in [outline_of(ann, id), ask(ann, id, "Web").body] {
+      expect text.contains("A check found neither reading right.")
+    }
+  })
+}
+
+test "she's told if the only way is by an arrow that failed its check" with scenarios {
+  (second, choice) = each(("Web > API: deny", "neither"), ("Web; API", "no"))
+  with_server(() => {
+    Disputed { id, ann, .. } = sketched_by_two("Web > API: allow", second)
+    answer_next(sign_up("di"), id, choice)
+    expect route_of(ann, id, "Web", "API") == failed_route
+    expect route_of(ann, id, "API", "Web") == "No route leads that way."
   })
 }
 
