@@ -157,11 +157,15 @@ fn read_route(route: Str) -> (List<Str>, Str) {
   ([opening.cut_text(" leads to ").0] + ends, opening)
 }
 
-test "a route is as short as any by the outline's arrows, and says if it's unconfirmed" (
+test "a route is as short as any by arrows that no check rejected, and says if it's unconfirmed" (
   picture: Picture,
 ) {
   merged = picture.checked().merge()
-  standing = outline(merged).cut_text(last_heading).0
+  standing = outline(merged)
+    .cut_text(last_heading).0
+    .lines()
+    .filter(line => not (line.contains("Arrow from") and line.contains("neither reading right")))
+    .join("\n")
   typed = ["App", "Apps", "DB", "App number 1", "App number 2", "DB number 2"]
   answers = typed.map(name => asked(merged, name, []))
   for i, from in typed {
@@ -174,7 +178,13 @@ test "a route is as short as any by the outline's arrows, and says if it's uncon
 
       (starts, goals) = (names_in(about_from), names_in(about_to))
       count = fewest_steps(standing, starts, goals) else {
-        expect route == "No route leads that way."
+        expect route
+          == if fewest_steps(outline(merged), starts, goals) is none {
+            "No route leads that way."
+          } else {
+            "No route was found, except by an arrow that failed its check."
+          }
+
         continue
       }
 

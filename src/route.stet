@@ -2,7 +2,7 @@
 part route_terms
 
 import ./description { Link }
-import ./explore { leads, steps_of }
+import ./explore { steps_of }
 import ./labels
 import ./merge { Merged }
 import ./subject { Subject, is_meant_at, nodes_meant }
@@ -15,6 +15,8 @@ data Step { arrow: Size, from: Size, to: Size }
 pub fn tell_route(merged: Merged, from: Subject, to: Subject) -> Text {
   claim if shortest_route(merged, from, to) is some(route) {
     result == route_words(route, merged, node_names(merged))
+  } else if any way: List<Step> { is_way(way, merged, from, to) } {
+    result == "No route was found, except by an arrow that failed its check.\n"
   } else {
     result == "No route leads that way.\n"
   }
@@ -60,7 +62,8 @@ fn step_phrase(step: Step, merged: Merged, names: [Text]) -> Text {
 }
 
 fn shortest_route(merged: Merged, from: Subject, to: Subject) -> List<Step>? {
-  // It begins and ends where she asked, and each step is an arrow from where the last one ended.
+  // It begins and ends where she asked, and each step is an arrow from where the last one ended,
+  // which hasn't failed its check.
   claim if result is some(route) { is_route(route, merged, from, to) }
 
   // She gets one whenever there is one, and no other has fewer steps.

@@ -2,6 +2,11 @@
 part of route
 
 spec fn is_route(route: [Step], merged: Merged, from: Subject, to: Subject) -> Bool {
+  is_way(route, merged, from, to) and every step in route { not has_failed(step, merged) }
+}
+
+// It would be a route, if no check had gone against its arrows.
+spec fn is_way(route: [Step], merged: Merged, from: Subject, to: Subject) -> Bool {
   route.size > 0
     and is_meant_at(route[0].from, from, merged)
     and is_meant_at(route[route.size - 1].to, to, merged)
@@ -13,8 +18,20 @@ spec fn is_unbroken(route: [Step]) -> Bool {
   every at in 1..route.size { route[at].from == route[at - 1].to }
 }
 
+// Its arrow has a reading in the outline that points this way.
 spec fn is_step(step: Step, merged: Merged) -> Bool {
-  merged.links.get(step.arrow) is some(link) and leads(link, :from, step.from, step.to)
+  link = merged.links.get(step.arrow) else return false
+  is_disputed = link.standing is :read_differently | :misread_by_both
+  link.reading.kind is :arrow
+    and ((link.reading.from == step.from and link.reading.to == step.to)
+      or (is_disputed
+        and link.rival is some(rival)
+        and rival.from == step.from
+        and rival.to == step.to))
+}
+
+spec fn has_failed(step: Step, merged: Merged) -> Bool {
+  merged.links.get(step.arrow)?.standing is some(:ruled_out | :misread_by_both)
 }
 
 spec fn is_sure(step: Step, merged: Merged) -> Bool {
