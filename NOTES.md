@@ -3,9 +3,6 @@
 ## Open questions about the spec
 - **Should something that an earlier release confirmed twice be asked about again?** It isn't. What
   was stored doesn't say whether a follow-up had "besides", so it looks just like two real things.
-- **What if the only way from one box to another is by an arrow that was checked and not found?**
-  The reply is "No route leads that way.", since no box is reached through such an arrow. Rule 1 is
-  taken to be about a box's own arrows, and asking about the box still tells of that one.
 
 ## What must always hold
 1. I hear every arrow exactly once in the outline, even when the diagram has cycles, and through
@@ -30,6 +27,7 @@
     a slip.
 12. Helpers who hold questions at the same time can't confirm one thing twice by answering
     truthfully.
+13. No route that I'm given takes an arrow that failed its check.
 
 ## Other rules
 - Anyone who can reach the server may join, and then sees every posted reference and question. Two
@@ -76,6 +74,9 @@
 - A route can follow either reading of an arrow that's in dispute, and gives just the label of the
   first reading that points its way. It doesn't give a checker's label that's waiting. An arrow
   whose direction is in dispute is a way there and back, since a check may find both readings.
+- An arrow has failed its check if it got "neither", or is listed as not found, even if that's only
+  because its box is. It's a step again if it's asked about afresh. A "neither" about a box doesn't
+  fail that box's arrows.
 - A very long route or answer about a box isn't kept, so a retry with its idempotency key gets 409.
 - A helper has one question at a time for each diagram. If it lapses, they can still answer it until
   someone else takes it. Nobody is asked the same question twice, even after "unsure".

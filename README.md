@@ -95,9 +95,12 @@ as $ann /diagrams/$id/route --json '{"from": "Web", "to": "Ledger"}'
 The line begins with "Unconfirmed: " if any of its arrows is. A route has at least one step, so from
 a box to itself it's the shortest way round. If there's none, the reply is `No route leads that way.`
 
-An arrow that the outline lists as not found isn't a step. One that the helpers read differently is,
-even if a check found neither reading right. It leads whichever way either of them entered it, and
-the step gives just one of their labels.
+An arrow that the helpers read differently is a step while it's in dispute. It leads whichever way
+either of them entered it, and the step gives just one of their labels.
+
+An arrow isn't a step if the outline lists it as not found, or if a check found neither reading right.
+If there's a route only with such arrows, the reply is
+`No route was found, except by an arrow that failed its check.`
 
 A route can start at, pass through or end at a group that arrows touch. There's one limit: being
 inside a group isn't a step. So an arrow to "Cloud" gives no route to "API", which is inside it, and
@@ -244,17 +247,18 @@ their counts, and that a box in an unconfirmed list can be reached at all.
 
 **How one box leads to another.** Proved:
 - A route has at least one step. It begins at a box or group that `from` stands for, and ends at one
-  that `to` does. Each step is an arrow that wasn't ruled out, from where the last one ended. One
-  whose direction is in dispute counts both ways, even after a check found neither way right.
+  that `to` does. Each step is an arrow from where the last one ended. It wasn't ruled out, and
+  isn't marked as having neither reading right. One whose direction is in dispute counts both ways.
 - No such route has fewer steps, and she's told that there's none only if there's no such route.
+  She then hears of an arrow that failed its check just if there would be a route with those arrows.
 - The line gives that route's ends, its number of steps, and each step's end and label, but only one
   reading of a disputed arrow. It begins with "Unconfirmed" unless every arrow, box and group on the
   way is confirmed.
 - Asking for a route changes nothing that her outline is made from. It only records that she asked
   about both ends, with `to` as the latest.
 
-Only tested: which box a numbered name stands for, the refusals and that they record nothing, and
-that the disputes of `from` come next after those of `to`.
+Only tested: that the answer `neither` marks its arrow so, which box a numbered name stands for, the
+refusals and that they record nothing, and that the disputes of `from` come next after those of `to`.
 
 **Her box's disputes first.** Proved:
 - With two descriptions, each difference that's marked as undecided is an open question. A helper is

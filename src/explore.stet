@@ -456,11 +456,11 @@ fn reached(node_count: Size, steps: [Step], starts: [Size]) -> List<Size> {
   flow.reachable(starts.map(at => Int(at))).map(at => Size(at))
 }
 
-pub data Step { near: Size, far: Size }
+data Step { near: Size, far: Size }
 
 // The steps that an arrow allows someone who is walking away from a box in this direction. One
 // whose own direction is in dispute can be walked both ways.
-pub fn steps_of(link: Item<Link>, direction: Direction) -> List<Step> {
+fn steps_of(link: Item<Link>, direction: Direction) -> List<Step> {
   claim every step: Step {
     result.has(step) == leads(link, direction, step.near, step.far)
   }

@@ -4,7 +4,7 @@ part of explore
 
 // Someone who is walking in this direction can follow the link from `near` to `far`: it's an arrow
 // that hasn't been ruled out, and a reading that hasn't lost goes that way.
-pub spec fn leads(link: Item<Link>, direction: Direction, near: Size, far: Size) -> Bool {
+spec fn leads(link: Item<Link>, direction: Direction, near: Size, far: Size) -> Bool {
   (from, to) = if direction is :from { (near, far) } else { (far, near) }
   is_disputed = link.standing is :read_differently | :misread_by_both
   link.reading.kind is :arrow

@@ -2,7 +2,6 @@
 part route_terms
 
 import ./description { Link }
-import ./explore { steps_of }
 import ./labels
 import ./merge { Merged }
 import ./subject { Subject, is_meant_at, nodes_meant }
@@ -26,7 +25,11 @@ pub fn tell_route(merged: Merged, from: Subject, to: Subject) -> Text {
     result.starts_with("Unconfirmed: ") or every step in route { is_sure(step, merged) }
   }
 
-  route = shortest_route(merged, from, to) else return "No route leads that way.\n"
+  route = shortest_route(merged, from, to) else {
+    if not has_way(merged, from, to) { return "No route leads that way.\n" }
+    return "No route was found, except by an arrow that failed its check.\n"
+  }
+
   names = node_names(merged)
   is_confirmed = route.all(step => merged.links[step.arrow].standing is :confirmed)
   warning = if is_confirmed { "" } else { "Unconfirmed: " }
@@ -71,16 +74,29 @@ fn shortest_route(merged: Merged, from: Subject, to: Subject) -> List<Step>? {
     if is_route(other, merged, from, to) { result is some(route) and route.size <= other.size }
   }
 
-  search(all_steps(merged), nodes_meant(merged, [from]), nodes_meant(merged, [to]))
+  steps = all_steps(merged)
+    .filter(step => merged.links[step.arrow].standing is not :ruled_out | :misread_by_both)
+  search(steps, nodes_meant(merged, [from]), nodes_meant(merged, [to]))
 }
 
-// A route follows the same arrows that lead to the boxes farther on.
+// Whether there would be a route, if it could take the arrows that failed their checks.
+fn has_way(merged: Merged, from: Subject, to: Subject) -> Bool {
+  claim result == any way: List<Step> { is_way(way, merged, from, to) }
+
+  search(all_steps(merged), nodes_meant(merged, [from]), nodes_meant(merged, [to])) is not none
+}
+
+// A step for each reading of an arrow that the outline gives, in any section.
 fn all_steps(merged: Merged) -> List<Step> {
   claim every step: Step { result.has(step) == is_step(step, merged) }
 
   var steps = List<Step>()
   for arrow, link in merged.links {
-    for way in steps_of(link, :from) { steps.push(Step { arrow, from: way.near, to: way.far }) }
+    if link.reading.kind is not :arrow { continue }
+    steps.push(Step { arrow, from: link.reading.from, to: link.reading.to })
+    if link.live_rival() is some(rival) {
+      steps.push(Step { arrow, from: rival.from, to: rival.to })
+    }
   }
 
   steps

@@ -1,6 +1,7 @@
 import ./sketch { answered, corrected, proposed, routed, sketched }
 
 const no_route = "No route leads that way."
+const failed_route = "No route was found, except by an arrow that failed its check."
 
 fn agreed(diagram: Str) -> Merged { sketched(diagram, diagram).merge() }
 
@@ -93,19 +94,21 @@ test "an unconfirmed shortcut is taken, until it's checked and not found" {
 test "no route starts at, passes through or ends at a box that wasn't found" {
   merged = answered(sketched("A > Ghost; Ghost > B", "A; B"), [:no]).merge()
   (from, to) = each(("Ghost", "B"), ("A", "B"), ("A", "Ghost"))
-  expect routed(merged, from, to) == no_route
+  expect routed(merged, from, to) == failed_route and routed(merged, to, from) == no_route
 }
 
 test "an arrow whose direction is in dispute leads each way by that reading's label" {
   both = sketched("A > B: asks", "B > A: tells")
   back = `"B" leads to "A" in 1 step: by "tells" to "A".`
-  for merged in [both.merge(), answered(both, [:neither]).merge()] {
-    expect routed(merged, "A", "B") == `Unconfirmed: "A" leads to "B" in 1 step: by "asks" to "B".`
-    expect routed(merged, "B", "A") == "Unconfirmed: " + back
-  }
+  open = both.merge()
+  expect routed(open, "A", "B") == `Unconfirmed: "A" leads to "B" in 1 step: by "asks" to "B".`
+  expect routed(open, "B", "A") == "Unconfirmed: " + back
+
+  rejected = answered(both, [:neither]).merge()
+  expect routed(rejected, "A", "B") == failed_route and routed(rejected, "B", "A") == failed_route
 
   settled = answered(both, [:second]).merge()
-  expect routed(settled, "A", "B") == no_route and routed(settled, "B", "A") == back
+  expect routed(settled, "A", "B") == failed_route and routed(settled, "B", "A") == back
 }
 
 test "an arrow whose direction is in dispute is a way round, since a check may find both" {
@@ -113,5 +116,12 @@ test "an arrow whose direction is in dispute is a way round, since a check may f
   words = `"A" leads to "A" in 2 steps: by "asks" to "B", then by "tells" to "A".`
   expect routed(both.merge(), "A", "A") == "Unconfirmed: " + words
   expect routed(answered(both, [:both]).merge(), "A", "A") == words
-  expect routed(answered(both, [each(:first, :second)]).merge(), "A", "A") == no_route
+  expect routed(answered(both, [each(:first, :second)]).merge(), "A", "A") == failed_route
+}
+
+test "an arrow that both entered is still a step after its box gets neither" {
+  merged = answered(sketched("A > Redis: x", "A > Reddis: x"), [:neither]).merge()
+  name = `"Redis" (or "Reddis")`
+  expect routed(merged, "A", "Redis")
+    == "Unconfirmed: \"A\" leads to {name} in 1 step: by \"x\" to {name}."
 }
