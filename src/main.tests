@@ -1114,6 +1114,25 @@ test "she's told if the only way is by an arrow that failed its check" with scen
   })
 }
 
+test "the box in her posted question comes first in Hindi and Japanese" with scenarios {
+  (question, one, other, order) = each(
+    ("मेल किससे जुड़ा है?", "मालिक", "मेल", ["मेल", "Cache", "मालिक"]),
+    ("ユーザーDBに書き込むのは?", "DB", "Log", ["DB", "Cache", "Log"]),
+    ("ユーザーDBに書き込むのは?", "ユーザー DB", "Log", ["ユーザー DB", "Cache", "Log"]),
+  )
+
+  with_server(() => {
+    ann = sign_up("ann")
+    id = post(ann, question: question).text_at("id")
+    describe(sign_up("bo"), id, transcript_of("Web > Cache; Web > {one}; Web > {other}"))
+    describe(sign_up("cy"), id, transcript_of("Web; Cache; {one}; {other}"))
+    expect all_questions(sign_up("di"), id).map(handed => handed.text_at("question.text"))
+      == order.map(
+        box => "Does the diagram show an arrow from \"Web\" to \"{box}\", with no label?"
+      )
+  })
+}
+
 // These two run many times, each with a different fault inside `simulate`: a crash, a power loss, a
 // full disk or a failed sync, at each write and sync in turn.
 test "whatever fails, an acknowledged description is kept, and a retry doesn't add another"
