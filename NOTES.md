@@ -85,6 +85,9 @@
 - An answer of "neither" ends the question, and both readings stay in the outline as unconfirmed.
 - A label is in her posted question if its words are, in any case and with any punctuation, and not
   just as part of a longer label. So "a" names a box labeled A, and "C++" names one labeled C.
+- There, a letter's accents, vowel signs and tones count. A word ends where the script changes, unless
+  that's among Latin, Greek and Cyrillic, and at U+200C. In a script without spaces, and in Korean,
+  each letter counts as a word.
 - A dispute touches a box if it's about the box, an arrow to or from it, or its
   being in a group. Disputes about its neighbors come next, and then the rest, boxes before arrows.
 - `corrected` is offered for a box, a group or an arrow, unless two readings differ in kind or

@@ -1,5 +1,5 @@
 // The text that people type, as it's compared and read out.
-import unicode
+import unicode { Script }
 
 // Joins the words of `text` with single spaces. Control characters count as spaces, so nothing that
 // a helper types can start a line of the outline, or steer the terminal that shows it.
@@ -61,26 +61,65 @@ test "labels that mean different things have different keys" {
   expect Set.of(different.map(label => key(label))).size == different.size
 }
 
-// The text's words in lower case, without punctuation, and with a space on both sides of each. In a
-// script that doesn't set its words apart, each letter counts as one.
+// The text's words in lower case, without punctuation, and with a space on both sides of each. A
+// word also ends where the script changes, and a letter keeps its marks. In a script that doesn't
+// set its words apart, each letter counts as one.
 fn spaced_words(text: Str) -> Text {
-  var plain = ""
+  var plain = "", word: Script? = none  // the script of the word so far, if one has begun
   for char in key(text).chars {
-    if not unicode.is_letter(char) and not char.is_digit() {
-      plain.push(' ')
-    } else if is_unspaced(unicode.script(char)) {
-      plain.add(" {char} ")
-    } else {
+    if word is not none and is_mark(char) {
       plain.push_char(char)
+    } else if script_in_words(char) is some(script) {
+      if word is some(earlier) and is_one_word(earlier, script) {
+        if earlier is :common { word = script }
+      } else {
+        plain.push(' ')
+        word = script
+      }
+
+      plain.push_char(char)
+    } else {
+      word = none
     }
   }
 
-  " {one_line(plain)} "
+  "{plain} "
+}
+
+// An accent, a vowel sign or a tone, or the joiner that shapes a cluster of letters. Half-width
+// katakana has two marks that Unicode calls letters.
+fn is_mark(char: Char) -> Bool {
+  char is '\u{200d}' | 'ﾞ' | 'ﾟ'
+    or (unicode.category(char) is :nonspacing_mark | :spacing_mark | :enclosing_mark
+      and not unicode.is_default_ignorable(char))
+}
+
+// It's none for anything but a letter or a number, and `common` for one that fits in any word.
+fn script_in_words(char: Char) -> Script? {
+  if unicode.is_digit(char) { return :common }
+  if not unicode.is_letter(char) and unicode.category(char) is not :letter_number | :other_number {
+    return none
+  }
+
+  // Unicode gives these no script, since hiragana and katakana share them.
+  if char is 'ー' | 'ｰ' | '〆' | '〱'..='〵' | '〼' { return :katakana }
+
+  // These three are mixed within words, as in "μs".
+  script = unicode.script(char)
+  if script is :greek | :cyrillic { :latin } else { script }
+}
+
+fn is_one_word(earlier: Script, next: Script) -> Bool {
+  not is_unspaced(earlier)
+    and not is_unspaced(next)
+    and (earlier == next or earlier is :common or next is :common)
 }
 
 // Korean has spaces, but none between a noun and its particle.
-fn is_unspaced(script: unicode.Script) -> Bool {
-  script is :han | :hiragana | :katakana | :hangul | :thai | :lao | :khmer | :myanmar
+fn is_unspaced(script: Script) -> Bool {
+  script is :han | :hiragana | :katakana | :hangul | :bopomofo | :yi
+    or script is :thai | :lao | :khmer | :myanmar | :tai_le | :new_tai_lue | :tai_tham | :tai_viet
+    or script is :ahom | :balinese | :batak | :buginese | :javanese
 }
 
 // Those of the labels that the text has as whole words, and not just as part of a longer label.

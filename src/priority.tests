@@ -137,7 +137,10 @@ fn all_chars(categories: [Str]) -> List<Char> {
 
 test "every letter and number can name a box, and every mark makes another word" {
   for char in all_chars(["L", "N"]) { expect names("Why {char}?", "{char}") }
-  for mark in all_chars(["M"]) {
+
+  // With case ignored, the Greek iota subscript is the letter iota.
+  expect names("ᾳ?", "αι") and not names("ᾳ?", "α")
+  for mark in all_chars(["M"]).filter(mark => mark != '\u{345}') {
     for word in ["q", "क", "ก", "本"] {
       expect names("{word}{mark}?", "{word}{mark}")
       expect not names("{word}{mark}?", word) and not names("{word}?", "{word}{mark}")
