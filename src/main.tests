@@ -1133,6 +1133,42 @@ test "the box in her posted question comes first in Hindi and Japanese" with sce
   })
 }
 
+const typeset = "Bob’s service > Auth–API: calls"
+
+test "she can type a label's apostrophes and dashes plainly" with scenarios {
+  with_server(() => {
+    Disputed { id, ann, .. } = sketched_by_two(typeset, typeset)
+    expect route_of(ann, id, "bob's service", "Auth-API")
+      == `"Bob’s service" leads to "Auth–API" in 1 step: by "calls" to "Auth–API".`
+    expect ask(ann, id, "Auth-API").body == ask(ann, id, "Auth–API").body
+    expect ask(ann, id, "Auth API").status() == 404
+  })
+}
+
+test "a name that's a label as she typed it stands for just that" with scenarios {
+  with_server(() => {
+    Disputed { id, ann, .. } = sketched_by_two("{typeset}; Auth-API", "{typeset}; Auth-API")
+    expect ask(ann, id, "Auth-API").body
+      == "Box \"Auth-API\".\nNo arrows lead to it.\nNo arrows lead from it.\n"
+    expect ask(ann, id, "Auth—API").body.starts_with("Box \"Auth–API\".\nBox \"Auth-API\".\n")
+  })
+}
+
+test "the disputes of every box that a plain name fits come first, even after a restart"
+    with scenarios {
+  with_server(() => {
+    Disputed { id, ann, .. } =
+      sketched_by_two("Web > Log; Web > A–B; Web > A—B", "Web; Log; A–B; A—B")
+    expect ask(ann, id, "a-b").status() == 200
+    kill()
+    start([])
+    expect all_questions(sign_up("di"), id).map(handed => handed.text_at("question.text"))
+      == ["A–B", "A—B", "Log"].map(
+        box => "Does the diagram show an arrow from \"Web\" to \"{box}\", with no label?"
+      )
+  })
+}
+
 // These two run many times, each with a different fault inside `simulate`: a crash, a power loss, a
 // full disk or a failed sync, at each write and sync in turn.
 test "whatever fails, an acknowledged description is kept, and a retry doesn't add another"
