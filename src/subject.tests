@@ -1,5 +1,5 @@
 import ./merge { Testimony }
-import ./sketch { answered, sketched }
+import ./sketch { answered, proposed, sketched }
 import ./verdict
 
 // The positions of the nodes that the name stands for, which are in the order of Bo's sketch.
@@ -41,4 +41,66 @@ test "a box that she asked for by number stays hers through the second descripti
     merged = answered(both, [choice]).merge()
     expect nodes_meant(merged, [subject]).map(at => merged.nodes[at].source) == [:both(2, 2)]
   }
+}
+
+// The signs in a row of this table sound alike.
+table Sign   | spellings: Str {
+  apostrophe | "'‘’"
+  quote      | "\"“”"
+  dash       | "-\u{2010}\u{2011}\u{2012}\u{2013}\u{2014}\u{2015}\u{2212}"
+  space      | " "
+  backtick   | "`"
+}
+
+data Spelled { sign: Sign, pick: u8 }
+type Boxes = List<Spelled> where 1 <= it.size <= 6
+
+fn Spelled.label(self) -> Text {
+  chars = @sign.spellings.char_list()
+  "A{chars[@pick % chars.size]}B"
+}
+
+test "a name stands for the boxes that are spelled so, or else for all that sound so" (
+  boxes: Boxes,
+  typed: Spelled,
+) {
+  spelled = boxes.map(box => box.label())
+  positions: List<Size> = List.filled_by(boxes.size, at => at)
+  diagram = sketched(positions.map(at => "{spelled[at]}#{at}").join("; "))
+  for number in 0..=3 {
+    heard = positions.filter(at => {
+      is_numbered = spelled.count(label => label == spelled[at]) > 1
+        and spelled[..at + 1].count(label => label == spelled[at]) == number
+      boxes[at].sign == typed.sign and (number == 0 or is_numbered)
+    })
+
+    exact = heard.filter(at => spelled[at] == typed.label())
+    names = if number == 0 {
+      [typed.label(), typed.label().lower_ascii()]
+    } else {
+      ["{typed.label()} number {number}", "\"{typed.label()}\" number {number}"]
+    }
+
+    for name in names {
+      expect found_by(name, diagram) == if exact.is_empty() { heard } else { exact }
+    }
+
+    if number > 0 {
+      expect found_by("“{typed.label()}” number {number}", diagram) == heard
+    }
+  }
+}
+
+test "a name that's typed plainly has the same order of choices as any other" {
+  // A label wins over a number, and a number over a label that a check corrected.
+  both = sketched("A–B#1 > X; A–B#2 > Y; Cron > Z", "A–B#1 > X; A–B#2 > Y; A—B number 2 > Z")
+  expect found_by("A-B number 2", both) == [4]
+  expect found_by("A-B number 2", answered(both, [:first])) == [2]
+
+  // That label finds its box only if no other has it.
+  expect found_by("A-B", answered(sketched("Cron > Z", "A–B > Z"), [:first])) == [0]
+  expect found_by("A-B", answered(sketched("Cron > Z; A—B", "A–B > Z; A—B"), [:first])) == [2]
+
+  // A checker's label finds it too.
+  expect found_by("A-B", proposed(sketched("A—B; Cron", "A—B"), "A–B")) == [0, 1]
 }
