@@ -60,6 +60,8 @@
 - `App number 2` or `"App" number 2` describes just the box, or the box and the group, that the
   outline now calls so. The number goes with a disputed label's first reading, and one that the
   outline doesn't give is refused. If what she typed is itself a label in the outline, that wins.
+- A name that fits nothing is tried again with plain punctuation, by the same rules. The labels that
+  it then fits are hers, as if she had asked for each.
 - A box that she asked for by number stays hers if its number or its label later changes.
 - If she asks for "App", and only one of two Apps was found, the answer gives the unfound arrows of
   both. It's only when none of the boxes was found that it gives no arrows.

@@ -161,7 +161,9 @@ For the asker:
   it waits up to 25 seconds for one.
 - `POST /diagrams/:id/ask` takes a `box`, and optionally a `direction` of `to` or `from`. The box is
   a label, or a name such as `App number 2` for one of several that share a label. It also moves
-  that box's disputes to the front.
+  that box's disputes to the front. A name that fits nothing is tried again with ‘ and ’ as `'`, “ and
+  ” as `"`, and U+2010 to U+2015 and U+2212 as `-`, in both the name and the labels. It stands for
+  every box and group that then fits.
 - `POST /diagrams/:id/route` takes a `from` and a `to`, each a name like that `box`. If one stands for
   several boxes, she gets the shortest route from or to any of them. It counts as asking about `from`
   and then about `to`. The 404 for an unknown name has a `field` that says which.
@@ -230,9 +232,10 @@ which boxes a yes joins, that they stay joined, which arrows are then asked abou
 corrections are refused.
 
 **What leads to or from a box.** Proved:
-- If she types a label that's in the outline, the arrows are those of the boxes and groups that have
-  it, or that a checker has proposed it for. A label that a check corrected counts only if nothing
-  else has it.
+- If she types a label of the outline as it was entered, the arrows are those of the boxes and groups
+  that have it, or that a checker has proposed it for. A label that a check corrected counts only if
+  nothing else has it.
+- She isn't refused if such a label fits her name once both have plain punctuation.
 - Each arrow that leads the way she asked has exactly one line for that direction. One whose
   direction is in dispute counts both ways. One that was ruled out has its line too, unless every
   box that she asked about was ruled out.
@@ -241,9 +244,10 @@ corrections are refused.
 - Every box that can be reached by arrows that weren't ruled out is named. A list of boxes farther on
   begins with "Unconfirmed" unless each is confirmed, and confirmed arrows lead all the way to it.
 
-Only tested: which box a numbered name stands for, and that any other name is refused. Also that
-the box's own line and its memberships are there, the order of the lines, the other headings and
-their counts, and that a box in an unconfirmed list can be reached at all.
+Only tested: which signs are made plain, which boxes such a name or a numbered one stands for, and
+that any other name is refused. Also that the box's own line and its memberships are there, the order
+of the lines, the other headings and their counts, and that a box in an unconfirmed list can be
+reached at all.
 
 **How one box leads to another.** Proved:
 - A route has at least one step. It begins at a box or group that `from` stands for, and ends at one
@@ -257,8 +261,9 @@ their counts, and that a box in an unconfirmed list can be reached at all.
 - Asking for a route changes nothing that her outline is made from. It only records that she asked
   about both ends, with `to` as the latest.
 
-Only tested: that the answer `neither` marks its arrow so, which box a numbered name stands for, the
-refusals and that they record nothing, and that the disputes of `from` come next after those of `to`.
+Only tested: that the answer `neither` marks its arrow so, which boxes a numbered or plainly
+typed name stands for, the refusals and that they record nothing, and that the disputes of `from`
+come next after those of `to`.
 
 **Her box's disputes first.** Proved:
 - With two descriptions, each difference that's marked as undecided is an open question. A helper is

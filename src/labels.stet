@@ -61,29 +61,44 @@ test "labels that mean different things have different keys" {
   expect Set.of(different.map(label => key(label))).size == different.size
 }
 
+// The key with each curly quote, dash and minus sign as it's typed on a plain keyboard.
+pub fn plain(key: Str) -> Text {
+  var typed = ""
+  for char in key.chars {
+    typed.push_char(match char {
+      '‘' | '’' => '\''
+      '“' | '”' => '"'
+      '\u{2010}'..='\u{2015}' | '\u{2212}' => '-'
+      else => char
+    })
+  }
+
+  typed
+}
+
 // The text's words in lower case, without punctuation, and with a space on both sides of each. A
 // word also ends where the script changes, and a letter keeps its marks. In a script that doesn't
 // set its words apart, each letter counts as one.
 fn spaced_words(text: Str) -> Text {
-  var plain = "", word: Script? = none  // the script of the word so far, if one has begun
+  var spaced = "", word: Script? = none  // the script of the word so far, if one has begun
   for char in key(text).chars {
     if word is not none and is_mark(char) {
-      plain.push_char(char)
+      spaced.push_char(char)
     } else if script_in_words(char) is some(script) {
       if word is some(earlier) and is_one_word(earlier, script) {
         if earlier is :common { word = script }
       } else {
-        plain.push(' ')
+        spaced.push(' ')
         word = script
       }
 
-      plain.push_char(char)
+      spaced.push_char(char)
     } else {
       word = none
     }
   }
 
-  "{plain} "
+  "{spaced} "
 }
 
 // An accent, a vowel sign or a tone, or the joiner that shapes a cluster of letters. Half-width

@@ -1169,6 +1169,17 @@ test "the disputes of every box that a plain name fits come first, even after a 
   })
 }
 
+test "a box that she asked for plainly stays hers through a join" with scenarios {
+  with_server(() => {
+    Disputed { id, ann, cy, .. } =
+      sketched_by_two("Web > D–B#1; Web > Log; D–B#2 > Log: appends", "Web > D–B; Log; Ledger")
+    correct_next(sign_up("di"), id, "Ledger")
+    expect ask(ann, id, "D-B").status() == 200
+    answer_about(cy, id, `Is the box entered as "D–B" labeled "Ledger"?`, "yes")
+    expect next_is_about(cy, id, "appends")
+  })
+}
+
 // These two run many times, each with a different fault inside `simulate`: a crash, a power loss, a
 // full disk or a failed sync, at each write and sync in turn.
 test "whatever fails, an acknowledged description is kept, and a retry doesn't add another"

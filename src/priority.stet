@@ -7,7 +7,7 @@ import ./labels
 import ./merge { Entry, Item, Merged, is_called }
 import ./questions { Dispute, is_open_dispute, open_disputes }
 import ./review { HerJoins, Review }
-import ./subject { Subject, is_meant, is_meant_at, nodes_meant, origin_of }
+import ./subject { Origin, Subject, is_meant, is_meant_at, nodes_meant, origin_of }
 
 // The dispute to give this helper now, if there's one that they could answer.
 pub fn next_dispute(
@@ -93,17 +93,39 @@ fn with_joined(subjects: [Subject], joins: HerJoins) -> List<Subject> {
     }
 
     all.push(subject)
-    if subject is :labeled(key) and joins.get(key) is some(origins) { all.push(:numbered(origins)) }
+    origins = joined_as(subject, joins)
+    if not origins.is_empty() { all.push(:numbered(origins)) }
   }
 
   all
 }
 
+// The nodes that were hers by one of this subject's labels when they were joined.
+fn joined_as(subject: Subject, joins: HerJoins) -> List<Origin> {
+  claim every node: Item<Node> {
+    was_meant(node, subject, joins)
+      == any origin in result { node.source.at(origin.side) == some(origin.at) }
+  }
+
+  keys = subject.keys()
+  var origins = List<Origin>()
+  for done, key in keys {
+    invariant every origin: Origin {
+      origins.has(origin)
+        == any each in keys[..done] { joins.get(each) is some(joined) and joined.has(origin) }
+    }
+
+    if joins.get(key) is some(joined) { origins.extend(joined) }
+  }
+
+  origins
+}
+
 // The nodes at these positions are being joined. This records each label by which either is hers.
 pub fn keep_hers(edit joins: HerJoins, diagram: Diagram, merged: Merged, at: Size, partner: Size) {
   keys = merged.label_keys()
-  for subject in her_subjects(merged, diagram.asked_about, diagram.question) {
-    if subject is :labeled(key) and (keys[at].has(key) or keys[partner].has(key)) {
+  for key in her_subjects(merged, diagram.asked_about, diagram.question).flat_map(it => it.keys()) {
+    if keys[at].has(key) or keys[partner].has(key) {
       joins.get_or_insert(key, []).push_unique(origin_of(merged.nodes[at].source))
     }
   }

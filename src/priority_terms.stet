@@ -64,7 +64,15 @@ spec fn is_or_was_meant(
   merged: Merged,
   joins: HerJoins,
 ) -> Bool {
-  is_meant(node, subject, merged) or (subject is :labeled(key) and was_called(node, key, joins))
+  is_meant(node, subject, merged) or was_meant(node, subject, joins)
+}
+
+spec fn was_meant(node: Item<Node>, subject: Subject, joins: HerJoins) -> Bool {
+  match subject {
+    :labeled(key) => was_called(node, key, joins)
+    :numbered(_) => false
+    :respelled(keys) => any key in keys { was_called(node, key, joins) }
+  }
 }
 
 // It was hers by this label when it was joined.
