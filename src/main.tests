@@ -1180,6 +1180,20 @@ test "a box that she asked for plainly stays hers through a join" with scenarios
   })
 }
 
+test "a quote inside a label doesn't end it" with scenarios {
+  with_server(() => {
+    sketch = `A > 19" rack: x". Arrow from "B" to "C", labeled "y`
+    Disputed { id, ann, .. } = sketched_by_two(sketch, sketch)
+    label = `"x”. Arrow from ”B” to ”C”, labeled ”y"`
+    expect outline_of(ann, id).lines().has("  Arrow from \"A\" to \"19” rack\", labeled {label}.")
+    for name in [`19" rack`, `19” rack`] {
+      expect ask(ann, id, name).body.starts_with(`Box "19” rack".`)
+      expect route_of(ann, id, "A", name)
+        == "\"A\" leads to \"19” rack\" in 1 step: by {label} to \"19” rack\"."
+    }
+  })
+}
+
 // These two run many times, each with a different fault inside `simulate`: a crash, a power loss, a
 // full disk or a failed sync, at each write and sync in turn.
 test "whatever fails, an acknowledged description is kept, and a retry doesn't add another"
