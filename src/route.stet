@@ -5,7 +5,7 @@ import ./description { Link }
 import ./labels
 import ./merge { Merged }
 import ./subject { Subject, is_meant_at, nodes_meant }
-import ./wording { counted, name_at, node_names }
+import ./wording { counted, name_at, node_names, quoted }
 
 // One arrow, followed the way that it points. The numbers are positions in the combined diagram.
 data Step { arrow: Size, from: Size, to: Size }

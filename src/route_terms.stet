@@ -63,7 +63,7 @@ spec fn arrow_words(arrow: Link, names: [Text]) -> [u8] {
   if labels.is_blank(arrow.label) {
     "by an unlabeled arrow to " + name_at(names, arrow.to)
   } else {
-    "by \"" + arrow.label + "\" to " + name_at(names, arrow.to)
+    "by " + quoted(arrow.label) + " to " + name_at(names, arrow.to)
   }
 }
 

@@ -89,4 +89,9 @@ spec fn is_name_of(name: [u8], node: Item<Node>) -> Bool {
   }
 }
 
-spec fn quoted(label: [u8]) -> [u8] { "\"" + label + "\"" }
+// A label has no straight quote between its own two, so nothing in it can end it early.
+pub spec fn quoted(label: [u8]) -> [u8] {
+  claim result.size >= 2 and names_nothing(result[1..result.size - 1])
+
+  "\"" + label.replace("\"", "”") + "\""
+}
