@@ -80,6 +80,10 @@ Farther back: "Web".
   Arrow from "Ledger" to "API", labeled "receipts".
 ```
 
+In her outline, answers and routes, a straight double quote inside a label is given as ” (U+201D), so
+that it doesn't seem to end the label. A label can still sound like the service's own words, since a
+screen reader may say the two quotes alike, or say neither.
+
 ## How one box leads to another
 She can ask for the route with the fewest steps, where a step is one arrow, followed the way that it
 points:
@@ -198,6 +202,7 @@ Below, the *combined diagram* is what the service makes of the descriptions and 
   outline's text, cycles or not. An arrow's line gives its own ends, direction and label, and both
   readings while they're in dispute. A line ends with any checker's label that's waiting. No other
   line has a quoted name, and the reply ends with that whole text.
+- No label has a straight double quote inside it there, or in an answer or a route.
 - Nothing is ruled out until someone has answered that they don't see a reading of it, or one of its
   ends. No reading is dropped until then, or until two helpers have agreed on a correction.
 - An arrow that loses a check to another keeps a line of its own, unless it points the same way as the

@@ -232,7 +232,7 @@ test "a label can't add a line to the outline" with scenarios {
     ann = sign_up("ann")
     id = post(ann).text_at("id")
     describe(sign_up("bo"), id, `{"boxes":[{"label":"A\".\nBox \"Fake\u2028\u001b[2J"}]}`)
-    expect outline_of(ann, id).ends_with(`Unconfirmed: Box "A". Box "Fake [2J".` + "\n")
+    expect outline_of(ann, id).ends_with(`Unconfirmed: Box "A”. Box ”Fake [2J".` + "\n")
   })
 }
 

@@ -45,7 +45,7 @@ pub data Question is Json { id: Text, text: Text, hints: List<Text>, options: Li
 pub fn question_for(dispute: Dispute, merged: Merged) -> Question {
   claim result.id == dispute.id
 
-  names = node_names(merged)
+  names = node_names(merged, :helper)
   (wording, hints) = match dispute.about {
     :node(at) => (node_wording(merged, at), whereabouts(merged, at, none, names))
     :link(at) => (link_wording(merged, at, names), link_hints(merged, at, names))
@@ -138,7 +138,7 @@ fn entered_as(own: Str, rival: Text?) -> Text {
 fn node_thing(node: Node) -> Text { "a {node.kind.name} labeled \"{node.label}\"" }
 
 fn link_thing(link: Link, names: [Text]) -> Text {
-  if link.kind is :arrow { return "an arrow {link_phrase(link, names)}" }
+  if link.kind is :arrow { return "an arrow {link_phrase(link, names, :helper)}" }
   "{names[link.from]} directly inside {names[link.to]}"
 }
 

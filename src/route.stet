@@ -5,7 +5,7 @@ import ./description { Link }
 import ./labels
 import ./merge { Merged }
 import ./subject { Subject, is_meant_at, nodes_meant }
-import ./wording { counted, name_at, node_names, quoted }
+import ./wording { counted, in_quotes, name_at, node_names, quoted }
 
 // One arrow, followed the way that it points. The numbers are positions in the combined diagram.
 data Step { arrow: Size, from: Size, to: Size }
@@ -60,7 +60,12 @@ fn step_phrase(step: Step, merged: Merged, names: [Text]) -> Text {
     link.rival else panic("a step follows one of its arrow's readings")
   }
 
-  arrow = if labels.is_blank(reading.label) { "an unlabeled arrow" } else { "\"{reading.label}\"" }
+  arrow = if labels.is_blank(reading.label) {
+    "an unlabeled arrow"
+  } else {
+    in_quotes(reading.label)
+  }
+
   "by {arrow} to {names[step.to]}"
 }
 

@@ -6,15 +6,28 @@ import ./description { Link, Node }
 import ./labels
 import ./merge { Entry, Item, Merged, Revision, Standing }
 
+pub type Audience = asker | helper
+
+// For her, a straight quote inside the label is made curly, so that it doesn't seem to end there. A
+// helper gets it as it was typed, to compare with the picture.
+pub fn in_quotes(label: Str, audience: Audience = :asker) -> Text {
+  claim if audience is :asker { result == quoted(label) }
+
+  inside: Text = if audience is :asker { label.replace("\"", "”") } else { label }
+  "\"{inside}\""
+}
+
 // What each node is called, as in `"API"`, `"Worker" number 2` or `group "Cloud"`.
-pub fn node_names(merged: Merged) -> List<Text> {
+pub fn node_names(merged: Merged, audience: Audience = :asker) -> List<Text> {
   claim result.size == merged.nodes.size
-  claim every at, name in result { is_name_of(name, merged.nodes[at]) }
+  claim if audience is :asker {
+    every at, name in result { is_name_of(name, merged.nodes[at]) }
+  }
 
   numbers = node_numbers(merged)
   List.filled_by(merged.nodes.size, at => {
     node = merged.nodes[at]
-    var name = label_of(node)
+    var name = label_of(node, audience)
     if numbers[at] is some(number) { name.add(" number {number}") }
     if node.reading.kind is :group { "group {name}" } else { name }
   })
@@ -32,11 +45,11 @@ pub fn node_numbers(merged: Merged) -> List<Int?> {
 }
 
 // A node's label in quotes, along with the other describer's reading if that's still in dispute.
-fn label_of(node: Item<Node>) -> Text {
-  own = "\"{node.reading.label}\""
+fn label_of(node: Item<Node>, audience: Audience) -> Text {
+  own = in_quotes(node.reading.label, audience)
   rival = node.live_rival() else return own
   kind = if rival.kind == node.reading.kind { "" } else { "{rival.kind.name} " }
-  "{own} (or {kind}\"{rival.label}\")"
+  "{own} (or {kind}{in_quotes(rival.label, audience)})"
 }
 
 pub fn node_sentence(node: Item<Node>, name: Str) -> Text {
@@ -66,15 +79,20 @@ fn checkers_reading(revision: Revision) -> Text {
 
   :proposed(label) = revision else return ""
   if labels.is_blank(label) { return " A checker reads it as having no label." }
-  " A checker reads its label as \"{label}\"."
+  " A checker reads its label as {in_quotes(label)}."
 }
 
 // As in `from "API" to "DB", labeled "writes"`, or `"API" is inside group "Cloud"`.
-pub fn link_phrase(link: Link, names: [Text]) -> Text {
-  claim result == reading_words(link, names)
+pub fn link_phrase(link: Link, names: [Text], audience: Audience = :asker) -> Text {
+  claim if audience is :asker { result == reading_words(link, names) }
 
   if link.kind is :inside { return "{names[link.from]} is inside {names[link.to]}" }
-  label = if labels.is_blank(link.label) { "with no label" } else { "labeled \"{link.label}\"" }
+  label = if labels.is_blank(link.label) {
+    "with no label"
+  } else {
+    "labeled {in_quotes(link.label, audience)}"
+  }
+
   "{ends_phrase(link, names)}, {label}"
 }
 
