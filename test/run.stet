@@ -125,6 +125,10 @@ fn go_through(layout: Layout, asker: web.Client, helpers: [web.Client]) -> Text 
   numbered = json.object().put("box", numbered_name(group_count)).finish()
   _ = timed("ask by number", () => asker.post("/diagrams/{id}/ask", :json(numbered)))
   _ = route_of(asker, id, long_label(0), long_label(0))
+
+  // A name with curly quotes is looked for twice, and so is a route that isn't there.
+  curly = numbered_name(group_count).replace("\"", "”")
+  _ = route_of(asker, id, curly, curly)
   if layout is :chain_of_namesakes {
     route = route_of(asker, id, numbered_name(1), numbered_name(box_count))
     if not route.contains(" in {box_count - 1} steps: ") { panic("the route is amiss") }
