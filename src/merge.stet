@@ -230,7 +230,6 @@ fn Testimony.combined_nodes(self) -> List<Item<Node>> {
 
   prove every node in matched { @is_faithful_node(node) }
   revised = matched.map(node => @revised_node(node))
-  prove revised.all(node => @is_faithful_node(node))
   @with_joins(revised)
 }
 

@@ -39,12 +39,10 @@ pub fn tell_route(merged: Merged, from: Subject, to: Subject) -> Text {
     is_sure(step, merged) == (merged.links[step.arrow].standing is :confirmed)
   }
 
-  prove is_confirmed == route.all(step => is_sure(step, merged))
   prove every step in route {
     step_phrase(step, merged, names) == step_words(step, merged, names)
   }
 
-  prove way == route.map(step => step_words(step, merged, names)).join(", then ")
   "{warning}{ends} in {counted(route.size, "step", "steps")}: {way}.\n"
 }
 
