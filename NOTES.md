@@ -3,8 +3,9 @@
 ## Open questions about the spec
 - **Should something that an earlier release confirmed twice be asked about again?** It isn't. What
   was stored doesn't say whether a follow-up had "besides", so it looks just like two real things.
-- **Should boxes labeled `19" rack` and `19” rack` be numbered, if a diagram has both?** They aren't,
-  since they're two labels, though she's now given both as `19” rack`. Typing either finds just that one.
+- **Should boxes labeled `19" rack` and `19” rack` be numbered, if a diagram has both?** They
+  aren't, since they're two labels, though she's given both as `19” rack`. Typing either finds just
+  that one.
 
 ## What must always hold
 1. I hear every arrow exactly once in the outline, even when the diagram has cycles, and through
@@ -49,7 +50,6 @@
 - Only the asker reads the outline. Helpers see what was posted, and the questions that they're given.
 - U+200B, U+2060, U+FEFF and U+00AD count for nothing wherever a label is compared or looked up, but
   it's kept and read out as it was typed. The joiners U+200C and U+200D do count.
-- A helper's question keeps a label's straight quotes, and so do her own reference and question.
 - A label that's blank without those four is refused for a box or a group, and is no label for an
   arrow. A box that's already stored with one stays.
 - Two stored labels that differ only by those four, and were matched, are one label, whatever a check
@@ -87,6 +87,8 @@
   someone else takes it. Nobody is asked the same question twice, even after "unsure".
 - If a reading would repeat a box, a group or an arrow, the question says "besides 1 other like it",
   so that one thing in the picture doesn't confirm two.
+- A helper's question keeps a label's straight quotes. The outline keeps those of her own reference
+  and question.
 - An answer of "neither" ends the question, and both readings stay in the outline as unconfirmed.
 - A label is in her posted question if its words are, in any case and with any punctuation, and not
   just as part of a longer label. So "a" names a box labeled A, and "C++" names one labeled C.
