@@ -1,12 +1,5 @@
 # Notes
 
-## Open questions about the spec
-- **Should something that an earlier release confirmed twice be asked about again?** It isn't. What
-  was stored doesn't say whether a follow-up had "besides", so it looks just like two real things.
-- **Should boxes labeled `19" rack` and `19” rack` be numbered, if a diagram has both?** They
-  aren't, since they're two labels, though she's given both as `19” rack`. Typing either finds just
-  that one.
-
 ## What must always hold
 1. I hear every arrow exactly once in the outline, even when the diagram has cycles, and through
    corrections and joins.
@@ -33,93 +26,99 @@
 13. No route that I'm given takes an arrow that failed its check.
 
 ## Other rules
-- Anyone who can reach the server may join, and then sees every posted reference and question. Two
-  accounts are two helpers, even if a describer has just left and joined again.
-- An arrow that was checked and not found stays once in the outline, as unconfirmed, in its last
-  section. So does one that lost to another, unless it points the same way as the winner, and its
-  label is a slip of the winner's by the rule for boxes. A reading of a box, a group or a membership
-  that lost is left out, and so are those that an agreed correction replaced.
-- Two helpers have seen an arrow if a check finds that their two labels were one box. So if one made
-  up a box with the same arrows as a real one that they missed, those are confirmed with no question.
-- Her boxes are those that she has asked for by name, the latest first, and then those whose labels
-  are in her posted question. A refused request doesn't count.
-- A claim that has lapsed is still good until another helper needs its place, and then the oldest
-  one goes. A helper may renew a claim any number of times, and it outlasts their account.
-- A description is final once it's handed in. If its helper deletes their account, it stays with
-  the diagram.
-- Only the asker reads the outline. Helpers see what was posted, and the questions that they're given.
+These are the rules that neither SPEC.md nor README.md gives.
+
+### Members and their work
+- Every member sees every posted reference and question. Only the asker reads the outline, and helpers
+  learn of the descriptions only from the questions that they're given.
+- Two accounts are two helpers, even if a describer has just left and joined again. A helper's claim
+  and description both outlast their account.
+- A claim or a question that has lapsed is still its helper's until someone else takes it. Of two
+  lapsed claims, the older goes first. A claim can be renewed any number of times.
+- A helper has one question at a time for each diagram, and a refused answer leaves it with them.
+  Nobody is asked the same question twice, even after "unsure".
+- A very long route or answer about a box isn't kept, so a retry with its idempotency key gets 409.
+
+### Invisible characters
 - U+200B, U+2060, U+FEFF and U+00AD count for nothing wherever a label is compared or looked up, but
   it's kept and read out as it was typed. The joiners U+200C and U+200D do count.
 - A label that's blank without those four is refused for a box or a group, and is no label for an
-  arrow. A box that's already stored with one stays.
+  arrow.
 - Two stored labels that differ only by those four, and were matched, are one label, whatever a check
-  said of them. Any that weren't matched stay two boxes, which are numbered.
+  said of them. Any that weren't matched are two boxes, which are numbered.
+
+### Matching and checking
 - Boxes with different labels are proposed as one if a label is a slip of two characters or less, or
-  if more than two thirds of their ties to neighbors agree.
+  if more than two thirds of their ties to neighbors agree. So are a box and a group with the same
+  label, if neither has a partner of its own kind.
 - An arrow is unconfirmed while either of its ends is, and is ruled out if either of them is.
-- A box and a group with the same label are proposed as one, if neither has a partner of its own kind.
-- Asking about a label describes every box and group that has it. An arrow to a group isn't an arrow
-  to its members, so the answer names the box's group, which she can ask about in turn.
-- `App number 2` or `"App" number 2` describes just the box, or the box and the group, that the
-  outline now calls so. The number goes with a disputed label's first reading, and one that the
-  outline doesn't give is refused. If what she typed is itself a label in the outline, that wins.
-- A name that fits nothing is tried again with plain punctuation, by the same rules. The labels that
-  it then fits are hers, as if she had asked for each.
-- A box that she asked for by number stays hers if its number or its label later changes.
-- If she asks for "App", and only one of two Apps was found, the answer gives the unfound arrows of
-  both. It's only when none of the boxes was found that it gives no arrows.
-- In each direction, an answer ends with any arrows from the outline's last section, under the same
-  heading. They aren't counted, and no box is reached through them. If there are no others, it says
-  "No arrows were found leading from it."
-- A label that a check corrected still finds its box, unless another box or group has that label,
-  or is called so by its number.
-- A route begins with "Unconfirmed: " if any of its arrows is, and doesn't say which. It has the
-  fewest steps even if another route is all confirmed. Asking again gives the same one, until a
-  helper's work changes the outline.
-- A route can follow either reading of an arrow that's in dispute, and gives just the label of the
-  first reading that points its way. It doesn't give a checker's label that's waiting. An arrow
-  whose direction is in dispute is a way there and back, since a check may find both readings.
-- An arrow has failed its check if it got "neither", or is listed as not found, even if that's only
-  because its box is. It's a step again if it's asked about afresh. A "neither" about a box doesn't
-  fail that box's arrows.
-- A very long route or answer about a box isn't kept, so a retry with its idempotency key gets 409.
-- A helper has one question at a time for each diagram. If it lapses, they can still answer it until
-  someone else takes it. Nobody is asked the same question twice, even after "unsure".
+- Two helpers have seen an arrow if a check finds that their two labels were one box. So if one made
+  up a box with the same arrows as a real one that they missed, those are confirmed with no question.
 - If a reading would repeat a box, a group or an arrow, the question says "besides 1 other like it",
-  so that one thing in the picture doesn't confirm two.
-- A helper's question keeps a label's straight quotes. The outline keeps those of her own reference
-  and question.
+  so that one thing in the picture doesn't confirm two. A follow-up counts every namesake that a yes
+  would leave, whether or not its question is open, apart from those that failed their checks.
 - An answer of "neither" ends the question, and both readings stay in the outline as unconfirmed.
-- A label is in her posted question if its words are, in any case and with any punctuation, and not
-  just as part of a longer label. So "a" names a box labeled A, and "C++" names one labeled C.
-- There, a letter's accents, vowel signs and tones count. A word ends where the script changes, unless
-  that's among Latin, Greek and Cyrillic, and at U+200C. In a script without spaces, and in Korean,
-  each letter counts as a word.
-- A dispute touches a box if it's about the box, an arrow to or from it, or its
-  being in a group. Disputes about its neighbors come next, and then the rest, boxes before arrows.
+- An arrow that was checked and not found is in the outline's last section, as unconfirmed. So is one
+  that lost to another, unless it points the same way as the winner, and its label is a slip of the
+  winner's by the rule for boxes. A reading of a box, a group or a membership that lost is left out,
+  and so are those that an agreed correction replaced.
+
+### Corrections and joins
 - `corrected` is offered for a box, a group or an arrow, unless two readings differ in kind or
-  direction. Its label follows a description's rules, and can't compare equal to a reading in that
-  question. No other answer takes a label. A refused answer leaves the question with the helper.
-- A correction's follow-up takes its question's place in the count, the queue and the order. Anyone
-  but the corrector may get it, and the first yes or no decides. After no, the question is open
-  again, as if the corrector had been unsure, and another correction has a follow-up of its own.
+  direction. Its label follows a description's rules, and no other answer takes a label.
+- A correction's follow-up takes its question's place in the count, the queue and the order, and the
+  first yes or no decides. After no, it's as if the corrector had been unsure, and another correction
+  has a follow-up of its own.
 - Until it's decided, the thing's own line ends with the checker's label, even if it's an arrow that
-  has since been ruled out with a box. That label finds the box, along with any others that it finds.
-- A follow-up's "besides" counts every namesake that a yes would leave, whether or not its question
-  is open, apart from those that a check went against.
-- A yes to a follow-up is refused if its "besides" has grown since it was handed out. One that an
-  earlier release handed out is taken to have had none. The helper can be given it again, reworded.
-- A yes joins two boxes, or two groups, if it leaves just those two with the label, and each describer
-  alone entered one. Boxes that weren't found count, and so does either reading of a disputed one.
-  Nothing else joins boxes, and nothing parts them again. Arrows are never joined by a correction.
-- A joined box has the label as the checker typed it. It's hers if either box was, even if another
-  box has the label that she asked by. If the other box's correction was still waiting, its follow-up
-  is withdrawn, and its label counts as one that lost.
+  has since been ruled out with a box.
+- In deciding whether a yes leaves exactly two boxes with its label, those that weren't found count,
+  and so does either reading of a disputed one. Only such a yes joins boxes, and correcting an arrow
+  never joins it to another.
+- A joined box has the label as the checker typed it. If the other box's correction was still waiting,
+  its follow-up is withdrawn, and its label counts as one that lost.
 - When a box is corrected or joined, its arrows and memberships that two helpers have seen stay
   seen, unless the join gives one a second reading. The rest are asked about afresh, of any helper,
   even those that were ruled out, though not one that lost to another arrow. An arrow's correction
   that was still waiting no longer counts.
-- If one end of a corrected arrow proves to be two boxes, the arrow is asked about afresh, under the
-  label that was entered.
 - An arrow keeps its corrected label through a join. It's one with an arrow that has that label, or
-  else with one that was entered alike, unless that was corrected to another.
+  else with one that was entered alike, unless that was corrected to another. But if one of its ends
+  proves to be two boxes, it's asked about afresh, under the label that was entered.
+
+### Asking about a box
+- A label stands for every box and group that has it, or that a checker's waiting correction gives it
+  to. One that lost a check, or was corrected, still finds its box, unless another box or group has
+  that label, or is called so by its number.
+- `App number 2` or `"App" number 2` stands for just the box, or the box and the group, that the
+  outline now calls so. The number goes with a disputed label's first reading, and one that the
+  outline doesn't give is refused. If what she typed is itself a label in the outline, that wins.
+  A name that's tried again with plain punctuation goes by these same rules.
+- An arrow to a group isn't an arrow to its members, so the answer names the box's group, which she
+  can ask about in turn.
+- In each direction, an answer ends with any arrows from the outline's last section, under the same
+  heading. They aren't counted, and no box is reached through them. If there are no others, it says
+  "No arrows were found leading from it." If only one of two Apps was found, the answer about "App"
+  has those arrows for both. It gives no arrows only if none of its boxes was found.
+
+### Routes between boxes
+- A route has the fewest steps even if another is all confirmed, and doesn't say which of its arrows
+  is unconfirmed. Asking again gives the same one, until a helper's work changes the outline.
+- A step by a disputed arrow has the label of the first reading that points its way, and never a
+  checker's label that's waiting. An arrow whose direction is in dispute is a way there and back,
+  since a check may find both readings.
+- An arrow has failed its check if it got "neither", or is listed as not found, even if that's only
+  because its box is. It's a step again if it's asked about afresh. A "neither" about a box doesn't
+  fail that box's arrows.
+
+### Which disputes come first
+- Her boxes are those that she has asked for by name, the latest first, and then those whose labels
+  are in her posted question. A refused request doesn't count, and a name that was tried again with
+  plain punctuation counts as asking for each label that it fits.
+- A box that she asked for by number stays hers if its number or its label later changes. A joined
+  box is hers if either box was, even if another box has the label that she asked by.
+- A dispute touches a box if it's about the box, an arrow to or from it, or its being in a group.
+  Disputes about its neighbors come next, and then the rest, boxes before arrows.
+- A label is in her posted question if its words are, in any case and with any punctuation, and not
+  just as part of a longer label. So "a" names a box labeled A, and "C++" names one labeled C.
+- In those words, a letter's accents, vowel signs and tones count. A word ends where the script
+  changes, unless that's among Latin, Greek and Cyrillic, and at U+200C. In a script without spaces,
+  and in Korean, each letter counts as a word.

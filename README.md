@@ -311,3 +311,9 @@ them. Where the descriptions differ, two boxes that share a label can be mixed u
 the other's arrows. If two different boxes are matched by their neighbors, and a check chooses one,
 the loser's arrows can pass to the winner. Even a confirmed route through such a box may not be in
 the picture. A mistake that both helpers make alike is confirmed.
+
+## Limits
+- Something that an earlier release confirmed twice isn't asked about again, since what was stored
+  looks just like two real things.
+- Boxes labeled `19" rack` and `19” rack` aren't numbered, since those are two labels, though she's
+  given both as `19” rack`. Typing either finds just that one.
