@@ -11,6 +11,12 @@ import ./sketch { transcript_of }
 
 fn with_server(scenario: fn()) { scenarios.run(main, scenario) }
 
+// The server crashes, and starts again on what it had saved.
+fn restart() {
+  kill()
+  start([])
+}
+
 fn sign_up(name: Str) -> TestClient {
   as_user(name).with_login(anonymous().post("/join", "name={name}&password={name}+password", :form))
 }
@@ -20,7 +26,10 @@ fn log_in(name: Str) -> TestClient {
     .with_login(anonymous().post("/login", "name={name}&password={name}+password", :form))
 }
 
-fn post(asker: TestClient, urgency: Str = "soon", question: Str = "How does it work?") -> Reply {
+// This names no box.
+const usual_question = "How does it work?"
+
+fn post(asker: TestClient, urgency: Str = "soon", question: Str = usual_question) -> Reply {
   body = json.object().put("reference", "wiki page of {asker.name}").put("question", question)
   asker.post("/diagrams", body.put("urgency", urgency).finish())
 }
@@ -42,8 +51,7 @@ test "a diagram is saved once for each idempotency key, across a crash" with sce
   with_server(() => {
     ann = sign_up("ann").with_header("idempotency-key", "k")
     id = post(ann).text_at("id")
-    kill()
-    start([])
+    restart()
     expect post(ann).text_at("id") == id
   })
 }
@@ -178,8 +186,7 @@ test "the asker gets an outline after one description, and the second confirms i
     expect outline_of(ann, id).count("Unconfirmed: ") == 7
 
     describe(cy, id, shop.replace("writes", "reads"))
-    kill()
-    start([])
+    restart()
     expect outline_of(ann, id).count("Unconfirmed: ") == 1
     expect outline_of(ann, id).lines().has(`  Arrow from "Web" to "API", labeled "calls".`)
     expect cy.get("/diagrams/{id}/outline").status() == 403
@@ -261,7 +268,7 @@ test "a label of only invisible characters is blank, and a joiner still counts" 
     describe(bo, id, transcript_of("API > Ledger: \u{2060}"))
     expect outline_of(ann, id).contains(`Arrow from "API" to "Ledger", with no label.`)
     describe(cy, id, transcript_of("API > Led\u{200c}ger"))
-    expect ann.get("/diagrams/{id}").int_at("open_questions") == 1
+    expect open_count(ann, id) == 1
   })
 }
 
@@ -275,19 +282,26 @@ test "two descriptions that arrive at once are compared" with scenarios {
   })
 }
 
-// Ann's diagram, which Bo and Cy have described. They differ on the arrows to Cache and to Ledger.
-data Disputed { id: Text, ann: TestClient, bo: TestClient, cy: TestClient }
+// A diagram that Ann has posted, and that Bo and then Cy have described.
+data Described { id: Text, ann: TestClient, bo: TestClient, cy: TestClient }
 
-fn disputed(question: Str = "How does it work?") -> Disputed {
+fn described_by_two(by_bo: Str, by_cy: Str, question: Str = usual_question) -> Described {
   (ann, bo, cy) = (sign_up("ann"), sign_up("bo"), sign_up("cy"))
   id = post(ann, question: question).text_at("id")
-  describe(bo, id, shop)
-  describe(cy, id, other_shop())
-  Disputed { id, ann, bo, cy }
+  describe(bo, id, by_bo)
+  describe(cy, id, by_cy)
+  Described { id, ann, bo, cy }
 }
 
-fn other_shop() -> Text {
-  shop.replace("writes", "reads").replace(`{"from": "API", "to": "Cache"},`, "")
+// The same, from sketches in place of JSON.
+fn sketched_by_two(by_bo: Str, by_cy: Str, question: Str = usual_question) -> Described {
+  described_by_two(transcript_of(by_bo), transcript_of(by_cy), question)
+}
+
+// Cy misses the arrow to Cache, and has the one to Ledger as "reads".
+fn disputed_shop(question: Str = usual_question) -> Described {
+  by_cy = shop.replace("writes", "reads").replace(`{"from": "API", "to": "Cache"},`, "")
+  described_by_two(shop, by_cy, question)
 }
 
 fn next_question(helper: TestClient, id: Str) -> Reply {
@@ -310,7 +324,7 @@ fn correct_next(helper: TestClient, id: Str, label: Text) {
 
 test "a third helper's answers settle the differences" with scenarios {
   with_server(() => {
-    Disputed { id, ann, .. } = disputed()
+    Described { id, ann, .. } = disputed_shop()
     di = sign_up("di")
     expect next_question(ann, id).status() == 403
 
@@ -332,7 +346,7 @@ test "a third helper's answers settle the differences" with scenarios {
 
 test "a describer can't confirm their own arrow, but the other one can" with scenarios {
   with_server(() => {
-    Disputed { id, ann, bo, cy } = disputed()
+    Described { id, ann, bo, cy } = disputed_shop()
     answer_next(bo, id, "yes")
     answer_next(bo, id, "first")
     expect next_question(bo, id).status() == 204
@@ -347,9 +361,9 @@ test "a describer can't confirm their own arrow, but the other one can" with sce
 test "a diagram stays in the queue of each helper who has a question left to answer"
     with scenarios {
   with_server(() => {
-    Disputed { id, ann, bo, cy } = disputed()
+    Described { id, ann, bo, cy } = disputed_shop()
     expect queue_of(bo) == [id] and queue_of(ann).is_empty()
-    expect ann.get("/diagrams/{id}").int_at("open_questions") == 2
+    expect open_count(ann, id) == 2
 
     answer_next(bo, id, "unsure")
     expect queue_of(bo) == [id]
@@ -359,7 +373,7 @@ test "a diagram stays in the queue of each helper who has a question left to ans
     answer_next(cy, id, "yes")
     answer_next(cy, id, "first")
     expect queue_of(sign_up("di")).is_empty()
-    expect ann.get("/diagrams/{id}").int_at("open_questions") == 0
+    expect open_count(ann, id) == 0
   })
 }
 
@@ -369,7 +383,7 @@ fn next_is_about(helper: TestClient, id: Str, label: Str) -> Bool {
 
 test "disputes that touch the box she asked about are handed out first" with scenarios {
   with_server(() => {
-    Disputed { id, ann, bo, cy } = disputed("What writes to the ledger?")
+    Described { id, ann, bo, cy } = disputed_shop("What writes to the ledger?")
     expect next_is_about(bo, id, "Ledger")
 
     // Bo is moved to the new box's question, which frees his old one.
@@ -381,18 +395,9 @@ test "disputes that touch the box she asked about are handed out first" with sce
 const two_stacks =
   "EU > App#1; App#1 > Orders; Orders > Backup; US > App#2; App#2 > Reports; Reports > Archive"
 
-// Ann's diagram, which Bo and then Cy describe with these sketches.
-fn sketched_by_two(first: Str, second: Str) -> Disputed {
-  (ann, bo, cy) = (sign_up("ann"), sign_up("bo"), sign_up("cy"))
-  id = post(ann).text_at("id")
-  describe(bo, id, transcript_of(first))
-  describe(cy, id, transcript_of(second))
-  Disputed { id, ann, bo, cy }
-}
-
 test "she can ask about a box by the number that the outline gives it" with scenarios {
   with_server(() => {
-    Disputed { id, ann, .. } = sketched_by_two(two_stacks, two_stacks)
+    Described { id, ann, .. } = sketched_by_two(two_stacks, two_stacks)
     for name in ["app number 2", `"App" number 2`, " \" APP\"  Number\t2 "] {
       body = json.object().put("box", name).put("direction", "from").finish()
       expect ann.post("/diagrams/{id}/ask", body).body == """
@@ -416,14 +421,13 @@ test "she can ask about a box by the number that the outline gives it" with scen
 test "a numbered box's disputes come before its namesake's, even after a restart" with scenarios {
   (number, other, far_end) = each((1, 2, "EU"), (2, 1, "US"))
   with_server(() => {
-    Disputed { id, ann, .. } = sketched_by_two(two_stacks, "{two_stacks}; App#1 > EU; App#2 > US")
+    Described { id, ann, .. } = sketched_by_two(two_stacks, "{two_stacks}; App#1 > EU; App#2 > US")
     for name in ["App number {other}", "App", "App number {number}"] {
       expect ask(ann, id, name).status() == 200
     }
 
     expect ask(ann, id, "App number 3").status() == 404
-    kill()
-    start([])
+    restart()
     expect next_is_about(sign_up("di"), id, "to \"{far_end}\"")
   })
 }
@@ -441,10 +445,12 @@ test "a label that reads like a numbered name wins" with scenarios {
 
 test "a box keeps its turn when its number changes" with scenarios {
   with_server(() => {
-    (ann, bo, cy, di) = (sign_up("ann"), sign_up("bo"), sign_up("cy"), sign_up("di"))
-    id = post(ann).text_at("id")
-    describe(bo, id, transcript_of("Apps > A; App#1 > B; App#2 > C; App#1 > X; App#2 > Y"))
-    describe(cy, id, transcript_of("App#0 > A; App#1 > B; App#2 > C; X; Y"))
+    Described { id, ann, .. } = sketched_by_two(
+      "Apps > A; App#1 > B; App#2 > C; App#1 > X; App#2 > Y",
+      "App#0 > A; App#1 > B; App#2 > C; X; Y",
+    )
+
+    di = sign_up("di")
     about_apps = next_question(di, id)
     expect ask(ann, id, "App number 2").body.contains(`to "Y"`)
 
@@ -458,7 +464,7 @@ test "the longest label can be asked for with its number" with scenarios {
   with_server(() => {
     label = "é".repeat(200)
     sketch = "{label}#1; {label}#2"
-    Disputed { id, ann, .. } = sketched_by_two(sketch, sketch)
+    Described { id, ann, .. } = sketched_by_two(sketch, sketch)
     expect ask(ann, id, "\"{label}\" number 2").body.starts_with("Box \"{label}\" number 2.\nNo")
     expect ask(ann, id, "\"{label}\" number 500").status() == 404
     expect ask(ann, id, "{label}s").text_at("field") == "box"
@@ -478,6 +484,10 @@ fn all_questions(helper: TestClient, id: Str) -> List<Reply> {
     expect answer(helper, id, handed, "unsure").status() == 204
     questions.push(handed)
   }
+}
+
+fn all_question_texts(helper: TestClient, id: Str) -> List<Text> {
+  all_questions(helper, id).map(handed => handed.text_at("question.text"))
 }
 
 test "on a drawn diagram, the queue keeps up with the answers, and her box's questions come first" (
@@ -507,8 +517,8 @@ test "on a drawn diagram, the queue keeps up with the answers, and her box's que
     // She has asked about another box before this one.
     _ = ask(ann, id, "Gateway")
     asked = ask(ann, id, shape.right)
-    questions = all_questions(di, id).map(handed => handed.text_at("question.text"))
-    expect ann.get("/diagrams/{id}").int_at("open_questions") == questions.size
+    questions = all_question_texts(di, id)
+    expect open_count(ann, id) == questions.size
     expect queue_of(di).is_empty()
     if asked.status() == 200 {
       name = "\"{asked.body.split('"').list()[1]}\""
@@ -531,7 +541,7 @@ test "on a drawn diagram, the questions about any box that she asks for by numbe
 ) with scenarios {
   set_time_limit(120s)
   with_server(() => {
-    Disputed { id, ann, bo, .. } = sketched_by_two(sketch_by(:bo, arrows), sketch_by(:cy, arrows))
+    Described { id, ann, bo, .. } = sketched_by_two(sketch_by(:bo, arrows), sketch_by(:cy, arrows))
     text = outline_of(ann, id)
     names = text.lines().filter_map(line => name_in(line)).filter(name => name.contains(" number "))
     if names.is_empty() { return }
@@ -546,7 +556,7 @@ test "on a drawn diagram, the questions about any box that she asks for by numbe
 
 test "a question is with one helper, until it lapses and another takes it" with scenarios {
   with_server(() => {
-    Disputed { id, bo, cy, .. } = disputed()
+    Described { id, bo, cy, .. } = disputed_shop()
     di = sign_up("di")
     (for_bo, for_cy) = (next_question(bo, id), next_question(cy, id))
     expect next_question(bo, id).text_at("question.id") == for_bo.text_at("question.id")
@@ -562,7 +572,7 @@ test "a question is with one helper, until it lapses and another takes it" with 
 
 test "helpers who ask at once get different questions" with scenarios {
   with_server(() => {
-    Disputed { id, bo, cy, .. } = disputed()
+    Described { id, bo, cy, .. } = disputed_shop()
     helpers = [bo, cy, sign_up("di")]
     replies = simulate(only: [], () => tasks.map_index(3, i => next_question(helpers[i], id)))
     ids = replies.filter(reply => reply.status() == 200).map(reply => reply.text_at("question.id"))
@@ -600,7 +610,7 @@ fn answer_about(helper: TestClient, id: Str, text: Str, choice: Str) {
   expect answer(helper, id, handed, choice).status() == 204
 }
 
-fn misspelled_ledger() -> Disputed {
+fn misspelled_ledger() -> Described {
   sketched_by_two("Web > API: calls; API > Legder: writes", "Web > API: calls")
 }
 
@@ -608,7 +618,7 @@ const about_ledger = `Is the box entered as "Legder" labeled "Ledger"?`
 
 test "a checker types the right label, and another helper agrees to it" with scenarios {
   with_server(() => {
-    Disputed { id, ann, cy, .. } = misspelled_ledger()
+    Described { id, ann, cy, .. } = misspelled_ledger()
     di = sign_up("di")
     expect options_of(next_question(di, id)) == ["yes", "no", "corrected", "unsure"]
     correct_next(di, id, "Ledger")
@@ -620,8 +630,7 @@ test "a checker types the right label, and another helper agrees to it" with sce
 
       """)
 
-    kill()
-    start([])
+    restart()
     answer_about(cy, id, about_ledger, "yes")
     about_arrow = `Does the diagram show an arrow from "API" to "Ledger", labeled "writes"?`
     answer_about(cy, id, about_arrow, "yes")
@@ -641,7 +650,7 @@ test "a checker types the right label, and another helper agrees to it" with sce
 test "a corrector never gets the follow-up, and after no the question is open again"
     with scenarios {
   with_server(() => {
-    Disputed { id, ann, cy, .. } = misspelled_ledger()
+    Described { id, ann, cy, .. } = misspelled_ledger()
     (di, earlier) = (sign_up("di"), outline_of(ann, id))
     correct_next(di, id, "Ledger")
     expect next_is_about(di, id, "an arrow")
@@ -658,7 +667,7 @@ test "a corrector never gets the follow-up, and after no the question is open ag
 test "an arrow that was ruled out under the wrong label is asked about afresh" with scenarios {
   choice = each("no", "yes")
   with_server(() => {
-    Disputed { id, ann, .. } = misspelled_ledger()
+    Described { id, ann, .. } = misspelled_ledger()
     di = sign_up("di")
     expect ask(ann, id, "API").status() == 200
     expect next_is_about(di, id, "an arrow")
@@ -678,7 +687,7 @@ test "an arrow that was ruled out under the wrong label is asked about afresh" w
 
 test "a helper who has answered a question can get its follow-up, but only once" with scenarios {
   with_server(() => {
-    Disputed { id, ann, bo, .. } = sketched_by_two("A; Legder", "A")
+    Described { id, ann, bo, .. } = sketched_by_two("A; Legder", "A")
     answer_next(bo, id, "yes")
     expect queue_of(bo).is_empty()
     correct_next(sign_up("di"), id, " Ledger\n")
@@ -692,7 +701,7 @@ test "a helper who has answered a question can get its follow-up, but only once"
 
 test "a bad correction is refused, and leaves the question with the helper" with scenarios {
   with_server(() => {
-    Disputed { id, ann, bo, .. } = sketched_by_two("App > Postgress: sql", "App > Postgrse: sql")
+    Described { id, ann, bo, .. } = sketched_by_two("App > Postgress: sql", "App > Postgrse: sql")
     di = sign_up("di")
     handed = next_question(di, id)
     refusals = [
@@ -729,10 +738,11 @@ fn in_a_group(box: Str, group: Str) -> Text {
 
 test "corrections join two boxes and two groups, and their arrow is heard once" with scenarios {
   with_server(() => {
-    (ann, di, eve) = (sign_up("ann"), sign_up("di"), sign_up("eve"))
-    id = post(ann).text_at("id")
-    describe(sign_up("bo"), id, in_a_group("Orders DB", "VPC"))
-    describe(sign_up("cy"), id, in_a_group("Orders DB (Postgres)", "Prod VPC"))
+    Described { id, ann, .. } = described_by_two(
+      in_a_group("Orders DB", "VPC"),
+      in_a_group("Orders DB (Postgres)", "Prod VPC"),
+    )
+    (di, eve) = (sign_up("di"), sign_up("eve"))
     expect open_count(ann, id) == 8
     correct_next(di, id, "Orders DB (Postgres)")
     correct_next(di, id, "Prod VPC")
@@ -741,8 +751,7 @@ test "corrections join two boxes and two groups, and their arrow is heard once" 
     about_box = `Is the box entered as "Orders DB" labeled "Orders DB (Postgres)"?`
     answer_about(eve, id, about_box, "yes")
     answer_about(eve, id, `Is the group entered as "VPC" labeled "Prod VPC"?`, "yes")
-    kill()
-    start([])
+    restart()
     expect open_count(ann, id) == 0 and next_question(eve, id).status() == 204
     expect outline_of(ann, id).ends_with("""
       It has 2 boxes, 1 group and 1 arrow. Two helpers have seen each of them.
@@ -762,7 +771,7 @@ test "corrections join two boxes and two groups, and their arrow is heard once" 
 
 test "of two yeses at once that would join the same boxes, one is taken" with scenarios {
   with_server(() => {
-    Disputed { id, ann, bo, cy } = sketched_by_two("Books", "Ledger")
+    Described { id, ann, bo, cy } = sketched_by_two("Books", "Ledger")
     di = sign_up("di")
     for label in ["Ledger", "Books"] { correct_next(di, id, label) }
     helpers = [bo, cy]
@@ -778,13 +787,11 @@ test "of two yeses at once that would join the same boxes, one is taken" with sc
 }
 
 // Only Bo has the second "DB", which is Cy's "Ledger". Di corrects it to that.
-fn about_to_join(question: Str) -> Disputed {
-  (ann, bo, cy, di) = (sign_up("ann"), sign_up("bo"), sign_up("cy"), sign_up("di"))
-  id = post(ann, question: question).text_at("id")
-  describe(bo, id, transcript_of("Web > DB#1; Web > Log; DB#2 > Log: appends"))
-  describe(cy, id, transcript_of("Web > DB; Log; Ledger"))
-  correct_next(di, id, "Ledger")
-  Disputed { id, ann, bo, cy }
+fn about_to_join(question: Str) -> Described {
+  described =
+    sketched_by_two("Web > DB#1; Web > Log; DB#2 > Log: appends", "Web > DB; Log; Ledger", question)
+  correct_next(sign_up("di"), described.id, "Ledger")
+  described
 }
 
 const about_db = `Is the box entered as "DB" labeled "Ledger"?`
@@ -794,18 +801,17 @@ test "a joined box is hers if either was, even if another has the label that she
   (question, name) =
     each(("Why?", "DB"), ("Why?", "DB number 2"), ("Why?", "Ledger"), ("What's the DB for?", ""))
   with_server(() => {
-    Disputed { id, ann, cy, .. } = about_to_join(question)
+    Described { id, ann, cy, .. } = about_to_join(question)
     if name != "" { expect ask(ann, id, name).status() == 200 }
     answer_about(cy, id, about_db, "yes")
-    kill()
-    start([])
+    restart()
     expect next_is_about(cy, id, "appends")
   })
 }
 
 test "it isn't hers if she only asks for the other box's label after the join" with scenarios {
   with_server(() => {
-    Disputed { id, ann, cy, .. } = about_to_join("Why?")
+    Described { id, ann, cy, .. } = about_to_join("Why?")
     answer_about(cy, id, about_db, "yes")
     expect ask(ann, id, "DB").body.starts_with("Box \"DB\".\n1 arrow leads to it:")
     expect next_is_about(cy, id, `from "Web" to "Log"`)
@@ -814,7 +820,7 @@ test "it isn't hers if she only asks for the other box's label after the join" w
 
 test "a box that's corrected to the label of one that both entered is numbered" with scenarios {
   with_server(() => {
-    Disputed { id, ann, .. } = sketched_by_two("Web > App; Ap", "Web > App")
+    Described { id, ann, .. } = sketched_by_two("Web > App; Ap", "Web > App")
     correct_next(sign_up("di"), id, "App")
     text = `Is the box entered as "Ap" labeled "App" (besides 1 other like it)?`
     answer_about(sign_up("eve"), id, text, "yes")
@@ -836,7 +842,7 @@ test "an arrow's label is corrected, even to none" with scenarios {
   )
 
   with_server(() => {
-    Disputed { id, ann, .. } = sketched_by_two("A > B: reeds", "A > B: raeds")
+    Described { id, ann, .. } = sketched_by_two("A > B: reeds", "A > B: raeds")
     correct_next(sign_up("di"), id, label)
     readings = `  Unconfirmed: Arrow from "A" to "B", labeled "reeds". `
       + `The other helper has it as: from "A" to "B", labeled "raeds". `
@@ -850,7 +856,7 @@ test "an arrow isn't corrected if its direction is in dispute, or to the none th
     with scenarios {
   (second, label, field) = each(("B > A: raeds", "reads", "answer"), ("A > B", " ", "label"))
   with_server(() => {
-    Disputed { id, .. } = sketched_by_two("A > B: reeds", second)
+    Described { id, .. } = sketched_by_two("A > B: reeds", second)
     di = sign_up("di")
     handed = next_question(di, id)
     expect options_of(handed).has("corrected") == (field == "label")
@@ -861,13 +867,12 @@ test "an arrow isn't corrected if its direction is in dispute, or to the none th
 
 test "a checker's label that's in her posted question puts its follow-up first" with scenarios {
   with_server(() => {
-    (ann, bo, cy, di) = (sign_up("ann"), sign_up("bo"), sign_up("cy"), sign_up("di"))
-    id = post(ann, question: "What writes to the ledger?").text_at("id")
-    describe(bo, id, transcript_of("Web > API; Cache; Legder"))
-    describe(cy, id, transcript_of("Web > API"))
+    Described { id, .. } =
+      sketched_by_two("Web > API; Cache; Legder", "Web > API", "What writes to the ledger?")
+    di = sign_up("di")
     answer_about(di, id, `Does the diagram show a box labeled "Cache"?`, "unsure")
     correct_next(di, id, "Ledger")
-    expect all_questions(sign_up("eve"), id).map(handed => handed.text_at("question.text"))
+    expect all_question_texts(sign_up("eve"), id)
       == [about_ledger, `Does the diagram show a box labeled "Cache"?`]
   })
 }
@@ -888,7 +893,7 @@ const web_to_ledger = "Web > API: calls; API > Ledger"
 
 test "she can ask how one box leads to another, and her outline stays as it was" with scenarios {
   with_server(() => {
-    Disputed { id, ann, .. } = sketched_by_two(web_to_ledger, web_to_ledger)
+    Described { id, ann, .. } = sketched_by_two(web_to_ledger, web_to_ledger)
     earlier = outline_of(ann, id)
     expect route_of(ann, id, "web", "LEDGER")
       == `"Web" leads to "Ledger" in 2 steps: by "calls" to "API", `
@@ -928,25 +933,23 @@ test "a route counts as asking about its start and then its end, unless it's ref
   (from, to, first, second) = each(("Web", "Ledger", 2, 1), ("Ledger", "Web", 1, 2))
   with_server(() => {
     agreed = "{web_to_ledger}; Jobs; Mail"
-    Disputed { id, ann, .. } =
+    Described { id, ann, .. } =
       sketched_by_two("{agreed}; Jobs > Mail; Web > Jobs; Ledger > Mail", agreed)
     expect ask_route(ann, id, from, to).status() == 200
     expect ask_route(ann, id, "Jobs", "Nowhere").status() == 404
-    kill()
-    start([])
+    restart()
 
     arrows = [`"Jobs" to "Mail"`, `"Web" to "Jobs"`, `"Ledger" to "Mail"`]
-    expect all_questions(sign_up("di"), id).map(handed => handed.text_at("question.text"))
-      == [arrows[first], arrows[second], arrows[0]].map(
-        ends => "Does the diagram show an arrow from {ends}, with no label?"
-      )
+    expect all_question_texts(sign_up("di"), id) == [arrows[first], arrows[second], arrows[0]].map(
+      ends => "Does the diagram show an arrow from {ends}, with no label?"
+    )
   })
 }
 
 test "a route can go all the way round the largest ring" with scenarios {
   with_server(() => {
     ring = List.filled_by(200, at => "Box {at + 1} > Box {(at + 1) % 200 + 1}").join("; ")
-    Disputed { id, ann, .. } = sketched_by_two(ring, ring)
+    Described { id, ann, .. } = sketched_by_two(ring, ring)
     steps = List.filled_by(200, at => "by an unlabeled arrow to \"Box {(at + 1) % 200 + 1}\"")
     expect route_of(ann, id, "Box 1", "Box 1")
       == `"Box 1" leads to "Box 1" in 200 steps: ` + steps.join(", then ") + "."
@@ -958,7 +961,7 @@ test "a route can go all the way round the largest ring" with scenarios {
 test "a route that's asked for as a helper answers is from before or after, and both are kept"
     with scenarios {
   with_server(() => {
-    Disputed { id, ann, cy, .. } = sketched_by_two("A > B; C > D; E > F", "A; B; C; D; E; F")
+    Described { id, ann, cy, .. } = sketched_by_two("A > B; C > D; E > F", "A; B; C; D; E; F")
     handed = next_question(cy, id)
     replies = simulate(only: [], () => tasks.map_index(3, i => match i {
       0 => answer(cy, id, handed, "yes")
@@ -981,7 +984,7 @@ fn last_section(asker: TestClient, id: Str) -> Text? {
 
 test "an arrow that loses to another is listed as not found" with scenarios {
   with_server(() => {
-    Disputed { id, ann, .. } = sketched_by_two("API > Queue: publishes", "Queue > API: akcs")
+    Described { id, ann, .. } = sketched_by_two("API > Queue: publishes", "Queue > API: akcs")
     answer_next(sign_up("di"), id, "first")
     expect open_count(ann, id) == 0 and outline_of(ann, id).contains("0 groups and 1 arrow.")
     expect last_section(ann, id)
@@ -1007,7 +1010,7 @@ test "the loser is left out only if it's a slip that points the same way" with s
   )
 
   with_server(() => {
-    Disputed { id, ann, .. } = sketched_by_two("A > B: reads", second)
+    Described { id, ann, .. } = sketched_by_two("A > B: reads", second)
     answer_next(sign_up("di"), id, "first")
     expect last_section(ann, id) == listed.map(line => line + "\n")
     expect not outline_of(ann, id).contains("raeds")
@@ -1032,15 +1035,12 @@ test "two helpers who hold follow-ups at once confirm one thing once" with scena
 
   (first, is_restarted) = (each(0, 1), each(false, true))
   with_server(() => {
-    Disputed { id, ann, .. } = sketched_by_two(by_bo, by_cy)
+    Described { id, ann, .. } = sketched_by_two(by_bo, by_cy)
     di = sign_up("di")
     for _ in 0..2 { correct_next(di, id, label) }
     helpers = [sign_up("eve"), sign_up("fay")]
     handed = helpers.map(helper => next_question(helper, id))
-    if is_restarted {
-      kill()
-      start([])
-    }
+    if is_restarted { restart() }
 
     for at in [first, 1 - first] { _ = answer_for_one(helpers[at], id, handed[at]) }
     text = outline_of(ann, id)
@@ -1052,7 +1052,7 @@ test "two helpers who hold follow-ups at once confirm one thing once" with scena
 test "a yes to a follow-up that has gained a namesake is refused, and it's asked anew"
     with scenarios {
   with_server(() => {
-    Disputed { id, ann, .. } = sketched_by_two("API; Legder; Ledgr", "API")
+    Described { id, ann, .. } = sketched_by_two("API; Legder; Ledgr", "API")
     di = sign_up("di")
     for _ in 0..2 { correct_next(di, id, "Ledger") }
     helpers = [sign_up("eve"), sign_up("fay")]
@@ -1066,8 +1066,7 @@ test "a yes to a follow-up that has gained a namesake is refused, and it's asked
     expect replies[late].text_at("error") == "outdated"
     again = next_question(helpers[late], id)
     expect again.text_at("question.text").ends_with(`"Ledger" (besides 1 other like it)?`)
-    kill()
-    start([])
+    restart()
     expect answer(helpers[late], id, again, "yes").status() == 204
     expect outline_of(ann, id).ends_with("Box \"Ledger\" number 1.\nBox \"Ledger\" number 2.\n")
   })
@@ -1075,7 +1074,7 @@ test "a yes to a follow-up that has gained a namesake is refused, and it's asked
 
 test "two follow-ups that are held at once can still join their boxes" with scenarios {
   with_server(() => {
-    Disputed { id, ann, bo, cy } = sketched_by_two("Books", "Accounts")
+    Described { id, ann, bo, cy } = sketched_by_two("Books", "Accounts")
     di = sign_up("di")
     for _ in 0..2 { correct_next(di, id, "Ledger") }
     held = [bo, cy].map(helper => (helper, next_question(helper, id)))
@@ -1089,7 +1088,7 @@ const failed_route = "No route was found, except by an arrow that failed its che
 test "a route doesn't take an arrow of which a check found neither reading right" with scenarios {
   with_server(() => {
     agreed = "Web > API: calls; API > Ledger: writes"
-    Disputed { id, ann, .. } =
+    Described { id, ann, .. } =
       sketched_by_two("{agreed}; Web > Ledger: audit", "{agreed}; Ledger > Web: audit")
     expect route_of(ann, id, "Web", "Ledger")
       == `Unconfirmed: "Web" leads to "Ledger" in 1 step: by "audit" to "Ledger".`
@@ -1107,7 +1106,7 @@ test "a route doesn't take an arrow of which a check found neither reading right
 test "she's told if the only way is by an arrow that failed its check" with scenarios {
   (second, choice) = each(("Web > API: deny", "neither"), ("Web; API", "no"))
   with_server(() => {
-    Disputed { id, ann, .. } = sketched_by_two("Web > API: allow", second)
+    Described { id, ann, .. } = sketched_by_two("Web > API: allow", second)
     answer_next(sign_up("di"), id, choice)
     expect route_of(ann, id, "Web", "API") == failed_route
     expect route_of(ann, id, "API", "Web") == "No route leads that way."
@@ -1122,14 +1121,11 @@ test "the box in her posted question comes first in Hindi and Japanese" with sce
   )
 
   with_server(() => {
-    ann = sign_up("ann")
-    id = post(ann, question: question).text_at("id")
-    describe(sign_up("bo"), id, transcript_of("Web > Cache; Web > {one}; Web > {other}"))
-    describe(sign_up("cy"), id, transcript_of("Web; Cache; {one}; {other}"))
-    expect all_questions(sign_up("di"), id).map(handed => handed.text_at("question.text"))
-      == order.map(
-        box => "Does the diagram show an arrow from \"Web\" to \"{box}\", with no label?"
-      )
+    by_bo = "Web > Cache; Web > {one}; Web > {other}"
+    Described { id, .. } = sketched_by_two(by_bo, "Web; Cache; {one}; {other}", question)
+    expect all_question_texts(sign_up("di"), id) == order.map(
+      box => "Does the diagram show an arrow from \"Web\" to \"{box}\", with no label?"
+    )
   })
 }
 
@@ -1137,7 +1133,7 @@ const typeset = "Bob’s service > Auth–API: calls"
 
 test "she can type a label's apostrophes and dashes plainly" with scenarios {
   with_server(() => {
-    Disputed { id, ann, .. } = sketched_by_two(typeset, typeset)
+    Described { id, ann, .. } = sketched_by_two(typeset, typeset)
     expect route_of(ann, id, "bob's service", "Auth-API")
       == `"Bob’s service" leads to "Auth–API" in 1 step: by "calls" to "Auth–API".`
     expect ask(ann, id, "Auth-API").body == ask(ann, id, "Auth–API").body
@@ -1147,7 +1143,7 @@ test "she can type a label's apostrophes and dashes plainly" with scenarios {
 
 test "a name that's a label as she typed it stands for just that" with scenarios {
   with_server(() => {
-    Disputed { id, ann, .. } = sketched_by_two("{typeset}; Auth-API", "{typeset}; Auth-API")
+    Described { id, ann, .. } = sketched_by_two("{typeset}; Auth-API", "{typeset}; Auth-API")
     expect ask(ann, id, "Auth-API").body
       == "Box \"Auth-API\".\nNo arrows lead to it.\nNo arrows lead from it.\n"
     expect ask(ann, id, "Auth—API").body.starts_with("Box \"Auth–API\".\nBox \"Auth-API\".\n")
@@ -1157,21 +1153,19 @@ test "a name that's a label as she typed it stands for just that" with scenarios
 test "the disputes of every box that a plain name fits come first, even after a restart"
     with scenarios {
   with_server(() => {
-    Disputed { id, ann, .. } =
+    Described { id, ann, .. } =
       sketched_by_two("Web > Log; Web > A–B; Web > A—B", "Web; Log; A–B; A—B")
     expect ask(ann, id, "a-b").status() == 200
-    kill()
-    start([])
-    expect all_questions(sign_up("di"), id).map(handed => handed.text_at("question.text"))
-      == ["A–B", "A—B", "Log"].map(
-        box => "Does the diagram show an arrow from \"Web\" to \"{box}\", with no label?"
-      )
+    restart()
+    expect all_question_texts(sign_up("di"), id) == ["A–B", "A—B", "Log"].map(
+      box => "Does the diagram show an arrow from \"Web\" to \"{box}\", with no label?"
+    )
   })
 }
 
 test "a box that she asked for plainly stays hers through a join" with scenarios {
   with_server(() => {
-    Disputed { id, ann, cy, .. } =
+    Described { id, ann, cy, .. } =
       sketched_by_two("Web > D–B#1; Web > Log; D–B#2 > Log: appends", "Web > D–B; Log; Ledger")
     correct_next(sign_up("di"), id, "Ledger")
     expect ask(ann, id, "D-B").status() == 200
@@ -1183,7 +1177,7 @@ test "a box that she asked for plainly stays hers through a join" with scenarios
 test "a quote inside a label doesn't end it" with scenarios {
   with_server(() => {
     sketch = `A > 19" rack: x". Arrow from "B" to "C", labeled "y`
-    Disputed { id, ann, .. } = sketched_by_two(sketch, sketch)
+    Described { id, ann, .. } = sketched_by_two(sketch, sketch)
     label = `"x”. Arrow from ”B” to ”C”, labeled ”y"`
     expect outline_of(ann, id).lines().has("  Arrow from \"A\" to \"19” rack\", labeled {label}.")
     for name in [`19" rack`, `19” rack`] {
@@ -1216,14 +1210,14 @@ test "whatever fails, an acknowledged description is kept, and a retry doesn't a
 test "whatever fails, answers that arrive at once are all kept if they're acknowledged"
     with scenarios {
   with_server(() => {
-    Disputed { id, ann, cy, .. } = disputed()
+    Described { id, ann, cy, .. } = disputed_shop()
     helpers = [cy, sign_up("di")]
     handed = helpers.map(helper => next_question(helper, id))
     keyed = helpers.map(helper => helper.with_header("idempotency-key", "k"))
     choices = ["yes", "first"]
     replies = simulate(() => tasks.map_index(2, i => answer(keyed[i], id, handed[i], choices[i])))
 
-    open = ann.get("/diagrams/{id}").int_at("open_questions")
+    open = open_count(ann, id)
     expect open <= 2 - replies.count(reply => reply.end is :status(204))
     expect outline_of(ann, id).cut_text(not_found_heading).0.count("Unconfirmed: ") == open
     for i in 0..2 {
@@ -1236,7 +1230,7 @@ test "whatever fails, answers that arrive at once are all kept if they're acknow
 
 test "whatever fails, two boxes are joined just if the yes is kept" with scenarios {
   with_server(() => {
-    Disputed { id, ann, cy, .. } = about_to_join("What's the DB for?")
+    Described { id, ann, cy, .. } = about_to_join("What's the DB for?")
     (apart, handed) = (outline_of(ann, id), next_question(cy, id))
     keyed = cy.with_header("idempotency-key", "k")
     reply = simulate(() => answer(keyed, id, handed, "yes"))
@@ -1251,7 +1245,7 @@ test "whatever fails, two boxes are joined just if the yes is kept" with scenari
 
 test "a helper's work outlasts their account, and an asker's diagrams don't" with scenarios {
   with_server(() => {
-    Disputed { id, ann, bo, cy } = disputed()
+    Described { id, ann, bo, cy } = disputed_shop()
     earlier = outline_of(ann, id)
     expect bo.delete("/me").status() == 204
     wait(1m)
