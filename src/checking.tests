@@ -1,7 +1,7 @@
 import random
 import server/private_rows { Private }
 import ./diagram { Diagram }
-import ./drawing { Fact, is_confirmed, told_by }
+import ./hearing { Fact, confirmed_facts, told_by }
 import ./outline { outline }
 import ./sketch { sketched }
 
@@ -138,8 +138,7 @@ test "helpers who hold questions at once settle them all, and confirm no more th
 
   merged = access.testimony(state, "ann", "d").merge()
   expect open_disputes(merged).is_empty()
-  lines = outline(merged).lines().filter(line => is_confirmed(line))
-  confirmed = lines.flat_map(line => told_by(line)).map(fact => label_in(fact))
+  confirmed = confirmed_facts(outline(merged)).map(fact => label_in(fact))
   for entry in Entered.all {
     // If both describers enter too many, nothing could tell.
     by_both = min(bo.count(it => it == entry), cy.count(it => it == entry))

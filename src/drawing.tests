@@ -1,6 +1,7 @@
 // Generated diagrams whose truth is known, and what two careless helpers make of them. Tests read
 // the program's text as a person would, so nothing here shares code with the program.
 import ./description { ArrowEntry, ShapeEntry, Transcript }
+import ./hearing { Fact }
 import ./merge { Testimony }
 import ./sketch { shuffled, testimony_of }
 
@@ -31,13 +32,6 @@ pub data Placing { shape: Shape, truth: Home, bo: Home, cy: Home }
 
 // Only a shape's first slip and first placing count.
 pub data Drawing { arrows: List<TrueArrow>, placings: List<Placing> = [], slips: List<Slip> = [] }
-
-// One thing that a viewer sees, by the labels that they'd give it.
-pub type Fact =
-  | box(Text)
-  | group(Text)
-  | inside(Text, Text)
-  | arrow(Text, Text, Text)  // from, to and label
 
 // Each true arrow has its own label, so its lines can be found.
 pub fn true_label(at: Size) -> Text { "<{at}>" }
@@ -127,52 +121,4 @@ fn group_of(label: Str, facts: [Fact]) -> description.Label? {
 pub fn Drawing.described(self, seed: u32) -> Testimony {
   second = shuffled(@transcript(:cy).to_description(), seed)
   testimony_of(@transcript(:bo).to_description(), second)
-}
-
-// The fact with one label in place of another.
-pub fn Fact.renamed(self, was: Str, now: Str) -> Fact {
-  match self {
-    :box(label) => :box(label.replace(was, now))
-    :group(label) => :group(label.replace(was, now))
-    :inside(member, group) => :inside(member.replace(was, now), group.replace(was, now))
-    :arrow(from, to, label) => :arrow(from.replace(was, now), to.replace(was, now), label)
-  }
-}
-
-pub fn is_confirmed(line: Str) -> Bool { not line.trim().starts_with("Unconfirmed: ") }
-
-// The facts that a line or a phrase tells of: one for each reading that it gives.
-pub fn told_by(line: Str) -> List<Fact> {
-  if line.cut_text(" The other helper has it as: ") is (ours, some(theirs)) {
-    return told_by(ours) + told_by(theirs)
-  }
-
-  // Each name is a list of labels, which has two for `"Redis" (or "Reddis")`.
-  pieces = line.split('"').list()
-  var names = List<List<Text>>()
-  for at in 1..pieces.size by 2 {
-    if not pieces[at - 1].starts_with(" (or ") { names.push([]) }
-    names[names.size - 1].push(pieces[at])
-  }
-
-  if line.contains(" to itself") { return names[0].map(end => :arrow(end, end, names[1][0])) }
-  if line.contains("from ") and names.size == 3 {
-    return names[0].flat_map(from => names[1].map(to => Fact.arrow(from, to, names[2][0])))
-  }
-
-  if line.contains(" inside group ") {
-    return names[0].flat_map(member => names[1].map(group => Fact.inside(member, group)))
-  }
-
-  [labels] = names else return []
-  labels.map(label => if line.contains("group ") { :group(label) } else { :box(label) })
-}
-
-test "a line is read as the facts that it tells of" {
-  expect told_by(`Unconfirmed: The group "A" (or "B").`) == [:group("A"), :group("B")]
-  expect told_by(`  "A" is inside group "G".`) == [:inside("A", "G")]
-  expect told_by(`Arrow from "A" to itself, labeled "x".`) == [:arrow("A", "A", "x")]
-  expect told_by(`an arrow from "A" to group "G" (or "H"), labeled "x"`)
-    == [:arrow("A", "G", "x"), :arrow("A", "H", "x")]
-  expect told_by("Boxes, each with the arrows that leave it:").is_empty()
 }

@@ -2,7 +2,7 @@
 import random
 import ./answering { answer_to }
 import ./description { Label, Link, Node }
-import ./drawing { Fact, is_confirmed, told_by }
+import ./hearing { Fact, is_confirmed, last_section, lines_with, standing_part, told_by }
 import ./merge { Item, Merged, Testimony }
 import ./namesakes { Arrow, EnteredBy }
 import ./outline { outline }
@@ -118,11 +118,11 @@ test "true answers in any order leave each box and arrow once, confirmed, with i
       answered_truly(testimony, rng.below(open), is_strict: rng.below(2) == 0, edit losers)
   }
 
-  (standing, last_section) = outline(testimony.merge()).cut_text("Entered by one helper")
-  not_found = (last_section else "").lines().flat_map(line => told_by(line))
+  text = outline(testimony.merge())
+  not_found = (last_section(text) else "").lines().flat_map(line => told_by(line))
   expect not_found.size == losers.size and Set.of(not_found) == Set.of(losers)
 
-  lines = standing.lines().filter(line => line.has('"'))
+  lines = lines_with(standing_part(text), "\"")
   truth = Place.all.map(place => Fact.box(place.name))
     + routes.map(route => Fact.arrow(route.from.name, route.to.name, "calls"))
   expect lines.size == truth.size and lines.all(line => is_confirmed(line))

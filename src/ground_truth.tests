@@ -1,8 +1,12 @@
 // Tests the whole path from two transcripts to the outline's text, against a diagram whose truth is
 // known. The expectations come from what each helper did, and share no code with the program.
 import random
-import ./drawing { Drawing, Fact, Handling, Shape, TrueArrow, is_confirmed, told_by, true_label }
+import ./drawing { Drawing, Handling, Shape, TrueArrow, true_label }
 import ./explore { Direction }
+import ./hearing {
+  Fact, bare_sentence, confirmed_facts, is_confirmed, last_section, lines_with, standing_part,
+  told_by,
+}
 import ./merge { Testimony }
 import ./outline { outline }
 import ./questions { open_disputes, question_for }
@@ -10,16 +14,8 @@ import ./sketch { asked, shuffled, sketch, testimony_of }
 import ./verdict { Answer, Choice }
 import ./description
 
-fn lines_with(text: Str, label: Str) -> List<Str> {
-  text.lines().filter(line => line.contains(label))
-}
-
 fn lines_about(text: Str, fact: Fact) -> List<Str> {
   text.lines().filter(line => told_by(line).has(fact))
-}
-
-fn confirmed_facts(text: Str) -> List<Fact> {
-  text.lines().filter(line => is_confirmed(line)).flat_map(line => told_by(line))
 }
 
 // Reversing an arrow from a box to itself changes nothing.
@@ -313,14 +309,13 @@ test "when a check chooses between two arrows, the loser is heard once, unless i
 
     text = outline(testimony.merge())
     expect arrows_told(text) == heard
-    expect arrows_told(text.cut_text("Entered by one helper").1 else "") == not_found.sorted()
+    expect arrows_told(last_section(text) else "") == not_found.sorted()
   }
 }
 
 // The outline's lines about what hasn't been ruled out, as an answer about a box would word them.
 fn standing_lines(text: Str) -> List<Text> {
-  lines_with(text.cut_text("Entered by one helper").0, "\"")
-    .map(line => { line.trim().replace(" It leads back to an earlier box.", "") })
+  lines_with(standing_part(text), "\"").map(line => bare_sentence(line))
 }
 
 // The labels that these lines' arrows lead to from `labels`, going in this direction.
@@ -362,15 +357,14 @@ test "what leads to or from each box agrees with the outline" (
   for turn in turns.first_items(6) { _ = checking.take_turn(turn) }
   merged = checking.testimony.merge()
   lines = standing_lines(outline(merged))
-  last_section = lines_with(outline(merged).cut_text("Entered by one helper").1 else "", "\"")
-    .map(line => "{line}")
+  not_found = lines_with(last_section(outline(merged)) else "", "\"").map(line => "{line}")
   for own_line in lines.filter(line => told_by(line)[0] is :box(_) | :group(_)) {
     starts = labels_in([own_line])
     for direction in Direction.all {
       text = asked(merged, starts.keys()[seed % starts.size], [direction]) else ""
       told = lines_with(text, "\"").map(line => "{line.trim()}")
       arrows =
-        (lines + last_section).filter(line => not next_labels([line], starts, direction).is_empty())
+        (lines + not_found).filter(line => not next_labels([line], starts, direction).is_empty())
       memberships = lines_with(lines.join("\n"), " is inside ")
         .filter(line => labels_in([line]).has_any(starts))
         .map(line => "{line}")

@@ -6,7 +6,8 @@ import server/request_search
 import server/scenarios { Reply, TestClient, anonymous, as_user, day, kill, start, wait }
 import server/two_worlds
 import ./drawing { Drawing, Shape }
-import ./namesakes { name_in, sketch_by }
+import ./hearing { failed_route, last_section, name_in, no_route, standing_part }
+import ./namesakes { sketch_by }
 import ./sketch { transcript_of }
 
 fn with_server(scenario: fn()) { scenarios.run(main, scenario) }
@@ -338,9 +339,10 @@ test "a third helper's answers settle the differences" with scenarios {
 
     text = outline_of(ann, id)
     expect text.contains("3 arrows. Two helpers have seen each of them.")
-    (standing, not_found) = text.cut_text(not_found_heading)
+    standing = standing_part(text)
     expect standing.contains("reads") and not standing.contains("writes")
-    expect not_found == `Unconfirmed: Arrow from "API" to "Ledger", labeled "writes".` + "\n"
+    expect last_section(text)
+      == `Unconfirmed: Arrow from "API" to "Ledger", labeled "writes".` + "\n"
   })
 }
 
@@ -898,7 +900,7 @@ test "she can ask how one box leads to another, and her outline stays as it was"
     expect route_of(ann, id, "web", "LEDGER")
       == `"Web" leads to "Ledger" in 2 steps: by "calls" to "API", `
         + `then by an unlabeled arrow to "Ledger".`
-    expect route_of(ann, id, "Ledger", "Web") == "No route leads that way."
+    expect route_of(ann, id, "Ledger", "Web") == no_route
     expect outline_of(ann, id) == earlier
   })
 }
@@ -976,18 +978,12 @@ test "a route that's asked for as a helper answers is from before or after, and 
   })
 }
 
-const not_found_heading = "Entered by one helper, but not found when it was checked:\n"
-
-fn last_section(asker: TestClient, id: Str) -> Text? {
-  "{try outline_of(asker, id).cut_text(not_found_heading).1}"
-}
-
 test "an arrow that loses to another is listed as not found" with scenarios {
   with_server(() => {
     Described { id, ann, .. } = sketched_by_two("API > Queue: publishes", "Queue > API: akcs")
     answer_next(sign_up("di"), id, "first")
     expect open_count(ann, id) == 0 and outline_of(ann, id).contains("0 groups and 1 arrow.")
-    expect last_section(ann, id)
+    expect last_section(outline_of(ann, id))
       == `Unconfirmed: Arrow from "Queue" to "API", labeled "akcs".` + "\n"
     expect route_of(ann, id, "Queue", "API") == failed_route
     expect ask(ann, id, "Queue").body == """
@@ -1012,7 +1008,7 @@ test "the loser is left out only if it's a slip that points the same way" with s
   with_server(() => {
     Described { id, ann, .. } = sketched_by_two("A > B: reads", second)
     answer_next(sign_up("di"), id, "first")
-    expect last_section(ann, id) == listed.map(line => line + "\n")
+    expect last_section(outline_of(ann, id)) == listed.map(line => line + "\n")
     expect not outline_of(ann, id).contains("raeds")
   })
 }
@@ -1083,8 +1079,6 @@ test "two follow-ups that are held at once can still join their boxes" with scen
   })
 }
 
-const failed_route = "No route was found, except by an arrow that failed its check."
-
 test "a route doesn't take an arrow of which a check found neither reading right" with scenarios {
   with_server(() => {
     agreed = "Web > API: calls; API > Ledger: writes"
@@ -1109,7 +1103,7 @@ test "she's told if the only way is by an arrow that failed its check" with scen
     Described { id, ann, .. } = sketched_by_two("Web > API: allow", second)
     answer_next(sign_up("di"), id, choice)
     expect route_of(ann, id, "Web", "API") == failed_route
-    expect route_of(ann, id, "API", "Web") == "No route leads that way."
+    expect route_of(ann, id, "API", "Web") == no_route
   })
 }
 
@@ -1219,7 +1213,7 @@ test "whatever fails, answers that arrive at once are all kept if they're acknow
 
     open = open_count(ann, id)
     expect open <= 2 - replies.count(reply => reply.end is :status(204))
-    expect outline_of(ann, id).cut_text(not_found_heading).0.count("Unconfirmed: ") == open
+    expect standing_part(outline_of(ann, id)).count("Unconfirmed: ") == open
     for i in 0..2 {
       expect answer(keyed[i], id, handed[i], choices[i]).status() == 204
     }

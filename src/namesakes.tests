@@ -1,7 +1,9 @@
 // Tests routes and answers about a box against the outline's text, on drawn diagrams whose boxes
 // share labels, and whose questions get any answers at all.
-import ./drawing { is_confirmed }
 import ./explore { Direction }
+import ./hearing {
+  arrows_in, end_of, failed_route, is_confirmed, last_section, names_in, no_route, standing_part,
+}
 import ./merge { Testimony }
 import ./outline { outline }
 import ./questions { open_disputes, question_for }
@@ -46,27 +48,18 @@ fn Picture.checked(self) -> Testimony {
   testimony
 }
 
-const last_heading = "Entered by one helper, but not found when it was checked:\n"
-
-// The name of the box that a line's arrow leads from, or to.
-fn end_of(line: Str, direction: Direction) -> Str? {
-  ends = try line.cut_text("Arrow from ").1
-  (from, to) = ends.cut(',').0.cut_text(" to ")
-  if direction is :from or to == "itself" { from } else { to }
-}
-
 test "an answer ends with the arrows of the outline's last section, and never denies one" (
   picture: Picture,
 ) {
   merged = picture.checked().merge()
-  (standing, last_section) = outline(merged).cut_text(last_heading)
-  for label in ["App", "Apps", "DB"].filter(label => standing.contains("\"{label}\"")) {
+  text = outline(merged)
+  for label in ["App", "Apps", "DB"].filter(label => standing_part(text).contains("\"{label}\"")) {
     for direction in Direction.all {
-      unfound = (last_section else "").lines()
+      unfound = (last_section(text) else "").lines()
         .filter(line => { (end_of(line, direction) else "").contains("\"{label}\"") })
 
       answer = asked(merged, label, [direction]) else panic("the outline has that label")
-      (found, rest) = answer.cut_text(last_heading)
+      (found, rest) = (standing_part(answer), last_section(answer))
       told = (rest else "").lines().map(line => line.strip_prefix("  ") else "not indented")
       expect told.sorted() == unfound.sorted()
       expect (rest is none) == unfound.is_empty()
@@ -83,19 +76,6 @@ test "an answer ends with the arrows of the outline's last section, and never de
   }
 }
 
-// The name in a line about a box or a group, as in `"App" (or "Apps") number 2`.
-pub fn name_in(line: Str) -> Str? {
-  sentence = line.trim_prefix("Unconfirmed: ").cut('.').0
-  sentence.strip_prefix("Box ") else sentence.strip_prefix("The ")
-}
-
-fn names_in(text: Str) -> List<Str> { text.lines().filter_map(line => name_in(line)) }
-
-fn arrows_in(text: Str) -> List<Text> {
-  lines = text.lines().filter(line => line.contains("Arrow from"))
-  lines.map(line => line.trim().replace(" It leads back to an earlier box.", ""))
-}
-
 // The arrows have no labels, so if one has two readings, they differ in its direction.
 fn may_lead(arrow: Str, direction: Direction, names: [Str]) -> Bool {
   Direction.all.any(way => {
@@ -109,7 +89,7 @@ test "a label and a number find just what the outline calls so, and that one's a
 ) {
   merged = picture.checked().merge()
   text = outline(merged)
-  standing = names_in(text.cut_text(last_heading).0)
+  standing = names_in(standing_part(text))
   for label in ["App", "Apps", "DB"] {
     for number in 0..=5 {
       names = names_in(text).filter(name => {
@@ -161,8 +141,7 @@ test "a route is as short as any by arrows that no check rejected, and says if i
   picture: Picture,
 ) {
   merged = picture.checked().merge()
-  standing = outline(merged)
-    .cut_text(last_heading).0
+  standing = standing_part(outline(merged))
     .lines()
     .filter(line => not (line.contains("Arrow from") and line.contains("neither reading right")))
     .join("\n")
@@ -178,13 +157,8 @@ test "a route is as short as any by arrows that no check rejected, and says if i
 
       (starts, goals) = (names_in(about_from), names_in(about_to))
       count = fewest_steps(standing, starts, goals) else {
-        expect route
-          == if fewest_steps(outline(merged), starts, goals) is none {
-            "No route leads that way."
-          } else {
-            "No route was found, except by an arrow that failed its check."
-          }
-
+        has_failed_way = fewest_steps(outline(merged), starts, goals) is not none
+        expect route == if has_failed_way { failed_route } else { no_route }
         continue
       }
 

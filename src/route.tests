@@ -1,7 +1,5 @@
+import ./hearing { failed_route, no_route }
 import ./sketch { answered, corrected, proposed, routed, sketched }
-
-const no_route = "No route leads that way."
-const failed_route = "No route was found, except by an arrow that failed its check."
 
 fn agreed(diagram: Str) -> Merged { sketched(diagram, diagram).merge() }
 
