@@ -4,6 +4,7 @@ import ./diagram { Diagram }
 import ./hearing { Fact, confirmed_facts, told_by }
 import ./outline { outline }
 import ./sketch { sketched }
+import ./truthful { phrases_in, shows, true_choice }
 
 // A diagram that Bo and Cy have described, and that was stored as having this many open questions.
 fn stored(first: Str, second: Str, open: Size) -> State {
@@ -67,37 +68,27 @@ fn label_in(fact: Fact) -> Text {
   label
 }
 
+fn label_offered(phrase: Str) -> Text { label_in(told_by(phrase)[0]) }
+
 // The labels that are really there, and the questions that somebody has corrected.
 type Checkers { picture: List<Text>, corrected: Set<Text> = Set() }
-
-// Whether the picture has this label, besides any others that the words set aside.
-fn Checkers.see(self, label: Str, words: Str) -> Bool {
-  aside = words.cut_text("(besides ").1?.cut(' ').0.to_int() else 0
-  @picture.count(it => it == label) > aside
-}
 
 // Goes by the question's words alone. No question is corrected twice, so that they come to an end.
 fn Checkers.true_answer(edit self, asked: Question) -> NewAnswer {
   question = asked.id
   if asked.text.starts_with("Is the ") {
     label = asked.text.cut_last('"').0.cut_last('"').1 else panic("it ends with a label")
-    return NewAnswer { question, answer: if @see(label, asked.text) { :yes } else { :no } }
+    return NewAnswer {
+      question,
+      answer: if shows(@picture, "{label}", asked.text) { :yes } else { :no },
+    }
   }
 
-  phrases = asked.text.split_text(", or ")
-  offered = phrases.map(phrase => label_in(told_by(phrase)[0]))
-  answer: Choice = match List.filled_by(phrases.size, at => @see(offered[at], phrases[at])) {
-    [true] => :yes
-    [false] => :no
-    [true, true] => :both
-    [true, false] => :first
-    [false, true] => :second
-    else => :neither
-  }
-
+  offered = phrases_in(asked.text).map(phrase => label_offered(phrase))
+  answer = true_choice(asked.text, phrase => shows(@picture, label_offered(phrase), phrase))
   entry = Entered.all.first_where(it => it.typed == offered[0]) else panic("it was entered")
   is_mislabeled =
-    answer is :no | :neither and @see(entry.meant, "") and not offered.has(entry.meant)
+    answer is :no | :neither and @picture.has(entry.meant) and not offered.has(entry.meant)
   if is_mislabeled and @corrected.add(question) {
     return NewAnswer { question, answer: :corrected, label: entry.meant }
   }

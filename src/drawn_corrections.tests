@@ -10,6 +10,7 @@ import ./pairing { Pair, Pairing, Side }
 import ./questions { Question, open_disputes, question_for }
 import ./review { Review }
 import ./sketch { proposed, replied, sketched }
+import ./truthful { phrases_in }
 import ./verdict { Choice }
 
 // A wrong label is the right one with a suffix, as in "web-bo", so a checker can tell what's meant.
@@ -71,7 +72,7 @@ fn answered_truly(
   if text.starts_with("Is the ") { return replied(testimony, :yes, at) }
 
   var readings = List<Text>(), has_wrong_end = false
-  for phrase in text.split_text(", or ") {
+  for phrase in phrases_in(text) {
     match told_by(phrase) {
       [:box(label)] => readings.push(label)
       [:arrow(from, to, label)] => {
@@ -92,7 +93,7 @@ fn answered_truly(
   }
 
   if choice is :first | :second
-      and told_by(text.split_text(", or ")[Int(choice is :first)])[0] is :arrow(from, to, label) {
+      and told_by(phrases_in(text)[Int(choice is :first)])[0] is :arrow(from, to, label) {
     losers.push(:arrow(true_label(from), true_label(to), label))
   }
 

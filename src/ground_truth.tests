@@ -11,11 +11,17 @@ import ./merge { Testimony }
 import ./outline { outline }
 import ./questions { open_disputes, question_for }
 import ./sketch { asked, shuffled, sketch, testimony_of }
+import ./truthful { phrases_in, shows, true_choice }
 import ./verdict { Answer, Choice }
 import ./description
 
 fn lines_about(text: Str, fact: Fact) -> List<Str> {
   text.lines().filter(line => told_by(line).has(fact))
+}
+
+// Those of the facts that the phrase tells of.
+fn found_in(facts: [Fact], phrase: Str) -> List<Fact> {
+  told_by(phrase).filter(fact => facts.has(fact))
 }
 
 // Reversing an arrow from a box to itself changes nothing.
@@ -81,8 +87,8 @@ test "so is each arrow, whichever boxes a helper takes for groups, or groups for
 
   // True answers then leave just what's there.
   while open_disputes(testimony.merge()).first() is some(dispute) {
-    phrases = question_for(dispute, testimony.merge()).text.split_text(", or ")
-    choice = choice_for(phrases.map(it => told_by(it).filter(fact => truth.has(fact))))
+    question = question_for(dispute, testimony.merge())
+    choice = true_choice(question.text, phrase => not found_in(truth, phrase).is_empty())
     testimony.answers[dispute.id] = [Answer { helper: "di", choice }]
   }
 
@@ -147,25 +153,18 @@ fn Checking.take_turn(edit self, turn: Turn) -> Bool {
   question = question_for(disputes[turn.pick % disputes.size], merged)
   is_insisting = turn.manner is :insists and turn.helper is :bo | :cy
   view = if is_insisting { @entered[turn.helper] } else { @truth }
-  found = question.text.split_text(", or ").map(it => told_by(it).filter(fact => view.has(fact)))
-  choice = if turn.manner is :cant_tell { :unsure } else { choice_for(found) }
+  found = phrases_in(question.text).flat_map(phrase => found_in(view, phrase))
+  choice: Choice = if turn.manner is :cant_tell {
+    :unsure
+  } else {
+    true_choice(question.text, phrase => not found_in(view, phrase).is_empty())
+  }
+
   expect question.options.any(option => option.answer == choice)
-  if choice is not :unsure { @seen[turn.helper].extend(found.flatten()) }
+  if choice is not :unsure { @seen[turn.helper].extend(found) }
   @testimony.answers.get_or_insert(question.id, [])
     .push(Answer { helper: turn.helper.name, choice })
   true
-}
-
-// `found` has what the helper sees of each thing that the question offers.
-fn choice_for(found: [List<Fact>]) -> Choice {
-  match found.map(facts => not facts.is_empty()) {
-    [true] => :yes
-    [false] => :no
-    [true, true] => :both
-    [true, false] => :first
-    [false, true] => :second
-    else => :neither
-  }
 }
 
 fn Checking.text(self) -> Text { outline(@testimony.merge()) }
@@ -228,22 +227,18 @@ fn entered(things: [Thing], seed: u32) -> description.Description {
   shuffled(sketch(text), seed)
 }
 
-// What the phrase names, if the picture has one, besides any others that the phrase sets aside.
-fn found_in(picture: [Thing], phrase: Str) -> List<Fact> {
-  aside = phrase.cut_text("(besides ").1?.cut(' ').0.to_int() else 0
-  told_by(phrase).filter(fact => picture.count(thing => thing.fact == fact) > aside)
-}
-
 test "true answers to the words of each question confirm as many alike as there are" (
   picture: List<Thing>,
   bo: List<Thing>,
   cy: List<Thing>,
   seed: u32,
 ) {
+  truth = picture.map(thing => thing.fact)
   var testimony = testimony_of(entered(bo, seed), entered(cy, ~seed)), rng = random.new(seed)
   while rng.choice(open_disputes(testimony.merge())) is some(dispute) {
     question = question_for(dispute, testimony.merge())
-    choice = choice_for(question.text.split_text(", or ").map(phrase => found_in(picture, phrase)))
+    choice =
+      true_choice(question.text, phrase => told_by(phrase).any(fact => shows(truth, fact, phrase)))
     testimony.answers[question.id] = [Answer { helper: "di", choice }]
   }
 
@@ -291,7 +286,7 @@ test "when a check chooses between two arrows, the loser is heard once, unless i
   var testimony = testimony_of(stroked(bo), stroked(cy)), rng = random.new(seed)
   var heard = arrows_told(outline(testimony.merge())), not_found = List<Text>()
   while rng.choice(open_disputes(testimony.merge())) is some(dispute) {
-    offered = question_for(dispute, testimony.merge()).text.split_text(", or ").map(phrase => {
+    offered = phrases_in(question_for(dispute, testimony.merge()).text).map(phrase => {
       (bo + cy).first_where(it => told_by(phrase) == [it.fact()]) else panic("it was entered")
     })
 
