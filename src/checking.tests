@@ -3,7 +3,7 @@ import server/private_rows { Private }
 import ./diagram { Diagram }
 import ./hearing { Fact, confirmed_facts, told_by }
 import ./outline { outline }
-import ./sketch { sketched }
+import ./sketch { anns_diagram, sketched }
 import ./truthful { phrases_in, shows, true_choice }
 
 // A diagram that Bo and Cy have described, and that was stored as having this many open questions.
@@ -11,11 +11,7 @@ fn stored(first: Str, second: Str, open: Size) -> State {
   testimony = sketched(first, second)
   var state = State {}
   state.diagrams.put("d", Diagram {
-    asker: "ann",
-    reference: "wiki",
-    question: "Why?",
-    urgency: :soon,
-    posted_at: Moment.epoch(),
+    ..anns_diagram(),
     describers: ["bo", "cy"],
     backlog: Backlog { open },
   })

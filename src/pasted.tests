@@ -2,7 +2,6 @@
 import json
 import random
 import ./description { Description }
-import ./diagram { Diagram }
 import ./drawing { Drawing }
 import ./explore { Direction }
 import ./merge { Testimony }
@@ -11,7 +10,7 @@ import ./outline { outline }
 import ./priority { next_dispute }
 import ./questions { open_disputes, question_for }
 import ./review { Review }
-import ./sketch { asked, sketch, sketched, testimony_of }
+import ./sketch { anns_diagram, asked, sketch, sketched, testimony_of }
 
 const invisibles: List<Text> = ["\u{200b}", "\u{2060}", "\u{feff}", "\u{ad}"]
 
@@ -67,11 +66,10 @@ fn Paster.paste_shape(edit self, shape: description.ShapeEntry) -> description.S
 fn all_heard(testimony: Testimony, question: Text, names: [Text]) -> List<Text> {
   merged = testimony.merge()
   now = Moment.epoch()
-  diagram = Diagram { asker: "ann", reference: "wiki", question, urgency: :soon, posted_at: now }
   review = Review { node_pairing: testimony.node_pairing }
   var heard: List<Text> = [outline(merged)]
   for dispute in open_disputes(merged) { heard.push(json.encode(question_for(dispute, merged))) }
-  heard.push(next_dispute(diagram, merged, review, "di", now)?.id else "no question")
+  heard.push(next_dispute(anns_diagram(question), merged, review, "di", now)?.id else "no question")
   for name in names {
     heard.push(asked(merged, name, Direction.all) else "refused")
   }

@@ -1,15 +1,17 @@
-// Short ways for tests to write a description.
+// Short ways for tests to describe a diagram, answer its questions and ask about it, with no
+// server.
 import json
 import random
 import ./answering { answer_to }
 import ./description { ArrowEntry, Description, Label, Link, Node, ShapeEntry, Transcript }
+import ./diagram { Diagram, Inquiry }
 import ./explore { Direction, explore }
 import ./matching
 import ./merge { Merged, Testimony }
 import ./questions { open_disputes }
 import ./route { tell_route }
 import ./subject { find_subject }
-import ./verdict { Answer, Choice, Describers }
+import ./verdict { Choice, Describers }
 
 // Reads parts such as "API > DB: reads; Cache; API in Cloud". "Worker#2" is a second box that's
 // labeled Worker. Nodes are numbered in the order that they first appear.
@@ -90,11 +92,7 @@ pub fn open_ids(testimony: Testimony) -> List<Text> {
 // Di, who is a third helper, answers the first open question with each choice in turn.
 pub fn answered(take testimony: Testimony, choices: [Choice]) -> Testimony {
   var later = testimony
-  for choice in choices {
-    id = open_ids(later)[0]
-    later.answers.get_or_insert(id, []).push(Answer { helper: "di", choice })
-  }
-
+  for choice in choices { later = with_answer(later, 0, "di", choice, none) }
   later
 }
 
@@ -103,11 +101,13 @@ pub fn proposed(take testimony: Testimony, label: Label, at: Size = 0) -> Testim
   with_answer(testimony, at, "di", :corrected, label)
 }
 
-// Ed answers the open question at this position.
+// Ed answers the open question at this position. It can be a follow-up to Di's correction, which
+// she couldn't answer herself.
 pub fn replied(take testimony: Testimony, choice: Choice, at: Size = 0) -> Testimony {
   with_answer(testimony, at, "ed", choice, none)
 }
 
+// Every answer here is taken as the server takes it, so a test can't give one that it would refuse.
 fn with_answer(
   take testimony: Testimony,
   at: Size,
@@ -137,4 +137,9 @@ pub fn asked(merged: Merged, name: Str, directions: [Direction]) -> Text? {
 pub fn routed(merged: Merged, from: Str, to: Str) -> Text? {
   text = tell_route(merged, try find_subject(merged, from), try find_subject(merged, to))
   text.strip_suffix("\n") else panic("a reply ends with a line break")
+}
+
+// A diagram that Ann has just posted.
+pub fn anns_diagram(question: Inquiry = "Why?") -> Diagram {
+  Diagram { asker: "ann", reference: "wiki", question, urgency: :soon, posted_at: Moment.epoch() }
 }

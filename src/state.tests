@@ -4,6 +4,7 @@
 import ./description { Node }
 import ./diagram { Hold }
 import ./pairing { Pairing }
+import ./sketch { anns_diagram }
 import ./verdict { Answer }
 
 // Returns whether the rules let `user_id` make this edit, starting from a State in which Ann has
@@ -26,13 +27,7 @@ fn is_allowed_from(before: State, user_id: Str, make_edit: fn(edit State)) -> Bo
 }
 
 fn post(edit state: State, asker: Str, id: Str) {
-  state.diagrams.put(id, Diagram {
-    asker,
-    reference: "wiki",
-    question: "Why?",
-    urgency: :soon,
-    posted_at: Moment.epoch(),
-  })
+  state.diagrams.put(id, Diagram { ..anns_diagram(), asker })
 }
 
 test "only its asker posts or deletes a diagram" {
