@@ -1,3 +1,6 @@
+import ./hearing { end_of, last_section, standing_part }
+import ./outline { outline }
+import ./shared_labels { Picture }
 import ./sketch { answered, asked, sketched }
 
 test "a box's arrows are listed both ways, with what lies beyond them" {
@@ -131,4 +134,32 @@ test "the arrows of a namesake that wasn't found aren't denied either" {
       Unconfirmed: Arrow from "W" number 2 to "B", with no label.
 
     """
+}
+
+test "an answer ends with the arrows of the outline's last section, and never denies one" (
+  picture: Picture,
+) {
+  merged = picture.checked().merge()
+  text = outline(merged)
+  for label in ["App", "Apps", "DB"].filter(label => standing_part(text).contains("\"{label}\"")) {
+    for direction in Direction.all {
+      unfound = (last_section(text) else "").lines()
+        .filter(line => { (end_of(line, direction) else "").contains("\"{label}\"") })
+
+      answer = asked(merged, label, [direction]) else panic("the outline has that label")
+      (found, rest) = (standing_part(answer), last_section(answer))
+      told = (rest else "").lines().map(line => line.strip_prefix("  ") else "not indented")
+      expect told.sorted() == unfound.sorted()
+      expect (rest is none) == unfound.is_empty()
+
+      count = found.count("Arrow from")
+      heading = match (count, unfound.size) {
+        (0, 0) => "No arrows lead"
+        (0, _) => "No arrows were found leading"
+        else => count.with_noun("arrow leads", "arrows lead")
+      }
+
+      expect found.contains("\n{heading} {direction.name} ")
+    }
+  }
 }

@@ -7,7 +7,7 @@ import server/scenarios { Reply, TestClient, anonymous, as_user, day, kill, star
 import server/two_worlds
 import ./drawing { Drawing, Shape }
 import ./hearing { failed_route, last_section, name_in, no_route, standing_part }
-import ./namesakes { sketch_by }
+import ./shared_labels { Arrow, sketch_by }
 import ./sketch { transcript_of }
 
 fn with_server(scenario: fn()) { scenarios.run(main, scenario) }
@@ -529,7 +529,7 @@ test "on a drawn diagram, the queue keeps up with the answers, and her box's que
   })
 }
 
-type FewArrows = List<namesakes.Arrow> where it.size <= 10
+type FewArrows = List<Arrow> where it.size <= 10
 
 // A question about an arrow names its ends, and one about a numbered box has its name in a hint.
 fn touches(handed: Reply, name: Str) -> Bool {

@@ -5,11 +5,11 @@ import ./description { Description }
 import ./drawing { Drawing }
 import ./explore { Direction }
 import ./merge { Testimony }
-import ./namesakes { Arrow, sketch_by }
 import ./outline { outline }
 import ./priority { next_dispute }
 import ./questions { open_disputes, question_for }
 import ./review { Review }
+import ./shared_labels { Arrow, sketch_by }
 import ./sketch { anns_diagram, asked, sketch, sketched, testimony_of }
 
 const invisibles: List<Text> = ["\u{200b}", "\u{2060}", "\u{feff}", "\u{ad}"]

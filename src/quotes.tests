@@ -4,9 +4,9 @@ import ./answering { answer_to }
 import ./description { Label }
 import ./explore { Direction }
 import ./merge { Testimony }
-import ./namesakes { Arrow, EnteredBy }
 import ./outline { outline }
 import ./questions { open_disputes, question_for }
+import ./shared_labels { Arrow, EnteredBy }
 import ./sketch { asked, routed, sketched }
 
 type Arrows = List<Arrow> where it.size <= 6

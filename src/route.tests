@@ -1,5 +1,9 @@
-import ./hearing { failed_route, no_route }
-import ./sketch { answered, corrected, proposed, routed, sketched }
+import ./hearing {
+  arrows_in, end_of, failed_route, is_confirmed, names_in, no_route, standing_part,
+}
+import ./outline { outline }
+import ./shared_labels { Picture }
+import ./sketch { answered, asked, corrected, proposed, routed, sketched }
 
 fn agreed(diagram: Str) -> Merged { sketched(diagram, diagram).merge() }
 
@@ -122,4 +126,77 @@ test "an arrow that both entered is still a step after its box gets neither" {
   name = `"Redis" (or "Reddis")`
   expect routed(merged, "A", "Redis")
     == "Unconfirmed: \"A\" leads to {name} in 1 step: by \"x\" to {name}."
+}
+
+// The rest checks routes on drawn diagrams, against a slow search of the outline's text.
+
+// Those of the arrows that can be followed from the one name to the other.
+fn arrows_between(arrows: [Text], from: Str, to: Str) -> List<Text> {
+  arrows.filter(arrow => {
+    ends = (end_of(arrow, :from) else "", end_of(arrow, :to) else "")
+    ends == (from, to) or (arrow.contains("The other helper") and ends == (to, from))
+  })
+}
+
+// Tries one step, then two, and so on.
+fn fewest_steps(text: Str, starts: [Str], goals: [Str]) -> Int? {
+  (names, arrows) = (names_in(text), arrows_in(text))
+  var places = copy starts
+  for count in 1..=names.size {
+    places = names.filter(to => places.any(from => not arrows_between(arrows, from, to).is_empty()))
+    if places.any(place => goals.has(place)) { return count }
+  }
+
+  none
+}
+
+// The names that the route passes, from its start to its end, and the words that it begins with.
+fn read_route(route: Str) -> (List<Str>, Str) {
+  (opening, way) = route.trim_prefix("Unconfirmed: ").trim_suffix(".").cut_text(": ")
+  steps = (way else "").split_text(", then ")
+  ends = steps.map(step => step.trim_prefix("by an unlabeled arrow to "))
+  ([opening.cut_text(" leads to ").0] + ends, opening)
+}
+
+test "a route is as short as any by arrows that no check rejected, and says if it's unconfirmed" (
+  picture: Picture,
+) {
+  merged = picture.checked().merge()
+  standing = standing_part(outline(merged))
+    .lines()
+    .filter(line => not (line.contains("Arrow from") and line.contains("neither reading right")))
+    .join("\n")
+  typed = ["App", "Apps", "DB", "App number 1", "App number 2", "DB number 2"]
+  answers = typed.map(name => asked(merged, name, []))
+  for i, from in typed {
+    for j, to in typed {
+      route = routed(merged, from, to)
+      (some(about_from), some(about_to)) = (answers[i], answers[j]) else {
+        expect route is none
+        continue
+      }
+
+      (starts, goals) = (names_in(about_from), names_in(about_to))
+      count = fewest_steps(standing, starts, goals) else {
+        has_failed_way = fewest_steps(outline(merged), starts, goals) is not none
+        expect route == if has_failed_way { failed_route } else { no_route }
+        continue
+      }
+
+      text = route else panic("she can ask about both")
+      (places, opening) = read_route(text)
+      expect places.size == count + 1 and starts.has(places[0]) and goals.has(places[count])
+      expect opening == "{places[0]} leads to {places[count]} in {count.with_noun("step")}"
+
+      // Each step is one of these parallel arrows.
+      taken =
+        List.filled_by(count, at => arrows_between(arrows_in(standing), places[at], places[at + 1]))
+      expect taken.all(arrows => not arrows.is_empty())
+      expect if is_confirmed(text) {
+        taken.all(arrows => arrows.any(arrow => is_confirmed(arrow)))
+      } else {
+        taken.any(arrows => arrows.any(arrow => not is_confirmed(arrow)))
+      }
+    }
+  }
 }

@@ -1,5 +1,9 @@
+import ./explore { Direction }
+import ./hearing { arrows_in, end_of, names_in, standing_part }
 import ./merge { Testimony }
-import ./sketch { answered, proposed, sketched }
+import ./outline { outline }
+import ./shared_labels { Picture }
+import ./sketch { answered, asked, proposed, sketched }
 import ./verdict
 
 // The positions of the nodes that the name stands for, which are in the order of Bo's sketch.
@@ -103,4 +107,37 @@ test "a name that's typed plainly has the same order of choices as any other" {
 
   // A checker's label finds it too.
   expect found_by("A-B", proposed(sketched("A—B; Cron", "A—B"), "A–B")) == [0, 1]
+}
+
+// The arrows have no labels, so if one has two readings, they differ in its direction.
+fn may_lead(arrow: Str, direction: Direction, names: [Str]) -> Bool {
+  Direction.all.any(way => {
+    (way == direction or arrow.contains("The other helper"))
+      and names.any(name => end_of(arrow, way) == name)
+  })
+}
+
+test "a label and a number find just what the outline calls so, and that one's arrows" (
+  picture: Picture,
+) {
+  merged = picture.checked().merge()
+  text = outline(merged)
+  standing = names_in(standing_part(text))
+  for label in ["App", "Apps", "DB"] {
+    for number in 0..=5 {
+      names = names_in(text).filter(name => {
+        name.split('"').get(1) == label and name.ends_with(" number {number}")
+      })
+
+      for (typed, direction) in [(label, Direction.to), ("\"{label}\"", :from)] {
+        answer = asked(merged, "{typed} number {number}", [direction])
+        expect (answer is none) == names.is_empty()
+        expect names_in(answer else "").sorted() == names.sorted()
+
+        is_found = names.any(name => standing.has(name))
+        arrows = arrows_in(text).filter(arrow => is_found and may_lead(arrow, direction, names))
+        expect arrows_in(answer else "").sorted() == arrows.sorted()
+      }
+    }
+  }
 }
