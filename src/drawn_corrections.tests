@@ -166,7 +166,8 @@ fn labels_of(node: Item<Node>) -> List<Text> {
   }
 }
 
-// Which entries each box and group stands for after a yes, by the ticket's words.
+// Which entries each box and group stands for after a yes. Two become one if the yes leaves just
+// those two with its label, and each describer alone entered one.
 fn sources_after_yes(before: Merged, at: Size, label: Text) -> Set<Pair> {
   own = before.nodes[at]
   alike = before.nodes
