@@ -3,37 +3,21 @@ import json
 import tasks
 import server/access_test { Customer }
 import server/request_search
-import server/scenarios { Reply, TestClient, anonymous, as_user, day, kill, start, wait }
+import server/scenarios { Reply, TestClient, anonymous, day, wait }
 import server/two_worlds
 import ./drawing { Drawing, Shape }
 import ./hearing { failed_route, last_section, name_in, no_route, standing_part }
+import ./scenes/setups {
+  Described, about_db, about_to_join, described_by_two, disputed_shop, shop, sketched_by_two,
+  two_stacks, web_to_ledger,
+}
+import ./scenes/steps {
+  all_question_texts, all_questions, answer, answer_about, answer_next, ask, ask_route,
+  claim_status, correct_next, describe, hand_in, log_in, next_is_about, next_question, open_count,
+  outline_of, post, queue_of, restart, route_of, sign_up, with_server,
+}
 import ./shared_labels { Arrow, sketch_by }
 import ./sketch { transcript_of }
-
-fn with_server(scenario: fn()) { scenarios.run(main, scenario) }
-
-// The server crashes, and starts again on what it had saved.
-fn restart() {
-  kill()
-  start([])
-}
-
-fn sign_up(name: Str) -> TestClient {
-  as_user(name).with_login(anonymous().post("/join", "name={name}&password={name}+password", :form))
-}
-
-fn log_in(name: Str) -> TestClient {
-  as_user(name)
-    .with_login(anonymous().post("/login", "name={name}&password={name}+password", :form))
-}
-
-// This names no box.
-const usual_question = "How does it work?"
-
-fn post(asker: TestClient, urgency: Str = "soon", question: Str = usual_question) -> Reply {
-  body = json.object().put("reference", "wiki page of {asker.name}").put("question", question)
-  asker.post("/diagrams", body.put("urgency", urgency).finish())
-}
 
 test "a diagram is posted with its question and urgency" with scenarios {
   with_server(() => {
@@ -72,15 +56,6 @@ test "an asker lists her diagrams, newest first, and only she can delete one" wi
     expect ann.delete("/diagrams/{older}").status() == 204
     expect ann.get("/diagrams/{older}").status() == 404
   })
-}
-
-fn claim_status(helper: TestClient, id: Str) -> Int {
-  helper.post("/diagrams/{id}/claim", "").status()
-}
-
-fn queue_of(helper: TestClient) -> List<Text> {
-  queue = helper.get("/queue")
-  List.filled_by(queue.int_at("diagrams.size"), i => queue.text_at("diagrams.{i}.id"))
 }
 
 test "the queue has the most urgent diagram first, and then the oldest" with scenarios {
@@ -122,21 +97,6 @@ test "when three helpers claim a diagram at once, two get it" with scenarios {
   })
 }
 
-const shop = """
-  \{"boxes": [\{"label": "Web"}, \{"label": "API"}, \{"label": "Cache"}, \{"label": "Ledger"}],
-   "arrows": [\{"from": "Web", "to": "API", "label": "calls"}, \{"from": "API", "to": "Cache"},
-              \{"from": "API", "to": "Ledger", "label": "writes"}]}
-  """
-
-fn hand_in(helper: TestClient, id: Str, transcript: Str) -> Reply {
-  helper.post("/diagrams/{id}/description", transcript)
-}
-
-fn describe(helper: TestClient, id: Str, transcript: Str) {
-  expect claim_status(helper, id) == 200
-  expect hand_in(helper, id, transcript).status() == 201
-}
-
 test "a helper who has claimed a diagram describes it once" with scenarios {
   with_server(() => {
     (ann, bo, cy, di) = (sign_up("ann"), sign_up("bo"), sign_up("cy"), sign_up("di"))
@@ -168,12 +128,6 @@ test "a late description is taken, unless its claim has gone to someone else" wi
     expect hand_in(bo, id, shop).status() == 409
     expect hand_in(cy, id, shop).status() == 201 and hand_in(di, id, shop).status() == 201
   })
-}
-
-fn outline_of(asker: TestClient, id: Str) -> Text {
-  reply = asker.get("/diagrams/{id}/outline")
-  expect reply.status() == 200 and reply.header("content-type").starts_with("text/plain")
-  reply.body
 }
 
 test "the asker gets an outline after one description, and the second confirms it" with scenarios {
@@ -212,10 +166,6 @@ test "an asker who waits gets the outline the moment there is one" with scenario
 
     expect replies[0].body.contains("It has 4 boxes") and Clock.monotonic() - began < 6s
   })
-}
-
-fn ask(asker: TestClient, id: Str, box: Str) -> Reply {
-  asker.post("/diagrams/{id}/ask", json.object().put("box", box).finish())
 }
 
 test "the asker can ask what leads to or from a box" with scenarios {
@@ -283,46 +233,6 @@ test "two descriptions that arrive at once are compared" with scenarios {
   })
 }
 
-// A diagram that Ann has posted, and that Bo and then Cy have described.
-data Described { id: Text, ann: TestClient, bo: TestClient, cy: TestClient }
-
-fn described_by_two(by_bo: Str, by_cy: Str, question: Str = usual_question) -> Described {
-  (ann, bo, cy) = (sign_up("ann"), sign_up("bo"), sign_up("cy"))
-  id = post(ann, question: question).text_at("id")
-  describe(bo, id, by_bo)
-  describe(cy, id, by_cy)
-  Described { id, ann, bo, cy }
-}
-
-// The same, from sketches in place of JSON.
-fn sketched_by_two(by_bo: Str, by_cy: Str, question: Str = usual_question) -> Described {
-  described_by_two(transcript_of(by_bo), transcript_of(by_cy), question)
-}
-
-// Cy misses the arrow to Cache, and has the one to Ledger as "reads".
-fn disputed_shop(question: Str = usual_question) -> Described {
-  by_cy = shop.replace("writes", "reads").replace(`{"from": "API", "to": "Cache"},`, "")
-  described_by_two(shop, by_cy, question)
-}
-
-fn next_question(helper: TestClient, id: Str) -> Reply {
-  helper.post("/diagrams/{id}/next-question", "")
-}
-
-fn answer(helper: TestClient, id: Str, handed: Reply, choice: Str, label: Text? = none) -> Reply {
-  var body = json.object().put("question", handed.text_at("question.id")).put("answer", choice)
-  if label is some(typed) { body = body.put("label", typed) }
-  helper.post("/diagrams/{id}/answers", body.finish())
-}
-
-fn answer_next(helper: TestClient, id: Str, choice: Str) {
-  expect answer(helper, id, next_question(helper, id), choice).status() == 204
-}
-
-fn correct_next(helper: TestClient, id: Str, label: Text) {
-  expect answer(helper, id, next_question(helper, id), "corrected", label).status() == 204
-}
-
 test "a third helper's answers settle the differences" with scenarios {
   with_server(() => {
     Described { id, ann, .. } = disputed_shop()
@@ -379,10 +289,6 @@ test "a diagram stays in the queue of each helper who has a question left to ans
   })
 }
 
-fn next_is_about(helper: TestClient, id: Str, label: Str) -> Bool {
-  next_question(helper, id).text_at("question.text").contains(label)
-}
-
 test "disputes that touch the box she asked about are handed out first" with scenarios {
   with_server(() => {
     Described { id, ann, bo, cy } = disputed_shop("What writes to the ledger?")
@@ -393,9 +299,6 @@ test "disputes that touch the box she asked about are handed out first" with sce
     expect next_is_about(bo, id, "Cache") and next_is_about(cy, id, "Ledger")
   })
 }
-
-const two_stacks =
-  "EU > App#1; App#1 > Orders; Orders > Backup; US > App#2; App#2 > Reports; Reports > Archive"
 
 test "she can ask about a box by the number that the outline gives it" with scenarios {
   with_server(() => {
@@ -476,21 +379,6 @@ test "the longest label can be asked for with its number" with scenarios {
 type SmallDrawing = Drawing where it.arrows.size <= 12
 data Guess { helper: u8, option: u8 }
 type Guesses = List<Guess> where it.size <= 8
-
-// Takes each question that the helper can be given, without settling any.
-fn all_questions(helper: TestClient, id: Str) -> List<Reply> {
-  var questions = List<Reply>()
-  loop {
-    handed = next_question(helper, id)
-    if handed.status() == 204 { return questions }
-    expect answer(helper, id, handed, "unsure").status() == 204
-    questions.push(handed)
-  }
-}
-
-fn all_question_texts(helper: TestClient, id: Str) -> List<Text> {
-  all_questions(helper, id).map(handed => handed.text_at("question.text"))
-}
 
 test "on a drawn diagram, the queue keeps up with the answers, and her box's questions come first" (
   drawing: SmallDrawing,
@@ -599,17 +487,6 @@ test "a question about an arrow is withdrawn when its box is ruled out" with sce
 fn options_of(handed: Reply) -> List<Text> {
   count = handed.int_at("question.options.size")
   List.filled_by(count, at => handed.text_at("question.options.{at}.answer"))
-}
-
-fn open_count(asker: TestClient, id: Str) -> Int {
-  asker.get("/diagrams/{id}").int_at("open_questions")
-}
-
-// Takes the helper's next question, which has to have this text, and answers it.
-fn answer_about(helper: TestClient, id: Str, text: Str, choice: Str) {
-  handed = next_question(helper, id)
-  expect handed.text_at("question.text") == text
-  expect answer(helper, id, handed, choice).status() == 204
 }
 
 fn misspelled_ledger() -> Described {
@@ -788,16 +665,6 @@ test "of two yeses at once that would join the same boxes, one is taken" with sc
   })
 }
 
-// Only Bo has the second "DB", which is Cy's "Ledger". Di corrects it to that.
-fn about_to_join(question: Str) -> Described {
-  described =
-    sketched_by_two("Web > DB#1; Web > Log; DB#2 > Log: appends", "Web > DB; Log; Ledger", question)
-  correct_next(sign_up("di"), described.id, "Ledger")
-  described
-}
-
-const about_db = `Is the box entered as "DB" labeled "Ledger"?`
-
 test "a joined box is hers if either was, even if another has the label that she asked by"
     with scenarios {
   (question, name) =
@@ -878,20 +745,6 @@ test "a checker's label that's in her posted question puts its follow-up first" 
       == [about_ledger, `Does the diagram show a box labeled "Cache"?`]
   })
 }
-
-fn ask_route(asker: TestClient, id: Str, from: Str, to: Str) -> Reply {
-  asker.post("/diagrams/{id}/route", json.object().put("from", from).put("to", to).finish())
-}
-
-// The reply's one line.
-fn route_of(asker: TestClient, id: Str, from: Str, to: Str) -> Text {
-  reply = ask_route(asker, id, from, to)
-  expect reply.status() == 200 and reply.header("content-type").starts_with("text/plain")
-  expect reply.body.ends_with("\n") and reply.body.count("\n") == 1
-  reply.body.trim_suffix("\n")
-}
-
-const web_to_ledger = "Web > API: calls; API > Ledger"
 
 test "she can ask how one box leads to another, and her outline stays as it was" with scenarios {
   with_server(() => {

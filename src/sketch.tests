@@ -1,5 +1,4 @@
-// Short ways for tests to describe a diagram, answer its questions and ask about it, with no
-// server.
+// Short ways for tests to describe, check and ask about a diagram, with no server.
 import json
 import random
 import ./answering { answer_to }
