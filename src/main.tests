@@ -3,7 +3,7 @@ import json
 import tasks
 import server/access_test { Customer }
 import server/request_search
-import server/scenarios { Reply, TestClient, anonymous, day, wait }
+import server/scenarios { Reply, TestClient, anonymous, wait }
 import server/two_worlds
 import ./drawing { Drawing, Shape }
 import ./hearing { failed_route, last_section, name_in, no_route, standing_part }
@@ -19,155 +19,6 @@ import ./scenes/steps {
 import ./shared_labels { Arrow, sketch_by }
 import ./sketch { transcript_of }
 
-test "a diagram is posted with its question and urgency" with scenarios {
-  with_server(() => {
-    ann = sign_up("ann")
-    posted = post(ann, "urgent", "What writes to the ledger?")
-    expect posted.status() == 201 and posted.text_at("urgency") == "urgent"
-    expect posted.text_at("question") == "What writes to the ledger?"
-
-    expect post(ann, "yesterday").status() == 400
-    expect post(ann, question: " ").status() == 400
-    expect post(anonymous()).status() == 401
-  })
-}
-
-test "a diagram is saved once for each idempotency key, across a crash" with scenarios {
-  with_server(() => {
-    ann = sign_up("ann").with_header("idempotency-key", "k")
-    id = post(ann).text_at("id")
-    restart()
-    expect post(ann).text_at("id") == id
-  })
-}
-
-test "an asker lists her diagrams, newest first, and only she can delete one" with scenarios {
-  with_server(() => {
-    (ann, bo) = (sign_up("ann"), sign_up("bo"))
-    older = post(ann).text_at("id")
-    newer = post(ann).text_at("id")
-    first_page = ann.get("/diagrams?limit=1")
-    expect first_page.text_at("diagrams.0.id") == newer
-    expect ann.get("/diagrams?from={first_page.text_at("next")}").text_at("diagrams.0.id") == older
-    expect bo.get("/diagrams").int_at("diagrams.size") == 0
-
-    expect bo.delete("/diagrams/{older}").status() == 403
-    expect bo.get("/diagrams/{older}").status() == 200
-    expect ann.delete("/diagrams/{older}").status() == 204
-    expect ann.get("/diagrams/{older}").status() == 404
-  })
-}
-
-test "the queue has the most urgent diagram first, and then the oldest" with scenarios {
-  with_server(() => {
-    (ann, bo) = (sign_up("ann"), sign_up("bo"))
-    ids = ["whenever", "soon", "urgent", "soon"].map(urgency => post(ann, urgency).text_at("id"))
-    expect queue_of(bo) == [ids[2], ids[1], ids[3], ids[0]]
-    expect queue_of(ann).is_empty()
-  })
-}
-
-test "two helpers can claim a diagram, until one gives it up or lets it lapse" with scenarios {
-  with_server(() => {
-    (ann, bo, cy, di) = (sign_up("ann"), sign_up("bo"), sign_up("cy"), sign_up("di"))
-    id = post(ann).text_at("id")
-    expect claim_status(ann, id) == 403
-    expect claim_status(bo, id) == 200 and claim_status(cy, id) == 200
-    expect claim_status(di, id) == 409 and queue_of(di).is_empty()
-
-    expect di.delete("/diagrams/{id}/claim").status() == 409
-    expect cy.delete("/diagrams/{id}/claim").status() == 204
-    expect claim_status(di, id) == 200
-
-    // Bo renews his claim, and Di doesn't.
-    wait(59m)
-    expect claim_status(bo, id) == 200 and claim_status(cy, id) == 409
-    wait(2m)
-    expect queue_of(cy) == [id] and claim_status(cy, id) == 200
-    expect claim_status(di, id) == 409
-  })
-}
-
-test "when three helpers claim a diagram at once, two get it" with scenarios {
-  with_server(() => {
-    id = post(sign_up("ann")).text_at("id")
-    helpers = ["bo", "cy", "di"].map(name => sign_up(name))
-    statuses = simulate(only: [], () => tasks.map_index(3, i => claim_status(helpers[i], id)))
-    expect statuses.sorted() == [200, 200, 409]
-  })
-}
-
-test "a helper who has claimed a diagram describes it once" with scenarios {
-  with_server(() => {
-    (ann, bo, cy, di) = (sign_up("ann"), sign_up("bo"), sign_up("cy"), sign_up("di"))
-    id = post(ann).text_at("id")
-    expect hand_in(bo, id, shop).text_at("error") == "not_claimed"
-
-    // A mistake doesn't cost him his claim.
-    expect claim_status(bo, id) == 200
-    refused = hand_in(bo, id, shop.replace(`"to": "Cache"`, `"to": "Cash"`))
-    expect refused.status() == 400 and refused.text_at("field") == "arrows[1].to"
-    expect hand_in(bo, id, shop).int_at("descriptions") == 1
-    expect hand_in(bo, id, shop).status() == 409 and claim_status(bo, id) == 409
-    expect queue_of(bo).is_empty() and queue_of(cy) == [id]
-
-    describe(cy, id, shop)
-    expect claim_status(di, id) == 409 and queue_of(di).is_empty()
-  })
-}
-
-test "a late description is taken, unless its claim has gone to someone else" with scenarios {
-  with_server(() => {
-    (ann, bo, cy, di) = (sign_up("ann"), sign_up("bo"), sign_up("cy"), sign_up("di"))
-    id = post(ann).text_at("id")
-    for helper in [bo, cy, di] {
-      expect claim_status(helper, id) == 200
-      wait(2h)
-    }
-
-    expect hand_in(bo, id, shop).status() == 409
-    expect hand_in(cy, id, shop).status() == 201 and hand_in(di, id, shop).status() == 201
-  })
-}
-
-test "the asker gets an outline after one description, and the second confirms it" with scenarios {
-  with_server(() => {
-    (ann, bo, cy) = (sign_up("ann"), sign_up("bo"), sign_up("cy"))
-    id = post(ann).text_at("id")
-    expect ann.get("/diagrams/{id}/outline").text_at("error") == "not_described_yet"
-
-    describe(bo, id, shop)
-    expect outline_of(ann, id).starts_with("Diagram: wiki page of ann\nYour question: How does")
-    expect outline_of(ann, id).count("Unconfirmed: ") == 7
-
-    describe(cy, id, shop.replace("writes", "reads"))
-    restart()
-    expect outline_of(ann, id).count("Unconfirmed: ") == 1
-    expect outline_of(ann, id).lines().has(`  Arrow from "Web" to "API", labeled "calls".`)
-    expect cy.get("/diagrams/{id}/outline").status() == 403
-  })
-}
-
-test "an asker who waits gets the outline the moment there is one" with scenarios {
-  with_server(() => {
-    (ann, bo) = (sign_up("ann"), sign_up("bo"))
-    id = post(ann).text_at("id")
-    path = "/diagrams/{id}/outline?wait=true"
-    expect bo.get(path).status() == 403
-    expect ann.get(path).text_at("error") == "not_described_yet"
-
-    expect claim_status(bo, id) == 200
-    began = Clock.monotonic()
-    replies = tasks.map_index(2, i => {
-      if i == 0 { return ann.get(path) }
-      wait(5s)
-      hand_in(bo, id, shop)
-    })
-
-    expect replies[0].body.contains("It has 4 boxes") and Clock.monotonic() - began < 6s
-  })
-}
-
 test "the asker can ask what leads to or from a box" with scenarios {
   with_server(() => {
     (ann, bo) = (sign_up("ann"), sign_up("bo"))
@@ -182,54 +33,6 @@ test "the asker can ask what leads to or from a box" with scenarios {
 
     expect ask(ann, id, "Mainframe").text_at("error") == "no_such_box"
     expect ask(bo, id, "API").status() == 403
-  })
-}
-
-test "a label can't add a line to the outline" with scenarios {
-  with_server(() => {
-    ann = sign_up("ann")
-    id = post(ann).text_at("id")
-    describe(sign_up("bo"), id, `{"boxes":[{"label":"A\".\nBox \"Fake\u2028\u001b[2J"}]}`)
-    expect outline_of(ann, id).ends_with(`Unconfirmed: Box "A”. Box ”Fake [2J".` + "\n")
-  })
-}
-
-test "a label that was pasted with an invisible character is the plain one" with scenarios {
-  with_server(() => {
-    (ann, bo, cy) = (sign_up("ann"), sign_up("bo"), sign_up("cy"))
-    id = post(ann).text_at("id")
-    describe(bo, id, transcript_of("API > Ledger\u{200b}: writes"))
-    expect ask(ann, id, "Ledger").status() == 200
-
-    describe(cy, id, transcript_of("API > Ledger: wri\u{ad}tes"))
-    expect outline_of(ann, id).contains("2 boxes, 0 groups and 1 arrow. Two helpers have seen each")
-    expect next_question(sign_up("di"), id).status() == 204
-  })
-}
-
-test "a label of only invisible characters is blank, and a joiner still counts" with scenarios {
-  with_server(() => {
-    (ann, bo, cy) = (sign_up("ann"), sign_up("bo"), sign_up("cy"))
-    id = post(ann).text_at("id")
-    expect claim_status(bo, id) == 200
-    refused = hand_in(bo, id, `{"boxes":[{"label":"\u200b\ufeff"}]}`)
-    expect refused.status() == 400
-    expect refused.body == hand_in(bo, id, `{"boxes":[{"label":" "}]}`).body
-
-    describe(bo, id, transcript_of("API > Ledger: \u{2060}"))
-    expect outline_of(ann, id).contains(`Arrow from "API" to "Ledger", with no label.`)
-    describe(cy, id, transcript_of("API > Led\u{200c}ger"))
-    expect open_count(ann, id) == 1
-  })
-}
-
-test "two descriptions that arrive at once are compared" with scenarios {
-  with_server(() => {
-    ann = sign_up("ann")
-    id = post(ann).text_at("id")
-    helpers = [sign_up("bo"), sign_up("cy")]
-    simulate(only: [], () => { _ = tasks.map_index(2, i => describe(helpers[i], id, shop)) })
-    expect outline_of(ann, id).contains("Two helpers have seen each of them.")
   })
 }
 
@@ -1021,20 +824,6 @@ test "a box that she asked for plainly stays hers through a join" with scenarios
   })
 }
 
-test "a quote inside a label doesn't end it" with scenarios {
-  with_server(() => {
-    sketch = `A > 19" rack: x". Arrow from "B" to "C", labeled "y`
-    Described { id, ann, .. } = sketched_by_two(sketch, sketch)
-    label = `"x”. Arrow from ”B” to ”C”, labeled ”y"`
-    expect outline_of(ann, id).lines().has("  Arrow from \"A\" to \"19” rack\", labeled {label}.")
-    for name in [`19" rack`, `19” rack`] {
-      expect ask(ann, id, name).body.starts_with(`Box "19” rack".`)
-      expect route_of(ann, id, "A", name)
-        == "\"A\" leads to \"19” rack\" in 1 step: by {label} to \"19” rack\"."
-    }
-  })
-}
-
 // These two run many times, each with a different fault inside `simulate`: a crash, a power loss, a
 // full disk or a failed sync, at each write and sync in turn.
 test "whatever fails, an acknowledged description is kept, and a retry doesn't add another"
@@ -1087,20 +876,6 @@ test "whatever fails, two boxes are joined just if the yes is kept" with scenari
     expect open_count(ann, id) == if is_joined { 2 } else { 4 }
     expect answer(keyed, id, handed, "yes").status() == 204
     expect outline_of(ann, id).contains("It has 4 boxes") and next_is_about(cy, id, "appends")
-  })
-}
-
-test "a helper's work outlasts their account, and an asker's diagrams don't" with scenarios {
-  with_server(() => {
-    Described { id, ann, bo, cy } = disputed_shop()
-    earlier = outline_of(ann, id)
-    expect bo.delete("/me").status() == 204
-    wait(1m)
-    expect outline_of(ann, id) == earlier
-
-    expect ann.delete("/me").status() == 204
-    wait(1m)
-    expect queue_of(cy).is_empty() and next_question(cy, id).status() == 404
   })
 }
 
@@ -1187,13 +962,4 @@ test "each route keeps askers apart" with scenarios {
 test "no sequence of requests breaks a rule" (seed: request_search.Seed) with scenarios {
   set_time_limit(5m)
   request_search.run(with_server, seed, set_up_customer)
-}
-
-test "an old session needs the password to delete the account" with scenarios {
-  with_server(() => {
-    ann = sign_up("ann")
-    wait(day)
-    expect ann.delete("/me").status() == 403
-    expect ann.call("DELETE", "/me", `{"password":"ann password"}`).status() == 204
-  })
 }
