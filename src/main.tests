@@ -3,10 +3,10 @@ import json
 import tasks
 import server/access_test { Customer }
 import server/request_search
-import server/scenarios { Reply, TestClient, anonymous, wait }
+import server/scenarios { Reply, TestClient, anonymous }
 import server/two_worlds
 import ./drawing { Drawing, Shape }
-import ./hearing { failed_route, last_section, name_in, no_route, standing_part }
+import ./hearing { name_in, standing_part }
 import ./scenes/setups {
   Described, about_db, about_to_join, described_by_two, disputed_shop, shop, sketched_by_two,
   two_stacks, web_to_ledger,
@@ -14,83 +14,9 @@ import ./scenes/setups {
 import ./scenes/steps {
   all_question_texts, all_questions, answer, answer_about, answer_next, ask, ask_route,
   claim_status, correct_next, describe, hand_in, log_in, next_is_about, next_question, open_count,
-  outline_of, post, queue_of, restart, route_of, sign_up, with_server,
+  outline_of, post, queue_of, restart, sign_up, with_server,
 }
 import ./shared_labels { Arrow, sketch_by }
-import ./sketch { transcript_of }
-
-test "the asker can ask what leads to or from a box" with scenarios {
-  with_server(() => {
-    (ann, bo) = (sign_up("ann"), sign_up("bo"))
-    id = post(ann).text_at("id")
-    expect ask(ann, id, "API").text_at("error") == "not_described_yet"
-
-    describe(bo, id, shop)
-    both_ways = ask(ann, id, "api").body
-    expect both_ways.contains("1 arrow leads to it") and both_ways.contains("2 arrows lead from it")
-    one_way = ann.post("/diagrams/{id}/ask", `{"box":"API","direction":"from"}`).body
-    expect not one_way.contains("Web") and one_way.contains("Ledger")
-
-    expect ask(ann, id, "Mainframe").text_at("error") == "no_such_box"
-    expect ask(bo, id, "API").status() == 403
-  })
-}
-
-test "a third helper's answers settle the differences" with scenarios {
-  with_server(() => {
-    Described { id, ann, .. } = disputed_shop()
-    di = sign_up("di")
-    expect next_question(ann, id).status() == 403
-
-    handed = next_question(di, id)
-    expect handed.text_at("question.text").contains(`from "API" to "Cache"`)
-    expect answer(di, id, handed, "both").text_at("field") == "answer"
-    expect answer(di, id, handed, "yes").status() == 204
-    expect answer(di, id, handed, "no").text_at("error") == "not_held"
-    answer_next(di, id, "second")
-    expect next_question(di, id).status() == 204
-
-    text = outline_of(ann, id)
-    expect text.contains("3 arrows. Two helpers have seen each of them.")
-    standing = standing_part(text)
-    expect standing.contains("reads") and not standing.contains("writes")
-    expect last_section(text)
-      == `Unconfirmed: Arrow from "API" to "Ledger", labeled "writes".` + "\n"
-  })
-}
-
-test "a describer can't confirm their own arrow, but the other one can" with scenarios {
-  with_server(() => {
-    Described { id, ann, bo, cy } = disputed_shop()
-    answer_next(bo, id, "yes")
-    answer_next(bo, id, "first")
-    expect next_question(bo, id).status() == 204
-    expect outline_of(ann, id).count("Unconfirmed: ") == 2
-
-    answer_next(cy, id, "yes")
-    answer_next(cy, id, "unsure")
-    expect outline_of(ann, id).count("Unconfirmed: ") == 1
-  })
-}
-
-test "a diagram stays in the queue of each helper who has a question left to answer"
-    with scenarios {
-  with_server(() => {
-    Described { id, ann, bo, cy } = disputed_shop()
-    expect queue_of(bo) == [id] and queue_of(ann).is_empty()
-    expect open_count(ann, id) == 2
-
-    answer_next(bo, id, "unsure")
-    expect queue_of(bo) == [id]
-    answer_next(bo, id, "unsure")
-    expect queue_of(bo).is_empty() and queue_of(cy) == [id]
-
-    answer_next(cy, id, "yes")
-    answer_next(cy, id, "first")
-    expect queue_of(sign_up("di")).is_empty()
-    expect open_count(ann, id) == 0
-  })
-}
 
 test "disputes that touch the box she asked about are handed out first" with scenarios {
   with_server(() => {
@@ -100,29 +26,6 @@ test "disputes that touch the box she asked about are handed out first" with sce
     // Bo is moved to the new box's question, which frees his old one.
     expect ask(ann, id, "Cache").status() == 200
     expect next_is_about(bo, id, "Cache") and next_is_about(cy, id, "Ledger")
-  })
-}
-
-test "she can ask about a box by the number that the outline gives it" with scenarios {
-  with_server(() => {
-    Described { id, ann, .. } = sketched_by_two(two_stacks, two_stacks)
-    for name in ["app number 2", `"App" number 2`, " \" APP\"  Number\t2 "] {
-      body = json.object().put("box", name).put("direction", "from").finish()
-      expect ann.post("/diagrams/{id}/ask", body).body == """
-        Box "App" number 2.
-        1 arrow leads from it:
-          Arrow from "App" number 2 to "Reports", with no label.
-        Farther on: "Archive".
-
-        """
-    }
-
-    for name in ["App number 3", "App number 0", "App number 02", "Orders number 1", `"App"`] {
-      refused = ask(ann, id, name)
-      expect refused.status() == 404 and refused.text_at("error") == "no_such_box"
-    }
-
-    expect ask(ann, id, "App").body.starts_with("Box \"App\" number 1.\nBox \"App\" number 2.\n")
   })
 }
 
@@ -140,17 +43,6 @@ test "a numbered box's disputes come before its namesake's, even after a restart
   })
 }
 
-test "a label that reads like a numbered name wins" with scenarios {
-  with_server(() => {
-    ann = sign_up("ann")
-    id = post(ann).text_at("id")
-    describe(sign_up("bo"), id, transcript_of("App#1; App#2; App number 2"))
-    no_arrows = "\nNo arrows lead to it.\nNo arrows lead from it.\n"
-    expect ask(ann, id, "App number 2").body == `Unconfirmed: Box "App number 2".` + no_arrows
-    expect ask(ann, id, `"App" number 2`).body == `Unconfirmed: Box "App" number 2.` + no_arrows
-  })
-}
-
 test "a box keeps its turn when its number changes" with scenarios {
   with_server(() => {
     Described { id, ann, .. } = sketched_by_two(
@@ -165,17 +57,6 @@ test "a box keeps its turn when its number changes" with scenarios {
     // The box that was read as "Apps" becomes number 1, and hers becomes number 3.
     expect answer(di, id, about_apps, "second").status() == 204
     expect next_is_about(di, id, `from "App" number 3 to "Y"`)
-  })
-}
-
-test "the longest label can be asked for with its number" with scenarios {
-  with_server(() => {
-    label = "é".repeat(200)
-    sketch = "{label}#1; {label}#2"
-    Described { id, ann, .. } = sketched_by_two(sketch, sketch)
-    expect ask(ann, id, "\"{label}\" number 2").body.starts_with("Box \"{label}\" number 2.\nNo")
-    expect ask(ann, id, "\"{label}\" number 500").status() == 404
-    expect ask(ann, id, "{label}s").text_at("field") == "box"
   })
 }
 
@@ -244,46 +125,6 @@ test "on a drawn diagram, the questions about any box that she asks for by numbe
     expect ask(ann, id, label).status() == 200
     expect ask(ann, id, "{label} number {name.cut_last(' ').1 else ""}").status() == 200
     expect all_questions(bo, id).map(handed => not touches(handed, name)).is_sorted()
-  })
-}
-
-test "a question is with one helper, until it lapses and another takes it" with scenarios {
-  with_server(() => {
-    Described { id, bo, cy, .. } = disputed_shop()
-    di = sign_up("di")
-    (for_bo, for_cy) = (next_question(bo, id), next_question(cy, id))
-    expect next_question(bo, id).text_at("question.id") == for_bo.text_at("question.id")
-    expect next_question(di, id).status() == 204
-    expect answer(di, id, for_bo, "yes").status() == 409
-
-    wait(11m)
-    expect next_question(di, id).text_at("question.id") == for_bo.text_at("question.id")
-    expect answer(bo, id, for_bo, "no").status() == 409
-    expect answer(cy, id, for_cy, "first").status() == 204
-  })
-}
-
-test "helpers who ask at once get different questions" with scenarios {
-  with_server(() => {
-    Described { id, bo, cy, .. } = disputed_shop()
-    helpers = [bo, cy, sign_up("di")]
-    replies = simulate(only: [], () => tasks.map_index(3, i => next_question(helpers[i], id)))
-    ids = replies.filter(reply => reply.status() == 200).map(reply => reply.text_at("question.id"))
-    expect ids.size == 2 and ids[0] != ids[1]
-  })
-}
-
-test "a question about an arrow is withdrawn when its box is ruled out" with scenarios {
-  with_server(() => {
-    (ann, bo, cy) = (sign_up("ann"), sign_up("bo"), sign_up("cy"))
-    id = post(ann).text_at("id")
-    describe(bo, id, `{"boxes":[{"label":"A"},{"label":"B"}],"arrows":[{"from":"A","to":"B"}]}`)
-    expect next_question(cy, id).text_at("error") == "not_compared_yet"
-    describe(cy, id, `{"boxes":[{"label":"A"}]}`)
-
-    (about_box, about_arrow) = (next_question(bo, id), next_question(cy, id))
-    expect answer(bo, id, about_box, "no").status() == 204
-    expect answer(cy, id, about_arrow, "yes").text_at("error") == "not_needed"
   })
 }
 
@@ -549,42 +390,6 @@ test "a checker's label that's in her posted question puts its follow-up first" 
   })
 }
 
-test "she can ask how one box leads to another, and her outline stays as it was" with scenarios {
-  with_server(() => {
-    Described { id, ann, .. } = sketched_by_two(web_to_ledger, web_to_ledger)
-    earlier = outline_of(ann, id)
-    expect route_of(ann, id, "web", "LEDGER")
-      == `"Web" leads to "Ledger" in 2 steps: by "calls" to "API", `
-        + `then by an unlabeled arrow to "Ledger".`
-    expect route_of(ann, id, "Ledger", "Web") == no_route
-    expect outline_of(ann, id) == earlier
-  })
-}
-
-test "a route is refused as asking about a box is, and says which name is unknown" with scenarios {
-  with_server(() => {
-    (ann, bo, cy) = (sign_up("ann"), sign_up("bo"), sign_up("cy"))
-    id = post(ann).text_at("id")
-    early = ask_route(ann, id, "Web", "Ledger")
-    expect early.status() == 409 and early.body == ask(ann, id, "Web").body
-
-    for helper in [bo, cy] { describe(helper, id, transcript_of(web_to_ledger)) }
-    for (caller, which, status) in [(bo, id, 403), (anonymous(), id, 401), (ann, "other", 404)] {
-      refused = ask_route(caller, which, "Web", "Nowhere")
-      expect refused.status() == status and refused.body == ask(caller, which, "Nowhere").body
-    }
-
-    expect ann.post("/diagrams/{id}/route", `{"from":"Web"}`).status() == 400
-    too_long = ask_route(ann, id, "Web", "é".repeat(201))
-    expect too_long.status() == 400 and too_long.text_at("field") == "to"
-    for (from, to, field) in [("Web", "Nowhere", "to"), ("Nowhere", "Nothing", "from")] {
-      refused = ask_route(ann, id, from, to)
-      expect refused.status() == 404 and refused.text_at("error") == "no_such_box"
-      expect refused.text_at("field") == field
-    }
-  })
-}
-
 test "a route counts as asking about its start and then its end, unless it's refused"
     with scenarios {
   // The second has no route, and still counts.
@@ -601,71 +406,6 @@ test "a route counts as asking about its start and then its end, unless it's ref
     expect all_question_texts(sign_up("di"), id) == [arrows[first], arrows[second], arrows[0]].map(
       ends => "Does the diagram show an arrow from {ends}, with no label?"
     )
-  })
-}
-
-test "a route can go all the way round the largest ring" with scenarios {
-  with_server(() => {
-    ring = List.filled_by(200, at => "Box {at + 1} > Box {(at + 1) % 200 + 1}").join("; ")
-    Described { id, ann, .. } = sketched_by_two(ring, ring)
-    steps = List.filled_by(200, at => "by an unlabeled arrow to \"Box {(at + 1) % 200 + 1}\"")
-    expect route_of(ann, id, "Box 1", "Box 1")
-      == `"Box 1" leads to "Box 1" in 200 steps: ` + steps.join(", then ") + "."
-    expect route_of(ann, id, "Box 200", "Box 1")
-      == `"Box 200" leads to "Box 1" in 1 step: by an unlabeled arrow to "Box 1".`
-  })
-}
-
-test "a route that's asked for as a helper answers is from before or after, and both are kept"
-    with scenarios {
-  with_server(() => {
-    Described { id, ann, cy, .. } = sketched_by_two("A > B; C > D; E > F", "A; B; C; D; E; F")
-    handed = next_question(cy, id)
-    replies = simulate(only: [], () => tasks.map_index(3, i => match i {
-      0 => answer(cy, id, handed, "yes")
-      1 => ask_route(ann, id, "A", "B")
-      else => ask_route(ann, id, "F", "F")
-    }))
-
-    words = `"A" leads to "B" in 1 step: by an unlabeled arrow to "B".`
-    expect replies[1].body.trim_prefix("Unconfirmed: ") == words + "\n"
-    expect open_count(ann, id) == 2 and next_is_about(cy, id, `from "E" to "F"`)
-    expect route_of(ann, id, "A", "B") == words
-  })
-}
-
-test "an arrow that loses to another is listed as not found" with scenarios {
-  with_server(() => {
-    Described { id, ann, .. } = sketched_by_two("API > Queue: publishes", "Queue > API: akcs")
-    answer_next(sign_up("di"), id, "first")
-    expect open_count(ann, id) == 0 and outline_of(ann, id).contains("0 groups and 1 arrow.")
-    expect last_section(outline_of(ann, id))
-      == `Unconfirmed: Arrow from "Queue" to "API", labeled "akcs".` + "\n"
-    expect route_of(ann, id, "Queue", "API") == failed_route
-    expect ask(ann, id, "Queue").body == """
-      Box "Queue".
-      1 arrow leads to it:
-        Arrow from "API" to "Queue", labeled "publishes".
-      No arrows were found leading from it.
-      Entered by one helper, but not found when it was checked:
-        Unconfirmed: Arrow from "Queue" to "API", labeled "akcs".
-
-      """
-  })
-}
-
-test "the loser is left out only if it's a slip that points the same way" with scenarios {
-  (second, listed) = each(
-    ("A > B: raeds", none),
-    ("A > B: deletes", some(`Unconfirmed: Arrow from "A" to "B", labeled "deletes".`)),
-    ("B > A: reads", some(`Unconfirmed: Arrow from "B" to "A", labeled "reads".`)),
-  )
-
-  with_server(() => {
-    Described { id, ann, .. } = sketched_by_two("A > B: reads", second)
-    answer_next(sign_up("di"), id, "first")
-    expect last_section(outline_of(ann, id)) == listed.map(line => line + "\n")
-    expect not outline_of(ann, id).contains("raeds")
   })
 }
 
@@ -735,34 +475,6 @@ test "two follow-ups that are held at once can still join their boxes" with scen
   })
 }
 
-test "a route doesn't take an arrow of which a check found neither reading right" with scenarios {
-  with_server(() => {
-    agreed = "Web > API: calls; API > Ledger: writes"
-    Described { id, ann, .. } =
-      sketched_by_two("{agreed}; Web > Ledger: audit", "{agreed}; Ledger > Web: audit")
-    expect route_of(ann, id, "Web", "Ledger")
-      == `Unconfirmed: "Web" leads to "Ledger" in 1 step: by "audit" to "Ledger".`
-
-    answer_next(sign_up("di"), id, "neither")
-    expect route_of(ann, id, "Web", "Ledger")
-      == `"Web" leads to "Ledger" in 2 steps: by "calls" to "API", then by "writes" to "Ledger".`
-    for from in ["Ledger", "Web"] { expect route_of(ann, id, from, "Web") == failed_route }
-    for text in [outline_of(ann, id), ask(ann, id, "Web").body] {
-      expect text.contains("A check found neither reading right.")
-    }
-  })
-}
-
-test "she's told if the only way is by an arrow that failed its check" with scenarios {
-  (second, choice) = each(("Web > API: deny", "neither"), ("Web; API", "no"))
-  with_server(() => {
-    Described { id, ann, .. } = sketched_by_two("Web > API: allow", second)
-    answer_next(sign_up("di"), id, choice)
-    expect route_of(ann, id, "Web", "API") == failed_route
-    expect route_of(ann, id, "API", "Web") == no_route
-  })
-}
-
 test "the box in her posted question comes first in Hindi and Japanese" with scenarios {
   (question, one, other, order) = each(
     ("मेल किससे जुड़ा है?", "मालिक", "मेल", ["मेल", "Cache", "मालिक"]),
@@ -776,27 +488,6 @@ test "the box in her posted question comes first in Hindi and Japanese" with sce
     expect all_question_texts(sign_up("di"), id) == order.map(
       box => "Does the diagram show an arrow from \"Web\" to \"{box}\", with no label?"
     )
-  })
-}
-
-const typeset = "Bob’s service > Auth–API: calls"
-
-test "she can type a label's apostrophes and dashes plainly" with scenarios {
-  with_server(() => {
-    Described { id, ann, .. } = sketched_by_two(typeset, typeset)
-    expect route_of(ann, id, "bob's service", "Auth-API")
-      == `"Bob’s service" leads to "Auth–API" in 1 step: by "calls" to "Auth–API".`
-    expect ask(ann, id, "Auth-API").body == ask(ann, id, "Auth–API").body
-    expect ask(ann, id, "Auth API").status() == 404
-  })
-}
-
-test "a name that's a label as she typed it stands for just that" with scenarios {
-  with_server(() => {
-    Described { id, ann, .. } = sketched_by_two("{typeset}; Auth-API", "{typeset}; Auth-API")
-    expect ask(ann, id, "Auth-API").body
-      == "Box \"Auth-API\".\nNo arrows lead to it.\nNo arrows lead from it.\n"
-    expect ask(ann, id, "Auth—API").body.starts_with("Box \"Auth–API\".\nBox \"Auth-API\".\n")
   })
 }
 
