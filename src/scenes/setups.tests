@@ -44,4 +44,8 @@ pub fn about_to_join(question: Str) -> Described {
   described
 }
 
+// The follow-up to that correction.
 pub const about_db = `Is the box entered as "DB" labeled "Ledger"?`
+
+// The follow-up to a correction of "Legder".
+pub const about_ledger = `Is the box entered as "Legder" labeled "Ledger"?`
