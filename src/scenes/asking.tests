@@ -1,9 +1,8 @@
 // Scenes of asking about a box, by its label, its number or a plainly typed name.
-import json
 import server/scenarios
 import ../sketch { transcript_of }
 import ./setups { Described, shop, sketched_by_two, two_stacks }
-import ./steps { ask, describe, post, route_of, sign_up, with_server }
+import ./steps { ask, describe, outline_of, post, route_of, sign_up, with_server }
 
 test "the asker can ask what leads to or from a box" with scenarios {
   with_server(() => {
@@ -14,7 +13,7 @@ test "the asker can ask what leads to or from a box" with scenarios {
     describe(bo, id, shop)
     both_ways = ask(ann, id, "api").body
     expect both_ways.contains("1 arrow leads to it") and both_ways.contains("2 arrows lead from it")
-    one_way = ann.post("/diagrams/{id}/ask", `{"box":"API","direction":"from"}`).body
+    one_way = ask(ann, id, "API", "from").body
     expect not one_way.contains("Web") and one_way.contains("Ledger")
 
     expect ask(ann, id, "Mainframe").text_at("error") == "no_such_box"
@@ -26,8 +25,7 @@ test "she can ask about a box by the number that the outline gives it" with scen
   with_server(() => {
     Described { id, ann, .. } = sketched_by_two(two_stacks, two_stacks)
     for name in ["app number 2", `"App" number 2`, " \" APP\"  Number\t2 "] {
-      body = json.object().put("box", name).put("direction", "from").finish()
-      expect ann.post("/diagrams/{id}/ask", body).body == """
+      expect ask(ann, id, name, "from").body == """
         Box "App" number 2.
         1 arrow leads from it:
           Arrow from "App" number 2 to "Reports", with no label.
@@ -85,5 +83,24 @@ test "a name that's a label as she typed it stands for just that" with scenarios
     expect ask(ann, id, "Auth-API").body
       == "Box \"Auth-API\".\nNo arrows lead to it.\nNo arrows lead from it.\n"
     expect ask(ann, id, "Auth—API").body.starts_with("Box \"Auth–API\".\nBox \"Auth-API\".\n")
+  })
+}
+
+test "labels that differ by a straight or a curly quote read alike, and each finds its own box"
+    with scenarios {
+  with_server(() => {
+    sketch = `19” rack; A > 19" rack`
+    Described { id, ann, .. } = sketched_by_two(sketch, sketch)
+    text = outline_of(ann, id)
+    expect text.lines().count(line => line == `Box "19” rack".`) == 2
+      and not text.contains("number")
+
+    expect ask(ann, id, `19” rack`, "to").body == "Box \"19” rack\".\nNo arrows lead to it.\n"
+    expect ask(ann, id, `19" rack`, "to").body == """
+      Box "19” rack".
+      1 arrow leads to it:
+        Arrow from "A" to "19” rack", with no label.
+
+      """
   })
 }

@@ -138,3 +138,13 @@ test "a question about an arrow is withdrawn when its box is ruled out" with sce
     expect answer(cy, id, about_arrow, "yes").text_at("error") == "not_needed"
   })
 }
+
+test "a question that's held goes with its diagram, when that's deleted" with scenarios {
+  with_server(() => {
+    Described { id, ann, .. } = sketched_by_two("A > B", "A; B")
+    di = sign_up("di")
+    handed = next_question(di, id)
+    expect ann.delete("/diagrams/{id}").status() == 204
+    expect answer(di, id, handed, "yes").status() == 404 and queue_of(di).is_empty()
+  })
+}

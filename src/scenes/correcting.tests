@@ -1,10 +1,11 @@
 // Scenes of correcting a label, and of the follow-up that checks the correction.
 import tasks
 import server/scenarios { Reply, TestClient }
+import ../hearing { arrows_in, last_section }
 import ./setups { Described, about_ledger, sketched_by_two }
 import ./steps {
-  answer, answer_about, answer_next, ask, correct_next, next_is_about, next_question, open_count,
-  outline_of, queue_of, restart, sign_up, with_server,
+  all_question_texts, answer, answer_about, answer_next, ask, correct_next, next_is_about,
+  next_question, open_count, outline_of, queue_of, restart, route_of, sign_up, with_server,
 }
 
 fn misspelled_ledger() -> Described {
@@ -179,6 +180,44 @@ test "an arrow that was ruled out under the wrong label is asked about afresh" w
     if choice == "no" {
       expect queue_of(di) == [id] and next_is_about(di, id, `to "Ledger"`)
     }
+  })
+}
+
+test "an arrow that's ruled out with its box still ends with its checker's label" with scenarios {
+  with_server(() => {
+    Described { id, ann, .. } = sketched_by_two("API > Ghost: reeds", "API")
+    di = sign_up("di")
+    answer_next(di, id, "unsure")
+    correct_next(di, id, "reads")
+    expect route_of(ann, id, "API", "Ghost")
+      == `Unconfirmed: "API" leads to "Ghost" in 1 step: by "reeds" to "Ghost".`
+
+    answer_about(sign_up("eve"), id, `Does the diagram show a box labeled "Ghost"?`, "no")
+    expect open_count(ann, id) == 0
+    expect last_section(outline_of(ann, id)) == """
+      Unconfirmed: Arrow from "API" to "Ghost", labeled "reeds". A checker reads its label as "reads".
+      Unconfirmed: Box "Ghost".
+
+      """
+  })
+}
+
+test "a corrected arrow is asked about as it was entered, if its end proves to be two boxes"
+    with scenarios {
+  with_server(() => {
+    Described { id, ann, .. } = sketched_by_two("API > Redis: reeds", "API; Reddis")
+    (di, eve) = (sign_up("di"), sign_up("eve"))
+    answer_next(di, id, "unsure")
+    correct_next(di, id, "reads")
+    answer_next(eve, id, "unsure")
+    answer_next(eve, id, "yes")
+    [arrow] = arrows_in(outline_of(ann, id)) else panic("there isn't just one")
+    expect arrow.ends_with(`labeled "reads". One of its ends is in doubt.`)
+
+    answer_next(sign_up("fay"), id, "both")
+    expect open_count(ann, id) == 1
+    expect all_question_texts(di, id)
+      == [`Does the diagram show an arrow from "API" to "Redis", labeled "reeds"?`]
   })
 }
 

@@ -2,7 +2,9 @@
 import tasks
 import server/scenarios { wait }
 import ./setups { shop }
-import ./steps { claim_status, describe, hand_in, outline_of, post, queue_of, sign_up, with_server }
+import ./steps {
+  claim_status, describe, hand_in, ids_on, outline_of, post, queue_of, sign_up, with_server,
+}
 
 test "the queue has the most urgent diagram first, and then the oldest" with scenarios {
   with_server(() => {
@@ -10,6 +12,19 @@ test "the queue has the most urgent diagram first, and then the oldest" with sce
     ids = ["whenever", "soon", "urgent", "soon"].map(urgency => post(ann, urgency).text_at("id"))
     expect queue_of(bo) == [ids[2], ids[1], ids[3], ids[0]]
     expect queue_of(ann).is_empty()
+  })
+}
+
+test "the queue keeps its order across pages, of 1 to 200 diagrams" with scenarios {
+  with_server(() => {
+    (ann, bo) = (sign_up("ann"), sign_up("bo"))
+    ids = ["whenever", "urgent", "soon"].map(urgency => post(ann, urgency).text_at("id"))
+    first_page = bo.get("/queue?limit=2")
+    expect ids_on(first_page) == [ids[1], ids[2]]
+    last_page = bo.get("/queue?limit=2&from={first_page.text_at("next")}")
+    expect ids_on(last_page) == [ids[0]] and last_page.json_at("next") == "null"
+
+    expect [200, 0, 201].map(limit => bo.get("/queue?limit={limit}").status()) == [200, 400, 400]
   })
 }
 
@@ -31,6 +46,18 @@ test "two helpers can claim a diagram, until one gives it up or lets it lapse" w
     wait(2m)
     expect queue_of(cy) == [id] and claim_status(cy, id) == 200
     expect claim_status(di, id) == 409
+  })
+}
+
+test "a claim outlasts its helper's account" with scenarios {
+  with_server(() => {
+    (ann, bo, cy, di) = (sign_up("ann"), sign_up("bo"), sign_up("cy"), sign_up("di"))
+    id = post(ann).text_at("id")
+    expect claim_status(bo, id) == 200 and claim_status(cy, id) == 200
+    expect bo.delete("/me").status() == 204
+    wait(1m)
+    refused = di.post("/diagrams/{id}/claim", "")
+    expect refused.status() == 409 and refused.text_at("error") == "fully_claimed"
   })
 }
 

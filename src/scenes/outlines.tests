@@ -4,8 +4,8 @@ import server/scenarios { wait }
 import ../sketch { transcript_of }
 import ./setups { Described, shop, sketched_by_two }
 import ./steps {
-  ask, claim_status, describe, hand_in, next_question, open_count, outline_of, post, restart,
-  route_of, sign_up, with_server,
+  ask, claim_status, describe, hand_in, next_question, open_count, outline_of, post, post_reference,
+  restart, route_of, sign_up, with_server,
 }
 
 test "the asker gets an outline after one description, and the second confirms it" with scenarios {
@@ -43,6 +43,17 @@ test "an asker who waits gets the outline the moment there is one" with scenario
     })
 
     expect replies[0].body.contains("It has 4 boxes") and Clock.monotonic() - began < 6s
+  })
+}
+
+test "her reference and question each have one line, and keep their straight quotes"
+    with scenarios {
+  with_server(() => {
+    ann = sign_up("ann")
+    id = post_reference(ann, "The \"March\"\nreview", "What is\n\"API\"?").text_at("id")
+    describe(sign_up("bo"), id, shop)
+    expect outline_of(ann, id).lines()[..2]
+      == [`Diagram: The "March" review`, `Your question: What is "API"?`]
   })
 }
 

@@ -1,7 +1,9 @@
 // Scenes of posting, listing and deleting diagrams, and of deleting an account.
 import server/scenarios { anonymous, day, wait }
 import ./setups { Described, disputed_shop }
-import ./steps { next_question, outline_of, post, queue_of, restart, sign_up, with_server }
+import ./steps {
+  next_question, outline_of, post, post_reference, queue_of, restart, sign_up, with_server,
+}
 
 test "a diagram is posted with its question and urgency" with scenarios {
   with_server(() => {
@@ -13,6 +15,18 @@ test "a diagram is posted with its question and urgency" with scenarios {
     expect post(ann, "yesterday").status() == 400
     expect post(ann, question: " ").status() == 400
     expect post(anonymous()).status() == 401
+  })
+}
+
+test "a reference has at most 2,000 bytes, and a question 4,000" with scenarios {
+  with_server(() => {
+    (ann, reference, question) = (sign_up("ann"), "é".repeat(1_000), "é".repeat(2_000))
+    expect post_reference(ann, reference, question).status() == 201
+
+    long_reference = post_reference(ann, reference + "x", question)
+    expect long_reference.status() == 400 and long_reference.text_at("field") == "reference"
+    long_question = post_reference(ann, reference, question + "x")
+    expect long_question.status() == 400 and long_question.text_at("field") == "question"
   })
 }
 

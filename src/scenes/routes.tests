@@ -5,8 +5,8 @@ import ../hearing { failed_route, no_route }
 import ../sketch { transcript_of }
 import ./setups { Described, sketched_by_two, web_to_ledger }
 import ./steps {
-  answer, answer_next, ask, ask_route, describe, next_is_about, next_question, open_count,
-  outline_of, post, route_of, sign_up, with_server,
+  answer, answer_next, ask, ask_route, correct_next, describe, next_is_about, next_question,
+  open_count, outline_of, post, route_of, sign_up, with_server,
 }
 
 test "she can ask how one box leads to another, and her outline stays as it was" with scenarios {
@@ -100,5 +100,20 @@ test "she's told if the only way is by an arrow that failed its check" with scen
     answer_next(sign_up("di"), id, choice)
     expect route_of(ann, id, "Web", "API") == failed_route
     expect route_of(ann, id, "API", "Web") == no_route
+  })
+}
+
+test "an arrow that failed its check is a step again once it's asked about afresh" with scenarios {
+  with_server(() => {
+    Described { id, ann, .. } = sketched_by_two("API > Redis: get", "API > Reddis: put")
+    di = sign_up("di")
+    correct_next(di, id, "Valkey")
+    answer_next(di, id, "neither")
+    expect route_of(ann, id, "API", "Valkey") == failed_route
+
+    answer_next(sign_up("eve"), id, "yes")
+    expect open_count(ann, id) == 1
+    expect route_of(ann, id, "API", "Valkey")
+      == `Unconfirmed: "API" leads to "Valkey" in 1 step: by "get" to "Valkey".`
   })
 }

@@ -27,7 +27,16 @@ pub fn log_in(name: Str) -> TestClient {
 pub const usual_question = "How does it work?"
 
 pub fn post(asker: TestClient, urgency: Str = "soon", question: Str = usual_question) -> Reply {
-  body = json.object().put("reference", "wiki page of {asker.name}").put("question", question)
+  post_reference(asker, "wiki page of {asker.name}", question, urgency)
+}
+
+pub fn post_reference(
+  asker: TestClient,
+  reference: Str,
+  question: Str,
+  urgency: Str = "soon",
+) -> Reply {
+  body = json.object().put("reference", reference).put("question", question)
   asker.post("/diagrams", body.put("urgency", urgency).finish())
 }
 
@@ -41,8 +50,10 @@ pub fn outline_of(asker: TestClient, id: Str) -> Text {
   reply.body
 }
 
-pub fn ask(asker: TestClient, id: Str, box: Str) -> Reply {
-  asker.post("/diagrams/{id}/ask", json.object().put("box", box).finish())
+pub fn ask(asker: TestClient, id: Str, box: Str, direction: Str? = none) -> Reply {
+  var body = json.object().put("box", box)
+  if direction is some(one) { body = body.put("direction", one) }
+  asker.post("/diagrams/{id}/ask", body.finish())
 }
 
 pub fn ask_route(asker: TestClient, id: Str, from: Str, to: Str) -> Reply {
@@ -59,9 +70,10 @@ pub fn route_of(asker: TestClient, id: Str, from: Str, to: Str) -> Text {
 
 // What a describer does.
 
-pub fn queue_of(helper: TestClient) -> List<Text> {
-  queue = helper.get("/queue")
-  List.filled_by(queue.int_at("diagrams.size"), i => queue.text_at("diagrams.{i}.id"))
+pub fn queue_of(helper: TestClient) -> List<Text> { ids_on(helper.get("/queue")) }
+
+pub fn ids_on(page: Reply) -> List<Text> {
+  List.filled_by(page.int_at("diagrams.size"), i => page.text_at("diagrams.{i}.id"))
 }
 
 pub fn claim_status(helper: TestClient, id: Str) -> Int {
