@@ -192,7 +192,7 @@ test "a join is for good, and only a yes to that label makes one" {
 fn books_and_ledger(by_bo: Str, by_cy: Str) -> Testimony {
   var testimony = sketched("A; Books; {by_bo}", "A; Ledger; {by_cy}")
   testimony.node_pairing = Pairing(2, 2)
-  testimony.node_pairing.join(0, 0)
+  testimony.node_pairing.pair_up(0, 0)
   testimony
 }
 

@@ -14,7 +14,7 @@ pub type LinkKind = arrow | inside
 // group. The label is blank if there's none.
 pub data Link { kind: LinkKind, from: Size, to: Size, label: Text = "" }
 
-pub fn Link.joins(self, node: Size) -> Bool { @from == node or @to == node }
+pub fn Link.touches(self, node: Size) -> Bool { @from == node or @to == node }
 
 pub data Description { nodes: List<Node>, links: List<Link> }
 
@@ -128,5 +128,5 @@ pub fn invalid(field: Str, take reason: error.Sentence) -> error.Error {
 
 pub fn link_graph(node_count: Size, links: [Link]) -> Graph {
   edges: List<(Int, Int)> = links.map(link => (link.from, link.to))
-  Graph.from_edges(node_count, edges) else panic("a link joins two of the nodes")
+  Graph.from_edges(node_count, edges) else panic("a link's ends are nodes")
 }

@@ -53,7 +53,7 @@ fn described(boxes: [Spelled; 3], routes: [Route]) -> Testimony {
     // A slip that both make would be confirmed if it were matched, and nothing could tell.
     is_alike = box.bo == box.cy and box.bo is not :own_slip
     is_matched = if is_alike { box.bo is :right } else { box.is_matched }
-    if is_matched { testimony.node_pairing.join(at, at) }
+    if is_matched { testimony.node_pairing.pair_up(at, at) }
   }
 
   testimony
@@ -152,7 +152,9 @@ fn careless(arrows: [Arrow], edit rng: random.Rng) -> Testimony {
   var node_pairing = Pairing(both.first.nodes.size, both.second.nodes.size)
   for pair in both.node_pairing.pairs() {
     :both(i, j) = pair else continue
-    if both.first.nodes[i] == both.second.nodes[j] or rng.below(2) == 0 { node_pairing.join(i, j) }
+    if both.first.nodes[i] == both.second.nodes[j] or rng.below(2) == 0 {
+      node_pairing.pair_up(i, j)
+    }
   }
 
   Testimony { ..both, node_pairing }

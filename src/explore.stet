@@ -216,7 +216,9 @@ fn introduction(merged: Merged, at: Size, names: [Text]) -> List<Row<Topic>> {
   }
 
   for position, link in merged.links {
-    if link.reading.kind is :inside and link.standing is not :ruled_out and link.reading.joins(at) {
+    if link.reading.kind is :inside
+        and link.standing is not :ruled_out
+        and link.reading.touches(at) {
       rows.push(Row { topic: :membership(position), text: "  " + link_sentence(link, names) })
     }
   }
@@ -450,7 +452,7 @@ fn reached(node_count: Size, steps: [Step], starts: [Size]) -> List<Size> {
   }
 
   edges: List<(Int, Int)> = steps.map(step => (step.near, step.far))
-  flow = graph.Graph.from_edges(node_count, edges) else panic("a link joins two of the nodes")
+  flow = graph.Graph.from_edges(node_count, edges) else panic("a link's ends are nodes")
 
   // allow(slow-guard): it looks at each start once, as the search itself does.
   flow.reachable(starts.map(at => Int(at))).map(at => Size(at))

@@ -19,7 +19,7 @@ pub fn match_nodes(first: Description, second: Description) -> Pairing {
   for i, profile in ours {
     if matcher.free_names[profile.name] == (1, 1) {
       j = theirs.find_where(other => other.name == profile.name) else panic("it was counted")
-      matcher.join(i, j)
+      matcher.pair_up(i, j)
     }
   }
 
@@ -27,7 +27,7 @@ pub fn match_nodes(first: Description, second: Description) -> Pairing {
   matcher.compare_surroundings()
   while matcher.likeliest() is some(pair) {
     (i, j) = matcher.best_of(matcher.contenders(pair))
-    matcher.join(i, j)
+    matcher.pair_up(i, j)
   }
 
   matcher.pairing
@@ -46,7 +46,7 @@ type Direction = outward | inward | to_itself
 // How a node is tied to a neighbor. Each link makes a tie of each kind, so a link that the helpers
 // read a little differently is still some evidence.
 type Manner =
-  | joined(LinkKind)
+  | linked(LinkKind)
   | directed(LinkKind, Direction)
   | labeled(LinkKind, Direction, Text, Int)  // The Int counts the links so far that are just alike.
 
@@ -80,7 +80,7 @@ fn profiles(
     count += 1
     for (node, direction, neighbor) in ends {
       for manner in [
-        Manner.joined(link.kind),
+        Manner.linked(link.kind),
         Manner.directed(link.kind, direction),
         Manner.labeled(link.kind, direction, label, count),
       ] {
@@ -139,8 +139,8 @@ fn Matcher.compare_surroundings(edit self) {
   }
 }
 
-fn Matcher.join(edit self, i: Size, j: Size) {
-  @pairing.join(i, j)
+fn Matcher.pair_up(edit self, i: Size, j: Size) {
+  @pairing.pair_up(i, j)
   @free_names[@ours[i].name].0 -= 1
   @free_names[@theirs[j].name].1 -= 1
   for our_tie in @ours[i].ties {

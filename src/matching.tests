@@ -101,7 +101,7 @@ test "a tree with repeated labels is lined up with itself in any order" (
   }
 }
 
-// An architecture is a few parts, each drawn several times over. An arrow of a part joins its own
+// An architecture is a few parts, each drawn several times over. An arrow of a part touches its own
 // boxes, one of the next copy (so that the copies form a ring), or a box that they all share.
 type Slot = Size where it < 4
 type End = own(Slot) | next_copy(Slot) | hub(Letter)

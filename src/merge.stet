@@ -326,13 +326,13 @@ fn Testimony.pair_links(self, ours: [Link], theirs: [Link]) -> Pairing {
   our_keyed = ours.map(link => Link { ..link, label: labels.key(link.label) })
   their_keyed = theirs.map(link => Link { ..link, label: labels.key(link.label) })
   var pairing = Pairing(ours.size, theirs.size)
-  pairing.join_by_key(our_keyed, their_keyed)
+  pairing.pair_by_key(our_keyed, their_keyed)
   if has_new_label(ours, @first) or has_new_label(theirs, @second) {
-    pairing.join_by_key(keyed_as_entered(ours, @first), keyed_as_entered(theirs, @second))
+    pairing.pair_by_key(keyed_as_entered(ours, @first), keyed_as_entered(theirs, @second))
   }
 
   for (by_direction, by_label) in [(false, true), (true, false), (false, false)] {
-    pairing.join_by_key(
+    pairing.pair_by_key(
       our_keyed.map(link => link_key(link, by_direction, by_label)),
       their_keyed.map(link => link_key(link, by_direction, by_label)),
     )
@@ -355,7 +355,7 @@ fn link_key(link: Link, by_direction: Bool, by_label: Bool) -> (LinkKind, Size, 
   (link.kind, from, to, if by_label { link.label } else { "" })
 }
 
-// A link is no surer than the nodes that it joins.
+// A link is no surer than the nodes that it touches.
 fn limited_by_ends(take link: Item<Link>, nodes: [Item<Node>]) -> Item<Link> {
   claim result == Item { ..link, standing: result.standing, is_open: result.is_open }
   claim if result.standing is :confirmed { link.standing is :confirmed }

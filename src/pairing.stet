@@ -39,7 +39,7 @@ pub fn Pairing.are_free(self, i: Size, j: Size) -> Bool {
   @of_first[i] is none and @of_second[j] is none
 }
 
-pub fn Pairing.join(edit self, i: Size, j: Size) {
+pub fn Pairing.pair_up(edit self, i: Size, j: Size) {
   require @are_free(i, j)
 
   @of_first[i] = j
@@ -71,7 +71,7 @@ pub spec fn Pairing.allows(self, pair: Pair) -> Bool {
 }
 
 // Pairs the free items that have equal keys, the earliest with the earliest.
-pub fn Pairing.join_by_key<K: Key + Copy + Owned>(edit self, first: [K], second: [K]) {
+pub fn Pairing.pair_by_key<K: Key + Copy + Owned>(edit self, first: [K], second: [K]) {
   require first.size == @of_first.size, second.size == @of_second.size
   claim @of_first.size == old @of_first.size and @of_second.size == old @of_second.size
   claim every i, partner in @of_first {
@@ -88,7 +88,7 @@ pub fn Pairing.join_by_key<K: Key + Copy + Owned>(edit self, first: [K], second:
 
     if @of_first[i] is not none { continue }
     edit candidates = waiting.get(key) else continue
-    @join(i, candidates.pop() else continue)
+    @pair_up(i, candidates.pop() else continue)
   }
 }
 
@@ -100,7 +100,7 @@ spec fn are_filed_by_key<K: Key + Copy + Owned>(waiting: Map<K, List<Size>>, key
 
 test "items with equal keys are paired in order, and the rest stand alone" {
   var pairing = Pairing(4, 4)
-  pairing.join(0, 3)
-  pairing.join_by_key([1, 1, 2, 1], [3, 1, 1, 1])
+  pairing.pair_up(0, 3)
+  pairing.pair_by_key([1, 1, 2, 1], [3, 1, 1, 1])
   expect pairing.pairs() == [:both(0, 3), :both(1, 1), :only_first(2), :both(3, 2), :only_second(0)]
 }

@@ -165,14 +165,14 @@ fn most_pressing(disputes: [Dispute], merged: Merged, interests: [Size]) -> Disp
 fn touches(about: Entry, node: Size, merged: Merged) -> Bool {
   match about {
     :node(at) => at == node
-    :link(at) => merged.links[at].reading.joins(node)
+    :link(at) => merged.links[at].reading.touches(node)
   }
 }
 
 fn neighbors_of(node: Size, merged: Merged) -> Set<Size> {
   var neighbors = Set<Size>()
   for link in merged.links {
-    if link.reading.joins(node) { neighbors.extend([link.reading.from, link.reading.to]) }
+    if link.reading.touches(node) { neighbors.extend([link.reading.from, link.reading.to]) }
   }
 
   neighbors

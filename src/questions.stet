@@ -242,7 +242,7 @@ fn clues_to(merged: Merged, at: Size, asked: Size?) -> List<Clue> {
 
   var clues = List<Clue>()
   for position, link in merged.links {
-    if link.standing is :ruled_out or not link.reading.joins(at) or asked == position { continue }
+    if link.standing is :ruled_out or not link.reading.touches(at) or asked == position { continue }
     fits = having.get(look(merged, link.reading, at)) else panic("it was added above")
     clues.push(Clue { link: link.reading, is_confirmed: link.standing is :confirmed, fits })
   }

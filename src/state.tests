@@ -105,7 +105,7 @@ test "the second description is someone else's, and comes with a review whose ma
 
   expect is_saved == (helper == "cy" and has_review)
   expect not is_allowed_from(with_review(), "cy", state => {
-    _ = state.reviews.update("d", review => review.node_pairing.join(0, 0))
+    _ = state.reviews.update("d", review => review.node_pairing.pair_up(0, 0))
   })
 }
 
