@@ -36,6 +36,9 @@ pub type Standing =
   | ruled_out
   | on_unconfirmed_node  // Two helpers saw this link, but one of its ends is in doubt.
 
+// Whether a check found no reading right. A link also fails along with an end that's ruled out.
+pub fn Standing.has_failed_check(self) -> Bool { self is :ruled_out | :misread_by_both }
+
 // What checkers have done to an item's label.
 pub type Revision =
   | unrevised

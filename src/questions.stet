@@ -180,7 +180,7 @@ fn all_others_like<T: Copy>(
 
 // Whether this is one of the item's readings, and no check has gone against it.
 fn may_be<T: Copy>(item: Item<T>, reading: T, is_same: fn(T, T) -> Bool) -> Bool {
-  item.standing is not :ruled_out | :misread_by_both and has_reading(item, reading, is_same)
+  not item.standing.has_failed_check() and has_reading(item, reading, is_same)
 }
 
 fn link_hints(merged: Merged, at: Size, names: [Text]) -> List<Text> {

@@ -77,8 +77,7 @@ fn shortest_route(merged: Merged, from: Subject, to: Subject) -> List<Step>? {
     if is_route(other, merged, from, to) { result is some(route) and route.size <= other.size }
   }
 
-  steps = all_steps(merged)
-    .filter(step => merged.links[step.arrow].standing is not :ruled_out | :misread_by_both)
+  steps = all_steps(merged).filter(step => not merged.links[step.arrow].standing.has_failed_check())
   search(steps, nodes_meant(merged, [from]), nodes_meant(merged, [to]))
 }
 
