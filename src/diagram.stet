@@ -24,7 +24,8 @@ const claim_lasts = 1h
 // until they do it's still this helper's, so that being slow doesn't waste what they've done.
 pub data Hold { helper: Text, until: Moment }
 
-pub fn Hold.has_lapsed(self, now: Moment) -> Bool { now >= @until }
+// Whether this helper can't take the work, because it's another's and hasn't lapsed.
+pub fn Hold.keeps_out(self, helper: Str, now: Moment) -> Bool { helper != @helper and now < @until }
 
 pub data Diagram {
   asker: Text,
@@ -93,7 +94,7 @@ pub fn Diagram.is_claimed_by(self, helper: Str) -> Bool {
 
 pub fn Diagram.claim_refusal(self, helper: Str, now: Moment) -> ClaimRefusal? {
   if @describers.has(helper) { return :already_described }
-  rivals = @claims.count(held => held.helper != helper and not held.has_lapsed(now))
+  rivals = @claims.count(held => held.keeps_out(helper, now))
   if @describers.size + rivals >= descriptions_wanted { :fully_claimed } else { none }
 }
 

@@ -1,6 +1,6 @@
 // The questions about a diagram's two descriptions: who has each one, and what was answered.
 import ./correction { follow_up_id }
-import ./diagram { Backlog }
+import ./diagram { Backlog, Hold }
 import ./pairing { Pairing }
 import ./subject { Origin }
 import ./verdict { Answer }
@@ -11,13 +11,14 @@ const question_lasts = 10m
 // If another node has that label, it no longer finds them, but they stay hers.
 pub type HerJoins = Map<Text, List<Origin>>
 
-// A question that's with one helper. It's theirs even once it has lapsed, until someone else takes
-// it.
+// A question that's with one helper. It has a Hold's fields inline, since that's how it's stored.
 pub data Handout {
   helper: Text,
   until: Moment,
   set_aside: Int = 0,  // if it's a follow-up, how many namesakes its words set aside
 }
+
+fn Handout.hold(self) -> Hold { Hold { helper: @helper, until: @until } }
 
 pub data Review {
   // The nodes are matched once, when the second description comes in. The pairing is stored because
@@ -48,8 +49,8 @@ pub fn Review.backlog(self, open_questions: [Text]) -> Backlog {
 // A question is with one helper at a time, and nobody answers it twice.
 pub fn Review.is_available(self, question: Str, helper: Str, now: Moment) -> Bool {
   if @answerers(question).has(helper) { return false }
-  hold = @holds.get(question) else return true
-  hold.helper == helper or now >= hold.until
+  handout = @holds.get(question) else return true
+  not handout.hold().keeps_out(helper, now)
 }
 
 // Gives the helper this question in place of any that they had, and returns when that lapses.
