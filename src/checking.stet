@@ -2,13 +2,11 @@
 import error
 import json { Json }
 import server/http { Request, Response, SignedIn }
-import server/rules
 import server/verbs { Verbs }
 import ./access
 import ./answering { answer_to, joined_by }
 import ./description { Label }
 import ./diagram { Backlog }
-import ./labels
 import ./priority { keep_hers, next_dispute }
 import ./questions { Question, open_disputes, question_for, set_aside_by_follow_up }
 import ./review { Review }
@@ -104,38 +102,13 @@ pub fn save_review(edit state: State, user_id: Str, id: Str, review: Review) {
   save_backlog(edit state, id, current_backlog(state, user_id, id))
 }
 
-fn current_backlog(state: State, user_id: Str, id: Str) -> Backlog {
+pub fn current_backlog(state: State, user_id: Str, id: Str) -> Backlog {
   open = open_disputes(access.testimony(state, user_id, id).merge())
   state.review(id).backlog(open.map(dispute => dispute.id))
 }
 
-fn save_backlog(edit state: State, id: Str, backlog: Backlog) {
+pub fn save_backlog(edit state: State, id: Str, backlog: Backlog) {
   var diagram = access.posted_diagram(state, id)
   diagram.backlog = backlog
   state.diagrams.put(id, diagram)
-}
-
-// Releases that counted invisible characters found other questions in some diagrams, so the queue
-// would list one that has none left, or leave out one that has. This runs before any request.
-pub fn correct_backlogs() {
-  for id, backlog in corrected_backlogs(database.state()) {
-    database.change(rules.no_caller(), (state, _) => save_backlog(edit state, id, backlog))
-  }
-}
-
-fn corrected_backlogs(state: State) -> Map<Text, Backlog> {
-  var corrected = Map<Text, Backlog>()
-  for id in state.reviews.all().keys() {
-    diagram = access.posted_diagram(state, id)
-    is_affected = access.descriptions(state, diagram.asker, id).any(description => {
-      description.nodes.any(node => labels.has_invisible(node.label))
-        or description.links.any(link => labels.has_invisible(link.label))
-    })
-
-    if not is_affected { continue }
-    backlog = current_backlog(state, diagram.asker, id)
-    if backlog != diagram.backlog { corrected[id] = backlog }
-  }
-
-  corrected
 }

@@ -18,6 +18,7 @@ import ./describing
 import ./independence
 import ./review
 import ./state { database }
+import ./upgrade
 
 // No route can read a stored description except on the terms of `access.descriptions`.
 claim never uses private_rows.read_as except [access.descriptions]
@@ -57,7 +58,7 @@ fn main() {
   http_config.validate(host)
   with saved_state.Store = database.open() {
     // She can read her outlines even if the disk is full, and the next start tries again.
-    checking.correct_backlogs() catch e { Log.line("couldn't correct the queue: {e}") }
+    upgrade.recount_stale_backlogs() catch e { Log.line("couldn't correct the queue: {e}") }
 
     // Up to four cores serve requests. They share what's provided above, and each has its own
     // copy of anything that's created inside this call.

@@ -1,14 +1,17 @@
 // Short ways for tests to describe, check and ask about a diagram, with no server.
 import json
 import random
+import server/private_rows { Private }
 import ./answering { answer_to }
 import ./description { ArrowEntry, Description, Label, Link, Node, ShapeEntry, Transcript }
-import ./diagram { Diagram, Inquiry }
+import ./diagram { Backlog, Diagram, Inquiry }
 import ./explore { Direction, explore }
 import ./matching
 import ./merge { Merged, Testimony }
 import ./questions { open_disputes }
+import ./review { Review }
 import ./route { tell_route }
+import ./state { State }
 import ./subject { find_subject }
 import ./verdict { Choice, Describers }
 
@@ -141,4 +144,20 @@ pub fn routed(merged: Merged, from: Str, to: Str) -> Text? {
 // A diagram that Ann has just posted.
 pub fn anns_diagram(question: Inquiry = "Why?") -> Diagram {
   Diagram { asker: "ann", reference: "wiki", question, urgency: :soon, posted_at: Moment.epoch() }
+}
+
+// Her diagram "d", which Bo and Cy have described, stored as having this many open questions.
+pub fn stored(first: Str, second: Str, open: Size) -> State {
+  testimony = sketched(first, second)
+  var state = State {}
+  state.diagrams.put("d", Diagram {
+    ..anns_diagram(),
+    describers: ["bo", "cy"],
+    backlog: Backlog { open },
+  })
+
+  state.descriptions.put(("d", 0), Private("ann", testimony.first))
+  state.descriptions.put(("d", 1), Private("ann", testimony.second))
+  state.reviews.put("d", Review { node_pairing: testimony.node_pairing })
+  state
 }
