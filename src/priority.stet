@@ -3,7 +3,7 @@ part priority_terms
 
 import ./description { Node }
 import ./diagram { Diagram }
-import ./labels
+import ./mentions { mentioned }
 import ./merge { Entry, Item, Merged, is_called }
 import ./questions { Dispute, is_open_dispute, open_disputes }
 import ./review { HerJoins, Review }
@@ -75,7 +75,7 @@ fn nodes_of_interest(
 
 // What she has asked for by name, the latest first, and then the labels in her posted question.
 fn her_subjects(merged: Merged, asked_about: [Subject], question: Text) -> List<Subject> {
-  asked_about + labels.mentioned(question, merged.all_keys()).map(key => Subject.labeled(key))
+  asked_about + mentioned(question, merged.all_keys()).map(key => Subject.labeled(key))
 }
 
 fn with_joined(subjects: [Subject], joins: HerJoins) -> List<Subject> {
