@@ -1,8 +1,9 @@
 // Which answers a question takes, and what's kept of them.
 import ./description { Label, invalid }
+import ./disputes { Dispute }
 import ./labels
 import ./merge { Entry, Merged }
-import ./questions { Dispute, question_for }
+import ./questions { question_for }
 import ./subject { origin_of }
 import ./verdict { Answer, Choice }
 

@@ -7,8 +7,9 @@ import ./access
 import ./answering { answer_to, joined_by }
 import ./description { Label }
 import ./diagram { Backlog }
+import ./disputes { open_disputes }
 import ./priority { keep_hers, next_dispute }
-import ./questions { Question, open_disputes, question_for, set_aside_by_follow_up }
+import ./questions { Question, question_for, set_aside_by_follow_up }
 import ./review { Review }
 import ./state { State, database }
 import ./verdict { Choice }

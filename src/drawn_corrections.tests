@@ -2,11 +2,12 @@
 import random
 import ./answering { answer_to }
 import ./description { Label, Link, Node }
+import ./disputes { open_disputes }
 import ./hearing { Fact, is_confirmed, last_section, lines_with, standing_part, told_by }
 import ./merge { Item, Merged, Testimony }
 import ./outline { outline }
 import ./pairing { Pair, Pairing, Side }
-import ./questions { Question, open_disputes, question_for }
+import ./questions { Question, question_for }
 import ./review { Review }
 import ./shared_labels { Arrow, EnteredBy }
 import ./sketch { proposed, replied, sketched }

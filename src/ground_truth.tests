@@ -1,6 +1,7 @@
 // Tests the whole path from two transcripts to the outline's text, against a diagram whose truth is
 // known. The expectations come from what each helper did, and share no code with the program.
 import random
+import ./disputes { open_disputes }
 import ./drawing { Drawing, Handling, Shape, TrueArrow, true_label }
 import ./explore { Direction }
 import ./hearing {
@@ -9,7 +10,7 @@ import ./hearing {
 }
 import ./merge { Testimony }
 import ./outline { outline }
-import ./questions { open_disputes, question_for }
+import ./questions { question_for }
 import ./sketch { asked, shuffled, sketch, testimony_of }
 import ./truthful { phrases_in, shows, true_choice }
 import ./verdict { Answer, Choice }

@@ -2,12 +2,13 @@
 import json
 import random
 import ./description { Description }
+import ./disputes { open_disputes }
 import ./drawing { Drawing }
 import ./explore { Direction }
 import ./merge { Testimony }
 import ./outline { outline }
 import ./priority { next_dispute }
-import ./questions { open_disputes, question_for }
+import ./questions { question_for }
 import ./review { Review }
 import ./shared_labels { Arrow, sketch_by }
 import ./sketch { anns_diagram, asked, sketch, sketched, testimony_of }

@@ -3,9 +3,9 @@ part priority_terms
 
 import ./description { Node }
 import ./diagram { Diagram }
+import ./disputes { Dispute, is_open_dispute, open_disputes }
 import ./mentions { mentioned }
 import ./merge { Entry, Item, Merged, is_called }
-import ./questions { Dispute, is_open_dispute, open_disputes }
 import ./review { HerJoins, Review }
 import ./subject { Origin, Subject, is_meant, is_meant_at, nodes_meant, origin_of }
 

@@ -1,6 +1,6 @@
+import ./disputes { open_disputes }
 import ./labels
 import ./mentions { Word }
-import ./questions { open_disputes }
 import ./sketch { answered, sketched }
 
 // What the disputes are about, in the order that they'd be handed out.

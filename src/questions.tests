@@ -1,3 +1,4 @@
+import ./disputes { open_disputes }
 import ./sketch { answered, proposed, sketched }
 
 fn questions(first: Str, second: Str) -> List<Question> {

@@ -2,10 +2,11 @@
 import random
 import ./answering { answer_to }
 import ./description { Label }
+import ./disputes { open_disputes }
 import ./explore { Direction }
 import ./merge { Testimony }
 import ./outline { outline }
-import ./questions { open_disputes, question_for }
+import ./questions { question_for }
 import ./shared_labels { Arrow, EnteredBy }
 import ./sketch { asked, routed, sketched }
 

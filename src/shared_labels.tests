@@ -1,6 +1,7 @@
 // Generated diagrams whose boxes share labels, and whose questions get any answers at all.
+import ./disputes { open_disputes }
 import ./merge { Testimony }
-import ./questions { open_disputes, question_for }
+import ./questions { question_for }
 import ./sketch { answered, sketched }
 
 // "Apps" is near enough to "App" to be offered as another reading of it.

@@ -5,10 +5,10 @@ import server/private_rows { Private }
 import ./answering { answer_to }
 import ./description { ArrowEntry, Description, Label, Link, Node, ShapeEntry, Transcript }
 import ./diagram { Backlog, Diagram, Inquiry }
+import ./disputes { open_disputes }
 import ./explore { Direction, explore }
 import ./matching
 import ./merge { Merged, Testimony }
-import ./questions { open_disputes }
 import ./review { Review }
 import ./route { tell_route }
 import ./state { State }
