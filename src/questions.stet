@@ -1,7 +1,8 @@
 // Turns each open difference into a small question that a helper can answer at a glance.
 import json { Json }
-import ./description { Link, LinkKind, Node }
+import ./description { Link, Node }
 import ./disputes { Dispute }
+import ./hints { Hint, hints_for }
 import ./labels
 import ./merge {
   Entry, Item, Merged, can_correct_link, can_correct_node, has_reading, is_same_link, is_same_node,
@@ -11,18 +12,18 @@ import ./wording { ends_phrase, link_phrase, node_names }
 
 pub data Option is Json { answer: Choice, means: Text }
 
-// The hints help to find a box in the picture, where its label alone may not.
 pub data Question is Json { id: Text, text: Text, hints: List<Text>, options: List<Option> }
 
 pub fn question_for(dispute: Dispute, merged: Merged) -> Question {
   claim result.id == dispute.id
 
   names = node_names(merged, :helper)
-  (wording, hints) = match dispute.about {
-    :node(at) => (node_wording(merged, at), whereabouts(merged, at, none, names))
-    :link(at) => (link_wording(merged, at, names), link_hints(merged, at, names))
+  wording = match dispute.about {
+    :node(at) => node_wording(merged, at)
+    :link(at) => link_wording(merged, at, names)
   }
 
+  hints = hints_for(dispute.about, merged).map(hint => hint_sentence(hint, names))
   unsure = Option { answer: :unsure, means: "I can't tell. Ask someone else." }
   Question { id: dispute.id, text: wording.text, hints, options: wording.options + [unsure] }
 }
@@ -155,79 +156,10 @@ fn may_be<T: Copy>(item: Item<T>, reading: T, is_same: fn(T, T) -> Bool) -> Bool
   not item.standing.has_failed_check() and has_reading(item, reading, is_same)
 }
 
-fn link_hints(merged: Merged, at: Size, names: [Text]) -> List<Text> {
-  link = merged.links[at].reading
-  var hints = List<Text>()
-  for end in Set.of([link.from, link.to]) {
-    if not namesakes(merged, end).is_empty() { hints.append(whereabouts(merged, end, at, names)) }
+fn hint_sentence(hint: Hint, names: [Text]) -> Text {
+  match hint {
+    :one_of_several(node, count) =>
+      "Helpers entered {count} with this label. This one is {names[node]}."
+    :link(link) => "A helper saw {link_thing(link, names)}."
   }
-
-  hints
-}
-
-// The other nodes that have this one's kind and label.
-fn namesakes(merged: Merged, at: Size) -> List<Size> {
-  var found = List<Size>()
-  for other, node in merged.nodes {
-    if other != at and is_same_node(node.reading, merged.nodes[at].reading) { found.push(other) }
-  }
-
-  found
-}
-
-const links_in_a_hint = 3
-
-// Where a node is, by a few of its links, apart from the one that's being asked about. Each is
-// chosen to tell it from the namesakes that the earlier ones would fit too.
-fn whereabouts(merged: Merged, at: Size, asked: Size?, names: [Text]) -> List<Text> {
-  var hints = List<Text>(), lookalikes = namesakes(merged, at)
-  if not lookalikes.is_empty() {
-    hints.push("Helpers entered {lookalikes.size + 1} with this label. This one is {names[at]}.")
-  }
-
-  var clues = clues_to(merged, at, asked)
-  for _ in 0..links_in_a_hint {
-    best = clues.find_min_by(clue => {
-      left = lookalikes.count(other => clue.fits.has(other))
-      (left == lookalikes.size, not clue.is_confirmed, left)
-    }) else break
-
-    clue = clues.remove(best)
-    lookalikes.retain(other => clue.fits.has(other))
-    hints.push("A helper saw {link_thing(clue.link, names)}.")
-  }
-
-  hints
-}
-
-// One of a node's links, and all the nodes that have a link that looks the same.
-data Clue { link: Link, is_confirmed: Bool, fits: Set<Size> }
-
-fn clues_to(merged: Merged, at: Size, asked: Size?) -> List<Clue> {
-  var having = Map<Look, Set<Size>>()
-  for link in merged.links {
-    if link.standing is :ruled_out { continue }
-    for end in [link.reading.from, link.reading.to] {
-      having.get_or_insert(look(merged, link.reading, end), Set()).add(end)
-    }
-  }
-
-  var clues = List<Clue>()
-  for position, link in merged.links {
-    if link.standing is :ruled_out or not link.reading.touches(at) or asked == position { continue }
-    fits = having.get(look(merged, link.reading, at)) else panic("it was added above")
-    clues.push(Clue { link: link.reading, is_confirmed: link.standing is :confirmed, fits })
-  }
-
-  clues
-}
-
-// What a helper sees of a link from one of its ends.
-data Look { kind: LinkKind, label: Text, is_outward: Bool, far_label: Text }
-
-fn look(merged: Merged, link: Link, end: Size) -> Look {
-  is_outward = link.from == end
-  far = merged.nodes[if is_outward { link.to } else { link.from }]
-  (label, far_label) = (labels.visible(link.label), labels.visible(far.reading.label))
-  Look { kind: link.kind, label, is_outward, far_label }
 }
