@@ -8,8 +8,9 @@ import ./answering { answer_to, joined_by }
 import ./description { Label }
 import ./diagram { Backlog }
 import ./disputes { open_disputes }
+import ./namesakes
 import ./priority { keep_hers, next_dispute }
-import ./questions { Question, question_for, set_aside_by_follow_up }
+import ./questions { Question, question_for }
 import ./review { Review }
 import ./state { State, database }
 import ./verdict { Choice }
@@ -52,7 +53,7 @@ pub fn give_question(edit state: State, helper: Str, id: Str, now: Moment) -> Ha
   merged = access.testimony(state, helper, id).merge()
   var review = state.review(id)
   dispute = try next_dispute(diagram, merged, review, helper, now)
-  set_aside = set_aside_by_follow_up(dispute.about, merged)
+  set_aside = namesakes.count_for_follow_up(dispute.about, merged)
 
   // allow(slow-guard): it only looks through the answers to one question.
   until = review.hand_out(dispute.id, helper, now, set_aside)
@@ -85,7 +86,7 @@ fn take_answer(edit state: State, helper: Str, id: Str, new: NewAnswer) {
 
   // Or it may have given this label to something else, which could be all that this helper saw.
   if answer.choice is :yes
-      and review.is_outdated(dispute.id, set_aside_by_follow_up(dispute.about, merged)) {
+      and review.is_outdated(dispute.id, namesakes.count_for_follow_up(dispute.about, merged)) {
     fail error.conflict("That question has changed. Ask for the next one.", code: "outdated")
   }
 

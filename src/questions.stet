@@ -1,12 +1,11 @@
-// Turns each open difference into a small question that a helper can answer at a glance.
+// Words each open difference as a small question that a helper can answer at a glance.
 import json { Json }
 import ./description { Link, Node }
 import ./disputes { Dispute }
 import ./hints { Hint, hints_for }
 import ./labels
-import ./merge {
-  Entry, Item, Merged, can_correct_link, can_correct_node, has_reading, is_same_link, is_same_node,
-}
+import ./merge { Item, Merged, can_correct_link, can_correct_node, is_same_link, is_same_node }
+import ./namesakes
 import ./verdict { Choice }
 import ./wording { ends_phrase, link_phrase, node_names }
 
@@ -35,7 +34,7 @@ fn node_wording(merged: Merged, at: Size) -> Wording {
   node = merged.nodes[at]
   if node.revision is :proposed(label) {
     thing = "the {node.reading.kind.name} {entered_as(node.reading.label, node.rival?.label)}"
-    return follow_up(thing, label, set_aside_by_follow_up(:node(at), merged))
+    return follow_up(thing, label, namesakes.count_for_follow_up(:node(at), merged))
   }
 
   (own, other) = phrases(merged.nodes, at, is_same_node, node_thing)
@@ -45,30 +44,13 @@ fn node_wording(merged: Merged, at: Size) -> Wording {
 fn link_wording(merged: Merged, at: Size, names: [Text]) -> Wording {
   link = merged.links[at]
   if link.revision is :proposed(label) {
-    others = set_aside_by_follow_up(:link(at), merged)
+    others = namesakes.count_for_follow_up(:link(at), merged)
     entered = entered_as(link.reading.label, link.rival?.label)
     return follow_up("the arrow {ends_phrase(link.reading, names)}, {entered},", label, others)
   }
 
   (own, other) = phrases(merged.links, at, is_same_link, reading => link_thing(reading, names))
   difference(own, other, can_correct_link(link))
-}
-
-// How many namesakes the entry's follow-up sets aside, or 0 if it has no follow-up.
-pub fn set_aside_by_follow_up(about: Entry, merged: Merged) -> Int {
-  match about {
-    :node(at) => {
-      node = merged.nodes[at]
-      :proposed(label) = node.revision else return 0
-      if merged.partner_of(at) is not none { return 0 }
-      all_others_like(Node { ..node.reading, label }, merged.nodes, at, is_same_node)
-    }
-    :link(at) => {
-      link = merged.links[at]
-      :proposed(label) = link.revision else return 0
-      all_others_like(Link { ..link.reading, label }, merged.links, at, is_same_link)
-    }
-  }
 }
 
 // Asks about something that only one describer entered, or that they read differently.
@@ -115,8 +97,7 @@ fn link_thing(link: Link, names: [Text]) -> Text {
   "{names[link.from]} directly inside {names[link.to]}"
 }
 
-// The words for each reading of the item at this position. They set aside any others like it, so
-// that one thing in the picture doesn't confirm two.
+// The words for each reading of the item at this position. They set aside its namesakes.
 fn phrases<T: Copy>(
   items: [Item<T>],
   at: Size,
@@ -124,36 +105,18 @@ fn phrases<T: Copy>(
   words: fn(T) -> Text,
 ) -> (Text, Text?) {
   item = items[at]
-  own = words(item.reading) + aside(others_like(item.reading, items, at, is_same))
-  (own, item.rival.map(rival => words(rival) + aside(others_like(rival, items, at, is_same))))
+  own = words(item.reading)
+    + aside(namesakes.count_earlier_or_settled(item.reading, items, at, is_same))
+  (
+    own,
+    item.rival.map(
+      rival => words(rival) + aside(namesakes.count_earlier_or_settled(rival, items, at, is_same))
+    ),
+  )
 }
 
 fn aside(count: Int) -> Text {
   if count == 0 { "" } else { " (besides {count.with_noun("other", "others")} like it)" }
-}
-
-// How many items may have this reading, apart from the one at this position. Of two open questions
-// only the later counts the other, so that one thing in the picture does confirm one.
-fn others_like<T: Copy>(reading: T, items: [Item<T>], at: Size, is_same: fn(T, T) -> Bool) -> Int {
-  earlier = items[..at].count(other => may_be(other, reading, is_same))
-  later = items[at + 1..].count(other => not other.is_open and may_be(other, reading, is_same))
-  earlier + later
-}
-
-// The same for a checker's label. No other question counts that, so it counts even the later ones.
-fn all_others_like<T: Copy>(
-  reading: T,
-  items: [Item<T>],
-  at: Size,
-  is_same: fn(T, T) -> Bool,
-) -> Int {
-  items[..at].count(other => may_be(other, reading, is_same))
-    + items[at + 1..].count(other => may_be(other, reading, is_same))
-}
-
-// Whether this is one of the item's readings, and no check has gone against it.
-fn may_be<T: Copy>(item: Item<T>, reading: T, is_same: fn(T, T) -> Bool) -> Bool {
-  not item.standing.has_failed_check() and has_reading(item, reading, is_same)
 }
 
 fn hint_sentence(hint: Hint, names: [Text]) -> Text {
