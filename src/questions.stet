@@ -5,9 +5,9 @@ import ./disputes { Dispute }
 import ./hints { Hint, hints_for }
 import ./labels
 import ./merge { Item, Merged, can_correct_link, can_correct_node, is_same_link, is_same_node }
-import ./namesakes
+import ./namesakes { count_earlier_or_settled }
 import ./verdict { Choice }
-import ./wording { ends_phrase, link_phrase, node_names }
+import ./wording { ends_phrase, in_quotes, link_phrase, node_names }
 
 pub data Option is Json { answer: Choice, means: Text }
 
@@ -77,7 +77,7 @@ fn difference(thing: Text, rival: Text?, can_correct: Bool) -> Wording {
 
 // Asks whether a checker's label is right.
 fn follow_up(thing: Str, label: Str, others: Int) -> Wording {
-  labeled = if labels.is_blank(label) { "unlabeled" } else { "labeled \"{label}\"" }
+  labeled = if labels.is_blank(label) { "unlabeled" } else { "labeled {in_quotes(label, :helper)}" }
   Wording {
     text: "Is {thing} {labeled}{aside(others)}?",
     options: [Option { answer: :yes, means: "It is." }, Option { answer: :no, means: "It isn't." }],
@@ -85,12 +85,20 @@ fn follow_up(thing: Str, label: Str, others: Int) -> Wording {
 }
 
 fn entered_as(own: Str, rival: Text?) -> Text {
-  start = if labels.is_blank(own) { "entered with no label" } else { "entered as \"{own}\"" }
+  start = if labels.is_blank(own) {
+    "entered with no label"
+  } else {
+    "entered as {in_quotes(own, :helper)}"
+  }
+
   other = rival else return start
-  start + if labels.is_blank(other) { " (or with no label)" } else { " (or \"{other}\")" }
+  ending = if labels.is_blank(other) { "with no label" } else { in_quotes(other, :helper) }
+  "{start} (or {ending})"
 }
 
-fn node_thing(node: Node) -> Text { "a {node.kind.name} labeled \"{node.label}\"" }
+fn node_thing(node: Node) -> Text {
+  "a {node.kind.name} labeled {in_quotes(node.label, :helper)}"
+}
 
 fn link_thing(link: Link, names: [Text]) -> Text {
   if link.kind is :arrow { return "an arrow {link_phrase(link, names, :helper)}" }
@@ -105,14 +113,9 @@ fn phrases<T: Copy>(
   words: fn(T) -> Text,
 ) -> (Text, Text?) {
   item = items[at]
-  own = words(item.reading)
-    + aside(namesakes.count_earlier_or_settled(item.reading, items, at, is_same))
-  (
-    own,
-    item.rival.map(
-      rival => words(rival) + aside(namesakes.count_earlier_or_settled(rival, items, at, is_same))
-    ),
-  )
+  own = words(item.reading) + aside(count_earlier_or_settled(item.reading, items, at, is_same))
+  rival = item.rival else return (own, none)
+  (own, words(rival) + aside(count_earlier_or_settled(rival, items, at, is_same)))
 }
 
 fn aside(count: Int) -> Text {

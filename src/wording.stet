@@ -11,7 +11,7 @@ pub type Audience = asker | helper
 // For her, a straight quote inside the label is made curly, so that it doesn't seem to end there. A
 // helper gets it as it was typed, to compare with the picture.
 pub fn in_quotes(label: Str, audience: Audience = :asker) -> Text {
-  claim if audience is :asker { result == quoted(label) }
+  claim result == quoted_for(label, audience)
 
   inside: Text = if audience is :asker { label.replace("\"", "”") } else { label }
   "\"{inside}\""
@@ -20,9 +20,7 @@ pub fn in_quotes(label: Str, audience: Audience = :asker) -> Text {
 // What each node is called, as in `"API"`, `"Worker" number 2` or `group "Cloud"`.
 pub fn node_names(merged: Merged, audience: Audience = :asker) -> List<Text> {
   claim result.size == merged.nodes.size
-  claim if audience is :asker {
-    every at, name in result { is_name_of(name, merged.nodes[at]) }
-  }
+  claim every at, name in result { is_name_of(name, merged.nodes[at], audience) }
 
   numbers = node_numbers(merged)
   List.filled_by(merged.nodes.size, at => {
@@ -84,7 +82,7 @@ fn checkers_reading(revision: Revision) -> Text {
 
 // As in `from "API" to "DB", labeled "writes"`, or `"API" is inside group "Cloud"`.
 pub fn link_phrase(link: Link, names: [Text], audience: Audience = :asker) -> Text {
-  claim if audience is :asker { result == reading_words(link, names) }
+  claim result == reading_words(link, names, audience)
 
   if link.kind is :inside { return "{names[link.from]} is inside {names[link.to]}" }
   label = if labels.is_blank(link.label) {

@@ -1,4 +1,4 @@
-// What a line has to say, for the claims about the outline and about what leads to or from a box.
+// What a line has to say, for the claims about her text and about the names that helpers are given.
 // It's written apart from the code that it judges.
 part of wording
 
@@ -45,9 +45,9 @@ pub spec fn node_words(node: Item<Node>, name: [u8]) -> [u8] {
 
 pub spec fn link_words(link: Item<Link>, names: [Text]) -> [u8] {
   opening = if link.reading.kind is :arrow { "Arrow " } else { "" }
-  own = warning(link.standing) + opening + reading_words(link.reading, names) + "."
+  own = warning(link.standing) + opening + reading_words(link.reading, names, :asker) + "."
   if link.rival is some(rival) and link.standing is :read_differently | :misread_by_both {
-    own + " The other helper has it as: " + reading_words(rival, names) + "."
+    own + " The other helper has it as: " + reading_words(rival, names, :asker) + "."
   } else {
     own
   }
@@ -57,14 +57,14 @@ spec fn warning(standing: Standing) -> [u8] {
   if standing is :confirmed { "" } else { "Unconfirmed: " }
 }
 
-spec fn reading_words(link: Link, names: [Text]) -> [u8] {
+spec fn reading_words(link: Link, names: [Text], audience: Audience) -> [u8] {
   (from, to) = (name_at(names, link.from), name_at(names, link.to))
   if link.kind is :inside { return from + " is inside " + to }
   ends = "from " + from + " to " + if link.from == link.to { "itself" } else { to }
   if labels.is_blank(link.label) {
     ends + ", with no label"
   } else {
-    ends + ", labeled " + quoted(link.label)
+    ends + ", labeled " + quoted_for(link.label, audience)
   }
 }
 
@@ -74,8 +74,9 @@ pub spec fn name_at(names: [Text], at: Int) -> [u8] {
 
 // The name has the node's own label, and the other reading if that's still in dispute. What follows
 // is just a number.
-spec fn is_name_of(name: [u8], node: Item<Node>) -> Bool {
-  own = (if node.reading.kind is :group { "group " } else { "" }) + quoted(node.reading.label)
+spec fn is_name_of(name: [u8], node: Item<Node>, audience: Audience) -> Bool {
+  own = (if node.reading.kind is :group { "group " } else { "" })
+    + quoted_for(node.reading.label, audience)
   if node.rival is some(rival) and node.standing is :read_differently | :misread_by_both {
     opening = match (node.reading.kind, rival.kind) {
       (:box, :group) => " (or group "
@@ -83,13 +84,21 @@ spec fn is_name_of(name: [u8], node: Item<Node>) -> Bool {
       else => " (or "
     }
 
-    opens_with(name, own + opening + quoted(rival.label) + ")")
+    opens_with(name, own + opening + quoted_for(rival.label, audience) + ")")
   } else {
     opens_with(name, own)
   }
 }
 
-// A label has no straight quote between its own two, so nothing in it can end it early.
+// A helper gets a label just as it was typed.
+spec fn quoted_for(label: [u8], audience: Audience) -> [u8] {
+  match audience {
+    :asker => quoted(label)
+    :helper => "\"" + label + "\""
+  }
+}
+
+// For her, a label has no straight quote between its own two, so nothing in it can end it early.
 pub spec fn quoted(label: [u8]) -> [u8] {
   claim result.size >= 2 and names_nothing(result[1..result.size - 1])
 
