@@ -4,10 +4,10 @@ part explore_terms
 import graph
 import json { Json }
 import ./description { Link }
-import ./merge { Item, Merged, has_label, is_proposed }
+import ./merge { Item, Merged }
 import ./outline { Section }
 import ./rows { Row, is_text_of, to_text }
-import ./subject { Subject, is_meant, nodes_meant }
+import ./subject { Subject, has_label, is_meant, is_proposed, nodes_meant }
 import ./wording {
   counted, link_sentence, name_at, names_nothing, node_names, node_sentence, tells_of,
 }

@@ -66,26 +66,6 @@ pub fn has_reading<T: Copy>(item: Item<T>, reading: T, is_same: fn(T, T) -> Bool
   is_same(item.reading, reading) or (item.live_rival() is some(rival) and is_same(rival, reading))
 }
 
-// The keys of the readings that haven't lost.
-pub fn live_keys(node: Item<Node>) -> List<Text> {
-  claim every key: Text { result.has(key) == has_label(node, key) }
-
-  var keys: List<Text> = [labels.key(node.reading.label)]
-  if node.live_rival() is some(rival) { keys.push(labels.key(rival.label)) }
-  keys
-}
-
-// Those, and the key of a checker's label that's waiting for a second helper.
-pub fn heard_keys(node: Item<Node>) -> List<Text> {
-  claim every key: Text {
-    result.has(key) == (has_label(node, key) or is_proposed(node, key))
-  }
-
-  var keys = live_keys(node)
-  if node.revision is :proposed(label) { keys.push(labels.key(label)) }
-  keys
-}
-
 // A link's ends are positions in `nodes`.
 pub type Merged {
   pub readonly nodes: List<Item<Node>>,
@@ -99,50 +79,6 @@ pub type Merged {
   claim every link in @links {
     if link.rival is some(rival) { are_parallel(link.reading, rival) }
   }
-
-// The keys that each node can be asked for by. A reading that lost still works, since she may have
-// heard it in an earlier outline, unless it's the label of another node.
-pub fn Merged.label_keys(self) -> List<List<Text>> {
-  claim result.size == @nodes.size
-  claim every at, node in @nodes {
-    every key: Text { result[at].has(key) == is_called(node, key, self) }
-  }
-
-  live = @nodes.map(node => live_keys(node))
-  var in_use = List<Text>()
-  for at, node in @nodes {
-    if node.standing is not :ruled_out { in_use.extend(live[at]) }
-  }
-
-  prove every key: Text { in_use.has(key) == is_in_use(key, self) }
-  List.filled_by(@nodes.size, at => {
-    var keys = live[at]
-    if @nodes[at].revision is :proposed(label) { keys.push(labels.key(label)) }
-    keys + lost_keys(@nodes[at]).filter(key => not in_use.has(key))
-  })
-}
-
-// The keys of a reading that lost, and of the labels that a correction replaced.
-fn lost_keys(node: Item<Node>) -> List<Text> {
-  claim every key: Text { result.has(key) == has_lost(node, key) }
-
-  var keys = List<Text>()
-  if node.revision is :corrected(former) | :joined(former) {
-    keys = former.map(label => labels.key(label))
-  }
-
-  if node.live_rival() is none and node.rival is some(rival) { keys.push(labels.key(rival.label)) }
-  keys
-}
-
-// Every key that some node can be asked for by.
-pub fn Merged.all_keys(self) -> List<Text> {
-  claim every key: Text {
-    result.has(key) == @nodes.any(node => is_called(node, key, self))
-  }
-
-  @label_keys().flatten()
-}
 
 // A position in the combined diagram's nodes or links.
 pub type Entry = node(Size) | link(Size)

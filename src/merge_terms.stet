@@ -237,35 +237,3 @@ spec fn Testimony.is_faithful_link(self, link: Item<Link>, nodes: [Item<Node>]) 
     and hides_only_a_slip(link)
     and if link.rival is some(rival) { are_parallel(link.reading, rival) } else { true }
 }
-
-// The node has this label in the outline, as a reading that hasn't lost.
-pub spec fn has_label(node: Item<Node>, key: [u8]) -> Bool {
-  labels.key(node.reading.label) == key
-    or (node.standing is :read_differently | :misread_by_both
-      and node.rival is some(rival)
-      and labels.key(rival.label) == key)
-}
-
-pub spec fn is_proposed(node: Item<Node>, key: [u8]) -> Bool {
-  node.revision is :proposed(label) and labels.key(label) == key
-}
-
-// The node had this label until a check.
-pub spec fn has_lost(node: Item<Node>, key: [u8]) -> Bool {
-  (node.standing is not :read_differently | :misread_by_both
-      and node.rival is some(rival)
-      and labels.key(rival.label) == key)
-    or (node.revision is :corrected(former) | :joined(former)
-      and former.any(label => labels.key(label) == key))
-}
-
-// The node has this label, or a checker says so. Or it has lost it, and no node that stands has it.
-pub spec fn is_called(node: Item<Node>, key: [u8], merged: Merged) -> Bool {
-  has_label(node, key)
-    or is_proposed(node, key)
-    or (has_lost(node, key) and not is_in_use(key, merged))
-}
-
-spec fn is_in_use(key: [u8], merged: Merged) -> Bool {
-  merged.nodes.any(node => node.standing is not :ruled_out and has_label(node, key))
-}

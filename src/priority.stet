@@ -5,9 +5,11 @@ import ./description { Node }
 import ./diagram { Diagram }
 import ./disputes { Dispute, is_open_dispute, open_disputes }
 import ./mentions { mentioned }
-import ./merge { Entry, Item, Merged, is_called }
+import ./merge { Entry, Item, Merged }
 import ./review { HerJoins, Review }
-import ./subject { Origin, Subject, is_meant, is_meant_at, nodes_meant, origin_of }
+import ./subject {
+  Origin, Subject, all_keys, is_called, is_meant, is_meant_at, keys_by_node, nodes_meant, origin_of,
+}
 
 // The dispute to give this helper now, if there's one that they could answer.
 pub fn next_dispute(
@@ -75,7 +77,7 @@ fn nodes_of_interest(
 
 // What she has asked for by name, the latest first, and then the labels in her posted question.
 fn her_subjects(merged: Merged, asked_about: [Subject], question: Text) -> List<Subject> {
-  asked_about + mentioned(question, merged.all_keys()).map(key => Subject.labeled(key))
+  asked_about + mentioned(question, all_keys(merged)).map(key => Subject.labeled(key))
 }
 
 fn with_joined(subjects: [Subject], joins: HerJoins) -> List<Subject> {
@@ -123,7 +125,7 @@ fn joined_as(subject: Subject, joins: HerJoins) -> List<Origin> {
 
 // The nodes at these positions are being joined. This records each label by which either is hers.
 pub fn keep_hers(edit joins: HerJoins, diagram: Diagram, merged: Merged, at: Size, partner: Size) {
-  keys = merged.label_keys()
+  keys = keys_by_node(merged)
   for key in her_subjects(merged, diagram.asked_about, diagram.question).flat_map(it => it.keys()) {
     if keys[at].has(key) or keys[partner].has(key) {
       joins.get_or_insert(key, []).push_unique(origin_of(merged.nodes[at].source))

@@ -54,7 +54,7 @@ spec fn is_hers(
   joins: HerJoins,
 ) -> Bool {
   asked_about.any(subject => is_or_was_meant(node, subject, merged, joins))
-    or mentioned(question, merged.all_keys())
+    or mentioned(question, all_keys(merged))
       .any(key => is_called(node, key, merged) or was_called(node, key, joins))
 }
 

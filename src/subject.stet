@@ -1,7 +1,9 @@
 // Which boxes and groups she means by the name that she asks for.
+part subject_terms
+
 import ./description { Node, longest_label }
 import ./labels
-import ./merge { Item, Merged, has_label, heard_keys, is_called, live_keys }
+import ./merge { Item, Merged }
 import ./pairing { Pair, Side }
 import ./wording { node_numbers }
 
@@ -35,14 +37,6 @@ pub fn Subject.keys(self) -> List<Text> {
   }
 }
 
-pub spec fn is_meant(node: Item<Node>, subject: Subject, merged: Merged) -> Bool {
-  match subject {
-    :labeled(key) => is_called(node, key, merged)
-    :numbered(origins) => any origin in origins { node.source.at(origin.side) == some(origin.at) }
-    :respelled(keys) => any key in keys { is_called(node, key, merged) }
-  }
-}
-
 // What the name stands for in the outline as it is now, if anything.
 pub fn find_subject(merged: Merged, name: Str) -> Subject? {
   // A label that's in the outline wins, and one that a check corrected isn't refused.
@@ -66,35 +60,126 @@ pub fn find_subject(merged: Merged, name: Str) -> Subject? {
     }
   }
 
-  key = labels.key(name)
-  origins = numbered_as(merged, key, spelled: label_key => label_key)
-  if not origins.is_empty() and not merged.nodes.any(node => heard_keys(node).has(key)) {
-    return :numbered(origins)
-  }
-
-  if merged.all_keys().has(key) { :labeled(key) } else { find_respelled(merged, labels.plain(key)) }
+  find_spelled(merged, name, :exact) else find_spelled(merged, name, :plain)
 }
 
-// The same choices, in the same order, with plain punctuation in both her name and the labels.
-fn find_respelled(merged: Merged, wanted: Text) -> Subject? {
-  claim result is not some(:labeled(_))
+// How the keys of her name and of a label are compared: as they are, or with plain punctuation.
+pub type Spelling = exact | plain
+
+fn Spelling.of(self, key: Str) -> Text {
+  claim if self is :exact { result == key }
+
+  if self is :plain { labels.plain(key) } else { key }
+}
+
+// A label that she hears in the outline comes first, then a numbered name, and last a label that
+// lost.
+fn find_spelled(merged: Merged, name: Str, spelling: Spelling) -> Subject? {
+  claim if result is some(:labeled(key)) {
+    key == labels.key(name) and merged.nodes.any(node => is_called(node, key, merged))
+  }
+
   claim every key: Text {
-    if labels.plain(key) == wanted and merged.nodes.any(node => has_label(node, key)) {
-      result is not none
+    if spelling.of(key) == spelling.of(labels.key(name))
+        and merged.nodes.any(node => has_label(node, key)) {
+      result is some(subject) and (subject is :labeled(_) or spelling is :plain)
     }
   }
 
-  fitting = Set.of(merged.all_keys().filter(key => labels.plain(key) == wanted))
-  heard = merged.nodes.flat_map(node => heard_keys(node)).filter(key => fitting.has(key))
-  origins = numbered_as(merged, wanted, spelled: label_key => labels.plain(label_key))
-  if not origins.is_empty() and heard.is_empty() { return :numbered(origins) }
+  claim if spelling is :exact
+      and merged.nodes.any(node => is_called(node, labels.key(name), merged)) {
+    result is not none
+  }
+
+  wanted = spelling.of(labels.key(name))
+  origins = numbered_as(merged, wanted, spelling)
+  if not origins.is_empty() and not is_heard(merged, wanted, spelling) { return :numbered(origins) }
+
+  fitting = all_keys(merged, spelling).filter(key => spelling.of(key) == wanted)
   if fitting.is_empty() { return none }
+  if spelling is :exact { :labeled(wanted) } else { :respelled(Set.of(fitting).keys()) }
+}
 
-  is_in_use = merged.nodes.any(node => {
-    node.standing is not :ruled_out and live_keys(node).any(key => fitting.has(key))
+fn is_heard(merged: Merged, wanted: Str, spelling: Spelling) -> Bool {
+  keys_by_node(merged).any(keys => keys.heard.any(key => spelling.of(key) == wanted))
+}
+
+// Every key that some node can be asked for by.
+pub fn all_keys(merged: Merged, spelling: Spelling = :exact) -> List<Text> {
+  claim every key: Text {
+    if merged.nodes.any(node => has_label(node, key)) { result.has(key) }
+  }
+
+  claim if spelling is :exact {
+    every key: Text {
+      result.has(key) == merged.nodes.any(node => is_called(node, key, merged))
+    }
+  }
+
+  keys_by_node(merged, spelling).flat_map(keys => keys.heard + keys.lost)
+}
+
+// The keys that one node can be asked for by.
+pub data NodeKeys {
+  heard: List<Text>,  // of the labels that the outline gives it, even a checker's that's waiting
+  lost: List<Text>,
+}
+
+pub fn NodeKeys.has(self, key: Text) -> Bool { @heard.has(key) or @lost.has(key) }
+
+// A label that lost still works, since she may have heard it in an earlier outline, unless a node
+// that stands has one that's spelled the same.
+pub fn keys_by_node(merged: Merged, spelling: Spelling = :exact) -> List<NodeKeys> {
+  claim result.size == merged.nodes.size
+  claim every at, node in merged.nodes {
+    every key: Text {
+      result[at].heard.has(key) == (has_label(node, key) or is_proposed(node, key))
+    }
+  }
+
+  claim if spelling is :exact {
+    every at, node in merged.nodes {
+      every key: Text { result[at].has(key) == is_called(node, key, merged) }
+    }
+  }
+
+  live = merged.nodes.map(node => live_keys(node))
+  var in_use = List<Text>()
+  for at, node in merged.nodes {
+    if node.standing is not :ruled_out { in_use.extend(live[at]) }
+  }
+
+  prove every key: Text { in_use.has(key) == is_in_use(key, merged) }
+  taken = in_use.map(key => spelling.of(key))
+  prove if spelling is :exact { taken == in_use }
+  List.filled_by(merged.nodes.size, at => {
+    var heard = live[at]
+    if merged.nodes[at].revision is :proposed(label) { heard.push(labels.key(label)) }
+    lost = lost_keys(merged.nodes[at]).filter(key => not taken.has(spelling.of(key)))
+    NodeKeys { heard, lost }
   })
+}
 
-  :respelled(fitting.keys().filter(key => heard.has(key) or not is_in_use))
+// The keys of the readings that haven't lost.
+fn live_keys(node: Item<Node>) -> List<Text> {
+  claim every key: Text { result.has(key) == has_label(node, key) }
+
+  var keys: List<Text> = [labels.key(node.reading.label)]
+  if node.live_rival() is some(rival) { keys.push(labels.key(rival.label)) }
+  keys
+}
+
+// The keys of a reading that lost, and of the labels that a correction replaced.
+fn lost_keys(node: Item<Node>) -> List<Text> {
+  claim every key: Text { result.has(key) == has_lost(node, key) }
+
+  var keys = List<Text>()
+  if node.revision is :corrected(former) | :joined(former) {
+    keys = former.map(label => labels.key(label))
+  }
+
+  if node.live_rival() is none and node.rival is some(rival) { keys.push(labels.key(rival.label)) }
+  keys
 }
 
 // Splits `App number 2` into the key of "App", and "2".
@@ -105,23 +190,24 @@ fn split_number(name: Str) -> (Text, Text)? {
 }
 
 // The box and the group that the outline calls by this label and number. It puts labels in quotes,
-// so quotes are taken for a part of the label only if nothing else fits. `spelled` turns a label's
-// key into what the name has to have.
-fn numbered_as(merged: Merged, name: Str, spelled: fn(Str) -> Text) -> List<Origin> {
+// so quotes are taken for a part of the label only if nothing else fits.
+fn numbered_as(merged: Merged, name: Str, spelling: Spelling) -> List<Origin> {
   (label, number) = split_number(name) else return []
   if label.strip_prefix("\"")?.strip_suffix("\"") is some(quoted) {
-    origins = origins_of(merged, labels.key(quoted), number, spelled)
+    origins = origins_of(merged, labels.key(quoted), number, spelling)
     if not origins.is_empty() { return origins }
   }
 
-  origins_of(merged, label, number, spelled)
+  origins_of(merged, label, number, spelling)
 }
 
-fn origins_of(merged: Merged, key: Str, number: Str, spelled: fn(Str) -> Text) -> List<Origin> {
+fn origins_of(merged: Merged, key: Str, number: Str, spelling: Spelling) -> List<Origin> {
   var origins = List<Origin>()
   for at, given in node_numbers(merged) {
     node = merged.nodes[at]
-    if given is some(own) and "{own}" == number and spelled(labels.key(node.reading.label)) == key {
+    if given is some(own)
+        and "{own}" == number
+        and spelling.of(labels.key(node.reading.label)) == key {
       origins.push(origin_of(node.source))
     }
   }
@@ -145,7 +231,7 @@ pub fn nodes_meant(merged: Merged, subjects: [Subject]) -> List<Size> {
 
   claim begins_with_first(result, subjects, merged)
 
-  keys = merged.label_keys()
+  keys = keys_by_node(merged)
   var found = List<Size>()
   for done, subject in subjects {
     for next, node in merged.nodes {
@@ -168,19 +254,4 @@ pub fn nodes_meant(merged: Merged, subjects: [Subject]) -> List<Size> {
   }
 
   found
-}
-
-pub spec fn is_meant_at(at: Int, subject: Subject, merged: Merged) -> Bool {
-  merged.nodes.get(at) is some(node) and is_meant(node, subject, merged)
-}
-
-// The nodes of the first subject come before all the others.
-pub spec fn begins_with_first(found: [Size], subjects: [Subject], merged: Merged) -> Bool {
-  every i, at in found {
-    every j in 0..i {
-      if subjects.size > 0 and is_meant_at(at, subjects[0], merged) {
-        is_meant_at(found[j], subjects[0], merged)
-      }
-    }
-  }
 }
