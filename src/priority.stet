@@ -80,6 +80,9 @@ fn her_subjects(merged: Merged, asked_about: [Subject], question: Text) -> List<
   asked_about + mentioned(question, all_keys(merged)).map(key => Subject.labeled(key))
 }
 
+// Follows each subject with the joined nodes that were hers by its labels. Those labels may no
+// longer find them, so they go by origin. `numbered` is the case for that, though she gave no
+// number.
 fn with_joined(subjects: [Subject], joins: HerJoins) -> List<Subject> {
   claim if subjects.size > 0 { result.size > 0 and result[0] == subjects[0] }
   claim every node: Item<Node>, merged: Merged {

@@ -24,9 +24,9 @@ pub data Origin { side: Side, at: Size }
 // What she has asked about. A later description or answer can change a box's number, so one that
 // she asked for by number is kept by its origin, which never changes.
 pub type Subject =
-  | labeled(Text)  // a label's key
-  | numbered(List<Origin>)
-  | respelled(List<Text>)  // the keys of the labels that fit her name, with plain punctuation
+  | labeled(Text)           // a label's key
+  | numbered(List<Origin>)  // just these nodes, whatever they're now called
+  | respelled(List<Text>)   // the keys of the labels that fit her name, with plain punctuation
 
 // The keys of the labels that it goes by.
 pub fn Subject.keys(self) -> List<Text> {
