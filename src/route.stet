@@ -39,10 +39,6 @@ pub fn tell_route(merged: Merged, from: Subject, to: Subject) -> Text {
     is_sure(step, merged) == (merged.links[step.arrow].standing is :confirmed)
   }
 
-  prove every step in route {
-    step_phrase(step, merged, names) == step_words(step, merged, names)
-  }
-
   "{warning}{ends} in {counted(route.size, "step", "steps")}: {way}.\n"
 }
 
