@@ -43,7 +43,19 @@ pub fn next_dispute(
 
   available = open_disputes(merged).filter(it => review.is_available(it.id, helper, now))
   interests = nodes_of_interest(merged, diagram.asked_about, diagram.question, review.her_joins)
-  most_pressing(available, merged, interests)
+  pressing = most_pressing(available, merged, interests)
+
+  // What she asked about last leads her interests. Without this step, the proof takes a long
+  // search.
+  prove every node in interests {
+    every passed in available {
+      if is_latest(node, merged, diagram.asked_about) and is_about(passed.about, node, merged) {
+        pressing is some(chosen) and touches_latest(chosen, merged, diagram)
+      }
+    }
+  }
+
+  pressing
 }
 
 // The positions of the nodes that she has asked about, in the order of her subjects.

@@ -76,7 +76,9 @@ fn Spelling.of(self, key: Str) -> Text {
 // lost.
 fn find_spelled(merged: Merged, name: Str, spelling: Spelling) -> Subject? {
   claim if result is some(:labeled(key)) {
-    key == labels.key(name) and merged.nodes.any(node => is_called(node, key, merged))
+    spelling is :exact
+      and key == labels.key(name)
+      and merged.nodes.any(node => is_called(node, key, merged))
   }
 
   claim every key: Text {
